@@ -1,0 +1,13 @@
+# Notes
+
+## Open questions
+- SPEC.md leaves the machine open. We chose 64-bit values in SSA form, with branches and loops, and instructions of 8, 16, 32 and 64 bits that clear the rest of their result. Is that close enough to the real target?
+- We take a narrower instruction to be always better, and a load to have no effect but its value, so a load may be narrowed or deleted. A target with device registers, or loads that trap, would need a load that's left alone.
+
+## Rules that must always hold
+1. My function stores the same values at the same addresses in the same order, and returns the same value, after it's optimized.
+2. A bit that's called known has that value for every input, carries included.
+3. A bit that's called unneeded can be changed without changing anything that's stored or returned.
+4. An operation is removed or narrowed only if that can't affect a needed bit.
+5. Optimizing never leaves me with more instructions, or with a function that isn't well formed.
+6. A very large function stays cheap: a few words for each value, and time about in proportion to its size, whatever its shape.
