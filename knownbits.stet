@@ -3,9 +3,23 @@
 
 pub module
 
+import ./machine/builder
+import ./machine/ssa
 import ./machine/operations
+import ./machine/verify
 import ./machine/word
 
 pub type Width = word.Width
 pub type Operator = operations.Operator
 pub type Field = operations.Field
+
+pub type Function = ssa.Function
+pub type Instruction = ssa.Instruction
+pub type Value = ssa.Value
+pub type Block = ssa.Block
+pub type Incoming = ssa.Incoming
+pub type Inputs = ssa.Inputs
+
+pub type Builder = builder.Builder
+pub type Malformed = verify.Malformed
+pub type Flaw = verify.Flaw

@@ -1,0 +1,46 @@
+// Makes a function an instruction at a time.
+
+import ./ssa { Block, Function, Incoming, Inputs, Instruction, Value, assemble, entry }
+import ./verify { Malformed, verify }
+
+pub type Builder { code: List<Instruction>, incoming: List<Incoming>, block_count: Size }
+
+// Starts a function, with its first block already open.
+pub fn Builder.new() -> Builder {
+  Builder { code: [:label(entry)], incoming: [], block_count: 1 }
+}
+
+pub fn Builder.entry_block(self) -> Block { entry }
+
+// Returns a block that can be jumped to at once. To start its code, add its `:label`.
+pub fn Builder.new_block(edit self) -> Block {
+  @block_count += 1
+  Block(@block_count - 1)
+}
+
+pub fn Builder.add(edit self, instruction: Instruction) -> ignorable Value {
+  require instruction is not :phi(_)  // Use add_phi.
+
+  @code.push(instruction)
+  Value(@code.size - 1)
+}
+
+// Adds a phi. Its inputs are set separately, since in a loop they don't all exist yet.
+pub fn Builder.add_phi(edit self) -> Value {
+  @code.push(:phi(Inputs { first: 0, count: 0 }))
+  Value(@code.size - 1)
+}
+
+pub fn Builder.set_inputs(edit self, phi: Value, inputs: [Incoming]) {
+  require @code.get(Int(phi)) is some(:phi(_))
+
+  @code[Int(phi)] = :phi(Inputs { first: u32(@incoming.size), count: u32(inputs.size) })
+  @incoming.extend(inputs)
+}
+
+// Returns the function if it's well formed.
+pub fn Builder.finish(take self) -> Function fails Malformed {
+  built = assemble(take @code, take @incoming, @block_count)
+  verify(built)
+  built
+}

@@ -1,0 +1,81 @@
+// A function in static single assignment (SSA) form, as one flat list of instructions.
+
+import ./operations { Field, Operator }
+import ./word { Width }
+
+// An instruction's position in its function, which also stands for its result.
+pub type Value = distinct u32
+pub type Block = distinct u32
+
+pub const entry = Block(0)
+
+// The value that a phi takes when control comes from a block.
+pub data Incoming { from: Block, value: Value }
+
+// Where a phi's inputs are. They're kept apart so that every instruction has the same small size.
+pub data Inputs { first: u32, count: u32 }
+
+pub type Instruction =
+  | parameter  // The nth of these in the function is its nth argument.
+  | constant(u64)
+  | move(Value)
+  | binary(Operator, Width, Value, Value)
+  | extract(Field, Value)
+  | select(Value, Value, Value)  // The second if the first isn't zero, and otherwise the third.
+  | load(Width, Value)
+  | phi(Inputs)
+  | store(Width, Value, Value)  // The address, and then the value.
+  | label(Block)
+  | jump(Block)
+  | branch(Value, Block, Block)  // To the first block if the value isn't zero.
+  | ret(Value)
+
+pub fn Instruction.has_result(self) -> Bool {
+  not (self is :store(_, _, _) | :label(_) or @ends_block())
+}
+
+pub fn Instruction.ends_block(self) -> Bool { self is :jump(_) | :branch(_, _, _) | :ret(_) }
+
+// Parameters and constants have their values before the function starts. They cost nothing, and
+// belong to no block, wherever they stand in the list.
+pub fn Instruction.is_preset(self) -> Bool { self is :parameter | :constant(_) }
+
+// A function that's well formed, as verify.stet defines it.
+pub type Function {
+  pub readonly code: List<Instruction>,
+  pub readonly block_count: Size,
+  incoming: List<Incoming>,
+}
+
+// This checks nothing, so it isn't offered to the package's users, who have a Builder.
+pub fn assemble(
+  take code: List<Instruction>,
+  take incoming: List<Incoming>,
+  block_count: Size,
+) -> Function {
+  Function { code, block_count, incoming }
+}
+
+pub fn Function.inputs(self, phi: Inputs) -> [Incoming] {
+  @incoming[phi.first..Int(phi.first) + phi.count]
+}
+
+pub fn Function.parameter_count(self) -> Size {
+  @code.count(instruction => instruction is :parameter)
+}
+
+// Counts what the machine executes, which leaves out labels, parameters and constants.
+pub fn Function.instruction_count(self) -> Size {
+  @code.count(instruction => not (instruction.is_preset() or instruction is :label(_)))
+}
+
+pub inline fn Function.each_operand<E>(self, instruction: Instruction, visit: fn(Value) fails E)
+    fails E {
+  match instruction {
+    :parameter | :constant(_) | :label(_) | :jump(_) => {}
+    :move(a) | :extract(_, a) | :load(_, a) | :branch(a, _, _) | :ret(a) => visit(a)
+    :binary(_, _, a, b) | :store(_, a, b) => for operand in [a, b] { visit(operand) }
+    :select(condition, a, b) => for operand in [condition, a, b] { visit(operand) }
+    :phi(phi) => for input in @inputs(phi) { visit(input.value) }
+  }
+}
