@@ -4,6 +4,7 @@
 pub module
 
 import ./machine/builder
+import ./machine/parser
 import ./machine/ssa
 import ./machine/operations
 import ./machine/verify
@@ -23,3 +24,7 @@ pub type Inputs = ssa.Inputs
 pub type Builder = builder.Builder
 pub type Malformed = verify.Malformed
 pub type Flaw = verify.Flaw
+pub type ParseError = parser.ParseError
+
+// Reads a function from its text form, which is also how a Function prints.
+pub fn parse(text: Str) -> Function fails ParseError { parser.parse(text) }

@@ -1,6 +1,7 @@
 // A function in static single assignment (SSA) form, as one flat list of instructions.
 
 import ./operations { Field, Operator }
+import ./printer
 import ./word { Width }
 
 // An instruction's position in its function, which also stands for its result.
@@ -40,20 +41,23 @@ pub fn Instruction.ends_block(self) -> Bool { self is :jump(_) | :branch(_, _, _
 // belong to no block, wherever they stand in the list.
 pub fn Instruction.is_preset(self) -> Bool { self is :parameter | :constant(_) }
 
+// What a function's text called its values and blocks. A function that wasn't parsed has none.
+pub data Names { values: Map<Value, Text> = Map(), blocks: List<Text> = [] }
+
 // A function that's well formed, as verify.stet defines it.
 pub type Function {
   pub readonly code: List<Instruction>,
   pub readonly block_count: Size,
   incoming: List<Incoming>,
+  internal names: Frozen<Names>,
 }
 
-// This checks nothing, so it isn't offered to the package's users, who have a Builder.
-pub fn assemble(
+internal fn assemble(
   take code: List<Instruction>,
   take incoming: List<Incoming>,
   block_count: Size,
 ) -> Function {
-  Function { code, block_count, incoming }
+  Function { code, block_count, incoming, names: Frozen.of(Names {}) }
 }
 
 pub fn Function.inputs(self, phi: Inputs) -> [Incoming] {
@@ -78,4 +82,29 @@ pub inline fn Function.each_operand<E>(self, instruction: Instruction, visit: fn
     :select(condition, a, b) => for operand in [condition, a, b] { visit(operand) }
     :phi(phi) => for input in @inputs(phi) { visit(input.value) }
   }
+}
+
+pub fn Function.value_name(self, value: Value) -> Text {
+  @names.values.get(value) else "v{Int(value)}"
+}
+
+pub fn Function.block_name(self, block: Block) -> Text {
+  @names.blocks.get(Int(block)) else "b{Int(block)}"
+}
+
+// Searches the whole function for the value that has a name.
+pub fn Function.find(self, name: Str) -> Value? {
+  for at, instruction in @code {
+    if instruction.has_result()
+        and instruction is not :constant(_)
+        and @value_name(Value(at)) == name {
+      return Value(at)
+    }
+  }
+
+  none
+}
+
+pub Function is Shown {
+  fn text(self) -> Text { printer.listing(self) }
 }

@@ -90,9 +90,10 @@ fn find_labels(function: Function) -> List<Bool> {
 // Also checks that each block has a label, any phis, a body and an end, in that order.
 fn find_homes(function: Function) -> List<Block> {
   var homes = List<Block>(), block = entry, is_open = false, allows_phi = false
+  var last = 0  // The last instruction that belongs to a block.
   for at, instruction in function.code {
     if instruction is :label(next) {
-      if is_open { fail malformed(at - 1, :unfinished_block) }
+      if is_open { fail malformed(last, :unfinished_block) }
       (block, is_open, allows_phi) = (next, true, next != entry)
     } else if not instruction.is_preset() {
       if not is_open { fail malformed(at, :outside_block) }
@@ -101,10 +102,11 @@ fn find_homes(function: Function) -> List<Block> {
       is_open = not instruction.ends_block()
     }
 
+    if not instruction.is_preset() { last = at }
     homes.push(block)
   }
 
-  if is_open { fail malformed(homes.size - 1, :unfinished_block) }
+  if is_open { fail malformed(last, :unfinished_block) }
   homes
 }
 
