@@ -6,6 +6,7 @@ pub module
 import ./machine/builder
 import ./machine/parser
 import ./machine/ssa
+import ./machine/interpreter
 import ./machine/operations
 import ./machine/verify
 import ./machine/word
@@ -26,5 +27,20 @@ pub type Malformed = verify.Malformed
 pub type Flaw = verify.Flaw
 pub type ParseError = parser.ParseError
 
+pub type Memory = interpreter.Memory
+pub type Store = interpreter.Store
+pub type RunError = interpreter.RunError
+
 // Reads a function from its text form, which is also how a Function prints.
 pub fn parse(text: Str) -> Function fails ParseError { parser.parse(text) }
+
+// Runs a function, and returns its result. If it might loop forever, give it `max_jumps`, which
+// counts branches too.
+pub fn run(
+  function: Function,
+  arguments: [u64],
+  edit memory: Memory,
+  max_jumps: Size? = none,
+) -> u64 fails RunError {
+  interpreter.run(function, arguments, edit memory, max_jumps)
+}
