@@ -10,6 +10,7 @@ import ./machine/interpreter
 import ./machine/operations
 import ./machine/verify
 import ./machine/word
+import ./rules/known
 
 pub type Width = word.Width
 pub type Operator = operations.Operator
@@ -30,6 +31,8 @@ pub type ParseError = parser.ParseError
 pub type Memory = interpreter.Memory
 pub type Store = interpreter.Store
 pub type RunError = interpreter.RunError
+
+pub type Known = known.Known
 
 // Reads a function from its text form, which is also how a Function prints.
 pub fn parse(text: Str) -> Function fails ParseError { parser.parse(text) }

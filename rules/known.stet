@@ -1,0 +1,108 @@
+// What's known about the bits of one value, for every input.
+
+import /machine/operations { Field }
+import /machine/word { BitCount, Position, Width, all_bits, low_bits, shift_signed, sign_extend }
+
+// A bit of `repeats` says that the value's bit there equals the one below it, or for bit 0, that
+// it's zero. That's how a value is known to be sign-extended when its sign isn't known.
+pub data Known { zeros: u64, ones: u64, repeats: u64 }
+
+pub const unknown = Known { zeros: 0, ones: 0, repeats: 0 }
+
+// The fact about a value that's never computed. It admits no word, and merging it changes nothing.
+pub const unreached = Known { zeros: all_bits, ones: all_bits, repeats: all_bits }
+
+// Whether a word fits the fact. Every claim about known bits is stated with this.
+pub fn Known.admits(self, word: u64) -> Bool {
+  word & @zeros == 0 and word & @ones == @ones and (word ^ (word <<% 1)) & @repeats == 0
+}
+
+pub fn exactly(word: u64) -> Known {
+  claim every other: u64 { result.admits(other) == (other == word) }
+
+  from_masks(~word, word)
+}
+
+// Neighboring bits that have the same known value count as repeats too.
+pub fn from_masks(zeros: u64, ones: u64, repeats: u64 = 0) -> Known {
+  Known { zeros, ones, repeats: repeats | (zeros & ((zeros <<% 1) | 1)) | (ones & (ones <<% 1)) }
+}
+
+pub fn Known.is_unreached(self) -> Bool { @zeros & @ones != 0 }
+
+// The bits whose value is known.
+pub fn Known.mask(self) -> u64 { @zeros | @ones }
+
+pub fn Known.constant(self) -> u64? {
+  if @zeros == ~@ones { @ones } else { none }
+}
+
+pub fn Known.min(self) -> u64 { @ones }
+
+pub fn Known.max(self) -> u64 { ~@zeros }
+
+// What's known of a value that may be either of two.
+pub fn Known.merge(self, other: Known) -> Known {
+  claim every word: u64 {
+    if @admits(word) or other.admits(word) { result.admits(word) }
+  }
+
+  Known { zeros: @zeros & other.zeros, ones: @ones & other.ones, repeats: @repeats & other.repeats }
+}
+
+// How many bits the value takes, with its sign, when it's read as a signed number of this width.
+internal fn Known.signed_size(self, width: Width) -> BitCount {
+  ((~@repeats & width.mask) | 1).bit_width()
+}
+
+internal fn Known.truncate(self, count: BitCount) -> Known {
+  claim every word: u64 {
+    if @admits(word) { result.admits(word & low_bits(count)) }
+  }
+
+  kept = low_bits(count)
+  from_masks(@zeros | ~kept, @ones & kept, @repeats & kept)
+}
+
+internal fn Known.invert(self) -> Known { from_masks(@ones, @zeros, @repeats & ~1) }
+
+internal fn Known.shift_left(self, by: Position) -> Known {
+  claim every word: u64 {
+    if @admits(word) { result.admits(word <<% by) }
+  }
+
+  from_masks((@zeros <<% by) | low_bits(by), @ones <<% by, @repeats <<% by)
+}
+
+internal fn Known.shift_right(self, by: Position) -> Known {
+  claim every word: u64 {
+    if @admits(word) { result.admits(word >> by) }
+  }
+
+  from_masks(~(@max() >> by), @ones >> by, (@repeats >> by) & ~1)
+}
+
+internal fn Known.shift_right_signed(self, by: Position) -> Known {
+  claim every word: u64 {
+    if @admits(word) { result.admits(shift_signed(word, by)) }
+  }
+
+  from_masks(shift_signed(@zeros, by), shift_signed(@ones, by), ~(~@repeats >> by) & ~1)
+}
+
+internal fn Known.sign_extend(self, count: BitCount) -> Known {
+  require count > 0
+  claim every word: u64 {
+    if @admits(word) { result.admits(sign_extend(word, count)) }
+  }
+
+  @shift_left(64 - count).shift_right_signed(64 - count)
+}
+
+pub fn Known.extract(self, field: Field) -> Known {
+  claim every word: u64 {
+    if @admits(word) { result.admits(field.extract(word)) }
+  }
+
+  @shift_right(field.offset).sign_extend(field.length).truncate(field.extent)
+}
