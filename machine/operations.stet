@@ -1,6 +1,6 @@
 // What the machine's arithmetic computes. Every rule about bits is judged against this file.
 
-import ./word { Width, low_bits, shift_signed, sign_extend }
+import ./word { Width, low_bits, shift_amount, shift_signed, sign_extend }
 
 pub table Operator   | mnemonic: Str {
   add                | "add"
@@ -24,7 +24,7 @@ pub table Operator   | mnemonic: Str {
 pub fn Operator.apply(self, width: Width, left: u64, right: u64) -> u64 {
   a = left & width.mask
   b = right & width.mask
-  amount = Int(right & u64(width.bits - 1))
+  amount = shift_amount(width, right)
   word: u64 = match self {
     :add => a +% b
     :subtract => a -% b
