@@ -1,15 +1,16 @@
 import random
 
 import ./known { unreached }
-import ./samples { some_fact, some_word }
+import ./samples { random_fact }
+import /testing/generate { random_word }
 
 test "a result fits what's known of it" (seed: u32) {
   var rng = random.new(seed)
   for operator in Operator.all {
     for width in Width.all {
       for _ in 0..20 {
-        (x, y) = (some_word(edit rng), some_word(edit rng))
-        known = known_result(operator, width, some_fact(edit rng, x), some_fact(edit rng, y))
+        (x, y) = (random_word(edit rng), random_word(edit rng))
+        known = known_result(operator, width, random_fact(edit rng, x), random_fact(edit rng, y))
         expect known.admits(operator.apply(width, x, y))
         expect known_result(operator, width, exactly(x), exactly(y))
           == exactly(operator.apply(width, x, y))
