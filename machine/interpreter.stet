@@ -43,10 +43,21 @@ pub fn run(
   edit memory: Memory,
   max_jumps: Size? = none,
 ) -> u64 fails RunError {
+  run_with(function, arguments, edit memory, max_jumps, (_, word) => word)
+}
+
+// Passes each word that's computed through `intercept`, so that a test can watch or change it.
+pub fn run_with(
+  function: Function,
+  arguments: [u64],
+  edit memory: Memory,
+  max_jumps: Size?,
+  intercept: fn(Value, u64) -> u64,
+) -> u64 fails RunError {
   if arguments.size != function.parameter_count() { fail :wrong_argument_count }
   var frame = Frame.new(function, arguments), block = entry, jumps = 0
   loop {
-    end = frame.run_body(function, block, edit memory)
+    end = frame.run_body(function, block, edit memory, intercept)
     next = match function.code[end] {
       :jump(target) => target
       :branch(condition, yes, no) => if frame.word(condition) != 0 { yes } else { no }
@@ -56,7 +67,7 @@ pub fn run(
 
     if max_jumps is some(limit) and jumps == limit { fail :too_many_jumps }
     jumps += 1
-    frame.set_phis(function, block, next)
+    frame.set_phis(function, block, next, intercept)
     block = next
   }
 }
@@ -84,26 +95,42 @@ fn Frame.new(function: Function, arguments: [u64]) -> Frame {
 fn Frame.word(self, value: Value) -> u64 { @words[Int(value)] }
 
 // Runs a block up to the instruction that ends it, and returns that one's position.
-fn Frame.run_body(edit self, function: Function, block: Block, edit memory: Memory) -> Int {
-  var at = @labels[Int(block)]
-  loop {
-    match function.code[at] {
-      :parameter | :constant(_) | :label(_) | :phi(_) => {}
-      :move(a) => @words[at] = @word(a)
-      :binary(operator, width, a, b) => @words[at] = operator.apply(width, @word(a), @word(b))
-      :extract(field, a) => @words[at] = field.extract(@word(a))
-      :select(condition, a, b) => @words[at] = @word(if @word(condition) != 0 { a } else { b })
-      :load(width, address) => @words[at] = memory.load(width, @word(address))
-      :store(width, address, a) => memory.store(width, @word(address), @word(a))
+fn Frame.run_body(
+  edit self,
+  function: Function,
+  block: Block,
+  edit memory: Memory,
+  intercept: fn(Value, u64) -> u64,
+) -> Int {
+  for at in @labels[Int(block)]..function.code.size {
+    word = match function.code[at] {
+      :parameter | :constant(_) | :label(_) | :phi(_) => continue
+      :move(a) => @word(a)
+      :binary(operator, width, a, b) => operator.apply(width, @word(a), @word(b))
+      :extract(field, a) => field.extract(@word(a))
+      :select(condition, a, b) => @word(if @word(condition) != 0 { a } else { b })
+      :load(width, address) => memory.load(width, @word(address))
+      :store(width, address, a) => {
+        memory.store(width, @word(address), @word(a))
+        continue
+      }
       :jump(_) | :branch(_, _, _) | :ret(_) => return at
     }
 
-    at += 1
+    @words[at] = intercept(Value(at), word)
   }
+
+  panic("every block has an end")
 }
 
 // A block's phis all read their inputs before any of them is written.
-fn Frame.set_phis(edit self, function: Function, from: Block, to: Block) {
+fn Frame.set_phis(
+  edit self,
+  function: Function,
+  from: Block,
+  to: Block,
+  intercept: fn(Value, u64) -> u64,
+) {
   var updates = List<(Int, u64)>()
   for at in @labels[Int(to)] + 1..function.code.size {
     if function.code[at].is_preset() { continue }
@@ -113,5 +140,5 @@ fn Frame.set_phis(edit self, function: Function, from: Block, to: Block) {
     updates.push((at, @word(input.value)))
   }
 
-  for (at, word) in updates { @words[at] = word }
+  for (at, word) in updates { @words[at] = intercept(Value(at), word) }
 }

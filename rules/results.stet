@@ -1,6 +1,6 @@
 // The forward rules: what's known of an operator's result, given what's known of its operands.
 
-import ./known { Known, exactly, from_masks, unknown }
+import ./known { Known, exactly, from_masks, unknown, unreached }
 import /machine/operations { Operator }
 import /machine/word { Position, Width, low_bits, shift_amount, shift_signed }
 
@@ -26,6 +26,13 @@ pub fn known_result(operator: Operator, width: Width, left: Known, right: Known)
   }
 
   whole.truncate(width.bits)
+}
+
+// What's known of a select's result.
+pub fn known_choice(condition: Known, a: Known, b: Known) -> Known {
+  first = if condition.max() != 0 { a } else { unreached }
+  second = if condition.min() == 0 { b } else { unreached }
+  first.merge(second)
 }
 
 // A carry can only grow as the operands do. So it's known wherever it's the same in the sum of the

@@ -1,6 +1,5 @@
 import random
 
-import ./known { unreached }
 import ./samples { random_fact }
 import /testing/generate { random_word }
 

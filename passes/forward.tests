@@ -1,0 +1,78 @@
+import random
+
+import /machine/parser { parse }
+import /testing/generate { random_function }
+import /testing/trials { random_trial }
+
+fn known_in(text: Str, name: Str) -> Known {
+  function = parse(text)
+  find_known(function)[Int(function.find(name) else panic("no such value"))]
+}
+
+test "a carry makes one more bit unknown, but only where there can be one" {
+  text = """
+    function(x, y)
+    entry:
+      a = and.64 x, 0x0f
+      b = and.64 y, 0x0c
+      c = and.64 y, 0xf0
+      carries = add.64 a, b
+      apart = add.64 a, c
+      return 0
+    """
+  expect known_in(text, "carries").max() == 0x1f
+  expect known_in(text, "apart").max() == 0xff
+}
+
+test "facts hold around a loop" {
+  text = """
+    function(n)
+    entry:
+      jump again
+    again:
+      offset = phi entry: 3, again: next_offset
+      slot = phi entry: 0, again: next_slot
+      next_offset = add.64 offset, 8
+      after = add.64 slot, 1
+      next_slot = and.64 after, 63
+      more = ult.64 next_offset, n
+      branch more, again, done
+    done:
+      return slot
+    """
+  expect known_in(text, "offset").mask() == 7 and known_in(text, "offset").ones == 3
+  expect known_in(text, "slot").max() == 63 and known_in(text, "after").max() == 127
+}
+
+test "every word that a run computes fits what's known of it" (seed: u32) {
+  var rng = random.new(seed)
+  for _ in 0..10 {
+    function = random_function(edit rng, rng.between(1, 8), 8)
+    facts = find_known(function)
+    for _ in 0..4 {
+      _ = random_trial(edit rng, function).outcome_with(function, (value, word) => {
+        expect facts[Int(value)].admits(word)
+        word
+      })
+    }
+  }
+}
+
+// Sweeps the whole function until nothing changes.
+fn plain_known(function: Function) -> List<Known> {
+  var facts = List.filled(function.code.size, unreached)
+  loop {
+    before = copy facts
+    for at, instruction in function.code {
+      facts[at] = facts[at].merge(evaluate(function, instruction, facts))
+    }
+
+    if facts == before { return facts }
+  }
+}
+
+test "the worklist finds what repeated sweeps do" (seed: u32) {
+  var rng = random.new(seed)
+  function = random_function(edit rng, rng.between(1, 12), 8)
+  expect find_known(function) == plain_known(function)
+}
