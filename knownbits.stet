@@ -10,6 +10,8 @@ import ./machine/interpreter
 import ./machine/operations
 import ./machine/verify
 import ./machine/word
+import ./passes/backward
+import ./passes/forward
 import ./rules/known
 
 pub type Width = word.Width
@@ -47,3 +49,23 @@ pub fn run(
 ) -> u64 fails RunError {
   interpreter.run(function, arguments, edit memory, max_jumps)
 }
+
+// What's known and needed of each value of one function, in four words for each.
+pub type Analysis { facts: List<Known>, needs: List<u64> }
+
+pub fn analyze(function: Function) -> Analysis {
+  facts = forward.find_known(function)
+  needs = backward.find_needed(function, facts, (at, _) => function.code[at])
+  Analysis { facts, needs }
+}
+
+// What holds of a value's bits each time that it's computed, for every input.
+pub fn Analysis.known(self, value: Value) -> Known {
+  claim result.zeros & result.ones == 0
+
+  fact = @facts[Int(value)]
+  if fact.is_unreached() { known.unknown } else { fact }
+}
+
+// The bits of a value that may affect a store, a branch or the function's result.
+pub fn Analysis.needed(self, value: Value) -> u64 { @needs[Int(value)] }
