@@ -12,6 +12,7 @@ import ./machine/verify
 import ./machine/word
 import ./passes/backward
 import ./passes/forward
+import ./passes/simplify
 import ./rules/known
 
 pub type Width = word.Width
@@ -69,3 +70,6 @@ pub fn Analysis.known(self, value: Value) -> Known {
 
 // The bits of a value that may affect a store, a branch or the function's result.
 pub fn Analysis.needed(self, value: Value) -> u64 { @needs[Int(value)] }
+
+// Returns a function that stores and returns exactly what this one does, with no more instructions.
+pub fn optimize(function: Function) -> Function { simplify.simplify(function) }

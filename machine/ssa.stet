@@ -49,6 +49,7 @@ pub type Function {
   pub readonly code: List<Instruction>,
   pub readonly block_count: Size,
   incoming: List<Incoming>,
+  origins: List<Value>,
   internal names: Frozen<Names>,
 }
 
@@ -57,7 +58,18 @@ internal fn assemble(
   take incoming: List<Incoming>,
   block_count: Size,
 ) -> Function {
-  Function { code, block_count, incoming, names: Frozen.of(Names {}) }
+  origins = List.filled_by(code.size, at => Value(at))
+  Function { code, block_count, incoming, origins, names: Frozen.of(Names {}) }
+}
+
+// A new version of this function, with the same blocks and names.
+internal fn Function.with_code(
+  self,
+  take code: List<Instruction>,
+  take incoming: List<Incoming>,
+  take origins: List<Value>,
+) -> Function {
+  Function { code, block_count: @block_count, incoming, origins, names: @names }
 }
 
 pub fn Function.inputs(self, phi: Inputs) -> [Incoming] {
@@ -84,8 +96,11 @@ pub inline fn Function.each_operand<E>(self, instruction: Instruction, visit: fn
   }
 }
 
+// The instruction that this one came from, in the function as it was first built or parsed.
+pub fn Function.origin(self, value: Value) -> Value { @origins[Int(value)] }
+
 pub fn Function.value_name(self, value: Value) -> Text {
-  @names.values.get(value) else "v{Int(value)}"
+  @names.values.get(@origin(value)) else "v{Int(@origin(value))}"
 }
 
 pub fn Function.block_name(self, block: Block) -> Text {

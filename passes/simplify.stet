@@ -1,0 +1,45 @@
+// Replaces each instruction with the cheapest that gets its needed bits right.
+//
+// The choices are made during the backward pass, so that each one passes on what it relies on.
+// Every value of the new function then agrees with the old one's in its needed bits. The known bits
+// describe the old function, and may not hold of the new one.
+
+import ./backward { find_needed }
+import ./forward { find_known }
+import /machine/compact { compact }
+import /machine/ssa { Function, Instruction }
+import /rules/known { Known }
+import /rules/redundancy { keeps_left, keeps_operand, keeps_right }
+
+pub fn simplify(function: Function) -> Function { compact(function, choose_all(function)) }
+
+fn choose_all(function: Function) -> List<Instruction> {
+  known = find_known(function)
+  var chosen = copy function.code
+  _ = find_needed(function, known, (at, needed) => {
+    chosen[at] = cheapest(function.code[at], known[at], needed, known)
+    chosen[at]
+  })
+
+  chosen
+}
+
+fn cheapest(instruction: Instruction, outcome: Known, needed: u64, known: [Known]) -> Instruction {
+  if instruction.is_preset() or not instruction.has_result() { return instruction }
+
+  // This also deletes dead code, which has no needed bits.
+  if needed & ~outcome.mask() == 0 { return :constant(outcome.ones) }
+
+  match instruction {
+    :binary(operator, width, a, b) => {
+      (left, right) = (known[Int(a)], known[Int(b)])
+      if keeps_left(operator, width, left, right, needed) { return :move(a) }
+      if keeps_right(operator, width, left, right, needed) { return :move(b) }
+      instruction
+    }
+    :extract(field, a) if keeps_operand(field, known[Int(a)], needed) => :move(a)
+    :select(condition, a, _) if known[Int(condition)].min() != 0 => :move(a)
+    :select(condition, _, b) if known[Int(condition)].max() == 0 => :move(b)
+    else => instruction
+  }
+}
