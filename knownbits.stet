@@ -72,4 +72,7 @@ pub fn Analysis.known(self, value: Value) -> Known {
 pub fn Analysis.needed(self, value: Value) -> u64 { @needs[Int(value)] }
 
 // Returns a function that stores and returns exactly what this one does, with no more instructions.
-pub fn optimize(function: Function) -> Function { simplify.simplify(function) }
+pub fn optimize(function: Function) -> Function {
+  // A narrowed instruction clears its upper bits, which can make the mask after it needless.
+  simplify.simplify(simplify.simplify(function))
+}

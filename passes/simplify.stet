@@ -9,6 +9,7 @@ import ./forward { find_known }
 import /machine/compact { compact }
 import /machine/ssa { Function, Instruction }
 import /rules/known { Known }
+import /rules/narrowing { narrowest_field, narrowest_width, width_holding, without_sign }
 import /rules/redundancy { keeps_left, keeps_operand, keeps_right }
 
 pub fn simplify(function: Function) -> Function { compact(function, choose_all(function)) }
@@ -30,14 +31,18 @@ fn cheapest(instruction: Instruction, outcome: Known, needed: u64, known: [Known
   // This also deletes dead code, which has no needed bits.
   if needed & ~outcome.mask() == 0 { return :constant(outcome.ones) }
 
+  live = needed & ~outcome.zeros
   match instruction {
     :binary(operator, width, a, b) => {
       (left, right) = (known[Int(a)], known[Int(b)])
       if keeps_left(operator, width, left, right, needed) { return :move(a) }
       if keeps_right(operator, width, left, right, needed) { return :move(b) }
-      instruction
+      simpler = without_sign(operator, width, left, right, needed)
+      :binary(simpler, narrowest_width(simpler, width, left, right, live), a, b)
     }
     :extract(field, a) if keeps_operand(field, known[Int(a)], needed) => :move(a)
+    :extract(field, a) => :extract(narrowest_field(field, live), a)
+    :load(_, address) => :load(width_holding(live), address)
     :select(condition, a, _) if known[Int(condition)].min() != 0 => :move(a)
     :select(condition, _, b) if known[Int(condition)].max() == 0 => :move(b)
     else => instruction
