@@ -10,9 +10,10 @@ import ./machine/interpreter
 import ./machine/operations
 import ./machine/verify
 import ./machine/word
-import ./passes/backward
-import ./passes/forward
-import ./passes/simplify
+import ./passes/backward { find_needed }
+import ./passes/combine { combine }
+import ./passes/forward { find_known }
+import ./passes/simplify { simplify }
 import ./rules/known
 
 pub type Width = word.Width
@@ -55,8 +56,8 @@ pub fn run(
 pub type Analysis { facts: List<Known>, needs: List<u64> }
 
 pub fn analyze(function: Function) -> Analysis {
-  facts = forward.find_known(function)
-  needs = backward.find_needed(function, facts, (at, _) => function.code[at])
+  facts = find_known(function)
+  needs = find_needed(function, facts, (at, _) => function.code[at])
   Analysis { facts, needs }
 }
 
@@ -73,6 +74,7 @@ pub fn Analysis.needed(self, value: Value) -> u64 { @needs[Int(value)] }
 
 // Returns a function that stores and returns exactly what this one does, with no more instructions.
 pub fn optimize(function: Function) -> Function {
-  // A narrowed instruction clears its upper bits, which can make the mask after it needless.
-  simplify.simplify(simplify.simplify(function))
+  // Masks are deleted before they can be merged into a field. The second round then deletes what
+  // the fields replaced, and the masks that a narrowed instruction has made needless.
+  simplify(combine(simplify(function)))
 }

@@ -1,0 +1,50 @@
+// Merges an extraction with the instruction that made its operand. Each rule returns the field that
+// gives the very same result from that instruction's own operand, if there is one.
+
+import /machine/operations { Field, Operator }
+import /machine/word { Position, Width, low_bits, shift_amount }
+
+// The field that an operator extracts when its second operand is a constant.
+pub fn as_field(operator: Operator, width: Width, constant: u64) -> Field? {
+  amount = shift_amount(width, constant)
+  match operator {
+    :shift_right => Field.unsigned(amount, width.bits - amount)
+    :shift_right_signed => Field.signed(amount, width.bits - amount, width)
+    :bit_and => through_mask(Field.unsigned(0, width.bits), constant)
+    else => none
+  }
+}
+
+pub fn through_operator(outer: Field, operator: Operator, width: Width, constant: u64) -> Field? {
+  match operator {
+    :bit_and => through_mask(outer, constant & width.mask)
+    :shift_left =>
+      through_left_shift(try through_mask(outer, width.mask), shift_amount(width, constant))
+    else => through_field(outer, try as_field(operator, width, constant))
+  }
+}
+
+pub fn through_field(outer: Field, inner: Field) -> Field? {
+  field = try through_mask(outer, low_bits(inner.extent))
+  if field.offset + field.length <= inner.length {
+    return Field { ..field, offset: inner.offset + field.offset }
+  }
+
+  // The field ends in copies of the inner one's sign, so it's a sign extension itself.
+  if field.extent is not 8 | 16 | 32 | 64 { return none }
+  start = min(field.offset, inner.length - 1)
+  Field { offset: inner.offset + start, length: inner.length - start, extent: field.extent }
+}
+
+fn through_left_shift(outer: Field, by: Position) -> Field? {
+  if outer.offset < by { return none }
+  Field { ..outer, offset: outer.offset - u8(by) }
+}
+
+// A mask may keep all of the field, or cut off its top, and with it the sign.
+fn through_mask(outer: Field, mask: u64) -> Field? {
+  kept = (mask >> outer.offset) & low_bits(outer.length)
+  length = kept.bit_width()
+  if length == 0 or kept != low_bits(length) { return none }
+  if length == outer.length { outer } else { Field.unsigned(outer.offset, length) }
+}

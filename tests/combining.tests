@@ -1,0 +1,39 @@
+import ./helpers { optimized }
+
+// Returns what's left of instructions that compute r.
+fn combined(body: Str) -> Text { optimized("{body} | return r").trim_suffix(" | return r") }
+
+test combined {
+  "a = shr.64 x, 12 | r = and.64 a, 0x3f" => "r = uextract x, 12, 6"
+  "a = sar.32 x, 12 | r = and.64 0x3f, a" => "r = uextract x, 12, 6"
+  "a = and.64 x, 0xff0 | r = shr.64 a, 4" => "r = uextract x, 4, 8"
+  "a = shl.64 x, 8 | r = shr.64 a, 60"    => "r = uextract x, 52, 4"
+  "a = shl.32 x, 20 | r = sar.32 a, 24"   => "r = sextract.32 x, 4, 8"
+  "a = shl.32 x, 20 | r = sar.64 a, 24"   => "r = uextract x, 4, 8"
+  "a = sar.64 x, 40 | r = sar.64 a, 40"   => "r = sextract.64 x, 63, 1"
+}
+
+test "a signed field that's unpacked in four steps takes one" {
+  steps = "a = shr.64 x, 20 | b = and.64 a, 0xfff | c = shl.64 b, 52 | r = sar.64 c, 52"
+  expect combined(steps) == "r = sextract.64 x, 20, 12"
+}
+
+test "a link that has another use is bypassed, and stays" {
+  shared = "a = sextract.64 x, 4, 8 | store.64 y, a"
+  expect combined("{shared} | r = and.64 a, 0xffff") == "{shared} | r = sextract.16 x, 4, 8"
+}
+
+test "two shifts go altogether if the value was already extended" {
+  expect optimized("a = sar.64 x, 56 | b = shl.64 a, 48 | c = sar.64 b, 48 | return c")
+    == "a = sar.64 x, 56 | return a"
+}
+
+test "what isn't one field is left alone" {
+  body = each(
+    "a = shr.8 x, 2 | r = and.8 a, 5",
+    "a = shl.64 x, 8 | r = shr.64 a, 4",
+    "a = sar.8 x, 4 | r = and.8 a, 63",
+    "a = shr.8 x, y | r = and.8 a, 15",
+  )
+  expect combined(body) == body
+}
