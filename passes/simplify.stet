@@ -5,12 +5,13 @@
 // describe the old function, and may not hold of the new one.
 
 import ./backward { find_needed }
+import ./combine { Extraction, as_extraction }
 import ./forward { find_known }
 import /machine/compact { compact }
 import /machine/ssa { Function, Instruction }
 import /rules/known { Known }
 import /rules/narrowing { narrowest_field, narrowest_width, width_holding, without_sign }
-import /rules/redundancy { keeps_left, keeps_operand, keeps_right }
+import /rules/redundancy { keeps_left, keeps_operand, keeps_right, restores_source }
 
 pub fn simplify(function: Function) -> Function { compact(function, choose_all(function)) }
 
@@ -18,14 +19,15 @@ fn choose_all(function: Function) -> List<Instruction> {
   known = find_known(function)
   var chosen = copy function.code
   _ = find_needed(function, known, (at, needed) => {
-    chosen[at] = cheapest(function.code[at], known[at], needed, known)
+    chosen[at] = cheapest(function.code, known, at, needed)
     chosen[at]
   })
 
   chosen
 }
 
-fn cheapest(instruction: Instruction, outcome: Known, needed: u64, known: [Known]) -> Instruction {
+fn cheapest(code: [Instruction], known: [Known], at: Int, needed: u64) -> Instruction {
+  (instruction, outcome) = (code[at], known[at])
   if instruction.is_preset() or not instruction.has_result() { return instruction }
 
   // This also deletes dead code, which has no needed bits.
@@ -37,6 +39,13 @@ fn cheapest(instruction: Instruction, outcome: Known, needed: u64, known: [Known
       (left, right) = (known[Int(a)], known[Int(b)])
       if keeps_left(operator, width, left, right, needed) { return :move(a) }
       if keeps_right(operator, width, left, right, needed) { return :move(b) }
+      if operator is :shift_left
+          and right.constant() is some(amount)
+          and as_extraction(code, code[Int(a)]) is some(Extraction { field, source })
+          and restores_source(field, width, amount, known[Int(source)], outcome, needed) {
+        return :move(source)
+      }
+
       simpler = without_sign(operator, width, left, right, needed)
       :binary(simpler, narrowest_width(simpler, width, left, right, live), a, b)
     }

@@ -46,3 +46,18 @@ pub fn keeps_operand(field: Field, operand: Known, needed: u64) -> Bool {
   extended = low_bits((needed & ~cleared).bit_width()) & ~low_bits(field.length)
   field.offset == 0 and cleared & ~operand.zeros == 0 and extended & ~operand.repeats == 0
 }
+
+// Whether shifting a field left puts it back where it was in `source`, which has nothing else in
+// the needed bits. `outcome` is what's known of the shift's result.
+pub fn restores_source(
+  field: Field,
+  width: Width,
+  amount: u64,
+  source: Known,
+  outcome: Known,
+  needed: u64,
+) -> Bool {
+  restored = (low_bits(field.length) <<% field.offset) & width.mask
+  shift_amount(width, amount) == field.offset
+    and needed & ~restored & ~(source.zeros & outcome.zeros) == 0
+}

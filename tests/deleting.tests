@@ -30,6 +30,14 @@ test "a sign extension goes if the value is already extended" {
   expect optimized("{start} | d = sextract.64 c, 0, 8 | return d").contains("d = sextract.64")
 }
 
+test "shifting down and back up goes if the low bits were zero or aren't needed" {
+  align = "b = shr.64 a, 3 | c = shl.64 b, 3"
+  expect optimized("a = mul.64 x, 24 | {align} | return c") == "a = mul.64 x, 24 | return a"
+  expect optimized("a = mul.64 x, 12 | {align} | return c").contains(align)
+  expect optimized("a = move x | {align} | d = or.64 c, 7 | return d")
+    == "d = or.64 x, 7 | return d"
+}
+
 test "a field that's packed and never unpacked goes" {
   expect optimized("a = shl.64 x, 16 | b = add.64 a, y | store.16 0, b | return 0")
     == "store.16 0, y | return 0"
