@@ -1,0 +1,153 @@
+// Large functions, in the shapes that could make a pass slow.
+
+import random
+
+import ./generate { random_function }
+import /machine/builder { Builder }
+import /machine/operations { Operator }
+import /machine/ssa { Block, Function, Incoming, Value, entry }
+
+pub type Shape =
+  | unpacking      // One block of fields that are loaded, unpacked and stored.
+  | small_loops    // The same code, with a counted loop around each field.
+  | one_loop       // One loop, whose whole body depends on its counter.
+  | shifting_loop  // One loop, in which each trip makes one more bit needed.
+  | nested_loops
+  | wide_phi    // One phi, with an input from every other block.
+  | phi_chain   // Each phi takes the next one's value, so a fact moves one phi per trip.
+  | mask_chain  // Each mask reads the last, and a field is taken from each.
+  | random
+
+// Returns a function of about `size` instructions, not counting its constants.
+pub fn Shape.build(self, size: Size) -> Function {
+  var writer = Writer.new()
+  match self {
+    :unpacking => for i in 0..size / 8 { writer.unpack(writer.x, i) }
+    :small_loops => for i in 0..size / 13 {
+      counter = writer.open_loop()
+      writer.unpack(counter.phi, i)
+      writer.close_counted_loop(counter)
+    }
+    :one_loop => {
+      counter = writer.open_loop()
+      writer.store(writer.chain(counter.phi, :add, size))
+      writer.close_counted_loop(counter)
+    }
+    :shifting_loop => {
+      rest = writer.open_loop()
+      writer.store(writer.apply(:bit_and, rest.phi, 1))
+      next = writer.apply(:shift_right, writer.chain(rest.phi, :bit_xor, size), 1)
+      writer.close_loop(rest, writer.x, next, writer.y)
+    }
+    :nested_loops => {
+      counters = List.filled_by(size / 5, _ => writer.open_loop())
+      for counter in reverse counters { writer.close_counted_loop(counter) }
+    }
+    :wide_phi => writer.wide_phi(size / 2)
+    :phi_chain => writer.phi_chain(size)
+    :mask_chain => {
+      var masked = writer.x
+      for i in 0..size / 3 {
+        masked = writer.apply(:bit_and, masked, ~(u64(1) << (i % 32)))
+        writer.store(writer.apply(:shift_right, masked, 40))
+      }
+    }
+    :random => {
+      var rng = random.new(1)
+      return random_function(edit rng, size / 20 + 1, 14)
+    }
+  }
+
+  writer.builder.add(:ret(writer.x))
+  (take writer.builder).finish()
+}
+
+type Writer { builder: Builder, block: Block, x: Value, y: Value }
+type Loop { before: Block, top: Block, phi: Value }
+
+fn Writer.new() -> Writer {
+  var builder = Builder.new()
+  (x, y) = (builder.add(:parameter), builder.add(:parameter))
+  Writer { builder, block: entry, x, y }
+}
+
+fn Writer.apply(edit self, operator: Operator, a: Value, constant: u64) -> Value {
+  b = @builder.add(:constant(constant))
+  @builder.add(:binary(operator, :w64, a, b))
+}
+
+fn Writer.store(edit self, value: Value) { @builder.add(:store(:w64, @y, value)) }
+
+fn Writer.start(edit self, block: Block) {
+  @builder.add(:label(block))
+  @block = block
+}
+
+fn Writer.unpack(edit self, base: Value, index: Size) {
+  address = @apply(:add, base, u64(index))
+  word = @builder.add(:load(:w64, address))
+  field = @apply(:bit_and, @apply(:shift_right, word, u64(index % 50)), 0xfff)
+  @store(@apply(:bit_and, @apply(:shift_right_signed, @apply(:shift_left, field, 52), 52), 0xffff))
+}
+
+fn Writer.chain(edit self, first: Value, operator: Operator, size: Size) -> Value {
+  var last = first
+  for i in 0..size { last = @apply(operator, last, u64(i % 2)) }
+  last
+}
+
+fn Writer.open_loop(edit self) -> Loop {
+  (before, top) = (@block, @builder.new_block())
+  @builder.add(:jump(top))
+  @start(top)
+  Loop { before, top, phi: @builder.add_phi() }
+}
+
+fn Writer.branch_back(edit self, condition: Value, top: Block) {
+  after = @builder.new_block()
+  @builder.add(:branch(condition, top, after))
+  @start(after)
+}
+
+fn Writer.set_inputs(edit self, open: Loop, first: Value, next: Value) {
+  inputs = [Incoming { from: open.before, value: first }, Incoming { from: @block, value: next }]
+  @builder.set_inputs(open.phi, inputs)
+}
+
+fn Writer.close_loop(edit self, open: Loop, first: Value, next: Value, condition: Value) {
+  @set_inputs(open, first, next)
+  @branch_back(condition, open.top)
+}
+
+fn Writer.close_counted_loop(edit self, counter: Loop) {
+  zero = @builder.add(:constant(0))
+  next = @apply(:add, counter.phi, 1)
+  more = @builder.add(:binary(:less, :w64, next, @x))
+  @close_loop(counter, zero, next, more)
+}
+
+fn Writer.wide_phi(edit self, input_count: Size) {
+  open = @open_loop()
+  var inputs: List<Incoming> = [Incoming { from: open.before, value: @builder.add(:constant(0)) }]
+  for i in 0..input_count {
+    inputs.push(Incoming { value: @apply(:add, open.phi, u64(i % 4)), from: @block })
+    @branch_back(@x, open.top)
+  }
+
+  @builder.set_inputs(open.phi, inputs)
+  @store(open.phi)
+}
+
+fn Writer.phi_chain(edit self, phi_count: Size) {
+  zero = @builder.add(:constant(0))
+  first = @open_loop()
+  var last = copy first
+  for _ in 0..phi_count {
+    next = @builder.add_phi()
+    @set_inputs(last, zero, next)
+    last.phi = next
+  }
+
+  @store(first.phi)
+  @close_counted_loop(last)
+}
