@@ -18,13 +18,15 @@ pub fn find_needed(
   var needed = List.filled(function.code.size, u64(0)), grown = Worklist.new(needed.size)
 
   // One sweep visits everything, and then the worklist has what a loop added to after its visit.
+  // It counts from the end, so that the latest instruction comes out first.
+  last = needed.size - 1
   var unvisited = needed.size
   loop {
-    at = if unvisited > 0 { unvisited - 1 } else { grown.pop_last() else return needed }
+    at = if unvisited > 0 { unvisited - 1 } else { last - (grown.pop_first() else return needed) }
     unvisited = min(unvisited, at)
     each_need(function, known, choose(at, needed[at]), needed[at], (operand, bits) => {
       source = Int(operand)
-      if source >= unvisited and bits & ~needed[source] != 0 { grown.add(source) }
+      if source >= unvisited and bits & ~needed[source] != 0 { grown.add(last - source) }
       needed[source] |= bits
     })
   }

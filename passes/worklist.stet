@@ -1,7 +1,13 @@
 // A set of positions that gives them back in order. It's a tree of bit sets, in which each bit says
 // whether a word of the level below has any bits, so a call touches 4 words for 16 million items.
 
-pub type Worklist { levels: List<List<u64>> }  // The leaves come first.
+// The leaf that's being emptied is held outside the tree, and comes before all that's in it. So a
+// small loop settles without touching the tree.
+pub type Worklist {
+  levels: List<List<u64>>,  // The leaves come first.
+  held: u64 = 0,
+  held_leaf: Size = 0,
+}
 
 pub fn Worklist.new(capacity: Size) -> Worklist {
   var levels = List<List<u64>>(), size = max(capacity, 1)
@@ -12,33 +18,49 @@ pub fn Worklist.new(capacity: Size) -> Worklist {
   }
 }
 
-pub fn Worklist.add(edit self, position: Size) {
-  var at = position
-  for edit level in @levels {
-    before = level[at / 64]
-    level[at / 64] |= u64(1) << (at % 64)
-    if before != 0 { return }
-    at /= 64
+pub inline fn Worklist.add(edit self, position: Size) {
+  leaf = position / 64
+  if leaf == @held_leaf {
+    @held |= bit_for(position)
+  } else if leaf > @held_leaf {
+    @put_leaf(leaf, bit_for(position))
+  } else {
+    if @held != 0 { @put_leaf(@held_leaf, @held) }
+    (@held_leaf, @held) = (leaf, bit_for(position))
   }
 }
 
-pub fn Worklist.pop_first(edit self) -> Size? { @pop(word => word.trailing_zeros()) }
+pub inline fn Worklist.pop_first(edit self) -> Size? {
+  if @held == 0 { @hold_first_leaf() }
+  if @held == 0 { return none }
+  position = @held_leaf * 64 + @held.trailing_zeros()
+  @held &= @held - 1
+  position
+}
 
-pub fn Worklist.pop_last(edit self) -> Size? { @pop(word => word.bit_width() - 1) }
+fn Worklist.put_leaf(edit self, leaf: Size, leaf_bits: u64) {
+  var at = leaf, bits = leaf_bits
+  for edit level in @levels {
+    before = level[at]
+    level[at] |= bits
+    if before != 0 { return }
+    (at, bits) = (at / 64, bit_for(at))
+  }
+}
 
-fn Worklist.pop(edit self, choose_bit: fn(u64) -> Int) -> Size? {
-  var position: Size = 0
-  for level in reverse @levels {
-    if level[position] == 0 { return none }
-    position = position * 64 + choose_bit(level[position])
+fn Worklist.hold_first_leaf(edit self) {
+  var at: Size = 0
+  for level in reverse @levels[1..] {
+    if level[at] == 0 { return }
+    at = at * 64 + level[at].trailing_zeros()
   }
 
-  var at = position
-  for edit level in @levels {
-    level[at / 64] &= ~(u64(1) << (at % 64))
+  (@held_leaf, @held) = (at, replace(edit @levels[0][at], 0))
+  for edit level in @levels[1..] {
+    level[at / 64] &= ~bit_for(at)
     if level[at / 64] != 0 { break }
     at /= 64
   }
-
-  position
 }
+
+fn bit_for(position: Size) -> u64 { u64(1) << (position % 64) }

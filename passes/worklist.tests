@@ -1,4 +1,4 @@
-type Step = add(u16) | pop_first | pop_last
+type Step = add(u16) | pop_first
 
 test "a worklist agrees with a plain list" (steps: List<Step>) {
   var worklist = Worklist.new(1 << 16), plain = List<Size>()
@@ -9,8 +9,8 @@ test "a worklist agrees with a plain list" (steps: List<Step>) {
       continue
     }
 
-    expected = if step is :pop_first { plain.min() } else { plain.max() }
-    popped = if step is :pop_first { worklist.pop_first() } else { worklist.pop_last() }
+    expected = plain.min()
+    popped = worklist.pop_first()
     expect popped == expected
     plain.retain(position => position != expected)
   }
@@ -21,5 +21,5 @@ test "the last position fits, at the edges of each level" {
   var worklist = Worklist.new(capacity)
   worklist.add(capacity - 1)
   expect worklist.pop_first() == capacity - 1
-  expect worklist.pop_last() is none
+  expect worklist.pop_first() is none
 }
