@@ -46,6 +46,9 @@ fn both(bits: u64) -> Needs { Needs { left: bits, right: bits } }
 // Adds the bits whose carries can reach a wanted one. They run down to the first bit of `stops`,
 // where the carry out doesn't depend on the carry in. Reversed, that run is itself a carry.
 fn with_carries(wanted: u64, stops: u64) -> u64 {
+  claim wanted & ~result == 0
+  claim ((wanted | (result & ~stops)) >> 1) & ~result == 0
+
   starts = wanted.reverse_bits()
   passes = (~stops).reverse_bits() | starts
   (((passes +% starts) ^ passes) | starts).reverse_bits()

@@ -113,6 +113,31 @@ fn equal(a: Known, b: Known) -> Known {
 }
 
 fn less(a: Known, b: Known) -> Known {
+  claim every x: u64 {
+    every y: u64 {
+      if a.admits(x) and b.admits(y) { result.admits(u64(x < y)) }
+    }
+  }
+
   if a.max() < b.min() { return exactly(1) }
   if a.min() >= b.max() { exactly(0) } else { at_most(1) }
+}
+
+pub proof fn sum_is_right(a: Known, b: Known, x: u64, y: u64, carry: Bool) {
+  require a.admits(x), b.admits(y)
+  claim sum(a, b, carry).admits(x +% y +% u64(carry))
+
+  spec total = x +% y +% u64(carry)
+  spec known = sum(a, b, carry)
+  spec repeats = a.repeats & b.repeats & ~1
+  prove total & known.zeros == 0 by bits
+  prove total & known.ones == known.ones by bits
+  prove (total ^ (total <<% 1)) & (repeats & (repeats <<% 1)) == 0 by bits
+  masks_admit(known.zeros, known.ones, repeats & (repeats <<% 1), total)
+  prove known == from_masks(known.zeros, known.ones, repeats & (repeats <<% 1))
+}
+
+proof fn masks_admit(zeros: u64, ones: u64, repeats: u64, word: u64) {
+  require word & zeros == 0, word & ones == ones, (word ^ (word <<% 1)) & repeats == 0
+  claim from_masks(zeros, ones, repeats).admits(word) by bits
 }

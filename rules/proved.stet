@@ -1,0 +1,240 @@
+// The laws of single instructions, for every width, fact and word.
+
+import ./known { Known }
+import ./narrowing { narrowest_width }
+import ./needs { operand_needs }
+import ./redundancy { keeps_left, keeps_operand, keeps_right }
+import ./results { known_choice, known_result, sum_is_right }
+import /machine/operations { Field, Operator }
+import /machine/word { BitCount, Width, low_bits, shift_amount, sign_extend }
+
+// Two operands, x and y, and what's known of each.
+pub data Operands { x: u64, y: u64, a: Known, b: Known } where a.admits(x) and b.admits(y)
+
+// The rules for products, quotients and shifts are left to the tests.
+spec fn is_covered(operator: Operator) -> Bool {
+  operator is :add | :subtract | :bit_and | :bit_or | :bit_xor | :equal | :less | :less_signed
+}
+
+fn fits_known(operator: Operator, width: Width, o: Operands) -> Bool {
+  known_result(operator, width, o.a, o.b).admits(operator.apply(width, o.x, o.y))
+}
+
+pub proof fn known_bits_are_right(operator: Operator, width: Width, o: Operands) {
+  require is_covered(operator)
+  claim fits_known(operator, width, o)
+
+  spec (x, y) = (o.x & width.mask, o.y & width.mask)
+  prove low_bits(width.bits) == width.mask
+  prove o.a.truncate(width.bits).admits(x)
+  prove o.b.truncate(width.bits).admits(y)
+  prove o.b.truncate(width.bits).invert().admits(~y)
+  prove x +% ~y +% 1 == x -% y
+  match operator {
+    :add => {
+      sum_is_right(o.a.truncate(width.bits), o.b.truncate(width.bits), x, y, false)
+      prove fits_known(:add, width, o)
+    }
+    :subtract => {
+      sum_is_right(o.a.truncate(width.bits), o.b.truncate(width.bits).invert(), x, ~y, true)
+      prove fits_known(:subtract, width, o)
+    }
+    :bit_and => prove fits_known(:bit_and, width, o) by bits
+    :bit_or => prove fits_known(:bit_or, width, o) by bits
+    :bit_xor => prove fits_known(:bit_xor, width, o) by bits
+    :equal => prove fits_known(:equal, width, o) by bits
+    :less => prove fits_known(:less, width, o)
+    else => prove fits_known(:less_signed, width, o) by bits
+  }
+}
+
+pub proof fn known_bits_of_a_select_are_right(condition: Known, tested: u64, o: Operands) {
+  require condition.admits(tested)
+  claim known_choice(condition, o.a, o.b).admits(if tested != 0 { o.x } else { o.y })
+}
+
+// Other words that are used in place of the operands, and the bits of the result that are needed.
+pub data Change { x: u64, y: u64, needed: u64 }
+
+fn needs_suffice(operator: Operator, width: Width, o: Operands, new: Change) -> Bool {
+  needs = operand_needs(operator, width, o.a, o.b, new.needed)
+  if (o.x ^ new.x) & needs.left != 0 or (o.y ^ new.y) & needs.right != 0 { return true }
+  (operator.apply(width, o.x, o.y) ^ operator.apply(width, new.x, new.y)) & new.needed == 0
+}
+
+pub proof fn unneeded_bits_do_not_matter(
+  operator: Operator,
+  width: Width,
+  o: Operands,
+  new: Change,
+) {
+  require is_covered(operator)
+  claim needs_suffice(operator, width, o, new)
+
+  match operator {
+    :add => sum_needs_suffice(width, o, new)
+    :subtract => difference_needs_suffice(width, o, new)
+    :bit_and | :bit_or => mask_needs_suffice(width, o, new)
+    :bit_xor => prove needs_suffice(:bit_xor, width, o, new) by bits
+    :equal => prove needs_suffice(:equal, width, o, new) by bits
+    :less => prove needs_suffice(:less, width, o, new) by bits
+    else => prove needs_suffice(:less_signed, width, o, new) by bits
+  }
+}
+
+proof fn sum_needs_suffice(width: Width, o: Operands, new: Change) {
+  claim needs_suffice(:add, width, o, new)
+
+  spec wanted = new.needed & width.mask
+  spec needs = operand_needs(:add, width, o.a, o.b, new.needed)
+  spec stops = (o.a.zeros & o.b.zeros) | (o.a.ones & o.b.ones)
+  prove needs.right == needs.left and wanted & ~needs.left == 0
+  prove ((wanted | (needs.left & ~stops)) >> 1) & ~needs.left == 0
+  prove (o.x ^ o.y) & stops == 0
+  if (o.x ^ new.x) & needs.left == 0 and (o.y ^ new.y) & needs.left == 0 {
+    carries_stay_inside(o.x, o.y, new.x, new.y, wanted, needs.left, stops)
+    prove ((o.x +% o.y) ^ (new.x +% new.y)) & wanted == 0
+    high_bits_are_ignored(width, o.x, o.y)
+    high_bits_are_ignored(width, new.x, new.y)
+    masks_combine(o.x +% o.y, new.x +% new.y, width.mask, new.needed)
+  }
+}
+
+proof fn difference_needs_suffice(width: Width, o: Operands, new: Change) {
+  claim needs_suffice(:subtract, width, o, new)
+
+  spec wanted = new.needed & width.mask
+  spec needs = operand_needs(:subtract, width, o.a, o.b, new.needed)
+  spec stops = (o.a.zeros & o.b.ones) | (o.a.ones & o.b.zeros)
+  prove needs.right == needs.left and wanted & ~needs.left == 0
+  prove ((wanted | (needs.left & ~stops)) >> 1) & ~needs.left == 0
+  prove ~(o.x ^ o.y) & stops == 0
+  if (o.x ^ new.x) & needs.left == 0 and (o.y ^ new.y) & needs.left == 0 {
+    carries_stay_inside(o.x, o.y, new.x, new.y, wanted, needs.left, stops)
+    prove ((o.x -% o.y) ^ (new.x -% new.y)) & wanted == 0
+    high_bits_are_ignored(width, o.x, o.y)
+    high_bits_are_ignored(width, new.x, new.y)
+    masks_combine(o.x -% o.y, new.x -% new.y, width.mask, new.needed)
+  }
+}
+
+// If `kept` has every bit from which a carry can reach a wanted one, the other bits don't matter.
+proof fn carries_stay_inside(
+  x: u64,
+  y: u64,
+  new_x: u64,
+  new_y: u64,
+  wanted: u64,
+  kept: u64,
+  stops: u64,
+) {
+  require wanted & ~kept == 0, ((wanted | (kept & ~stops)) >> 1) & ~kept == 0
+  require (x ^ new_x) & kept == 0, (y ^ new_y) & kept == 0
+  claim if (x ^ y) & stops == 0 { ((x +% y) ^ (new_x +% new_y)) & wanted == 0 } by bits
+  claim if ~(x ^ y) & stops == 0 { ((x -% y) ^ (new_x -% new_y)) & wanted == 0 } by bits
+}
+
+proof fn high_bits_are_ignored(width: Width, x: u64, y: u64) {
+  claim Operator.add.apply(width, x, y) == (x +% y) & width.mask by bits
+  claim Operator.subtract.apply(width, x, y) == (x -% y) & width.mask by bits
+}
+
+proof fn masks_combine(x: u64, y: u64, mask: u64, needed: u64) {
+  claim ((x & mask) ^ (y & mask)) & needed == (x ^ y) & (needed & mask) by bits
+}
+
+proof fn mask_needs_suffice(width: Width, o: Operands, new: Change) {
+  claim needs_suffice(:bit_and, width, o, new) by bits
+  claim needs_suffice(:bit_or, width, o, new) by bits
+}
+
+fn can_delete(operator: Operator, width: Width, o: Operands, needed: u64) -> Bool {
+  answer = operator.apply(width, o.x, o.y)
+  (not keeps_left(operator, width, o.a, o.b, needed) or (answer ^ o.x) & needed == 0)
+    and (not keeps_right(operator, width, o.a, o.b, needed) or (answer ^ o.y) & needed == 0)
+}
+
+pub proof fn deleting_changes_no_needed_bit(
+  operator: Operator,
+  width: Width,
+  o: Operands,
+  needed: u64,
+) {
+  require is_covered(operator)
+  claim can_delete(operator, width, o, needed)
+
+  match operator {
+    :add => prove can_delete(:add, width, o, needed) by bits
+    :subtract => prove can_delete(:subtract, width, o, needed) by bits
+    :bit_and => prove can_delete(:bit_and, width, o, needed) by bits
+    :bit_or => prove can_delete(:bit_or, width, o, needed) by bits
+    :bit_xor => prove can_delete(:bit_xor, width, o, needed) by bits
+    else => {}
+  }
+}
+
+pub proof fn deleting_an_extension_changes_no_needed_bit(
+  field: Field,
+  known: Known,
+  x: u64,
+  needed: u64,
+) {
+  require known.admits(x), keeps_operand(field, known, needed)
+  claim (field.extract(x) ^ x) & needed == 0
+
+  spec inside = low_bits(field.extent)
+  spec top = (needed & ~(needed & ~inside)).bit_width()
+  spec extended = sign_extend(x, field.length)
+  prove field.extract(x) == extended & inside
+  prove needed & ~inside & x == 0
+  prove needed & inside & ~low_bits(top) == 0
+  prove (x ^ (x <<% 1)) & low_bits(top) & ~low_bits(field.length) == 0
+  repeats_are_an_extension(x, field.length, top)
+  prove ((extended & inside) ^ x) & needed == 0
+}
+
+proof fn repeats_are_an_extension(x: u64, length: BitCount, top: BitCount) {
+  require length > 0
+  claim if (x ^ (x <<% 1)) & low_bits(top) & ~low_bits(length) == 0 {
+    (sign_extend(x, length) ^ x) & low_bits(top) == 0
+  }
+
+  spec y = sign_extend(x, length)
+  prove (y ^ x) & low_bits(length) == 0 by bits
+  prove (y ^ (y <<% 1)) & ~low_bits(length) == 0 by bits
+}
+
+// `zeros` is any set of bits that are known to be zero in the result.
+fn can_narrow(operator: Operator, width: Width, o: Operands, needed: u64, zeros: u64) -> Bool {
+  answer = operator.apply(width, o.x, o.y)
+  narrower = narrowest_width(operator, width, o.a, o.b, needed & ~zeros)
+  answer & zeros != 0 or (operator.apply(narrower, o.x, o.y) ^ answer) & needed == 0
+}
+
+pub proof fn narrowing_changes_no_needed_bit(
+  operator: Operator,
+  width: Width,
+  o: Operands,
+  needed: u64,
+  zeros: u64,
+) {
+  require is_covered(operator)
+  claim can_narrow(operator, width, o, needed, zeros)
+
+  match operator {
+    :add => prove can_narrow(:add, width, o, needed, zeros) by bits
+    :subtract => prove can_narrow(:subtract, width, o, needed, zeros) by bits
+    :bit_and => prove can_narrow(:bit_and, width, o, needed, zeros) by bits
+    :bit_or => prove can_narrow(:bit_or, width, o, needed, zeros) by bits
+    :bit_xor => prove can_narrow(:bit_xor, width, o, needed, zeros) by bits
+    :equal => prove can_narrow(:equal, width, o, needed, zeros) by bits
+    :less => prove can_narrow(:less, width, o, needed, zeros) by bits
+    else => signed_comparison_narrows(width, o.a, o.b, o.x, o.y, needed & ~zeros)
+  }
+}
+
+proof fn signed_comparison_narrows(width: Width, a: Known, b: Known, x: u64, y: u64, live: u64) {
+  require a.admits(x), b.admits(y)
+  claim Operator.less_signed.apply(narrowest_width(:less_signed, width, a, b, live), x, y)
+    == Operator.less_signed.apply(width, x, y) by bits
+}
