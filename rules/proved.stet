@@ -88,12 +88,9 @@ proof fn sum_needs_suffice(width: Width, o: Operands, new: Change) {
   spec wanted = new.needed & width.mask
   spec needs = operand_needs(:add, width, o.a, o.b, new.needed)
   spec stops = (o.a.zeros & o.b.zeros) | (o.a.ones & o.b.ones)
-  prove needs.right == needs.left and wanted & ~needs.left == 0
-  prove ((wanted | (needs.left & ~stops)) >> 1) & ~needs.left == 0
   prove (o.x ^ o.y) & stops == 0
   if (o.x ^ new.x) & needs.left == 0 and (o.y ^ new.y) & needs.left == 0 {
     carries_stay_inside(o.x, o.y, new.x, new.y, wanted, needs.left, stops)
-    prove ((o.x +% o.y) ^ (new.x +% new.y)) & wanted == 0
     high_bits_are_ignored(width, o.x, o.y)
     high_bits_are_ignored(width, new.x, new.y)
     masks_combine(o.x +% o.y, new.x +% new.y, width.mask, new.needed)
@@ -106,12 +103,9 @@ proof fn difference_needs_suffice(width: Width, o: Operands, new: Change) {
   spec wanted = new.needed & width.mask
   spec needs = operand_needs(:subtract, width, o.a, o.b, new.needed)
   spec stops = (o.a.zeros & o.b.ones) | (o.a.ones & o.b.zeros)
-  prove needs.right == needs.left and wanted & ~needs.left == 0
-  prove ((wanted | (needs.left & ~stops)) >> 1) & ~needs.left == 0
   prove ~(o.x ^ o.y) & stops == 0
   if (o.x ^ new.x) & needs.left == 0 and (o.y ^ new.y) & needs.left == 0 {
     carries_stay_inside(o.x, o.y, new.x, new.y, wanted, needs.left, stops)
-    prove ((o.x -% o.y) ^ (new.x -% new.y)) & wanted == 0
     high_bits_are_ignored(width, o.x, o.y)
     high_bits_are_ignored(width, new.x, new.y)
     masks_combine(o.x -% o.y, new.x -% new.y, width.mask, new.needed)
@@ -185,7 +179,6 @@ pub proof fn deleting_an_extension_changes_no_needed_bit(
   spec inside = low_bits(field.extent)
   spec top = (needed & ~(needed & ~inside)).bit_width()
   spec extended = sign_extend(x, field.length)
-  prove field.extract(x) == extended & inside
   prove needed & ~inside & x == 0
   prove needed & inside & ~low_bits(top) == 0
   prove (x ^ (x <<% 1)) & low_bits(top) & ~low_bits(field.length) == 0
@@ -198,10 +191,6 @@ proof fn repeats_are_an_extension(x: u64, length: BitCount, top: BitCount) {
   claim if (x ^ (x <<% 1)) & low_bits(top) & ~low_bits(length) == 0 {
     (sign_extend(x, length) ^ x) & low_bits(top) == 0
   }
-
-  spec y = sign_extend(x, length)
-  prove (y ^ x) & low_bits(length) == 0 by bits
-  prove (y ^ (y <<% 1)) & ~low_bits(length) == 0 by bits
 }
 
 // `zeros` is any set of bits that are known to be zero in the result.

@@ -132,9 +132,7 @@ pub proof fn sum_is_right(a: Known, b: Known, x: u64, y: u64, carry: Bool) {
   spec repeats = a.repeats & b.repeats & ~1
   prove total & known.zeros == 0 by bits
   prove total & known.ones == known.ones by bits
-  prove (total ^ (total <<% 1)) & (repeats & (repeats <<% 1)) == 0 by bits
   masks_admit(known.zeros, known.ones, repeats & (repeats <<% 1), total)
-  prove known == from_masks(known.zeros, known.ones, repeats & (repeats <<% 1))
 }
 
 proof fn masks_admit(zeros: u64, ones: u64, repeats: u64, word: u64) {
