@@ -1,3 +1,4 @@
+import arrays
 import ./word { all_bits }
 
 test "an operator reads only its width, and clears the rest of its result" {
@@ -37,4 +38,30 @@ test "a field is moved down and extended" {
   expect Field.signed(4, 7, :w32).extract(0xabcd) == 0x3c
   expect Field.signed(63, 1, :w64).extract(all_bits) == all_bits
   expect Field.unsigned(0, 64).extract(all_bits) == all_bits
+}
+
+// The proofs take these definitions on trust, so they're compared with ones that share no helper.
+test "every field agrees with picking its bits one at a time" (word: u64) {
+  length = each(1..=64)
+  for extent in [length, 8, 16, 32, 64] {
+    if extent < length { continue }
+    for offset in 0..=64 - length {
+      var expected = u64(0)
+      for at in 0..extent {
+        expected |= ((word >> (offset + min(at, length - 1))) & 1) << at
+      }
+
+      field = Field { offset: u8(offset), length: u8(length), extent: u8(extent) }
+      expect field.extract(word) == expected
+    }
+  }
+}
+
+test "signed operators agree with exact arithmetic" (width: Width, x: u64, y: u64) {
+  modulus = i128(1) << width.bits
+  [a, b] = arrays.map([x, y], word => (i128(word) + modulus / 2) % modulus - modulus / 2)
+  shifted = a >> Int(y % u64(width.bits))
+  expect Operator.less_signed.apply(width, x, y) == u64(a < b)
+  expect Operator.shift_right_signed.apply(width, x, y) == u64((shifted + modulus) % modulus)
+  expect Operator.subtract.apply(width, x, y) == u64((a - b + modulus) % modulus)
 }
