@@ -106,3 +106,18 @@ pub fn Known.extract(self, field: Field) -> Known {
 
   @shift_right(field.offset).sign_extend(field.length).truncate(field.extent)
 }
+
+// Prints the bits from the highest down, with = for an unknown bit that repeats the one below it.
+pub Known is Shown {
+  fn text(self) -> Text {
+    var pattern = ""
+    for at in reverse 0..64 {
+      bit = u64(1) << at
+      known_value = if @ones & bit != 0 { "1" } else { "0" }
+      unknown_value = if @repeats & bit != 0 { "=" } else { "?" }
+      pattern.add(if @mask() & bit != 0 { known_value } else { unknown_value })
+    }
+
+    pattern
+  }
+}
