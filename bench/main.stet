@@ -3,7 +3,7 @@
 
 import knownbits
 
-import /testing/shapes { Shape }
+import ../testing/shapes { Shape }
 
 fn main() -> u8 {
   size = match Env.args() {

@@ -1,10 +1,10 @@
 // Pushes the set of needed bits backward, from what a function stores, tests and returns.
 
 import ./worklist { Worklist }
-import /machine/ssa { Function, Instruction, Value }
-import /machine/word { all_bits }
-import /rules/known { Known }
-import /rules/needs { field_needs, operand_needs }
+import ../machine/ssa { Function, Instruction, Value }
+import ../machine/word { all_bits }
+import ../rules/known { Known }
+import ../rules/needs { field_needs, operand_needs }
 
 // Returns the needed bits of each instruction's result.
 //

@@ -1,9 +1,9 @@
 import random
 
 import ./forward { find_known }
-import /machine/parser { parse }
-import /testing/generate { random_function }
-import /testing/trials { random_trial }
+import ../machine/parser { parse }
+import ../testing/generate { random_function }
+import ../testing/trials { random_trial }
 
 fn needed_as_written(function: Function) -> List<u64> {
   find_needed(function, find_known(function), (at, _) => function.code[at])

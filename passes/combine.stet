@@ -1,11 +1,11 @@
 // Turns chains of shifts, masks and extractions into single extractions. No value changes, and the
 // instructions that are bypassed are left for simplify.stet to delete.
 
-import /machine/compact { compact }
-import /machine/operations { Field, Operator }
-import /machine/ssa { Function, Instruction, Value }
-import /machine/word { Width }
-import /rules/fields { as_field, through_field, through_operator }
+import ../machine/compact { compact }
+import ../machine/operations { Field, Operator }
+import ../machine/ssa { Function, Instruction, Value }
+import ../machine/word { Width }
+import ../rules/fields { as_field, through_field, through_operator }
 
 // A chain's earlier links have already been merged, so a real one is seldom more than two deep.
 // Without a limit, many reads of a long chain of masks would take quadratic time.

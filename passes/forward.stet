@@ -3,9 +3,9 @@
 import graph { Graph }
 
 import ./worklist { Worklist }
-import /machine/ssa { Function, Instruction }
-import /rules/known { Known, exactly, from_masks, unknown, unreached }
-import /rules/results { known_choice, known_result }
+import ../machine/ssa { Function, Instruction }
+import ../rules/known { Known, exactly, from_masks, unknown, unreached }
+import ../rules/results { known_choice, known_result }
 
 // Returns what's known of each instruction's result.
 //

@@ -1,8 +1,8 @@
 import random
 
-import /machine/parser { parse }
-import /testing/generate { random_function }
-import /testing/trials { random_trial }
+import ../machine/parser { parse }
+import ../testing/generate { random_function }
+import ../testing/trials { random_trial }
 
 fn known_in(text: Str, name: Str) -> Known {
   function = parse(text)

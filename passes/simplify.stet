@@ -7,11 +7,11 @@
 import ./backward { find_needed }
 import ./combine { Extraction, as_extraction }
 import ./forward { find_known }
-import /machine/compact { compact }
-import /machine/ssa { Function, Instruction }
-import /rules/known { Known }
-import /rules/narrowing { narrowest_field, narrowest_width, width_holding, without_sign }
-import /rules/redundancy { keeps_left, keeps_operand, keeps_right, restores_source }
+import ../machine/compact { compact }
+import ../machine/ssa { Function, Instruction }
+import ../rules/known { Known }
+import ../rules/narrowing { narrowest_field, narrowest_width, width_holding, without_sign }
+import ../rules/redundancy { keeps_left, keeps_operand, keeps_right, restores_source }
 
 pub fn simplify(function: Function) -> Function { compact(function, choose_all(function)) }
 

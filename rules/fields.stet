@@ -1,8 +1,8 @@
 // Merges an extraction with the instruction that made its operand. Each rule returns the field that
 // gives the very same result from that instruction's own operand, if there is one.
 
-import /machine/operations { Field, Operator }
-import /machine/word { Position, Width, low_bits, shift_amount }
+import ../machine/operations { Field, Operator }
+import ../machine/word { Position, Width, low_bits, shift_amount }
 
 // The field that an operator extracts when its second operand is a constant.
 pub fn as_field(operator: Operator, width: Width, constant: u64) -> Field? {

@@ -1,6 +1,6 @@
 import random
 
-import /testing/generate { pick, random_field, random_word }
+import ../testing/generate { pick, random_field, random_word }
 
 // Each bit of these results is zero or a copy of one bit of the input. So two of them that agree on
 // these words agree on all.

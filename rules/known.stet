@@ -1,7 +1,7 @@
 // What's known about the bits of one value, for every input.
 
-import /machine/operations { Field }
-import /machine/word { BitCount, Position, Width, all_bits, low_bits, shift_signed, sign_extend }
+import ../machine/operations { Field }
+import ../machine/word { BitCount, Position, Width, all_bits, low_bits, shift_signed, sign_extend }
 
 // A bit of `repeats` says that the value's bit there equals the one below it, or for bit 0, that
 // it's zero. That's how a value is known to be sign-extended when its sign isn't known.

@@ -2,8 +2,8 @@
 
 import ./known { Known }
 import ./needs { shifted_needs }
-import /machine/operations { Field, Operator }
-import /machine/word { Width, low_bits, shift_amount }
+import ../machine/operations { Field, Operator }
+import ../machine/word { Width, low_bits, shift_amount }
 
 // `live` is the needed bits of the result, less those that are known to be zero. A narrower
 // instruction gets those right for free, by clearing the rest of its result.

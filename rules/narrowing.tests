@@ -1,7 +1,7 @@
 import random
 
 import ./samples { random_fact }
-import /testing/generate { random_field, random_word }
+import ../testing/generate { random_field, random_word }
 
 test "a narrowed operator gets the needed bits right" (seed: u32) {
   var rng = random.new(seed)

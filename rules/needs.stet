@@ -5,8 +5,8 @@
 // dropped because the other made it redundant.
 
 import ./known { Known }
-import /machine/operations { Field, Operator }
-import /machine/word { Position, Width, low_bits, shift_amount }
+import ../machine/operations { Field, Operator }
+import ../machine/word { Position, Width, low_bits, shift_amount }
 
 pub data Needs { left: u64, right: u64 }
 

@@ -2,7 +2,7 @@ import random
 
 import ./known { exactly, from_masks, unknown }
 import ./samples { random_fact }
-import /testing/generate { pick, random_field, random_word }
+import ../testing/generate { pick, random_field, random_word }
 
 test "changing the bits that an operator doesn't need changes no needed bit" (seed: u32) {
   var rng = random.new(seed)

@@ -5,8 +5,8 @@ import ./narrowing { narrowest_width }
 import ./needs { operand_needs }
 import ./redundancy { keeps_left, keeps_operand, keeps_right }
 import ./results { known_choice, known_result, sum_is_right }
-import /machine/operations { Field, Operator }
-import /machine/word { BitCount, Width, low_bits, shift_amount, sign_extend }
+import ../machine/operations { Field, Operator }
+import ../machine/word { BitCount, Width, low_bits, shift_amount, sign_extend }
 
 // Two operands, x and y, and what's known of each.
 pub data Operands { x: u64, y: u64, a: Known, b: Known } where a.admits(x) and b.admits(y)

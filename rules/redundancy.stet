@@ -1,8 +1,8 @@
 // Says when an instruction leaves all the needed bits just as they are in one of its operands.
 
 import ./known { Known }
-import /machine/operations { Field, Operator }
-import /machine/word { Width, low_bits, shift_amount }
+import ../machine/operations { Field, Operator }
+import ../machine/word { Width, low_bits, shift_amount }
 
 pub fn keeps_left(
   operator: Operator,

@@ -1,7 +1,7 @@
 import random
 
 import ./samples { random_fact }
-import /testing/generate { random_field, random_word }
+import ../testing/generate { random_field, random_word }
 
 test "an operand can stand in for a redundant instruction" (seed: u32) {
   var rng = random.new(seed)

@@ -1,8 +1,8 @@
 // The forward rules: what's known of an operator's result, given what's known of its operands.
 
 import ./known { Known, exactly, from_masks, unknown, unreached }
-import /machine/operations { Operator }
-import /machine/word { Position, Width, low_bits, shift_amount, shift_signed }
+import ../machine/operations { Operator }
+import ../machine/word { Position, Width, low_bits, shift_amount, shift_signed }
 
 pub fn known_result(operator: Operator, width: Width, left: Known, right: Known) -> Known {
   a = left.truncate(width.bits)

@@ -1,7 +1,7 @@
 import random
 
 import ./samples { random_fact }
-import /testing/generate { random_word }
+import ../testing/generate { random_word }
 
 test "a result fits what's known of it" (seed: u32) {
   var rng = random.new(seed)

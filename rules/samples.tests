@@ -3,8 +3,8 @@
 import random { Rng }
 
 import ./known { Known, exactly, from_masks }
-import /machine/word { all_bits }
-import /testing/generate { random_word }
+import ../machine/word { all_bits }
+import ../testing/generate { random_word }
 
 // Returns a true fact about a word, which may say anything from nothing to everything.
 pub fn random_fact(edit rng: Rng, word: u64) -> Known {

@@ -3,7 +3,7 @@
 
 import knownbits { Function, Memory, Store }
 
-import /testing/shapes { Shape }
+import ../testing/shapes { Shape }
 
 const size = 300_000
 const time_limit = 30s

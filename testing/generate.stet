@@ -6,10 +6,10 @@
 import graph { Graph }
 import random { Rng }
 
-import /machine/builder { Builder }
-import /machine/operations { Field, Operator }
-import /machine/ssa { Block, Function, Incoming, Instruction, Value }
-import /machine/word { Width, low_bits, sign_extend }
+import ../machine/builder { Builder }
+import ../machine/operations { Field, Operator }
+import ../machine/ssa { Block, Function, Incoming, Instruction, Value }
+import ../machine/word { Width, low_bits, sign_extend }
 
 pub const parameter_count = 4
 

@@ -1,4 +1,4 @@
-import /machine/parser { parse }
+import ../machine/parser { parse }
 
 test "a random function is well formed, and reads back from its text" (seed: u32) {
   var rng = random.new(seed)

@@ -3,9 +3,9 @@
 import random
 
 import ./generate { random_function }
-import /machine/builder { Builder }
-import /machine/operations { Operator }
-import /machine/ssa { Block, Function, Incoming, Value, entry }
+import ../machine/builder { Builder }
+import ../machine/operations { Operator }
+import ../machine/ssa { Block, Function, Incoming, Value, entry }
 
 pub type Shape =
   | unpacking      // One block of fields that are loaded, unpacked and stored.

@@ -3,8 +3,8 @@
 import random { Rng }
 
 import ./generate { random_word }
-import /machine/interpreter { Memory, Store, run_with }
-import /machine/ssa { Function, Value }
+import ../machine/interpreter { Memory, Store, run_with }
+import ../machine/ssa { Function, Value }
 
 // A random function may never return. The passes keep every jump, so two versions of one that are
 // stopped after the same number of jumps have to have stored the same.

@@ -2,9 +2,9 @@ import random
 
 import knownbits
 
-import /machine/verify { verify }
-import /testing/generate { random_function }
-import /testing/trials { random_trial }
+import ../machine/verify { verify }
+import ../testing/generate { random_function }
+import ../testing/trials { random_trial }
 
 test "an optimized function stores and returns exactly what it did before" (seed: u32) {
   var rng = random.new(seed)
