@@ -20,3 +20,21 @@ test "an operand can stand in for a redundant instruction" (seed: u32) {
     }
   }
 }
+
+test "a source can stand in for a field that's shifted back" (
+  seed: u32,
+  width: Width,
+  field_width: Width,
+) {
+  var rng = random.new(seed)
+  for _ in 0..500 {
+    (field, x, needed) =
+      (random_field(edit rng, field_width), random_word(edit rng), random_word(edit rng))
+    amount = if rng.chance(0.8) { u64(field.offset) } else { random_word(edit rng) }
+    answer = Operator.shift_left.apply(width, field.extract(x), amount)
+    (source, outcome) = (random_fact(edit rng, x), random_fact(edit rng, answer))
+    if restores_source(field, width, amount, source, outcome, needed) {
+      expect x & needed == answer & needed
+    }
+  }
+}

@@ -16,7 +16,7 @@ pub const parameter_count = 4
 // The values that an instruction can choose from. Each result takes the place of one.
 type Registers = [Value; parameter_count]
 
-type PendingPhi { value: Value, block: Size, register: Size }
+type PendingPhi { value: Value, block: Size }
 
 pub fn random_function(edit rng: Rng, block_count: Size, block_size: Size) -> Function {
   require block_count > 0
@@ -34,7 +34,7 @@ pub fn random_function(edit rng: Rng, block_count: Size, block_size: Size) -> Fu
       registers = at_end[if above < block { above } else { 0 }]
       for register in 0..rng.below(parameter_count + 1) {
         registers[register] = builder.add_phi()
-        phis.push(PendingPhi { value: registers[register], block, register })
+        phis.push(PendingPhi { value: registers[register], block })
       }
     }
 
@@ -51,7 +51,7 @@ pub fn random_function(edit rng: Rng, block_count: Size, block_size: Size) -> Fu
   predecessors = flow.reversed()
   for phi in phis {
     inputs = predecessors.successors(phi.block)
-      .map(from => Incoming { from: Block(from), value: at_end[from][phi.register] })
+      .map(from => Incoming { from: Block(from), value: pick(edit rng, at_end[from]) })
     builder.set_inputs(phi.value, inputs)
   }
 
