@@ -1,4 +1,3 @@
-import arrays
 import ./word { all_bits }
 
 test "an operator reads only its width, and clears the rest of its result" {
@@ -59,7 +58,8 @@ test "every field agrees with picking its bits one at a time" (word: u64) {
 
 test "signed operators agree with exact arithmetic" (width: Width, x: u64, y: u64) {
   modulus = i128(1) << width.bits
-  [a, b] = arrays.map([x, y], word => (i128(word) + modulus / 2) % modulus - modulus / 2)
+  a = (i128(x) + modulus / 2) % modulus - modulus / 2
+  b = (i128(y) + modulus / 2) % modulus - modulus / 2
   shifted = a >> Int(y % u64(width.bits))
   expect Operator.less_signed.apply(width, x, y) == u64(a < b)
   expect Operator.shift_right_signed.apply(width, x, y) == u64((shifted + modulus) % modulus)
