@@ -1,0 +1,47 @@
+// Compares the package with the plain versions in testing/plain.
+
+import random
+
+import knownbits { Function, Value }
+
+import ../rules/known { unknown }
+import ../testing/decoder { decoder }
+import ../testing/generate { random_function }
+import ../testing/plain/analysis { Listing, plain_known, plain_needed }
+import ../testing/plain/optimizer { plain_optimize }
+import ../testing/shapes { Shape }
+
+fn expect_plain_answers(function: Function) {
+  listing = Listing.of(function)
+  facts = plain_known(listing)
+  needs = plain_needed(listing, facts, (at, _) => listing.code[at])
+  analysis = knownbits.analyze(function)
+  for at, fact in facts {
+    expect analysis.known(Value(at)) == if fact.is_unreached() { unknown } else { fact }
+    expect analysis.needed(Value(at)) == needs[at]
+  }
+
+  expect Listing.of(knownbits.optimize(function)) == plain_optimize(listing)
+}
+
+// The parser puts constants in other places, and an optimized function has narrow instructions.
+fn expect_plain_answers_in_each_form(function: Function) {
+  expect_plain_answers(function)
+  expect_plain_answers(knownbits.parse(function.text()))
+  expect_plain_answers(knownbits.optimize(function))
+}
+
+test "random functions get the plain answers" (seed: u32) {
+  var rng = random.new(seed)
+  expect_plain_answers_in_each_form(
+    random_function(edit rng, rng.between(1, 16), rng.between(1, 16))
+  )
+}
+
+test "decoders get the plain answers" (seed: u32) {
+  expect_plain_answers_in_each_form(decoder(seed, 20 + Int(seed % 200)))
+}
+
+test "each shape gets the plain answers" {
+  expect_plain_answers_in_each_form(each(Shape.all).build(each(20, 300)))
+}
