@@ -1,5 +1,6 @@
 import random
 
+import ../machine/builder { Builder }
 import ../machine/parser { parse }
 import ../testing/generate { random_function }
 import ../testing/trials { random_trial }
@@ -44,6 +45,18 @@ test "facts hold around a loop" {
   expect known_in(text, "slot").max() == 63 and known_in(text, "after").max() == 127
 }
 
+test "a phi's input may be a parameter that's added after the last block" {
+  var builder = Builder.new()
+  (zero, top) = (builder.add(:constant(0)), builder.new_block())
+  builder.add(:jump(top))
+  builder.add(:label(top))
+  phi = builder.add_phi()
+  builder.add(:jump(top))
+  late = builder.add(:parameter)
+  builder.set_inputs(phi, [Incoming { from: 0, value: zero }, Incoming { from: top, value: late }])
+  expect find_known(builder.finish())[Int(phi)] == unknown
+}
+
 test "every word that a run computes fits what's known of it" (seed: u32) {
   var rng = random.new(seed)
   for _ in 0..10 {
@@ -64,14 +77,18 @@ fn plain_known(function: Function) -> List<Known> {
   loop {
     before = copy facts
     for at, instruction in function.code {
-      facts[at] = facts[at].merge(evaluate(function, instruction, facts))
+      if instruction is :phi(phi) {
+        for input in function.inputs(phi) { facts[at] = facts[at].merge(facts[Int(input.value)]) }
+      } else {
+        facts[at] = facts[at].merge(evaluate(instruction, operand => facts[Int(operand)]))
+      }
     }
 
     if facts == before { return facts }
   }
 }
 
-test "the worklist finds what repeated sweeps do" (seed: u32) {
+test "it finds what repeated sweeps do" (seed: u32) {
   var rng = random.new(seed)
   function = random_function(edit rng, rng.between(1, 12), 8)
   expect find_known(function) == plain_known(function)

@@ -7,6 +7,7 @@ import knownbits { Function, Value }
 import ../rules/known { unknown }
 import ../testing/decoder { decoder }
 import ../testing/generate { random_function }
+import ../testing/loops { random_loops }
 import ../testing/plain/analysis { Listing, plain_known, plain_needed }
 import ../testing/plain/optimizer { plain_optimize }
 import ../testing/shapes { Shape }
@@ -36,6 +37,11 @@ test "random functions get the plain answers" (seed: u32) {
   expect_plain_answers_in_each_form(
     random_function(edit rng, rng.between(1, 16), rng.between(1, 16))
   )
+}
+
+test "loops that feed themselves get the plain answers" (seed: u32) {
+  var rng = random.new(seed)
+  expect_plain_answers_in_each_form(random_loops(edit rng, rng.below(4)))
 }
 
 test "decoders get the plain answers" (seed: u32) {

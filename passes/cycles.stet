@@ -1,0 +1,142 @@
+// A sum that feeds itself loses one known bit on each trip around its loop, so it would take 64
+// trips to settle. This finds the bits that it's sure to lose, and drops them at once.
+//
+// Say that the carry into a bit of the sum is unknown. Then so is that bit, and once it has come
+// around the loop, so is the carry out of it. That goes on for as long as the loop brings the bits
+// back. A bit of a sum only repeats if the operand's bit below does too, so the repeats go
+// likewise.
+
+import ../machine/operations { Operator }
+import ../machine/ssa { Function, Instruction, Value }
+import ../machine/word { Width, all_bits, low_bits, shift_amount }
+import ../rules/known { Known, exactly, unknown }
+import ../rules/results { known_result }
+
+// Has a bit for each open phi that a value depends on. Phis share the bits if there are many.
+pub type Tag = u8
+
+// Returns the final fact about a phi, if `next` is its only late input and just adds a constant.
+pub inline fn step_counter(
+  code: [Instruction],
+  phi: Value,
+  first: Known,
+  next: Instruction,
+) -> Known? {
+  :binary(operator, width, a, b) = next else return none
+  if operator is not :add | :subtract or a != phi or first.is_unreached() { return none }
+  :constant(step) = code[Int(b)] else return none
+  if width is :w64 and step & 1 == 1 { unknown } else { counted(operator, width, first, step) }
+}
+
+fn counted(operator: Operator, width: Width, first: Known, step: u64) -> Known {
+  lost = from_lowest(step) & width.mask
+  var known = forget(first, lost, lost)
+  loop {
+    next = known.merge(known_result(operator, width, known, exactly(step)))
+    if next == known { return known }
+    known = next
+  }
+}
+
+// A longer cycle is settled a trip at a time, so that many phis don't take quadratic time.
+const max_cycle_length = 64
+
+// Follows one path back from a phi's last input to the phi, and drops from `known` what the sums
+// on that path are sure to lose.
+pub simd fn skip_ahead(
+  function: Function,
+  phi: Size,
+  tag: Tag,
+  known: Known,
+  facts: [Known],
+  tags: [Tag],
+) -> Known {
+  // `kept` has the phi's bits that the path brings back. They're `moved` places higher in `at`.
+  var at = phi, kept = all_bits, moved = 0, carries = u64(0)
+  for step in 0..max_cycle_length {
+    before = if step == 0 { facts.size } else { at }
+    link = link_into(function, at, before, facts, operand => tags[Int(operand)] & tag != 0)
+      else return known
+    if facts[Int(link.source)].is_unreached() or facts[at].is_unreached() { return known }
+    kept &= link.kept.rotate_right(moved & 63)
+    carries |= link.carries.rotate_right(moved & 63)
+    (at, moved) = (Int(link.source), moved + link.moved)
+    if at == phi { break }
+  }
+
+  if at != phi or moved != 0 { return known }
+  lost = lowest_run(from_lowest(carries & kept) & kept)
+  forget(known, lost, from_lowest(lost & ~known.repeats) & lost)
+}
+
+// Each `kept` bit of a result is unknown if the source's bit that's `moved` places higher is, and
+// then only repeats if that does. `carries` has the bits that get an unknown carry.
+type Link { source: Value, kept: u64 = all_bits, moved: Int = 0, carries: u64 = 0 }
+
+inline fn link_into(
+  function: Function,
+  at: Size,
+  before: Size,
+  facts: [Known],
+  is_on_path: fn(Value) -> Bool,
+) -> Link? {
+  match function.code[at] {
+    :move(source) => Link { source }
+    :extract(field, source) => Link { source, kept: low_bits(field.length), moved: field.offset }
+    :select(condition, a, _) if is_on_path(a) and facts[Int(condition)].max() != 0 => Link {
+      source: a,
+    }
+    :select(condition, _, b) if facts[Int(condition)].min() == 0 => Link { source: b }
+    :phi(phi) => {
+      var latest = Value(0)
+      for input in function.inputs(phi).last_items(max_cycle_length) {
+        if latest < input.value and Int(input.value) < before and is_on_path(input.value) {
+          latest = input.value
+        }
+      }
+
+      Link { source: latest }
+    }
+    :binary(operator, width, a, b) => {
+      (left, right) = (facts[Int(a)], facts[Int(b)])
+      (source, other) = if is_on_path(a) { (a, right) } else { (b, left) }
+      match operator {
+        :add => Link { source, kept: width.mask, carries: unknown_carries(left, right, 0) }
+        :subtract => {
+          inverted = Known { ..right, zeros: right.ones, ones: right.zeros }
+          Link { source, kept: width.mask, carries: unknown_carries(left, inverted, 1) }
+        }
+        :bit_and => Link { source, kept: width.mask & other.max() }
+        :bit_or => Link { source, kept: width.mask & ~other.min() }
+        :bit_xor => Link { source, kept: width.mask }
+        :shift_left => {
+          by = shift_amount(width, try right.constant())
+          Link { source: a, kept: width.mask & ~low_bits(by), moved: -by }
+        }
+        :shift_right | :shift_right_signed => {
+          by = shift_amount(width, try right.constant())
+          Link { source: a, kept: width.mask >> by, moved: by }
+        }
+        else => none
+      }
+    }
+    else => none
+  }
+}
+
+// The carries that differ between the sum of the smallest operands and the sum of the largest.
+fn unknown_carries(a: Known, b: Known, carry: u64) -> u64 {
+  least = (a.min() +% b.min() +% carry) ^ a.min() ^ b.min()
+  most = (a.max() +% b.max() +% carry) ^ a.max() ^ b.max()
+  least ^ most
+}
+
+fn forget(known: Known, bits: u64, repeats: u64) -> Known {
+  Known { zeros: known.zeros & ~bits, ones: known.ones & ~bits, repeats: known.repeats & ~repeats }
+}
+
+// The lowest bit that's set, and all above it.
+fn from_lowest(bits: u64) -> u64 { bits | (u64(0) -% bits) }
+
+// The lowest run of bits that are set.
+fn lowest_run(bits: u64) -> u64 { bits & ~(bits +% (bits & (u64(0) -% bits))) }
