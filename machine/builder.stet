@@ -3,7 +3,12 @@
 import ./ssa { Block, Function, Incoming, Inputs, Instruction, Value, assemble, entry }
 import ./verify { Malformed, verify }
 
-pub type Builder { code: List<Instruction>, incoming: List<Incoming>, block_count: Size }
+pub type Builder {
+  code: List<Instruction>,
+  incoming: List<Incoming>,
+  block_count: Size,
+  parameters: Size = 0,
+}
 
 // Starts a function, with its first block already open.
 pub fn Builder.new() -> Builder {
@@ -21,6 +26,7 @@ pub fn Builder.new_block(edit self) -> Block {
 pub fn Builder.add(edit self, instruction: Instruction) -> ignorable Value {
   require instruction is not :phi(_)  // Use add_phi.
 
+  if instruction is :parameter { @parameters += 1 }
   @code.push(instruction)
   Value(@code.size - 1)
 }
@@ -40,7 +46,7 @@ pub fn Builder.set_inputs(edit self, phi: Value, inputs: [Incoming]) {
 
 // Returns the function if it's well formed.
 pub fn Builder.finish(take self) -> Function fails Malformed {
-  built = assemble(take @code, take @incoming, @block_count)
+  built = assemble(take @code, take @incoming, @block_count, @parameters)
   verify(built)
   built
 }

@@ -1,8 +1,9 @@
 // Reads a function from the text form that README.md describes.
 
 import ./builder { Builder }
+import ./names { Names, no_name }
 import ./operations { Field, Operator }
-import ./ssa { Block, Function, Incoming, Instruction, Names, Value, entry }
+import ./ssa { Block, Function, Incoming, Instruction, Value, entry }
 import ./word { Width }
 
 pub data ParseError { line: Size, message: Text }
@@ -44,8 +45,10 @@ pub fn parse(text: Str) -> Function fails ParseError {
     fail ParseError { line: lines[Int(e.at)], message: e.flaw.message }
   }
 
-  names = Map.of_pairs(values.map((name, value) => (value, name)))
-  function.names = Frozen.of(Names { values: names, blocks: blocks.keys() })
+  var names = Names { values: List.filled(function.code.size, no_name) }
+  for name, value in values { names.values[Int(value)] = names.pack(name) }
+  for name, _ in blocks { names.blocks.push(names.pack(name)) }
+  function.names = Frozen.of(names)
   function
 }
 

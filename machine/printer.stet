@@ -1,52 +1,219 @@
 // Writes a function in the text form that parser.stet reads.
 
-import ./ssa { Function, Value }
+import hint
+import ./names { Chunk, Name, Names, chunk_of, chunk_size, long_name, no_name }
+import ./operations { Operator }
+import ./ssa { Block, Function, Value }
+import ./word { Width }
 
-pub fn listing(function: Function) -> Text {
-  var parameters = List<Text>(), body = ""
-  for at, instruction in function.code {
-    value = Value(at)
+// Text is put in a buffer a whole chunk at a time, and the next chunk overwrites what was too much.
+// After `make_room`, there's room for any line but a phi, if each long name makes room again.
+const buffer_size = 2048
+const line_room = 160
+
+type Printer { buffer: [u8; buffer_size] = [0; buffer_size], at: Size = 0, out: List<u8> = [] }
+
+const usual_bytes_per_value = 20
+
+pub simd fn listing(f: Function) -> Text {
+  var p = Printer {}
+  p.out.reserve(f.code.size * usual_bytes_per_value)
+  p.put("function")
+  p.put("(")
+  var parameters = 0
+  for at, instruction in f.code {
+    if parameters == f.parameter_count() { break }
+    if instruction is not :parameter { continue }
+    p.make_room()
+    if parameters > 0 { p.put(", ") }
+    p.value(f, Value(at))
+    parameters += 1
+  }
+
+  p.put(")")
+  for at, instruction in f.code {
+    p.make_room()
     match instruction {
-      :parameter => parameters.push(function.value_name(value))
-      :constant(_) => {}
-      :label(_) => body.add("\n{statement(function, value)}")
-      _ if instruction.has_result() =>
-        body.add("\n  {function.value_name(value)} = {statement(function, value)}")
-      else => body.add("\n  {statement(function, value)}")
+      :parameter | :constant(_) => {}
+      :move(a) => {
+        p.result(f, at)
+        p.put("move ")
+        p.operand(f, a)
+      }
+      :binary(operator, width, a, b) => {
+        p.result(f, at)
+        p.put_chunk(binary_mnemonics[4 * Int(operator) + Int(width)])
+        p.operand(f, a)
+        p.put(", ")
+        p.operand(f, b)
+      }
+      :extract(field, a) => {
+        p.result(f, at)
+        p.put_chunk(if field.is_signed() { sextract } else { uextract })
+        p.put_chunk(extent_suffixes[Int(field.extent) * Int(field.is_signed())])
+        p.operand(f, a)
+        p.put(", ")
+        p.put_chunk(small_numbers[field.offset])
+        p.put(", ")
+        p.put_chunk(small_numbers[field.length])
+      }
+      :select(condition, a, b) => {
+        p.result(f, at)
+        p.put("select ")
+        p.operand(f, condition)
+        p.put(", ")
+        p.operand(f, a)
+        p.put(", ")
+        p.operand(f, b)
+      }
+      :load(width, address) => {
+        p.result(f, at)
+        p.put("load")
+        p.put_chunk(width_suffixes[Int(width)])
+        p.operand(f, address)
+      }
+      :phi(phi) => {
+        p.result(f, at)
+        p.put("phi")
+        for i, input in f.inputs(phi) {
+          p.make_room()
+          if i > 0 { p.put(", ") } else { p.put(" ") }
+          p.block(f, input.from)
+          p.put(": ")
+          p.operand(f, input.value)
+        }
+      }
+      :store(width, address, a) => {
+        p.put("\n  store")
+        p.put_chunk(width_suffixes[Int(width)])
+        p.operand(f, address)
+        p.put(", ")
+        p.operand(f, a)
+      }
+      :label(block) => {
+        p.put("\n")
+        p.block(f, block)
+        p.put(":")
+      }
+      :jump(target) => {
+        p.put("\n  jump ")
+        p.block(f, target)
+      }
+      :branch(condition, yes, no) => {
+        p.put("\n  ")
+        p.put("branch ")
+        p.operand(f, condition)
+        p.put(", ")
+        p.block(f, yes)
+        p.put(", ")
+        p.block(f, no)
+      }
+      :ret(a) => {
+        p.put("\n  ")
+        p.put("return ")
+        p.operand(f, a)
+      }
     }
   }
 
-  "function({parameters.join(", ")}){body}"
+  p.out.extend(p.buffer[..p.at])
+  (take p.out).into_text() else panic("the text is ASCII")
 }
 
-fn statement(f: Function, value: Value) -> Text {
-  match f.code[Int(value)] {
-    :parameter | :constant(_) => panic("a preset value has no line of its own")
-    :move(a) => "move {operand(f, a)}"
-    :binary(operator, width, a, b) =>
-      "{operator.mnemonic}.{width.bits} {operand(f, a)}, {operand(f, b)}"
-    :extract(field, a) => {
-      mnemonic = if field.is_signed() { "sextract.{field.extent}" } else { "uextract" }
-      "{mnemonic} {operand(f, a)}, {field.offset}, {field.length}"
-    }
-    :select(condition, a, b) => "select {operand(f, condition)}, {operand(f, a)}, {operand(f, b)}"
-    :load(width, address) => "load.{width.bits} {operand(f, address)}"
-    :phi(phi) => {
-      inputs = f.inputs(phi).map(input => " {f.block_name(input.from)}: {operand(f, input.value)}")
-      "phi{inputs.join(",")}"
-    }
-    :store(width, address, a) => "store.{width.bits} {operand(f, address)}, {operand(f, a)}"
-    :label(block) => "{f.block_name(block)}:"
-    :jump(target) => "jump {f.block_name(target)}"
-    :branch(condition, yes, no) =>
-      "branch {operand(f, condition)}, {f.block_name(yes)}, {f.block_name(no)}"
-    :ret(a) => "return {operand(f, a)}"
+const sextract = chunk_of("sextract")
+const uextract = chunk_of("uextract")
+const width_suffixes: List<Chunk> = Width.all.map(width => chunk_of(".{width.bits} "))
+
+const extent_suffixes: List<Chunk> =
+  List.filled_by(65, extent => chunk_of(if extent == 0 { " " } else { ".{extent} " }))
+
+const binary_mnemonics: List<Chunk> = Operator.all.flat_map(
+  operator => Width.all.map(width => chunk_of("{operator.mnemonic}.{width.bits} "))
+)
+
+const small_numbers: List<Chunk> = List.filled_by(100, number => chunk_of("{number}"))
+
+inline fn Printer.make_room(edit self) {
+  if @at > buffer_size - line_room {
+    @out.extend(@buffer[..@at])
+    @at = 0
   }
 }
 
-fn operand(function: Function, value: Value) -> Text {
-  match function.code[Int(value)] {
-    :constant(number) => if number < 100 { "{number}" } else { "0x{number.hex(1)}" }
-    else => function.value_name(value)
+inline fn Printer.put(edit self, literal: Str) {
+  @buffer[@at..@at + literal.size].copy_from(literal)
+  @at += literal.size
+}
+
+inline fn Printer.put_chunk(edit self, chunk: Chunk) {
+  @buffer.store_le64(@at, chunk)
+  @at += chunk_size(chunk)
+}
+
+inline fn Printer.result(edit self, function: Function, at: Size) {
+  @put("\n  ")
+  @value(function, Value(at))
+  @put(" = ")
+}
+
+inline fn Printer.operand(edit self, function: Function, value: Value) {
+  :constant(number) = function.code[Int(value)] else return @value(function, value)
+  if number < 100 { return @put_chunk(small_numbers[Int(number)]) }
+  @put("0x")
+  (high, low) = (u32(number >> 32), u32.wrap(number))
+  @put_chunk(without_leading_zeros(hex_digits(if high == 0 { low } else { high })))
+  if high != 0 { @put_chunk(hex_digits(low)) }
+}
+
+inline fn Printer.value(edit self, function: Function, value: Value) {
+  origin = function.origin(value)
+  @name(function.names, function.names.of_value(Int(origin)), 'v', u32(origin))
+}
+
+inline fn Printer.block(edit self, function: Function, block: Block) {
+  @name(function.names, function.names.of_block(Int(block)), 'b', u32(block))
+}
+
+// What has no name is called by a letter and its number.
+inline fn Printer.name(edit self, names: Names, name: Name, letter: u8, number: u32) {
+  if name == no_name and number < 10_000_000 {
+    @put_chunk((without_leading_zeros(decimal_digits(number)) <<% 8) | letter)
+  } else if no_name < name < long_name {
+    @put_chunk(name)
+  } else {
+    @long_name(names, name, letter, number)
   }
+}
+
+fn Printer.long_name(edit self, names: Names, name: Name, letter: u8, number: u32) {
+  hint.no_inline()
+  if name == no_name { return @put("{Char(letter)}{number}") }
+  names.each_chunk(name, chunk => {
+    @put_chunk(chunk)
+    @make_room()
+  })
+}
+
+const zero_digits = chunk_of("00000000")
+const four_digits: List<u32> = List.filled_by(10_000, n => u32(chunk_of(n.zero_pad(4))))
+
+inline fn decimal_digits(number: u32) -> Chunk {
+  if number < 10_000 {
+    return (u64(four_digits[number]) << 32) | (zero_digits >> 32)
+  }
+
+  u64(four_digits[number / 10_000]) | (u64(four_digits[number % 10_000]) << 32)
+}
+
+inline fn hex_digits(number: u32) -> Chunk {
+  halves = (u64(number) | (u64(number) << 16)) & 0x0000_ffff_0000_ffff
+  bytes = (halves | (halves << 8)) & 0x00ff_00ff_00ff_00ff
+  nibbles = ((bytes | (bytes << 4)) & 0x0f0f_0f0f_0f0f_0f0f).swap_bytes()
+  is_letter = ((nibbles + 0x0606_0606_0606_0606) >> 4) & 0x0101_0101_0101_0101
+  nibbles + zero_digits + is_letter * ('a' - '0' - 10)
+}
+
+// The last digit always stays.
+inline fn without_leading_zeros(digits: Chunk) -> Chunk {
+  digits >> (((digits ^ zero_digits) | (1 << 56)).trailing_zeros() & 56)
 }

@@ -1,5 +1,6 @@
 // A function in static single assignment (SSA) form, as one flat list of instructions.
 
+import ./names { Names }
 import ./operations { Field, Operator }
 import ./printer
 import ./word { Width }
@@ -41,15 +42,13 @@ pub fn Instruction.ends_block(self) -> Bool { self is :jump(_) | :branch(_, _, _
 // belong to no block, wherever they stand in the list.
 pub fn Instruction.is_preset(self) -> Bool { self is :parameter | :constant(_) }
 
-// What a function's text called its values and blocks. A function that wasn't parsed has none.
-pub data Names { values: Map<Value, Text> = Map(), blocks: List<Text> = [] }
-
 // A function that's well formed, as verify.stet defines it.
 pub type Function {
   pub readonly code: List<Instruction>,
   pub readonly block_count: Size,
+  parameters: Size,
   incoming: List<Incoming>,
-  origins: List<Value>,
+  origins: List<Value>,  // It's empty until the function has been optimized.
   internal names: Frozen<Names>,
 }
 
@@ -57,28 +56,33 @@ internal fn assemble(
   take code: List<Instruction>,
   take incoming: List<Incoming>,
   block_count: Size,
+  parameters: Size,
 ) -> Function {
-  origins = List.filled_by(code.size, at => Value(at))
-  Function { code, block_count, incoming, origins, names: Frozen.of(Names {}) }
+  Function { code, block_count, parameters, incoming, origins: [], names: Frozen.of(Names {}) }
 }
 
-// A new version of this function, with the same blocks and names.
+// A new version of this function, with the same parameters, blocks and names.
 internal fn Function.with_code(
   self,
   take code: List<Instruction>,
   take incoming: List<Incoming>,
   take origins: List<Value>,
 ) -> Function {
-  Function { code, block_count: @block_count, incoming, origins, names: @names }
+  Function {
+    code,
+    block_count: @block_count,
+    parameters: @parameters,
+    incoming,
+    origins,
+    names: @names,
+  }
 }
 
 pub fn Function.inputs(self, phi: Inputs) -> [Incoming] {
   @incoming[phi.first..Int(phi.first) + phi.count]
 }
 
-pub fn Function.parameter_count(self) -> Size {
-  @code.count(instruction => instruction is :parameter)
-}
+pub fn Function.parameter_count(self) -> Size { @parameters }
 
 // Counts what the machine executes, which leaves out labels, parameters and constants.
 pub fn Function.instruction_count(self) -> Size {
@@ -97,14 +101,19 @@ pub inline fn Function.each_operand<E>(self, instruction: Instruction, visit: fn
 }
 
 // The instruction that this one came from, in the function as it was first built or parsed.
-pub fn Function.origin(self, value: Value) -> Value { @origins[Int(value)] }
+pub fn Function.origin(self, value: Value) -> Value {
+  require Int(value) < @code.size
+
+  if @origins.is_empty() { value } else { @origins[Int(value)] }
+}
 
 pub fn Function.value_name(self, value: Value) -> Text {
-  @names.values.get(@origin(value)) else "v{Int(@origin(value))}"
+  origin = Int(@origin(value))
+  @names.spell(@names.of_value(origin)) else "v{origin}"
 }
 
 pub fn Function.block_name(self, block: Block) -> Text {
-  @names.blocks.get(Int(block)) else "b{Int(block)}"
+  @names.spell(@names.of_block(Int(block))) else "b{Int(block)}"
 }
 
 // Searches the whole function for the value that has a name.

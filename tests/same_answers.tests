@@ -10,6 +10,7 @@ import ../testing/generate { random_function }
 import ../testing/loops { random_loops }
 import ../testing/plain/analysis { Listing, plain_known, plain_needed }
 import ../testing/plain/optimizer { plain_optimize }
+import ../testing/plain/printer { plain_text }
 import ../testing/shapes { Shape }
 
 fn expect_plain_answers(function: Function) {
@@ -23,6 +24,7 @@ fn expect_plain_answers(function: Function) {
   }
 
   expect Listing.of(knownbits.optimize(function)) == plain_optimize(listing)
+  expect function.text() == plain_text(function)
 }
 
 // The parser puts constants in other places, and an optimized function has narrow instructions.

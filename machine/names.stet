@@ -1,0 +1,48 @@
+// What a function's text called its values and blocks, packed so that a name is read, compared and
+// written a word at a time.
+
+// Up to 8 bytes of ASCII text, with the first in the low byte and zeros after the last.
+pub type Chunk = u64
+
+// A name of up to 8 bytes is its own chunk. Any other is `long_name` plus where its chunks start.
+pub type Name = u64
+
+pub const no_name: Name = 0
+pub const long_name: Name = 1 << 63
+
+// A function that wasn't parsed has no names, and nor does a constant.
+pub data Names {
+  values: List<Name> = [],
+  blocks: List<Name> = [],
+  chunks: List<Chunk> = [],  // Each long name ends with the first of its chunks that isn't full.
+}
+
+pub inline fn chunk_size(chunk: Chunk) -> Size { (chunk.bit_width() + 7) >> 3 }
+
+pub fn chunk_of(text: [u8]) -> Chunk { text.load_le64_padded() }
+
+pub inline fn Names.of_value(self, origin: Size) -> Name { @values.get(origin) else no_name }
+
+pub inline fn Names.of_block(self, block: Size) -> Name { @blocks.get(block) else no_name }
+
+pub fn Names.pack(edit self, text: [u8]) -> Name {
+  if text.size <= 8 { return chunk_of(text) }
+  name = long_name | u64(@chunks.size)
+  for at in 0..=text.size by 8 { @chunks.push(chunk_of(text[at..])) }
+  name
+}
+
+pub inline fn Names.each_chunk(self, name: Name, visit: fn(Chunk)) {
+  if name < long_name { return visit(name) }
+  for chunk in @chunks[Int(name - long_name)..] {
+    visit(chunk)
+    if chunk_size(chunk) < 8 { return }
+  }
+}
+
+pub fn Names.spell(self, name: Name) -> Text? {
+  if name == no_name { return none }
+  var bytes = List<u8>()
+  @each_chunk(name, chunk => bytes.extend(chunk.le_bytes()[..chunk_size(chunk)]))
+  bytes.into_text() else panic("a name is ASCII")
+}
