@@ -46,7 +46,14 @@ pub fn Builder.set_inputs(edit self, phi: Value, inputs: [Incoming]) {
 
 // Returns the function if it's well formed.
 pub fn Builder.finish(take self) -> Function fails Malformed {
-  built = assemble(take @code, take @incoming, @block_count, @parameters)
+  built = @assemble()
   verify(built)
   built
 }
+
+// The caller has to verify the result.
+internal fn Builder.assemble(take self) -> Function {
+  assemble(take @code, take @incoming, @block_count, @parameters)
+}
+
+internal fn Builder.reserve(edit self, instructions: Size) { @code.reserve(instructions) }

@@ -11,28 +11,25 @@ pub const no_name: Name = 0
 pub const long_name: Name = 1 << 63
 
 // A function that wasn't parsed has no names, and nor does a constant.
-pub data Names {
-  values: List<Name> = [],
-  blocks: List<Name> = [],
-  chunks: List<Chunk> = [],  // Each long name ends with the first of its chunks that isn't full.
-}
+pub data Names { values: NameList = NameList {}, blocks: NameList = NameList {} }
+
+// Each long name ends with the first of its chunks that isn't full.
+pub data NameList { names: List<Name> = [], chunks: List<Chunk> = [] }
 
 pub inline fn chunk_size(chunk: Chunk) -> Size { (chunk.bit_width() + 7) >> 3 }
 
 pub fn chunk_of(text: [u8]) -> Chunk { text.load_le64_padded() }
 
-pub inline fn Names.of_value(self, origin: Size) -> Name { @values.get(origin) else no_name }
+pub inline fn NameList.get(self, number: Int) -> Name { @names.get(number) else no_name }
 
-pub inline fn Names.of_block(self, block: Size) -> Name { @blocks.get(block) else no_name }
-
-pub fn Names.pack(edit self, text: [u8]) -> Name {
+pub fn NameList.pack(edit self, text: [u8]) -> Name {
   if text.size <= 8 { return chunk_of(text) }
   name = long_name | u64(@chunks.size)
   for at in 0..=text.size by 8 { @chunks.push(chunk_of(text[at..])) }
   name
 }
 
-pub inline fn Names.each_chunk(self, name: Name, visit: fn(Chunk)) {
+pub inline fn NameList.each_chunk(self, name: Name, visit: fn(Chunk)) {
   if name < long_name { return visit(name) }
   for chunk in @chunks[Int(name - long_name)..] {
     visit(chunk)
@@ -40,9 +37,13 @@ pub inline fn Names.each_chunk(self, name: Name, visit: fn(Chunk)) {
   }
 }
 
-pub fn Names.spell(self, name: Name) -> Text? {
-  if name == no_name { return none }
+pub fn NameList.spell_into(self, number: Int, edit bytes: List<u8>) {
+  @each_chunk(@get(number), chunk => bytes.extend(chunk.le_bytes()[..chunk_size(chunk)]))
+}
+
+pub fn NameList.spell(self, number: Int) -> Text? {
+  if @get(number) == no_name { return none }
   var bytes = List<u8>()
-  @each_chunk(name, chunk => bytes.extend(chunk.le_bytes()[..chunk_size(chunk)]))
+  @spell_into(number, edit bytes)
   bytes.into_text() else panic("a name is ASCII")
 }

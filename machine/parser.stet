@@ -1,9 +1,11 @@
 // Reads a function from the text form that README.md describes.
 
 import ./builder { Builder }
-import ./names { Names, no_name }
+import ./name_table { NameTable, Spelling }
+import ./names { Names }
 import ./operations { Field, Operator }
-import ./ssa { Block, Function, Incoming, Instruction, Value, entry }
+import ./ssa { Block, Function, Incoming, Instruction, Value }
+import ./verify { verify }
 import ./word { Width }
 
 pub data ParseError { line: Size, message: Text }
@@ -12,61 +14,99 @@ ParseError is Shown {
   fn text(self) -> Text { "line {@line}: {@message}" }
 }
 
-// A phi's inputs may be defined below it, so they're read last.
-type PendingPhi { value: Value, line: Size, inputs: Text }
+// A phi's inputs may be defined below it, so they're read last, from this part of the text.
+type PendingPhi { value: Value, start: Size, end: Size }
 
 type Parser {
+  text: Str,
   builder: Builder,
-  values: Map<Text, Value> = Map(),
-  blocks: Map<Text, Block> = Map(),
+  values: NameTable,
+  blocks: NameTable,
   phis: List<PendingPhi> = [],
   has_header: Bool = false,
-  line: Size = 1,
-  lines: List<Size> = [],  // The line that each instruction came from.
+  place: Size = 0,  // It's somewhere in the line that's being read.
 }
 
-pub fn parse(text: Str) -> Function fails ParseError {
-  var parser = Parser { builder: Builder.new() }
-  for index, line in text.lines() {
-    statement = line.cut(';').0.trim()
-    if statement.is_empty() { continue }
-    parser.line = index + 1
-    parser.read_statement(statement)
+// These only set the first sizes of lists.
+const usual_bytes_per_value = 16
+const usual_bytes_per_block = 128
+
+pub simd fn parse(text: Str) -> Function fails ParseError {
+  var parser = Parser {
+    text,
+    builder: Builder.new(),
+    values: NameTable.new(text.size / usual_bytes_per_value),
+    blocks: NameTable.new(text.size / usual_bytes_per_block),
   }
 
-  if parser.blocks.size == 0 {
+  parser.builder.reserve(text.size / usual_bytes_per_value)
+  parser.values.add_unnamed()  // A Builder starts with the first block's label.
+
+  var at = text.size - text.trim_prefix("\u{feff}").size
+  while at < text.size { at = parser.read_line(at) }
+  if parser.blocks.size() == 0 {
     fail parser.error("expected a function with at least one block")
   }
 
-  for phi in replace(edit parser.phis, []) { parser.read_inputs(phi) }
-
-  Parser { builder, values, blocks, lines, .. } = take parser
-  var function = builder.finish() catch e {
-    fail ParseError { line: lines[Int(e.at)], message: e.flaw.message }
+  var inputs = List<Incoming>()
+  for phi in replace(edit parser.phis, []) {
+    inputs.clear()
+    parser.read_inputs(phi, edit inputs)
+    parser.builder.set_inputs(phi.value, inputs)
   }
 
-  var names = Names { values: List.filled(function.code.size, no_name) }
-  for name, value in values { names.values[Int(value)] = names.pack(name) }
-  for name, _ in blocks { names.blocks.push(names.pack(name)) }
+  Parser { builder, values, blocks, .. } = take parser
+  names = Names { values: values.into_names(), blocks: blocks.into_names() }
+  var function = builder.assemble()
+  verify(function) catch e {
+    fail ParseError { line: line_of(text, function, e.at), message: e.flaw.message }
+  }
+
   function.names = Frozen.of(names)
   function
 }
 
-fn Parser.error(self, take message: Text) -> ParseError { ParseError { line: @line, message } }
+// After the header, each statement makes one instruction, apart from its constants.
+fn line_of(text: Str, function: Function, instruction: Value) -> Size {
+  var statements_before = 1 + function.code[..Int(instruction)].count(each => not each.is_preset())
+  for index, line in text.lines() {
+    if line.cut(';').0.trim().is_empty() { continue }
+    if statements_before == 0 { return index + 1 }
+    statements_before -= 1
+  }
 
-fn Parser.read_statement(edit self, statement: Str) {
+  panic("each instruction has a line")
+}
+
+fn Parser.error(self, take message: Text) -> ParseError {
+  ParseError { line: 1 + @text.bytes[..@place].count(byte => byte == '\n'), message }
+}
+
+// Returns where the next line starts.
+fn Parser.read_line(edit self, start: Size) -> Size {
+  end = start + @text.bytes[start..].find_or_end('\n')
+  code = @text[start..end].cut(';').0.trim_end()
+  if not code.is_empty() {
+    @place = start
+    @read_statement(code.trim_start(), start + code.size)
+  }
+
+  end + 1
+}
+
+fn Parser.read_statement(edit self, statement: Str, end: Size) {
   if not @has_header {
     @read_header(statement)
   } else if statement.strip_suffix(":") is some(name) {
     @read_label(name.trim())
-  } else if @blocks.size == 0 {
+  } else if @blocks.size() == 0 {
     fail @error("expected a label")
   } else {
     (before, after) = statement.cut('=')
     if after is some(body) {
-      @read_instruction(before.trim(), body.trim())
+      @read_instruction(before.trim(), body.trim(), end)
     } else {
-      @read_instruction(none, before)
+      @read_instruction(none, before, end)
     }
   }
 }
@@ -75,44 +115,43 @@ fn Parser.read_header(edit self, statement: Str) {
   list = statement.strip_prefix("function")?.trim().strip_prefix("(")?.strip_suffix(")")
     else fail @error("expected a header such as function(a, b)")
   for name in split_list(list) {
-    value = @add(:parameter)
-    @define(name, value)
+    @builder.add(:parameter)
+    @define(name)
   }
 
   @has_header = true
 }
 
 fn Parser.read_label(edit self, name: Str) {
-  if @blocks.size > 0 {
+  if @blocks.size() > 0 {
     block = @block(name)
-    _ = @add(:label(block))
+    @add_unnamed(:label(block))
     return
   }
 
   // A Builder starts with the first block's label, as its instruction 0.
   @check_name(name)
-  @blocks[name] = entry
-  @lines.grow_to(1, @line)
-  @lines[0] = @line
+  _ = @blocks.add(Spelling.of(name))
 }
 
-fn Parser.read_instruction(edit self, name: Str?, body: Str) {
-  end = body.find_in(blank) else body.size
-  mnemonic = body[..end]
+// `end` is where the body ends in the whole text.
+fn Parser.read_instruction(edit self, name: Str?, body: Str, end: Size) {
+  mnemonic = body[..body.find_in(blank) else body.size]
+  operands = body[mnemonic.size..]
   if mnemonic == "phi" {
-    value = @builder.add_phi()
-    @lines.grow_to(Int(value) + 1, @line)
-    @phis.push(PendingPhi { value, line: @line, inputs: body[end..] })
-    @define(name else fail @error("the result of phi needs a name"), value)
+    @phis.push(PendingPhi { value: @builder.add_phi(), start: end - operands.size, end })
+    @define(name else fail @error("the result of phi needs a name"))
     return
   }
 
-  instruction = @instruction(mnemonic, split_list(body[end..]))
-  value = @add(instruction)
+  instruction = @instruction(mnemonic, split_list(operands))
+  @builder.add(instruction)
   if instruction.has_result() {
-    @define(name else fail @error("the result of {mnemonic} needs a name"), value)
+    @define(name else fail @error("the result of {mnemonic} needs a name"))
   } else if name is not none {
     fail @error("{mnemonic} has no result")
+  } else {
+    @values.add_unnamed()
   }
 }
 
@@ -148,16 +187,13 @@ fn Parser.no_such_instruction(self, mnemonic: Str, operand_count: Int) -> ParseE
   )
 }
 
-fn Parser.read_inputs(edit self, phi: PendingPhi) {
-  @line = phi.line
-  var inputs = List<Incoming>()
-  for input in split_list(phi.inputs) {
+fn Parser.read_inputs(edit self, phi: PendingPhi, edit inputs: List<Incoming>) {
+  @place = phi.start
+  for input in split_list(@text[phi.start..phi.end]) {
     (block, some(value)) =
       input.cut(':') else fail @error("a phi's input is written as block: value")
     inputs.push(Incoming { from: @block(block.trim()), value: @operand(value.trim()) })
   }
-
-  @builder.set_inputs(phi.value, inputs)
 }
 
 fn Parser.field(self, offset_text: Str, length_text: Str, signed_width: Width?) -> Field {
@@ -174,31 +210,33 @@ fn Parser.field(self, offset_text: Str, length_text: Str, signed_width: Width?) 
 
 fn Parser.operand(edit self, text: Str) -> Value {
   if is_name(text) {
-    return @values.get(text) else fail @error("`{text}` hasn't been defined")
+    return Value(@values.find(Spelling.of(text)) else fail @error("`{text}` hasn't been defined"))
   }
 
   number = parse_number(text) else fail @error("`{text}` isn't a name or a 64-bit number")
-  @add(:constant(number))
+  @add_unnamed(:constant(number))
 }
 
 fn Parser.block(edit self, name: Str) -> Block {
-  if @blocks.get(name) is some(found) { return found }
   @check_name(name)
-  block = @builder.new_block()
-  @blocks[name] = block
-  block
+  @block_called(Spelling.of(name))
 }
 
-fn Parser.add(edit self, instruction: Instruction) -> Value {
-  value = @builder.add(instruction)
-  @lines.grow_to(Int(value) + 1, @line)
-  value
+inline fn Parser.block_called(edit self, name: Spelling) -> Block {
+  if @blocks.find(name) is some(found) { return Block(found) }
+  _ = @blocks.add(name)
+  @builder.new_block()
 }
 
-fn Parser.define(edit self, name: Str, value: Value) {
+inline fn Parser.add_unnamed(edit self, instruction: Instruction) -> ignorable Value {
+  @values.add_unnamed()
+  @builder.add(instruction)
+}
+
+// Names the instruction that was added last.
+fn Parser.define(edit self, name: Str) {
   @check_name(name)
-  if @values.has(name) { fail @error("`{name}` is defined twice") }
-  @values[name] = value
+  if not @values.add(Spelling.of(name)) { fail @error("`{name}` is defined twice") }
 }
 
 fn Parser.check_name(self, name: Str) {

@@ -1,7 +1,7 @@
 // Writes a function in the text form that parser.stet reads.
 
 import hint
-import ./names { Chunk, Name, Names, chunk_of, chunk_size, long_name, no_name }
+import ./names { Chunk, Name, NameList, chunk_of, chunk_size, long_name, no_name }
 import ./operations { Operator }
 import ./ssa { Block, Function, Value }
 import ./word { Width }
@@ -166,16 +166,16 @@ inline fn Printer.operand(edit self, function: Function, value: Value) {
 }
 
 inline fn Printer.value(edit self, function: Function, value: Value) {
-  origin = function.origin(value)
-  @name(function.names, function.names.of_value(Int(origin)), 'v', u32(origin))
+  @name(function.names.values, 'v', u32(function.origin(value)))
 }
 
 inline fn Printer.block(edit self, function: Function, block: Block) {
-  @name(function.names, function.names.of_block(Int(block)), 'b', u32(block))
+  @name(function.names.blocks, 'b', u32(block))
 }
 
 // What has no name is called by a letter and its number.
-inline fn Printer.name(edit self, names: Names, name: Name, letter: u8, number: u32) {
+inline fn Printer.name(edit self, names: NameList, letter: u8, number: u32) {
+  name = names.get(number)
   if name == no_name and number < 10_000_000 {
     @put_chunk((without_leading_zeros(decimal_digits(number)) <<% 8) | letter)
   } else if no_name < name < long_name {
@@ -185,7 +185,7 @@ inline fn Printer.name(edit self, names: Names, name: Name, letter: u8, number: 
   }
 }
 
-fn Printer.long_name(edit self, names: Names, name: Name, letter: u8, number: u32) {
+fn Printer.long_name(edit self, names: NameList, name: Name, letter: u8, number: u32) {
   hint.no_inline()
   if name == no_name { return @put("{Char(letter)}{number}") }
   names.each_chunk(name, chunk => {

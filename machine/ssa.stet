@@ -109,11 +109,11 @@ pub fn Function.origin(self, value: Value) -> Value {
 
 pub fn Function.value_name(self, value: Value) -> Text {
   origin = Int(@origin(value))
-  @names.spell(@names.of_value(origin)) else "v{origin}"
+  @names.values.spell(origin) else "v{origin}"
 }
 
 pub fn Function.block_name(self, block: Block) -> Text {
-  @names.spell(@names.of_block(Int(block))) else "b{Int(block)}"
+  @names.blocks.spell(Int(block)) else "b{Int(block)}"
 }
 
 // Searches the whole function for the value that has a name.

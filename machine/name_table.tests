@@ -1,0 +1,31 @@
+import random
+
+fn expect_like_a_map(take table: NameTable, texts: [Text]) -> NameTable {
+  var plain = Map<Text, u32>()
+  for text in texts {
+    expect table.find(Spelling.of(text)) == plain.get(text)
+    number = u32(table.size())
+    is_new = table.add(Spelling.of(text))
+    expect is_new == not plain.has(text)
+    if is_new { plain[text] = number } else { table.add_unnamed() }
+  }
+
+  for text, number in plain {
+    expect table.find(Spelling.of(text)) == number and table.list.spell(number) == text
+  }
+
+  table
+}
+
+test "a table agrees with a Map as it grows" (seed: u32) {
+  var rng = random.new(seed)
+  texts = List.filled_by(200, _ => "{"a".repeat(rng.between(1, 18))}{rng.below(12)}")
+  _ = expect_like_a_map(NameTable.new(rng.below(8)), texts)
+}
+
+test "names that all want one slot overflow, and are still found" {
+  table = NameTable.new(10)
+  texts = List.filled_by(10_000, i => "n{i}").filter(text => table.home(chunk_of(text)) == 0)
+  expect not expect_like_a_map(table, texts[..25] + texts[..25]).overflow.is_empty()
+  _ = expect_like_a_map(table, texts)
+}
