@@ -57,3 +57,6 @@ internal fn Builder.assemble(take self) -> Function {
 }
 
 internal fn Builder.reserve(edit self, instructions: Size) { @code.reserve(instructions) }
+
+// What's removed can't include a parameter or a phi.
+internal fn Builder.truncate(edit self, size: Size) { @code.truncate(size) }

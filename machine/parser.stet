@@ -1,9 +1,14 @@
 // Reads a function from the text form that README.md describes.
 
+part usual_lines
+
+import hint
+
 import ./builder { Builder }
 import ./name_table { NameTable, Spelling }
-import ./names { Names }
+import ./names { Chunk, Names, chunk_of }
 import ./operations { Field, Operator }
+import ./scanner { Scanner, name_bytes, number_in, starts_a_name }
 import ./ssa { Block, Function, Incoming, Instruction, Value }
 import ./verify { verify }
 import ./word { Width }
@@ -31,7 +36,7 @@ type Parser {
 const usual_bytes_per_value = 16
 const usual_bytes_per_block = 128
 
-pub simd fn parse(text: Str) -> Function fails ParseError {
+pub fn parse(text: Str) -> Function fails ParseError {
   var parser = Parser {
     text,
     builder: Builder.new(),
@@ -43,17 +48,13 @@ pub simd fn parse(text: Str) -> Function fails ParseError {
   parser.values.add_unnamed()  // A Builder starts with the first block's label.
 
   var at = text.size - text.trim_prefix("\u{feff}").size
-  while at < text.size { at = parser.read_line(at) }
+  while at < text.size and parser.blocks.size() == 0 { at = parser.read_line(at) }
   if parser.blocks.size() == 0 {
     fail parser.error("expected a function with at least one block")
   }
 
-  var inputs = List<Incoming>()
-  for phi in replace(edit parser.phis, []) {
-    inputs.clear()
-    parser.read_inputs(phi, edit inputs)
-    parser.builder.set_inputs(phi.value, inputs)
-  }
+  parser.read_body(at)
+  parser.read_phis()
 
   Parser { builder, values, blocks, .. } = take parser
   names = Names { values: values.into_names(), blocks: blocks.into_names() }
@@ -64,6 +65,39 @@ pub simd fn parse(text: Str) -> Function fails ParseError {
 
   function.names = Frozen.of(names)
   function
+}
+
+simd fn Parser.read_body(edit self, start: Size) {
+  var at = start
+  while at < @text.size {
+    size = @values.size()
+    at = @read_usual_line(at) else {
+      @truncate(size)
+      @read_line(at)
+    }
+  }
+}
+
+simd fn Parser.read_phis(edit self) {
+  var inputs = List<Incoming>()
+  for phi in replace(edit @phis, []) {
+    size = @values.size()
+    if not @read_usual_inputs(phi, edit inputs) {
+      @truncate(size)
+      inputs.clear()
+      @read_inputs(phi, edit inputs)
+    }
+
+    @builder.set_inputs(phi.value, inputs)
+    inputs.clear()
+  }
+}
+
+// Takes back the constants of a line that the fast path gave up on.
+fn Parser.truncate(edit self, size: Size) {
+  // allow(slow-guard): it only looks at what's removed.
+  @values.truncate(size)
+  @builder.truncate(size)
 }
 
 // After the header, each statement makes one instruction, apart from its constants.
@@ -84,6 +118,7 @@ fn Parser.error(self, take message: Text) -> ParseError {
 
 // Returns where the next line starts.
 fn Parser.read_line(edit self, start: Size) -> Size {
+  hint.no_inline()
   end = start + @text.bytes[start..].find_or_end('\n')
   code = @text[start..end].cut(';').0.trim_end()
   if not code.is_empty() {
@@ -188,6 +223,7 @@ fn Parser.no_such_instruction(self, mnemonic: Str, operand_count: Int) -> ParseE
 }
 
 fn Parser.read_inputs(edit self, phi: PendingPhi, edit inputs: List<Incoming>) {
+  hint.no_inline()
   @place = phi.start
   for input in split_list(@text[phi.start..phi.end]) {
     (block, some(value)) =
@@ -199,13 +235,17 @@ fn Parser.read_inputs(edit self, phi: PendingPhi, edit inputs: List<Incoming>) {
 fn Parser.field(self, offset_text: Str, length_text: Str, signed_width: Width?) -> Field {
   if offset_text.to_int() is some(offset)
       and length_text.to_int() is some(length)
-      and 1 <= length <= 64
-      and 0 <= offset <= 64 - length {
-    width = signed_width else return Field.unsigned(offset, length)
-    if length <= width.bits { return Field.signed(offset, length, width) }
+      and fitting_field(offset, length, signed_width) is some(field) {
+    return field
   }
 
   fail @error("a field has at least one bit, and fits in its operand and its result")
+}
+
+fn fitting_field(offset: Int, length: Int, signed_width: Width?) -> Field? {
+  if not (1 <= length <= 64 and 0 <= offset <= 64 - length) { return none }
+  width = signed_width else return Field.unsigned(offset, length)
+  if length <= width.bits { Field.signed(offset, length, width) } else { none }
 }
 
 fn Parser.operand(edit self, text: Str) -> Value {
@@ -244,7 +284,6 @@ fn Parser.check_name(self, name: Str) {
 }
 
 const blank = ascii_set(" \t")
-const name_bytes = ascii_set_where(c => c is 'a'..='z' | 'A'..='Z' | '0'..='9' | '_')
 
 fn is_name(text: Str) -> Bool {
   not text.is_empty() and not text[0].is_digit() and text.skip(0, name_bytes) == text.size

@@ -68,3 +68,7 @@ test "a field has to fit" {
   field = each("uextract x, 60, 5", "uextract x, 0, 0", "uextract x, -1, 4", "sextract.8 x, 0, 9")
   expect complaint_about("y = {field}").starts_with("line 3: a field has")
 }
+
+test "each mnemonic has a slot of its own" {
+  for mnemonic in all_mnemonics() { expect mnemonics[slot_of(mnemonic.chunk)] == mnemonic }
+}

@@ -1,0 +1,103 @@
+// Reads the tokens of one line a word at a time. Each call returns none if the text isn't as the
+// printer would write it, and then parser.stet reads the line the slow way.
+
+import hint
+import masks
+
+import ./name_table { Spelling }
+import ./names { Chunk, chunk_of, chunk_size }
+
+pub const name_bytes = ascii_set_where(c => is_name_byte(c))
+
+inline fn is_name_byte(c: u8) -> Bool { ((c | 0x20) -% 'a' < 26) | (c -% '0' < 10) | (c == '_') }
+
+// Bit n of `stops` is set if the nth byte from `start` can't be in a name. It's 0 where that
+// isn't known: from bit 63 on, and near the end of the text.
+pub type Scanner { text: [u8], start: Size, stops: u64, pub at: Size }
+
+pub inline fn Scanner.new(text: [u8], start: Size) -> Scanner {
+  var stops = u64(0)
+  if start + 64 <= text.size {
+    window = text[start..start + 64]
+    stops = ~masks.bitmask_x64(k => is_name_byte(window[k])) & ~(1 << 63)
+  }
+
+  Scanner { text, start, stops, at: start }
+}
+
+// The next 8 bytes, with zeros after the end of the text.
+pub inline fn Scanner.peek(self) -> Chunk {
+  if @at + 8 <= @text.size { @text.load_le64(@at) } else { last_chunk(@text, @at) }
+}
+
+fn last_chunk(text: [u8], at: Size) -> Chunk {
+  hint.no_inline()
+  chunk_of(text[at..])
+}
+
+// Passes over `expected` if it comes next.
+pub inline fn Scanner.accept(edit self, expected: Chunk) -> Bool {
+  size = chunk_size(expected)
+  if first_bytes(@peek(), size) != expected { return false }
+  @at += size
+  true
+}
+
+inline fn first_bytes(chunk: Chunk, count: Size) -> Chunk {
+  require count < 8
+
+  chunk & ((1 << (8 * count)) - 1)
+}
+
+// Reads a run of letters, digits and underscores, which may be empty.
+pub inline fn Scanner.word(edit self) -> Spelling {
+  (first, next) = (@at, @peek())
+  ahead = @stops >> min(first - @start, 63)
+  size = if ahead != 0 { ahead.trailing_zeros() } else { word_size(@text, first) }
+  @at += size
+  Spelling { text: @text[first..@at], chunk: if size < 8 { first_bytes(next, size) } else { next } }
+}
+
+fn word_size(text: [u8], at: Size) -> Size {
+  hint.no_inline()
+  text.skip(at, name_bytes) - at
+}
+
+pub inline fn starts_a_name(word: Spelling) -> Bool { word.chunk & 0x40 != 0 }
+
+// Reads up to the next space, but no more than 8 bytes.
+pub inline fn Scanner.mnemonic(edit self) -> Chunk {
+  next = @peek()
+  zero_if_space = next ^ (each_byte * ' ')
+  spaces = (zero_if_space -% each_byte) & ~zero_if_space & (each_byte * 0x80)
+  @at = min(@at + (spaces.trailing_zeros() >> 3), @text.size)
+  next & (((spaces & (0 -% spaces)) >> 7) -% 1)
+}
+
+const each_byte: u64 = 0x0101_0101_0101_0101
+const letter_bits = each_byte * 0x40
+const hex_prefix = chunk_of("0x")
+
+// The number that a word stands for, in decimal or in hexadecimal.
+pub inline fn number_in(word: Spelling) -> u64? {
+  size = word.text.size
+  if 1 <= size <= 2 and word.chunk & letter_bits == 0 {
+    digits = (word.chunk & 0x0f0f) << (8 * (2 - size))
+    return (digits & 0xff) * 10 + (digits >> 8)
+  }
+
+  if word.chunk & 0xffff != hex_prefix { return word.text.to_u64() }
+  if size == 2 or size > 10 { return word.text[2..].parse_digits_u64(16) }
+  last = if size > 8 { word.text.load_le64(size - 8) } else { word.chunk <<% (8 * (8 - size)) }
+  hex_number(last & (u64.max_value() <<% (8 * (10 - size))))
+}
+
+// Each byte is a name's, or is a zero before the first digit.
+inline fn hex_number(digits: Chunk) -> u64? {
+  letters = digits & letter_bits
+  if ((digits & (each_byte * 0x1f)) + each_byte * (0x40 - 7)) & letters != 0 { return none }
+  nibbles = ((digits & (each_byte * 0x0f)) + (letters >> 6) * 9).swap_bytes()
+  bytes = (nibbles | (nibbles >> 4)) & 0x00ff_00ff_00ff_00ff
+  halves = (bytes | (bytes >> 8)) & 0x0000_ffff_0000_ffff
+  (halves | (halves >> 16)) & 0xffff_ffff
+}
