@@ -58,9 +58,11 @@ pub fn parse(text: Str) -> Function fails ParseError {
 
   Parser { builder, values, blocks, .. } = take parser
   names = Names { values: values.into_names(), blocks: blocks.into_names() }
-  var function = builder.assemble()
-  verify(function) catch e {
-    fail ParseError { line: line_of(text, function, e.at), message: e.flaw.message }
+  var (function, is_checked) = builder.assemble()
+  if not is_checked {
+    verify(function) catch e {
+      fail ParseError { line: line_of(text, function, e.at), message: e.flaw.message }
+    }
   }
 
   function.names = Frozen.of(names)
@@ -270,7 +272,7 @@ inline fn Parser.block_called(edit self, name: Spelling) -> Block {
 
 inline fn Parser.add_unnamed(edit self, instruction: Instruction) -> ignorable Value {
   @values.add_unnamed()
-  @builder.add(instruction)
+  @builder.push(instruction)
 }
 
 // Names the instruction that was added last.

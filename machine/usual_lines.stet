@@ -120,7 +120,7 @@ inline fn Parser.read_usual_line(edit self, start: Size) -> Size? {
 
   next = try next_line(edit line, text)
   if not @values.add(name) { return none }
-  @builder.add(instruction)
+  @builder.push(instruction)
   next
 }
 

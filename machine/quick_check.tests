@@ -1,0 +1,91 @@
+import random { Rng }
+
+import ./builder { Builder }
+import ./ssa { Incoming }
+import ./verify { verify }
+import ../testing/decoder { decoder }
+import ../testing/generate { pick, random_function }
+import ../testing/loops { random_loops }
+
+// Builds a function again, with each number and instruction changed at a rate of `risk`.
+fn rebuilt(edit rng: Rng, function: Function, risk: F64) -> (Function, Bool) {
+  var builder = Builder.new()
+  for _ in 1..function.block_count { _ = builder.new_block() }
+  for original in function.code[1..] {
+    match if rng.chance(risk / 4.0) { pick(edit rng, function.code) } else { original } {
+      :phi(phi) => {
+        inputs = function.inputs(phi).map(input => Incoming {
+          from: block_near(edit rng, input.from, risk),
+          value: value_near(edit rng, input.value, risk),
+        })
+
+        added = builder.add_phi()
+        builder.set_inputs(added, inputs)
+      }
+      :binary(operator, width, a, b) => builder.add(
+        :binary(operator, width, value_near(edit rng, a, risk), value_near(edit rng, b, risk))
+      )
+      :label(block) => builder.add(:label(block_near(edit rng, block, risk)))
+      :jump(target) => builder.add(:jump(block_near(edit rng, target, 4.0 * risk)))
+      :branch(a, yes, no) => builder.add(
+        :branch(value_near(edit rng, a, risk), yes, block_near(edit rng, no, 4.0 * risk))
+      )
+      :ret(a) => builder.add(:ret(value_near(edit rng, a, 10.0 * risk)))
+      other => builder.add(other)
+    }
+  }
+
+  builder.assemble()
+}
+
+fn value_near(edit rng: Rng, value: Value, risk: F64) -> Value {
+  if rng.chance(risk) { Value(max(Int(value) + rng.between(-20, 20), 0)) } else { value }
+}
+
+fn block_near(edit rng: Rng, block: Block, risk: F64) -> Block {
+  if rng.chance(risk) { Block(max(Int(block) + rng.between(-3, 3), 0)) } else { block }
+}
+
+test "it never vouches for a function that verify rejects" (seed: u32) {
+  var rng = random.new(seed)
+  functions = [random_function(edit rng, rng.between(1, 7), 2), decoder(seed, 40)]
+  for function in functions {
+    for _ in 0..30 {
+      (changed, is_checked) = rebuilt(edit rng, function, 1.0 / F64(function.code.size))
+      if is_checked { expect verify(changed) succeeds }
+    }
+  }
+}
+
+// Every way for four blocks to jump and branch, with a value from each block used in each.
+test "it never vouches for a value that a path avoids" {
+  (defined_in, used_in) = each((1, 2), (1, 3), (2, 3))
+  first_end = each(0..16)
+  for ends in 0..16 * 16 * 16 {
+    (function, is_checked) = four_blocks(first_end + 16 * ends, defined_in, used_in)
+    if is_checked { expect verify(function) succeeds }
+  }
+}
+
+fn four_blocks(ends: Int, defined_in: Int, used_in: Int) -> (Function, Bool) {
+  var builder = Builder.new()
+  x = builder.add(:parameter)
+  for _ in 1..4 { _ = builder.new_block() }
+  var value = x
+  for block in 0..4 {
+    if block > 0 { builder.add(:label(Block(block))) }
+    if block == defined_in { value = builder.add(:move(x)) }
+    if block == used_in { builder.add(:move(value)) }
+    targets = ends >> (4 * block)
+    builder.add(:branch(x, Block(targets & 3), Block((targets >> 2) & 3)))
+  }
+
+  builder.assemble()
+}
+
+test "it vouches for loops and branches that are laid out in order" (seed: u32) {
+  var rng = random.new(seed)
+  expect rebuilt(edit rng, decoder(seed, 100), 0.0).1
+  loops = random_loops(edit rng, 2)
+  expect rebuilt(edit rng, loops, 0.0).1
+}
