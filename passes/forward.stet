@@ -5,9 +5,13 @@
 // be dropped early.
 
 import graph { Graph }
+import hint
+import masks
 
 import ./cycles { Tag, skip_ahead, step_counter }
 import ./worklist { Worklist }
+import ../machine/operations { Field, Operator }
+import ../machine/word { Width }
 import ../machine/ssa { Function, Incoming, Instruction, Value }
 import ../rules/known { Known, exactly, from_masks, unknown, unreached }
 import ../rules/results { known_choice, known_result }
@@ -22,81 +26,115 @@ type OpenPhi { at: Size, tag: Tag }
 pub simd fn find_known(function: Function) -> List<Known> {
   code = function.code[..]
   var facts = List.filled(code.size, unknown), tags = List.filled(code.size, Tag(0))
-  var unsettled = List.filled(code.size, u32(0)), unsettled_count: Size = 0
-  var open = List<OpenPhi>(), last_input = 0
+  var loops = Loops {}
   for at, instruction in code {
-    var tag = Tag(0)
-    facts[at] = match instruction {
-      :phi(phi) => {
-        start = start_phi(code, at, function.inputs(phi), edit facts, tags)
-        tag = start.tag
-        if start.last_input > at {
-          own = Tag(1) << (open.size % 8)
-          open.push(OpenPhi { at, tag: own })
-          (tag, last_input) = (tag | own, max(last_input, start.last_input))
-        }
-
-        start.known
+    match instruction {
+      :constant(word) => facts[at] = exactly(word)
+      :binary(operator, width, a, b) => {
+        tags[at] = tags[Int(a)] | tags[Int(b)]
+        facts[at] = binary_fact(operator, width, facts[Int(a)], facts[Int(b)])
       }
-      :jump(_) | :branch(_, _, _) | :ret(_) => {
-        if not open.is_empty() and at > last_input {
-          settle(function, open, unsettled[..unsettled_count], tags, edit facts)
-          for value in unsettled[..unsettled_count] { tags[value] = 0 }
-          open.clear()
-          unsettled_count = 0
-        }
-
-        continue
+      :extract(field, a) => {
+        tags[at] = tags[Int(a)]
+        facts[at] = field_fact(field, facts[Int(a)])
       }
-      else => evaluate(instruction, operand => {
-        tag |= tags[Int(operand)]
-        facts[Int(operand)]
-      })
+      :load(width, _) => facts[at] = from_masks(~width.mask, 0)
+      :move(a) => (tags[at], facts[at]) = (tags[Int(a)], facts[Int(a)])
+      :select(condition, a, b) => {
+        tags[at] = tags[Int(condition)] | tags[Int(a)] | tags[Int(b)]
+        facts[at] = known_choice(facts[Int(condition)], facts[Int(a)], facts[Int(b)])
+      }
+      :parameter | :store(_, _, _) | :label(_) => {}
+      :phi(phi) => loops.start_phi(code, at, function.inputs(phi), edit facts, edit tags)
+      :jump(_) | :branch(_, _, _) | :ret(_) => if loops.last_input is some(last) and at > last {
+        loops.close(function, at, edit facts, edit tags)
+      }
     }
-
-    tags[at] = tag
-    unsettled[unsettled_count] = u32(at)
-    unsettled_count += Int(tag != 0)
   }
 
   facts
 }
 
-// `last_input` is after the phi if that has to stay open.
-type Start { known: Known, tag: Tag = 0, last_input: Size = 0 }
+type Loops {
+  open: List<OpenPhi> = [],
+  last_input: u32? = none,    // Of any open phi.
+  unsettled: List<u32> = [],  // It's only kept to reuse its memory.
+}
 
-inline fn start_phi(
+simd fn Loops.start_phi(
+  edit self,
   code: [Instruction],
   at: Size,
   inputs: [Incoming],
   edit facts: [Known],
-  tags: [Tag],
-) -> Start {
-  var start = Start { known: unreached }, late_count = 0
+  edit tags: [Tag],
+) {
+  hint.no_inline()
+  var known = unreached, tag = Tag(0), late_count = 0, last_input = u32(0)
   for input in inputs {
     source = Int(input.value)
     if source >= at {
       if code[source] is :constant(word) {
         facts[source] = exactly(word)
       } else if code[source] is not :parameter {
-        start.last_input = max(start.last_input, source)
+        last_input = max(last_input, u32(input.value))
         late_count += 1
         continue
       }
     }
 
-    start.known = start.known.merge(facts[source])
-    start.tag |= tags[source]
+    known = known.merge(facts[source])
+    tag |= tags[source]
   }
 
-  if start.known == unknown { return Start { known: unknown } }
+  if known == unknown { return }
   if late_count == 1
-      and start.tag == 0
-      and step_counter(code, Value(at), start.known, code[start.last_input]) is some(known) {
-    return Start { known }
+      and tag == 0
+      and step_counter(code, Value(at), known, code[last_input]) is some(final) {
+    facts[at] = final
+    return
   }
 
-  start
+  if last_input > at {
+    own = Tag(1) << (@open.size % 8)
+    @open.push(OpenPhi { at, tag: own })
+    @last_input = max(@last_input else 0, last_input)
+    tag |= own
+  }
+
+  (facts[at], tags[at]) = (known, tag)
+}
+
+simd fn Loops.close(
+  edit self,
+  function: Function,
+  end: Size,
+  edit facts: [Known],
+  edit tags: [Tag],
+) {
+  hint.no_inline()
+  first = @open[0].at
+  @unsettled.clear()
+  for start in first..end by 64 {
+    var tagged = tagged_from(tags, start)
+    while tagged != 0 {
+      @unsettled.push(u32(start + tagged.trailing_zeros()))
+      tagged &= tagged - 1
+    }
+  }
+
+  settle(function, @open, @unsettled, tags, edit facts)
+  tags[first..end].fill(0)
+  @open.clear()
+  @last_input = none
+}
+
+// Has a bit for each of the next 64 values that has a tag.
+inline fn tagged_from(tags: [Tag], start: Size) -> u64 {
+  if start + 64 <= tags.size { return masks.bitmask_x64(k => tags[start + k] != 0) }
+  var tagged = u64(0)
+  for k, tag in tags[start..] { tagged |= u64(tag != 0) << k }
+  tagged
 }
 
 // Sweeping is the quickest way to settle a few values, or many that need only a few sweeps.
@@ -126,7 +164,7 @@ simd fn settle(
       facts[at] = if function.code[at] is :phi(_) {
         merge_inputs(function, at, facts)
       } else {
-        evaluate(function.code[at], operand => facts[Int(operand)])
+        evaluate(function.code[at], facts)
       }
     }
 
@@ -172,7 +210,7 @@ simd fn follow_changes(function: Function, unsettled: [u32], tags: [Tag], edit f
       latest = if instruction is :phi(_) {
         facts[at].merge(facts[first + offset])
       } else {
-        evaluate(instruction, operand => facts[Int(operand)])
+        evaluate(instruction, facts)
       }
 
       if latest != facts[at] {
@@ -183,23 +221,21 @@ simd fn follow_changes(function: Function, unsettled: [u32], tags: [Tag], edit f
   }
 }
 
-// Only asks about the operands that the result depends on.
-inline fn evaluate(instruction: Instruction, fact_of: fn(Value) -> Known) -> Known {
+inline fn evaluate(instruction: Instruction, facts: [Known]) -> Known {
   match instruction {
-    :constant(word) => exactly(word)
-    :move(a) => fact_of(a)
-    :binary(operator, width, a, b) => {
-      (left, right) = (fact_of(a), fact_of(b))
-      if left.is_unreached() or right.is_unreached() { return unreached }
-      known_result(operator, width, left, right)
-    }
-    :extract(field, a) => {
-      source = fact_of(a)
-      if source.is_unreached() { unreached } else { source.extract(field) }
-    }
-    :select(condition, a, b) => known_choice(fact_of(condition), fact_of(a), fact_of(b))
-    :load(width, _) => from_masks(~width.mask, 0)
-    :phi(_) => panic("the caller merges a phi's inputs")
-    :parameter | :store(_, _, _) | :label(_) | :jump(_) | :branch(_, _, _) | :ret(_) => unknown
+    :binary(operator, width, a, b) => binary_fact(operator, width, facts[Int(a)], facts[Int(b)])
+    :extract(field, a) => field_fact(field, facts[Int(a)])
+    :move(a) => facts[Int(a)]
+    :select(condition, a, b) => known_choice(facts[Int(condition)], facts[Int(a)], facts[Int(b)])
+    else => panic("no other instruction but a phi depends on its operands' facts")
   }
+}
+
+inline fn binary_fact(operator: Operator, width: Width, a: Known, b: Known) -> Known {
+  if a.is_unreached() or b.is_unreached() { return unreached }
+  known_result(operator, width, a, b)
+}
+
+inline fn field_fact(field: Field, a: Known) -> Known {
+  if a.is_unreached() { unreached } else { a.extract(field) }
 }

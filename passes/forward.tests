@@ -3,6 +3,7 @@ import random
 import ../machine/builder { Builder }
 import ../machine/parser { parse }
 import ../testing/generate { random_function }
+import ../testing/plain/analysis { plain_fact }
 import ../testing/trials { random_trial }
 
 fn known_in(text: Str, name: Str) -> Known {
@@ -77,11 +78,9 @@ fn plain_known(function: Function) -> List<Known> {
   loop {
     before = copy facts
     for at, instruction in function.code {
-      if instruction is :phi(phi) {
-        for input in function.inputs(phi) { facts[at] = facts[at].merge(facts[Int(input.value)]) }
-      } else {
-        facts[at] = facts[at].merge(evaluate(instruction, operand => facts[Int(operand)]))
-      }
+      facts[at] = facts[at].merge(plain_fact(instruction, facts))
+      :phi(phi) = instruction else continue
+      for input in function.inputs(phi) { facts[at] = facts[at].merge(facts[Int(input.value)]) }
     }
 
     if facts == before { return facts }

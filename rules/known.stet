@@ -28,6 +28,11 @@ pub fn from_masks(zeros: u64, ones: u64, repeats: u64 = 0) -> Known {
   Known { zeros, ones, repeats: repeats | (zeros & ((zeros <<% 1) | 1)) | (ones & (ones <<% 1)) }
 }
 
+// What's known of a value once all but its `kept` bits, which are its lowest, have been cleared.
+pub inline fn within(kept: u64, zeros: u64, ones: u64, repeats: u64) -> Known {
+  from_masks(zeros | ~kept, ones & kept, repeats & kept)
+}
+
 pub fn Known.is_unreached(self) -> Bool { @zeros & @ones != 0 }
 
 // The bits whose value is known.
@@ -60,11 +65,8 @@ internal fn Known.truncate(self, count: BitCount) -> Known {
     if @admits(word) { result.admits(word & low_bits(count)) }
   }
 
-  kept = low_bits(count)
-  from_masks(@zeros | ~kept, @ones & kept, @repeats & kept)
+  within(low_bits(count), @zeros, @ones, @repeats)
 }
-
-internal fn Known.invert(self) -> Known { from_masks(@ones, @zeros, @repeats & ~1) }
 
 internal fn Known.shift_left(self, by: Position) -> Known {
   claim every word: u64 {
@@ -99,12 +101,21 @@ internal fn Known.sign_extend(self, count: BitCount) -> Known {
   @shift_left(64 - count).shift_right_signed(64 - count)
 }
 
-pub fn Known.extract(self, field: Field) -> Known {
-  claim every word: u64 {
+pub inline fn Known.extract(self, field: Field) -> Known {
+  tested claim every word: u64 {
     if @admits(word) { result.admits(field.extract(word)) }
   }
 
-  @shift_right(field.offset).sign_extend(field.length).truncate(field.extent)
+  @extended(field.offset, field.length, low_bits(field.extent))
+}
+
+// Moves a field down to bit 0, and repeats its sign in the rest of the `kept` bits.
+internal inline fn Known.extended(self, offset: Position, length: BitCount, kept: u64) -> Known {
+  require length > 0, offset + length <= 64
+
+  (up, down) = (64 - offset - length, 64 - length)
+  repeats = ~((~@repeats <<% up) >> down) & ~1
+  within(kept, shift_signed(@zeros <<% up, down), shift_signed(@ones <<% up, down), repeats)
 }
 
 // Prints the bits from the highest down, with = for an unknown bit that repeats the one below it.

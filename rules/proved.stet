@@ -28,7 +28,6 @@ pub proof fn known_bits_are_right(operator: Operator, width: Width, o: Operands)
   prove low_bits(width.bits) == width.mask
   prove o.a.truncate(width.bits).admits(x)
   prove o.b.truncate(width.bits).admits(y)
-  prove o.b.truncate(width.bits).invert().admits(~y)
   prove x +% ~y +% 1 == x -% y
   match operator {
     :add => {
@@ -36,7 +35,13 @@ pub proof fn known_bits_are_right(operator: Operator, width: Width, o: Operands)
       prove fits_known(:add, width, o)
     }
     :subtract => {
-      sum_is_right(o.a.truncate(width.bits), o.b.truncate(width.bits).invert(), x, ~y, true)
+      sum_is_right(
+        o.a.truncate(width.bits),
+        Known { ..o.b, zeros: o.b.ones, ones: o.b.zeros },
+        x,
+        ~y,
+        true,
+      )
       prove fits_known(:subtract, width, o)
     }
     :bit_and => prove fits_known(:bit_and, width, o) by bits

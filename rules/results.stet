@@ -1,28 +1,54 @@
 // The forward rules: what's known of an operator's result, given what's known of its operands.
 
-import ./known { Known, exactly, from_masks, unknown, unreached }
+import ./known { Known, exactly, from_masks, unknown, unreached, within }
 import ../machine/operations { Operator }
-import ../machine/word { Position, Width, low_bits, shift_amount, shift_signed }
+import ../machine/word { Position, Width, all_bits, low_bits, shift_amount, shift_signed }
 
-pub fn known_result(operator: Operator, width: Width, left: Known, right: Known) -> Known {
+// The common operators are worked out in line. Their low bits only depend on their operands' low
+// bits, so only the result has to be cut to the width.
+pub inline fn known_result(operator: Operator, width: Width, a: Known, b: Known) -> Known {
+  match operator {
+    :add => sum(a, b, false, width.mask)
+    :subtract => sum(a, Known { ..b, zeros: b.ones, ones: b.zeros }, true, width.mask)
+    :bit_and => within(width.mask, a.zeros | b.zeros, a.ones & b.ones, a.repeats & b.repeats)
+    :bit_or => within(width.mask, a.zeros & b.zeros, a.ones | b.ones, a.repeats & b.repeats)
+    :bit_xor => xor(a, b, width.mask)
+    :shift_left if is_fixed(b, width) => {
+      by = shift_amount(width, b.ones)
+      within(width.mask, ~(a.max() <<% by), a.ones <<% by, a.repeats <<% by)
+    }
+    :shift_right if is_fixed(b, width) => {
+      by = shift_amount(width, b.ones)
+      within(width.mask >> by, a.zeros >> by, a.ones >> by, (a.repeats >> by) & ~1)
+    }
+    :shift_right_signed if is_fixed(b, width) => {
+      by = shift_amount(width, b.ones)
+      a.extended(by, width.bits - by, width.mask)
+    }
+    :less => less(a, b, width.mask)
+    else => uncommon_result(operator, width, a, b)
+  }
+}
+
+inline fn is_fixed(amount: Known, width: Width) -> Bool { shift_amount(width, ~amount.mask()) == 0 }
+
+simd fn uncommon_result(operator: Operator, width: Width, left: Known, right: Known) -> Known {
   a = left.truncate(width.bits)
   b = right.truncate(width.bits)
   whole = match operator {
-    :add => sum(a, b, false)
-    :subtract => sum(a, b.invert(), true)
     :multiply => product(a, b, width)
     :divide => quotient(a, b)
     :remainder => remainder(a, b)
-    :bit_and => from_masks(a.zeros | b.zeros, a.ones & b.ones, a.repeats & b.repeats)
-    :bit_or => from_masks(a.zeros & b.zeros, a.ones | b.ones, a.repeats & b.repeats)
-    :bit_xor => xor(a, b)
     :shift_left => shift(a, b, width, (known, by) => known.shift_left(by))
     :shift_right => shift(a, b, width, (known, by) => known.shift_right(by))
     :shift_right_signed =>
       shift(a.sign_extend(width.bits), b, width, (known, by) => known.shift_right_signed(by))
     :equal => equal(a, b)
-    :less => less(a, b)
-    :less_signed => less(xor(a, exactly(width.sign_bit())), xor(b, exactly(width.sign_bit())))
+    :less_signed => {
+      sign = exactly(width.sign_bit())
+      less(xor(a, sign, width.mask), xor(b, sign, width.mask), width.mask)
+    }
+    else => panic("known_result handles the other operators")
   }
 
   whole.truncate(width.bits)
@@ -37,7 +63,7 @@ pub fn known_choice(condition: Known, a: Known, b: Known) -> Known {
 
 // A carry can only grow as the operands do. So it's known wherever it's the same in the sum of the
 // smallest operands and in the sum of the largest.
-fn sum(a: Known, b: Known, carry: Bool) -> Known {
+inline fn sum(a: Known, b: Known, carry: Bool, kept: u64) -> Known {
   least = a.min() +% b.min() +% u64(carry)
   most = a.max() +% b.max() +% u64(carry)
   settled = a.mask() & b.mask() & ~(least ^ most)
@@ -45,12 +71,12 @@ fn sum(a: Known, b: Known, carry: Bool) -> Known {
   // Where both operands repeat, the carry settles after one bit, and then the sum repeats too.
   // Bit 0 is left out, since the carry into it comes from no bit below.
   repeats = a.repeats & b.repeats & ~1
-  from_masks(~least & settled, least & settled, repeats & (repeats <<% 1))
+  within(kept, ~least & settled, least & settled, repeats & (repeats <<% 1))
 }
 
-fn xor(a: Known, b: Known) -> Known {
+inline fn xor(a: Known, b: Known, kept: u64) -> Known {
   settled = a.mask() & b.mask()
-  from_masks(~(a.ones ^ b.ones) & settled, (a.ones ^ b.ones) & settled, a.repeats & b.repeats)
+  within(kept, ~(a.ones ^ b.ones) & settled, (a.ones ^ b.ones) & settled, a.repeats & b.repeats)
 }
 
 fn product(a: Known, b: Known, width: Width) -> Known {
@@ -112,23 +138,23 @@ fn equal(a: Known, b: Known) -> Known {
   if ~(a.mask() & b.mask()) == 0 { exactly(1) } else { at_most(1) }
 }
 
-fn less(a: Known, b: Known) -> Known {
-  claim every x: u64 {
+inline fn less(a: Known, b: Known, kept: u64) -> Known {
+  tested claim every x: u64 {
     every y: u64 {
-      if a.admits(x) and b.admits(y) { result.admits(u64(x < y)) }
+      if a.admits(x) and b.admits(y) { result.admits(u64(x & kept < y & kept)) }
     }
   }
 
-  if a.max() < b.min() { return exactly(1) }
-  if a.min() >= b.max() { exactly(0) } else { at_most(1) }
+  if a.max() & kept < b.min() & kept { return exactly(1) }
+  if a.min() & kept >= b.max() & kept { exactly(0) } else { at_most(1) }
 }
 
 pub proof fn sum_is_right(a: Known, b: Known, x: u64, y: u64, carry: Bool) {
   require a.admits(x), b.admits(y)
-  claim sum(a, b, carry).admits(x +% y +% u64(carry))
+  claim sum(a, b, carry, all_bits).admits(x +% y +% u64(carry))
 
   spec total = x +% y +% u64(carry)
-  spec known = sum(a, b, carry)
+  spec known = sum(a, b, carry, all_bits)
   spec repeats = a.repeats & b.repeats & ~1
   prove total & known.zeros == 0 by bits
   prove total & known.ones == known.ones by bits

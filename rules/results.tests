@@ -1,7 +1,8 @@
 import random
 
 import ./samples { random_fact }
-import ../testing/generate { random_word }
+import ../testing/generate { random_field, random_word }
+import ../testing/plain/rules { plain_extract, plain_result }
 
 test "a result fits what's known of it" (seed: u32) {
   var rng = random.new(seed)
@@ -14,6 +15,22 @@ test "a result fits what's known of it" (seed: u32) {
         expect known_result(operator, width, exactly(x), exactly(y))
           == exactly(operator.apply(width, x, y))
       }
+    }
+  }
+}
+
+test "the rules give just what the plain ones do" (seed: u32) {
+  var rng = random.new(seed)
+  for width in Width.all {
+    for _ in 0..20 {
+      (x, y) = (random_word(edit rng), random_word(edit rng))
+      (a, b) = (random_fact(edit rng, x), random_fact(edit rng, y))
+      for operator in Operator.all {
+        expect known_result(operator, width, a, b) == plain_result(operator, width, a, b)
+      }
+
+      field = random_field(edit rng, width)
+      expect a.extract(field) == plain_extract(a, field)
     }
   }
 }

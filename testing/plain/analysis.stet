@@ -2,11 +2,12 @@
 
 import graph { Graph }
 
+import ./rules { plain_extract, plain_result }
 import ../../machine/ssa { Function, Incoming, Inputs, Instruction, Value }
 import ../../machine/word { all_bits }
 import ../../rules/known { Known, exactly, from_masks, unknown, unreached }
 import ../../rules/needs { field_needs, operand_needs }
-import ../../rules/results { known_choice, known_result }
+import ../../rules/results { known_choice }
 
 // All that a caller can see of a function, apart from its names.
 pub data Listing { code: List<Instruction>, incoming: List<Incoming>, origins: List<Value> }
@@ -47,14 +48,14 @@ pub fn plain_known(listing: Listing) -> List<Known> {
 
   var facts = List.filled(listing.code.size, unreached), changed = Heap<Int>()
   for at, instruction in listing.code {
-    facts[at] = evaluate(instruction, facts)
+    facts[at] = plain_fact(instruction, facts)
     changed.push(at, is_less)
   }
 
   while changed.pop(is_less) is some(at) {
     for user in users.successors(at) {
       instruction = listing.code[user]
-      latest = if instruction is :phi(_) { facts[at] } else { evaluate(instruction, facts) }
+      latest = if instruction is :phi(_) { facts[at] } else { plain_fact(instruction, facts) }
       if facts[user].merge(latest) != facts[user] {
         facts[user] = facts[user].merge(latest)
         changed.push(user, is_less)
@@ -67,19 +68,19 @@ pub fn plain_known(listing: Listing) -> List<Known> {
 
 fn is_less(a: Int, b: Int) -> Bool { a < b }
 
-fn evaluate(instruction: Instruction, facts: [Known]) -> Known {
+pub fn plain_fact(instruction: Instruction, facts: [Known]) -> Known {
   match instruction {
     :constant(word) => exactly(word)
     :move(a) => facts[Int(a)]
     :binary(operator, width, a, b) => {
       (left, right) = (facts[Int(a)], facts[Int(b)])
       if left.is_unreached() or right.is_unreached() { return unreached }
-      known_result(operator, width, left, right)
+      plain_result(operator, width, left, right)
     }
     :extract(field, a) => if facts[Int(a)].is_unreached() {
       unreached
     } else {
-      facts[Int(a)].extract(field)
+      plain_extract(facts[Int(a)], field)
     }
     :select(condition, a, b) => known_choice(facts[Int(condition)], facts[Int(a)], facts[Int(b)])
     :load(width, _) => from_masks(~width.mask, 0)
