@@ -57,7 +57,7 @@ pub type Analysis { facts: List<Known>, needs: List<u64> }
 
 pub fn analyze(function: Function) -> Analysis {
   facts = find_known(function)
-  needs = find_needed(function, facts, (at, _) => function.code[at])
+  needs = find_needed(function, facts)
   Analysis { facts, needs }
 }
 

@@ -3,10 +3,11 @@ import random
 import ./forward { find_known }
 import ../machine/parser { parse }
 import ../testing/generate { random_function }
+import ../testing/plain/analysis { Listing, needs_of }
 import ../testing/trials { random_trial }
 
 fn needed_as_written(function: Function) -> List<u64> {
-  find_needed(function, find_known(function), (at, _) => function.code[at])
+  find_needed(function, find_known(function))
 }
 
 test "needs go around a loop, and a cycle doesn't keep itself alive" {
@@ -45,18 +46,14 @@ test "scrambling every unneeded bit changes nothing that's stored or returned" (
 
 // Sweeps the whole function until nothing changes.
 fn plain_needed(function: Function) -> List<u64> {
-  known = find_known(function)
+  (listing, known) = (Listing.of(function), find_known(function))
   var needed = List.filled(function.code.size, u64(0))
   loop {
     before = copy needed
     for at, instruction in function.code {
-      each_need(
-        function,
-        known,
-        instruction,
-        before[at],
-        (operand, bits) => needed[Int(operand)] |= bits,
-      )
+      for (operand, bits) in needs_of(listing, known, instruction, before[at]) {
+        needed[Int(operand)] |= bits
+      }
     }
 
     if needed == before { return needed }

@@ -1,59 +1,136 @@
 // Replaces each instruction with the cheapest that gets its needed bits right.
 //
-// The choices are made during the backward pass, so that each one passes on what it relies on.
-// Every value of the new function then agrees with the old one's in its needed bits. The known bits
+// The choices are made during a backward pass, so that each one passes on what it relies on. Every
+// value of the new function then agrees with the old one's in its needed bits. The known bits
 // describe the old function, and may not hold of the new one.
 
-import ./backward { find_needed }
+import ./backward { Demand, Turn }
 import ./combine { Extraction, as_extraction }
 import ./forward { find_known }
 import ../machine/compact { compact }
-import ../machine/ssa { Function, Instruction }
+import ../machine/operations { Operator }
+import ../machine/ssa { Function, Instruction, Value }
+import ../machine/word { Width, all_bits }
 import ../rules/known { Known }
 import ../rules/narrowing { narrowest_field, narrowest_width, width_holding, without_sign }
+import ../rules/needs { field_needs, operand_needs }
 import ../rules/redundancy { keeps_left, keeps_operand, keeps_right, restores_source }
 
 pub fn simplify(function: Function) -> Function { compact(function, choose_all(function)) }
 
-fn choose_all(function: Function) -> List<Instruction> {
-  known = find_known(function)
-  var chosen = copy function.code
-  _ = find_needed(function, known, (at, needed) => {
-    chosen[at] = cheapest(function.code, known, at, needed)
-    chosen[at]
-  })
+// Returns a replacement for each instruction.
+pub simd fn choose_all(function: Function) -> List<Instruction> {
+  code = function.code[..]
+  facts = find_known(function)
+  var chooser = Chooser {
+    code,
+    known: facts[..code.size],
+    chosen: copy code,
+    demand: Demand.new(code.size),
+  }
 
-  chosen
+  for at in reverse 0..code.size { chooser.choose(function, at, :first) }
+  while chooser.demand.pop_grown() is some(at) {
+    chooser.chosen[at] = code[at]
+    chooser.choose(function, at, :again)
+  }
+
+  take chooser.chosen
 }
 
-fn cheapest(code: [Instruction], known: [Known], at: Int, needed: u64) -> Instruction {
-  (instruction, outcome) = (code[at], known[at])
-  if instruction.is_preset() or not instruction.has_result() { return instruction }
+// `chosen` starts as a copy of the code.
+type Chooser { code: [Instruction], known: [Known], chosen: List<Instruction>, demand: Demand }
 
-  // This also deletes dead code, which has no needed bits.
-  if needed & ~outcome.mask() == 0 { return :constant(outcome.ones) }
-
-  live = needed & ~outcome.zeros
-  match instruction {
-    :binary(operator, width, a, b) => {
-      (left, right) = (known[Int(a)], known[Int(b)])
-      if keeps_left(operator, width, left, right, needed) { return :move(a) }
-      if keeps_right(operator, width, left, right, needed) { return :move(b) }
-      if operator is :shift_left
-          and right.constant() is some(amount)
-          and as_extraction(code, code[Int(a)]) is some(Extraction { field, source })
-          and restores_source(field, width, amount, known[Int(source)], outcome, needed) {
-        return :move(source)
-      }
-
-      simpler = without_sign(operator, width, left, right, needed)
-      :binary(simpler, narrowest_width(simpler, width, left, right, live), a, b)
+inline fn Chooser.choose(edit self, function: Function, at: Size, turn: Turn) {
+  match @code[at] {
+    :parameter | :constant(_) | :label(_) | :jump(_) => {}
+    :store(width, address, a) => {
+      @demand.add(address, all_bits, turn)
+      @demand.add(a, width.mask, turn)
     }
-    :extract(field, a) if keeps_operand(field, known[Int(a)], needed) => :move(a)
-    :extract(field, a) => :extract(narrowest_field(field, live), a)
-    :load(_, address) => :load(width_holding(live), address)
-    :select(condition, a, _) if known[Int(condition)].min() != 0 => :move(a)
-    :select(condition, _, b) if known[Int(condition)].max() == 0 => :move(b)
-    else => instruction
+    :branch(a, _, _) | :ret(a) => @demand.add(a, all_bits, turn)
+
+    // Each common operator gets its own copy of the rules, with the other cases folded away.
+    :binary(operator, width, a, b) => match operator {
+      :add => @choose_binary(at, :add, width, a, b, turn)
+      :subtract => @choose_binary(at, :subtract, width, a, b, turn)
+      :multiply => @choose_binary(at, :multiply, width, a, b, turn)
+      :bit_and => @choose_binary(at, :bit_and, width, a, b, turn)
+      :bit_or => @choose_binary(at, :bit_or, width, a, b, turn)
+      :bit_xor => @choose_binary(at, :bit_xor, width, a, b, turn)
+      :shift_left => @choose_binary(at, :shift_left, width, a, b, turn)
+      :shift_right => @choose_binary(at, :shift_right, width, a, b, turn)
+      :shift_right_signed => @choose_binary(at, :shift_right_signed, width, a, b, turn)
+      :less => @choose_binary(at, :less, width, a, b, turn)
+      else => @choose_binary(at, operator, width, a, b, turn)
+    }
+    :extract(field, a) => {
+      if @becomes_constant(at) { return }
+      if keeps_operand(field, @known[Int(a)], @needed(at)) { return @replace(at, a, turn) }
+      narrower = narrowest_field(field, @live(at))
+      @chosen[at] = :extract(narrower, a)
+      @demand.add(a, field_needs(narrower, @needed(at)), turn)
+    }
+    :load(_, address) => if not @becomes_constant(at) {
+      @chosen[at] = :load(width_holding(@live(at)), address)
+      @demand.add(address, all_bits, turn)
+    }
+    :phi(phi) => if not @becomes_constant(at) {
+      @demand.add_to_inputs(at, function.inputs(phi), turn)
+    }
+    :move(a) => if not @becomes_constant(at) { @demand.add(a, @needed(at), turn) }
+    :select(condition, a, b) => {
+      if @becomes_constant(at) { return }
+      if @known[Int(condition)].min() != 0 { return @replace(at, a, turn) }
+      if @known[Int(condition)].max() == 0 { return @replace(at, b, turn) }
+      @demand.add(condition, all_bits, turn)
+      @demand.add(a, @needed(at), turn)
+      @demand.add(b, @needed(at), turn)
+    }
   }
+}
+
+inline fn Chooser.choose_binary(
+  edit self,
+  at: Size,
+  operator: Operator,
+  width: Width,
+  a: Value,
+  b: Value,
+  turn: Turn,
+) {
+  if @becomes_constant(at) { return }
+  (left, right, needed) = (@known[Int(a)], @known[Int(b)], @needed(at))
+  if keeps_left(operator, width, left, right, needed) { return @replace(at, a, turn) }
+  if keeps_right(operator, width, left, right, needed) { return @replace(at, b, turn) }
+  if operator is :shift_left
+      and right.constant() is some(amount)
+      and as_extraction(@code, @code[Int(a)]) is some(Extraction { field, source })
+      and restores_source(field, width, amount, @known[Int(source)], @known[at], needed) {
+    return @replace(at, source, turn)
+  }
+
+  simpler = without_sign(operator, width, left, right, needed)
+  narrower = narrowest_width(simpler, width, left, right, @live(at))
+  needs = operand_needs(simpler, narrower, left, right, needed)
+  @chosen[at] = :binary(simpler, narrower, a, b)
+  @demand.add(a, needs.left, turn)
+  @demand.add(b, needs.right, turn)
+}
+
+inline fn Chooser.needed(self, at: Size) -> u64 { @demand.needed[at] }
+
+// The needed bits that aren't known to be zero.
+inline fn Chooser.live(self, at: Size) -> u64 { @needed(at) & ~@known[at].zeros }
+
+// This also deletes dead code, which has no needed bits.
+inline fn Chooser.becomes_constant(edit self, at: Size) -> Bool {
+  if @needed(at) & ~@known[at].mask() != 0 { return false }
+  @chosen[at] = :constant(@known[at].ones)
+  true
+}
+
+inline fn Chooser.replace(edit self, at: Size, source: Value, turn: Turn) {
+  @chosen[at] = :move(source)
+  @demand.add(source, @needed(at), turn)
 }

@@ -7,7 +7,7 @@ import ../machine/word { Width, low_bits, shift_amount }
 
 // `live` is the needed bits of the result, less those that are known to be zero. A narrower
 // instruction gets those right for free, by clearing the rest of its result.
-pub fn narrowest_width(
+pub inline fn narrowest_width(
   operator: Operator,
   width: Width,
   left: Known,
@@ -36,7 +36,7 @@ pub fn narrowest_width(
 
 // Replaces a signed operator whose sign makes no difference. The unsigned one narrows further, and
 // more of its result is known.
-pub fn without_sign(
+pub inline fn without_sign(
   operator: Operator,
   width: Width,
   left: Known,
@@ -57,20 +57,13 @@ pub fn without_sign(
   }
 }
 
-pub fn narrowest_field(field: Field, live: u64) -> Field {
+pub inline fn narrowest_field(field: Field, live: u64) -> Field {
   extended = live & low_bits(field.extent) & ~low_bits(field.length)
   if extended == 0 { return Field.unsigned(field.offset, field.length) }
   Field.signed(field.offset, field.length, width_holding(extended))
 }
 
-pub fn width_holding(bits: u64) -> Width {
-  if bits <= 0xff {
-    :w8
-  } else if bits <= 0xffff {
-    :w16
-  } else if bits <= 0xffff_ffff {
-    :w32
-  } else {
-    :w64
-  }
-}
+pub inline fn width_holding(bits: u64) -> Width { widths_by_size[bits.bit_width()] }
+
+const widths_by_size: List<Width> =
+  List.filled_by(65, size => Width.all.first_where(width => size <= width.bits) else :w64)

@@ -4,7 +4,7 @@ import ./known { Known }
 import ../machine/operations { Field, Operator }
 import ../machine/word { Width, low_bits, shift_amount }
 
-pub fn keeps_left(
+pub inline fn keeps_left(
   operator: Operator,
   width: Width,
   left: Known,
@@ -29,7 +29,7 @@ pub fn keeps_left(
   }
 }
 
-pub fn keeps_right(
+pub inline fn keeps_right(
   operator: Operator,
   width: Width,
   left: Known,
@@ -41,7 +41,7 @@ pub fn keeps_right(
 }
 
 // Whether the operand is already extended as the field would extend it, as far as is needed.
-pub fn keeps_operand(field: Field, operand: Known, needed: u64) -> Bool {
+pub inline fn keeps_operand(field: Field, operand: Known, needed: u64) -> Bool {
   cleared = needed & ~low_bits(field.extent)
   extended = low_bits((needed & ~cleared).bit_width()) & ~low_bits(field.length)
   field.offset == 0 and cleared & ~operand.zeros == 0 and extended & ~operand.repeats == 0
@@ -49,7 +49,7 @@ pub fn keeps_operand(field: Field, operand: Known, needed: u64) -> Bool {
 
 // Whether shifting a field left puts it back where it was in `source`, which has nothing else in
 // the needed bits. `outcome` is what's known of the shift's result.
-pub fn restores_source(
+pub inline fn restores_source(
   field: Field,
   width: Width,
   amount: u64,

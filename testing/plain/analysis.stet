@@ -109,7 +109,7 @@ pub fn plain_needed(
   }
 }
 
-fn needs_of(
+pub fn needs_of(
   listing: Listing,
   known: [Known],
   instruction: Instruction,
