@@ -11,9 +11,8 @@ import ./machine/operations
 import ./machine/verify
 import ./machine/word
 import ./passes/backward { find_needed }
-import ./passes/combine { combine }
 import ./passes/forward { find_known }
-import ./passes/simplify { simplify }
+import ./passes/simplify { simplify, simplify_and_combine }
 import ./rules/known
 
 pub type Width = word.Width
@@ -76,5 +75,5 @@ pub fn Analysis.needed(self, value: Value) -> u64 { @needs[Int(value)] }
 pub fn optimize(function: Function) -> Function {
   // Masks are deleted before they can be merged into a field. The second round then deletes what
   // the fields replaced, and the masks that a narrowed instruction has made needless.
-  simplify(combine(simplify(function)))
+  simplify(simplify_and_combine(function))
 }

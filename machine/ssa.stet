@@ -61,13 +61,18 @@ internal fn assemble(
   Function { code, block_count, parameters, incoming, origins: [], names: Frozen.of(Names {}) }
 }
 
-// A new version of this function, with the same parameters, blocks and names.
+// A new version of this function, with the same parameters, blocks and names. `origins` has
+// positions in this one.
 internal fn Function.with_code(
   self,
   take code: List<Instruction>,
   take incoming: List<Incoming>,
   take origins: List<Value>,
 ) -> Function {
+  if not @origins.is_empty() {
+    for edit origin in origins { origin = @origins[Int(origin)] }
+  }
+
   Function {
     code,
     block_count: @block_count,
@@ -81,6 +86,8 @@ internal fn Function.with_code(
 pub fn Function.inputs(self, phi: Inputs) -> [Incoming] {
   @incoming[phi.first..Int(phi.first) + phi.count]
 }
+
+internal fn Function.input_count(self) -> Size { @incoming.size }
 
 pub fn Function.parameter_count(self) -> Size { @parameters }
 

@@ -1,7 +1,9 @@
 // Turns chains of shifts, masks and extractions into single extractions. No value changes, and the
 // instructions that are bypassed are left for simplify.stet to delete.
 
-import ../machine/compact { compact }
+import hint
+
+import ../machine/compact { compact, compacted }
 import ../machine/operations { Field, Operator }
 import ../machine/ssa { Function, Instruction, Value }
 import ../machine/word { Width }
@@ -13,34 +15,59 @@ const max_links = 4
 
 pub data Extraction { field: Field, source: Value }
 
-pub fn combine(function: Function) -> Function {
-  var code = copy function.code
-  for at in 0..code.size { code[at] = combined(code, code[at]) }
-  compact(function, code)
+// Makes the replacements as `compact` does, and combines the instructions as they're placed.
+pub simd fn combine(function: Function, replacements: [Instruction]) -> Function {
+  var has_moves = false
+  combined = compact(function, replacements, (edit code, instruction) => {
+    if may_extend_a_chain(code, instruction) { has_moves |= combine_last(edit code) }
+  })
+
+  if has_moves { compacted(combined, combined.code) } else { combined }
 }
 
-fn combined(code: [Instruction], instruction: Instruction) -> Instruction {
-  var extraction = as_extraction(code, instruction) else return instruction
-  var best = instruction
+inline fn may_extend_a_chain(code: [Instruction], instruction: Instruction) -> Bool {
+  match instruction {
+    :extract(_, source) => may_be_link(code[Int(source)])
+    :binary(:shift_right | :shift_right_signed, _, source, _) => may_be_link(code[Int(source)])
+    :binary(:bit_and, _, a, _) => may_be_link(code[Int(a)]) or code[Int(a)] is :constant(_)
+    else => false
+  }
+}
+
+inline fn may_be_link(instruction: Instruction) -> Bool {
+  instruction is :move(_)
+    | :extract(_, _)
+    | :binary(:bit_and | :shift_left | :shift_right | :shift_right_signed, _, _, _)
+}
+
+// Returns true if the last instruction has become a move.
+simd fn combine_last(edit code: [Instruction]) -> Bool {
+  hint.no_inline()
+  last = code.size - 1
+  var extraction = as_extraction(code, code[last]) else return false
   for _ in 0..max_links {
     inner = extraction.source
     extraction = look_through(code, extraction) else break
 
     // If the whole chain extracts what its first link does, the rest did nothing.
-    if as_extraction(code, code[Int(inner)]) == extraction { return :move(inner) }
-    best = :extract(extraction.field, extraction.source)
+    if as_extraction(code, code[Int(inner)]) == extraction {
+      code[last] = :move(inner)
+      return true
+    }
+
+    code[last] = :extract(extraction.field, extraction.source)
   }
 
-  best
+  false
 }
 
-pub fn as_extraction(code: [Instruction], instruction: Instruction) -> Extraction? {
+pub inline fn as_extraction(code: [Instruction], instruction: Instruction) -> Extraction? {
   if instruction is :extract(field, source) { return Extraction { field, source } }
   link = try with_constant(code, instruction)
   Extraction { field: try as_field(link.operator, link.width, link.constant), source: link.source }
 }
 
-fn look_through(code: [Instruction], outer: Extraction) -> Extraction? {
+inline fn look_through(code: [Instruction], outer: Extraction) -> Extraction? {
   inner = code[Int(outer.source)]
   if inner is :move(source) { return Extraction { ..outer, source } }
   if inner is :extract(field, source) {
@@ -55,7 +82,7 @@ fn look_through(code: [Instruction], outer: Extraction) -> Extraction? {
 // An operator that's applied to a value and a constant, in that order.
 type Link { operator: Operator, width: Width, source: Value, constant: u64 }
 
-fn with_constant(code: [Instruction], instruction: Instruction) -> Link? {
+inline fn with_constant(code: [Instruction], instruction: Instruction) -> Link? {
   :binary(operator, width, a, b) = instruction else return none
   if code[Int(b)] is :constant(constant) { return Link { operator, width, source: a, constant } }
   if operator is :bit_and and code[Int(a)] is :constant(constant) {

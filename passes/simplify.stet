@@ -5,9 +5,9 @@
 // describe the old function, and may not hold of the new one.
 
 import ./backward { Demand, Turn }
-import ./combine { Extraction, as_extraction }
+import ./combine { Extraction, as_extraction, combine }
 import ./forward { find_known }
-import ../machine/compact { compact }
+import ../machine/compact { compacted }
 import ../machine/operations { Operator }
 import ../machine/ssa { Function, Instruction, Value }
 import ../machine/word { Width, all_bits }
@@ -16,10 +16,14 @@ import ../rules/narrowing { narrowest_field, narrowest_width, width_holding, wit
 import ../rules/needs { field_needs, operand_needs }
 import ../rules/redundancy { keeps_left, keeps_operand, keeps_right, restores_source }
 
-pub fn simplify(function: Function) -> Function { compact(function, choose_all(function)) }
+pub fn simplify(function: Function) -> Function { compacted(function, choose_all(function)) }
+
+pub fn simplify_and_combine(function: Function) -> Function {
+  combine(function, choose_all(function))
+}
 
 // Returns a replacement for each instruction.
-pub simd fn choose_all(function: Function) -> List<Instruction> {
+simd fn choose_all(function: Function) -> List<Instruction> {
   code = function.code[..]
   facts = find_known(function)
   var chooser = Chooser {

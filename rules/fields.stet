@@ -5,7 +5,7 @@ import ../machine/operations { Field, Operator }
 import ../machine/word { Position, Width, low_bits, shift_amount }
 
 // The field that an operator extracts when its second operand is a constant.
-pub fn as_field(operator: Operator, width: Width, constant: u64) -> Field? {
+pub inline fn as_field(operator: Operator, width: Width, constant: u64) -> Field? {
   amount = shift_amount(width, constant)
   match operator {
     :shift_right => Field.unsigned(amount, width.bits - amount)
@@ -15,7 +15,12 @@ pub fn as_field(operator: Operator, width: Width, constant: u64) -> Field? {
   }
 }
 
-pub fn through_operator(outer: Field, operator: Operator, width: Width, constant: u64) -> Field? {
+pub inline fn through_operator(
+  outer: Field,
+  operator: Operator,
+  width: Width,
+  constant: u64,
+) -> Field? {
   match operator {
     :bit_and => through_mask(outer, constant & width.mask)
     :shift_left =>
@@ -24,7 +29,7 @@ pub fn through_operator(outer: Field, operator: Operator, width: Width, constant
   }
 }
 
-pub fn through_field(outer: Field, inner: Field) -> Field? {
+pub inline fn through_field(outer: Field, inner: Field) -> Field? {
   field = try through_mask(outer, low_bits(inner.extent))
   if field.offset + field.length <= inner.length {
     return Field { ..field, offset: inner.offset + field.offset }
@@ -36,13 +41,13 @@ pub fn through_field(outer: Field, inner: Field) -> Field? {
   Field { offset: inner.offset + start, length: inner.length - start, extent: field.extent }
 }
 
-fn through_left_shift(outer: Field, by: Position) -> Field? {
+inline fn through_left_shift(outer: Field, by: Position) -> Field? {
   if outer.offset < by { return none }
   Field { ..outer, offset: outer.offset - u8(by) }
 }
 
 // A mask may keep all of the field, or cut off its top, and with it the sign.
-fn through_mask(outer: Field, mask: u64) -> Field? {
+inline fn through_mask(outer: Field, mask: u64) -> Field? {
   kept = (mask >> outer.offset) & low_bits(outer.length)
   length = kept.bit_width()
   if length == 0 or kept != low_bits(length) { return none }
