@@ -16,9 +16,9 @@ pub data Names { values: NameList = NameList {}, blocks: NameList = NameList {} 
 // Each long name ends with the first of its chunks that isn't full.
 pub data NameList { names: List<Name> = [], chunks: List<Chunk> = [] }
 
-pub inline fn chunk_size(chunk: Chunk) -> Size { (chunk.bit_width() + 7) >> 3 }
+pub inline fn chunk_size(chunk: Chunk) -> Size { 8 - (chunk.leading_zeros() >> 3) }
 
-pub fn chunk_of(text: [u8]) -> Chunk { text.load_le64_padded() }
+pub inline fn chunk_of(text: [u8]) -> Chunk { text.load_le64_padded() }
 
 pub inline fn NameList.get(self, number: Int) -> Name { @names.get(number) else no_name }
 

@@ -8,7 +8,7 @@ import ./builder { Builder }
 import ./name_table { NameTable, Spelling }
 import ./names { Chunk, Names, chunk_of }
 import ./operations { Field, Operator }
-import ./scanner { Scanner, name_bytes, number_in, starts_a_name }
+import ./scanner { Scanner, Source, name_bytes, number_in, starts_a_name }
 import ./ssa { Block, Function, Incoming, Instruction, Value }
 import ./verify { verify }
 import ./word { Width }
@@ -22,8 +22,10 @@ ParseError is Shown {
 // A phi's inputs may be defined below it, so they're read last, from this part of the text.
 type PendingPhi { value: Value, start: Size, end: Size }
 
+// Lines are only counted once there's an error.
+type Complaint { place: Size, message: Text }
+
 type Parser {
-  text: Str,
   builder: Builder,
   values: NameTable,
   blocks: NameTable,
@@ -38,7 +40,6 @@ const usual_bytes_per_block = 128
 
 pub fn parse(text: Str) -> Function fails ParseError {
   var parser = Parser {
-    text,
     builder: Builder.new(),
     values: NameTable.new(text.size / usual_bytes_per_value),
     blocks: NameTable.new(text.size / usual_bytes_per_block),
@@ -47,14 +48,9 @@ pub fn parse(text: Str) -> Function fails ParseError {
   parser.builder.reserve(text.size / usual_bytes_per_value)
   parser.values.add_unnamed()  // A Builder starts with the first block's label.
 
-  var at = text.size - text.trim_prefix("\u{feff}").size
-  while at < text.size and parser.blocks.size() == 0 { at = parser.read_line(at) }
-  if parser.blocks.size() == 0 {
-    fail parser.error("expected a function with at least one block")
+  parser.read(text) catch Complaint { place, message } {
+    fail ParseError { line: 1 + text.bytes[..place].count(byte => byte == '\n'), message }
   }
-
-  parser.read_body(at)
-  parser.read_phis()
 
   Parser { builder, values, blocks, .. } = take parser
   names = Names { values: values.into_names(), blocks: blocks.into_names() }
@@ -69,25 +65,34 @@ pub fn parse(text: Str) -> Function fails ParseError {
   function
 }
 
-simd fn Parser.read_body(edit self, start: Size) {
+fn Parser.read(edit self, text: Str) {
+  var at = text.size - text.trim_prefix("\u{feff}").size
+  while at < text.size and @blocks.size() == 0 { at = @read_line(text, at) }
+  if @blocks.size() == 0 { fail @error("expected a function with at least one block") }
+  source = Source.new(text)
+  @read_body(text, source, at)
+  @read_phis(text, source)
+}
+
+simd fn Parser.read_body(edit self, text: Str, source: Source, start: Size) {
   var at = start
-  while at < @text.size {
+  while at < text.size {
     size = @values.size()
-    at = @read_usual_line(at) else {
+    at = @read_usual_line(source, at) else {
       @truncate(size)
-      @read_line(at)
+      @read_line(text, at)
     }
   }
 }
 
-simd fn Parser.read_phis(edit self) {
+simd fn Parser.read_phis(edit self, text: Str, source: Source) {
   var inputs = List<Incoming>()
   for phi in replace(edit @phis, []) {
     size = @values.size()
-    if not @read_usual_inputs(phi, edit inputs) {
+    if not @read_usual_inputs(source, phi, edit inputs) {
       @truncate(size)
       inputs.clear()
-      @read_inputs(phi, edit inputs)
+      @read_inputs(text, phi, edit inputs)
     }
 
     @builder.set_inputs(phi.value, inputs)
@@ -114,15 +119,13 @@ fn line_of(text: Str, function: Function, instruction: Value) -> Size {
   panic("each instruction has a line")
 }
 
-fn Parser.error(self, take message: Text) -> ParseError {
-  ParseError { line: 1 + @text.bytes[..@place].count(byte => byte == '\n'), message }
-}
+fn Parser.error(self, take message: Text) -> Complaint { Complaint { place: @place, message } }
 
 // Returns where the next line starts.
-fn Parser.read_line(edit self, start: Size) -> Size {
+fn Parser.read_line(edit self, text: Str, start: Size) -> Size {
   hint.no_inline()
-  end = start + @text.bytes[start..].find_or_end('\n')
-  code = @text[start..end].cut(';').0.trim_end()
+  end = start + text.bytes[start..].find_or_end('\n')
+  code = text[start..end].cut(';').0.trim_end()
   if not code.is_empty() {
     @place = start
     @read_statement(code.trim_start(), start + code.size)
@@ -218,16 +221,16 @@ fn Parser.instruction(edit self, mnemonic: Str, operands: [Str]) -> Instruction 
   }
 }
 
-fn Parser.no_such_instruction(self, mnemonic: Str, operand_count: Int) -> ParseError {
+fn Parser.no_such_instruction(self, mnemonic: Str, operand_count: Int) -> Complaint {
   @error(
     "there's no instruction `{mnemonic}` with {operand_count.with_noun("operand", "operands")}"
   )
 }
 
-fn Parser.read_inputs(edit self, phi: PendingPhi, edit inputs: List<Incoming>) {
+fn Parser.read_inputs(edit self, text: Str, phi: PendingPhi, edit inputs: List<Incoming>) {
   hint.no_inline()
   @place = phi.start
-  for input in split_list(@text[phi.start..phi.end]) {
+  for input in split_list(text[phi.start..phi.end]) {
     (block, some(value)) =
       input.cut(':') else fail @error("a phi's input is written as block: value")
     inputs.push(Incoming { from: @block(block.trim()), value: @operand(value.trim()) })

@@ -13,7 +13,7 @@ const line_room = 160
 
 type Printer { buffer: [u8; buffer_size] = [0; buffer_size], at: Size = 0, out: List<u8> = [] }
 
-const usual_bytes_per_value = 20
+const usual_bytes_per_value = 22
 
 pub simd fn listing(f: Function) -> Text {
   var p = Printer {}
@@ -131,7 +131,8 @@ const binary_mnemonics: List<Chunk> = Operator.all.flat_map(
   operator => Width.all.map(width => chunk_of("{operator.mnemonic}.{width.bits} "))
 )
 
-const small_numbers: List<Chunk> = List.filled_by(100, number => chunk_of("{number}"))
+const small_numbers: List<Chunk> =
+  List.filled_by(256, n => chunk_of(if n < 100 { "{n}" } else { "0x{n.hex(1)}" }))
 
 inline fn Printer.make_room(edit self) {
   if @at > buffer_size - line_room {
@@ -141,7 +142,7 @@ inline fn Printer.make_room(edit self) {
 }
 
 inline fn Printer.put(edit self, literal: Str) {
-  @buffer[@at..@at + literal.size].copy_from(literal)
+  @buffer.store_le64(@at, chunk_of(literal))
   @at += literal.size
 }
 
@@ -158,7 +159,7 @@ inline fn Printer.result(edit self, function: Function, at: Size) {
 
 inline fn Printer.operand(edit self, function: Function, value: Value) {
   :constant(number) = function.code[Int(value)] else return @value(function, value)
-  if number < 100 { return @put_chunk(small_numbers[Int(number)]) }
+  if number < small_numbers.size { return @put_chunk(small_numbers[Int(number)]) }
   @put("0x")
   (high, low) = (u32(number >> 32), u32.wrap(number))
   @put_chunk(without_leading_zeros(hex_digits(if high == 0 { low } else { high })))
@@ -176,10 +177,12 @@ inline fn Printer.block(edit self, function: Function, block: Block) {
 // What has no name is called by a letter and its number.
 inline fn Printer.name(edit self, names: NameList, letter: u8, number: u32) {
   name = names.get(number)
-  if name == no_name and number < 10_000_000 {
-    @put_chunk((without_leading_zeros(decimal_digits(number)) <<% 8) | letter)
-  } else if no_name < name < long_name {
+  if no_name < name < long_name {
     @put_chunk(name)
+  } else if name == no_name and number < short_decimals.size {
+    @put_chunk((u64(short_decimals[number]) << 8) | letter)
+  } else if name == no_name and number < 10_000_000 {
+    @put_chunk((without_leading_zeros(decimal_digits(number)) <<% 8) | letter)
   } else {
     @long_name(names, name, letter, number)
   }
@@ -187,7 +190,11 @@ inline fn Printer.name(edit self, names: NameList, letter: u8, number: u32) {
 
 fn Printer.long_name(edit self, names: NameList, name: Name, letter: u8, number: u32) {
   hint.no_inline()
-  if name == no_name { return @put("{Char(letter)}{number}") }
+  if name == no_name {
+    for byte in "{Char(letter)}{number}".bytes { @put_chunk(byte) }
+    return
+  }
+
   names.each_chunk(name, chunk => {
     @put_chunk(chunk)
     @make_room()
@@ -195,13 +202,10 @@ fn Printer.long_name(edit self, names: NameList, name: Name, letter: u8, number:
 }
 
 const zero_digits = chunk_of("00000000")
+const short_decimals: List<u32> = List.filled_by(2048, n => u32(chunk_of("{n}")))
 const four_digits: List<u32> = List.filled_by(10_000, n => u32(chunk_of(n.zero_pad(4))))
 
 inline fn decimal_digits(number: u32) -> Chunk {
-  if number < 10_000 {
-    return (u64(four_digits[number]) << 32) | (zero_digits >> 32)
-  }
-
   u64(four_digits[number / 10_000]) | (u64(four_digits[number % 10_000]) << 32)
 }
 

@@ -9,7 +9,7 @@ test "digits agree with the library's" (number: u32, shift: u8) {
 }
 
 test "a number of any size is a name" {
-  number = each(u32(0), 9_999, 10_000, 9_999_999, 10_000_000, u32.max_value())
+  number = each(u32(0), 2047, 2048, 9_999, 10_000, 9_999_999, 10_000_000, u32.max_value())
   var printer = Printer {}
   printer.name(NameList {}, 'v', number)
   expect printer.buffer[..printer.at].utf8() == "v{number}"

@@ -1,7 +1,6 @@
 // Reads the tokens of one line a word at a time. Each call returns none if the text isn't as the
 // printer would write it, and then parser.stet reads the line the slow way.
 
-import hint
 import masks
 
 import ./name_table { Spelling }
@@ -11,29 +10,33 @@ pub const name_bytes = ascii_set_where(c => is_name_byte(c))
 
 inline fn is_name_byte(c: u8) -> Bool { ((c | 0x20) -% 'a' < 26) | (c -% '0' < 10) | (c == '_') }
 
-// Bit n of `stops` is set if the nth byte from `start` can't be in a name. It's 0 where that
-// isn't known: from bit 63 on, and near the end of the text.
-pub type Scanner { text: [u8], start: Size, stops: u64, pub at: Size }
+// A scanner reads words in the first 64 bytes of its window. The rest is room to look ahead, so
+// that no read needs a test of its own.
+const window_size = 160
 
-pub inline fn Scanner.new(text: [u8], start: Size) -> Scanner {
-  var stops = u64(0)
-  if start + 64 <= text.size {
-    window = text[start..start + 64]
-    stops = ~masks.bitmask_x64(k => is_name_byte(window[k])) & ~(1 << 63)
-  }
+// A text, and a copy of its end that's followed by zeros.
+pub type Source { pub readonly text: [u8], tail: [u8; 2 * window_size], tail_start: Size }
 
-  Scanner { text, start, stops, at: start }
+pub fn Source.new(text: [u8]) -> Source {
+  last = text.last_items(window_size)
+  var tail = [u8(0); 2 * window_size]
+  tail[..last.size].copy_from(last)
+  Source { text, tail, tail_start: text.size - last.size }
 }
 
-// The next 8 bytes, with zeros after the end of the text.
-pub inline fn Scanner.peek(self) -> Chunk {
-  if @at + 8 <= @text.size { @text.load_le64(@at) } else { last_chunk(@text, @at) }
+// Bit n of `stops` is set if the window's nth byte can't be in a name.
+pub type Scanner { window: [u8], start: Size, stops: u64, pub at: Size = 0 }
+
+pub inline fn Source.scan_from(self, start: Size) -> Scanner {
+  rest = if start < @tail_start { @text[start..] } else { @tail[start - @tail_start..] }
+  window = rest[..window_size]
+  Scanner { window, start, stops: ~masks.bitmask_x64(k => is_name_byte(window[k])) }
 }
 
-fn last_chunk(text: [u8], at: Size) -> Chunk {
-  hint.no_inline()
-  chunk_of(text[at..])
-}
+// Where it has got to in the whole text.
+pub inline fn Scanner.position(self) -> Size { @start + @at }
+
+pub inline fn Scanner.peek(self) -> Chunk { @window.load_le64(@at) }
 
 // Passes over `expected` if it comes next.
 pub inline fn Scanner.accept(edit self, expected: Chunk) -> Bool {
@@ -50,17 +53,15 @@ inline fn first_bytes(chunk: Chunk, count: Size) -> Chunk {
 }
 
 // Reads a run of letters, digits and underscores, which may be empty.
-pub inline fn Scanner.word(edit self) -> Spelling {
-  (first, next) = (@at, @peek())
-  ahead = @stops >> min(first - @start, 63)
-  size = if ahead != 0 { ahead.trailing_zeros() } else { word_size(@text, first) }
+pub inline fn Scanner.word(edit self) -> Spelling? {
+  first = @at
+  if first >= 64 or @stops >> first == 0 { return none }
+  (size, next) = ((@stops >> first).trailing_zeros(), @peek())
   @at += size
-  Spelling { text: @text[first..@at], chunk: if size < 8 { first_bytes(next, size) } else { next } }
-}
-
-fn word_size(text: [u8], at: Size) -> Size {
-  hint.no_inline()
-  text.skip(at, name_bytes) - at
+  Spelling {
+    text: @window[first..@at],
+    chunk: if size < 8 { first_bytes(next, size) } else { next },
+  }
 }
 
 pub inline fn starts_a_name(word: Spelling) -> Bool { word.chunk & 0x40 != 0 }
@@ -70,7 +71,7 @@ pub inline fn Scanner.mnemonic(edit self) -> Chunk {
   next = @peek()
   zero_if_space = next ^ (each_byte * ' ')
   spaces = (zero_if_space -% each_byte) & ~zero_if_space & (each_byte * 0x80)
-  @at = min(@at + (spaces.trailing_zeros() >> 3), @text.size)
+  @at += spaces.trailing_zeros() >> 3
   next & (((spaces & (0 -% spaces)) >> 7) -% 1)
 }
 

@@ -4,15 +4,20 @@ test "a name's bytes are letters, digits and underscores" {
   }
 }
 
-test "a word is read whole, wherever it starts and ends" {
-  padding = " ".repeat(each(0, 3, 80))
+test "a word is read whole or not at all, wherever it starts and ends" {
+  (start, padding) = (each(0, 200), " ".repeat(each(0, 3, 200)))
   for before in 0..70 {
     for size in 0..70 {
-      text = " ".repeat(before) + "a".repeat(size) + padding
-      var line = Scanner.new(text, 0)
+      text = " ".repeat(start + before) + "a".repeat(size) + padding
+      source = Source.new(text)
+      var line = source.scan_from(start)
       line.at = before
       word = line.word()
-      expect word == Spelling.of("a".repeat(size)) and line.at == before + size
+      if before + size < 64 {
+        expect word == Spelling.of("a".repeat(size)) and line.position() == start + before + size
+      } else {
+        expect word is none
+      }
     }
   }
 }

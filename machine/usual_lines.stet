@@ -61,6 +61,9 @@ inline fn read_form(edit line: Scanner) -> Form {
   if found.chunk == chunk { found.form } else { :unknown }
 }
 
+// Further in than this, the operands get a window of their own.
+const max_indent = 16
+
 const space = chunk_of(" ")
 const indent = chunk_of("  ")
 const tab = chunk_of("\t")
@@ -73,15 +76,15 @@ const end_of_code = ascii_set("\n;")
 
 // Returns where the next line starts. If it gives up, it may have added constants, and any blocks
 // that the slow way would add too.
-inline fn Parser.read_usual_line(edit self, start: Size) -> Size? {
-  text = @text.bytes
-  var line = Scanner.new(text, start)
+inline fn Parser.read_usual_line(edit self, source: Source, start: Size) -> Size? {
+  text = source.text
+  var line = source.scan_from(start)
   if not line.accept(indent) or line.peek() & 0xff <= ' ' {
-    while line.accept(space) or line.accept(tab) {}
+    while line.at < max_indent and (line.accept(space) or line.accept(tab)) {}
   }
 
   first = line.at
-  name = line.word()
+  name = try line.word()
   if not starts_a_name(name) { return none }
   if not line.accept(equals) {
     if line.accept(colon) {
@@ -97,10 +100,12 @@ inline fn Parser.read_usual_line(edit self, start: Size) -> Size? {
     return next
   }
 
+  if line.at > max_indent { line = source.scan_from(line.position()) }
   instruction: Instruction = match read_form(edit line) {
     :binary(operator, width) => {
       a = try @read_operand(edit line, space)
-      :binary(operator, width, a, try @read_operand(edit line, comma))
+      b = try @read_operand(edit line, comma)
+      return @add_result(name, :binary(operator, width, a, b), try next_line(edit line, text))
     }
     :load(width) => :load(width, try @read_operand(edit line, space))
     :move => :move(try @read_operand(edit line, space))
@@ -114,11 +119,19 @@ inline fn Parser.read_usual_line(edit self, start: Size) -> Size? {
       :width(width) = read_form(edit line) else return none
       try @read_extraction(edit line, width)
     }
-    :phi => return @read_phi(name, line.at)
+    :phi => return @read_phi(name, text, line.position())
     else => return none
   }
 
-  next = try next_line(edit line, text)
+  @add_result(name, instruction, try next_line(edit line, text))
+}
+
+inline fn Parser.add_result(
+  edit self,
+  name: Spelling,
+  instruction: Instruction,
+  next: Size,
+) -> Size? {
   if not @values.add(name) { return none }
   @builder.push(instruction)
   next
@@ -149,13 +162,12 @@ inline fn Parser.read_extraction(edit self, edit line: Scanner, signed: Width?) 
 
 inline fn read_bit_count(edit line: Scanner) -> Int? {
   if not line.accept(comma) { return none }
-  word = line.word()
+  word = try line.word()
   if word.text.size > 2 { return none }
   Int(try number_in(word))
 }
 
-inline fn Parser.read_phi(edit self, name: Spelling, start: Size) -> Size? {
-  text = @text.bytes
+inline fn Parser.read_phi(edit self, name: Spelling, text: [u8], start: Size) -> Size? {
   end = start + text[start..].find_in_or_end(end_of_code)
   inputs = text[start..end].trim_end()
   if not inputs.starts_with(" ") or inputs.ends_with(":") or not @values.add(name) { return none }
@@ -165,35 +177,37 @@ inline fn Parser.read_phi(edit self, name: Spelling, start: Size) -> Size? {
 
 inline fn Parser.read_usual_inputs(
   edit self,
+  source: Source,
   phi: PendingPhi,
   edit inputs: List<Incoming>,
 ) -> Bool {
-  var line = Scanner.new(@text.bytes, phi.start)
-  while line.at < phi.end {
-    if not inputs.is_empty() and not line.accept(chunk_of(",")) { return false }
+  var at = phi.start
+  loop {
+    var line = source.scan_from(at)
     from = @read_block(edit line, space) else return false
     value = @read_operand(edit line, colon_and_space) else return false
     inputs.push(Incoming { from, value })
+    if line.position() == phi.end { return true }
+    if not line.accept(chunk_of(",")) { return false }
+    at = line.position()
   }
-
-  true
 }
 
 inline fn Parser.read_operand(edit self, edit line: Scanner, before: Chunk) -> Value? {
   if not line.accept(before) { return none }
-  word = line.word()
+  word = try line.word()
   if starts_a_name(word) { return Value(try @values.find(word)) }
   @add_unnamed(:constant(try number_in(word)))
 }
 
 inline fn Parser.read_block(edit self, edit line: Scanner, before: Chunk) -> Block? {
   if not line.accept(before) { return none }
-  word = line.word()
+  word = try line.word()
   if starts_a_name(word) { @block_called(word) } else { none }
 }
 
 inline fn next_line(edit line: Scanner, text: [u8]) -> Size? {
-  if line.accept(newline) { line.at } else { after_rest_of_line(text, line.at) }
+  if line.accept(newline) { line.position() } else { after_rest_of_line(text, line.position()) }
 }
 
 // Returns where the next line starts, if this one has no more code.
