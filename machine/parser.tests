@@ -64,6 +64,10 @@ test complaint_about {
   "jump next\nnext:\ny = phi entry" => "line 5: a phi's input is written as block: value"
 }
 
+test "a zero byte isn't ignored after a mnemonic" {
+  expect complaint_about("y = add.8\u{0} x, x") == "line 3: a width is 8, 16, 32 or 64"
+}
+
 test "a field has to fit" {
   field = each("uextract x, 60, 5", "uextract x, 0, 0", "uextract x, -1, 4", "sextract.8 x, 0, 9")
   expect complaint_about("y = {field}").starts_with("line 3: a field has")

@@ -66,11 +66,11 @@ pub inline fn Scanner.word(edit self) -> Spelling? {
 
 pub inline fn starts_a_name(word: Spelling) -> Bool { word.chunk & 0x40 != 0 }
 
-// Reads up to the next space, but no more than 8 bytes.
+// Reads up to the next space or control character, but no more than 8 bytes. A zero byte mustn't be
+// taken for a chunk's padding.
 pub inline fn Scanner.mnemonic(edit self) -> Chunk {
   next = @peek()
-  zero_if_space = next ^ (each_byte * ' ')
-  spaces = (zero_if_space -% each_byte) & ~zero_if_space & (each_byte * 0x80)
+  spaces = (next -% each_byte * (' ' + 1)) & ~next & (each_byte * 0x80)
   @at += spaces.trailing_zeros() >> 3
   next & (((spaces & (0 -% spaces)) >> 7) -% 1)
 }
