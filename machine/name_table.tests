@@ -23,9 +23,11 @@ test "a table agrees with a Map as it grows" (seed: u32) {
   _ = expect_like_a_map(NameTable.new(rng.below(8)), texts)
 }
 
-test "names that all want one slot overflow, and are still found" {
-  table = NameTable.new(10)
-  texts = List.filled_by(10_000, i => "n{i}").filter(text => table.home(chunk_of(text)) == 0)
-  expect not expect_like_a_map(table, texts[..25] + texts[..25]).overflow.is_empty()
+test "a name that finds no free slot overflows, and is still found" {
+  var table = NameTable.new(10)
+  _ = table.add(Spelling.of("first"))
+  table.slots.fill(1)
+  texts = List.filled_by(100, i => "{"n".repeat(1 + i % 12)}{i}")
+  expect not expect_like_a_map(table, texts[..5] + texts[..5]).overflow.is_empty()
   _ = expect_like_a_map(table, texts)
 }
