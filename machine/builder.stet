@@ -1,6 +1,6 @@
 // Makes a function an instruction at a time.
 
-import ./quick_check { QuickCheck }
+import ./quick_check { QuickCheck, first_capacity }
 import ./ssa { Block, Function, Incoming, Inputs, Instruction, Value, assemble, entry }
 import ./verify { Malformed, verify }
 
@@ -14,7 +14,11 @@ pub type Builder {
 
 // Starts a function, with its first block already open.
 pub fn Builder.new() -> Builder {
-  Builder { code: [:label(entry)], incoming: [], block_count: 1, check: QuickCheck.new() }
+  var builder = Builder { code: [], incoming: [], block_count: 1, check: QuickCheck.new() }
+  builder.code.reserve(first_capacity)
+  builder.incoming.reserve(first_capacity / 4)
+  builder.code.push(:label(entry))
+  builder
 }
 
 pub fn Builder.entry_block(self) -> Block { entry }
@@ -26,7 +30,7 @@ pub fn Builder.new_block(edit self) -> Block {
   Block(@block_count - 1)
 }
 
-pub fn Builder.add(edit self, instruction: Instruction) -> ignorable Value {
+pub inline fn Builder.add(edit self, instruction: Instruction) -> ignorable Value {
   require instruction is not :phi(_)  // Use add_phi.
 
   @push(instruction)

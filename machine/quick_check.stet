@@ -37,10 +37,20 @@ pub type QuickCheck {
   is_sure: Bool = true,
 }
 
+// Lists start with room for this many instructions, which spares them their first few copies.
+pub const first_capacity = 64
+
 // Starts after the entry's label.
 pub fn QuickCheck.new() -> QuickCheck {
-  blocks: List<BlockState> = [BlockState {}, BlockState { is_in_scope: true, label: 0 }]
-  QuickCheck { homes: [nowhere], blocks, scopes: [entry_home] }
+  var check = QuickCheck { homes: [], blocks: [], scopes: [] }
+  check.homes.reserve(8 * first_capacity)
+  check.blocks.reserve(first_capacity)
+  check.scopes.reserve(first_capacity)
+  check.phis.reserve(first_capacity)
+  check.homes.push(nowhere)
+  check.blocks.extend([BlockState {}, BlockState { is_in_scope: true, label: 0 }])
+  check.scopes.push(entry_home)
+  check
 }
 
 pub fn QuickCheck.reserve(edit self, instructions: Size) { @homes.reserve(instructions) }
