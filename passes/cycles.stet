@@ -1,5 +1,6 @@
 // A sum that feeds itself loses one known bit on each trip around its loop, so it would take 64
-// trips to settle. This finds the bits that it's sure to lose, and drops them at once.
+// trips to settle, and so would a value that's shifted on each trip. This finds the bits that
+// they're sure to lose, and drops them at once.
 //
 // Say that the carry into a bit of the sum is unknown. Then so is that bit, and once it has come
 // around the loop, so is the carry out of it. That goes on for as long as the loop brings the bits
@@ -41,8 +42,8 @@ fn counted(operator: Operator, width: Width, first: Known, step: u64) -> Known {
 // A longer cycle is settled a trip at a time, so that many phis don't take quadratic time.
 const max_cycle_length = 64
 
-// Follows one path back from a phi's last input to the phi, and drops from `known` what the sums
-// on that path are sure to lose.
+// Follows one path back from a phi's last input to the phi, and drops from `known` what trips along
+// that path are sure to lose.
 pub simd fn skip_ahead(
   function: Function,
   phi: Size,
@@ -64,9 +65,21 @@ pub simd fn skip_ahead(
     if at == phi { break }
   }
 
-  if at != phi or moved != 0 { return known }
+  if at != phi { return known }
+  if moved != 0 { return after_shifts(known, kept, moved) }
   lost = lowest_run(from_lowest(carries & kept) & kept)
   forget(known, lost, from_lowest(lost & ~known.repeats) & lost)
+}
+
+// Each trip makes a `kept` bit unknown if the one that's `moved` places higher was.
+fn after_shifts(known: Known, kept: u64, moved: Int) -> Known {
+  var lost = ~known.mask(), changing = lost & ~known.repeats
+  loop {
+    more_lost = lost | (lost.rotate_right(moved & 63) & kept)
+    more_changing = changing | (changing.rotate_right(moved & 63) & kept)
+    if more_lost == lost and more_changing == changing { return forget(known, lost, changing) }
+    (lost, changing) = (more_lost, more_changing)
+  }
 }
 
 // Each `kept` bit of a result is unknown if the source's bit that's `moved` places higher is, and
@@ -116,6 +129,14 @@ inline fn link_into(
         :shift_right | :shift_right_signed => {
           by = shift_amount(width, try right.constant())
           Link { source: a, kept: width.mask >> by, moved: by }
+        }
+        :multiply => {
+          // A product's unknown bits run from where its factor's lowest 1 would move them to where
+          // the highest would. A move of at least 1 is the one that loses the most.
+          factor = (try other.constant()) & width.mask
+          if factor == 0 { return none }
+          by = min(max(factor.trailing_zeros(), 1), factor.bit_width() - 1)
+          Link { source, kept: width.mask & ~low_bits(by), moved: -by }
         }
         else => none
       }

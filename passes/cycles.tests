@@ -21,8 +21,12 @@ fn known_of_total(body: Str) -> u64 {
   facts[Int(function.find("total") else panic("total is defined"))].mask()
 }
 
-// A sum loses only the bits that its carries reach, and that come back around the loop.
+// A total loses only the bits that its carries and shifts reach, and that come back around the
+// loop.
 test known_of_total {
+  "a = shl.64 total, 16 | next = xor.64 a, byte"       => 0xff00_ff00_ff00_ff00
+  "a = mul.32 total, 31 | next = add.32 a, byte"       => 0xffff_ffff_0000_0000
+  "a = mul.64 total, 1 | next = or.64 a, byte"         => 0xffff_ffff_ffff_ff00
   "next = add.64 total, 1"                             => 0
   "next = sub.32 total, 12"                            => 0xffff_ffff_0000_0003
   "next = add.8 total, 0x100"                          => all_bits

@@ -10,6 +10,7 @@ import ../machine/ssa { Block, Function, Incoming, Value, entry }
 import ../machine/word { Width }
 
 const carried_count = 3
+const shifts = [Operator.shift_left, :shift_right, :shift_right_signed]
 
 type Writer { builder: Builder, block: Block, x: Value, carried: [Value; carried_count] }
 
@@ -53,14 +54,15 @@ fn Writer.step(edit self, edit rng: Rng, value: Value) -> Value {
   width = if rng.chance(0.6) { Width.w64 } else { pick(edit rng, Width.all) }
   other = if rng.chance(0.2) { pick(edit rng, @carried) } else { @fresh(edit rng) }
   (a, b) = if rng.chance(0.7) { (value, other) } else { (other, value) }
-  @builder.add(match rng.below(12) {
+  @builder.add(match rng.below(14) {
     0..=4 => :binary(pick(edit rng, [Operator.add, :add, :subtract]), width, a, b)
     5 | 6 => :binary(pick(edit rng, [Operator.bit_and, :bit_or, :bit_xor]), width, a, b)
     7 => :binary(pick(edit rng, Operator.all), width, a, b)
     8 => :extract(random_field(edit rng, width), value)
     9 => :select(pick(edit rng, [@x, other]), a, b)
+    10 => :binary(:multiply, width, a, b)
+    11 => :binary(pick(edit rng, shifts), width, value, @builder.add(:constant(u64(rng.below(9)))))
     else => {
-      shifts = [Operator.shift_left, :shift_right, :shift_right_signed]
       amount = @builder.add(:constant(u64(rng.below(64))))
       moved = @builder.add(:binary(pick(edit rng, shifts), width, value, amount))
       inner = if rng.chance(0.3) { @step(edit rng, moved) } else { moved }
