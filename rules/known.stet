@@ -102,8 +102,10 @@ internal fn Known.sign_extend(self, count: BitCount) -> Known {
 }
 
 pub inline fn Known.extract(self, field: Field) -> Known {
-  tested claim every word: u64 {
+  claim every word: u64 {
     if @admits(word) { result.admits(field.extract(word)) }
+  } by {
+    extraction_is_right(self, field, word)
   }
 
   @extended(field.offset, field.length, low_bits(field.extent))
@@ -116,6 +118,55 @@ internal inline fn Known.extended(self, offset: Position, length: BitCount, kept
   (up, down) = (64 - offset - length, 64 - length)
   repeats = ~((~@repeats <<% up) >> down) & ~1
   within(kept, shift_signed(@zeros <<% up, down), shift_signed(@ones <<% up, down), repeats)
+}
+
+proof fn extraction_is_right(known: Known, field: Field, word: u64) {
+  require known.admits(word)
+  claim known.extended(field.offset, field.length, low_bits(field.extent))
+    .admits(field.extract(word))
+
+  spec (up, down) = (64 - Int(field.offset) - field.length, 64 - Int(field.length))
+  shifts_agree(word, field.offset, field.length)
+  zeros_move(known.zeros, word, up, down)
+  ones_move(known.ones, word, up, down)
+  repeats_move(known.repeats, word, up, down)
+  within_is_right(
+    low_bits(field.extent),
+    shift_signed(known.zeros <<% up, down),
+    shift_signed(known.ones <<% up, down),
+    ~((~known.repeats <<% up) >> down) & ~1,
+    shift_signed(word <<% up, down),
+  )
+}
+
+proof fn shifts_agree(word: u64, offset: Position, length: BitCount) {
+  require length > 0, offset + length <= 64
+  claim sign_extend(word >> offset, length)
+    == shift_signed(word <<% (64 - offset - length), 64 - length) by bits
+}
+
+proof fn zeros_move(zeros: u64, word: u64, up: Position, down: Position) {
+  require word & zeros == 0
+  claim shift_signed(word <<% up, down) & shift_signed(zeros <<% up, down) == 0 by bits
+}
+
+proof fn ones_move(ones: u64, word: u64, up: Position, down: Position) {
+  require word & ones == ones
+  claim shift_signed(word <<% up, down) & shift_signed(ones <<% up, down)
+    == shift_signed(ones <<% up, down) by bits
+}
+
+proof fn repeats_move(repeats: u64, word: u64, up: Position, down: Position) {
+  require (word ^ (word <<% 1)) & repeats == 0
+  claim (shift_signed(word <<% up, down) ^ (shift_signed(word <<% up, down) <<% 1))
+      & (~((~repeats <<% up) >> down) & ~1)
+    == 0 by bits
+}
+
+pub proof fn within_is_right(kept: u64, zeros: u64, ones: u64, repeats: u64, word: u64) {
+  require kept & (kept +% 1) == 0
+  require word & zeros == 0, word & ones == ones, (word ^ (word <<% 1)) & repeats == 0
+  claim within(kept, zeros, ones, repeats).admits(word & kept) by bits
 }
 
 // Prints the bits from the highest down, with = for an unknown bit that repeats the one below it.

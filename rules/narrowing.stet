@@ -63,7 +63,14 @@ pub inline fn narrowest_field(field: Field, live: u64) -> Field {
   Field.signed(field.offset, field.length, width_holding(extended))
 }
 
-pub inline fn width_holding(bits: u64) -> Width { widths_by_size[bits.bit_width()] }
+pub inline fn width_holding(bits: u64) -> Width {
+  claim bits & ~result.mask == 0
+  claim every width: Width {
+    if bits & ~width.mask == 0 { result.bits <= width.bits }
+  }
+
+  widths_by_size[bits.bit_width()]
+}
 
 const widths_by_size: List<Width> =
   List.filled_by(65, size => Width.all.first_where(width => size <= width.bits) else :w64)

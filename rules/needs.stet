@@ -47,8 +47,8 @@ fn both(bits: u64) -> Needs { Needs { left: bits, right: bits } }
 // Adds the bits whose carries can reach a wanted one. They run down to the first bit of `stops`,
 // where the carry out doesn't depend on the carry in. Reversed, that run is itself a carry.
 inline fn with_carries(wanted: u64, stops: u64) -> u64 {
-  tested claim wanted & ~result == 0
-  tested claim ((wanted | (result & ~stops)) >> 1) & ~result == 0
+  claim wanted & ~result == 0
+  claim ((wanted | (result & ~stops)) >> 1) & ~result == 0
 
   // Reversing bits is slow, and most often the carries reach all the way down.
   below = low_bits(wanted.bit_width())

@@ -24,25 +24,15 @@ pub proof fn known_bits_are_right(operator: Operator, width: Width, o: Operands)
   require is_covered(operator)
   claim fits_known(operator, width, o)
 
-  spec (x, y) = (o.x & width.mask, o.y & width.mask)
-  prove low_bits(width.bits) == width.mask
-  prove o.a.truncate(width.bits).admits(x)
-  prove o.b.truncate(width.bits).admits(y)
-  prove x +% ~y +% 1 == x -% y
   match operator {
     :add => {
-      sum_is_right(o.a.truncate(width.bits), o.b.truncate(width.bits), x, y, false)
-      prove fits_known(:add, width, o)
+      sum_is_right(o.a, o.b, o.x, o.y, false, width)
+      prove fits_known(:add, width, o) by { high_bits_are_ignored(width, o.x, o.y) }
     }
     :subtract => {
-      sum_is_right(
-        o.a.truncate(width.bits),
-        Known { ..o.b, zeros: o.b.ones, ones: o.b.zeros },
-        x,
-        ~y,
-        true,
-      )
-      prove fits_known(:subtract, width, o)
+      sum_is_right(o.a, Known { ..o.b, zeros: o.b.ones, ones: o.b.zeros }, o.x, ~o.y, true, width)
+      prove o.x +% ~o.y +% 1 == o.x -% o.y
+      prove fits_known(:subtract, width, o) by { high_bits_are_ignored(width, o.x, o.y) }
     }
     :bit_and => prove fits_known(:bit_and, width, o) by bits
     :bit_or => prove fits_known(:bit_or, width, o) by bits
@@ -221,10 +211,47 @@ pub proof fn narrowing_changes_no_needed_bit(
     :bit_and => prove can_narrow(:bit_and, width, o, needed, zeros) by bits
     :bit_or => prove can_narrow(:bit_or, width, o, needed, zeros) by bits
     :bit_xor => prove can_narrow(:bit_xor, width, o, needed, zeros) by bits
-    :equal => prove can_narrow(:equal, width, o, needed, zeros) by bits
-    :less => prove can_narrow(:less, width, o, needed, zeros) by bits
+    :equal => prove can_narrow(:equal, width, o, needed, zeros) by {
+      comparison_narrows(width, narrowest_width(:equal, width, o.a, o.b, needed & ~zeros), o)
+    }
+    :less => prove can_narrow(:less, width, o, needed, zeros) by {
+      comparison_narrows(width, narrowest_width(:less, width, o.a, o.b, needed & ~zeros), o)
+    }
     else => signed_comparison_narrows(width, o.a, o.b, o.x, o.y, needed & ~zeros)
   }
+}
+
+proof fn comparison_narrows(width: Width, narrower: Width, o: Operands) {
+  spec unsigned = (o.a.max() | o.b.max()) & width.mask
+  spec signed = ~(o.a.repeats & o.b.repeats) & width.mask
+
+  require narrower.bits <= width.bits
+  require (min(unsigned, signed) & width.mask) & ~narrower.mask == 0
+
+  claim Operator.equal.apply(narrower, o.x, o.y) == Operator.equal.apply(width, o.x, o.y)
+  claim Operator.less.apply(narrower, o.x, o.y) == Operator.less.apply(width, o.x, o.y)
+
+  spec dropped = width.mask & ~narrower.mask
+  if unsigned <= signed {
+    prove unsigned & dropped == 0
+    prove (o.x | o.y) & dropped == 0
+  } else {
+    prove signed & dropped == 0
+    prove ((o.x ^ (o.x <<% 1)) | (o.y ^ (o.y <<% 1))) & dropped == 0
+  }
+
+  extensions_compare_alike(width, narrower, o.x, o.y)
+}
+
+// The bits that are dropped are all zeros, or all repeat.
+proof fn extensions_compare_alike(width: Width, narrower: Width, x: u64, y: u64) {
+  spec dropped = width.mask & ~narrower.mask
+
+  require narrower.bits <= width.bits
+  require (x | y) & dropped == 0 or ((x ^ (x <<% 1)) | (y ^ (y <<% 1))) & dropped == 0
+
+  claim Operator.equal.apply(narrower, x, y) == Operator.equal.apply(width, x, y) by bits
+  claim Operator.less.apply(narrower, x, y) == Operator.less.apply(width, x, y) by bits
 }
 
 proof fn signed_comparison_narrows(width: Width, a: Known, b: Known, x: u64, y: u64, live: u64) {

@@ -1,8 +1,8 @@
 // The forward rules: what's known of an operator's result, given what's known of its operands.
 
-import ./known { Known, exactly, from_masks, unknown, unreached, within }
+import ./known { Known, exactly, from_masks, unknown, unreached, within, within_is_right }
 import ../machine/operations { Operator }
-import ../machine/word { Position, Width, all_bits, low_bits, shift_amount, shift_signed }
+import ../machine/word { Position, Width, low_bits, shift_amount, shift_signed }
 
 // The common operators are worked out in line. Their low bits only depend on their operands' low
 // bits, so only the result has to be cut to the width.
@@ -139,7 +139,7 @@ fn equal(a: Known, b: Known) -> Known {
 }
 
 inline fn less(a: Known, b: Known, kept: u64) -> Known {
-  tested claim every x: u64 {
+  claim every x: u64 {
     every y: u64 {
       if a.admits(x) and b.admits(y) { result.admits(u64(x & kept < y & kept)) }
     }
@@ -149,19 +149,24 @@ inline fn less(a: Known, b: Known, kept: u64) -> Known {
   if a.min() & kept >= b.max() & kept { exactly(0) } else { at_most(1) }
 }
 
-pub proof fn sum_is_right(a: Known, b: Known, x: u64, y: u64, carry: Bool) {
-  require a.admits(x), b.admits(y)
-  claim sum(a, b, carry, all_bits).admits(x +% y +% u64(carry))
+// An inverted operand has the same repeats, apart from bit 0.
+pub proof fn sum_is_right(a: Known, b: Known, x: u64, y: u64, carry: Bool, width: Width) {
+  require a.admits(x), Known { ..b, repeats: b.repeats & ~1 }.admits(y)
+  claim sum(a, b, carry, width.mask).admits((x +% y +% u64(carry)) & width.mask)
 
   spec total = x +% y +% u64(carry)
-  spec known = sum(a, b, carry, all_bits)
+  spec least = a.min() +% b.min() +% u64(carry)
+  spec settled = a.mask() & b.mask() & ~(least ^ (a.max() +% b.max() +% u64(carry)))
   spec repeats = a.repeats & b.repeats & ~1
-  prove total & known.zeros == 0 by bits
-  prove total & known.ones == known.ones by bits
-  masks_admit(known.zeros, known.ones, repeats & (repeats <<% 1), total)
+  settled_bits_agree(a, b, x, y, carry)
+  prove (total ^ (total <<% 1)) & (repeats & (repeats <<% 1)) == 0 by bits
+  within_is_right(width.mask, ~least & settled, least & settled, repeats & (repeats <<% 1), total)
 }
 
-proof fn masks_admit(zeros: u64, ones: u64, repeats: u64, word: u64) {
-  require word & zeros == 0, word & ones == ones, (word ^ (word <<% 1)) & repeats == 0
-  claim from_masks(zeros, ones, repeats).admits(word) by bits
+proof fn settled_bits_agree(a: Known, b: Known, x: u64, y: u64, carry: Bool) {
+  require x & a.zeros == 0, x & a.ones == a.ones, y & b.zeros == 0, y & b.ones == b.ones
+
+  spec least = a.min() +% b.min() +% u64(carry)
+  spec most = a.max() +% b.max() +% u64(carry)
+  claim ((x +% y +% u64(carry)) ^ least) & (a.mask() & b.mask() & ~(least ^ most)) == 0 by bits
 }

@@ -59,6 +59,7 @@ fn Writer.counted_loop(edit self, base: Value, start: Value, size: Size, depth: 
   }
 
   if depth + 1 < max_depth_of_loops and @written + smallest_loop <= size and @rng.below(4) == 0 {
+    // allow(may-not-terminate): it stops at max_depth_of_loops.
     total = @counted_loop(source, total, size, depth + 1)
   }
 

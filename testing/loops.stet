@@ -34,6 +34,7 @@ fn Writer.add_loop(edit self, edit rng: Rng, depth: Size) {
   for i in 0..carried_count { @carried[i] = @builder.add_phi() }
   phis = @carried
   for _ in 0..rng.between(1, 8) {
+    // allow(may-not-terminate): depth counts down to 0.
     if depth > 0 and rng.chance(0.2) { @add_loop(edit rng, depth - 1) }
     i = rng.below(carried_count)
     @carried[i] = @step(edit rng, @carried[i])
@@ -65,6 +66,8 @@ fn Writer.step(edit self, edit rng: Rng, value: Value) -> Value {
     else => {
       amount = @builder.add(:constant(u64(rng.below(64))))
       moved = @builder.add(:binary(pick(edit rng, shifts), width, value, amount))
+
+      // allow(may-not-terminate): each further level is less likely.
       inner = if rng.chance(0.3) { @step(edit rng, moved) } else { moved }
       :binary(pick(edit rng, shifts), width, inner, amount)
     }
