@@ -1,94 +1,171 @@
-// Makes a new function from a pass's replacement for each instruction of an old one.
+// Carries out a plan for each instruction of a function, in place. It leaves out the moves, and
+// puts each constant just before its first use, so one that nothing uses is deleted.
 
+import masks
+
+import ./operations { Field, Operator }
 import ./ssa { Function, Incoming, Inputs, Instruction, Value }
+import ./word { Width }
+
+pub type Fate =
+  | constant
+  | kept
+  | unsigned  // It's kept, but ignores its sign.
+
+  // It becomes a move of an operand, or of the source of the field that it shifts.
+  | left
+  | right
+  | source
+
+pub data Move { at: Value, source: Value, fate: Fate }
+
+pub data Plan {
+  fates: List<Fate>,
+  words: List<u64>,     // The number that each constant stands for.
+  widths: List<Width>,  // The new width of each binary instruction, load and signed extraction.
+  moves: List<Move>,    // One only counts if its instruction still has that fate.
+}
+
+pub simd fn compacted(take function: Function, take plan: Plan) -> Function {
+  code = function.take_code()
+  compact(function, code, plan, (edit _, _) => false)
+}
+
+// `code` is the function's own, or a copy. `revise` is given the new code so far each time that
+// ends with a binary instruction or an extraction. It may replace that, and returns true if it has
+// put a move there.
+pub inline fn compact(
+  function: Function,
+  take code: List<Instruction>,
+  take plan: Plan,
+  revise: fn(edit [Instruction], Instruction) -> Bool,
+) -> Function {
+  for move in plan.moves {
+    if plan.fates[Int(move.at)] == move.fate { code[Int(move.at)] = :move(move.source) }
+  }
+
+  size = code.size
+  var positions = List.filled(size, not_placed), phis = List<Value>(), first_move = size
+  var out = Output { code, positions, words: take plan.words }
+  (fates, widths) = (plan.fates[..size], plan.widths[..size])
+  each_remaining(fates, at => match out.code[at] {
+    :move(a) => out.positions[at] = out.position(a)
+    :binary(operator, _, a, b) => {
+      simpler = if fates[at] is :unsigned { unsigned_twin(operator) } else { operator }
+      placed = Instruction.binary(simpler, widths[at], out.position(a), out.second_position(b))
+      out.place(at, placed)
+      if revise(edit out.code[..out.size], placed) { first_move = min(first_move, out.size - 1) }
+    }
+    :extract(field, a) => {
+      extent = if fates[at] is :unsigned { field.length } else { u8(widths[at].bits) }
+      placed = Instruction.extract(Field { ..field, extent }, out.position(a))
+      out.place(at, placed)
+      if revise(edit out.code[..out.size], placed) { first_move = min(first_move, out.size - 1) }
+    }
+    :load(_, address) => out.place(at, :load(widths[at], out.position(address)))
+    :phi(phi) => {
+      phis.push(Value(at))
+      out.place(at, :phi(phi))
+    }
+    other => out.place(at, other.with_operands(operand => out.position(operand)))
+  })
+
+  if first_move < size { out.remove_moves(first_move) }
+  finish(function, out, phis)
+}
+
+// Visits all but the constants, which are about half, and are hard to predict.
+inline fn each_remaining(fates: [Fate], visit: fn(Size)) {
+  for start in 0..fates.size by 64 {
+    var remaining = u64(0)
+    if start + 64 <= fates.size {
+      remaining = masks.bitmask_x64(k => fates[start + k] is not :constant)
+    } else {
+      for k, fate in fates[start..] { remaining |= u64(fate is not :constant) << k }
+    }
+
+    while remaining != 0 {
+      visit(start + remaining.trailing_zeros())
+      remaining &= remaining - 1
+    }
+  }
+}
+
+fn unsigned_twin(operator: Operator) -> Operator {
+  if operator is :less_signed { :less } else { :shift_right }
+}
 
 // The entry's label is always first, so no operand has this position.
 const not_placed = Value(0)
 
-// Leaves out the moves, and the constants that nothing uses. So a pass deletes an instruction by
-// replacing it with one of those. The replacements' operands are positions in the old function.
-pub simd fn compacted(function: Function, replacements: [Instruction]) -> Function {
-  compact(function, replacements, (edit _, _) => {})
-}
-
-// Here `revise` is given the new code so far each time that ends with a binary instruction or an
-// extraction, and may replace that. What it puts there keeps its place, even if it's a move.
-pub inline fn compact(
-  function: Function,
-  replacements: [Instruction],
-  revise: fn(edit [Instruction], Instruction),
-) -> Function {
-  require replacements.size == function.code.size
-
-  var output = Output { replacements, positions: List.filled(replacements.size, not_placed) }
-  output.code.reserve(replacements.size)
-  var phis = List<u32>()
-  for at, instruction in replacements {
-    match instruction {
-      :constant(_) => {}
-      :move(a) => output.positions[at] = output.position(a)
-      :binary(operator, width, a, b) => {
-        renumbered = Instruction.binary(operator, width, output.position(a), output.position(b))
-        output.place(at, renumbered)
-        revise(edit output.code, renumbered)
-      }
-      :extract(field, a) => {
-        renumbered = Instruction.extract(field, output.position(a))
-        output.place(at, renumbered)
-        revise(edit output.code, renumbered)
-      }
-      :select(condition, a, b) => output.place(
-        at,
-        :select(output.position(condition), output.position(a), output.position(b)),
-      )
-      :load(width, address) => output.place(at, :load(width, output.position(address)))
-      :store(width, address, a) =>
-        output.place(at, :store(width, output.position(address), output.position(a)))
-      :branch(condition, yes, no) => output.place(at, :branch(output.position(condition), yes, no))
-      :ret(a) => output.place(at, :ret(output.position(a)))
-      :phi(_) => {
-        phis.push(u32(output.code.size))
-        output.place(at, instruction)
-      }
-      :parameter | :label(_) | :jump(_) => output.place(at, instruction)
-    }
-  }
-
-  finish(function, output, phis)
-}
-
+// The first `size` instructions are the new ones. They never catch up with the old ones that are
+// still to be read, since each came from a different one that has been.
 type Output {
-  replacements: [Instruction],
-  code: List<Instruction> = [],
+  code: List<Instruction>,
+  size: Size = 0,
   positions: List<Value>,  // Where each of the old values went.
+  words: List<u64>,
 }
 
 // A constant is placed when it's first asked for.
 inline fn Output.position(edit self, value: Value) -> Value {
   at = Int(value)
-  if @positions[at] == not_placed { @place(at, @replacements[at]) }
+  if @positions[at] == not_placed { @place(at, :constant(@words[at])) }
   @positions[at]
 }
 
-inline fn Output.place(edit self, at: Int, instruction: Instruction) {
-  @positions[at] = Value(@code.size)
-  @code.push(instruction)
+// The same without a branch, for an operand that's a new constant about half the time. If it
+// isn't, the instruction that uses it overwrites what this put there.
+inline fn Output.second_position(edit self, value: Value) -> Value {
+  at = Int(value)
+  is_new = u32(@positions[at] == not_placed)
+  position = Value(u32(@positions[at]) | (is_new * u32(@size)))
+  @code[@size] = :constant(@words[at])
+  @positions[at] = position
+  @size += is_new
+  position
 }
 
-fn finish(function: Function, take output: Output, phis: [u32]) -> Function {
-  // A phi's inputs may come after it, so they have to wait until everything has been placed.
-  var incoming = List<Incoming>()
-  incoming.reserve(function.input_count())
-  for at in phis {
-    :phi(phi) = output.code[at] else panic("a phi was placed there")
-    output.code[at] = :phi(Inputs { first: u32(incoming.size), count: phi.count })
-    for input in function.inputs(phi) {
-      incoming.push(Incoming { ..input, value: output.position(input.value) })
+inline fn Output.place(edit self, at: Int, instruction: Instruction) {
+  @positions[at] = Value(@size)
+  @code[@size] = instruction
+  @size += 1
+}
+
+inline fn Output.remove_moves(edit self, first: Size) {
+  var places = List.filled_by(@size, at => Value(at)), size = first
+  for at in first..@size {
+    instruction = @code[at].with_operands(operand => places[Int(operand)])
+    if instruction is :move(source) {
+      places[at] = source
+    } else {
+      (places[at], @code[size]) = (Value(size), instruction)
+      size += 1
     }
   }
 
+  @size = size
+  for edit position in @positions { position = places[Int(position)] }
+}
+
+fn finish(function: Function, take out: Output, phis: [Value]) -> Function {
+  // A phi's inputs may come after it, so they have to wait until everything has been placed.
+  var incoming = List<Incoming>()
+  incoming.reserve(function.input_count())
+  for value in phis {
+    at = Int(out.positions[Int(value)])
+    :phi(phi) = out.code[at] else panic("a phi was placed there")
+    out.code[at] = :phi(Inputs { first: u32(incoming.size), count: phi.count })
+    for input in function.inputs(phi) {
+      incoming.push(Incoming { ..input, value: out.position(input.value) })
+    }
+  }
+
+  out.code.truncate(out.size)
+  out.code.shrink_to_fit()
+
   // A move has the same position as its source, which comes earlier and so has the last word.
-  var origins = List.filled(output.code.size, Value(0))
-  for at, position in reverse output.positions { origins[Int(position)] = Value(at) }
-  function.with_code(take output.code, incoming, origins)
+  var origins = List.filled(out.size, Value(0))
+  for at, position in reverse out.positions { origins[Int(position)] = Value(at) }
+  function.with_code(take out.code, incoming, origins)
 }

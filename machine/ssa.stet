@@ -42,6 +42,21 @@ pub fn Instruction.ends_block(self) -> Bool { self is :jump(_) | :branch(_, _, _
 // belong to no block, wherever they stand in the list.
 pub fn Instruction.is_preset(self) -> Bool { self is :parameter | :constant(_) }
 
+// Replaces each operand, from left to right. A phi's inputs are kept apart, and so are left alone.
+internal inline fn Instruction.with_operands(self, change: fn(Value) -> Value) -> Instruction {
+  match self {
+    :move(a) => :move(change(a))
+    :binary(operator, width, a, b) => :binary(operator, width, change(a), change(b))
+    :extract(field, a) => :extract(field, change(a))
+    :select(condition, a, b) => :select(change(condition), change(a), change(b))
+    :load(width, address) => :load(width, change(address))
+    :store(width, address, a) => :store(width, change(address), change(a))
+    :branch(condition, yes, no) => :branch(change(condition), yes, no)
+    :ret(a) => :ret(change(a))
+    :parameter | :constant(_) | :phi(_) | :label(_) | :jump(_) => self
+  }
+}
+
 // A function that's well formed, as verify.stet defines it.
 pub type Function {
   pub readonly code: List<Instruction>,
@@ -82,6 +97,9 @@ internal fn Function.with_code(
     names: @names,
   }
 }
+
+// Lets a pass rewrite the code in place, and then give it to `with_code`.
+internal fn Function.take_code(edit self) -> List<Instruction> { @code.take() }
 
 pub fn Function.inputs(self, phi: Inputs) -> [Incoming] {
   @incoming[phi.first..Int(phi.first) + phi.count]

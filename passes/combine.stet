@@ -3,7 +3,7 @@
 
 import hint
 
-import ../machine/compact { compact, compacted }
+import ../machine/compact { Plan, compact }
 import ../machine/operations { Field, Operator }
 import ../machine/ssa { Function, Instruction, Value }
 import ../machine/word { Width }
@@ -15,14 +15,11 @@ const max_links = 4
 
 pub data Extraction { field: Field, source: Value }
 
-// Makes the replacements as `compact` does, and combines the instructions as they're placed.
-pub simd fn combine(function: Function, replacements: [Instruction]) -> Function {
-  var has_moves = false
-  combined = compact(function, replacements, (edit code, instruction) => {
-    if may_extend_a_chain(code, instruction) { has_moves |= combine_last(edit code) }
+// Carries out a plan on a copy of the code, and combines the instructions as they're placed.
+pub simd fn combine(function: Function, take plan: Plan) -> Function {
+  compact(function, function.code, plan, (edit code, instruction) => {
+    may_extend_a_chain(code, instruction) and combine_last(edit code)
   })
-
-  if has_moves { compacted(combined, combined.code) } else { combined }
 }
 
 inline fn may_extend_a_chain(code: [Instruction], instruction: Instruction) -> Bool {

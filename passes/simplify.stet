@@ -4,50 +4,64 @@
 // value of the new function then agrees with the old one's in its needed bits. The known bits
 // describe the old function, and may not hold of the new one.
 
+import hint
+
 import ./backward { Demand, Turn }
 import ./combine { Extraction, as_extraction, combine }
 import ./forward { find_known }
-import ../machine/compact { compacted }
+import ../machine/compact { Fate, Move, Plan, compacted }
 import ../machine/operations { Operator }
 import ../machine/ssa { Function, Instruction, Value }
-import ../machine/word { Width, all_bits }
+import ../machine/word { Width, all_bits, low_bits }
 import ../rules/known { Known }
 import ../rules/narrowing { narrowest_field, narrowest_width, width_holding, without_sign }
 import ../rules/needs { field_needs, operand_needs }
 import ../rules/redundancy { keeps_left, keeps_operand, keeps_right, restores_source }
 
-pub fn simplify(function: Function) -> Function { compacted(function, choose_all(function)) }
+pub fn simplify(take function: Function) -> Function {
+  plan = choose_all(function)
+  compacted(function, plan)
+}
 
 pub fn simplify_and_combine(function: Function) -> Function {
   combine(function, choose_all(function))
 }
 
-// Returns a replacement for each instruction.
-simd fn choose_all(function: Function) -> List<Instruction> {
+simd fn choose_all(function: Function) -> Plan {
+  hint.no_inline()
   code = function.code[..]
   facts = find_known(function)
   var chooser = Chooser {
     code,
     known: facts[..code.size],
-    chosen: copy code,
+    fates: List.filled(code.size, Fate.kept),
+    widths: List.filled(code.size, Width.w8),
     demand: Demand.new(code.size),
   }
 
   for at in reverse 0..code.size { chooser.choose(function, at, :first) }
-  while chooser.demand.pop_grown() is some(at) {
-    chooser.chosen[at] = code[at]
-    chooser.choose(function, at, :again)
-  }
+  while chooser.demand.pop_grown() is some(at) { chooser.choose(function, at, :again) }
 
-  take chooser.chosen
+  // The needed bits are finished with, so their list is used again.
+  Chooser { fates, widths, moves, demand, .. } = take chooser
+  var words = take demand.needed
+  for at, fact in facts { words[at] = fact.ones }
+  Plan { fates, words, widths, moves }
 }
 
-// `chosen` starts as a copy of the code.
-type Chooser { code: [Instruction], known: [Known], chosen: List<Instruction>, demand: Demand }
+type Chooser {
+  code: [Instruction],
+  known: [Known],
+  fates: List<Fate>,
+  widths: List<Width>,
+  moves: List<Move> = [],
+  demand: Demand,
+}
 
 inline fn Chooser.choose(edit self, function: Function, at: Size, turn: Turn) {
   match @code[at] {
-    :parameter | :constant(_) | :label(_) | :jump(_) => {}
+    :constant(_) => @fates[at] = :constant
+    :parameter | :label(_) | :jump(_) => {}
     :store(width, address, a) => {
       @demand.add(address, all_bits, turn)
       @demand.add(a, width.mask, turn)
@@ -70,23 +84,25 @@ inline fn Chooser.choose(edit self, function: Function, at: Size, turn: Turn) {
     }
     :extract(field, a) => {
       if @becomes_constant(at) { return }
-      if keeps_operand(field, @known[Int(a)], @needed(at)) { return @replace(at, a, turn) }
+      if keeps_operand(field, @known[Int(a)], @needed(at)) { return @replace(at, :left, a, turn) }
       narrower = narrowest_field(field, @live(at))
-      @chosen[at] = :extract(narrower, a)
+      @keep(at, width_holding(low_bits(narrower.extent)), not narrower.is_signed())
       @demand.add(a, field_needs(narrower, @needed(at)), turn)
     }
     :load(_, address) => if not @becomes_constant(at) {
-      @chosen[at] = :load(width_holding(@live(at)), address)
+      @keep(at, width_holding(@live(at)))
       @demand.add(address, all_bits, turn)
     }
     :phi(phi) => if not @becomes_constant(at) {
+      @fates[at] = :kept
       @demand.add_to_inputs(at, function.inputs(phi), turn)
     }
-    :move(a) => if not @becomes_constant(at) { @demand.add(a, @needed(at), turn) }
+    :move(a) => if not @becomes_constant(at) { @replace(at, :left, a, turn) }
     :select(condition, a, b) => {
       if @becomes_constant(at) { return }
-      if @known[Int(condition)].min() != 0 { return @replace(at, a, turn) }
-      if @known[Int(condition)].max() == 0 { return @replace(at, b, turn) }
+      if @known[Int(condition)].min() != 0 { return @replace(at, :left, a, turn) }
+      if @known[Int(condition)].max() == 0 { return @replace(at, :right, b, turn) }
+      @fates[at] = :kept
       @demand.add(condition, all_bits, turn)
       @demand.add(a, @needed(at), turn)
       @demand.add(b, @needed(at), turn)
@@ -105,19 +121,19 @@ inline fn Chooser.choose_binary(
 ) {
   if @becomes_constant(at) { return }
   (left, right, needed) = (@known[Int(a)], @known[Int(b)], @needed(at))
-  if keeps_left(operator, width, left, right, needed) { return @replace(at, a, turn) }
-  if keeps_right(operator, width, left, right, needed) { return @replace(at, b, turn) }
+  if keeps_left(operator, width, left, right, needed) { return @replace(at, :left, a, turn) }
+  if keeps_right(operator, width, left, right, needed) { return @replace(at, :right, b, turn) }
   if operator is :shift_left
       and right.constant() is some(amount)
       and as_extraction(@code, @code[Int(a)]) is some(Extraction { field, source })
       and restores_source(field, width, amount, @known[Int(source)], @known[at], needed) {
-    return @replace(at, source, turn)
+    return @replace(at, :source, source, turn)
   }
 
   simpler = without_sign(operator, width, left, right, needed)
   narrower = narrowest_width(simpler, width, left, right, @live(at))
   needs = operand_needs(simpler, narrower, left, right, needed)
-  @chosen[at] = :binary(simpler, narrower, a, b)
+  @keep(at, narrower, simpler != operator)
   @demand.add(a, needs.left, turn)
   @demand.add(b, needs.right, turn)
 }
@@ -130,11 +146,17 @@ inline fn Chooser.live(self, at: Size) -> u64 { @needed(at) & ~@known[at].zeros 
 // This also deletes dead code, which has no needed bits.
 inline fn Chooser.becomes_constant(edit self, at: Size) -> Bool {
   if @needed(at) & ~@known[at].mask() != 0 { return false }
-  @chosen[at] = :constant(@known[at].ones)
+  @fates[at] = :constant
   true
 }
 
-inline fn Chooser.replace(edit self, at: Size, source: Value, turn: Turn) {
-  @chosen[at] = :move(source)
+inline fn Chooser.keep(edit self, at: Size, width: Width, loses_sign: Bool = false) {
+  @fates[at] = if loses_sign { :unsigned } else { :kept }
+  @widths[at] = width
+}
+
+inline fn Chooser.replace(edit self, at: Size, fate: Fate, source: Value, turn: Turn) {
+  if @fates[at] != fate { @moves.push(Move { at: Value(at), source, fate }) }
+  @fates[at] = fate
   @demand.add(source, @needed(at), turn)
 }
