@@ -86,9 +86,6 @@ proof fn sum_needs_suffice(width: Width, o: Operands, new: Change) {
   prove (o.x ^ o.y) & stops == 0
   if (o.x ^ new.x) & needs.left == 0 and (o.y ^ new.y) & needs.left == 0 {
     carries_stay_inside(o.x, o.y, new.x, new.y, wanted, needs.left, stops)
-    high_bits_are_ignored(width, o.x, o.y)
-    high_bits_are_ignored(width, new.x, new.y)
-    masks_combine(o.x +% o.y, new.x +% new.y, width.mask, new.needed)
   }
 }
 
@@ -101,9 +98,6 @@ proof fn difference_needs_suffice(width: Width, o: Operands, new: Change) {
   prove ~(o.x ^ o.y) & stops == 0
   if (o.x ^ new.x) & needs.left == 0 and (o.y ^ new.y) & needs.left == 0 {
     carries_stay_inside(o.x, o.y, new.x, new.y, wanted, needs.left, stops)
-    high_bits_are_ignored(width, o.x, o.y)
-    high_bits_are_ignored(width, new.x, new.y)
-    masks_combine(o.x -% o.y, new.x -% new.y, width.mask, new.needed)
   }
 }
 
@@ -126,10 +120,6 @@ proof fn carries_stay_inside(
 proof fn high_bits_are_ignored(width: Width, x: u64, y: u64) {
   claim Operator.add.apply(width, x, y) == (x +% y) & width.mask by bits
   claim Operator.subtract.apply(width, x, y) == (x -% y) & width.mask by bits
-}
-
-proof fn masks_combine(x: u64, y: u64, mask: u64, needed: u64) {
-  claim ((x & mask) ^ (y & mask)) & needed == (x ^ y) & (needed & mask) by bits
 }
 
 proof fn mask_needs_suffice(width: Width, o: Operands, new: Change) {
@@ -176,7 +166,6 @@ pub proof fn deleting_an_extension_changes_no_needed_bit(
   spec extended = sign_extend(x, field.length)
   prove needed & ~inside & x == 0
   prove needed & inside & ~low_bits(top) == 0
-  prove (x ^ (x <<% 1)) & low_bits(top) & ~low_bits(field.length) == 0
   repeats_are_an_extension(x, field.length, top)
   prove ((extended & inside) ^ x) & needed == 0
 }
@@ -233,7 +222,7 @@ proof fn comparison_narrows(width: Width, narrower: Width, o: Operands) {
 
   spec dropped = width.mask & ~narrower.mask
   if unsigned <= signed {
-    prove unsigned & dropped == 0
+    prove unsigned & dropped == 0  // The narrower width was chosen to hold the smaller mask.
     prove (o.x | o.y) & dropped == 0
   } else {
     prove signed & dropped == 0
