@@ -9,7 +9,7 @@ import ../testing/plain/optimizer { plain_optimize }
 import ../testing/plain/parser { plain_parse }
 import ../testing/plain/printer { plain_text }
 
-type Mismatch { step: Text }
+data Mismatch { step: Text }
 
 fn main() {
   built = decoder(0, 1_000_000)
