@@ -1,7 +1,5 @@
 // Numbers names in the order they're added, and finds their numbers again.
 
-import hint
-
 import ./names { Chunk, NameList, chunk_of, long_name, no_name }
 
 // A name's text, with its first chunk at hand.
@@ -61,7 +59,6 @@ pub inline fn NameTable.add(edit self, name: Spelling) -> Bool {
 }
 
 fn NameTable.add_anywhere(edit self, name: Spelling) -> Bool {
-  hint.no_inline()
   if @room == 0 { @grow() }
   if not @place(name, u32(@size())) { return false }
   @list.names.push(@list.pack(name.text))
@@ -80,7 +77,6 @@ fn NameTable.place(edit self, name: Spelling, number: u32) -> Bool {
 }
 
 fn NameTable.grow(edit self) {
-  hint.no_inline()
   @slots = List.filled(4 * @slots.size, u32(0))
   @room = @slots.size / 2
   @overflow.clear()
@@ -96,7 +92,6 @@ fn NameTable.grow(edit self) {
 type Search = found(u32) | free(Size) | crowded
 
 simd fn NameTable.search(self, name: Spelling) -> Search {
-  hint.no_inline()
   var at = @home(name), key = u64(0)
   for probe in 0..max_probes {
     if @slots[at] == 0 { return :free(at) }

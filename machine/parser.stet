@@ -2,8 +2,6 @@
 
 part usual_lines
 
-import hint
-
 import ./builder { Builder }
 import ./name_table { NameTable, Spelling }
 import ./names { Chunk, Names, chunk_of }
@@ -123,7 +121,6 @@ fn Parser.error(self, take message: Text) -> Complaint { Complaint { place: @pla
 
 // Returns where the next line starts.
 fn Parser.read_line(edit self, text: Str, start: Size) -> Size {
-  hint.no_inline()
   end = start + text.bytes[start..].find_or_end('\n')
   code = text[start..end].cut(';').0.trim_end()
   if not code.is_empty() {
@@ -228,7 +225,6 @@ fn Parser.no_such_instruction(self, mnemonic: Str, operand_count: Int) -> Compla
 }
 
 fn Parser.read_inputs(edit self, text: Str, phi: PendingPhi, edit inputs: List<Incoming>) {
-  hint.no_inline()
   @place = phi.start
   for input in split_list(text[phi.start..phi.end]) {
     (block, some(value)) =

@@ -1,6 +1,5 @@
 // Writes a function in the text form that parser.stet reads.
 
-import hint
 import ./names { Chunk, Name, NameList, chunk_of, chunk_size, long_name, no_name }
 import ./operations { Operator }
 import ./ssa { Block, Function, Value }
@@ -189,7 +188,6 @@ inline fn Printer.name(edit self, names: NameList, letter: u8, number: u32) {
 }
 
 fn Printer.long_name(edit self, names: NameList, name: Name, letter: u8, number: u32) {
-  hint.no_inline()
   if name == no_name {
     for byte in "{Char(letter)}{number}".bytes { @put_chunk(byte) }
     return

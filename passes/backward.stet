@@ -3,8 +3,6 @@
 // One sweep from the end visits everything. Then whatever a loop added to after its visit is
 // visited again, the latest first. That's at most 64 more times for each value.
 
-import hint
-
 import ./worklist { Worklist }
 import ../machine/ssa { Function, Incoming, Value }
 import ../machine/word { all_bits }
@@ -69,15 +67,9 @@ pub inline fn Demand.add_to_inputs(edit self, phi: Size, inputs: [Incoming], tur
   for input in inputs {
     source = Int(input.value)
     if (bits & ~@needed[source] != 0) & ((source >= phi) | (turn is :again)) {
-      add_out_of_line(edit @grown, @needed.size - 1 - source)
+      @grown.add(@needed.size - 1 - source)
     }
 
     @needed[source] |= bits
   }
-}
-
-// This keeps the worklist's fields out of the sweep's registers.
-fn add_out_of_line(edit worklist: Worklist, position: Size) {
-  hint.no_inline()
-  worklist.add(position)
 }

@@ -1,8 +1,6 @@
 // Turns chains of shifts, masks and extractions into single extractions. No value changes, and the
 // instructions that are bypassed are left for simplify.stet to delete.
 
-import hint
-
 import ../machine/compact { Plan, compact }
 import ../machine/operations { Field, Operator }
 import ../machine/ssa { Function, Instruction, Value }
@@ -39,7 +37,6 @@ inline fn may_be_link(instruction: Instruction) -> Bool {
 
 // Returns true if the last instruction has become a move.
 simd fn combine_last(edit code: [Instruction]) -> Bool {
-  hint.no_inline()
   last = code.size - 1
   var extraction = as_extraction(code, code[last]) else return false
   for _ in 0..max_links {

@@ -5,7 +5,6 @@
 // be dropped early.
 
 import graph { Graph }
-import hint
 import masks
 
 import ./cycles { Tag, skip_ahead, step_counter }
@@ -69,7 +68,6 @@ simd fn Loops.start_phi(
   edit facts: [Known],
   edit tags: [Tag],
 ) {
-  hint.no_inline()
   var known = unreached, tag = Tag(0), late_count = 0, last_input = u32(0)
   for input in inputs {
     source = Int(input.value)
@@ -112,7 +110,6 @@ simd fn Loops.close(
   edit facts: [Known],
   edit tags: [Tag],
 ) {
-  hint.no_inline()
   first = @open[0].at
   @unsettled.clear()
   for start in first..end by 64 {

@@ -4,8 +4,6 @@
 // value of the new function then agrees with the old one's in its needed bits. The known bits
 // describe the old function, and may not hold of the new one.
 
-import hint
-
 import ./backward { Demand, Turn }
 import ./combine { Extraction, as_extraction, combine }
 import ./forward { find_known }
@@ -28,7 +26,6 @@ pub fn simplify_and_combine(function: Function) -> Function {
 }
 
 simd fn choose_all(function: Function) -> Plan {
-  hint.no_inline()
   code = function.code[..]
   facts = find_known(function)
   var chooser = Chooser {

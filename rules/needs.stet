@@ -4,7 +4,6 @@
 // So wherever a rule relies on a known bit, that bit is needed. Otherwise two masks could each be
 // dropped because the other made it redundant.
 
-import hint
 import ./known { Known }
 import ../machine/operations { Field, Operator }
 import ../machine/word { Position, Width, low_bits, shift_amount }
@@ -82,7 +81,6 @@ internal inline fn shifted_needs(
 
 // Each bit of `doubtful` may or may not switch on one more shift.
 fn unshift_any(operator: Operator, width: Width, wanted: u64, doubtful: Position) -> u64 {
-  hint.no_inline()
   var sources = wanted
   for stage in 0..6 {
     if doubtful & (1 << stage) != 0 { sources |= unshift(operator, width, sources, 1 << stage) }
