@@ -4,9 +4,12 @@
 // So wherever a rule relies on a known bit, that bit is needed. Otherwise two masks could each be
 // dropped because the other made it redundant.
 
+part proofs/shifted_needs
+
 import ./known { Known }
+import ./proofs/stages { Stages, applied, one_more_stage, stages_cover_the_amount }
 import ../machine/operations { Field, Operator }
-import ../machine/word { Position, Width, low_bits, shift_amount }
+import ../machine/word { Position, Width, low_bits, shift_amount, shift_signed, sign_extend }
 
 pub data Needs { left: u64, right: u64 }
 
@@ -81,8 +84,12 @@ internal inline fn shifted_needs(
 
 // Each bit of `doubtful` may or may not switch on one more shift.
 fn unshift_any(operator: Operator, width: Width, wanted: u64, doubtful: Position) -> u64 {
+  claim result == before_stages(operator, width, wanted, doubtful, 6)
+
   var sources = wanted
   for stage in 0..6 {
+    invariant sources == before_stages(operator, width, wanted, doubtful, stage)
+
     if doubtful & (1 << stage) != 0 { sources |= unshift(operator, width, sources, 1 << stage) }
   }
 

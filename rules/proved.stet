@@ -1,20 +1,24 @@
 // The laws of single instructions, for every width, fact and word.
 
+part proofs/shift_laws
+
 import ./known { Known }
-import ./narrowing { narrowest_width }
-import ./needs { operand_needs }
+import ./narrowing { narrowest_width, width_holding, without_sign }
+import ./needs {
+  operand_needs, shifted_needs, shifted_needs_suffice, sign_copies, sign_fills_the_top,
+}
 import ./redundancy { keeps_left, keeps_operand, keeps_right }
-import ./results { known_choice, known_result, sum_is_right }
+import ./results { known_choice, known_result, shift_is_right, sum_is_right }
 import ../machine/operations { Field, Operator }
-import ../machine/word { BitCount, Width, low_bits, shift_amount, sign_extend }
+import ../machine/word {
+  BitCount, Position, Width, low_bits, shift_amount, shift_signed, sign_extend,
+}
 
 // Two operands, x and y, and what's known of each.
 pub data Operands { x: u64, y: u64, a: Known, b: Known } where a.admits(x) and b.admits(y)
 
-// The rules for products, quotients and shifts are left to the tests.
-spec fn is_covered(operator: Operator) -> Bool {
-  operator is :add | :subtract | :bit_and | :bit_or | :bit_xor | :equal | :less | :less_signed
-}
+// The rules for products and quotients are left to the tests.
+spec fn is_covered(operator: Operator) -> Bool { operator is not :multiply | :divide | :remainder }
 
 fn fits_known(operator: Operator, width: Width, o: Operands) -> Bool {
   known_result(operator, width, o.a, o.b).admits(operator.apply(width, o.x, o.y))
@@ -37,6 +41,8 @@ pub proof fn known_bits_are_right(operator: Operator, width: Width, o: Operands)
     :bit_and => prove fits_known(:bit_and, width, o) by bits
     :bit_or => prove fits_known(:bit_or, width, o) by bits
     :bit_xor => prove fits_known(:bit_xor, width, o) by bits
+    :shift_left | :shift_right | :shift_right_signed =>
+      shift_is_right(operator, width, o.a, o.b, o.x, o.y)
     :equal => prove fits_known(:equal, width, o) by bits
     :less => prove fits_known(:less, width, o)
     else => prove fits_known(:less_signed, width, o) by bits
@@ -71,6 +77,7 @@ pub proof fn unneeded_bits_do_not_matter(
     :subtract => difference_needs_suffice(width, o, new)
     :bit_and | :bit_or => mask_needs_suffice(width, o, new)
     :bit_xor => prove needs_suffice(:bit_xor, width, o, new) by bits
+    :shift_left | :shift_right | :shift_right_signed => shift_needs_suffice(operator, width, o, new)
     :equal => prove needs_suffice(:equal, width, o, new) by bits
     :less => prove needs_suffice(:less, width, o, new) by bits
     else => prove needs_suffice(:less_signed, width, o, new) by bits
@@ -148,6 +155,8 @@ pub proof fn deleting_changes_no_needed_bit(
     :bit_and => prove can_delete(:bit_and, width, o, needed) by bits
     :bit_or => prove can_delete(:bit_or, width, o, needed) by bits
     :bit_xor => prove can_delete(:bit_xor, width, o, needed) by bits
+    :shift_left | :shift_right | :shift_right_signed =>
+      shift_can_be_deleted(operator, width, o, needed)
     else => {}
   }
 }
@@ -200,6 +209,8 @@ pub proof fn narrowing_changes_no_needed_bit(
     :bit_and => prove can_narrow(:bit_and, width, o, needed, zeros) by bits
     :bit_or => prove can_narrow(:bit_or, width, o, needed, zeros) by bits
     :bit_xor => prove can_narrow(:bit_xor, width, o, needed, zeros) by bits
+    :shift_left | :shift_right | :shift_right_signed =>
+      shift_narrows(operator, width, o, needed, zeros)
     :equal => prove can_narrow(:equal, width, o, needed, zeros) by {
       comparison_narrows(width, narrowest_width(:equal, width, o.a, o.b, needed & ~zeros), o)
     }
@@ -247,4 +258,21 @@ proof fn signed_comparison_narrows(width: Width, a: Known, b: Known, x: u64, y: 
   require a.admits(x), b.admits(y)
   claim Operator.less_signed.apply(narrowest_width(:less_signed, width, a, b, live), x, y)
     == Operator.less_signed.apply(width, x, y) by bits
+}
+
+pub proof fn dropping_a_sign_changes_no_needed_bit(
+  operator: Operator,
+  width: Width,
+  o: Operands,
+  needed: u64,
+) {
+  spec simpler = without_sign(operator, width, o.a, o.b, needed)
+  claim (simpler.apply(width, o.x, o.y) ^ operator.apply(width, o.x, o.y)) & needed == 0
+
+  if operator is :shift_right_signed and simpler is :shift_right {
+    shift_drops_its_sign(width, o, needed)
+  } else if operator is :less_signed and simpler is :less {
+    prove Operator.less.apply(width, o.x, o.y)
+      == Operator.less_signed.apply(width, o.x, o.y) by bits
+  }
 }

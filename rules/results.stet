@@ -1,8 +1,11 @@
 // The forward rules: what's known of an operator's result, given what's known of its operands.
 
+part proofs/sums, proofs/shifts
+
 import ./known { Known, exactly, from_masks, unknown, unreached, within, within_is_right }
+import ./proofs/stages { Stages, applied, one_more_stage, stages_cover_the_amount }
 import ../machine/operations { Operator }
-import ../machine/word { Position, Width, low_bits, shift_amount, shift_signed }
+import ../machine/word { Position, Width, low_bits, shift_amount, shift_signed, sign_extend }
 
 // The common operators are worked out in line. Their low bits only depend on their operands' low
 // bits, so only the result has to be cut to the width.
@@ -39,10 +42,9 @@ simd fn uncommon_result(operator: Operator, width: Width, left: Known, right: Kn
     :multiply => product(a, b, width)
     :divide => quotient(a, b)
     :remainder => remainder(a, b)
-    :shift_left => shift(a, b, width, (known, by) => known.shift_left(by))
-    :shift_right => shift(a, b, width, (known, by) => known.shift_right(by))
-    :shift_right_signed =>
-      shift(a.sign_extend(width.bits), b, width, (known, by) => known.shift_right_signed(by))
+    :shift_left => shift(:left, a, b, width)
+    :shift_right => shift(:right, a, b, width)
+    :shift_right_signed => shift(:right_signed, a.sign_extend(width.bits), b, width)
     :equal => equal(a, b)
     :less_signed => {
       sign = exactly(width.sign_bit())
@@ -116,21 +118,31 @@ fn between(least: u64, most: u64) -> Known {
   from_masks(~least & settled, least & settled)
 }
 
+type Direction = left | right | right_signed
+
 // Follows a barrel shifter, in which each bit of the amount switches on one fixed shift.
-inline fn shift(
-  value: Known,
-  amount: Known,
-  width: Width,
-  shift_by: fn(Known, Position) -> Known,
-) -> Known {
-  var known = shift_by(value, shift_amount(width, amount.min()))
+inline fn shift(direction: Direction, value: Known, amount: Known, width: Width) -> Known {
+  spec least = shift_by(direction, value, shift_amount(width, amount.min()))
+  claim result == after_stages(direction, least, shift_amount(width, ~amount.mask()), 6)
+
+  var known = shift_by(direction, value, shift_amount(width, amount.min()))
   doubtful = shift_amount(width, ~amount.mask())
   if doubtful == 0 { return known }
   for stage in 0..6 {
-    if doubtful & (1 << stage) != 0 { known = known.merge(shift_by(known, 1 << stage)) }
+    invariant known == after_stages(direction, least, doubtful, stage)
+
+    if doubtful & (1 << stage) != 0 { known = known.merge(shift_by(direction, known, 1 << stage)) }
   }
 
   known
+}
+
+inline fn shift_by(direction: Direction, known: Known, by: Position) -> Known {
+  match direction {
+    :left => known.shift_left(by)
+    :right => known.shift_right(by)
+    :right_signed => known.shift_right_signed(by)
+  }
 }
 
 fn equal(a: Known, b: Known) -> Known {
@@ -147,26 +159,4 @@ inline fn less(a: Known, b: Known, kept: u64) -> Known {
 
   if a.max() & kept < b.min() & kept { return exactly(1) }
   if a.min() & kept >= b.max() & kept { exactly(0) } else { at_most(1) }
-}
-
-// An inverted operand has the same repeats, apart from bit 0.
-pub proof fn sum_is_right(a: Known, b: Known, x: u64, y: u64, carry: Bool, width: Width) {
-  require a.admits(x), Known { ..b, repeats: b.repeats & ~1 }.admits(y)
-  claim sum(a, b, carry, width.mask).admits((x +% y +% u64(carry)) & width.mask)
-
-  spec total = x +% y +% u64(carry)
-  spec least = a.min() +% b.min() +% u64(carry)
-  spec settled = a.mask() & b.mask() & ~(least ^ (a.max() +% b.max() +% u64(carry)))
-  spec repeats = a.repeats & b.repeats & ~1
-  settled_bits_agree(a, b, x, y, carry)
-  prove (total ^ (total <<% 1)) & (repeats & (repeats <<% 1)) == 0 by bits
-  within_is_right(width.mask, ~least & settled, least & settled, repeats & (repeats <<% 1), total)
-}
-
-proof fn settled_bits_agree(a: Known, b: Known, x: u64, y: u64, carry: Bool) {
-  require x & a.zeros == 0, x & a.ones == a.ones, y & b.zeros == 0, y & b.ones == b.ones
-
-  spec least = a.min() +% b.min() +% u64(carry)
-  spec most = a.max() +% b.max() +% u64(carry)
-  claim ((x +% y +% u64(carry)) ^ least) & (a.mask() & b.mask() & ~(least ^ most)) == 0 by bits
 }
