@@ -1,6 +1,6 @@
 // The laws of single instructions, for every width, fact and word.
 
-part proofs/shift_laws
+part proofs/shift_laws, proofs/division_laws
 
 import ./known { Known }
 import ./narrowing { narrowest_width, width_holding, without_sign }
@@ -8,7 +8,7 @@ import ./needs {
   operand_needs, shifted_needs, shifted_needs_suffice, sign_copies, sign_fills_the_top,
 }
 import ./redundancy { keeps_left, keeps_operand, keeps_right }
-import ./results { known_choice, known_result, shift_is_right, sum_is_right }
+import ./results { division_is_right, known_choice, known_result, shift_is_right, sum_is_right }
 import ../machine/operations { Field, Operator }
 import ../machine/word {
   BitCount, Position, Width, low_bits, shift_amount, shift_signed, sign_extend,
@@ -17,8 +17,8 @@ import ../machine/word {
 // Two operands, x and y, and what's known of each.
 pub data Operands { x: u64, y: u64, a: Known, b: Known } where a.admits(x) and b.admits(y)
 
-// The rules for products and quotients are left to the tests.
-spec fn is_covered(operator: Operator) -> Bool { operator is not :multiply | :divide | :remainder }
+// The rules for products are left to the tests.
+spec fn is_covered(operator: Operator) -> Bool { operator is not :multiply }
 
 fn fits_known(operator: Operator, width: Width, o: Operands) -> Bool {
   known_result(operator, width, o.a, o.b).admits(operator.apply(width, o.x, o.y))
@@ -38,6 +38,7 @@ pub proof fn known_bits_are_right(operator: Operator, width: Width, o: Operands)
       prove o.x +% ~o.y +% 1 == o.x -% o.y
       prove fits_known(:subtract, width, o) by { high_bits_are_ignored(width, o.x, o.y) }
     }
+    :divide | :remainder => division_is_right(operator, width, o.a, o.b, o.x, o.y)
     :bit_and => prove fits_known(:bit_and, width, o) by bits
     :bit_or => prove fits_known(:bit_or, width, o) by bits
     :bit_xor => prove fits_known(:bit_xor, width, o) by bits
@@ -75,6 +76,7 @@ pub proof fn unneeded_bits_do_not_matter(
   match operator {
     :add => sum_needs_suffice(width, o, new)
     :subtract => difference_needs_suffice(width, o, new)
+    :divide | :remainder => division_needs_suffice(operator, width, o, new)
     :bit_and | :bit_or => mask_needs_suffice(width, o, new)
     :bit_xor => prove needs_suffice(:bit_xor, width, o, new) by bits
     :shift_left | :shift_right | :shift_right_signed => shift_needs_suffice(operator, width, o, new)
@@ -152,6 +154,7 @@ pub proof fn deleting_changes_no_needed_bit(
   match operator {
     :add => prove can_delete(:add, width, o, needed) by bits
     :subtract => prove can_delete(:subtract, width, o, needed) by bits
+    :divide | :remainder => division_can_be_deleted(operator, width, o, needed)
     :bit_and => prove can_delete(:bit_and, width, o, needed) by bits
     :bit_or => prove can_delete(:bit_or, width, o, needed) by bits
     :bit_xor => prove can_delete(:bit_xor, width, o, needed) by bits
@@ -206,6 +209,7 @@ pub proof fn narrowing_changes_no_needed_bit(
   match operator {
     :add => prove can_narrow(:add, width, o, needed, zeros) by bits
     :subtract => prove can_narrow(:subtract, width, o, needed, zeros) by bits
+    :divide | :remainder => division_narrows(operator, width, o, needed, zeros)
     :bit_and => prove can_narrow(:bit_and, width, o, needed, zeros) by bits
     :bit_or => prove can_narrow(:bit_or, width, o, needed, zeros) by bits
     :bit_xor => prove can_narrow(:bit_xor, width, o, needed, zeros) by bits

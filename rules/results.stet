@@ -1,11 +1,13 @@
 // The forward rules: what's known of an operator's result, given what's known of its operands.
 
-part proofs/sums, proofs/shifts
+part proofs/sums, proofs/shifts, proofs/quotients
 
 import ./known { Known, exactly, from_masks, unknown, unreached, within, within_is_right }
 import ./proofs/stages { Stages, applied, one_more_stage, stages_cover_the_amount }
 import ../machine/operations { Operator }
-import ../machine/word { Position, Width, low_bits, shift_amount, shift_signed, sign_extend }
+import ../machine/word {
+  BitCount, Position, Width, low_bits, shift_amount, shift_signed, sign_extend,
+}
 
 // The common operators are worked out in line. Their low bits only depend on their operands' low
 // bits, so only the result has to be cut to the width.
