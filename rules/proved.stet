@@ -1,6 +1,6 @@
 // The laws of single instructions, for every width, fact and word.
 
-part proofs/shift_laws, proofs/division_laws
+part proofs/shift_laws, proofs/division_laws, proofs/product_laws
 
 import ./known { Known }
 import ./narrowing { narrowest_width, width_holding, without_sign }
@@ -8,7 +8,10 @@ import ./needs {
   operand_needs, shifted_needs, shifted_needs_suffice, sign_copies, sign_fills_the_top,
 }
 import ./redundancy { keeps_left, keeps_operand, keeps_right }
-import ./results { division_is_right, known_choice, known_result, shift_is_right, sum_is_right }
+import ./results {
+  division_is_right, known_choice, known_result, product_is_right, product_needs_only_low_bits,
+  shift_is_right, sum_is_right,
+}
 import ../machine/operations { Field, Operator }
 import ../machine/word {
   BitCount, Position, Width, low_bits, shift_amount, shift_signed, sign_extend,
@@ -17,15 +20,11 @@ import ../machine/word {
 // Two operands, x and y, and what's known of each.
 pub data Operands { x: u64, y: u64, a: Known, b: Known } where a.admits(x) and b.admits(y)
 
-// The rules for products are left to the tests.
-spec fn is_covered(operator: Operator) -> Bool { operator is not :multiply }
-
 fn fits_known(operator: Operator, width: Width, o: Operands) -> Bool {
   known_result(operator, width, o.a, o.b).admits(operator.apply(width, o.x, o.y))
 }
 
 pub proof fn known_bits_are_right(operator: Operator, width: Width, o: Operands) {
-  require is_covered(operator)
   claim fits_known(operator, width, o)
 
   match operator {
@@ -38,6 +37,7 @@ pub proof fn known_bits_are_right(operator: Operator, width: Width, o: Operands)
       prove o.x +% ~o.y +% 1 == o.x -% o.y
       prove fits_known(:subtract, width, o) by { high_bits_are_ignored(width, o.x, o.y) }
     }
+    :multiply => product_is_right(width, o.a, o.b, o.x, o.y)
     :divide | :remainder => division_is_right(operator, width, o.a, o.b, o.x, o.y)
     :bit_and => prove fits_known(:bit_and, width, o) by bits
     :bit_or => prove fits_known(:bit_or, width, o) by bits
@@ -70,12 +70,12 @@ pub proof fn unneeded_bits_do_not_matter(
   o: Operands,
   new: Change,
 ) {
-  require is_covered(operator)
   claim needs_suffice(operator, width, o, new)
 
   match operator {
     :add => sum_needs_suffice(width, o, new)
     :subtract => difference_needs_suffice(width, o, new)
+    :multiply => product_needs_suffice(width, o, new)
     :divide | :remainder => division_needs_suffice(operator, width, o, new)
     :bit_and | :bit_or => mask_needs_suffice(width, o, new)
     :bit_xor => prove needs_suffice(:bit_xor, width, o, new) by bits
@@ -148,12 +148,12 @@ pub proof fn deleting_changes_no_needed_bit(
   o: Operands,
   needed: u64,
 ) {
-  require is_covered(operator)
   claim can_delete(operator, width, o, needed)
 
   match operator {
     :add => prove can_delete(:add, width, o, needed) by bits
     :subtract => prove can_delete(:subtract, width, o, needed) by bits
+    :multiply => product_can_be_deleted(width, o, needed)
     :divide | :remainder => division_can_be_deleted(operator, width, o, needed)
     :bit_and => prove can_delete(:bit_and, width, o, needed) by bits
     :bit_or => prove can_delete(:bit_or, width, o, needed) by bits
@@ -203,12 +203,12 @@ pub proof fn narrowing_changes_no_needed_bit(
   needed: u64,
   zeros: u64,
 ) {
-  require is_covered(operator)
   claim can_narrow(operator, width, o, needed, zeros)
 
   match operator {
     :add => prove can_narrow(:add, width, o, needed, zeros) by bits
     :subtract => prove can_narrow(:subtract, width, o, needed, zeros) by bits
+    :multiply => product_narrows(width, o, needed, zeros)
     :divide | :remainder => division_narrows(operator, width, o, needed, zeros)
     :bit_and => prove can_narrow(:bit_and, width, o, needed, zeros) by bits
     :bit_or => prove can_narrow(:bit_or, width, o, needed, zeros) by bits

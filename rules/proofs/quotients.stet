@@ -106,7 +106,7 @@ proof fn remainder_keeps_low_bits(x: u64, y: u64, count: BitCount) {
   remainder_by_a_factor(x, y, 1 << count)
 }
 
-pub proof fn low_bits_are_a_remainder(word: u64, count: BitCount) {
+proof fn low_bits_are_a_remainder(word: u64, count: BitCount) {
   claim word & low_bits(count) == Int(word) % (1 << count) by { cases count }
 }
 
@@ -119,7 +119,7 @@ proof fn remainder_by_a_factor(x: Int, y: Int, factor: Int) {
   multiples_drop_out(x % y, x / y * (y / factor), factor)
 }
 
-pub proof fn multiples_drop_out(n: Int, times: Int, modulus: Int) {
+proof fn multiples_drop_out(n: Int, times: Int, modulus: Int) {
   require n >= 0, modulus > 0, n + times * modulus >= 0
   claim (n + times * modulus) % modulus == n % modulus
 
