@@ -1,8 +1,16 @@
 // Merges an extraction with the instruction that made its operand. Each rule returns the field that
 // gives the very same result from that instruction's own operand, if there is one.
 
+part proofs/merging
+
+import ./proofs/bits {
+  bit_of_and, bit_of_field, bit_of_left_shift, bit_of_low_bits, bit_of_right_shift,
+  first_difference,
+}
 import ../machine/operations { Field, Operator }
-import ../machine/word { Position, Width, low_bits, shift_amount }
+import ../machine/word {
+  BitCount, Position, Width, low_bits, shift_amount, shift_signed, sign_extend,
+}
 
 // The field that an operator extracts when its second operand is a constant.
 pub inline fn as_field(operator: Operator, width: Width, constant: u64) -> Field? {

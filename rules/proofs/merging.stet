@@ -1,0 +1,131 @@
+// Why a merged field gives just what the instructions that it replaces did.
+
+part of fields
+
+pub proof fn a_shift_or_mask_is_its_field(operator: Operator, width: Width, constant: u64, x: u64) {
+  claim if as_field(operator, width, constant) is some(field) {
+    field.extract(x) == operator.apply(width, x, constant)
+  }
+
+  spec by = shift_amount(width, constant)
+  match operator {
+    :shift_right => right_shift_is_a_field(width, x, by)
+    :shift_right_signed => signed_shift_is_a_field(width, x, by)
+    :bit_and => {
+      mask_merges(Field.unsigned(0, width.bits), constant, x)
+      low_field_is_a_mask(width, x, constant)
+    }
+    else => {}
+  }
+}
+
+proof fn right_shift_is_a_field(width: Width, x: u64, by: Position) {
+  require by < width.bits
+  claim Field.unsigned(by, width.bits - by).extract(x)
+    == ((x & width.mask) >> by) & width.mask by bits
+}
+
+proof fn signed_shift_is_a_field(width: Width, x: u64, by: Position) {
+  require by < width.bits
+  claim Field.signed(by, width.bits - by, width).extract(x)
+    == shift_signed(sign_extend(x & width.mask, width.bits), by) & width.mask by bits
+}
+
+proof fn low_field_is_a_mask(width: Width, x: u64, y: u64) {
+  claim Field.unsigned(0, width.bits).extract(x & y) == Operator.bit_and.apply(width, x, y) by bits
+  claim x & (y & width.mask) == Operator.bit_and.apply(width, x, y) by bits
+}
+
+pub proof fn a_field_merges_with_an_operator(
+  outer: Field,
+  operator: Operator,
+  width: Width,
+  constant: u64,
+  x: u64,
+) {
+  claim if through_operator(outer, operator, width, constant) is some(field) {
+    field.extract(x) == outer.extract(operator.apply(width, x, constant))
+  }
+
+  match operator {
+    :bit_and => {
+      mask_merges(outer, constant & width.mask, x)
+      low_field_is_a_mask(width, x, constant)
+    }
+    :shift_left => if through_mask(outer, width.mask) is some(inside) {
+      spec by = shift_amount(width, constant)
+      mask_merges(outer, width.mask, x <<% by)
+      left_shift_merges(inside, by, x)
+      left_shift_ignores_high_bits(width, x, by)
+    }
+    else => if as_field(operator, width, constant) is some(inner) {
+      a_shift_or_mask_is_its_field(operator, width, constant, x)
+      two_fields_merge(outer, inner, x)
+    }
+  }
+}
+
+proof fn left_shift_ignores_high_bits(width: Width, x: u64, by: Position) {
+  claim ((x & width.mask) <<% by) & width.mask == (x <<% by) & width.mask by bits
+}
+
+pub proof fn two_fields_merge(outer: Field, inner: Field, x: u64) {
+  claim if through_field(outer, inner) is some(field) {
+    field.extract(x) == outer.extract(inner.extract(x))
+  }
+
+  if through_mask(outer, low_bits(inner.extent)) is some(inside)
+      and through_field(outer, inner) is some(merged) {
+    mask_merges(outer, low_bits(inner.extent), inner.extract(x))
+    field_ends_in_the_mask(outer, inner.extent)
+    spec at = first_difference(merged.extract(x), inside.extract(inner.extract(x)))
+    bit_of_field(merged, x, at)
+    bit_of_field(inside, inner.extract(x), at)
+    bit_of_field(inner, x, inside.offset + min(at, inside.length - 1))
+    prove merged.extract(x) == inside.extract(inner.extract(x))
+  }
+}
+
+proof fn field_ends_in_the_mask(outer: Field, count: BitCount) {
+  claim if through_mask(outer, low_bits(count)) is some(field) {
+    field.offset + field.length <= count
+  }
+
+  spec length = ((low_bits(count) >> outer.offset) & low_bits(outer.length)).bit_width()
+  prove length == 0 or outer.offset + length <= count by bits
+}
+
+proof fn left_shift_merges(outer: Field, by: Position, x: u64) {
+  claim if through_left_shift(outer, by) is some(field) {
+    field.extract(x) == outer.extract(x <<% by)
+  }
+
+  if through_left_shift(outer, by) is some(field) {
+    spec at = first_difference(field.extract(x), outer.extract(x <<% by))
+    bit_of_field(field, x, at)
+    bit_of_field(outer, x <<% by, at)
+    bit_of_left_shift(x, by, outer.offset + min(at, outer.length - 1))
+  }
+}
+
+proof fn mask_merges(outer: Field, mask: u64, x: u64) {
+  claim if through_mask(outer, mask) is some(field) { field.extract(x) == outer.extract(x & mask) }
+
+  if through_mask(outer, mask) is some(field) {
+    spec at = first_difference(field.extract(x), outer.extract(x & mask))
+    spec inside = min(at, outer.length - 1)
+    prove (mask >> outer.offset) & low_bits(outer.length) == low_bits(field.length)
+    masked_word_is_short(mask >> outer.offset, outer.length)
+    bit_of_field(field, x, at)
+    bit_of_field(outer, x & mask, at)
+    bit_of_and(x, mask, outer.offset + inside)
+    bit_of_and(mask >> outer.offset, low_bits(outer.length), inside)
+    bit_of_right_shift(mask, outer.offset, inside)
+    bit_of_low_bits(outer.length, inside)
+    bit_of_low_bits(field.length, inside)
+  }
+}
+
+proof fn masked_word_is_short(word: u64, count: BitCount) {
+  claim (word & low_bits(count)).bit_width() <= count by bits
+}
