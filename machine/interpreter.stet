@@ -21,6 +21,10 @@ pub fn Memory.load(self, width: Width, address: u64) -> u64 {
   word
 }
 
+pub proof fn a_load_reads_low_bytes(memory: Memory, width: Width, address: u64) {
+  claim memory.load(width, address) == memory.load(:w64, address) & width.mask by { cases width }
+}
+
 fn Memory.store(edit self, width: Width, address: u64, value: u64) {
   @write(address, value.le_bytes()[..width.bits / 8])
   @stores.push(Store { width, address, value: value & width.mask })

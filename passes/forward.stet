@@ -12,8 +12,8 @@ import ./worklist { Worklist }
 import ../machine/operations { Field, Operator }
 import ../machine/word { Width }
 import ../machine/ssa { Function, Incoming, Instruction, Value }
-import ../rules/known { Known, exactly, from_masks, unknown, unreached }
-import ../rules/results { known_choice, known_result }
+import ../rules/known { Known, exactly, unknown, unreached }
+import ../rules/results { known_choice, known_load, known_result }
 
 // A phi is open from when the sweep passes it until its last input has been computed.
 type OpenPhi { at: Size, tag: Tag }
@@ -37,7 +37,7 @@ pub simd fn find_known(function: Function) -> List<Known> {
         tags[at] = tags[Int(a)]
         facts[at] = field_fact(field, facts[Int(a)])
       }
-      :load(width, _) => facts[at] = from_masks(~width.mask, 0)
+      :load(width, _) => facts[at] = known_load(width)
       :move(a) => (tags[at], facts[at]) = (tags[Int(a)], facts[Int(a)])
       :select(condition, a, b) => {
         tags[at] = tags[Int(condition)] | tags[Int(a)] | tags[Int(b)]

@@ -1,17 +1,19 @@
 // The laws of single instructions, for every width, fact and word.
 
-part proofs/shift_laws, proofs/division_laws, proofs/product_laws
+part proofs/shift_laws, proofs/division_laws, proofs/product_laws, proofs/field_laws
 
 import ./known { Known }
-import ./narrowing { narrowest_width, width_holding, without_sign }
+import ./narrowing { narrowest_field, narrowest_width, width_holding, without_sign }
 import ./needs {
-  operand_needs, shifted_needs, shifted_needs_suffice, sign_copies, sign_fills_the_top,
+  field_needs, operand_needs, shifted_needs, shifted_needs_suffice, sign_copies, sign_fills_the_top,
 }
-import ./redundancy { keeps_left, keeps_operand, keeps_right }
+import ./proofs/bits { bit_of_field, bit_of_left_shift, bit_of_low_bits, first_difference }
+import ./redundancy { keeps_left, keeps_operand, keeps_right, restores_source }
 import ./results {
-  division_is_right, known_choice, known_result, product_is_right, product_needs_only_low_bits,
-  shift_is_right, sum_is_right,
+  division_is_right, known_choice, known_load, known_result, product_is_right,
+  product_needs_only_low_bits, shift_is_right, sum_is_right,
 }
+import ../machine/interpreter { Memory, a_load_reads_low_bytes }
 import ../machine/operations { Field, Operator }
 import ../machine/word {
   BitCount, Position, Width, low_bits, shift_amount, shift_signed, sign_extend,
@@ -164,6 +166,66 @@ pub proof fn deleting_changes_no_needed_bit(
   }
 }
 
+pub proof fn a_field_needs_no_other_bits(field: Field, x: u64, new_x: u64, needed: u64) {
+  require (x ^ new_x) & field_needs(field, needed) == 0
+  claim (field.extract(x) ^ field.extract(new_x)) & needed == 0
+
+  spec at = first_difference((field.extract(x) ^ field.extract(new_x)) & needed, 0)
+  spec inside = min(at, field.length - 1)
+  bit_of_difference(field.extract(x), field.extract(new_x), needed, at)
+  bit_of_difference(x, new_x, field_needs(field, needed), field.offset + inside)
+  bit_of_field(field, x, at)
+  bit_of_field(field, new_x, at)
+  if has_bit(needed, at) and at < field.extent { source_bit_is_needed(field, needed, at) }
+}
+
+pub proof fn narrowing_a_field_changes_no_needed_bit(
+  field: Field,
+  x: u64,
+  needed: u64,
+  zeros: u64,
+) {
+  require field.extract(x) & zeros == 0
+  claim (narrowest_field(field, needed & ~zeros).extract(x) ^ field.extract(x)) & needed == 0
+
+  spec narrower = narrowest_field(field, needed & ~zeros)
+  live_bits_stay_in_the_field(field, needed & ~zeros)
+  smaller_mask_clears_only_zeros(
+    sign_extend(x >> field.offset, field.length),
+    low_bits(field.extent),
+    low_bits(narrower.extent),
+    needed,
+    zeros,
+  )
+}
+
+pub proof fn a_field_that_is_shifted_back_is_its_source(
+  field: Field,
+  width: Width,
+  amount: u64,
+  source: Known,
+  outcome: Known,
+  x: u64,
+  needed: u64,
+) {
+  spec answer = Operator.shift_left.apply(width, field.extract(x), amount)
+
+  require source.admits(x), outcome.admits(answer)
+  require restores_source(field, width, amount, source, outcome, needed)
+
+  claim (answer ^ x) & needed == 0
+
+  field_goes_back(field, width, x)
+  the_rest_is_zeros(
+    answer,
+    x,
+    (low_bits(field.length) <<% field.offset) & width.mask,
+    outcome.zeros,
+    source.zeros,
+    needed,
+  )
+}
+
 pub proof fn deleting_an_extension_changes_no_needed_bit(
   field: Field,
   known: Known,
@@ -279,4 +341,26 @@ pub proof fn dropping_a_sign_changes_no_needed_bit(
     prove Operator.less.apply(width, o.x, o.y)
       == Operator.less_signed.apply(width, o.x, o.y) by bits
   }
+}
+
+pub proof fn known_bits_of_a_load_are_right(memory: Memory, width: Width, address: u64) {
+  claim known_load(width).admits(memory.load(width, address))
+
+  a_load_reads_low_bytes(memory, width, address)
+}
+
+pub proof fn narrowing_a_load_changes_no_needed_bit(
+  memory: Memory,
+  width: Width,
+  address: u64,
+  needed: u64,
+) {
+  spec narrower = width_holding(needed & ~known_load(width).zeros)
+  claim (memory.load(narrower, address) ^ memory.load(width, address)) & needed == 0
+
+  // It reads no byte that it didn't before.
+  claim narrower.bits <= width.bits
+
+  a_load_reads_low_bytes(memory, width, address)
+  a_load_reads_low_bytes(memory, narrower, address)
 }

@@ -58,6 +58,8 @@ simd fn uncommon_result(operator: Operator, width: Width, left: Known, right: Kn
   whole.truncate(width.bits)
 }
 
+pub inline fn known_load(width: Width) -> Known { from_masks(~width.mask, 0) }
+
 // What's known of a select's result.
 pub fn known_choice(condition: Known, a: Known, b: Known) -> Known {
   first = if condition.max() != 0 { a } else { unreached }
