@@ -3,6 +3,8 @@
 // One sweep from the end visits everything. Then whatever a loop added to after its visit is
 // visited again, the latest first. That's at most 64 more times for each value.
 
+import ./proofs/supplies { is_supplied, supplies_suffice }
+import ./runs { Runs, has_needs, operands_fit }
 import ./worklist { Worklist }
 import ../machine/ssa { Function, Incoming, Value }
 import ../machine/word { all_bits }
@@ -19,6 +21,26 @@ pub simd fn find_needed(function: Function, known: [Known]) -> List<u64> {
 }
 
 inline fn visit(function: Function, known: [Known], at: Size, edit demand: Demand, turn: Turn) {
+  // Changing the operands' unneeded bits changes no needed bit, and nothing that's stored, tested
+  // or returned.
+  claim every runs: Runs {
+    if operands_fit(known, runs.before, function.code[at]) and runs.agree(demand.needed) {
+      if function.code[at].has_result() {
+        runs.keep_bits(function.code[at], function.code[at], old demand.needed[at])
+      } else {
+        runs.keep_effect(function.code[at])
+      }
+    }
+  } by {
+    supplies_suffice(function.code[at], known, demand.needed, old demand.needed[at], runs)
+  }
+
+  claim if function.code[at] is :phi(phi) {
+    every input in function.inputs(phi) {
+      has_needs(demand.needed, input.value, old demand.needed[at])
+    }
+  }
+
   needed = demand.needed[at]
   match function.code[at] {
     :parameter | :constant(_) | :label(_) | :jump(_) => {}
@@ -42,6 +64,8 @@ inline fn visit(function: Function, known: [Known], at: Size, edit demand: Deman
     }
     :branch(a, _, _) | :ret(a) => demand.add(a, all_bits, turn)
   }
+
+  prove is_supplied(function.code[at], known, demand.needed, needed)
 }
 
 // On a first visit, only a phi can have an operand that's been visited already.
@@ -57,14 +81,23 @@ pub inline fn Demand.new(size: Size) -> Demand {
 pub inline fn Demand.pop_grown(edit self) -> Size? { @needed.size - 1 - (try @grown.pop_first()) }
 
 pub inline fn Demand.add(edit self, operand: Value, bits: u64, turn: Turn) {
+  claim has_needs(@needed, operand, bits)
+  claim only_grew(old @needed, @needed)
+
   source = Int(operand)
   if turn is :again and bits & ~@needed[source] != 0 { @grown.add(@needed.size - 1 - source) }
   @needed[source] |= bits
 }
 
 pub inline fn Demand.add_to_inputs(edit self, phi: Size, inputs: [Incoming], turn: Turn) {
+  claim every input in inputs { has_needs(@needed, input.value, old @needed[phi]) }
+  claim only_grew(old @needed, @needed)
+
   bits = @needed[phi]
-  for input in inputs {
+  for i, input in inputs {
+    invariant every done in inputs[..i] { has_needs(@needed, done.value, bits) }
+    invariant only_grew(old @needed, @needed)
+
     source = Int(input.value)
     if (bits & ~@needed[source] != 0) & ((source >= phi) | (turn is :again)) {
       @grown.add(@needed.size - 1 - source)
@@ -72,4 +105,8 @@ pub inline fn Demand.add_to_inputs(edit self, phi: Size, inputs: [Incoming], tur
 
     @needed[source] |= bits
   }
+}
+
+pub spec fn only_grew(before: [u64], after: [u64]) -> Bool {
+  after.size == before.size and every at in 0..before.size { before[at] & ~after[at] == 0 }
 }
