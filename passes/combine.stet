@@ -1,17 +1,32 @@
 // Turns chains of shifts, masks and extractions into single extractions. No value changes, and the
 // instructions that are bypassed are left for simplify.stet to delete.
 
+part proofs/chains
+
+import ./runs { Run, word_of }
 import ../machine/compact { Plan, compact }
 import ../machine/operations { Field, Operator }
 import ../machine/ssa { Function, Instruction, Value }
 import ../machine/word { Width }
-import ../rules/fields { as_field, through_field, through_operator }
+import ../rules/fields {
+  a_field_merges_with_an_operator, a_shift_or_mask_is_its_field, as_field, through_field,
+  through_operator, two_fields_merge,
+}
 
 // A chain's earlier links have already been merged, so a real one is seldom more than two deep.
 // Without a limit, many reads of a long chain of masks would take quadratic time.
 const max_links = 4
 
 pub data Extraction { field: Field, source: Value }
+
+pub spec fn Extraction.instruction(self) -> Instruction { :extract(@field, @source) }
+
+// Whether two instructions that come after `code` compute the same word, for every input.
+pub spec fn are_equivalent(code: [Instruction], first: Instruction, second: Instruction) -> Bool {
+  every run: Run {
+    if run.follows(code) { run.result(first) == run.result(second) }
+  }
+}
 
 // Carries out a plan on a copy of the code, and combines the instructions as they're placed.
 pub simd fn combine(function: Function, take plan: Plan) -> Function {
@@ -37,14 +52,26 @@ inline fn may_be_link(instruction: Instruction) -> Bool {
 
 // Returns true if the last instruction has become a move.
 simd fn combine_last(edit code: [Instruction]) -> Bool {
+  spec end = old code.size - 1
+
+  // Only the last instruction changes, and it computes the same word.
+  claim code[..end] == (old code)[..end]
+  claim are_equivalent(code[..end], code[end], (old code)[end])
+  claim if (old code)[end] is not :move(_) { result == (code[end] is :move(_)) }
+
   last = code.size - 1
-  var extraction = as_extraction(code, code[last]) else return false
+  var extraction = as_extraction(code[..last], code[last]) else return false
   for _ in 0..max_links {
+    invariant code[..last] == (old code)[..last]
+    invariant are_equivalent(code[..last], extraction.instruction(), (old code)[last])
+    invariant code[last] == (old code)[last] or code[last] == extraction.instruction()
+
     inner = extraction.source
-    extraction = look_through(code, extraction) else break
+    extraction = look_through(code[..last], extraction) else break
 
     // If the whole chain extracts what its first link does, the rest did nothing.
-    if as_extraction(code, code[Int(inner)]) == extraction {
+    if as_extraction(code[..last], code[Int(inner)]) == extraction {
+      proof a_move_is_its_source(code[..last], inner)
       code[last] = :move(inner)
       return true
     }
@@ -56,19 +83,28 @@ simd fn combine_last(edit code: [Instruction]) -> Bool {
 }
 
 pub inline fn as_extraction(code: [Instruction], instruction: Instruction) -> Extraction? {
+  claim if result is some(found) { are_equivalent(code, found.instruction(), instruction) }
+
   if instruction is :extract(field, source) { return Extraction { field, source } }
   link = try with_constant(code, instruction)
+  proof a_link_is_its_field(code, instruction, link)
   Extraction { field: try as_field(link.operator, link.width, link.constant), source: link.source }
 }
 
 inline fn look_through(code: [Instruction], outer: Extraction) -> Extraction? {
+  claim if result is some(found) {
+    are_equivalent(code, found.instruction(), outer.instruction())
+  }
+
   inner = code[Int(outer.source)]
   if inner is :move(source) { return Extraction { ..outer, source } }
   if inner is :extract(field, source) {
+    proof a_field_merges(code, outer, field, source)
     return Extraction { field: try through_field(outer.field, field), source }
   }
 
   link = try with_constant(code, inner)
+  proof a_link_merges(code, outer, link)
   merged = try through_operator(outer.field, link.operator, link.width, link.constant)
   Extraction { field: merged, source: link.source }
 }
@@ -77,6 +113,8 @@ inline fn look_through(code: [Instruction], outer: Extraction) -> Extraction? {
 type Link { operator: Operator, width: Width, source: Value, constant: u64 }
 
 inline fn with_constant(code: [Instruction], instruction: Instruction) -> Link? {
+  claim if result is some(link) { stands_for(code, link, instruction) }
+
   :binary(operator, width, a, b) = instruction else return none
   if code[Int(b)] is :constant(constant) { return Link { operator, width, source: a, constant } }
   if operator is :bit_and and code[Int(a)] is :constant(constant) {

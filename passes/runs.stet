@@ -35,6 +35,22 @@ pub spec fn operands_fit(known: [Known], words: [u64], instruction: Instruction)
   }
 }
 
+pub data Run { words: List<u64>, memory: Memory }
+
+pub spec fn Run.result(self, instruction: Instruction) -> u64 {
+  computed(instruction, @words, @memory)
+}
+
+// Whether each constant, move, operator and extraction has the word that it computes. Parameters,
+// phis, selects and loads may have any.
+pub spec fn Run.follows(self, code: [Instruction]) -> Bool {
+  every at in 0..code.size {
+    if code[at] is :constant(_) | :move(_) | :binary(_, _, _, _) | :extract(_, _) {
+      (@words.get(at) else 0) == @result(code[at])
+    }
+  }
+}
+
 // The same moment in two runs, before and after a change. Only the words from before are supposed
 // to fit what's known.
 pub data Runs { before: List<u64>, after: List<u64>, memory: Memory }
