@@ -51,13 +51,13 @@ pub inline fn compact(
   each_remaining(fates, at => match out.code[at] {
     :move(a) => out.positions[at] = out.position(a)
     :binary(operator, _, a, b) => {
-      simpler = if fates[at] is :unsigned { unsigned_twin(operator) } else { operator }
+      simpler = planned_operator(operator, fates[at])
       placed = Instruction.binary(simpler, widths[at], out.position(a), out.second_position(b))
       out.place(at, placed)
       if revise(edit out.code[..out.size], placed) { first_move = min(first_move, out.size - 1) }
     }
     :extract(field, a) => {
-      extent = if fates[at] is :unsigned { field.length } else { u8(widths[at].bits) }
+      extent = planned_extent(field, fates[at], widths[at])
       placed = Instruction.extract(Field { ..field, extent }, out.position(a))
       out.place(at, placed)
       if revise(edit out.code[..out.size], placed) { first_move = min(first_move, out.size - 1) }
@@ -91,8 +91,13 @@ inline fn each_remaining(fates: [Fate], visit: fn(Size)) {
   }
 }
 
-fn unsigned_twin(operator: Operator) -> Operator {
+pub inline fn planned_operator(operator: Operator, fate: Fate) -> Operator {
+  if fate is not :unsigned { return operator }
   if operator is :less_signed { :less } else { :shift_right }
+}
+
+pub inline fn planned_extent(field: Field, fate: Fate, width: Width) -> u8 {
+  if fate is :unsigned { field.length } else { u8(width.bits) }
 }
 
 // The entry's label is always first, so no operand has this position.

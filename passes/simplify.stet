@@ -4,17 +4,23 @@
 // value of the new function then agrees with the old one's in its needed bits. The known bits
 // describe the old function, and may not hold of the new one.
 
-import ./backward { Demand, Turn }
+part plan_terms, proofs/choices
+
+import ./backward { Demand, Turn, only_grew }
 import ./combine { Extraction, as_extraction, combine }
 import ./forward { find_known }
-import ../machine/compact { Fate, Move, Plan, compacted }
-import ../machine/operations { Operator }
+import ./proofs/supplies { is_supplied, supplies_suffice }
+import ./runs { Run, Runs, computed, fits, has_needs, operands_fit, word_of }
+import ../machine/compact { Fate, Move, Plan, compacted, planned_extent, planned_operator }
+import ../machine/operations { Field, Operator }
 import ../machine/ssa { Function, Instruction, Value }
 import ../machine/word { Width, all_bits, low_bits }
 import ../rules/known { Known }
 import ../rules/narrowing { narrowest_field, narrowest_width, width_holding, without_sign }
 import ../rules/needs { field_needs, operand_needs }
+import ../rules/proved as laws { Operands }
 import ../rules/redundancy { keeps_left, keeps_operand, keeps_right, restores_source }
+import ../rules/results { known_load }
 
 pub fn simplify(take function: Function) -> Function {
   plan = choose_all(function)
@@ -56,6 +62,45 @@ type Chooser {
 }
 
 inline fn Chooser.choose(edit self, function: Function, at: Size, turn: Turn) {
+  spec instruction = old @code[at]
+  spec needed = old @demand.needed[at]
+
+  // The new instruction gets the old one's needed bits right, however its operands change in the
+  // bits that it leaves unneeded, and even if they then no longer fit what was known of them.
+  claim if is_computation(instruction) {
+    @planned(at) is some(new) and every runs: Runs {
+      if is_possible(@code, @known, at, runs) and runs.agree(@demand.needed) {
+        runs.keep_bits(instruction, new, needed)
+      }
+    }
+  } by {
+    following_the_rules_is_safe(self, at, needed)
+  }
+
+  claim every runs: Runs {
+    if not instruction.has_result() and runs.agree(@demand.needed) { runs.keep_effect(instruction) }
+  } by {
+    supplies_suffice(instruction, @known, @demand.needed, needed, runs)
+  }
+
+  claim if not instruction.has_result() or instruction is :parameter { @fates == old @fates }
+
+  claim if instruction is :phi(phi) {
+    if @fates[at] is :constant {
+      needed & ~@known[at].mask() == 0
+    } else {
+      @fates[at] is :kept
+        and every input in function.inputs(phi) { has_needs(@demand.needed, input.value, needed) }
+    }
+  }
+
+  claim @has_only_planned(old self, at)
+  claim if is_computation(instruction) {
+    @has_listed_the_move(old self, at)
+  } else {
+    @moves == old @moves
+  }
+
   match @code[at] {
     :constant(_) => @fates[at] = :constant
     :parameter | :label(_) | :jump(_) => {}
@@ -79,13 +124,7 @@ inline fn Chooser.choose(edit self, function: Function, at: Size, turn: Turn) {
       :less => @choose_binary(at, :less, width, a, b, turn)
       else => @choose_binary(at, operator, width, a, b, turn)
     }
-    :extract(field, a) => {
-      if @becomes_constant(at) { return }
-      if keeps_operand(field, @known[Int(a)], @needed(at)) { return @replace(at, :left, a, turn) }
-      narrower = narrowest_field(field, @live(at))
-      @keep(at, width_holding(low_bits(narrower.extent)), not narrower.is_signed())
-      @demand.add(a, field_needs(narrower, @needed(at)), turn)
-    }
+    :extract(field, a) => @choose_extraction(at, field, a, turn)
     :load(_, address) => if not @becomes_constant(at) {
       @keep(at, width_holding(@live(at)))
       @demand.add(address, all_bits, turn)
@@ -105,6 +144,8 @@ inline fn Chooser.choose(edit self, function: Function, at: Size, turn: Turn) {
       @demand.add(b, @needed(at), turn)
     }
   }
+
+  prove if is_computation(instruction) { @follows_the_rules(at, needed) }
 }
 
 inline fn Chooser.choose_binary(
@@ -116,6 +157,11 @@ inline fn Chooser.choose_binary(
   b: Value,
   turn: Turn,
 ) {
+  claim @has_only_planned(old self, at)
+  claim if @code.get(at) == :binary(operator, width, a, b) {
+    @follows_the_rules(at, old @demand.needed[at]) and @has_listed_the_move(old self, at)
+  }
+
   if @becomes_constant(at) { return }
   (left, right, needed) = (@known[Int(a)], @known[Int(b)], @needed(at))
   if keeps_left(operator, width, left, right, needed) { return @replace(at, :left, a, turn) }
@@ -133,6 +179,20 @@ inline fn Chooser.choose_binary(
   @keep(at, narrower, simpler != operator)
   @demand.add(a, needs.left, turn)
   @demand.add(b, needs.right, turn)
+}
+
+inline fn Chooser.choose_extraction(edit self, at: Size, field: Field, a: Value, turn: Turn) {
+  claim @has_only_planned(old self, at)
+  claim if @code.get(at) == :extract(field, a) {
+    @follows_the_rules(at, old @demand.needed[at]) and @has_listed_the_move(old self, at)
+  }
+
+  if @becomes_constant(at) { return }
+  if keeps_operand(field, @known[Int(a)], @needed(at)) { return @replace(at, :left, a, turn) }
+  narrower = narrowest_field(field, @live(at))
+  proof the_plan_holds_the_field(field, @live(at))
+  @keep(at, width_holding(low_bits(narrower.extent)), not narrower.is_signed())
+  @demand.add(a, field_needs(narrower, @needed(at)), turn)
 }
 
 inline fn Chooser.needed(self, at: Size) -> u64 { @demand.needed[at] }

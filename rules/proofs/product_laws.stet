@@ -60,7 +60,7 @@ proof fn low_bits_are_one(known: Known, word: u64, width: Width, count: BitCount
   claim word & width.mask & low_bits(count) == 1 & low_bits(count) by bits
 }
 
-proof fn agreement_chains(first: u64, second: u64, third: u64, needed: u64) {
+pub proof fn agreement_chains(first: u64, second: u64, third: u64, needed: u64) {
   require (first ^ second) & needed == 0, (second ^ third) & needed == 0
   claim (first ^ third) & needed == 0
 }
