@@ -11,6 +11,7 @@ import ../machine/operations { Operator }
 import ../machine/ssa { Function, Instruction, Value }
 import ../machine/word { Width, all_bits, low_bits, shift_amount }
 import ../rules/known { Known, exactly, unknown }
+import ../rules/proved { Operands, known_bits_are_right }
 import ../rules/results { known_result }
 
 // Has a bit for each open phi that a value depends on. Phis share the bits if there are many.
@@ -23,16 +24,50 @@ pub inline fn step_counter(
   first: Known,
   next: Instruction,
 ) -> Known? {
+  // The fact holds at first, and after each trip, so it holds however many there are.
+  claim if result is some(final) {
+    final.covers(first) and survives_step(code, phi, final, next)
+  }
+
   :binary(operator, width, a, b) = next else return none
   if operator is not :add | :subtract or a != phi or first.is_unreached() { return none }
   :constant(step) = code[Int(b)] else return none
   if width is :w64 and step & 1 == 1 { unknown } else { counted(operator, width, first, step) }
 }
 
+// Whether `next` applies a constant to the phi, and fits the phi's fact whenever the phi does.
+pub spec fn survives_step(
+  code: [Instruction],
+  phi: Value,
+  known: Known,
+  next: Instruction,
+) -> Bool {
+  next is :binary(operator, width, a, b)
+    and a == phi
+    and code.get(Int(b)) is some(:constant(step))
+    and every word: u64 {
+      if known.admits(word) { known.admits(operator.apply(width, word, step)) }
+    }
+}
+
 fn counted(operator: Operator, width: Width, first: Known, step: u64) -> Known {
+  claim result.covers(first)
+  claim every word: u64 {
+    if result.admits(word) { result.admits(operator.apply(width, word, step)) }
+  } by {
+    known_bits_are_right(operator, width, Operands {
+      x: word,
+      y: step,
+      a: result,
+      b: exactly(step),
+    })
+  }
+
   lost = from_lowest(step) & width.mask
   var known = forget(first, lost, lost)
   loop {
+    invariant known.covers(first)
+
     next = known.merge(known_result(operator, width, known, exactly(step)))
     if next == known { return known }
     known = next

@@ -7,7 +7,7 @@
 import graph { Graph }
 import masks
 
-import ./cycles { Tag, skip_ahead, step_counter }
+import ./cycles { Tag, skip_ahead, step_counter, survives_step }
 import ./worklist { Worklist }
 import ../machine/operations { Field, Operator }
 import ../machine/word { Width }
@@ -68,8 +68,41 @@ simd fn Loops.start_phi(
   edit facts: [Known],
   edit tags: [Tag],
 ) {
+  // No input is overlooked. Unless nothing is known of the phi, it takes in an early one's fact and
+  // tags. It waits for a late one, or else that's a counter's step, which keeps its fact true.
+  claim if code.get(at) is some(:phi(_))
+      and (old facts).get(at) == unknown
+      and facts[at] != unknown {
+    every input in inputs {
+      if is_late(code, at, input.value) {
+        Int(input.value) == at
+          or @waits_for(at, input.value)
+          or survives_step(code, Value(at), facts[at], code[Int(input.value)])
+      } else {
+        takes_in(facts[at], tags.get(at) else 0, code, at, old facts, old tags, input.value)
+      }
+    }
+  }
+
   var known = unreached, tag = Tag(0), late_count = 0, last_input = u32(0)
-  for input in inputs {
+  for i, input in inputs {
+    invariant facts.size == (old facts).size and late_count >= 0
+    invariant late_count > 0 or last_input == 0
+    invariant code.get(at) is not some(:phi(_)) or facts.get(at) == (old facts).get(at)
+    invariant every done in inputs[..i] {
+      if is_late(code, at, done.value) {
+        u32(done.value) <= last_input
+          and late_count > 0
+          and (late_count > 1 or u32(done.value) == last_input)
+      } else {
+        takes_in(known, tag, code, at, old facts, tags, done.value)
+      }
+    }
+
+    invariant every other in 0..facts.size {
+      facts[other] == (old facts)[other] or (other >= at and code.get(other) is some(:constant(_)))
+    }
+
     source = Int(input.value)
     if source >= at {
       if code[source] is :constant(word) {
@@ -101,6 +134,34 @@ simd fn Loops.start_phi(
   }
 
   (facts[at], tags[at]) = (known, tag)
+}
+
+spec fn is_late(code: [Instruction], phi: Size, input: Value) -> Bool {
+  phi <= Int(input) < code.size and not code[Int(input)].is_preset()
+}
+
+spec fn Loops.waits_for(self, phi: Size, input: Value) -> Bool {
+  @open.last() is some(open) and open.at == phi and @last_input is some(last) and last >= u32(input)
+}
+
+spec fn takes_in(
+  known: Known,
+  tag: Tag,
+  code: [Instruction],
+  phi: Size,
+  facts: [Known],
+  tags: [Tag],
+  input: Value,
+) -> Bool {
+  source = Int(input)
+  if source >= facts.size or source >= tags.size or tags[source] & ~tag != 0 { return false }
+  known.covers(
+    if source >= phi and code.get(source) is some(:constant(word)) {
+      exactly(word)
+    } else {
+      facts[source]
+    }
+  )
 }
 
 simd fn Loops.close(

@@ -17,6 +17,26 @@ pub fn Known.admits(self, word: u64) -> Bool {
   word & @zeros == 0 and word & @ones == @ones and (word ^ (word <<% 1)) & @repeats == 0
 }
 
+// Whether this fact says nothing that `other` doesn't.
+pub spec fn Known.covers(self, other: Known) -> Bool {
+  opaque
+
+  @zeros & ~other.zeros == 0 and @ones & ~other.ones == 0 and @repeats & ~other.repeats == 0
+}
+
+pub proof fn covers_chain(loose: Known, middle: Known, tight: Known) {
+  about loose.covers(middle), middle.covers(tight)
+
+  require loose.covers(middle), middle.covers(tight)
+
+  claim loose.covers(tight)
+}
+
+pub proof fn a_cover_admits_as_much(loose: Known, tight: Known, word: u64) {
+  require loose.covers(tight), tight.admits(word)
+  claim loose.admits(word)
+}
+
 pub fn exactly(word: u64) -> Known {
   claim every other: u64 { result.admits(other) == (other == word) }
 
@@ -51,6 +71,8 @@ pub fn Known.merge(self, other: Known) -> Known {
   claim every word: u64 {
     if @admits(word) or other.admits(word) { result.admits(word) }
   }
+
+  claim result.covers(self) and result.covers(other)
 
   Known { zeros: @zeros & other.zeros, ones: @ones & other.ones, repeats: @repeats & other.repeats }
 }
