@@ -1,6 +1,6 @@
 // The forward rules: what's known of an operator's result, given what's known of its operands.
 
-part proofs/sums, proofs/shifts, proofs/quotients, proofs/products
+part proofs/sums, proofs/shifts, proofs/quotients, proofs/products, proofs/monotone
 
 import ./known { Known, exactly, from_masks, unknown, unreached, within, within_is_right }
 import ./proofs/stages { Stages, applied, one_more_stage, stages_cover_the_amount }

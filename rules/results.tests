@@ -35,6 +35,21 @@ test "the rules give just what the plain ones do" (seed: u32) {
   }
 }
 
+test "knowing less of the operands never means knowing more of the result" (seed: u32) {
+  var rng = random.new(seed)
+  for width in Width.all {
+    for _ in 0..20 {
+      (x, y) = (random_word(edit rng), random_word(edit rng))
+      (a, b) = (random_fact(edit rng, x), random_fact(edit rng, y))
+      (vague_a, vague_b) = (a.merge(random_fact(edit rng, x)), b.merge(random_fact(edit rng, y)))
+      for operator in Operator.all {
+        vague = known_result(operator, width, vague_a, vague_b)
+        expect vague.merge(known_result(operator, width, a, b)) == vague
+      }
+    }
+  }
+}
+
 // Each of the 81 ways to know four bits at some position, with all the words that fit it.
 fn small_facts(position: Position) -> List<(Known, List<u64>)> {
   words = List.filled_by(16, n => u64(n) << position)
