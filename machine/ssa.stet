@@ -42,6 +42,16 @@ pub fn Instruction.ends_block(self) -> Bool { self is :jump(_) | :branch(_, _, _
 // belong to no block, wherever they stand in the list.
 pub fn Instruction.is_preset(self) -> Bool { self is :parameter | :constant(_) }
 
+// Whether each operand comes before a position. A phi's inputs don't count.
+pub spec fn Instruction.reads_before(self, end: Int) -> Bool {
+  match self {
+    :move(a) | :extract(_, a) | :load(_, a) | :branch(a, _, _) | :ret(a) => Int(a) < end
+    :binary(_, _, a, b) | :store(_, a, b) => Int(a) < end and Int(b) < end
+    :select(condition, a, b) => Int(condition) < end and Int(a) < end and Int(b) < end
+    :parameter | :constant(_) | :phi(_) | :label(_) | :jump(_) => true
+  }
+}
+
 // Replaces each operand, from left to right. A phi's inputs are kept apart, and so are left alone.
 internal inline fn Instruction.with_operands(self, change: fn(Value) -> Value) -> Instruction {
   match self {

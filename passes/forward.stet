@@ -4,16 +4,22 @@
 // facts end up the same in whatever order they're worked out, and a bit that's sure to be lost can
 // be dropped early.
 
+part proofs/evaluation
+
 import graph { Graph }
 import masks
 
 import ./cycles { Tag, skip_ahead, step_counter, survives_step }
+import ./runs { Run, operands_fit, word_of }
 import ./worklist { Worklist }
 import ../machine/operations { Field, Operator }
 import ../machine/word { Width }
 import ../machine/ssa { Function, Incoming, Instruction, Value }
 import ../rules/known { Known, exactly, unknown, unreached }
-import ../rules/results { known_choice, known_load, known_result }
+import ../rules/proved { Operands, known_bits_are_right, known_bits_of_a_select_are_right }
+import ../rules/results {
+  extraction_is_monotone, known_choice, known_load, known_result, results_are_monotone,
+}
 
 // A phi is open from when the sweep passes it until its last input has been computed.
 type OpenPhi { at: Size, tag: Tag }

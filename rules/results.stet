@@ -1,10 +1,15 @@
 // The forward rules: what's known of an operator's result, given what's known of its operands.
 
-part proofs/sums, proofs/shifts, proofs/quotients, proofs/products, proofs/monotone
+part proofs/sums
+part proofs/shifts
+part proofs/quotients
+part proofs/products
+part proofs/monotone
+part proofs/monotone_shifts
 
 import ./known { Known, exactly, from_masks, unknown, unreached, within, within_is_right }
 import ./proofs/stages { Stages, applied, one_more_stage, stages_cover_the_amount }
-import ../machine/operations { Operator }
+import ../machine/operations { Field, Operator }
 import ../machine/word {
   BitCount, Position, Width, low_bits, shift_amount, shift_signed, sign_extend,
 }

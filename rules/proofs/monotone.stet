@@ -14,7 +14,6 @@ pub proof fn results_are_monotone(
   d: Known,
 ) {
   require is_looser(a, c), is_looser(b, d)
-  require operator is not :shift_left | :shift_right | :shift_right_signed
   claim known_result(operator, width, a, b).covers(known_result(operator, width, c, d))
 
   match operator {
@@ -22,6 +21,8 @@ pub proof fn results_are_monotone(
     :subtract => sum_is_monotone(a, inverted(b), c, inverted(d), true, width.mask)
     :bit_and | :bit_or => masks_are_monotone(width, a, b, c, d)
     :bit_xor => xor_is_monotone(a, b, c, d, width.mask)
+    :shift_left | :shift_right | :shift_right_signed =>
+      shifts_are_monotone(operator, width, a, b, c, d)
     :less => less_is_monotone(a, b, c, d, width.mask)
     else => uncommon_results_are_monotone(operator, width, a, b, c, d)
   }
