@@ -132,7 +132,7 @@ inline fn letter_bytes(chunk: Chunk) -> u64 { ((chunk >> 6) & 0x0101_0101_0101_0
 // There's a power of two of them.
 inline fn NameTable.slot_for(self, key: u64) -> Size { Int(key & u64(@slots.size - 1)) }
 
-inline fn hash(text: [u8]) -> u64 {
+pub inline fn hash(text: [u8]) -> u64 {
   var key = u64(0)
   for start in 0..text.size by 8 { key = mixed(key ^ chunk_of(text[start..])) }
   key

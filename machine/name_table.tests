@@ -1,5 +1,7 @@
 import random
 
+import ../testing/awkward_names { Naming }
+
 fn expect_like_a_map(take table: NameTable, texts: [Text]) -> NameTable {
   var plain = Map<Text, u32>()
   for text in texts {
@@ -30,4 +32,11 @@ test "a name that finds no free slot overflows, and is still found" {
   texts = List.filled_by(100, i => "{"n".repeat(1 + i % 12)}{i}")
   expect not expect_like_a_map(table, texts[..5] + texts[..5]).overflow.is_empty()
   _ = expect_like_a_map(table, texts)
+}
+
+test "names that collide are told apart, and those with the same hash overflow" {
+  naming = each(Naming.all)
+  names = naming.names(80)
+  table = expect_like_a_map(NameTable.new(0), names + names)
+  expect table.overflow.is_empty() == (naming is not :same_hash)
 }

@@ -6,6 +6,7 @@ import ./verify { verify }
 import ../testing/decoder { decoder }
 import ../testing/generate { pick, random_function }
 import ../testing/loops { random_loops }
+import ../testing/shapes { Shape }
 
 // Builds a function again, with each number and instruction changed at a rate of `risk`.
 fn rebuilt(edit rng: Rng, function: Function, risk: F64) -> (Function, Bool) {
@@ -88,4 +89,10 @@ test "it vouches for loops and branches that are laid out in order" (seed: u32) 
   expect rebuilt(edit rng, decoder(seed, 100), 0.0).1
   loops = random_loops(edit rng, 2)
   expect rebuilt(edit rng, loops, 0.0).1
+}
+
+// test/large.stet relies on this to time a `finish` that falls back on the full check.
+test "it leaves a ladder to verify" {
+  var rng = random.new(1)
+  expect not rebuilt(edit rng, Shape.ladder.build(30), 0.0).1
 }

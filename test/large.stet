@@ -1,31 +1,41 @@
-// Optimizes a large function of each shape, and checks that it still does the same. A pass that
-// took quadratic time on one of them would need many minutes.
+// Takes a large function of each shape through every step. Each has to take about linear time, and
+// the function has to do the same at the end.
 
 import knownbits { Function, Memory, Store }
 
+import ../machine/verify { verify }
 import ../testing/shapes { Shape }
+import ../testing/timing { expect_linear }
 
 const size = 300_000
-const time_limit = 30s
 
-fn main() -> u8 {
+data BehavesDifferently { shape: Shape }
+
+fn main() {
   for shape in Shape.all {
-    before = shape.build(size)
-    start = Clock.monotonic()
-    after = knownbits.optimize(before)
-    elapsed = Clock.monotonic() - start
-    if elapsed > time_limit {
-      Log.line("{shape} took {elapsed}")
-      return 1
-    }
+    expect_linear(shape.name, size, (count, edit laps) => {
+      before = shape.build(count)
+      laps.end("building")
+      verify(before)  // `finish` only falls back on this for some shapes.
+      laps.end("the full check")
+      _ = knownbits.analyze(before)
+      laps.end("analyzing")
+      after = knownbits.optimize(before)
+      laps.end("optimizing")
+      text = before.text()
+      laps.end("writing")
+      parsed = knownbits.parse(text)
+      laps.end("parsing")
+      spaced = knownbits.parse(text.replace(" ", "  ").replace(":", " :"))
+      laps.end("parsing the slow way")
 
-    if outcome(after) != outcome(before) {
-      Log.line("{shape} behaves differently after it's optimized")
-      return 1
-    }
+      verify(after)
+      expected = outcome(before)
+      if [after, parsed, spaced].any(function => outcome(function) != expected) {
+        fail BehavesDifferently { shape }
+      }
+    })
   }
-
-  0
 }
 
 fn outcome(function: Function) -> (List<Store>, u64?) {

@@ -17,6 +17,10 @@ pub type Shape =
   | phi_chain   // Each phi takes the next one's value, so a fact moves one phi per trip.
   | mask_chain  // Each mask reads the last, and a field is taken from each.
   | random
+  | parameters       // Each is used once.
+  | early_exits      // Every block may leave for the last, so all their scopes end at once.
+  | backward_blocks  // Each block jumps to the one above, so every phi's input comes after it.
+  | ladder           // Two chains of blocks that cross over, so each loop has two ways in.
 
 // Returns a function of about `size` instructions, not counting its constants.
 pub fn Shape.build(self, size: Size) -> Function {
@@ -52,6 +56,10 @@ pub fn Shape.build(self, size: Size) -> Function {
         writer.store(writer.apply(:shift_right, masked, 40))
       }
     }
+    :parameters => for _ in 0..size { writer.store(writer.builder.add(:parameter)) }
+    :early_exits => writer.early_exits(size / 2)
+    :backward_blocks => writer.backward_blocks(size / 3 + 1)
+    :ladder => writer.ladder(size / 6 + 2)
     :random => {
       var rng = random.new(1)
       return random_function(edit rng, size / 20 + 1, 14)
@@ -103,9 +111,9 @@ fn Writer.open_loop(edit self) -> Loop {
   Loop { before, top, phi: @builder.add_phi() }
 }
 
-fn Writer.branch_back(edit self, condition: Value, top: Block) {
+fn Writer.branch_to(edit self, condition: Value, target: Block) {
   after = @builder.new_block()
-  @builder.add(:branch(condition, top, after))
+  @builder.add(:branch(condition, target, after))
   @start(after)
 }
 
@@ -116,7 +124,7 @@ fn Writer.set_inputs(edit self, open: Loop, first: Value, next: Value) {
 
 fn Writer.close_loop(edit self, open: Loop, first: Value, next: Value, condition: Value) {
   @set_inputs(open, first, next)
-  @branch_back(condition, open.top)
+  @branch_to(condition, open.top)
 }
 
 fn Writer.close_counted_loop(edit self, counter: Loop) {
@@ -131,7 +139,7 @@ fn Writer.wide_phi(edit self, input_count: Size) {
   var inputs: List<Incoming> = [Incoming { from: open.before, value: @builder.add(:constant(0)) }]
   for i in 0..input_count {
     inputs.push(Incoming { value: @apply(:add, open.phi, u64(i % 4)), from: @block })
-    @branch_back(@x, open.top)
+    @branch_to(@x, open.top)
   }
 
   @builder.set_inputs(open.phi, inputs)
@@ -150,4 +158,51 @@ fn Writer.phi_chain(edit self, phi_count: Size) {
 
   @store(first.phi)
   @close_counted_loop(last)
+}
+
+fn Writer.early_exits(edit self, block_count: Size) {
+  exit = @builder.new_block()
+  var inputs = List<Incoming>(), total = @x
+  for _ in 0..block_count {
+    total = @apply(:add, total, 1)
+    inputs.push(Incoming { from: @block, value: total })
+    @branch_to(total, exit)
+  }
+
+  inputs.push(Incoming { from: @block, value: total })
+  @builder.add(:jump(exit))
+  @start(exit)
+  phi = @builder.add_phi()
+  @builder.set_inputs(phi, inputs)
+  @store(phi)
+}
+
+fn Writer.backward_blocks(edit self, block_count: Size) {
+  blocks = List.filled_by(block_count + 1, _ => @builder.new_block())
+  var phis = List<Value>(), inputs = List<Incoming>()
+  @builder.add(:jump(blocks[block_count]))
+  for i in 1..=block_count {
+    @start(blocks[i])
+    phis.push(@builder.add_phi())
+    next = @apply(:add, phis[i - 1], 4)
+    if i == 1 { @store(next) } else { inputs.push(Incoming { from: @block, value: next }) }
+    @builder.add(:jump(blocks[i - 1]))
+  }
+
+  inputs.push(Incoming { from: entry, value: @builder.add(:constant(1)) })
+  for i, phi in phis { @builder.set_inputs(phi, [inputs[i]]) }
+  @start(blocks[0])
+}
+
+fn Writer.ladder(edit self, rung_count: Size) {
+  blocks = List.filled_by(2 * rung_count + 1, _ => @builder.new_block())
+  shared = @apply(:bit_and, @x, 0xff)
+  @builder.add(:branch(@x, blocks[0], blocks[rung_count]))
+  for i in 0..2 * rung_count {
+    @start(blocks[i])
+    @store(@apply(:add, shared, u64(i)))
+    @builder.add(:branch(@y, blocks[i + 1], blocks[(i + rung_count) % (2 * rung_count)]))
+  }
+
+  @start(blocks[2 * rung_count])
 }
