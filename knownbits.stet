@@ -38,7 +38,11 @@ pub type RunError = interpreter.RunError
 pub type Known = known.Known
 
 // Reads a function from its text form, which is also how a Function prints.
-pub fn parse(text: Str) -> Function fails ParseError { parser.parse(text) }
+pub fn parse(text: Str) -> Function fails ParseError {
+  claim terminates
+
+  parser.parse(text)
+}
 
 // Runs a function, and returns its result. If it might loop forever, give it `max_jumps`, which
 // counts branches too.
@@ -55,6 +59,8 @@ pub fn run(
 pub type Analysis { facts: List<Known>, needs: List<u64> }
 
 pub fn analyze(function: Function) -> Analysis {
+  claim terminates
+
   facts = find_known(function)
   needs = find_needed(function, facts)
   Analysis { facts, needs }
@@ -73,6 +79,8 @@ pub fn Analysis.needed(self, value: Value) -> u64 { @needs[Int(value)] }
 
 // Returns a function that stores and returns exactly what this one does, with no more instructions.
 pub fn optimize(function: Function) -> Function {
+  claim terminates
+
   // Masks are deleted before they can be merged into a field. The second round then deletes what
   // the fields replaced, and the masks that a narrowed instruction has made needless.
   simplify(simplify_and_combine(function))

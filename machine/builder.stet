@@ -55,6 +55,8 @@ pub fn Builder.set_inputs(edit self, phi: Value, inputs: [Incoming]) {
 
 // Returns the function if it's well formed.
 pub fn Builder.finish(take self) -> Function fails Malformed {
+  claim terminates
+
   (built, is_checked) = @assemble()
   if not is_checked { verify(built) }
   built

@@ -121,6 +121,8 @@ fn Parser.error(self, take message: Text) -> Complaint { Complaint { place: @pla
 
 // Returns where the next line starts.
 fn Parser.read_line(edit self, text: Str, start: Size) -> Size {
+  claim if succeeds { result > start }
+
   end = start + text.bytes[start..].find_or_end('\n')
   code = text[start..end].cut(';').0.trim_end()
   if not code.is_empty() {

@@ -15,6 +15,8 @@ type Printer { buffer: [u8; buffer_size] = [0; buffer_size], at: Size = 0, out: 
 const usual_bytes_per_value = 22
 
 pub simd fn listing(f: Function) -> Text {
+  claim terminates
+
   var p = Printer {}
   p.out.reserve(f.code.size * usual_bytes_per_value)
   p.put("function")

@@ -77,6 +77,8 @@ const end_of_code = ascii_set("\n;")
 // Returns where the next line starts. If it gives up, it may have added constants, and any blocks
 // that the slow way would add too.
 inline fn Parser.read_usual_line(edit self, source: Source, start: Size) -> Size? {
+  claim if result is some(next) { next > start }
+
   text = source.text
   var line = source.scan_from(start)
   if not line.accept(indent) or line.peek() & 0xff <= ' ' {
@@ -212,6 +214,8 @@ inline fn next_line(edit line: Scanner, text: [u8]) -> Size? {
 
 // Returns where the next line starts, if this one has no more code.
 fn after_rest_of_line(text: [u8], from: Size) -> Size? {
+  claim if result is some(next) { next > from }
+
   var at = from
   while at < text.size and text[at] is ' ' | '\t' | '\r' { at += 1 }
   if at == text.size or text[at] == '\n' { return at + 1 }

@@ -16,7 +16,12 @@ pub simd fn find_needed(function: Function, known: [Known]) -> List<u64> {
   size = function.code.size
   var demand = Demand.new(size)
   for at in reverse 0..size { visit(function, known[..size], at, edit demand, :first) }
-  while demand.pop_grown() is some(at) { visit(function, known, at, edit demand, :again) }
+  while demand.pop_grown() is some(at) {
+    decreases (unneeded_count(demand.needed), demand.waiting())
+
+    visit(function, known, at, edit demand, :again)
+  }
+
   take demand.needed
 }
 
@@ -40,6 +45,8 @@ inline fn visit(function: Function, known: [Known], at: Size, edit demand: Deman
       has_needs(demand.needed, input.value, old demand.needed[at])
     }
   }
+
+  claim demand.has_progressed(old demand)
 
   needed = demand.needed[at]
   match function.code[at] {
@@ -78,35 +85,72 @@ pub inline fn Demand.new(size: Size) -> Demand {
   Demand { needed: List.filled(size, u64(0)), grown: Worklist.new(size) }
 }
 
-pub inline fn Demand.pop_grown(edit self) -> Size? { @needed.size - 1 - (try @grown.pop_first()) }
+pub inline fn Demand.pop_grown(edit self) -> Size? {
+  claim @needed == old @needed
+  claim if result is not none { @waiting() < (old self).waiting() }
+
+  @needed.size - 1 - (try @grown.pop_first())
+}
 
 pub inline fn Demand.add(edit self, operand: Value, bits: u64, turn: Turn) {
   claim has_needs(@needed, operand, bits)
-  claim only_grew(old @needed, @needed)
+  claim only_grew(old @needed, @needed) and @has_progressed(old self)
 
   source = Int(operand)
   if turn is :again and bits & ~@needed[source] != 0 { @grown.add(@needed.size - 1 - source) }
+  proof more_bits_count_more(@needed.get(source) else 0, bits)
   @needed[source] |= bits
 }
 
 pub inline fn Demand.add_to_inputs(edit self, phi: Size, inputs: [Incoming], turn: Turn) {
   claim every input in inputs { has_needs(@needed, input.value, old @needed[phi]) }
-  claim only_grew(old @needed, @needed)
+  claim only_grew(old @needed, @needed) and @has_progressed(old self)
 
   bits = @needed[phi]
   for i, input in inputs {
     invariant every done in inputs[..i] { has_needs(@needed, done.value, bits) }
-    invariant only_grew(old @needed, @needed)
+    invariant only_grew(old @needed, @needed) and @has_progressed(old self)
 
     source = Int(input.value)
     if (bits & ~@needed[source] != 0) & ((source >= phi) | (turn is :again)) {
       @grown.add(@needed.size - 1 - source)
     }
 
+    proof more_bits_count_more(@needed.get(source) else 0, bits)
     @needed[source] |= bits
   }
 }
 
 pub spec fn only_grew(before: [u64], after: [u64]) -> Bool {
   after.size == before.size and every at in 0..before.size { before[at] & ~after[at] == 0 }
+}
+
+pub proof fn needs_stay(before: [u64], after: [u64], value: Value, bits: u64) {
+  about only_grew(before, after), has_needs(before, value, bits)
+
+  require only_grew(before, after), has_needs(before, value, bits)
+
+  claim has_needs(after, value, bits)
+}
+
+pub spec fn Demand.waiting(self) -> Int { @grown.size() }
+
+// A value is only put back on the list when it gains a bit, which is why the pass ends.
+pub spec fn Demand.has_progressed(self, before: Demand) -> Bool {
+  (now, then) = (unneeded_count(@needed), unneeded_count(before.needed))
+  now < then or (now == then and @waiting() == before.waiting())
+}
+
+pub spec fn unneeded_count(needed: [u64]) -> Int {
+  claim result >= 0
+
+  needed.sum(bits => 64 - bits.count_ones())
+}
+
+proof fn more_bits_count_more(word: u64, bits: u64) {
+  claim if bits & ~word == 0 {
+    word | bits == word
+  } else {
+    (word | bits).count_ones() > word.count_ones()
+  } by bits
 }

@@ -110,6 +110,8 @@ pub simd fn skip_ahead(
 fn after_shifts(known: Known, kept: u64, moved: Int) -> Known {
   var lost = ~known.mask(), changing = lost & ~known.repeats
   loop {
+    decreases (~lost, ~changing)
+
     more_lost = lost | (lost.rotate_right(moved & 63) & kept)
     more_changing = changing | (changing.rotate_right(moved & 63) & kept)
     if more_lost == lost and more_changing == changing { return forget(known, lost, changing) }

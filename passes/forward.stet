@@ -212,8 +212,12 @@ simd fn settle(
   tags: [Tag],
   edit facts: [Known],
 ) {
+  require not unsettled.is_empty()
+
   var sweeps = 0
   while sweeps < sweeps_for_any_size or sweeps * unsettled.size < steps_for_sweeps {
+    decreases steps_for_sweeps - sweeps
+
     var has_changed = false
     for phi in open {
       merged = merge_inputs(function, phi.at, facts)
@@ -268,15 +272,24 @@ simd fn follow_changes(function: Function, unsettled: [u32], tags: [Tag], edit f
   }
 
   while changed.pop_first() is some(offset) {
+    decreases (amount_known(facts), changed.size())
+
+    spec (known_before, waiting) = (amount_known(facts), changed.size())
     for user in users.successors(offset) {
+      invariant amount_known(facts) < known_before
+        or (amount_known(facts) == known_before and changed.size() == waiting)
+
       // A phi takes in just the input that changed, or a wide one would take quadratic time.
       (at, instruction) = (first + user, function.code[first + user])
-      latest = if instruction is :phi(_) {
-        facts[at].merge(facts[first + offset])
+      new = if instruction is :phi(_) {
+        facts[first + offset]
       } else {
         evaluate(instruction, facts)
       }
 
+      // The rules are monotone, so only a phi needs this merge. But with it, the loop plainly ends.
+      latest = facts[at].merge(new)
+      proof merging_says_less(facts[at], new)
       if latest != facts[at] {
         facts[at] = latest
         changed.add(user)

@@ -34,6 +34,7 @@ spec fn Chooser.has_only_planned(self, before: Chooser, at: Size) -> Bool {
   @code == before.code
     and @known == before.known
     and only_grew(before.demand.needed, @demand.needed)
+    and @demand.has_progressed(before.demand)
     and every other: Size {
       other == at
         or (@fates.get(other) == before.fates.get(other)

@@ -6,7 +6,7 @@
 
 part plan_terms, proofs/choices
 
-import ./backward { Demand, Turn, only_grew }
+import ./backward { Demand, Turn, only_grew, unneeded_count }
 import ./combine { Extraction, as_extraction, combine }
 import ./forward { find_known }
 import ./proofs/supplies { is_supplied, supplies_suffice }
@@ -43,7 +43,11 @@ simd fn choose_all(function: Function) -> Plan {
   }
 
   for at in reverse 0..code.size { chooser.choose(function, at, :first) }
-  while chooser.demand.pop_grown() is some(at) { chooser.choose(function, at, :again) }
+  while chooser.demand.pop_grown() is some(at) {
+    decreases (unneeded_count(chooser.demand.needed), chooser.demand.waiting())
+
+    chooser.choose(function, at, :again)
+  }
 
   // The needed bits are finished with, so their list is used again.
   Chooser { fates, widths, moves, demand, .. } = take chooser

@@ -18,6 +18,13 @@ pub fn Worklist.new(capacity: Size) -> Worklist {
   }
 }
 
+pub spec fn Worklist.size(self) -> Int {
+  claim result >= 0
+
+  @held.count_ones()
+    + if @levels.first() is some(leaves) { leaves.sum(leaf => leaf.count_ones()) } else { 0 }
+}
+
 pub inline fn Worklist.add(edit self, position: Size) {
   leaf = position / 64
   if leaf == @held_leaf {
@@ -31,6 +38,8 @@ pub inline fn Worklist.add(edit self, position: Size) {
 }
 
 pub inline fn Worklist.pop_first(edit self) -> Size? {
+  claim if result is not none { @size() < (old self).size() }
+
   if @held == 0 { @hold_first_leaf() }
   if @held == 0 { return none }
   position = @held_leaf * 64 + @held.trailing_zeros()
@@ -49,6 +58,8 @@ fn Worklist.put_leaf(edit self, leaf: Size, leaf_bits: u64) {
 }
 
 fn Worklist.hold_first_leaf(edit self) {
+  claim @size() <= (old self).size()
+
   var at: Size = 0
   for level in reverse @levels[1..] {
     if level[at] == 0 { return }

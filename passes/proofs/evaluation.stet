@@ -136,3 +136,16 @@ proof fn reached_stays_reached(loose: Known, tight: Known) {
 }
 
 proof fn anything_covers_unreached(known: Known) { claim known.covers(unreached) by bits }
+
+// It goes down whenever a fact loses a bit.
+spec fn amount_known(facts: [Known]) -> Int {
+  claim result >= 0
+
+  facts.sum(fact => weight(fact))
+}
+
+spec fn weight(fact: Known) -> Int { Int(fact.zeros) + Int(fact.ones) + Int(fact.repeats) }
+
+proof fn merging_says_less(fact: Known, other: Known) {
+  claim fact.merge(other) == fact or weight(fact.merge(other)) < weight(fact)
+}
