@@ -74,7 +74,7 @@ fn Parser.read(edit self, text: Str) {
 
 simd fn Parser.read_body(edit self, text: Str, source: Source, start: Size) {
   var at = start
-  while at < text.size {
+  while at < source.text.size {
     size = @values.size()
     at = @read_usual_line(source, at) else {
       @truncate(size)

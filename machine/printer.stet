@@ -9,6 +9,7 @@ import ./word { Width }
 // After `make_room`, there's room for any line but a phi, if each long name makes room again.
 const buffer_size = 2048
 const line_room = 160
+const operand_room = 18  // As for 0x and 16 digits.
 
 type Printer { buffer: [u8; buffer_size] = [0; buffer_size], at: Size = 0, out: List<u8> = [] }
 
@@ -23,6 +24,8 @@ pub simd fn listing(f: Function) -> Text {
   p.put("(")
   var parameters = 0
   for at, instruction in f.code {
+    invariant p.at <= buffer_size - 9
+
     if parameters == f.parameter_count() { break }
     if instruction is not :parameter { continue }
     p.make_room()
@@ -33,6 +36,8 @@ pub simd fn listing(f: Function) -> Text {
 
   p.put(")")
   for at, instruction in f.code {
+    invariant p.at <= buffer_size
+
     p.make_room()
     match instruction {
       :parameter | :constant(_) => {}
@@ -77,6 +82,8 @@ pub simd fn listing(f: Function) -> Text {
         p.result(f, at)
         p.put("phi")
         for i, input in f.inputs(phi) {
+          invariant p.at <= buffer_size
+
           p.make_room()
           if i > 0 { p.put(", ") } else { p.put(" ") }
           p.block(f, input.from)
@@ -136,6 +143,8 @@ const small_numbers: List<Chunk> =
   List.filled_by(256, n => chunk_of(if n < 100 { "{n}" } else { "0x{n.hex(1)}" }))
 
 inline fn Printer.make_room(edit self) {
+  proved require @at <= buffer_size
+
   if @at > buffer_size - line_room {
     @out.extend(@buffer[..@at])
     @at = 0
@@ -143,22 +152,31 @@ inline fn Printer.make_room(edit self) {
 }
 
 inline fn Printer.put(edit self, literal: Str) {
+  proved require @at <= buffer_size - 8 and literal.size <= 8
+
   @buffer.store_le64(@at, chunk_of(literal))
   @at += literal.size
 }
 
 inline fn Printer.put_chunk(edit self, chunk: Chunk) {
+  proved require @at <= buffer_size - 8
+
   @buffer.store_le64(@at, chunk)
   @at += chunk_size(chunk)
 }
 
 inline fn Printer.result(edit self, function: Function, at: Size) {
+  proved require @at <= buffer_size - line_room
+
   @put("\n  ")
   @value(function, Value(at))
   @put(" = ")
 }
 
 inline fn Printer.operand(edit self, function: Function, value: Value) {
+  proved require @at <= buffer_size - operand_room - 8
+  claim @at <= max(old @at, buffer_size - line_room) + operand_room
+
   :constant(number) = function.code[Int(value)] else return @value(function, value)
   if number < small_numbers.size { return @put_chunk(small_numbers[Int(number)]) }
   @put("0x")
@@ -168,15 +186,24 @@ inline fn Printer.operand(edit self, function: Function, value: Value) {
 }
 
 inline fn Printer.value(edit self, function: Function, value: Value) {
+  proved require @at <= buffer_size - operand_room - 8
+  claim @at <= max(old @at, buffer_size - line_room) + operand_room
+
   @name(function.names.values, 'v', u32(function.origin(value)))
 }
 
 inline fn Printer.block(edit self, function: Function, block: Block) {
+  proved require @at <= buffer_size - operand_room - 8
+  claim @at <= max(old @at, buffer_size - line_room) + operand_room
+
   @name(function.names.blocks, 'b', u32(block))
 }
 
 // What has no name is called by a letter and its number.
 inline fn Printer.name(edit self, names: NameList, letter: u8, number: u32) {
+  proved require @at <= buffer_size - operand_room - 8
+  claim @at <= max(old @at, buffer_size - line_room) + operand_room
+
   name = names.get(number)
   if no_name < name < long_name {
     @put_chunk(name)
@@ -190,12 +217,23 @@ inline fn Printer.name(edit self, names: NameList, letter: u8, number: u32) {
 }
 
 fn Printer.long_name(edit self, names: NameList, name: Name, letter: u8, number: u32) {
+  proved require @at <= buffer_size - operand_room - 8
+  claim @at <= max(old @at, buffer_size - line_room) + operand_room
+
   if name == no_name {
-    for byte in "{Char(letter)}{number}".bytes { @put_chunk(byte) }
+    @put_chunk(letter)
+    for i, digit in "{number}".bytes {
+      invariant @at <= old @at + 1 + i
+
+      @put_chunk(digit)
+    }
+
     return
   }
 
   names.each_chunk(name, chunk => {
+    invariant @at <= max(old @at, buffer_size - line_room)
+
     @put_chunk(chunk)
     @make_room()
   })

@@ -77,6 +77,7 @@ const end_of_code = ascii_set("\n;")
 // Returns where the next line starts. If it gives up, it may have added constants, and any blocks
 // that the slow way would add too.
 inline fn Parser.read_usual_line(edit self, source: Source, start: Size) -> Size? {
+  proved require start <= source.text.size
   claim if result is some(next) { next > start }
 
   text = source.text
@@ -183,8 +184,12 @@ inline fn Parser.read_usual_inputs(
   phi: PendingPhi,
   edit inputs: List<Incoming>,
 ) -> Bool {
+  require phi.start <= source.text.size
+
   var at = phi.start
   loop {
+    invariant at <= source.text.size
+
     var line = source.scan_from(at)
     from = @read_block(edit line, space) else return false
     value = @read_operand(edit line, colon_and_space) else return false

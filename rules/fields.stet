@@ -3,6 +3,8 @@
 
 part proofs/merging
 
+must not panic
+
 import ./proofs/bits {
   bit_of_and, bit_of_field, bit_of_left_shift, bit_of_low_bits, bit_of_right_shift,
   first_difference,

@@ -1,5 +1,7 @@
 // What's known about the bits of one value, for every input.
 
+must not panic
+
 import ../machine/operations { Field }
 import ../machine/word { BitCount, Position, Width, all_bits, low_bits, shift_signed, sign_extend }
 

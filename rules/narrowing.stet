@@ -1,5 +1,7 @@
 // Picks the narrowest instruction that gets the needed bits right.
 
+must not panic
+
 import ./known { Known }
 import ./needs { shifted_needs }
 import ../machine/operations { Field, Operator }

@@ -6,6 +6,8 @@
 
 part proofs/shifted_needs
 
+must not panic
+
 import ./known { Known }
 import ./proofs/stages { Stages, applied, one_more_stage, stages_cover_the_amount }
 import ../machine/operations { Field, Operator }

@@ -1,5 +1,7 @@
 // Says when an instruction leaves all the needed bits just as they are in one of its operands.
 
+must not panic
+
 import ./known { Known }
 import ../machine/operations { Field, Operator }
 import ../machine/word { Width, low_bits, shift_amount }

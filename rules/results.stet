@@ -7,6 +7,8 @@ part proofs/products
 part proofs/monotone
 part proofs/monotone_shifts
 
+must only panic explicitly
+
 import ./known { Known, exactly, from_masks, unknown, unreached, within, within_is_right }
 import ./proofs/stages { Stages, applied, one_more_stage, stages_cover_the_amount }
 import ../machine/operations { Field, Operator }
@@ -17,6 +19,8 @@ import ../machine/word {
 // The common operators are worked out in line. Their low bits only depend on their operands' low
 // bits, so only the result has to be cut to the width.
 pub inline fn known_result(operator: Operator, width: Width, a: Known, b: Known) -> Known {
+  claim never panics
+
   match operator {
     :add => sum(a, b, false, width.mask)
     :subtract => sum(a, Known { ..b, zeros: b.ones, ones: b.zeros }, true, width.mask)
