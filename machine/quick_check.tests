@@ -2,7 +2,7 @@ import random { Rng }
 
 import ./builder { Builder }
 import ./ssa { Incoming }
-import ./verify { verify }
+import ./verify { Malformed, verify }
 import ../testing/decoder { decoder }
 import ../testing/generate { pick, random_function }
 import ../testing/loops { random_loops }
@@ -54,6 +54,7 @@ test "it never vouches for a function that verify rejects" (seed: u32) {
     for _ in 0..30 {
       (changed, is_checked) = rebuilt(edit rng, function, 1.0 / F64(function.code.size))
       if is_checked { expect verify(changed) succeeds }
+      verify(changed) catch e { expect Int(e.at) < changed.code.size }
     }
   }
 }
@@ -66,6 +67,31 @@ test "it never vouches for a value that a path avoids" {
     (function, is_checked) = four_blocks(first_end + 16 * ends, defined_in, used_in)
     if is_checked { expect verify(function) succeeds }
   }
+}
+
+test "verify refuses a use just when a path to it avoids the value" {
+  (defined_in, used_in) = each((1, 2), (1, 3), (2, 3))
+  first_end = each(0..16)
+  for later_ends in 0..16 * 16 * 16 by 7 {
+    ends = first_end + 16 * later_ends
+    function = four_blocks(ends, defined_in, used_in).0
+    if reached_without(ends, defined_in).has(used_in) {
+      expect verify(function) fails Malformed { flaw: :not_on_every_path, .. }
+    } else {
+      expect verify(function) succeeds
+    }
+  }
+}
+
+fn reached_without(ends: Int, avoided: Int) -> List<Int> {
+  var reached: List<Int> = [0]
+  for i in 0..4 {
+    block = reached.get(i) else break
+    if block == avoided { continue }
+    for side in [0, 2] { reached.push_unique((ends >> (4 * block + side)) & 3) }
+  }
+
+  reached
 }
 
 fn four_blocks(ends: Int, defined_in: Int, used_in: Int) -> (Function, Bool) {

@@ -7,6 +7,7 @@ import knownbits { Function, Value }
 import ../rules/known { unknown }
 import ../testing/decoder { decoder }
 import ../testing/generate { random_function }
+import ../testing/layouts { random_layout }
 import ../testing/loops { random_loops }
 import ../testing/plain/analysis { Listing, plain_known, plain_needed }
 import ../testing/plain/optimizer { plain_optimize }
@@ -44,6 +45,11 @@ test "random functions get the plain answers" (seed: u32) {
 test "loops that feed themselves get the plain answers" (seed: u32) {
   var rng = random.new(seed)
   expect_plain_answers_in_each_form(random_loops(edit rng, rng.below(4)))
+}
+
+test "oddly laid out functions get the plain answers" (seed: u32) {
+  var rng = random.new(seed)
+  for _ in 0..5 { expect_plain_answers_in_each_form(random_layout(edit rng)) }
 }
 
 test "decoders get the plain answers" (seed: u32) {

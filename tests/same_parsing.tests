@@ -56,3 +56,22 @@ test "any text gets the plain parser's answer" (text: Text) {
   expect_plain_reading(text)
   expect_plain_reading("function(x)\nentry:\n{text}\nreturn x")
 }
+
+// A name of each length moves every token across the edges of the scanner's chunks and window.
+test "text that's cut off anywhere gets the plain parser's answer" {
+  name = "n".repeat(each(1, 7, 8, 9, 12, 16, 24, 49, 61, 62, 63, 64, 161))
+  text = """
+    function({name})
+    b:
+      jump {name}
+    {name}:
+      p = phi b: 0xfedcba9876543210, {name}: {name}2
+      {name}1 = sextract.16 {name}, 20, 12
+      {name}2 = select p, {name}1, 18446744073709551615
+      store.8 {name}2, 0x1f ; a note
+      branch {name}2, {name}, done
+    done:
+      return {name}
+    """
+  for size in 0..=text.size { expect_plain_reading(text[..size]) }
+}
