@@ -28,6 +28,8 @@ type Parser {
   values: NameTable,
   blocks: NameTable,
   phis: List<PendingPhi> = [],
+  capacity: Size,
+  input_count: Size = 0,
   has_header: Bool = false,
   place: Size = 0,  // It's somewhere in the line that's being read.
 }
@@ -36,11 +38,14 @@ type Parser {
 const usual_bytes_per_value = 16
 const usual_bytes_per_block = 128
 
-pub fn parse(text: Str) -> Function fails ParseError {
+// Values, blocks and phis' inputs are each numbered in 32 bits. A test may pass a smaller
+// `capacity`.
+pub fn parse(text: Str, capacity: Size = 0xffff_ffff) -> Function fails ParseError {
   var parser = Parser {
     builder: Builder.new(),
     values: NameTable.new(text.size / usual_bytes_per_value),
     blocks: NameTable.new(text.size / usual_bytes_per_block),
+    capacity,
   }
 
   parser.builder.reserve(text.size / usual_bytes_per_value)
@@ -75,6 +80,7 @@ fn Parser.read(edit self, text: Str) {
 simd fn Parser.read_body(edit self, text: Str, source: Source, start: Size) {
   var at = start
   while at < source.text.size {
+    @check_room(at, most_per_usual_line)
     size = @values.size()
     at = @read_usual_line(source, at) else {
       @truncate(size)
@@ -86,6 +92,7 @@ simd fn Parser.read_body(edit self, text: Str, source: Source, start: Size) {
 simd fn Parser.read_phis(edit self, text: Str, source: Source) {
   var inputs = List<Incoming>()
   for phi in replace(edit @phis, []) {
+    @check_room(phi.start, phi.end - phi.start)
     size = @values.size()
     if not @read_usual_inputs(source, phi, edit inputs) {
       @truncate(size)
@@ -94,7 +101,15 @@ simd fn Parser.read_phis(edit self, text: Str, source: Source) {
     }
 
     @builder.set_inputs(phi.value, inputs)
+    @input_count += inputs.size
     inputs.clear()
+  }
+}
+
+// Refuses a line that could need more numbers than are left. None needs more than it has bytes.
+inline fn Parser.check_room(self, place: Size, count: Int) {
+  if count > @capacity - max(@values.size(), max(@blocks.size(), @input_count)) {
+    fail Complaint { place, message: "the function is too large" }
   }
 }
 
@@ -127,6 +142,7 @@ fn Parser.read_line(edit self, text: Str, start: Size) -> Size {
   code = text[start..end].cut(';').0.trim_end()
   if not code.is_empty() {
     @place = start
+    @check_room(start, code.size)
     @read_statement(code.trim_start(), start + code.size)
   }
 

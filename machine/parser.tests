@@ -73,6 +73,22 @@ test "a field has to fit" {
   expect complaint_about("y = {field}").starts_with("line 3: a field has")
 }
 
+test "a text is refused before it runs out of numbers" {
+  (header, body) = each(
+    ("a, b, c, d, e, f, g, h, i, j, k, l", "return 1"),
+    ("", "a = select 1, 2, 3\nb = select 1, 2, 3\nc = select 1,2,3\nreturn 1"),
+    ("", "jump b\nb:\np = phi e: 1, b: 2\nq = phi e: 1, b: 2\nr = phi e:1,b:2\njump b"),
+  )
+  text = "function({header})\ne:\n{body}"
+  size = parse(text).code.size
+  for capacity in 0..size {
+    expect parse(text, capacity) fails ParseError { message: "the function is too large", .. }
+  }
+
+  longest_line = text.lines().map(line => line.size).max() else 0
+  expect parse(text, size + longest_line).code == parse(text).code
+}
+
 test "each mnemonic has a slot of its own" {
   for mnemonic in all_mnemonics() { expect mnemonics[slot_of(mnemonic.chunk)] == mnemonic }
 }

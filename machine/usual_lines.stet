@@ -64,6 +64,9 @@ inline fn read_form(edit line: Scanner) -> Form {
 // Further in than this, the operands get a window of their own.
 const max_indent = 16
 
+// A select of three constants adds this many values.
+const most_per_usual_line = 4
+
 const space = chunk_of(" ")
 const indent = chunk_of("  ")
 const tab = chunk_of("\t")
