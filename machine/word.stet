@@ -16,7 +16,11 @@ pub table Width | bits: Int | mask: u64 {
 pub fn Width.sign_bit(self) -> u64 { u64(1) << (@bits - 1) }
 
 // How far a shift of this width moves, given its second operand.
-pub fn shift_amount(width: Width, word: u64) -> Position { Int(word & u64(width.bits - 1)) }
+pub fn shift_amount(width: Width, word: u64) -> Position {
+  claim result == Int(word) % width.bits by { cases width }
+
+  Int(word & u64(width.bits - 1))
+}
 
 pub fn low_bits(count: BitCount) -> u64 {
   if count == 0 { 0 } else { all_bits >> (64 - count) }

@@ -20,6 +20,7 @@ import ../machine/word {
 // bits, so only the result has to be cut to the width.
 pub inline fn known_result(operator: Operator, width: Width, a: Known, b: Known) -> Known {
   claim never panics
+  claim terminates
 
   match operator {
     :add => sum(a, b, false, width.mask)
