@@ -24,8 +24,6 @@ pub simd fn listing(f: Function) -> Text {
   p.put("(")
   var parameters = 0
   for at, instruction in f.code {
-    invariant p.at <= buffer_size - 9
-
     if parameters == f.parameter_count() { break }
     if instruction is not :parameter { continue }
     p.make_room()
@@ -82,8 +80,6 @@ pub simd fn listing(f: Function) -> Text {
         p.result(f, at)
         p.put("phi")
         for i, input in f.inputs(phi) {
-          invariant p.at <= buffer_size
-
           p.make_room()
           if i > 0 { p.put(", ") } else { p.put(" ") }
           p.block(f, input.from)

@@ -132,7 +132,7 @@ proof fn bytes_before_a_space(chunk: Chunk, k: Size) {
 
 proof fn byte_of_a_chunk(window: [u8], at: Size, k: Size) {
   require at + 8 <= window.size, k < 8
-  claim (window.load_le64(at) >> (8 * k)) & 0xff == window[at + k] by { cases k }
+  claim (window.load_le64(at) >> (8 * k)) & 0xff == window[at + k]
 }
 
 const each_byte: u64 = 0x0101_0101_0101_0101

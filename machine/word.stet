@@ -17,7 +17,7 @@ pub fn Width.sign_bit(self) -> u64 { u64(1) << (@bits - 1) }
 
 // How far a shift of this width moves, given its second operand.
 pub fn shift_amount(width: Width, word: u64) -> Position {
-  claim result == Int(word) % width.bits by { cases width }
+  claim result == Int(word) % width.bits
 
   Int(word & u64(width.bits - 1))
 }

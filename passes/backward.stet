@@ -71,8 +71,6 @@ inline fn visit(function: Function, known: [Known], at: Size, edit demand: Deman
     }
     :branch(a, _, _) | :ret(a) => demand.add(a, all_bits, turn)
   }
-
-  prove is_supplied(function.code[at], known, demand.needed, needed)
 }
 
 // On a first visit, only a phi can have an operand that's been visited already.
@@ -107,8 +105,7 @@ pub inline fn Demand.add_to_inputs(edit self, phi: Size, inputs: [Incoming], tur
   claim only_grew(old @needed, @needed) and @has_progressed(old self)
 
   bits = @needed[phi]
-  for i, input in inputs {
-    invariant every done in inputs[..i] { has_needs(@needed, done.value, bits) }
+  for input in inputs {
     invariant only_grew(old @needed, @needed) and @has_progressed(old self)
 
     source = Int(input.value)

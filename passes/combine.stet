@@ -62,9 +62,7 @@ simd fn combine_last(edit code: [Instruction]) -> Bool {
   last = code.size - 1
   var extraction = as_extraction(code[..last], code[last]) else return false
   for _ in 0..max_links {
-    invariant code[..last] == (old code)[..last]
     invariant are_equivalent(code[..last], extraction.instruction(), (old code)[last])
-    invariant code[last] == (old code)[last] or code[last] == extraction.instruction()
 
     inner = extraction.source
     extraction = look_through(code[..last], extraction) else break

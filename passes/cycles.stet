@@ -66,8 +66,6 @@ fn counted(operator: Operator, width: Width, first: Known, step: u64) -> Known {
   lost = from_lowest(step) & width.mask
   var known = forget(first, lost, lost)
   loop {
-    invariant known.covers(first)
-
     next = known.merge(known_result(operator, width, known, exactly(step)))
     if next == known { return known }
     known = next

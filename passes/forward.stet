@@ -92,9 +92,7 @@ simd fn Loops.start_phi(
 
   var known = unreached, tag = Tag(0), late_count = 0, last_input = u32(0)
   for i, input in inputs {
-    invariant facts.size == (old facts).size and late_count >= 0
     invariant late_count > 0 or last_input == 0
-    invariant code.get(at) is not some(:phi(_)) or facts.get(at) == (old facts).get(at)
     invariant every done in inputs[..i] {
       if is_late(code, at, done.value) {
         u32(done.value) <= last_input

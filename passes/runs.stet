@@ -82,15 +82,6 @@ pub proof fn agree_in_fewer_bits(runs: Runs, needed: [u64], value: Value, bits: 
   claim if has_needs(needed, value, bits) {
     (word_of(runs.before, value) ^ word_of(runs.after, value)) & bits == 0
   }
-
-  if has_needs(needed, value, bits) {
-    fewer_bits(word_of(runs.before, value) ^ word_of(runs.after, value), needed[Int(value)], bits)
-  }
-}
-
-proof fn fewer_bits(changed: u64, needed: u64, bits: u64) {
-  require changed & needed == 0, bits & ~needed == 0
-  claim changed & bits == 0
 }
 
 pub spec fn has_needs(needed: [u64], value: Value, bits: u64) -> Bool {

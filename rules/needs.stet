@@ -90,8 +90,6 @@ fn unshift_any(operator: Operator, width: Width, wanted: u64, doubtful: Position
 
   var sources = wanted
   for stage in 0..6 {
-    invariant sources == before_stages(operator, width, wanted, doubtful, stage)
-
     if doubtful & (1 << stage) != 0 { sources |= unshift(operator, width, sources, 1 << stage) }
   }
 

@@ -173,9 +173,13 @@ pub proof fn a_field_needs_no_other_bits(field: Field, x: u64, new_x: u64, neede
   spec at = first_difference((field.extract(x) ^ field.extract(new_x)) & needed, 0)
   spec inside = min(at, field.length - 1)
   bit_of_difference(field.extract(x), field.extract(new_x), needed, at)
-  bit_of_difference(x, new_x, field_needs(field, needed), field.offset + inside)
+
+  // A bit of the result is a copy of one bit of the operand.
   bit_of_field(field, x, at)
   bit_of_field(field, new_x, at)
+
+  // That bit is needed, so it hasn't changed.
+  bit_of_difference(x, new_x, field_needs(field, needed), field.offset + inside)
   if has_bit(needed, at) and at < field.extent { source_bit_is_needed(field, needed, at) }
 }
 

@@ -74,7 +74,6 @@ proof fn a_link_merges(code: [Instruction], outer: Extraction, link: Link) {
         run.result(:extract(field, link.source)) == run.result(outer.instruction())
       }
     } by {
-      a_value_has_its_result(code, outer.source, run)
       a_field_merges_with_an_operator(
         outer.field,
         link.operator,

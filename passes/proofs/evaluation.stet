@@ -21,7 +21,6 @@ pub proof fn evaluation_is_right(instruction: Instruction, facts: [Known], run: 
       }
 
       a_true_fact_is_reached(o.a, o.x)
-      a_true_fact_is_reached(o.b, o.y)
       known_bits_are_right(operator, width, o)
     }
     :extract(_, a) => a_true_fact_is_reached(facts[Int(a)], word_of(run.words, a))
@@ -84,8 +83,6 @@ proof fn binary_facts_are_monotone(
   claim binary_fact(operator, width, a, b).covers(binary_fact(operator, width, c, d))
 
   reached_stays_reached(a, c)
-  reached_stays_reached(b, d)
-  anything_covers_unreached(binary_fact(operator, width, a, b))
   if not c.is_unreached() and not d.is_unreached() {
     results_are_monotone(operator, width, a, b, c, d)
   }
@@ -95,8 +92,6 @@ proof fn field_facts_are_monotone(field: Field, a: Known, c: Known) {
   require a.covers(c)
   claim field_fact(field, a).covers(field_fact(field, c))
 
-  reached_stays_reached(a, c)
-  anything_covers_unreached(field_fact(field, a))
   extraction_is_monotone(field, a, c)
 }
 
@@ -111,12 +106,6 @@ proof fn choices_are_monotone(
   require condition.covers(tight_condition), a.covers(c), b.covers(d)
   claim known_choice(condition, a, b).covers(known_choice(tight_condition, c, d))
 
-  prove tight_condition.max() == 0 or condition.max() != 0
-  prove tight_condition.min() != 0 or condition.min() == 0
-
-  anything_covers_unreached(a)
-  anything_covers_unreached(b)
-  anything_covers_unreached(unreached)
   merging_is_monotone(
     if condition.max() != 0 { a } else { unreached },
     if condition.min() == 0 { b } else { unreached },
@@ -134,8 +123,6 @@ proof fn reached_stays_reached(loose: Known, tight: Known) {
   require loose.covers(tight)
   claim if loose.is_unreached() { tight.is_unreached() } by bits
 }
-
-proof fn anything_covers_unreached(known: Known) { claim known.covers(unreached) by bits }
 
 // It goes down whenever a fact loses a bit.
 spec fn amount_known(facts: [Known]) -> Int {

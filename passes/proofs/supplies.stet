@@ -53,7 +53,6 @@ pub proof fn supplies_suffice(
   }
 
   match instruction {
-    :move(a) => agree_in_fewer_bits(runs, needed, a, bits)
     :binary(operator, width, a, b) => {
       spec o = Operands {
         x: word_of(runs.before, a),
@@ -62,9 +61,6 @@ pub proof fn supplies_suffice(
         b: known[Int(b)],
       }
 
-      spec needs = operand_needs(operator, width, o.a, o.b, bits)
-      agree_in_fewer_bits(runs, needed, a, needs.left)
-      agree_in_fewer_bits(runs, needed, b, needs.right)
       unneeded_bits_do_not_matter(operator, width, o, Change {
         x: word_of(runs.after, a),
         y: word_of(runs.after, b),
@@ -72,11 +68,9 @@ pub proof fn supplies_suffice(
       })
     }
     :extract(field, a) => {
-      agree_in_fewer_bits(runs, needed, a, field_needs(field, bits))
       a_field_needs_no_other_bits(field, word_of(runs.before, a), word_of(runs.after, a), bits)
     }
     :select(condition, a, b) => {
-      whole_word_agrees(runs, needed, condition)
       agree_in_fewer_bits(runs, needed, a, bits)
       agree_in_fewer_bits(runs, needed, b, bits)
     }
@@ -92,11 +86,8 @@ pub proof fn supplies_suffice(
       )
     }
     :store(width, address, a) => {
-      whole_word_agrees(runs, needed, address)
-      agree_in_fewer_bits(runs, needed, a, width.mask)
       masked_words_agree(word_of(runs.before, a), word_of(runs.after, a), width.mask, bits)
     }
-    :branch(a, _, _) | :ret(a) => whole_word_agrees(runs, needed, a)
     else => {}
   }
 }

@@ -61,15 +61,4 @@ proof fn division_needs_no_mask(width: Width, left: u64, right: u64) {
   spec (x, y) = (left & width.mask, right & width.mask)
   claim Operator.divide.apply(width, left, right) == if y == 0 { 0 } else { x / y }
   claim Operator.remainder.apply(width, left, right) == if y == 0 { x } else { x % y }
-
-  small_word_fits(width, x)
-  if y != 0 {
-    small_word_fits(width, x / y)
-    small_word_fits(width, x % y)
-  }
-}
-
-proof fn small_word_fits(width: Width, word: u64) {
-  require word <= width.mask
-  claim word & width.mask == word by bits
 }

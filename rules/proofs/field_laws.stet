@@ -10,26 +10,6 @@ proof fn bit_of_difference(a: u64, b: u64, needed: u64, at: Position) {
 proof fn source_bit_is_needed(field: Field, needed: u64, at: Position) {
   require has_bit(needed, at), at < field.extent
   claim has_bit(field_needs(field, needed), field.offset + min(at, field.length - 1))
-
-  spec inside = min(at, field.length - 1)
-  unshifted_bit_is_needed(field.length, field.extent, needed, at)
-  bit_of_left_shift(
-    unshifted_needs(field.length, field.extent, needed),
-    field.offset,
-    field.offset + inside,
-  )
-}
-
-spec fn unshifted_needs(length: BitCount, extent: BitCount, needed: u64) -> u64 {
-  require length > 0
-
-  uses_sign = needed & low_bits(extent) & ~low_bits(length) != 0
-  (needed & low_bits(length)) | (u64(uses_sign) << (length - 1))
-}
-
-proof fn unshifted_bit_is_needed(length: BitCount, extent: BitCount, needed: u64, at: Position) {
-  require length > 0, has_bit(needed, at), at < extent
-  claim has_bit(unshifted_needs(length, extent, needed), min(at, length - 1)) by bits
 }
 
 proof fn live_bits_stay_in_the_field(field: Field, live: u64) {
@@ -56,13 +36,8 @@ proof fn field_goes_back(field: Field, width: Width, x: u64) {
   claim (answer ^ x) & restored == 0
 
   spec at = first_difference((answer ^ x) & restored, 0)
-  bit_of_difference(answer, x, restored, at)
   bit_of_masked(low_bits(field.length) <<% field.offset, width, at)
-  bit_of_left_shift(low_bits(field.length), field.offset, at)
   if at >= field.offset {
-    bit_of_low_bits(field.length, at - field.offset)
-    bit_of_masked((field.extract(x) & width.mask) <<% field.offset, width, at)
-    bit_of_left_shift(field.extract(x) & width.mask, field.offset, at)
     bit_of_masked(field.extract(x), width, at - field.offset)
     bit_of_field(field, x, at - field.offset)
   }

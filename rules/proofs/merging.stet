@@ -102,9 +102,7 @@ proof fn left_shift_merges(outer: Field, by: Position, x: u64) {
 
   if through_left_shift(outer, by) is some(field) {
     spec at = first_difference(field.extract(x), outer.extract(x <<% by))
-    bit_of_field(field, x, at)
     bit_of_field(outer, x <<% by, at)
-    bit_of_left_shift(x, by, outer.offset + min(at, outer.length - 1))
   }
 }
 

@@ -68,7 +68,6 @@ proof fn uncommon_results_are_monotone(
       spec (sign, kept) = (exactly(width.sign_bit()), width.mask)
       spec (p, q) = (xor(a, sign, kept), xor(b, sign, kept))
       spec (r, s) = (xor(c, sign, kept), xor(d, sign, kept))
-      a_constant_is_looser_than_itself(width.sign_bit())
       xor_is_monotone(a, sign, c, sign, kept)
       xor_is_monotone(b, sign, d, sign, kept)
       less_is_monotone(p, q, r, s, kept)
@@ -102,8 +101,6 @@ proof fn sum_is_monotone(a: Known, b: Known, c: Known, d: Known, carry: Bool, ke
   claim sum(a, b, carry, kept).covers(sum(c, d, carry, kept))
 
   spec (loose, tight) = (bare_sum(a, b, carry), bare_sum(c, d, carry))
-  ends_fit(a, c)
-  ends_fit(b, d)
   settled_bits_agree(a, b, c.min(), d.min(), carry)
   settled_bits_agree(a, b, c.max(), d.max(), carry)
   masks_grow(a, b, c, d)
@@ -176,11 +173,6 @@ proof fn equal_is_monotone(a: Known, b: Known, c: Known, d: Known) {
   claim equal(a, b).covers(equal(c, d))
 
   a_verdict_stands(a, b, c, d)
-  a_constant_is_looser_than_itself(0)
-  a_constant_is_looser_than_itself(1)
-  prove at_most(1).covers(at_most(1))
-    and at_most(1).covers(exactly(0))
-    and at_most(1).covers(exactly(1))
 }
 
 proof fn a_verdict_stands(a: Known, b: Known, c: Known, d: Known) {
@@ -244,7 +236,6 @@ proof fn product_is_monotone(width: Width, a: Known, b: Known, c: Known, d: Know
   low_bits_grow(settled_count(a, b), settled_count(c, d))
   high_zeros_are_monotone(a, b, c, d)
   signed_size_is_monotone(width, a, c)
-  signed_size_is_monotone(width, b, d)
   sign_repeats_are_monotone(
     width,
     a.signed_size(width),
@@ -320,12 +311,9 @@ proof fn quotient_is_monotone(a: Known, b: Known, c: Known, d: Known) {
     between_is_monotone(0, 0, c.max(), a.max())
   } else {
     spec (low, high) = (c.min() / d.max(), c.max() / d.min())
-    quotient_grows(c.min(), d.max(), c.max(), d.min())
     if b.min() == 0 {
       between_is_monotone(0, low, high, a.max())
     } else {
-      quotient_grows(a.min(), b.max(), c.min(), d.max())
-      quotient_grows(c.max(), d.min(), a.max(), b.min())
       between_is_monotone(a.min() / b.max(), low, high, a.max() / b.min())
     }
   }
@@ -351,7 +339,6 @@ proof fn remainder_is_monotone(a: Known, b: Known, c: Known, d: Known) {
     a_true_fact_covers_the_word(remainder(a, b), c.ones % d.ones)
   } else {
     between_is_monotone(0, 0, largest_remainder(c, d), most)
-    low_bits_grow(b.max().trailing_zeros(), d.max().trailing_zeros())
     ends_are_monotone(
       a,
       c,

@@ -9,7 +9,6 @@ pub proof fn extraction_is_monotone(field: Field, a: Known, c: Known) {
   spec (up, down) = (64 - Int(field.offset) - field.length, 64 - Int(field.length))
   moves_keep_subsets(a.zeros, c.zeros, up, down)
   moves_keep_subsets(a.ones, c.ones, up, down)
-  moves_keep_subsets(~c.repeats, ~a.repeats, up, down)
   spec (loose, tight) = (bare_field(a, up, down), bare_field(c, up, down))
   complements_swap((~c.repeats <<% up) >> down, (~a.repeats <<% up) >> down)
   within_is_monotone(low_bits(field.extent), loose, tight)
@@ -80,10 +79,6 @@ spec fn shifted_operand(operator: Operator, width: Width, known: Known) -> Known
 proof fn extension_is_monotone(width: Width, a: Known, c: Known) {
   require a.covers(c)
   claim a.sign_extend(width.bits).covers(c.sign_extend(width.bits))
-
-  spec by = 64 - width.bits
-  shift_by_is_monotone(:left, a, c, by)
-  shift_by_is_monotone(:right_signed, a.shift_left(by), c.shift_left(by), by)
 }
 
 // The rules for a known amount give just what the barrel shifter would.
@@ -229,11 +224,9 @@ proof fn a_stage_covers_both(
   }
 
   shift_by_is_monotone(direction, merged, a, rest)
-  shift_by_is_monotone(direction, merged, shift_by(direction, a, by), rest)
   shifts_add_up(direction, a, by, rest)
   shifts_add_up(direction, a, rest, by)
   if shift_by(direction, a, rest).covers(c) {
-    shift_by_is_monotone(direction, shift_by(direction, a, rest), c, by)
     a_cover_of_both_covers_their_merge(loose, c, shift_by(direction, c, by))
   }
 }
@@ -257,7 +250,6 @@ proof fn shift_by_is_monotone(direction: Direction, a: Known, c: Known, by: Posi
       shift_by(direction, c, by - 1),
     )
     shifts_add_up(direction, a, by - 1, 1)
-    shifts_add_up(direction, c, by - 1, 1)
   }
 }
 

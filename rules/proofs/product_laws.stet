@@ -10,7 +10,6 @@ proof fn product_needs_suffice(width: Width, o: Operands, new: Change) {
   spec count = wanted.bit_width()
   if (o.x ^ new.x) & low_bits(count) == 0 and (o.y ^ new.y) & low_bits(count) == 0 {
     masked_words_agree(o.x, new.x, width.mask, low_bits(count))
-    masked_words_agree(o.y, new.y, width.mask, low_bits(count))
     spec (x, y, new_x, new_y) =
       (o.x & width.mask, o.y & width.mask, new.x & width.mask, new.y & width.mask)
     product_needs_only_low_bits(x, y, new_x, new_y, count)
@@ -52,7 +51,6 @@ proof fn factor_acts_as_one(width: Width, a: Known, b: Known, x: u64, y: u64, ne
   product_needs_only_low_bits(x & width.mask, y & width.mask, x & width.mask, 1, count)
   wanted_bits_are_low(width.mask, (x & width.mask) *% (y & width.mask), x & width.mask, needed)
   cleared_bits_were_zeros(width, a, x, needed)
-  agreement_chains(Operator.multiply.apply(width, x, y), x & width.mask, x, needed)
 }
 
 proof fn low_bits_are_one(known: Known, word: u64, width: Width, count: BitCount) {
@@ -69,18 +67,13 @@ proof fn product_narrows(width: Width, o: Operands, needed: u64, zeros: u64) {
   claim can_narrow(:multiply, width, o, needed, zeros)
 
   spec narrower = narrowest_width(:multiply, width, o.a, o.b, needed & ~zeros)
-  both_fit(width, needed & ~zeros, 0)
   factors_need_no_mask(width, o.x, o.y)
-  factors_need_no_mask(narrower, o.x, o.y)
   masks_nest(width, narrower, o.x *% o.y)
-  result_fits_width(:multiply, width, o.x, o.y)
   only_zeros_are_cleared(width, narrower, Operator.multiply.apply(width, o.x, o.y), needed, zeros)
 }
 
 proof fn factors_need_no_mask(width: Width, x: u64, y: u64) {
   claim Operator.multiply.apply(width, x, y) == (x *% y) & width.mask
-
-  prove low_bits(width.bits) == width.mask
 
   product_needs_only_low_bits(x & width.mask, y & width.mask, x, y, width.bits)
 }

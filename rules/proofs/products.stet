@@ -7,10 +7,7 @@ pub proof fn product_is_right(width: Width, a: Known, b: Known, x: u64, y: u64) 
   claim known_result(:multiply, width, a, b).admits(Operator.multiply.apply(width, x, y))
 
   spec (left, right) = (a.truncate(width.bits), b.truncate(width.bits))
-  truncation_is_right(width, a, x)
-  truncation_is_right(width, b, y)
   whole_product_is_right(width, left, right, x & width.mask, y & width.mask)
-  truncation_is_right(width, product(left, right, width), (x & width.mask) *% (y & width.mask))
 }
 
 spec fn settled_count(a: Known, b: Known) -> BitCount {
@@ -38,7 +35,6 @@ proof fn whole_product_is_right(width: Width, a: Known, b: Known, x: u64, y: u64
   low_product_is_right(a, b, x, y)
   high_product_is_right(a, b, x, y)
   signed_size_is_right(width, a, x)
-  signed_size_is_right(width, b, y)
   signed_sizes_add_up(width, x, y, a.signed_size(width), b.signed_size(width))
   three_parts_are_right(
     x *% y,
@@ -59,7 +55,6 @@ proof fn high_product_is_right(a: Known, b: Known, x: u64, y: u64) {
   claim (x *% y) & high_zeros(a, b) == 0
 
   word_is_in_range(a, x)
-  word_is_in_range(b, y)
   product_grows(x, y, a.max(), b.max())
   if a.max().checked_mul(b.max()) is some(most) { between_is_right(0, most, x *% y) }
 }
@@ -94,20 +89,7 @@ proof fn zeros_add_up(x: u64, y: u64, left: BitCount, right: BitCount, count: Bi
 
   low_bits_are_a_remainder(x, left)
   low_bits_are_a_remainder(y, right)
-  shift_of_sum(left, right)
   shift_of_sum(count, left + right - count)
-  factors_multiply(x, y, 1 << left, 1 << right, 1 << count, 1 << (left + right - count))
-}
-
-proof fn factors_multiply(x: Int, y: Int, left: Int, right: Int, modulus: Int, rest: Int) {
-  require x >= 0, y >= 0, left > 0, right > 0, modulus > 0
-  require x % left == 0, y % right == 0, left * right == modulus * rest
-  claim x * y % modulus == 0
-
-  prove x * y == x / left * (y / right) * (left * right)
-  prove x * y == x / left * (y / right) * rest * modulus
-
-  multiples_drop_out(0, x / left * (y / right) * rest, modulus)
 }
 
 proof fn terms_drop_out(
@@ -123,19 +105,13 @@ proof fn terms_drop_out(
   require x == least_x + more_x, y == least_y + more_y
   require more_x * y % modulus == 0, more_y * least_x % modulus == 0
   claim x * y % modulus == least_x * least_y % modulus
-
-  spec times = more_x * y / modulus + more_y * least_x / modulus
-  prove x * y == least_x * least_y + times * modulus
-  multiples_drop_out(least_x * least_y, times, modulus)
 }
 
 proof fn low_product_is_a_remainder(x: u64, y: u64, count: BitCount) {
   claim (x *% y) & low_bits(count) == Int(x) * Int(y) % (1 << count)
 
   low_bits_are_a_remainder(x *% y, count)
-  prove x *% y == Int(x) * Int(y) % (1 << 64)
-  prove (1 << 64) % (1 << count) == 0 by { cases count }
-  remainder_by_a_factor(Int(x) * Int(y), 1 << 64, 1 << count)
+  prove (1 << 64) % (1 << count) == 0
 }
 
 pub proof fn product_needs_only_low_bits(x: u64, y: u64, new_x: u64, new_y: u64, count: BitCount) {
@@ -154,16 +130,6 @@ proof fn factors_reduce(x: u64, y: u64, count: BitCount) {
   low_product_is_a_remainder(x, y, count)
   low_bits_are_a_remainder(x, count)
   low_bits_are_a_remainder(y, count)
-  remainders_multiply(x, y, 1 << count)
-}
-
-proof fn remainders_multiply(x: Int, y: Int, modulus: Int) {
-  require x >= 0, y >= 0, modulus > 0
-  claim x * y % modulus == x % modulus * (y % modulus) % modulus
-
-  spec times = x / modulus * y + x % modulus * (y / modulus)
-  prove x * y == x % modulus * (y % modulus) + times * modulus
-  multiples_drop_out(x % modulus * (y % modulus), times, modulus)
 }
 
 // Whether a word, read as a signed number of this width, fits in `size` bits.
@@ -179,8 +145,6 @@ proof fn signed_size_is_right(width: Width, known: Known, word: u64) {
 
   prove 0 < known.signed_size(width) <= width.bits by bits
   prove (word ^ (word <<% 1)) & (width.mask & ~low_bits(known.signed_size(width))) == 0 by bits
-
-  fitting_is_repeating(width, word, known.signed_size(width))
 }
 
 proof fn fitting_is_repeating(width: Width, word: u64, size: BitCount) {
@@ -194,10 +158,8 @@ proof fn signed_sizes_add_up(width: Width, x: u64, y: u64, left: BitCount, right
   claim ((x *% y) ^ ((x *% y) <<% 1)) & sign_repeats(width, left, right) == 0
 
   if left + right < width.bits {
-    prove low_bits(width.bits) == width.mask
     factors_reduce(x, y, width.bits)
     shift_of_sum(left - 1, right - 1)
-    shift_of_sum(left + right - 2, 1)
     small_product(
       x & width.mask,
       y & width.mask,
@@ -205,16 +167,8 @@ proof fn signed_sizes_add_up(width: Width, x: u64, y: u64, left: BitCount, right
       1 << (right - 1),
       1 << width.bits,
     )
-    prove fits_signed(width, x *% y, left + right)
     fitting_is_repeating(width, x *% y, left + right)
-  } else {
-    no_sign_repeats(width, left, right)
   }
-}
-
-proof fn no_sign_repeats(width: Width, left: BitCount, right: BitCount) {
-  require left + right >= width.bits
-  claim sign_repeats(width, left, right) == 0 by bits
 }
 
 // Numbers that are close to a multiple of the modulus have a product that's close to one too.
@@ -232,19 +186,9 @@ proof fn small_product(x: Int, y: Int, left: Int, right: Int, modulus: Int) {
 proof fn signed_product_is_bounded(x: Int, y: Int, left: Int, right: Int) {
   require -left <= x <= left, -right <= y <= right
   claim -(left * right) <= x * y <= left * right
-
-  product_grows(max(x, -x), max(y, -y), left, right)
 }
 
 proof fn near_a_multiple(n: Int, offset: Int, times: Int, limit: Int, modulus: Int) {
   require n >= 0, modulus > 0, n == offset + times * modulus, -limit <= offset <= limit
   claim n % modulus <= limit or n % modulus >= modulus - limit
-
-  if limit < modulus {
-    if offset >= 0 {
-      division_is_unique(n, modulus, times, offset)
-    } else {
-      division_is_unique(n, modulus, times - 1, offset + modulus)
-    }
-  }
 }

@@ -14,11 +14,9 @@ proof fn shift_needs_suffice(operator: Operator, width: Width, o: Operands, new:
   spec needs = operand_needs(operator, width, o.a, o.b, new.needed)
   spec (before, after) = (operator.apply(width, o.x, o.y), operator.apply(width, new.x, new.y))
   result_fits_width(operator, width, o.x, o.y)
-  result_fits_width(operator, width, new.x, new.y)
   only_wanted_bits_differ(width, before, after, new.needed)
   if wanted != 0 and (o.x ^ new.x) & needs.left == 0 and (o.y ^ new.y) & needs.right == 0 {
     shifted_needs_suffice(operator, width, o.b, wanted, o.x, new.x, o.y)
-    prove needs.right == u64(width.bits - 1)
     only_the_amount_counts(operator, width, new.x, o.y, new.y)
   }
 }
@@ -44,7 +42,6 @@ proof fn shift_can_be_deleted(operator: Operator, width: Width, o: Operands, nee
   claim can_delete(operator, width, o, needed)
 
   if keeps_left(operator, width, o.a, o.b, needed) {
-    amount_is_at_most(width, o.b, o.y)
     shift_by_zero(operator, width, o.x, o.y)
     cleared_bits_were_zeros(width, o.a, o.x, needed)
   }
@@ -90,8 +87,6 @@ proof fn shift_narrows(operator: Operator, width: Width, o: Operands, needed: u6
       sources_are_kept(width, narrower, o.a, o.x, sources)
       shifted_needs_suffice(:shift_right, width, o.b, live, o.x, low_part, o.y)
       right_shift_narrows(width, narrower, o.x, by)
-      prove Operator.shift_right.apply(narrower, o.x, o.y)
-        == Operator.shift_right.apply(width, low_part, o.y)
       zeros_stay(answer, Operator.shift_right.apply(narrower, o.x, o.y), needed, zeros)
     }
     else => {
@@ -111,15 +106,7 @@ proof fn amount_fits(width: Width, narrower: Width, others: u64, known: Known, y
   claim others & width.mask & ~narrower.mask == 0
   claim shift_amount(narrower, y) == shift_amount(width, y)
 
-  spec farthest = u64(1) << shift_amount(width, known.max())
-  both_fit(width, others, farthest)
-  bit_fits(width, narrower, shift_amount(width, known.max()))
   amount_is_unchanged(width, narrower, known.zeros, y)
-}
-
-proof fn bit_fits(width: Width, narrower: Width, at: Position) {
-  require at < width.bits, (u64(1) << at) & width.mask & ~narrower.mask == 0
-  claim at < narrower.bits by bits
 }
 
 proof fn both_fit(width: Width, first: u64, second: u64) {
@@ -184,12 +171,6 @@ proof fn signed_shift_narrows(width: Width, narrower: Width, x: u64, y: u64) {
   require sign_extend(x & narrower.mask, narrower.bits) == sign_extend(x & width.mask, width.bits)
   claim Operator.shift_right_signed.apply(narrower, x, y)
     == Operator.shift_right_signed.apply(width, x, y) & narrower.mask
-
-  masks_nest(
-    width,
-    narrower,
-    shift_signed(sign_extend(x & width.mask, width.bits), shift_amount(width, y)),
-  )
 }
 
 proof fn masks_nest(width: Width, narrower: Width, word: u64) {
@@ -208,8 +189,6 @@ proof fn shift_drops_its_sign(width: Width, o: Operands, needed: u64) {
   amount_is_at_most(width, o.b, o.y)
   sign_fills_the_top(width, o.x, by)
   copies_are_unneeded(width, o.a.zeros, o.x, by, shift_amount(width, o.b.max()), needed)
-  right_shift_fits(width, o.x, by)
-  extra_bits_are_unneeded((o.x & width.mask) >> by, sign_copies(width, o.x, by), needed)
 }
 
 proof fn copies_are_unneeded(
@@ -223,13 +202,4 @@ proof fn copies_are_unneeded(
   require x & zeros == 0, by <= most
   require zeros & width.sign_bit() != 0 or needed & (width.mask & ~(width.mask >> most)) == 0
   claim sign_copies(width, x, by) & needed == 0 by bits
-}
-
-proof fn right_shift_fits(width: Width, x: u64, by: Position) {
-  claim ((x & width.mask) >> by) & width.mask == (x & width.mask) >> by by bits
-}
-
-proof fn extra_bits_are_unneeded(word: u64, extra: u64, needed: u64) {
-  require extra & needed == 0
-  claim (word ^ (word | extra)) & needed == 0
 }

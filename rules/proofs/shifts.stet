@@ -30,11 +30,6 @@ proof fn moves_add_up(direction: Direction, word: u64, by: Position, stage: Stag
     == moved(direction, word, by + (1 << stage)) by bits
 }
 
-proof fn shift_by_is_right(direction: Direction, known: Known, word: u64, by: Position) {
-  require known.admits(word)
-  claim shift_by(direction, known, by).admits(moved(direction, word, by))
-}
-
 proof fn stages_are_right(
   direction: Direction,
   first: Known,
@@ -49,14 +44,10 @@ proof fn stages_are_right(
 
   if stages > 0 {
     spec stage = stages - 1
-    spec known = after_stages(direction, first, doubtful, stage)
     spec by = applied(amount, doubtful, stage)
     stages_are_right(direction, first, word, amount, doubtful, stage)
     one_more_stage(amount, doubtful, stage)
-    if applied(amount, doubtful, stages) != by {
-      shift_by_is_right(direction, known, moved(direction, word, by), 1 << stage)
-      moves_add_up(direction, word, by, stage)
-    }
+    if applied(amount, doubtful, stages) != by { moves_add_up(direction, word, by, stage) }
   }
 }
 
@@ -67,7 +58,6 @@ proof fn barrel_is_right(direction: Direction, width: Width, a: Known, b: Known,
   spec (amount, least) = (shift_amount(width, y), shift_amount(width, b.min()))
   spec doubtful = shift_amount(width, ~b.mask())
   stages_cover_the_amount(width, b, y)
-  shift_by_is_right(direction, a, x, least)
   stages_are_right(direction, shift_by(direction, a, least), x, amount, doubtful, 6)
 }
 
@@ -87,11 +77,6 @@ proof fn fixed_signed_is_right(width: Width, a: Known, x: u64, by: Position) {
   require a.admits(x), by < width.bits
   claim a.extended(by, width.bits - by, width.mask)
     .admits(shift_signed(sign_extend(x & width.mask, width.bits), by) & width.mask) by bits
-}
-
-proof fn truncation_is_right(width: Width, known: Known, word: u64) {
-  require known.admits(word)
-  claim known.truncate(width.bits).admits(word & width.mask) by bits
 }
 
 pub proof fn shift_is_right(operator: Operator, width: Width, a: Known, b: Known, x: u64, y: u64) {
@@ -140,15 +125,10 @@ proof fn any_shift_is_right(operator: Operator, width: Width, a: Known, b: Known
   }
 
   spec word = if is_signed { sign_extend(x & width.mask, width.bits) } else { x & width.mask }
-  spec whole = shift(direction, known, b.truncate(width.bits), width)
   spec answer = moved(direction, word, shift_amount(width, y & width.mask))
   prove operator.apply(width, x, y) == answer & width.mask by {
     prove shift_amount(width, y & width.mask) == shift_amount(width, y) by bits
   }
 
-  prove uncommon_result(operator, width, a, b) == whole.truncate(width.bits)
-  truncation_is_right(width, a, x)
-  truncation_is_right(width, b, y)
   barrel_is_right(direction, width, known, b.truncate(width.bits), word, y & width.mask)
-  truncation_is_right(width, whole, answer)
 }
