@@ -129,24 +129,13 @@ inline fn Chooser.choose(edit self, function: Function, at: Size, turn: Turn) {
       else => @choose_binary(at, operator, width, a, b, turn)
     }
     :extract(field, a) => @choose_extraction(at, field, a, turn)
-    :load(_, address) => if not @becomes_constant(at) {
-      @keep(at, width_holding(@live(at)))
-      @demand.add(address, all_bits, turn)
-    }
+    :load(_, address) => @choose_load(at, address, turn)
     :phi(phi) => if not @becomes_constant(at) {
       @fates[at] = :kept
       @demand.add_to_inputs(at, function.inputs(phi), turn)
     }
     :move(a) => if not @becomes_constant(at) { @replace(at, :left, a, turn) }
-    :select(condition, a, b) => {
-      if @becomes_constant(at) { return }
-      if @known[Int(condition)].min() != 0 { return @replace(at, :left, a, turn) }
-      if @known[Int(condition)].max() == 0 { return @replace(at, :right, b, turn) }
-      @fates[at] = :kept
-      @demand.add(condition, all_bits, turn)
-      @demand.add(a, @needed(at), turn)
-      @demand.add(b, @needed(at), turn)
-    }
+    :select(condition, a, b) => @choose_select(at, condition, a, b, turn)
   }
 
   prove if is_computation(instruction) { @follows_the_rules(at, needed) }
@@ -197,6 +186,39 @@ inline fn Chooser.choose_extraction(edit self, at: Size, field: Field, a: Value,
   proof the_plan_holds_the_field(field, @live(at))
   @keep(at, width_holding(low_bits(narrower.extent)), not narrower.is_signed())
   @demand.add(a, field_needs(narrower, @needed(at)), turn)
+}
+
+inline fn Chooser.choose_load(edit self, at: Size, address: Value, turn: Turn) {
+  claim @has_only_planned(old self, at)
+  claim if @code.get(at) is some(:load(_, operand)) and operand == address {
+    @follows_the_rules(at, old @demand.needed[at]) and @has_listed_the_move(old self, at)
+  }
+
+  if @becomes_constant(at) { return }
+  @keep(at, width_holding(@live(at)))
+  @demand.add(address, all_bits, turn)
+}
+
+inline fn Chooser.choose_select(
+  edit self,
+  at: Size,
+  condition: Value,
+  a: Value,
+  b: Value,
+  turn: Turn,
+) {
+  claim @has_only_planned(old self, at)
+  claim if @code.get(at) == :select(condition, a, b) {
+    @follows_the_rules(at, old @demand.needed[at]) and @has_listed_the_move(old self, at)
+  }
+
+  if @becomes_constant(at) { return }
+  if @known[Int(condition)].min() != 0 { return @replace(at, :left, a, turn) }
+  if @known[Int(condition)].max() == 0 { return @replace(at, :right, b, turn) }
+  @fates[at] = :kept
+  @demand.add(condition, all_bits, turn)
+  @demand.add(a, @needed(at), turn)
+  @demand.add(b, @needed(at), turn)
 }
 
 inline fn Chooser.needed(self, at: Size) -> u64 { @demand.needed[at] }
