@@ -11,10 +11,11 @@
 4. An operation is removed or narrowed only if that can't affect a needed bit.
 5. Optimizing never leaves me with more instructions, or with a function that isn't well formed.
 6. A very large function stays cheap: a few words for each value, and time about in proportion to its size, whatever its shape.
+7. No text and no well-formed function makes the package panic or hang while it's read, analyzed, optimized or written.
 
 ## Other rules
 - The optimizer keeps every parameter, block, jump, branch and store, even a branch whose condition is known. It learns nothing from a branch's condition or from what was stored.
 - It makes two rounds and then stops, to keep its time linear. Optimizing again can find a little more.
 - Optimizing renumbers the values, but keeps their names. An Analysis only describes the function that it was made from.
 - A block that can't be reached is allowed, and its operands needn't be computed on every path to it.
-- A value's number has 32 bits, so a function has at most 2^32 instructions, counting constants and labels. A Builder panics after that.
+- A value's number has 32 bits, so a function has at most 2^32 instructions, counting constants and labels. A Builder panics after that. `parse` refuses a line that could pass that limit, or the same one on blocks or on phis' inputs.
