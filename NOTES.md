@@ -10,7 +10,7 @@
 3. A bit that's called unneeded can be changed without changing anything that's stored or returned.
 4. An operation is removed or narrowed only if that can't affect a needed bit.
 5. Optimizing never leaves me with more instructions, or with a function that isn't well formed.
-6. A very large function stays cheap: a few words for each value, and time about in proportion to its size, whatever its shape.
+6. A very large function stays cheap: a few words for each value, and time about in proportion to its size, whatever its shape. A run takes that, plus time for each instruction that it executes.
 7. No text and no well-formed function makes the package panic or hang while it's read, analyzed, optimized or written.
 
 ## Other rules

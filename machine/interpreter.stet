@@ -71,29 +71,47 @@ pub fn run_with(
 
     if max_jumps is some(limit) and jumps == limit { fail :too_many_jumps }
     jumps += 1
-    frame.set_phis(function, block, next, intercept)
+    frame.set_phis(block, next, intercept)
     block = next
   }
 }
 
-type Frame { words: List<u64>, labels: List<Int> }
+data Transfer { phi: Value, source: Value }
+
+// The code is sorted out once, so that a jump costs no more than what it executes.
+type Frame {
+  words: List<u64>,
+  steps: List<Value> = [],  // All but the presets, labels and phis.
+  starts: List<Size>,       // Each block's first step.
+
+  // What a jump from the first block to the second gives to its phis.
+  transfers: Map<(Block, Block), List<Transfer>> = Map(),
+}
 
 fn Frame.new(function: Function, arguments: [u64]) -> Frame {
-  var words = List.filled(function.code.size, u64(0)), labels = List.filled(function.block_count, 0)
-  var taken = 0
+  var frame = Frame {
+    words: List.filled(function.code.size, u64(0)),
+    starts: List.filled(function.block_count, 0),
+  }
+
+  var taken = 0, block = entry
   for at, instruction in function.code {
     match instruction {
       :parameter => {
-        words[at] = arguments[taken]
+        frame.words[at] = arguments[taken]
         taken += 1
       }
-      :constant(number) => words[at] = number
-      :label(block) => labels[Int(block)] = at
-      else => {}
+      :constant(number) => frame.words[at] = number
+      :label(next) => (block, frame.starts[Int(next)]) = (next, frame.steps.size)
+      :phi(phi) => for input in function.inputs(phi) {
+        transfer = Transfer { phi: Value(at), source: input.value }
+        frame.transfers.get_or_insert((input.from, block), []).push(transfer)
+      }
+      else => frame.steps.push(Value(at))
     }
   }
 
-  Frame { words, labels }
+  frame
 }
 
 fn Frame.word(self, value: Value) -> u64 { @words[Int(value)] }
@@ -106,9 +124,10 @@ fn Frame.run_body(
   edit memory: Memory,
   intercept: fn(Value, u64) -> u64,
 ) -> Int {
-  for at in @labels[Int(block)]..function.code.size {
+  for step in @steps[@starts[Int(block)]..] {
+    at = Int(step)
     word = match function.code[at] {
-      :parameter | :constant(_) | :label(_) | :phi(_) => continue
+      :parameter | :constant(_) | :label(_) | :phi(_) => panic("these aren't steps")
       :move(a) => @word(a)
       :binary(operator, width, a, b) => operator.apply(width, @word(a), @word(b))
       :extract(field, a) => field.extract(@word(a))
@@ -121,28 +140,15 @@ fn Frame.run_body(
       :jump(_) | :branch(_, _, _) | :ret(_) => return at
     }
 
-    @words[at] = intercept(Value(at), word)
+    @words[at] = intercept(step, word)
   }
 
   panic("every block has an end")
 }
 
 // A block's phis all read their inputs before any of them is written.
-fn Frame.set_phis(
-  edit self,
-  function: Function,
-  from: Block,
-  to: Block,
-  intercept: fn(Value, u64) -> u64,
-) {
-  var updates = List<(Int, u64)>()
-  for at in @labels[Int(to)] + 1..function.code.size {
-    if function.code[at].is_preset() { continue }
-    :phi(phi) = function.code[at] else break
-    input = function.inputs(phi).first_where(each => each.from == from)
-      else panic("a phi has an input for each predecessor")
-    updates.push((at, @word(input.value)))
-  }
-
-  for (at, word) in updates { @words[at] = intercept(Value(at), word) }
+fn Frame.set_phis(edit self, from: Block, to: Block, intercept: fn(Value, u64) -> u64) {
+  transfers = @transfers.get((from, to)) else return  // The block has no phis.
+  updates = transfers.map(transfer => (transfer.phi, @word(transfer.source)))
+  for (phi, word) in updates { @words[Int(phi)] = intercept(phi, word) }
 }
