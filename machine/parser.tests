@@ -73,6 +73,10 @@ test "a field has to fit" {
   expect complaint_about("y = {field}").starts_with("line 3: a field has")
 }
 
+test "a field may be written in hexadecimal" {
+  expect complaint_about("y = uextract x, 0x10, 8") == "accepted"
+}
+
 test "a text is refused before it runs out of numbers" {
   (header, body) = each(
     ("a, b, c, d, e, f, g, h, i, j, k, l", "return 1"),
