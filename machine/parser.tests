@@ -77,6 +77,53 @@ test "a field may be written in hexadecimal" {
   expect complaint_about("y = uextract x, 0x10, 8") == "accepted"
 }
 
+// Each # is a place where a number can stand.
+const places_for_a_number: List<Text> = [
+  "y = move #",
+  "y = add.64 #, x",
+  "y = shl.8 x, #",
+  "y = select x, x, #",
+  "y = load.8 #",
+  "y = uextract #, 0, 8",
+  "y = uextract x, #, 8",
+  "y = uextract x, 8, #",
+  "y = sextract.32 x, #, 8",
+  "y = sextract.32 x, 8, #",
+  "store.8 x, #",
+  "branch #, next, next\nnext:",
+  "jump next\nnext:\ny = phi entry: #",
+  "return #\nnext:",
+]
+
+fn reading_of(place: Str, number: Str) -> Text {
+  function = parse("function(x)\nentry:\n{place.replace("#", number)}\nreturn x") catch e {
+    return "{e}"
+  }
+
+  function.text()
+}
+
+test "a number means the same however it's spelled, wherever it stands" (word: u64) {
+  for number in [word, word % 70] {
+    var spellings: List<Text> = [
+      "00{number}",
+      "0x{number.hex(1)}",
+      "0x{number.hex(16).upper_ascii()}",
+    ]
+    if number == 0 or number >= 1 << 63 { spellings.push("-{u64(0) -% number}") }
+    for place in places_for_a_number {
+      for spelling in spellings {
+        expect reading_of(place, spelling) == reading_of(place, "{number}")
+      }
+    }
+  }
+}
+
+test "what isn't a number is named in the reason, wherever it stands" {
+  bad = each("0x", "0xg", "1x", "1.5", "+1", "--1", "nothing", "18446744073709551616")
+  for place in places_for_a_number { expect reading_of(place, bad).contains("`{bad}`") }
+}
+
 test "a text is refused before it runs out of numbers" {
   (header, body) = each(
     ("a, b, c, d, e, f, g, h, i, j, k, l", "return 1"),
