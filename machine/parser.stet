@@ -252,13 +252,12 @@ fn Parser.read_inputs(edit self, text: Str, phi: PendingPhi, edit inputs: List<I
 }
 
 fn Parser.field(self, offset_text: Str, length_text: Str, signed_width: Width?) -> Field {
-  if offset_text.to_int() is some(offset)
-      and length_text.to_int() is some(length)
-      and fitting_field(offset, length, signed_width) is some(field) {
-    return field
-  }
+  fitting_field(@bit_count(offset_text), @bit_count(length_text), signed_width)
+    else fail @error("a field has at least one bit, and fits in its operand and its result")
+}
 
-  fail @error("a field has at least one bit, and fits in its operand and its result")
+fn Parser.bit_count(self, text: Str) -> Int {
+  Int.wrap(parse_number(text) else fail @error("`{text}` isn't a 64-bit number"))
 }
 
 fn fitting_field(offset: Int, length: Int, signed_width: Width?) -> Field? {

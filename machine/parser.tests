@@ -69,7 +69,14 @@ test "a zero byte isn't ignored after a mnemonic" {
 }
 
 test "a field has to fit" {
-  field = each("uextract x, 60, 5", "uextract x, 0, 0", "uextract x, -1, 4", "sextract.8 x, 0, 9")
+  field = each(
+    "uextract x, 60, 5",
+    "uextract x, 0x7fffffffffffffff, 1",
+    "uextract x, 1, 0x8000000000000000",
+    "uextract x, 0, 0",
+    "uextract x, -1, 4",
+    "sextract.8 x, 0, 9",
+  )
   expect complaint_about("y = {field}").starts_with("line 3: a field has")
 }
 

@@ -153,15 +153,17 @@ fn Parser.read_inputs(edit self, phi: PendingPhi) {
 }
 
 fn Parser.field(self, offset_text: Str, length_text: Str, signed_width: Width?) -> Field {
-  if offset_text.to_int() is some(offset)
-      and length_text.to_int() is some(length)
-      and 1 <= length <= 64
-      and 0 <= offset <= 64 - length {
+  (offset, length) = (@bit_count(offset_text), @bit_count(length_text))
+  if 1 <= length <= 64 and 0 <= offset <= 64 - length {
     width = signed_width else return Field.unsigned(offset, length)
     if length <= width.bits { return Field.signed(offset, length, width) }
   }
 
   fail @error("a field has at least one bit, and fits in its operand and its result")
+}
+
+fn Parser.bit_count(self, text: Str) -> Int {
+  Int.wrap(parse_number(text) else fail @error("`{text}` isn't a 64-bit number"))
 }
 
 fn Parser.operand(edit self, text: Str) -> Value {
