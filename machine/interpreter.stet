@@ -50,7 +50,7 @@ pub fn run(
   run_with(function, arguments, edit memory, max_jumps, (_, word) => word)
 }
 
-// Passes each word that's computed through `intercept`, so that a test can watch or change it.
+// Passes each value's word through `intercept`, so that a test can watch or change it.
 pub fn run_with(
   function: Function,
   arguments: [u64],
@@ -59,7 +59,7 @@ pub fn run_with(
   intercept: fn(Value, u64) -> u64,
 ) -> u64 fails RunError {
   if arguments.size != function.parameter_count() { fail :wrong_argument_count }
-  var frame = Frame.new(function, arguments), block = entry, jumps = 0
+  var frame = Frame.new(function, arguments, intercept), block = entry, jumps = 0
   loop {
     end = frame.run_body(function, block, edit memory, intercept)
     next = match function.code[end] {
@@ -88,7 +88,7 @@ type Frame {
   transfers: Map<(Block, Block), List<Transfer>> = Map(),
 }
 
-fn Frame.new(function: Function, arguments: [u64]) -> Frame {
+fn Frame.new(function: Function, arguments: [u64], intercept: fn(Value, u64) -> u64) -> Frame {
   var frame = Frame {
     words: List.filled(function.code.size, u64(0)),
     starts: List.filled(function.block_count, 0),
@@ -98,10 +98,10 @@ fn Frame.new(function: Function, arguments: [u64]) -> Frame {
   for at, instruction in function.code {
     match instruction {
       :parameter => {
-        frame.words[at] = arguments[taken]
+        frame.words[at] = intercept(Value(at), arguments[taken])
         taken += 1
       }
-      :constant(number) => frame.words[at] = number
+      :constant(number) => frame.words[at] = intercept(Value(at), number)
       :label(next) => (block, frame.starts[Int(next)]) = (next, frame.steps.size)
       :phi(phi) => for input in function.inputs(phi) {
         transfer = Transfer { phi: Value(at), source: input.value }
