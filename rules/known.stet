@@ -79,6 +79,21 @@ pub fn Known.merge(self, other: Known) -> Known {
   Known { zeros: @zeros & other.zeros, ones: @ones & other.ones, repeats: @repeats & other.repeats }
 }
 
+// What's known of a value that both facts are true of. It's `unreached` if they disagree on a bit.
+pub inline fn Known.refine(self, other: Known) -> Known {
+  claim every word: u64 {
+    result.admits(word) == (@admits(word) and other.admits(word))
+  }
+
+  both = from_masks(@zeros | other.zeros, @ones | other.ones, @repeats | other.repeats)
+  if both.is_unreached() { unreached } else { both }
+}
+
+// What the fact says of some of the bits, whatever the others are.
+internal inline fn Known.only(self, bits: u64) -> Known {
+  Known { zeros: @zeros & bits, ones: @ones & bits, repeats: @repeats & bits & ((bits <<% 1) | 1) }
+}
+
 // How many bits the value takes, with its sign, when it's read as a signed number of this width.
 internal fn Known.signed_size(self, width: Width) -> BitCount {
   ((~@repeats & width.mask) | 1).bit_width()
