@@ -2,7 +2,7 @@
 
 import graph { Graph }
 
-import ./ssa { Block, Function, Instruction, entry }
+import ./ssa { Block, Function, Inputs, Instruction, entry }
 
 // The blocks that a block may go on to. A jump only has a `yes`, and so does a branch that names
 // one block twice.
@@ -15,6 +15,8 @@ pub fn Route.of(end: Instruction) -> Route {
     else => Route {}
   }
 }
+
+pub fn Route.is_fork(self) -> Bool { @yes is not none and @no is not none }
 
 pub inline fn Route.each_target(self, visit: fn(Block)) {
   if @yes is some(target) { visit(target) }
@@ -29,11 +31,22 @@ pub data Place {
   label: u32 = 0,  // The positions of the block's first and last instructions.
   end: u32 = 0,
   route: Route = Route {},
+  is_reached: Bool = false,
   rank: u32 = 0,       // Its position in `order`.
   last_rank: u32 = 0,  // That of the last block that it dominates.
 }
 
 pub fn Place.dominates(self, other: Place) -> Bool { @rank <= other.rank <= @last_rank }
+
+pub fn Place.leads_to(self, block: Block) -> Bool {
+  @is_reached and (@route.yes == block or @route.no == block)
+}
+
+pub inline fn Place.each_phi(self, code: [Instruction], visit: fn(Size, Inputs)) {
+  for at in Int(@label) + 1..@end {
+    if code[at] is :phi(phi) { visit(at, phi) } else if not code[at].is_preset() { return }
+  }
+}
 
 pub fn Flow.of(function: Function) -> Flow {
   var places = List.filled(function.block_count, Place {}), block = entry, label = u32(0)
@@ -69,6 +82,7 @@ fn ranked(take places: List<Place>) -> Flow {
     }
 
     (places[block].rank, places[block].last_rank, order[rank]) = (rank, rank, Block(block))
+    places[block].is_reached = true
   }
 
   Flow { places, order }

@@ -192,7 +192,7 @@ inline fn Printer.block(edit self, function: Function, block: Block) {
   proved require @at <= buffer_size - operand_room - 8
   claim @at <= max(old @at, buffer_size - line_room) + operand_room
 
-  @name(function.names.blocks, 'b', u32(block))
+  @name(function.names.blocks, 'b', u32(function.block_origin(block)))
 }
 
 // What has no name is called by a letter and its number.

@@ -73,7 +73,8 @@ pub type Function {
   pub readonly block_count: Size,
   parameters: Size,
   incoming: List<Incoming>,
-  origins: List<Value>,  // It's empty until the function has been optimized.
+  origins: List<Value>,             // It's empty until the function has been optimized.
+  block_origins: List<Block> = [],  // It's empty until the function has been pruned.
   internal names: Frozen<Names>,
 }
 
@@ -104,8 +105,21 @@ internal fn Function.with_code(
     parameters: @parameters,
     incoming,
     origins,
+    block_origins: @block_origins,
     names: @names,
   }
+}
+
+// A new version of this function, whose values have the same positions. Its blocks are the `kept`
+// ones of this one.
+internal fn Function.with_blocks(
+  self,
+  take code: List<Instruction>,
+  take incoming: List<Incoming>,
+  kept: [Block],
+) -> Function {
+  block_origins = kept.map(block => @block_origin(block))
+  Function { ..self, code, incoming, block_count: kept.size, block_origins }
 }
 
 // Lets a pass rewrite the code in place, and then give it to `with_code`.
@@ -142,13 +156,19 @@ pub fn Function.origin(self, value: Value) -> Value {
   if @origins.is_empty() { value } else { @origins[Int(value)] }
 }
 
+// The block that this one came from, in the function as it was first built or parsed.
+pub fn Function.block_origin(self, block: Block) -> Block {
+  if @block_origins.is_empty() { block } else { @block_origins[Int(block)] }
+}
+
 pub fn Function.value_name(self, value: Value) -> Text {
   origin = Int(@origin(value))
   @names.values.spell(origin) else "v{origin}"
 }
 
 pub fn Function.block_name(self, block: Block) -> Text {
-  @names.blocks.spell(Int(block)) else "b{Int(block)}"
+  origin = Int(@block_origin(block))
+  @names.blocks.spell(origin) else "b{origin}"
 }
 
 // Searches the whole function for the value that has a name.
@@ -159,6 +179,15 @@ pub fn Function.find(self, name: Str) -> Value? {
         and @value_name(Value(at)) == name {
       return Value(at)
     }
+  }
+
+  none
+}
+
+// Searches all the blocks for the one that has a name.
+pub fn Function.find_block(self, name: Str) -> Block? {
+  for block in 0..@block_count {
+    if @block_name(Block(block)) == name { return Block(block) }
   }
 
   none

@@ -12,7 +12,9 @@ import ./forward { find_known }
 import ./proofs/supplies { is_supplied, supplies_suffice }
 import ./runs { Run, Runs, computed, fits, has_needs, operands_fit, word_of }
 import ../machine/compact { Fate, Move, Plan, compacted, planned_extent, planned_operator }
+import ../machine/flow { Flow }
 import ../machine/operations { Field, Operator }
+import ../machine/prune { needs_pruning, pruned }
 import ../machine/ssa { Function, Instruction, Value }
 import ../machine/word { Width, all_bits, low_bits }
 import ../rules/known { Known }
@@ -23,12 +25,17 @@ import ../rules/redundancy { keeps_left, keeps_operand, keeps_right, restores_so
 import ../rules/results { known_load }
 
 pub fn simplify(take function: Function) -> Function {
+  flow = Flow.of(function)
+  if needs_pruning(function, flow) { function = pruned(function, flow) }
   plan = choose_all(function)
   compacted(function, plan)
 }
 
 pub fn simplify_and_combine(function: Function) -> Function {
-  combine(function, choose_all(function))
+  flow = Flow.of(function)
+  if not needs_pruning(function, flow) { return combine(function, choose_all(function)) }
+  smaller = pruned(function, flow)
+  combine(smaller, choose_all(smaller))
 }
 
 simd fn choose_all(function: Function) -> Plan {

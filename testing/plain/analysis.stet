@@ -3,14 +3,19 @@
 import graph { Graph }
 
 import ./rules { plain_extract, plain_result }
-import ../../machine/ssa { Function, Incoming, Inputs, Instruction, Value }
+import ../../machine/ssa { Block, Function, Incoming, Inputs, Instruction, Value }
 import ../../machine/word { all_bits }
 import ../../rules/known { Known, exactly, from_masks, unknown, unreached }
 import ../../rules/needs { field_needs, operand_needs }
 import ../../rules/results { known_choice }
 
 // All that a caller can see of a function, apart from its names.
-pub data Listing { code: List<Instruction>, incoming: List<Incoming>, origins: List<Value> }
+pub data Listing {
+  code: List<Instruction>,
+  incoming: List<Incoming>,
+  origins: List<Value>,
+  blocks: List<Block>,
+}
 
 pub fn Listing.of(function: Function) -> Listing {
   var incoming = List<Incoming>()
@@ -21,7 +26,8 @@ pub fn Listing.of(function: Function) -> Listing {
   }
 
   origins = List.filled_by(function.code.size, at => function.origin(Value(at)))
-  Listing { code: function.code, incoming, origins }
+  blocks = List.filled_by(function.block_count, block => function.block_origin(Block(block)))
+  Listing { code: function.code, incoming, origins, blocks }
 }
 
 pub fn Listing.inputs(self, phi: Inputs) -> [Incoming] {

@@ -1,8 +1,11 @@
 // The optimizer as it was before it was tuned, for the tests to compare with.
 
+import graph { Graph }
+
 import ./analysis { Listing, plain_known, plain_needed }
+import ./pruning { plain_prune, with_operands }
 import ../../machine/operations { Field, Operator }
-import ../../machine/ssa { Incoming, Inputs, Instruction, Value }
+import ../../machine/ssa { Block, Incoming, Inputs, Instruction, Value }
 import ../../machine/word { Width }
 import ../../rules/fields { as_field, through_field, through_operator }
 import ../../rules/known { Known }
@@ -11,7 +14,24 @@ import ../../rules/redundancy { keeps_left, keeps_operand, keeps_right, restores
 
 pub fn plain_optimize(listing: Listing) -> Listing { simplify(combine(simplify(listing))) }
 
-fn simplify(listing: Listing) -> Listing {
+// Each jump and side that a path leads to.
+fn paths(listing: Listing) -> Set<(Block, Block)> {
+  var edges = List<(Int, Int)>(), block = 0
+  for instruction in listing.code {
+    match instruction {
+      :label(next) => block = Int(next)
+      :jump(target) => edges.push((block, Int(target)))
+      :branch(_, yes, no) => edges.extend([(block, Int(yes)), (block, Int(no))])
+      else => {}
+    }
+  }
+
+  is_reached = (Graph.from_edges(listing.blocks.size, edges) else panic("no block")).reached([0])
+  Set.of(edges.filter(edge => is_reached[edge.0]).map(edge => (Block(edge.0), Block(edge.1))))
+}
+
+fn simplify(given: Listing) -> Listing {
+  listing = plain_prune(given, paths(given))
   known = plain_known(listing)
   var chosen = copy listing.code
   _ = plain_needed(listing, known, (at, needed) => {
@@ -113,7 +133,7 @@ fn compact(listing: Listing, replacements: [Instruction]) -> Listing {
   var output = Output { replacements, origins: listing.origins }
   for at, instruction in replacements {
     if instruction is :constant(_) { continue }
-    renumbered = output.renumber(instruction)
+    renumbered = with_operands(instruction, operand => output.position(operand))
     if renumbered is :move(source) {
       output.positions[at] = source
     } else {
@@ -130,13 +150,13 @@ fn compact(listing: Listing, replacements: [Instruction]) -> Listing {
     }
   }
 
-  output.listing
+  Listing { ..output.listing, blocks: listing.blocks }
 }
 
 type Output {
   replacements: [Instruction],
   origins: [Value],
-  listing: Listing = Listing { code: [], incoming: [], origins: [] },
+  listing: Listing = Listing { code: [], incoming: [], origins: [], blocks: [] },
   positions: Map<Int, Value> = Map(),
 }
 
@@ -150,18 +170,4 @@ fn Output.place(edit self, at: Int, instruction: Instruction) {
   @positions[at] = Value(@listing.code.size)
   @listing.code.push(instruction)
   @listing.origins.push(@origins[at])
-}
-
-fn Output.renumber(edit self, instruction: Instruction) -> Instruction {
-  match instruction {
-    :parameter | :constant(_) | :label(_) | :jump(_) | :phi(_) => instruction
-    :move(a) => :move(@position(a))
-    :binary(operator, width, a, b) => :binary(operator, width, @position(a), @position(b))
-    :extract(field, a) => :extract(field, @position(a))
-    :select(condition, a, b) => :select(@position(condition), @position(a), @position(b))
-    :load(width, address) => :load(width, @position(address))
-    :store(width, address, a) => :store(width, @position(address), @position(a))
-    :branch(condition, yes, no) => :branch(@position(condition), yes, no)
-    :ret(a) => :ret(@position(a))
-  }
 }
