@@ -61,7 +61,7 @@ pub type Analysis { facts: List<Known>, needs: List<u64> }
 pub fn analyze(function: Function) -> Analysis {
   claim terminates
 
-  facts = find_known(function)
+  facts = find_known(function).known
   needs = find_needed(function, facts)
   Analysis { facts, needs }
 }

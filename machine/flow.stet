@@ -61,6 +61,24 @@ pub fn Flow.of(function: Function) -> Flow {
   ranked(places)
 }
 
+// The flow that's left if each block only takes the sides that `route_of` keeps.
+pub inline fn Flow.along(self, route_of: fn(Block) -> Route) -> Flow {
+  if @order.all(block => route_of(block) == @places[Int(block)].route) { return self }
+  ranked(List.filled_by(@places.size, block => Place {
+    label: @places[block].label,
+    end: @places[block].end,
+    route: route_of(Block(block)),
+  }))
+}
+
+// Visits each jump and side by which a block can be reached for the first time.
+pub inline fn Flow.each_way_in(self, visit: fn(Block, Block)) {
+  for from in @order {
+    place = @places[Int(from)]
+    place.route.each_target(to => if not @places[Int(to)].dominates(place) { visit(from, to) })
+  }
+}
+
 fn ranked(take places: List<Place>) -> Flow {
   // The search takes the lower block first, so that the order stays close to the code's.
   successors = Graph

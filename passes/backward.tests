@@ -7,7 +7,7 @@ import ../testing/plain/analysis { Listing, needs_of }
 import ../testing/trials { random_trial }
 
 fn needed_as_written(function: Function) -> List<u64> {
-  find_needed(function, find_known(function))
+  find_needed(function, find_known(function).known)
 }
 
 test "needs go around a loop, and a cycle doesn't keep itself alive" {
@@ -46,7 +46,7 @@ test "scrambling every unneeded bit changes nothing that's stored or returned" (
 
 // Sweeps the whole function until nothing changes.
 fn plain_needed(function: Function) -> List<u64> {
-  (listing, known) = (Listing.of(function), find_known(function))
+  (listing, known) = (Listing.of(function), find_known(function).known)
   var needed = List.filled(function.code.size, u64(0))
   loop {
     before = copy needed

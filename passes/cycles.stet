@@ -7,17 +7,16 @@
 // back. A bit of a sum only repeats if the operand's bit below does too, so the repeats go
 // likewise.
 
+import ./circuit { Circuit, Tag }
 import ../machine/operations { Operator }
-import ../machine/ssa { Function, Instruction, Value }
+import ../machine/ssa { Instruction, Value }
 import ../machine/word { Width, all_bits, low_bits, shift_amount }
 import ../rules/known { Known, exactly, unknown }
 import ../rules/proved { Operands, known_bits_are_right }
 import ../rules/results { known_result }
 
-// Has a bit for each open phi that a value depends on. Phis share the bits if there are many.
-pub type Tag = u8
-
-// Returns the final fact about a phi, if `next` is its only late input and just adds a constant.
+// Returns what's left of a phi's fact after any number of trips, if its input `next` just adds a
+// constant.
 pub inline fn step_counter(
   code: [Instruction],
   phi: Value,
@@ -31,7 +30,7 @@ pub inline fn step_counter(
 
   :binary(operator, width, a, b) = next else return none
   if operator is not :add | :subtract or a != phi or first.is_unreached() { return none }
-  :constant(step) = code[Int(b)] else return none
+  some(:constant(step)) = code.get(Int(b)) else return none
   if width is :w64 and step & 1 == 1 { unknown } else { counted(operator, width, first, step) }
 }
 
@@ -75,23 +74,25 @@ fn counted(operator: Operator, width: Width, first: Known, step: u64) -> Known {
 // A longer cycle is settled a trip at a time, so that many phis don't take quadratic time.
 const max_cycle_length = 64
 
-// Follows one path back from a phi's last input to the phi, and drops from `known` what trips along
-// that path are sure to lose.
-pub simd fn skip_ahead(
-  function: Function,
-  phi: Size,
-  tag: Tag,
-  known: Known,
-  facts: [Known],
-  tags: [Tag],
-) -> Known {
+// Follows one path back from a phi's last input to the phi, and returns the phi's fact without what
+// trips along that path are sure to lose.
+pub simd fn skip_ahead(circuit: Circuit, phi: Size, tag: Tag) -> Known {
+  (facts, known) = (circuit.facts[..], circuit.facts[phi])
+
   // `kept` has the phi's bits that the path brings back. They're `moved` places higher in `at`.
   var at = phi, kept = all_bits, moved = 0, carries = u64(0)
   for step in 0..max_cycle_length {
-    before = if step == 0 { facts.size } else { at }
-    link = link_into(function, at, before, facts, operand => tags[Int(operand)] & tag != 0)
-      else return known
+    link = link_into(circuit, at, step == 0, operand => {
+      circuit.tag(operand) & tag != 0 and not circuit.fact(operand).is_unreached()
+    }) else return known
+
     if facts[Int(link.source)].is_unreached() or facts[at].is_unreached() { return known }
+    if step == 0
+        and circuit.code.get(Int(link.source)) is some(next)
+        and step_counter(circuit.code, Value(phi), known, next) is some(final) {
+      return final
+    }
+
     kept &= link.kept.rotate_right(moved & 63)
     carries |= link.carries.rotate_right(moved & 63)
     (at, moved) = (Int(link.source), moved + link.moved)
@@ -122,13 +123,19 @@ fn after_shifts(known: Known, kept: u64, moved: Int) -> Known {
 type Link { source: Value, kept: u64 = all_bits, moved: Int = 0, carries: u64 = 0 }
 
 inline fn link_into(
-  function: Function,
+  circuit: Circuit,
   at: Size,
-  before: Size,
-  facts: [Known],
+  may_be_late: Bool,
   is_on_path: fn(Value) -> Bool,
 ) -> Link? {
-  match function.code[at] {
+  facts = circuit.facts[..]
+  if at >= circuit.code.size {
+    // A lesson only ever loses bits, so it will never bring back one that it doesn't have now.
+    :view(source, lesson, _) = circuit.steps[at - circuit.code.size] else return none
+    return Link { source, kept: ~(facts[Int(lesson)].mask() | facts[Int(lesson)].repeats) }
+  }
+
+  match circuit.code[at] {
     :move(source) => Link { source }
     :extract(field, source) => Link { source, kept: low_bits(field.length), moved: field.offset }
     :select(condition, a, _) if is_on_path(a) and facts[Int(condition)].max() != 0 => Link {
@@ -137,8 +144,10 @@ inline fn link_into(
     :select(condition, _, b) if facts[Int(condition)].min() == 0 => Link { source: b }
     :phi(phi) => {
       var latest = Value(0)
-      for input in function.inputs(phi).last_items(max_cycle_length) {
-        if latest < input.value and Int(input.value) < before and is_on_path(input.value) {
+      for input in circuit.inputs_of(phi).last_items(max_cycle_length) {
+        if latest < input.value
+            and (may_be_late or input.late_rank == 0)
+            and is_on_path(input.value) {
           latest = input.value
         }
       }

@@ -1,5 +1,6 @@
 import ../machine/parser { parse }
-import ../testing/plain/analysis { Listing, plain_known }
+import ../testing/plain/analysis { Listing }
+import ../testing/plain/knowledge { plain_known }
 import ./forward { find_known }
 
 // Returns the known bits of `total`, in a loop whose instructions are separated by " | ".
@@ -16,8 +17,8 @@ fn known_of_total(body: Str) -> u64 {
     done:
       return total
     """)
-  facts = find_known(function)
-  expect facts == plain_known(Listing.of(function))
+  facts = find_known(function).known
+  expect facts == plain_known(Listing.of(function)).facts
   facts[Int(function.find("total") else panic("total is defined"))].mask()
 }
 

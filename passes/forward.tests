@@ -2,13 +2,15 @@ import random
 
 import ../machine/builder { Builder }
 import ../machine/parser { parse }
+import ../machine/ssa { Incoming }
 import ../testing/generate { random_function }
-import ../testing/plain/analysis { plain_fact }
+import ../testing/plain/analysis { Listing }
+import ../testing/plain/knowledge { swept_known }
 import ../testing/trials { random_trial }
 
 fn known_in(text: Str, name: Str) -> Known {
   function = parse(text)
-  find_known(function)[Int(function.find(name) else panic("no such value"))]
+  find_known(function).known[Int(function.find(name) else panic("no such value"))]
 }
 
 test "a carry makes one more bit unknown, but only where there can be one" {
@@ -55,14 +57,14 @@ test "a phi's input may be a parameter that's added after the last block" {
   builder.add(:jump(top))
   late = builder.add(:parameter)
   builder.set_inputs(phi, [Incoming { from: 0, value: zero }, Incoming { from: top, value: late }])
-  expect find_known(builder.finish())[Int(phi)] == unknown
+  expect find_known(builder.finish()).known[Int(phi)] == unknown
 }
 
 test "every word that a run computes fits what's known of it" (seed: u32) {
   var rng = random.new(seed)
   for _ in 0..10 {
     function = random_function(edit rng, rng.between(1, 8), 8)
-    facts = find_known(function)
+    facts = find_known(function).known
     for _ in 0..4 {
       _ = random_trial(edit rng, function).outcome_with(function, (value, word) => {
         expect facts[Int(value)].admits(word)
@@ -72,23 +74,8 @@ test "every word that a run computes fits what's known of it" (seed: u32) {
   }
 }
 
-// Sweeps the whole function until nothing changes.
-fn plain_known(function: Function) -> List<Known> {
-  var facts = List.filled(function.code.size, unreached)
-  loop {
-    before = copy facts
-    for at, instruction in function.code {
-      facts[at] = facts[at].merge(plain_fact(instruction, facts))
-      :phi(phi) = instruction else continue
-      for input in function.inputs(phi) { facts[at] = facts[at].merge(facts[Int(input.value)]) }
-    }
-
-    if facts == before { return facts }
-  }
-}
-
 test "it finds what repeated sweeps do" (seed: u32) {
   var rng = random.new(seed)
   function = random_function(edit rng, rng.between(1, 12), 8)
-  expect find_known(function) == plain_known(function)
+  expect find_known(function).known == swept_known(Listing.of(function))
 }

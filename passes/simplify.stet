@@ -8,11 +8,10 @@ part plan_terms, proofs/choices
 
 import ./backward { Demand, Turn, only_grew, unneeded_count }
 import ./combine { Extraction, as_extraction, combine }
-import ./forward { find_known }
+import ./forward { Findings, find_known }
 import ./proofs/supplies { is_supplied, supplies_suffice }
 import ./runs { Run, Runs, computed, fits, has_needs, operands_fit, word_of }
 import ../machine/compact { Fate, Move, Plan, compacted, planned_extent, planned_operator }
-import ../machine/flow { Flow }
 import ../machine/operations { Field, Operator }
 import ../machine/prune { needs_pruning, pruned }
 import ../machine/ssa { Function, Instruction, Value }
@@ -25,22 +24,25 @@ import ../rules/redundancy { keeps_left, keeps_operand, keeps_right, restores_so
 import ../rules/results { known_load }
 
 pub fn simplify(take function: Function) -> Function {
-  flow = Flow.of(function)
-  if needs_pruning(function, flow) { function = pruned(function, flow) }
-  plan = choose_all(function)
+  findings = find_known(function)
+  if needs_pruning(function, findings.flow) { function = pruned(function, findings.flow) }
+  plan = choose_all(function, findings)
   compacted(function, plan)
 }
 
 pub fn simplify_and_combine(function: Function) -> Function {
-  flow = Flow.of(function)
-  if not needs_pruning(function, flow) { return combine(function, choose_all(function)) }
-  smaller = pruned(function, flow)
-  combine(smaller, choose_all(smaller))
+  findings = find_known(function)
+  if not needs_pruning(function, findings.flow) {
+    return combine(function, choose_all(function, findings))
+  }
+
+  smaller = pruned(function, findings.flow)
+  combine(smaller, choose_all(smaller, findings))
 }
 
-simd fn choose_all(function: Function) -> Plan {
+simd fn choose_all(function: Function, take findings: Findings) -> Plan {
   code = function.code[..]
-  facts = find_known(function)
+  facts = take findings.known
   var chooser = Chooser {
     code,
     known: facts[..code.size],

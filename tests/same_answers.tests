@@ -4,23 +4,23 @@ import random
 
 import knownbits { Function, Value }
 
-import ../rules/known { unknown }
 import ../testing/decoder { decoder }
 import ../testing/generate { random_function }
 import ../testing/layouts { random_layout }
 import ../testing/loops { random_loops }
-import ../testing/plain/analysis { Listing, plain_known, plain_needed }
+import ../testing/plain/analysis { Listing, plain_needed }
+import ../testing/plain/knowledge { plain_known }
 import ../testing/plain/optimizer { plain_optimize }
 import ../testing/plain/printer { plain_text }
 import ../testing/shapes { Shape }
 
 fn expect_plain_answers(function: Function) {
   listing = Listing.of(function)
-  facts = plain_known(listing)
+  facts = plain_known(listing).facts
   needs = plain_needed(listing, facts, (at, _) => listing.code[at])
   analysis = knownbits.analyze(function)
   for at, fact in facts {
-    expect analysis.known(Value(at)) == if fact.is_unreached() { unknown } else { fact }
+    expect analysis.known(Value(at)) == fact
     expect analysis.needed(Value(at)) == needs[at]
   }
 

@@ -1,6 +1,6 @@
 // The laws of `evaluate`, on which the forward pass relies.
 
-part of forward
+part of circuit
 
 spec fn is_evaluated(instruction: Instruction) -> Bool {
   instruction is :binary(_, _, _, _) | :extract(_, _) | :move(_) | :select(_, _, _)
@@ -125,7 +125,7 @@ proof fn reached_stays_reached(loose: Known, tight: Known) {
 }
 
 // It goes down whenever a fact loses a bit.
-spec fn amount_known(facts: [Known]) -> Int {
+pub spec fn amount_known(facts: [Known]) -> Int {
   claim result >= 0
 
   facts.sum(fact => weight(fact))
@@ -133,6 +133,6 @@ spec fn amount_known(facts: [Known]) -> Int {
 
 spec fn weight(fact: Known) -> Int { Int(fact.zeros) + Int(fact.ones) + Int(fact.repeats) }
 
-proof fn merging_says_less(fact: Known, other: Known) {
+pub proof fn merging_says_less(fact: Known, other: Known) {
   claim fact.merge(other) == fact or weight(fact.merge(other)) < weight(fact)
 }

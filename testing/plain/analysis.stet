@@ -1,6 +1,5 @@
-// The two analyses as they were before they were tuned, for the tests to compare with.
-
-import graph { Graph }
+// The facts of single instructions, and the backward analysis, as they were before they were tuned,
+// for the tests to compare with.
 
 import ./rules { plain_extract, plain_result }
 import ../../machine/ssa { Block, Function, Incoming, Inputs, Instruction, Value }
@@ -44,36 +43,6 @@ pub fn Listing.operands(self, instruction: Instruction) -> List<Value> {
   }
 }
 
-// Each value starts as unreached, and loses bits until nothing changes.
-pub fn plain_known(listing: Listing) -> List<Known> {
-  users = Graph
-    .of(listing.code, (edit operands, instruction) => {
-      for operand in listing.operands(instruction) { operands.add(Int(operand)) }
-    })
-    .reversed()
-
-  var facts = List.filled(listing.code.size, unreached), changed = Heap<Int>()
-  for at, instruction in listing.code {
-    facts[at] = plain_fact(instruction, facts)
-    changed.push(at, is_less)
-  }
-
-  while changed.pop(is_less) is some(at) {
-    for user in users.successors(at) {
-      instruction = listing.code[user]
-      latest = if instruction is :phi(_) { facts[at] } else { plain_fact(instruction, facts) }
-      if facts[user].merge(latest) != facts[user] {
-        facts[user] = facts[user].merge(latest)
-        changed.push(user, is_less)
-      }
-    }
-  }
-
-  facts
-}
-
-fn is_less(a: Int, b: Int) -> Bool { a < b }
-
 pub fn plain_fact(instruction: Instruction, facts: [Known]) -> Known {
   match instruction {
     :constant(word) => exactly(word)
@@ -114,6 +83,8 @@ pub fn plain_needed(
     }
   }
 }
+
+fn is_less(a: Int, b: Int) -> Bool { a < b }
 
 pub fn needs_of(
   listing: Listing,

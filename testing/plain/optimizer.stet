@@ -1,11 +1,10 @@
 // The optimizer as it was before it was tuned, for the tests to compare with.
 
-import graph { Graph }
-
-import ./analysis { Listing, plain_known, plain_needed }
+import ./analysis { Listing, plain_needed }
+import ./knowledge { plain_known }
 import ./pruning { plain_prune, with_operands }
 import ../../machine/operations { Field, Operator }
-import ../../machine/ssa { Block, Incoming, Inputs, Instruction, Value }
+import ../../machine/ssa { Incoming, Inputs, Instruction, Value }
 import ../../machine/word { Width }
 import ../../rules/fields { as_field, through_field, through_operator }
 import ../../rules/known { Known }
@@ -14,25 +13,9 @@ import ../../rules/redundancy { keeps_left, keeps_operand, keeps_right, restores
 
 pub fn plain_optimize(listing: Listing) -> Listing { simplify(combine(simplify(listing))) }
 
-// Each jump and side that a path leads to.
-fn paths(listing: Listing) -> Set<(Block, Block)> {
-  var edges = List<(Int, Int)>(), block = 0
-  for instruction in listing.code {
-    match instruction {
-      :label(next) => block = Int(next)
-      :jump(target) => edges.push((block, Int(target)))
-      :branch(_, yes, no) => edges.extend([(block, Int(yes)), (block, Int(no))])
-      else => {}
-    }
-  }
-
-  is_reached = (Graph.from_edges(listing.blocks.size, edges) else panic("no block")).reached([0])
-  Set.of(edges.filter(edge => is_reached[edge.0]).map(edge => (Block(edge.0), Block(edge.1))))
-}
-
 fn simplify(given: Listing) -> Listing {
-  listing = plain_prune(given, paths(given))
-  known = plain_known(listing)
+  knowledge = plain_known(given)
+  (listing, known) = (plain_prune(given, knowledge.taken), knowledge.facts)
   var chosen = copy listing.code
   _ = plain_needed(listing, known, (at, needed) => {
     chosen[at] = cheapest(listing.code, known, at, needed)
