@@ -11,8 +11,9 @@ import ./machine/operations
 import ./machine/verify
 import ./machine/word
 import ./passes/backward { find_needed }
-import ./passes/forward { find_known }
+import ./passes/forward { Findings, find_known }
 import ./passes/simplify { simplify, simplify_and_combine }
+import ./passes/views { History }
 import ./rules/known
 
 pub type Width = word.Width
@@ -55,24 +56,56 @@ pub fn run(
   interpreter.run(function, arguments, edit memory, max_jumps)
 }
 
-// What's known and needed of each value of one function, in four words for each.
-pub type Analysis { facts: List<Known>, needs: List<u64> }
+// What's known and needed of each value of one function, and what its branches teach.
+pub type Analysis {
+  facts: List<Known>,
+  needs: List<u64>,
+  ranks: List<u32?>,  // Of each block that may be reached.
+  history: History,
+}
 
 pub fn analyze(function: Function) -> Analysis {
   claim terminates
 
-  facts = find_known(function).known
+  Findings { known: facts, flow, ranks, changes } = find_known(function)
   needs = find_needed(function, facts)
-  Analysis { facts, needs }
+  Analysis {
+    facts,
+    needs,
+    ranks: List.filled_by(ranks.size, at => if flow.places[at].is_reached {
+      ranks[at]
+    } else {
+      none
+    }),
+    history: History.of(changes),
+  }
 }
 
 // What holds of a value's bits each time that it's computed, for every input.
 pub fn Analysis.known(self, value: Value) -> Known {
+  require Int(value) < @needs.size
   claim result.zeros & result.ones == 0
 
-  fact = @facts[Int(value)]
+  @fact(value)
+}
+
+// What holds of a value's bits whenever a block runs. That's nothing if the block is never reached,
+// and otherwise just `known(value)` if the block can't use the value.
+pub fn Analysis.known_in(self, value: Value, block: Block) -> Known {
+  require Int(value) < @needs.size
+  claim result.zeros & result.ones == 0
+
+  rank = @ranks[Int(block)] else return known.unknown
+  @fact(@history.node(value, rank))
+}
+
+fn Analysis.fact(self, node: Value) -> Known {
+  fact = @facts[Int(node)]
   if fact.is_unreached() { known.unknown } else { fact }
 }
+
+// If this is false, the block never runs, for any input.
+pub fn Analysis.may_reach(self, block: Block) -> Bool { @ranks[Int(block)] is not none }
 
 // The bits of a value that may affect a store, a branch or the function's result.
 pub fn Analysis.needed(self, value: Value) -> u64 { @needs[Int(value)] }

@@ -1,8 +1,11 @@
 // Adds a function's jumps and branches to its circuit, as the forward pass comes to them.
 
-import ./circuit { Circuit, Input, anything }
+import ./circuit { Circuit, Input, Step, anything }
+import ./views { Span, Views }
 import ../machine/flow { Flow, Place, Route }
 import ../machine/ssa { Block, Function, Inputs, Instruction, Value }
+import ../rules/known { unknown }
+import ../rules/lessons { left_relation, right_relation }
 
 const no_input = u32.max_value()
 
@@ -12,11 +15,16 @@ type Side {
   first_input: u32 = no_input,  // Of those that phis and labels take from it.
 }
 
+// A node whose fact is true of a value, on the side that's being added.
+type Lesson { value: Value, node: Value }
+
 pub type Branches {
   code: [Instruction],
   places: [Place],
   sides: List<Side>,            // Each block's "no", and then its "yes".
   next_inputs: List<u32> = [],  // Links the inputs that come from the same side.
+  entrances: List<Span>,        // The views of the side that's each block's only way in.
+  lessons: List<Lesson> = [],
 }
 
 inline fn side_of(block: Block, is_yes: Bool) -> Size { 2 * Int(block) + Int(is_yes) }
@@ -24,7 +32,8 @@ inline fn side_of(block: Block, is_yes: Bool) -> Size { 2 * Int(block) + Int(is_
 // Also gives the circuit's labels and phis their inputs.
 pub fn Branches.new(function: Function, flow: Flow, edit circuit: Circuit) -> Branches {
   sides = List.filled(2 * flow.places.size, Side {})
-  var branches = Branches { code: function.code, places: flow.places, sides }
+  entrances = List.filled(flow.places.size, Span {})
+  var branches = Branches { code: function.code, places: flow.places, sides, entrances }
   branches.connect_labels(flow, edit circuit)
   for block in flow.order {
     flow.places[Int(block)].each_phi(function.code, (at, phi) => {
@@ -66,27 +75,106 @@ inline fn Branches.connect(edit self, input: Size, from: Block, to: Block, value
   Input { value, late_rank: if source.rank >= @places[Int(to)].rank { source.rank } else { 0 } }
 }
 
+pub inline fn Branches.entrance(self, block: Block) -> Span { @entrances[Int(block)] }
+
 // Adds the ways out of a block, once its instructions have their facts.
-pub simd fn Branches.leave(edit self, block: Block, edit circuit: Circuit) {
+pub simd fn Branches.leave(edit self, block: Block, edit circuit: Circuit, edit views: Views) {
   place = @places[Int(block)]
   for is_yes in [true, false] {
-    if (if is_yes { place.route.yes } else { place.route.no }) is none { continue }
-    var guard = Value(place.label)
+    target = (if is_yes { place.route.yes } else { place.route.no }) else continue
+    @lessons.clear()
     if @code[place.end] is :branch(condition, yes, no) and yes != no {
-      lesson = circuit.add(:tested(is_yes, condition))
-      guard = circuit.add(:view(condition, lesson, guard))
+      @find_lessons(condition, is_yes, edit circuit, views)
+    }
+
+    // Each view guards the next, so the last is closed if any lesson is false.
+    first = views.count()
+    var guard = Value(place.label)
+    for lesson in @lessons {
+      guard = circuit.add(:view(views.node(lesson.value), lesson.node, guard))
+      views.add(lesson.value, guard)
     }
 
     @sides[side_of(block, is_yes)].guard = guard
-    @send_inputs(@sides[side_of(block, is_yes)], edit circuit)
+    @send_inputs(@sides[side_of(block, is_yes)], edit circuit, views)
+    span = Span { first, end: views.count() }
+    views.withdraw(span)
+    if circuit.phi_at(@places[Int(target)].label)?.count == 1 { @entrances[Int(target)] = span }
   }
 }
 
-inline fn Branches.send_inputs(self, side: Side, edit circuit: Circuit) {
+inline fn Branches.find_lessons(
+  edit self,
+  condition: Value,
+  is_yes: Bool,
+  edit circuit: Circuit,
+  views: Views,
+) {
+  @learn(condition, :tested(is_yes, views.node(condition)), edit circuit, views)
+  @learn_from_comparison(condition, is_yes, edit circuit, views)
+  if @code[Int(condition)] is :binary(:equal, _, negated, zero)
+      and @code[Int(zero)] is :constant(0) {
+    @learn_from_comparison(negated, not is_yes, edit circuit, views)
+  }
+}
+
+inline fn Branches.learn_from_comparison(
+  edit self,
+  test: Value,
+  is_true: Bool,
+  edit circuit: Circuit,
+  views: Views,
+) {
+  :binary(operator, width, a, b) = @code[Int(test)] else return
+  if left_relation(operator, is_true) is some(relation) and @may_vary(a) {
+    @learn(a, :compared(relation, width, views.node(a), views.node(b)), edit circuit, views)
+  }
+
+  if right_relation(operator, is_true) is some(relation) and @may_vary(b) {
+    @learn(b, :compared(relation, width, views.node(b), views.node(a)), edit circuit, views)
+  }
+}
+
+// Adds a lesson about a value, and takes it one step back.
+inline fn Branches.learn(edit self, value: Value, step: Step, edit circuit: Circuit, views: Views) {
+  lesson = @add_lesson(value, step, edit circuit) else return
+  match @code[Int(value)] {
+    :binary(:bit_and, width, a, b) => {
+      if @may_vary(a) {
+        @add_lesson(a, :unmasked(width, lesson, views.node(b)), edit circuit)
+      }
+
+      if @may_vary(b) {
+        @add_lesson(b, :unmasked(width, lesson, views.node(a)), edit circuit)
+      }
+    }
+    :binary(:shift_right, width, a, b) if @may_vary(a) =>
+      @add_lesson(a, :unshifted(width, lesson, views.node(b)), edit circuit)
+    :extract(field, a) if @may_vary(a) => @add_lesson(a, :unextracted(field, lesson), edit circuit)
+    else => {}
+  }
+}
+
+inline fn Branches.may_vary(self, value: Value) -> Bool { @code[Int(value)] is not :constant(_) }
+
+// A step that teaches nothing now never will, so it's left out.
+inline fn Branches.add_lesson(
+  edit self,
+  value: Value,
+  step: Step,
+  edit circuit: Circuit,
+) -> ignorable Value? {
+  if step.fact(circuit.facts) == unknown { return none }
+  node = circuit.add(step)
+  @lessons.push(Lesson { value, node })
+  node
+}
+
+inline fn Branches.send_inputs(self, side: Side, edit circuit: Circuit, views: Views) {
   var input = side.first_input
   for _ in @next_inputs {
     if input == no_input { return }
-    var value = circuit.inputs[input].value
+    var value = views.node(circuit.inputs[input].value)
 
     // A guard that's open stays open.
     if circuit.fact(side.guard).is_unreached() {

@@ -11,7 +11,9 @@ import ../machine/operations { Field, Operator }
 import ../machine/ssa { Inputs, Instruction, Value }
 import ../machine/word { Width }
 import ../rules/known { Known, exactly, unknown, unreached }
-import ../rules/lessons { condition_lesson }
+import ../rules/lessons {
+  Relation, before_extraction, before_mask, before_shift, condition_lesson, relation_lesson,
+}
 import ../rules/proved { Operands, known_bits_are_right, known_bits_of_a_select_are_right }
 import ../rules/results { extraction_is_monotone, known_choice, known_result, results_are_monotone }
 
@@ -23,6 +25,12 @@ pub const anything = Value(0)
 
 pub type Step =
   | tested(Bool, Value)  // What the "yes" or the "no" side teaches of its condition.
+  | compared(Relation, Width, Value, Value)  // What that teaches of the first of the two.
+
+  // What a lesson about a result teaches of an operand. The last node is the other operand.
+  | unmasked(Width, Value, Value)
+  | unshifted(Width, Value, Value)
+  | unextracted(Field, Value)
 
   // A value, a lesson about it and a guard. It's a guard too, which a false lesson closes.
   | view(Value, Value, Value)
@@ -98,7 +106,10 @@ pub inline fn Circuit.latest_fact(self, at: Size) -> Known {
 
 inline fn Step.each_operand(self, visit: fn(Value)) {
   match self {
-    :tested(_, a) => visit(a)
+    :tested(_, a) | :unextracted(_, a) => visit(a)
+    :compared(_, _, a, b) | :unmasked(_, a, b) | :unshifted(_, a, b) => for operand in [a, b] {
+      visit(operand)
+    }
     :view(a, lesson, guard) => for operand in [a, lesson, guard] { visit(operand) }
   }
 }
@@ -109,6 +120,11 @@ pub inline fn Step.fact(self, facts: [Known]) -> Known {
   if is_unreached { return unreached }
   match self {
     :tested(is_yes, a) => condition_lesson(is_yes, facts[Int(a)])
+    :compared(relation, width, a, b) =>
+      relation_lesson(relation, width, facts[Int(a)], facts[Int(b)])
+    :unmasked(width, lesson, mask) => before_mask(width, facts[Int(lesson)], facts[Int(mask)])
+    :unshifted(width, lesson, amount) => before_shift(width, facts[Int(lesson)], facts[Int(amount)])
+    :unextracted(field, lesson) => before_extraction(field, facts[Int(lesson)])
     :view(a, lesson, _) => facts[Int(a)].refine(facts[Int(lesson)])
   }
 }

@@ -17,7 +17,7 @@ fn known_of_total(body: Str) -> u64 {
     done:
       return total
     """)
-  facts = find_known(function).known
+  facts = find_known(function).known[..function.code.size]
   expect facts == plain_known(Listing.of(function)).facts
   facts[Int(function.find("total") else panic("total is defined"))].mask()
 }

@@ -10,6 +10,7 @@ import masks
 import ./branches { Branches }
 import ./circuit { Circuit, Input, Tag, amount_known, binary_fact, field_fact, merging_says_less }
 import ./cycles { skip_ahead }
+import ./views { Change, Views }
 import ./worklist { Worklist }
 import ../machine/flow { Flow, Place }
 import ../machine/ssa { Function }
@@ -18,9 +19,12 @@ import ../rules/known { Known, unknown, unreached }
 import ../rules/results { known_choice, known_load }
 
 pub data Findings {
-  // Of each instruction's result. It's nothing in a block that's never reached.
+  // Of each instruction's result, and then of the circuit's other nodes. Nothing is known of a
+  // result that's never computed.
   known: List<Known>,
-  flow: Flow,  // It has just the sides that may be taken.
+  flow: Flow,        // It has just the sides that may be taken.
+  ranks: List<u32>,  // Of each block, as the changes count them.
+  changes: List<Change>,
 }
 
 // One sweep settles all that doesn't depend on an open phi. The rest is gone over again as soon as
@@ -29,15 +33,16 @@ pub simd fn find_known(function: Function) -> Findings {
   flow = Flow.of(function)
   var circuit = Circuit.new(function.code, usual_steps_per_block * flow.order.size)
   var branches = Branches.new(function, flow, edit circuit), loops = Loops {}
+  var views = Views.new(function.code.size)
   for rank, block in flow.order {
-    sweep(flow.places[Int(block)], edit circuit, edit loops)
-    branches.leave(block, edit circuit)
+    views.enter(flow.places[Int(block)], branches.entrance(block))
+    sweep(flow.places[Int(block)], edit circuit, edit loops, views)
+    branches.leave(block, edit circuit, edit views)
     if not loops.open.is_empty() and rank >= loops.last_rank { loops.close(edit circuit) }
   }
 
   taken = flow.along(block => branches.route(block, circuit))
   var known = take circuit.facts
-  known.truncate(function.code.size)
   for place in taken.places {
     if place.is_reached { continue }
     for at in place.label..place.end {
@@ -45,28 +50,43 @@ pub simd fn find_known(function: Function) -> Findings {
     }
   }
 
-  Findings { known, flow: taken }
+  Findings {
+    known,
+    flow: taken,
+    ranks: flow.places.map(place => place.rank),
+    changes: take views.changes,
+  }
 }
 
 const usual_steps_per_block = 6
 
-inline fn sweep(place: Place, edit circuit: Circuit, edit loops: Loops) {
+// Works out the facts of one block, and replaces each operand in the circuit with its view there.
+inline fn sweep(place: Place, edit circuit: Circuit, edit loops: Loops, views: Views) {
   end = Int(place.end)
   edit facts = circuit.facts[..]
   edit tags = circuit.tags[..]
   for at in Int(place.label)..end {
     match circuit.code[at] {
-      :binary(operator, width, a, b) => {
+      :binary(operator, width, left, right) => {
+        (a, b) = (views.node(left), views.node(right))
+        circuit.code[at] = :binary(operator, width, a, b)
         tags[at] = tags[Int(a)] | tags[Int(b)]
         facts[at] = binary_fact(operator, width, facts[Int(a)], facts[Int(b)])
       }
-      :extract(field, a) => {
+      :extract(field, source) => {
+        a = views.node(source)
+        circuit.code[at] = :extract(field, a)
         tags[at] = tags[Int(a)]
         facts[at] = field_fact(field, facts[Int(a)])
       }
       :load(width, _) => facts[at] = known_load(width)
-      :move(a) => (tags[at], facts[at]) = (tags[Int(a)], facts[Int(a)])
-      :select(condition, a, b) => {
+      :move(source) => {
+        a = views.node(source)
+        (circuit.code[at], tags[at], facts[at]) = (:move(a), tags[Int(a)], facts[Int(a)])
+      }
+      :select(tested, first, second) => {
+        (condition, a, b) = (views.node(tested), views.node(first), views.node(second))
+        circuit.code[at] = :select(condition, a, b)
         tags[at] = tags[Int(condition)] | tags[Int(a)] | tags[Int(b)]
         facts[at] = known_choice(facts[Int(condition)], facts[Int(a)], facts[Int(b)])
       }

@@ -77,5 +77,5 @@ test "every word that a run computes fits what's known of it" (seed: u32) {
 test "it finds what repeated sweeps do" (seed: u32) {
   var rng = random.new(seed)
   function = random_function(edit rng, rng.between(1, 12), 8)
-  expect find_known(function).known == swept_known(Listing.of(function))
+  expect find_known(function).known[..function.code.size] == swept_known(Listing.of(function))
 }

@@ -61,7 +61,7 @@ simd fn choose_all(function: Function, take findings: Findings) -> Plan {
   // The needed bits are finished with, so their list is used again.
   Chooser { fates, widths, moves, demand, .. } = take chooser
   var words = take demand.needed
-  for at, fact in facts { words[at] = fact.ones }
+  for at, fact in facts[..code.size] { words[at] = fact.ones }
   Plan { fates, words, widths, moves }
 }
 

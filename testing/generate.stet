@@ -14,11 +14,25 @@ import ../machine/word { Width, low_bits, sign_extend }
 pub const parameter_count = 4
 
 // The values that an instruction can choose from. Each result takes the place of one.
-type Registers = [Value; parameter_count]
+pub type Registers = [Value; parameter_count]
 
 type PendingPhi { value: Value, block: Size }
 
 pub fn random_function(edit rng: Rng, block_count: Size, block_size: Size) -> Function {
+  random_function_with(
+    edit rng,
+    block_count,
+    block_size,
+    (edit same, edit _, edit registers) => pick(edit same, registers),
+  )
+}
+
+pub fn random_function_with(
+  edit rng: Rng,
+  block_count: Size,
+  block_size: Size,
+  add_condition: fn(edit Rng, edit Builder, edit Registers) -> Value,
+) -> Function {
   require block_count > 0
 
   flow = random_flow(edit rng, block_count)
@@ -39,12 +53,14 @@ pub fn random_function(edit rng: Rng, block_count: Size, block_size: Size) -> Fu
     }
 
     add_body(edit rng, edit builder, edit registers, block_size)
-    builder.add(match flow.successors(block) {
+    end: Instruction = match flow.successors(block) {
       [target] => :jump(Block(target))
-      [yes, no] => :branch(pick(edit rng, registers), Block(yes), Block(no))
+      [yes, no] =>
+        :branch(add_condition(edit rng, edit builder, edit registers), Block(yes), Block(no))
       else => :ret(pick(edit rng, registers))
-    })
+    }
 
+    builder.add(end)
     at_end.push(registers)
   }
 

@@ -12,13 +12,20 @@ import ../machine/word { Width }
 const carried_count = 3
 const shifts = [Operator.shift_left, :shift_right, :shift_right_signed]
 
-type Writer { builder: Builder, block: Block, x: Value, carried: [Value; carried_count] }
+type Writer {
+  builder: Builder,
+  block: Block,
+  x: Value,
+  carried: [Value; carried_count],
+  has_limits: Bool,
+}
 
-// Returns a function with one loop, and up to `depth` more levels of them inside it.
-pub fn random_loops(edit rng: Rng, depth: Size) -> Function {
+// Returns a function with one loop, and up to `depth` more levels of them inside it. With
+// `has_limits`, each loop tests one of the values that it carries.
+pub fn random_loops(edit rng: Rng, depth: Size, has_limits: Bool = false) -> Function {
   var builder = Builder.new()
   x = builder.add(:parameter)
-  var writer = Writer { builder, block: entry, x, carried: [x; carried_count] }
+  var writer = Writer { builder, block: entry, x, carried: [x; carried_count], has_limits }
   for i in 0..carried_count { writer.carried[i] = writer.fresh(edit rng) }
   writer.add_loop(edit rng, depth)
   writer.builder.add(:store(:w64, writer.carried[1], writer.carried[2]))
@@ -47,8 +54,21 @@ fn Writer.add_loop(edit self, edit rng: Rng, depth: Size) {
   }
 
   @block = @builder.new_block()
-  @builder.add(:branch(@x, top, @block))
+  condition = if @has_limits { @limit(edit rng, phis) } else { @x }
+  (yes, no) = if @has_limits and rng.chance(0.4) { (@block, top) } else { (top, @block) }
+  @builder.add(:branch(condition, yes, no))
   @builder.add(:label(@block))
+}
+
+fn Writer.limit(edit self, edit rng: Rng, phis: [Value]) -> Value {
+  tested = if rng.chance(0.8) { pick(edit rng, @carried) } else { pick(edit rng, phis) }
+  other = @fresh(edit rng)
+  (a, b) = if rng.chance(0.7) { (tested, other) } else { (other, tested) }
+  operator = pick(edit rng, [Operator.less, :less, :equal, :less_signed, :bit_and, :shift_right])
+  if rng.chance(0.1) { return tested }
+  @builder.add(
+    :binary(operator, if rng.chance(0.6) { :w64 } else { pick(edit rng, Width.all) }, a, b)
+  )
 }
 
 fn Writer.step(edit self, edit rng: Rng, value: Value) -> Value {

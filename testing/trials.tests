@@ -3,8 +3,9 @@
 import random { Rng }
 
 import ./generate { random_word }
+import ../machine/flow { Flow }
 import ../machine/interpreter { Memory, Store, run_with }
-import ../machine/ssa { Function, Value }
+import ../machine/ssa { Block, Function, Value, entry }
 
 // A random function may never return. The passes keep every jump, so two versions of one that are
 // stopped after the same number of jumps have to have stored the same.
@@ -42,4 +43,38 @@ pub fn Trial.outcome_with(self, function: Function, intercept: fn(Value, u64) ->
   }
 
   Outcome { stores: memory.stores, returned }
+}
+
+// Visits each block as it ends in a run, with the words of the values that it can use.
+pub fn Trial.each_block(self, function: Function, visit: fn(Block, Map<Value, u64>)) {
+  var log = Deque<(Value, u64)>(), words = Map<Value, u64>(), homes = Map<Value, Block>()
+  _ = @outcome_with(function, (value, word) => {
+    if function.code[Int(value)].is_preset() {
+      words[value] = word
+    } else {
+      log.push_back((value, word))
+    }
+
+    word
+  })
+
+  places = Flow.of(function).places
+  var block = entry
+  for _ in 0..=max_jumps {
+    place = places[Int(block)]
+    for instruction in function.code[place.label..place.end] {
+      if instruction.is_preset() or not instruction.has_result() { continue }
+      (value, word) = log.pop_front() else panic("the run computed it")
+      (words[value], homes[value]) = (word, block)
+    }
+
+    var usable = copy words
+    usable.retain((value, _) => places[Int(homes.get(value) else entry)].dominates(place))
+    visit(block, usable)
+    block = match function.code[place.end] {
+      :jump(target) => target
+      :branch(condition, yes, no) => if words.get(condition) == 0 { no } else { yes }
+      else => return
+    }
+  }
 }

@@ -5,6 +5,7 @@ import random { Rng }
 import knownbits { Function }
 
 import ../machine/verify { verify }
+import ../testing/checks { random_checks }
 import ../testing/layouts { random_layout }
 import ../testing/loops { random_loops }
 import ../testing/texts { damaged, renamed }
@@ -23,6 +24,11 @@ fn expect_every_rule(edit rng: Rng, function: Function) {
     outcome = trial.outcome_with(function, (value, word) => {
       expect analysis.known(value).admits(word)
       word
+    })
+
+    trial.each_block(function, (block, words) => {
+      expect analysis.may_reach(block)
+      expect words.all((value, word) => analysis.known_in(value, block).admits(word))
     })
 
     expect trial.outcome(better) == outcome and trial.outcome(reread) == outcome
@@ -44,6 +50,16 @@ test "the rules hold of loops that feed themselves" (seed: u32) {
   var rng = random.new(seed)
   function = random_loops(edit rng, rng.below(3))
   expect_every_rule(edit rng, function)
+}
+
+test "the rules hold of loops with limits, and of nested tests" (seed: u32) {
+  var rng = random.new(seed)
+  loops = random_loops(edit rng, rng.below(3), has_limits: true)
+  expect_every_rule(edit rng, loops)
+  for _ in 0..5 {
+    checks = random_checks(edit rng, rng.between(2, 12))
+    expect_every_rule(edit rng, checks)
+  }
 }
 
 test "damaged text is refused at one of its lines, or else the rules hold of it" (seed: u32) {

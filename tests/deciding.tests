@@ -18,6 +18,10 @@ test "a check that can't fail goes, with its dead arm" {
       join: | v = phi yes: b, no: x | r = and.64 v, 255 | return r
       """,
   )
+  analysis = knownbits.analyze(before)
+  expect analysis.may_reach(block(before, "yes")) and not analysis.may_reach(block(before, "no"))
+  expect analysis.needed(value(before, "c")) == u64.max_value()
+
   once = knownbits.optimize(before)
   for after in [once, knownbits.optimize(once)] {
     expect body_of(after) == "b = load.8 p | jump yes | yes: | jump join | join: | return b"
@@ -43,6 +47,7 @@ fn with_a_mode(last_condition: Str) -> Function {
 test "a mode that's never switched on adds nothing, even in a loop" {
   before = with_a_mode("c")
   analysis = knownbits.analyze(before)
+  expect not analysis.may_reach(block(before, "wide"))
   for name in ["mode", "mode2"] { expect analysis.known(value(before, name)).constant() == 0 }
   expect body_of(knownbits.optimize(before))
     == "jump top | top: | a = phi entry: p, next: a2 | jump next | next: | store.8 a, 7 | "

@@ -2,8 +2,9 @@
 
 import random
 
-import knownbits { Function, Value }
+import knownbits { Block, Function, Value }
 
+import ../testing/checks { random_checks }
 import ../testing/decoder { decoder }
 import ../testing/generate { random_function }
 import ../testing/layouts { random_layout }
@@ -16,12 +17,21 @@ import ../testing/shapes { Shape }
 
 fn expect_plain_answers(function: Function) {
   listing = Listing.of(function)
-  facts = plain_known(listing).facts
+  knowledge = plain_known(listing)
+  facts = knowledge.facts
   needs = plain_needed(listing, facts, (at, _) => listing.code[at])
   analysis = knownbits.analyze(function)
   for at, fact in facts {
     expect analysis.known(Value(at)) == fact
     expect analysis.needed(Value(at)) == needs[at]
+  }
+
+  for number in 0..function.block_count {
+    block = Block(number)
+    expect analysis.may_reach(block) == knowledge.reached.has(block)
+    for at in 0..facts.size {
+      expect analysis.known_in(Value(at), block) == knowledge.known_in(Value(at), block)
+    }
   }
 
   expect Listing.of(knownbits.optimize(function)) == plain_optimize(listing)
@@ -45,6 +55,16 @@ test "random functions get the plain answers" (seed: u32) {
 test "loops that feed themselves get the plain answers" (seed: u32) {
   var rng = random.new(seed)
   expect_plain_answers_in_each_form(random_loops(edit rng, rng.below(4)))
+}
+
+test "loops with limits get the plain answers" (seed: u32) {
+  var rng = random.new(seed)
+  expect_plain_answers_in_each_form(random_loops(edit rng, rng.below(4), has_limits: true))
+}
+
+test "nested tests get the plain answers" (seed: u32) {
+  var rng = random.new(seed)
+  expect_plain_answers_in_each_form(random_checks(edit rng, rng.between(2, 16)))
 }
 
 test "oddly laid out functions get the plain answers" (seed: u32) {

@@ -43,21 +43,21 @@ pub fn Listing.operands(self, instruction: Instruction) -> List<Value> {
   }
 }
 
-pub fn plain_fact(instruction: Instruction, facts: [Known]) -> Known {
+pub fn plain_fact(instruction: Instruction, known: fn(Value) -> Known) -> Known {
   match instruction {
     :constant(word) => exactly(word)
-    :move(a) => facts[Int(a)]
+    :move(a) => known(a)
     :binary(operator, width, a, b) => {
-      (left, right) = (facts[Int(a)], facts[Int(b)])
+      (left, right) = (known(a), known(b))
       if left.is_unreached() or right.is_unreached() { return unreached }
       plain_result(operator, width, left, right)
     }
-    :extract(field, a) => if facts[Int(a)].is_unreached() {
+    :extract(field, a) => if known(a).is_unreached() {
       unreached
     } else {
-      plain_extract(facts[Int(a)], field)
+      plain_extract(known(a), field)
     }
-    :select(condition, a, b) => known_choice(facts[Int(condition)], facts[Int(a)], facts[Int(b)])
+    :select(condition, a, b) => known_choice(known(condition), known(a), known(b))
     :load(width, _) => from_masks(~width.mask, 0)
     :phi(_) => unreached  // It takes in each input as that changes.
     :parameter | :store(_, _, _) | :label(_) | :jump(_) | :branch(_, _, _) | :ret(_) => unknown

@@ -1,0 +1,63 @@
+// Makes random functions that test a few words again and again, and then use them. A random
+// function's branches seldom teach anything, since most of its conditions aren't tests.
+
+import random { Rng }
+
+import ./generate { Registers, pick, random_field, random_function_with, random_word }
+import ../machine/builder { Builder }
+import ../machine/operations { Field, Operator }
+import ../machine/ssa { Function, Value }
+import ../machine/word { Width }
+
+pub fn random_checks(edit rng: Rng, block_count: Size) -> Function {
+  random_function_with(edit rng, block_count, rng.below(4), add_check)
+}
+
+// Some of the values are kept, so that a later block may test or use them.
+fn add_check(edit rng: Rng, edit builder: Builder, edit registers: Registers) -> Value {
+  var tested = add_part(edit rng, edit builder, registers)
+  if rng.chance(0.2) { registers[rng.below(registers.size)] = tested }
+  if rng.chance(0.3) { return tested }
+
+  other = if rng.chance(0.7) {
+    add_number(edit rng, edit builder)
+  } else {
+    add_part(edit rng, edit builder, registers)
+  }
+
+  (a, b) = if rng.chance(0.7) { (tested, other) } else { (other, tested) }
+  operator = pick(edit rng, [Operator.equal, :equal, :less, :less, :less_signed])
+  tested = builder.add(:binary(operator, random_width(edit rng), a, b))
+  if rng.chance(0.1) {
+    zero = builder.add(:constant(0))
+    tested = builder.add(:binary(:equal, random_width(edit rng), tested, zero))
+  }
+
+  if rng.chance(0.2) { replace(edit registers[rng.below(registers.size)], tested) } else { tested }
+}
+
+fn add_part(edit rng: Rng, edit builder: Builder, registers: Registers) -> Value {
+  (word, width) = (pick(edit rng, registers), random_width(edit rng))
+  other = if rng.chance(0.8) {
+    add_number(edit rng, edit builder)
+  } else {
+    pick(edit rng, registers)
+  }
+
+  builder.add(match rng.below(12) {
+    0 | 1 => :binary(:bit_and, width, word, other)
+    2 => :binary(:bit_and, width, other, word)
+    3 => :binary(:shift_right, width, word, other)
+    4 => :extract(Field.unsigned(rng.below(8), rng.between(1, 2)), word)
+    5 => :extract(random_field(edit rng, width), word)
+    else => return word
+  })
+}
+
+fn add_number(edit rng: Rng, edit builder: Builder) -> Value {
+  builder.add(:constant(if rng.chance(0.6) { u64(rng.below(4)) } else { random_word(edit rng) }))
+}
+
+fn random_width(edit rng: Rng) -> Width {
+  if rng.chance(0.5) { :w64 } else { pick(edit rng, Width.all) }
+}
