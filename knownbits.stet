@@ -67,8 +67,9 @@ pub type Analysis {
 pub fn analyze(function: Function) -> Analysis {
   claim terminates
 
-  Findings { known: facts, flow, ranks, changes } = find_known(function)
-  needs = find_needed(function, facts)
+  var findings = find_known(function)
+  needs = find_needed(function, edit findings)
+  Findings { known: facts, flow, ranks, changes, .. } = take findings
   Analysis {
     facts,
     needs,

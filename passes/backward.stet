@@ -3,6 +3,7 @@
 // One sweep from the end visits everything. Then whatever a loop added to after its visit is
 // visited again, the latest first. That's at most 64 more times for each value.
 
+import ./forward { Findings }
 import ./proofs/supplies { is_supplied, supplies_suffice }
 import ./runs { Runs, has_needs, operands_fit }
 import ./worklist { Worklist }
@@ -11,15 +12,24 @@ import ../machine/word { all_bits }
 import ../rules/known { Known }
 import ../rules/needs { field_needs, operand_needs }
 
-// Returns the needed bits of each instruction's result.
-pub simd fn find_needed(function: Function, known: [Known]) -> List<u64> {
+// Returns the needed bits of each instruction's result. It leaves the findings as they were.
+pub simd fn find_needed(function: Function, edit findings: Findings) -> List<u64> {
   size = function.code.size
+  edit known = findings.known[..size]
+  edit readings = findings.readings
   var demand = Demand.new(size)
-  for at in reverse 0..size { visit(function, known[..size], at, edit demand, :first) }
+  for at in reverse 0..size {
+    count = readings.enter(at, edit known)
+    visit(function, known, at, edit demand, :first)
+    readings.leave(at, count, edit known)
+  }
+
   while demand.pop_grown() is some(at) {
     decreases (unneeded_count(demand.needed), demand.waiting())
 
+    count = readings.enter(at, edit known)
     visit(function, known, at, edit demand, :again)
+    readings.leave(at, count, edit known)
   }
 
   take demand.needed

@@ -4,10 +4,12 @@ import ./forward { find_known }
 import ../machine/parser { parse }
 import ../testing/generate { random_function }
 import ../testing/plain/analysis { Listing, needs_of }
+import ../testing/plain/knowledge { plain_known }
 import ../testing/trials { random_trial }
 
 fn needed_as_written(function: Function) -> List<u64> {
-  find_needed(function, find_known(function).known)
+  var findings = find_known(function)
+  find_needed(function, edit findings)
 }
 
 test "needs go around a loop, and a cycle doesn't keep itself alive" {
@@ -46,12 +48,18 @@ test "scrambling every unneeded bit changes nothing that's stored or returned" (
 
 // Sweeps the whole function until nothing changes.
 fn plain_needed(function: Function) -> List<u64> {
-  (listing, known) = (Listing.of(function), find_known(function).known)
+  listing = Listing.of(function)
+  knowledge = plain_known(listing)
   var needed = List.filled(function.code.size, u64(0))
   loop {
     before = copy needed
     for at, instruction in function.code {
-      for (operand, bits) in needs_of(listing, known, instruction, before[at]) {
+      for (operand, bits) in needs_of(
+        listing,
+        value => knowledge.known_at(value, at),
+        instruction,
+        before[at],
+      ) {
         needed[Int(operand)] |= bits
       }
     }

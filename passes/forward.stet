@@ -9,11 +9,13 @@ import masks
 
 import ./branches { Branches }
 import ./circuit { Circuit, Input, Tag, amount_known, binary_fact, field_fact, merging_says_less }
+import ./combine { as_extraction }
 import ./cycles { skip_ahead }
+import ./readings { Readings }
 import ./views { Change, Views }
 import ./worklist { Worklist }
 import ../machine/flow { Flow, Place }
-import ../machine/ssa { Function }
+import ../machine/ssa { Function, Instruction }
 import ../machine/word { low_bits }
 import ../rules/known { Known, unknown, unreached }
 import ../rules/results { known_choice, known_load }
@@ -25,6 +27,7 @@ pub data Findings {
   flow: Flow,        // It has just the sides that may be taken.
   ranks: List<u32>,  // Of each block, as the changes count them.
   changes: List<Change>,
+  readings: Readings,
 }
 
 // One sweep settles all that doesn't depend on an open phi. The rest is gone over again as soon as
@@ -36,7 +39,7 @@ pub simd fn find_known(function: Function) -> Findings {
   var views = Views.new(function.code.size)
   for rank, block in flow.order {
     views.enter(flow.places[Int(block)], branches.entrance(block))
-    sweep(flow.places[Int(block)], edit circuit, edit loops, views)
+    sweep(function.code, flow.places[Int(block)], edit circuit, edit loops, edit views)
     branches.leave(block, edit circuit, edit views)
     if not loops.open.is_empty() and rank >= loops.last_rank { loops.close(edit circuit) }
   }
@@ -50,8 +53,10 @@ pub simd fn find_known(function: Function) -> Findings {
     }
   }
 
+  readings = Readings.of(views.uses, known)
   Findings {
     known,
+    readings,
     flow: taken,
     ranks: flow.places.map(place => place.rank),
     changes: take views.changes,
@@ -61,31 +66,42 @@ pub simd fn find_known(function: Function) -> Findings {
 const usual_steps_per_block = 6
 
 // Works out the facts of one block, and replaces each operand in the circuit with its view there.
-inline fn sweep(place: Place, edit circuit: Circuit, edit loops: Loops, views: Views) {
+inline fn sweep(
+  code: [Instruction],
+  place: Place,
+  edit circuit: Circuit,
+  edit loops: Loops,
+  edit views: Views,
+) {
   end = Int(place.end)
   edit facts = circuit.facts[..]
   edit tags = circuit.tags[..]
   for at in Int(place.label)..end {
     match circuit.code[at] {
       :binary(operator, width, left, right) => {
-        (a, b) = (views.node(left), views.node(right))
+        (a, b) = (views.use(at, left), views.use(at, right))
         circuit.code[at] = :binary(operator, width, a, b)
         tags[at] = tags[Int(a)] | tags[Int(b)]
         facts[at] = binary_fact(operator, width, facts[Int(a)], facts[Int(b)])
+
+        // A field that's shifted back may be replaced by its source.
+        if operator is :shift_left and as_extraction(code, code[Int(left)]) is some(field) {
+          views.use(at, field.source)
+        }
       }
       :extract(field, source) => {
-        a = views.node(source)
+        a = views.use(at, source)
         circuit.code[at] = :extract(field, a)
         tags[at] = tags[Int(a)]
         facts[at] = field_fact(field, facts[Int(a)])
       }
       :load(width, _) => facts[at] = known_load(width)
       :move(source) => {
-        a = views.node(source)
+        a = views.use(at, source)
         (circuit.code[at], tags[at], facts[at]) = (:move(a), tags[Int(a)], facts[Int(a)])
       }
       :select(tested, first, second) => {
-        (condition, a, b) = (views.node(tested), views.node(first), views.node(second))
+        (condition, a, b) = (views.use(at, tested), views.use(at, first), views.use(at, second))
         circuit.code[at] = :select(condition, a, b)
         tags[at] = tags[Int(condition)] | tags[Int(a)] | tags[Int(b)]
         facts[at] = known_choice(facts[Int(condition)], facts[Int(a)], facts[Int(b)])

@@ -42,32 +42,39 @@ pub fn simplify_and_combine(function: Function) -> Function {
 
 simd fn choose_all(function: Function, take findings: Findings) -> Plan {
   code = function.code[..]
-  facts = take findings.known
+  var readings = take findings.readings
   var chooser = Chooser {
     code,
-    known: facts[..code.size],
+    known: take findings.known,
     fates: List.filled(code.size, Fate.kept),
     widths: List.filled(code.size, Width.w8),
     demand: Demand.new(code.size),
   }
 
-  for at in reverse 0..code.size { chooser.choose(function, at, :first) }
+  for at in reverse 0..code.size {
+    count = readings.enter(at, edit chooser.known)
+    chooser.choose(function, at, :first)
+    readings.leave(at, count, edit chooser.known)
+  }
+
   while chooser.demand.pop_grown() is some(at) {
     decreases (unneeded_count(chooser.demand.needed), chooser.demand.waiting())
 
+    count = readings.enter(at, edit chooser.known)
     chooser.choose(function, at, :again)
+    readings.leave(at, count, edit chooser.known)
   }
 
   // The needed bits are finished with, so their list is used again.
-  Chooser { fates, widths, moves, demand, .. } = take chooser
+  Chooser { known, fates, widths, moves, demand, .. } = take chooser
   var words = take demand.needed
-  for at, fact in facts[..code.size] { words[at] = fact.ones }
+  for at, fact in known[..code.size] { words[at] = fact.ones }
   Plan { fates, words, widths, moves }
 }
 
 type Chooser {
   code: [Instruction],
-  known: [Known],
+  known: List<Known>,  // In the block of the instruction that's being chosen.
   fates: List<Fate>,
   widths: List<Width>,
   moves: List<Move> = [],

@@ -10,6 +10,9 @@ pub data Span { first: u32 = 0, end: u32 = 0 }
 // From the block of this rank on, the value is known by this node.
 pub data Change { value: Value, rank: u32, node: Value }
 
+// An instruction that knows a value by a view.
+pub data Use { at: u32, value: Value, node: Value }
+
 type View { value: Value, node: Value, previous: Value }
 type Scope { span: Span, last_rank: u32 }
 
@@ -18,6 +21,7 @@ pub type Views {
   made: List<View> = [],
   scopes: List<Scope> = [],
   pub changes: List<Change> = [],
+  pub uses: List<Use> = [],
 }
 
 pub simd fn Views.new(value_count: Size) -> Views {
@@ -27,6 +31,13 @@ pub simd fn Views.new(value_count: Size) -> Views {
 pub inline fn Views.count(self) -> u32 { u32(@made.size) }
 
 pub inline fn Views.node(self, value: Value) -> Value { @current[Int(value)] }
+
+// The same, for a value whose fact the backward passes will consult at this instruction.
+pub inline fn Views.use(edit self, at: Int, value: Value) -> ignorable Value {
+  node = @node(value)
+  if node != value { @uses.push(Use { at: u32(at), value, node }) }
+  node
+}
 
 // The view is in use until it's withdrawn.
 pub inline fn Views.add(edit self, value: Value, node: Value) {

@@ -26,6 +26,58 @@ test "a continuation bit is known on each side, however it's tested" {
   expect known(before, "b").zeros == 0xffff_ffff_ffff_ff00
   expect known_in(before, "b", "short").zeros == 0xffff_ffff_ffff_ff80
   expect known_in(before, "b", "long").ones == if check.starts_with("ult") { 0 } else { 0x80 }
+  expect body_of(knownbits.optimize(before))
+    .ends_with("short: | return b | long: | w = and.8 b, 0x7f | return w")
+}
+
+fn with_a_bounds_check(check: Str, otherwise: Str) -> Function {
+  knownbits.optimize(
+    function_of(
+      "i, out",
+      """
+        ok = {check} i, 256 | branch ok, yes, {otherwise}
+        yes: | m = and.64 i, 255 | store.64 out, m | jump done
+        done: | r = and.64 i, 255 | return r
+        """,
+    )
+  )
+}
+
+fn stored_and_returned(function: Function, i: u64) -> (List<u64>, u64) {
+  var memory = knownbits.Memory.new()
+  returned = knownbits.run(function, [i, 0], edit memory)
+  (memory.stores.map(store => store.value), returned)
+}
+
+test "a mask goes inside a bounds check, and stays after it" {
+  after = with_a_bounds_check("ult.64", "done")
+  expect body_of(after).contains("yes: | store.64 out, i | jump done | done: | r = ")
+  expect stored_and_returned(after, 0x1234) == ([], 0x34)
+}
+
+test "a narrow test teaches nothing of the higher bits" {
+  after = with_a_bounds_check("ult.32", "done")
+  expect after.find("m") is not none
+  expect stored_and_returned(after, 0x1_0000_0005) == ([5], 5)
+}
+
+test "a branch that names one block twice teaches nothing" {
+  expect body_of(with_a_bounds_check("ult.64", "yes")).starts_with("jump yes | yes: | m = ")
+}
+
+test "what's learned counts for every kind of deletion and narrowing" {
+  (check, before, after) = each(
+    ("ult.64 x, 100", "r = mul.64 x, x", "r = mul.16 x, x | return r"),
+    ("ult.64 x, 100", "r = udiv.64 x, 3", "r = udiv.8 x, 3 | return r"),
+    ("ult.64 x, 100", "r = sar.64 x, 1", "r = shr.8 x, 1 | return r"),
+    ("ult.64 x, 100", "r = sextract.64 x, 0, 8", "return x"),
+    ("ult.64 x, 100", "r = select c, y, x", "return y"),
+    ("eq.64 x, 5", "r = add.64 x, 1", "return 6"),
+    ("eq.64 low, 0", "s = shr.64 x, 3 | r = shl.64 s, 3", "return x"),
+  )
+  expect optimized(
+    "low = and.64 x, 7 | c = {check} | branch c, a, b | b: | return 0 | a: | {before} | return r"
+  ).ends_with("a: | {after}")
 }
 
 test "a counter that stops at 100 has 7 bits" {
@@ -67,7 +119,8 @@ test "nested tests on a tagged word add up" {
   expect known_in(before, "w", "bad") == nothing_known
 
   after = knownbits.optimize(before)
-  expect body_of(after).contains("plus: | jump good") and after.find_block("bad") is none
+  expect body_of(after).contains("plus: | jump good | good: | return w | other:")
+    and after.find_block("bad") is none
 }
 
 test "a lesson holds in a loop that's only entered by its side, but not after a join" {

@@ -19,7 +19,8 @@ fn expect_plain_answers(function: Function) {
   listing = Listing.of(function)
   knowledge = plain_known(listing)
   facts = knowledge.facts
-  needs = plain_needed(listing, facts, (at, _) => listing.code[at])
+  needs =
+    plain_needed(listing, (value, at) => knowledge.known_at(value, at), (at, _) => listing.code[at])
   analysis = knownbits.analyze(function)
   for at, fact in facts {
     expect analysis.known(Value(at)) == fact

@@ -68,7 +68,7 @@ pub fn plain_fact(instruction: Instruction, known: fn(Value) -> Known) -> Known 
 // `choose` says which instruction will compute a value, given its needed bits.
 pub fn plain_needed(
   listing: Listing,
-  known: [Known],
+  known_at: fn(Value, Int) -> Known,
   choose: fn(Int, u64) -> Instruction,
 ) -> List<u64> {
   var needed = List.filled(listing.code.size, u64(0)), grown = Heap<Int>()
@@ -76,7 +76,12 @@ pub fn plain_needed(
   loop {
     at = if unvisited > 0 { unvisited - 1 } else { -(grown.pop(is_less) else return needed) }
     unvisited = min(unvisited, at)
-    for (operand, bits) in needs_of(listing, known, choose(at, needed[at]), needed[at]) {
+    for (operand, bits) in needs_of(
+      listing,
+      value => known_at(value, at),
+      choose(at, needed[at]),
+      needed[at],
+    ) {
       source = Int(operand)
       if source >= unvisited and bits & ~needed[source] != 0 { grown.push(-source, is_less) }
       needed[source] |= bits
@@ -88,7 +93,7 @@ fn is_less(a: Int, b: Int) -> Bool { a < b }
 
 pub fn needs_of(
   listing: Listing,
-  known: [Known],
+  known: fn(Value) -> Known,
   instruction: Instruction,
   needed: u64,
 ) -> List<(Value, u64)> {
@@ -96,7 +101,7 @@ pub fn needs_of(
     :parameter | :constant(_) | :label(_) | :jump(_) => []
     :move(a) => [(a, needed)]
     :binary(operator, width, a, b) => {
-      needs = operand_needs(operator, width, known[Int(a)], known[Int(b)], needed)
+      needs = operand_needs(operator, width, known(a), known(b), needed)
       [(a, needs.left), (b, needs.right)]
     }
     :extract(field, a) => [(a, field_needs(field, needed))]

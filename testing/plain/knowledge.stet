@@ -15,6 +15,7 @@ pub type Knowledge {
   pub taken: Set<Side> = Set(),
   pub reached: Set<Block> = Set.of([entry]),
   bodies: List<List<Int>>,  // The positions of each block's instructions.
+  homes: List<Block>,
 
   // The graph has a node for each block, and then one for each side.
   nodes: Map<Side, Int>,
@@ -60,6 +61,11 @@ pub fn Knowledge.known_in(self, value: Value, block: Block) -> Known {
   known
 }
 
+// What's known of a value in the block that an instruction is in.
+pub fn Knowledge.known_at(self, value: Value, at: Int) -> Known {
+  if @reached.has(@homes[at]) { @known_in(value, @homes[at]) } else { @facts[Int(value)] }
+}
+
 fn in_passes(listing: Listing, settle: fn(edit Knowledge)) -> Knowledge {
   var knowledge = Knowledge.new(listing)
   settle(edit knowledge)
@@ -72,11 +78,12 @@ fn in_passes(listing: Listing, settle: fn(edit Knowledge)) -> Knowledge {
 
 fn Knowledge.new(listing: Listing) -> Knowledge {
   block_count = listing.blocks.size
-  var bodies = List.filled(block_count, List<Int>()), block = entry
+  var bodies = List.filled(block_count, List<Int>()), homes = List<Block>(), block = entry
   var nodes = Map<Side, Int>(), edges = List<(Int, Int)>()
   for at, instruction in listing.code {
     if instruction is :label(next) { block = next }
     if not instruction.is_preset() { bodies[Int(block)].push(at) }
+    homes.push(block)
     for target in targets(instruction) {
       node = block_count + nodes.size
       nodes[(block, target)] = node
@@ -92,6 +99,7 @@ fn Knowledge.new(listing: Listing) -> Knowledge {
       unreached
     }),
     bodies,
+    homes,
     nodes,
     order: flow.postorder([Int(entry)]).filter(node => node < block_count).reversed(),
     dominators: flow.dominators(Int(entry)),

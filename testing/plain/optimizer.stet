@@ -1,7 +1,7 @@
 // The optimizer as it was before it was tuned, for the tests to compare with.
 
 import ./analysis { Listing, plain_needed }
-import ./knowledge { plain_known }
+import ./knowledge { Knowledge, plain_known }
 import ./pruning { plain_prune, with_operands }
 import ../../machine/operations { Field, Operator }
 import ../../machine/ssa { Incoming, Inputs, Instruction, Value }
@@ -15,18 +15,22 @@ pub fn plain_optimize(listing: Listing) -> Listing { simplify(combine(simplify(l
 
 fn simplify(given: Listing) -> Listing {
   knowledge = plain_known(given)
-  (listing, known) = (plain_prune(given, knowledge.taken), knowledge.facts)
+  listing = plain_prune(given, knowledge.taken)
   var chosen = copy listing.code
-  _ = plain_needed(listing, known, (at, needed) => {
-    chosen[at] = cheapest(listing.code, known, at, needed)
-    chosen[at]
-  })
+  _ = plain_needed(
+    listing,
+    (value, at) => knowledge.known_at(value, at),
+    (at, needed) => {
+      chosen[at] = cheapest(listing.code, knowledge, at, needed)
+      chosen[at]
+    },
+  )
 
   compact(listing, chosen)
 }
 
-fn cheapest(code: [Instruction], known: [Known], at: Int, needed: u64) -> Instruction {
-  (instruction, outcome) = (code[at], known[at])
+fn cheapest(code: [Instruction], knowledge: Knowledge, at: Int, needed: u64) -> Instruction {
+  (instruction, outcome) = (code[at], knowledge.facts[at])
   if instruction.is_preset() or not instruction.has_result() { return instruction }
 
   // This also deletes dead code, which has no needed bits.
@@ -35,24 +39,31 @@ fn cheapest(code: [Instruction], known: [Known], at: Int, needed: u64) -> Instru
   live = needed & ~outcome.zeros
   match instruction {
     :binary(operator, width, a, b) => {
-      (left, right) = (known[Int(a)], known[Int(b)])
+      (left, right) = (knowledge.known_at(a, at), knowledge.known_at(b, at))
       if keeps_left(operator, width, left, right, needed) { return :move(a) }
       if keeps_right(operator, width, left, right, needed) { return :move(b) }
       if operator is :shift_left
           and right.constant() is some(amount)
           and as_extraction(code, code[Int(a)]) is some(Extraction { field, source })
-          and restores_source(field, width, amount, known[Int(source)], outcome, needed) {
+          and restores_source(
+            field,
+            width,
+            amount,
+            knowledge.known_at(source, at),
+            outcome,
+            needed,
+          ) {
         return :move(source)
       }
 
       simpler = without_sign(operator, width, left, right, needed)
       :binary(simpler, narrowest_width(simpler, width, left, right, live), a, b)
     }
-    :extract(field, a) if keeps_operand(field, known[Int(a)], needed) => :move(a)
+    :extract(field, a) if keeps_operand(field, knowledge.known_at(a, at), needed) => :move(a)
     :extract(field, a) => :extract(narrowest_field(field, live), a)
     :load(_, address) => :load(width_holding(live), address)
-    :select(condition, a, _) if known[Int(condition)].min() != 0 => :move(a)
-    :select(condition, _, b) if known[Int(condition)].max() == 0 => :move(b)
+    :select(condition, a, _) if knowledge.known_at(condition, at).min() != 0 => :move(a)
+    :select(condition, _, b) if knowledge.known_at(condition, at).max() == 0 => :move(b)
     else => instruction
   }
 }
