@@ -79,6 +79,16 @@ pub inline fn Flow.each_way_in(self, visit: fn(Block, Block)) {
   }
 }
 
+// Whether a block that's still reached has fewer ways in than it had.
+pub fn Flow.has_lost_a_way_in(self, before: Flow) -> Bool {
+  var has_lost = false
+  before.each_way_in((from, to) => {
+    has_lost |= @places[Int(to)].is_reached and not @places[Int(from)].leads_to(to)
+  })
+
+  has_lost
+}
+
 fn ranked(take places: List<Place>) -> Flow {
   // The search takes the lower block first, so that the order stays close to the code's.
   successors = Graph

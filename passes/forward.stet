@@ -30,10 +30,24 @@ pub data Findings {
   readings: Readings,
 }
 
+// A block that loses a way in may be left with only one, whose lessons then hold there. That takes
+// another pass, which may close more ways in turn. Without a limit, that could take quadratic time.
+const max_passes = 4
+
+pub fn find_known(function: Function) -> Findings {
+  var flow = Flow.of(function)
+  for _ in 1..max_passes {
+    findings = find_along(function, flow)
+    if not findings.flow.has_lost_a_way_in(flow) { return findings }
+    flow = take findings.flow
+  }
+
+  find_along(function, flow)
+}
+
 // One sweep settles all that doesn't depend on an open phi. The rest is gone over again as soon as
 // no phi is open, so that the code after a loop sees its final facts.
-pub simd fn find_known(function: Function) -> Findings {
-  flow = Flow.of(function)
+simd fn find_along(function: Function, flow: Flow) -> Findings {
   var circuit = Circuit.new(function.code, usual_steps_per_block * flow.order.size)
   var branches = Branches.new(function, flow, edit circuit), loops = Loops {}
   var views = Views.new(function.code.size)

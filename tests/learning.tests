@@ -138,6 +138,22 @@ test "a lesson holds in a loop that's only entered by its side, but not after a 
   expect known_in(function, "s", "b") == known(function, "s")
 }
 
+test "a way in that's never taken doesn't spoil a lesson" {
+  function = function_of(
+    "x",
+    """
+      c = ult.64 x, 256 | branch c, a, other
+      other: | branch 0, a, end
+      a: | odd = and.64 x, 1 | branch odd, b, even
+      even: | high = shr.64 x, 8 | branch high, b, end
+      b: | return x
+      end: | return 0
+      """,
+  )
+  expect known_in(function, "x", "a").max() == 255
+  expect known_in(function, "x", "b").min() == 1
+}
+
 test "the same test isn't made twice" {
   expect optimized("branch x, a, b | b: | branch x, a, c | a: | return 1 | c: | return 2")
     == "branch x, a, b | b: | jump c | a: | return 1 | c: | return 2"

@@ -66,9 +66,17 @@ pub fn Knowledge.known_at(self, value: Value, at: Int) -> Known {
   if @reached.has(@homes[at]) { @known_in(value, @homes[at]) } else { @facts[Int(value)] }
 }
 
+// Each of up to four passes leaves out the sides that the one before it never took.
 fn in_passes(listing: Listing, settle: fn(edit Knowledge)) -> Knowledge {
-  var knowledge = Knowledge.new(listing)
+  var knowledge = Knowledge.new(listing, _ => true)
   settle(edit knowledge)
+  for _ in 1..4 {
+    taken = copy knowledge.taken
+    if taken.size == knowledge.nodes.size { break }
+    knowledge = Knowledge.new(listing, side => taken.has(side))
+    settle(edit knowledge)
+  }
+
   for edit fact in knowledge.facts {
     if fact.is_unreached() { fact = unknown }
   }
@@ -76,7 +84,7 @@ fn in_passes(listing: Listing, settle: fn(edit Knowledge)) -> Knowledge {
   knowledge
 }
 
-fn Knowledge.new(listing: Listing) -> Knowledge {
+fn Knowledge.new(listing: Listing, may_take: fn(Side) -> Bool) -> Knowledge {
   block_count = listing.blocks.size
   var bodies = List.filled(block_count, List<Int>()), homes = List<Block>(), block = entry
   var nodes = Map<Side, Int>(), edges = List<(Int, Int)>()
@@ -85,6 +93,7 @@ fn Knowledge.new(listing: Listing) -> Knowledge {
     if not instruction.is_preset() { bodies[Int(block)].push(at) }
     homes.push(block)
     for target in targets(instruction) {
+      if not may_take((block, target)) { continue }
       node = block_count + nodes.size
       nodes[(block, target)] = node
       edges.extend([(Int(block), node), (node, Int(target))])
