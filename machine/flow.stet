@@ -34,6 +34,7 @@ pub data Place {
   is_reached: Bool = false,
   rank: u32 = 0,       // Its position in `order`.
   last_rank: u32 = 0,  // That of the last block that it dominates.
+  ways_in: u32 = 0,    // How many jumps and sides can reach it for the first time.
 }
 
 pub fn Place.dominates(self, other: Place) -> Bool { @rank <= other.rank <= @last_rank }
@@ -48,22 +49,97 @@ pub inline fn Place.each_phi(self, code: [Instruction], visit: fn(Size, Inputs))
   }
 }
 
-pub fn Flow.of(function: Function) -> Flow {
-  var places = List.filled(function.block_count, Place {}), block = entry, label = u32(0)
-  for at, instruction in function.code {
-    if instruction is :label(next) {
-      (block, label) = (next, u32(at))
-    } else if instruction.ends_block() {
-      places[Int(block)] = Place { label, end: u32(at), route: Route.of(instruction) }
+pub simd fn Flow.of(function: Function) -> Flow {
+  var flow = Flow { places: List.filled(function.block_count, Place {}), order: [] }
+  flow.order.reserve(function.block_count)
+  var end = function.code.size
+  each_label_backward(function.code, (at, block) => {
+    end -= 1
+    while function.code[end].is_preset() { end -= 1 }
+    flow.places[Int(block)] = Place {
+      label: u32(at),
+      end: u32(end),
+      route: Route.of(function.code[end]),
+    }
+
+    flow.order.push(block)
+    end = at
+  })
+
+  flow.order.reverse()
+  if flow.rank_as_laid_out() { flow } else { flow.rerouted(block => flow.places[Int(block)].route) }
+}
+
+// Labels are few, and hard to predict.
+inline fn each_label_backward(code: [Instruction], visit: fn(Size, Block)) {
+  for chunk in reverse 0..code.size.ceil_div(64) {
+    var labels = u64(0)
+    for k, instruction in code[64 * chunk..].first_items(64) {
+      labels |= u64(instruction is :label(_)) << k
+    }
+
+    while labels != 0 {
+      k = labels.bit_width() - 1
+      :label(block) = code[64 * chunk + k] else panic("a label was found there")
+      visit(64 * chunk + k, block)
+      labels -= u64(1) << k
     }
   }
+}
 
-  ranked(places)
+// The ranks of the first and last of the blocks above that lead to a block.
+type Sources { first: u32 = u32.max_value(), last: u32 = 0 }
+
+// Ranks the blocks in the order that they have, if that's sure to be right, as it usually is.
+fn Flow.rank_as_laid_out(edit self) -> Bool {
+  var sources = List.filled(@places.size, Sources {}), dominators = List<u32>()
+  dominators.reserve(@order.size)
+  for rank, block in @order {
+    Sources { first, last } = sources[Int(block)]
+    if rank > 0 and first >= rank { return false }
+
+    // What's left on the stack dominates every source. If a later source is under the last block
+    // that's popped, no other block does.
+    var popped = u32(0)
+    while dominators.last() is some(top) and top > first {
+      (popped, @places[Int(@order[top])].last_rank) = (top, u32(rank - 1))
+      dominators.pop()
+    }
+
+    if dominators.last() != first and last < popped { return false }
+    dominators.push(u32(rank))
+    edit place = @places[Int(block)]
+    (place.is_reached, place.rank, place.last_rank) = (true, u32(rank), u32(@order.size - 1))
+
+    var is_usual = true
+    route = place.route
+    route.each_target(to => {
+      edit target = @places[Int(to)]
+      if target.is_reached {
+        is_usual &= target.last_rank >= rank  // A loop has to go back to a dominator.
+      } else {
+        sources[Int(to)] = Sources {
+          first: min(sources[Int(to)].first, u32(rank)),
+          last: u32(rank),
+        }
+
+        target.ways_in += 1
+      }
+    })
+
+    if not is_usual { return false }
+  }
+
+  true
 }
 
 // The flow that's left if each block only takes the sides that `route_of` keeps.
 pub inline fn Flow.along(self, route_of: fn(Block) -> Route) -> Flow {
   if @order.all(block => route_of(block) == @places[Int(block)].route) { return self }
+  @rerouted(route_of)
+}
+
+inline fn Flow.rerouted(self, route_of: fn(Block) -> Route) -> Flow {
   ranked(List.filled_by(@places.size, block => Place {
     label: @places[block].label,
     end: @places[block].end,
@@ -113,5 +189,8 @@ fn ranked(take places: List<Place>) -> Flow {
     places[block].is_reached = true
   }
 
-  Flow { places, order }
+  var flow = Flow { places, order }, counts = List.filled(flow.places.size, u32(0))
+  flow.each_way_in((_, to) => counts[Int(to)] += 1)
+  for block, count in counts { flow.places[block].ways_in = count }
+  flow
 }

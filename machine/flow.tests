@@ -23,6 +23,9 @@ fn expect_true_flow(function: Function) {
       expect place.dominates(flow.places[Int(other)]) == (rank == 0 or not without[Int(other)])
     }
 
+    expect place.ways_in
+      == flow.places.count(other => other.leads_to(block) and not place.dominates(other))
+
     // Only a loop goes back.
     for target in successors.successors(Int(block)) {
       expect flow.places[target].rank > rank or successors.reached([Int(target)])[Int(block)]
