@@ -35,6 +35,7 @@ pub data Place {
   rank: u32 = 0,       // Its position in `order`.
   last_rank: u32 = 0,  // That of the last block that it dominates.
   ways_in: u32 = 0,    // How many jumps and sides can reach it for the first time.
+  late_rank: u32 = 0,  // Where the last of those comes from, or 0 if none is ranked after it.
 }
 
 pub fn Place.dominates(self, other: Place) -> Bool { @rank <= other.rank <= @last_rank }
@@ -189,8 +190,13 @@ fn ranked(take places: List<Place>) -> Flow {
     places[block].is_reached = true
   }
 
-  var flow = Flow { places, order }, counts = List.filled(flow.places.size, u32(0))
-  flow.each_way_in((_, to) => counts[Int(to)] += 1)
-  for block, count in counts { flow.places[block].ways_in = count }
-  flow
+  flow = Flow { places, order }
+  var counted = copy flow.places
+  flow.each_way_in((from, to) => {
+    edit target = counted[Int(to)]
+    target.ways_in += 1
+    if flow.places[Int(from)].rank > target.rank { target.late_rank = flow.places[Int(from)].rank }
+  })
+
+  Flow { ..flow, places: counted }
 }

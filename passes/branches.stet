@@ -8,12 +8,16 @@ import ../rules/known { unknown }
 import ../rules/lessons { left_relation, right_relation }
 
 const no_input = u32.max_value()
+const usual_inputs_per_block = 2
 
 // One way out of a block.
 type Side {
   guard: Value = anything,
-  first_input: u32 = no_input,  // Of those that phis and labels take from it.
+  first_input: u32 = no_input,  // Of those that phis take from it.
 }
+
+// The ways into a block that have been added so far. `span` has the views of its only one.
+type Entrance { guard: Value? = none, span: Span = Span {} }
 
 // A node whose fact is true of a value, on the side that's being added.
 type Lesson { value: Value, node: Value }
@@ -23,25 +27,26 @@ pub type Branches {
   places: [Place],
   sides: List<Side>,            // Each block's "no", and then its "yes".
   next_inputs: List<u32> = [],  // Links the inputs that come from the same side.
-  entrances: List<Span>,        // The views of the side that's each block's only way in.
+  entrances: List<Entrance>,
   lessons: List<Lesson> = [],
 }
 
 inline fn side_of(block: Block, is_yes: Bool) -> Size { 2 * Int(block) + Int(is_yes) }
 
-// Also gives the circuit's labels and phis their inputs.
+// Also gives the circuit's phis their inputs.
 pub fn Branches.new(function: Function, flow: Flow, edit circuit: Circuit) -> Branches {
   sides = List.filled(2 * flow.places.size, Side {})
-  entrances = List.filled(flow.places.size, Span {})
+  entrances = List.filled(flow.places.size, Entrance {})
   var branches = Branches { code: function.code, places: flow.places, sides, entrances }
-  branches.connect_labels(flow, edit circuit)
+  branches.next_inputs.reserve(usual_inputs_per_block * flow.order.size)
+  circuit.inputs.reserve(usual_inputs_per_block * flow.order.size)
   for block in flow.order {
     flow.places[Int(block)].each_phi(function.code, (at, phi) => {
       first = circuit.inputs.size
       for input in function.inputs(phi) {
         if not flow.places[Int(input.from)].leads_to(block) { continue }
-        branches.next_inputs.push(no_input)
-        circuit.inputs.push(branches.connect(circuit.inputs.size, input.from, block, input.value))
+        circuit.set_if_constant(Int(input.value))
+        circuit.inputs.push(branches.connect(input.from, block, input.value))
       }
 
       circuit.code[at] = :phi(Inputs { first: u32(first), count: u32(circuit.inputs.size - first) })
@@ -51,56 +56,87 @@ pub fn Branches.new(function: Function, flow: Flow, edit circuit: Circuit) -> Br
   branches
 }
 
-fn Branches.connect_labels(edit self, flow: Flow, edit circuit: Circuit) {
-  var ends = List.filled(@places.size, u32(0)), total = u32(0)
-  flow.each_way_in((_, to) => ends[Int(to)] += 1)
-  for block in flow.order[1..] {
-    circuit.code[@places[Int(block)].label] = :phi(Inputs { first: total, count: ends[Int(block)] })
-    total += ends[Int(block)]
-    ends[Int(block)] = total
-  }
-
-  circuit.inputs.grow_to(total, Input { value: anything, late_rank: 0 })
-  @next_inputs.grow_to(total, no_input)
-  flow.each_way_in((from, to) => {
-    ends[Int(to)] -= 1
-    circuit.inputs[ends[Int(to)]] = @connect(ends[Int(to)], from, to, anything)
-  })
-}
-
-inline fn Branches.connect(edit self, input: Size, from: Block, to: Block, value: Value) -> Input {
+inline fn Branches.connect(edit self, from: Block, to: Block, value: Value) -> Input {
   source = @places[Int(from)]
   edit side = @sides[side_of(from, source.route.yes == to)]
-  @next_inputs[input] = replace(edit side.first_input, u32(input))
+  @next_inputs.push(replace(edit side.first_input, u32(@next_inputs.size)))
   Input { value, late_rank: if source.rank >= @places[Int(to)].rank { source.rank } else { 0 } }
 }
 
-pub inline fn Branches.entrance(self, block: Block) -> Span { @entrances[Int(block)] }
+// Starts a block, and returns its guard. If a way in is still to come, that's its label, as a phi.
+pub inline fn Branches.enter(
+  self,
+  block: Block,
+  edit circuit: Circuit,
+  edit views: Views,
+) -> Value {
+  (place, entrance) = (@places[Int(block)], @entrances[Int(block)])
+  views.enter(place, entrance.span)
+  guard = entrance.guard else return anything  // Nothing comes before the entry.
+  if place.late_rank == 0 { return guard }
+  circuit.code[place.label] = :phi(Inputs { first: u32(circuit.inputs.size), count: 2 })
+  for late_rank in [place.late_rank, 0] { circuit.inputs.push(Input { value: guard, late_rank }) }
+  Value(place.label)
+}
 
 // Adds the ways out of a block, once its instructions have their facts.
-pub simd fn Branches.leave(edit self, block: Block, edit circuit: Circuit, edit views: Views) {
-  place = @places[Int(block)]
-  for is_yes in [true, false] {
-    target = (if is_yes { place.route.yes } else { place.route.no }) else continue
-    @lessons.clear()
-    if @code[place.end] is :branch(condition, yes, no) and yes != no {
-      @find_lessons(condition, is_yes, edit circuit, views)
-    }
-
-    // Each view guards the next, so the last is closed if any lesson is false.
-    first = views.count()
-    var guard = Value(place.label)
-    for lesson in @lessons {
-      guard = circuit.add(:view(views.node(lesson.value), lesson.node, guard))
-      views.add(lesson.value, guard)
-    }
-
-    @sides[side_of(block, is_yes)].guard = guard
-    @send_inputs(@sides[side_of(block, is_yes)], edit circuit, views)
-    span = Span { first, end: views.count() }
-    views.withdraw(span)
-    if circuit.phi_at(@places[Int(target)].label)?.count == 1 { @entrances[Int(target)] = span }
+pub simd fn Branches.leave(
+  edit self,
+  block: Block,
+  guard: Value,
+  edit circuit: Circuit,
+  edit views: Views,
+) {
+  Place { route, end, .. } = @places[Int(block)]
+  condition: Value? = if @code[end] is :branch(tested, yes, no) and yes != no {
+    tested
+  } else {
+    none
   }
+
+  if route.yes is some(target) {
+    if condition is some(tested) { @find_lessons(tested, true, edit circuit, views) }
+    @add_side(side_of(block, true), target, guard, edit circuit, edit views)
+  }
+
+  if route.no is some(target) {
+    if condition is some(tested) { @find_lessons(tested, false, edit circuit, views) }
+    @add_side(side_of(block, false), target, guard, edit circuit, edit views)
+  }
+}
+
+inline fn Branches.add_side(
+  edit self,
+  side: Size,
+  target: Block,
+  block_guard: Value,
+  edit circuit: Circuit,
+  edit views: Views,
+) {
+  // Each view guards the next, so the last is closed if any lesson is false.
+  first = views.count()
+  var guard = circuit.unless_open(block_guard)
+  for lesson in @lessons {
+    node = circuit.add(:view(views.node(lesson.value), lesson.node, guard))
+    views.add(lesson.value, node)
+    guard = circuit.unless_open(node)
+  }
+
+  @lessons.clear()
+  @sides[side].guard = guard
+  @send_inputs(@sides[side], edit circuit, views)
+  span = Span { first, end: views.count() }
+  views.withdraw(span)
+
+  place = @places[Int(target)]
+  edit entrance = @entrances[Int(target)]
+  if place.ways_in == 1 and entrance.guard is none { entrance.span = span }
+  if guard != anything and entrance.guard is some(other) {
+    guard = if other == anything { other } else { circuit.add(:either(guard, other)) }
+  }
+
+  entrance.guard = guard
+  if circuit.phi_at(place.label) is some(phi) { circuit.inputs[phi.first].value = guard }
 }
 
 inline fn Branches.find_lessons(
@@ -175,12 +211,7 @@ inline fn Branches.send_inputs(self, side: Side, edit circuit: Circuit, views: V
   for _ in @next_inputs {
     if input == no_input { return }
     var value = views.node(circuit.inputs[input].value)
-
-    // A guard that's open stays open.
-    if circuit.fact(side.guard).is_unreached() {
-      value = circuit.add(:view(value, anything, side.guard))
-    }
-
+    if side.guard != anything { value = circuit.add(:view(value, anything, side.guard)) }
     circuit.inputs[input].value = value
     input = @next_inputs[input]
   }

@@ -1,8 +1,7 @@
 // What the forward pass works on: a node for each instruction of a function, and after those, a
 // node for each step that a branch adds. Each node has a fact, which follows from other nodes'.
 //
-// A guard is a node whose fact is `unreached` for as long as control can't get to some place. A
-// block's guard is its label, which becomes a phi with an input for each way in.
+// A guard is a node whose fact is `unreached` for as long as control can't get to some place.
 
 part proofs/evaluation
 
@@ -34,6 +33,7 @@ pub type Step =
 
   // A value, a lesson about it and a guard. It's a guard too, which a false lesson closes.
   | view(Value, Value, Value)
+  | either(Value, Value)  // A guard that's open if one of two is.
 
 // `late_rank` is that of the block that it comes from, or 0 if that's before the phi's.
 pub data Input { value: Value, late_rank: u32 }
@@ -54,16 +54,22 @@ pub simd fn Circuit.new(code: [Instruction], step_count: Size) -> Circuit {
   circuit.tags.reserve(code.size + step_count)
   circuit.facts.grow_to(code.size, unknown)
   circuit.tags.grow_to(code.size, 0)
-  for at, instruction in code {
-    if instruction is :constant(word) { circuit.facts[at] = exactly(word) }
-  }
-
   circuit
+}
+
+// A constant belongs to no block, so it may be used before the sweep has come to it.
+pub inline fn Circuit.set_if_constant(edit self, at: Int) {
+  if @code[at] is :constant(word) { @facts[at] = exactly(word) }
 }
 
 pub inline fn Circuit.fact(self, node: Value) -> Known { @facts[Int(node)] }
 
 pub inline fn Circuit.tag(self, node: Value) -> Tag { @tags[Int(node)] }
+
+// A guard that's open stays open, so nothing has to depend on it.
+pub inline fn Circuit.unless_open(self, guard: Value) -> Value {
+  if @fact(guard).is_unreached() { guard } else { anything }
+}
 
 pub inline fn Circuit.inputs_of(self, phi: Inputs) -> [Input] {
   @inputs[phi.first..Int(phi.first) + phi.count]
@@ -107,9 +113,10 @@ pub inline fn Circuit.latest_fact(self, at: Size) -> Known {
 inline fn Step.each_operand(self, visit: fn(Value)) {
   match self {
     :tested(_, a) | :unextracted(_, a) => visit(a)
-    :compared(_, _, a, b) | :unmasked(_, a, b) | :unshifted(_, a, b) => for operand in [a, b] {
-      visit(operand)
-    }
+    :compared(_, _, a, b)
+      | :unmasked(_, a, b)
+      | :unshifted(_, a, b)
+      | :either(a, b) => for operand in [a, b] { visit(operand) }
     :view(a, lesson, guard) => for operand in [a, lesson, guard] { visit(operand) }
   }
 }
@@ -117,7 +124,7 @@ inline fn Step.each_operand(self, visit: fn(Value)) {
 pub inline fn Step.fact(self, facts: [Known]) -> Known {
   var is_unreached = false
   @each_operand(operand => is_unreached |= facts[Int(operand)].is_unreached())
-  if is_unreached { return unreached }
+  if is_unreached and self is not :either(_, _) { return unreached }
   match self {
     :tested(is_yes, a) => condition_lesson(is_yes, facts[Int(a)])
     :compared(relation, width, a, b) =>
@@ -126,6 +133,7 @@ pub inline fn Step.fact(self, facts: [Known]) -> Known {
     :unshifted(width, lesson, amount) => before_shift(width, facts[Int(lesson)], facts[Int(amount)])
     :unextracted(field, lesson) => before_extraction(field, facts[Int(lesson)])
     :view(a, lesson, _) => facts[Int(a)].refine(facts[Int(lesson)])
+    :either(a, b) => facts[Int(a)].merge(facts[Int(b)])
   }
 }
 

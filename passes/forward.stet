@@ -17,7 +17,7 @@ import ./worklist { Worklist }
 import ../machine/flow { Flow, Place }
 import ../machine/ssa { Function, Instruction }
 import ../machine/word { low_bits }
-import ../rules/known { Known, unknown, unreached }
+import ../rules/known { Known, exactly, unknown, unreached }
 import ../rules/results { known_choice, known_load }
 
 pub data Findings {
@@ -50,14 +50,19 @@ pub fn find_known(function: Function) -> Findings {
 simd fn find_along(function: Function, flow: Flow) -> Findings {
   var circuit = Circuit.new(function.code, usual_steps_per_block * flow.order.size)
   var branches = Branches.new(function, flow, edit circuit), loops = Loops {}
-  var views = Views.new(function.code.size)
+  var views = Views.new(function.code.size, flow.order.size), swept = 0
   for rank, block in flow.order {
-    views.enter(flow.places[Int(block)], branches.entrance(block))
-    sweep(function.code, flow.places[Int(block)], edit circuit, edit loops, edit views)
-    branches.leave(block, edit circuit, edit views)
+    place = flow.places[Int(block)]
+    for at in swept..place.label { circuit.set_if_constant(at) }
+    swept = max(swept, Int(place.end) + 1)
+
+    guard = branches.enter(block, edit circuit, edit views)
+    sweep(function.code, place, edit circuit, edit loops, edit views)
+    branches.leave(block, guard, edit circuit, edit views)
     if not loops.open.is_empty() and rank >= loops.last_rank { loops.close(edit circuit) }
   }
 
+  for at in swept..function.code.size { circuit.set_if_constant(at) }
   taken = flow.along(block => branches.route(block, circuit))
   var known = take circuit.facts
   for place in taken.places {
@@ -92,6 +97,7 @@ inline fn sweep(
   edit tags = circuit.tags[..]
   for at in Int(place.label)..end {
     match circuit.code[at] {
+      :constant(word) => facts[at] = exactly(word)
       :binary(operator, width, left, right) => {
         (a, b) = (views.use(at, left), views.use(at, right))
         circuit.code[at] = :binary(operator, width, a, b)

@@ -24,8 +24,12 @@ pub type Views {
   pub uses: List<Use> = [],
 }
 
-pub simd fn Views.new(value_count: Size) -> Views {
-  Views { current: List.filled_by(value_count, at => Value(at)) }
+pub simd fn Views.new(value_count: Size, block_count: Size) -> Views {
+  var views = Views { current: List.filled_by(value_count, at => Value(at)) }
+  views.made.reserve(2 * block_count)
+  views.scopes.reserve(block_count)
+  views.changes.reserve(2 * block_count)
+  views
 }
 
 pub inline fn Views.count(self) -> u32 { u32(@made.size) }
