@@ -171,6 +171,8 @@ fn ranked(take places: List<Place>) -> Flow {
   successors = Graph
     .of(places, (edit edges, place) => place.route.each_target(target => edges.add(Int(target))))
     .with_sorted_edges((a, b) => places[a].label > places[b].label)
+
+  // allow(slow-guard): it only looks at the entry.
   (finished, dominators) = (successors.postorder([Int(entry)]), successors.dominators(Int(entry)))
 
   var sizes = List.filled(places.size, u32(1))

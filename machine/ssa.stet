@@ -119,7 +119,15 @@ internal fn Function.with_blocks(
   kept: [Block],
 ) -> Function {
   block_origins = kept.map(block => @block_origin(block))
-  Function { ..self, code, incoming, block_count: kept.size, block_origins }
+  Function {
+    code,
+    block_count: kept.size,
+    parameters: @parameters,
+    incoming,
+    origins: copy @origins,
+    block_origins,
+    names: @names,
+  }
 }
 
 // Lets a pass rewrite the code in place, and then give it to `with_code`.

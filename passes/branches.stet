@@ -28,6 +28,7 @@ pub type Branches {
   sides: List<Side>,            // Each block's "no", and then its "yes".
   next_inputs: List<u32> = [],  // Links the inputs that come from the same side.
   entrances: List<Entrance>,
+  outcomes: [Value; 2],  // The lessons that a comparison is false, and that it's true.
   lessons: List<Lesson> = [],
 }
 
@@ -37,7 +38,8 @@ inline fn side_of(block: Block, is_yes: Bool) -> Size { 2 * Int(block) + Int(is_
 pub fn Branches.new(function: Function, flow: Flow, edit circuit: Circuit) -> Branches {
   sides = List.filled(2 * flow.places.size, Side {})
   entrances = List.filled(flow.places.size, Entrance {})
-  var branches = Branches { code: function.code, places: flow.places, sides, entrances }
+  outcomes = [circuit.add(:fixed(0)), circuit.add(:fixed(1))]
+  var branches = Branches { code: function.code, places: flow.places, sides, entrances, outcomes }
   branches.next_inputs.reserve(usual_inputs_per_block * flow.order.size)
   circuit.inputs.reserve(usual_inputs_per_block * flow.order.size)
   for block in flow.order {
@@ -146,7 +148,11 @@ inline fn Branches.find_lessons(
   edit circuit: Circuit,
   views: Views,
 ) {
-  @learn(condition, :tested(is_yes, views.node(condition)), edit circuit, views)
+  if @code[Int(condition)] is not :binary(:equal | :less | :less_signed, _, _, _) {
+    return @learn(condition, :tested(is_yes, views.node(condition)), edit circuit, views)
+  }
+
+  @lessons.push(Lesson { value: condition, node: @outcomes[Int(is_yes)] })
   @learn_from_comparison(condition, is_yes, edit circuit, views)
   if @code[Int(condition)] is :binary(:equal, _, negated, zero)
       and @code[Int(zero)] is :constant(0) {

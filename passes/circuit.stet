@@ -23,6 +23,7 @@ pub type Tag = u8
 pub const anything = Value(0)
 
 pub type Step =
+  | fixed(u8)
   | tested(Bool, Value)  // What the "yes" or the "no" side teaches of its condition.
   | compared(Relation, Width, Value, Value)  // What that teaches of the first of the two.
 
@@ -112,6 +113,7 @@ pub inline fn Circuit.latest_fact(self, at: Size) -> Known {
 
 inline fn Step.each_operand(self, visit: fn(Value)) {
   match self {
+    :fixed(_) => {}
     :tested(_, a) | :unextracted(_, a) => visit(a)
     :compared(_, _, a, b)
       | :unmasked(_, a, b)
@@ -126,6 +128,7 @@ pub inline fn Step.fact(self, facts: [Known]) -> Known {
   @each_operand(operand => is_unreached |= facts[Int(operand)].is_unreached())
   if is_unreached and self is not :either(_, _) { return unreached }
   match self {
+    :fixed(number) => exactly(number)
     :tested(is_yes, a) => condition_lesson(is_yes, facts[Int(a)])
     :compared(relation, width, a, b) =>
       relation_lesson(relation, width, facts[Int(a)], facts[Int(b)])

@@ -9,7 +9,6 @@ import masks
 
 import ./branches { Branches }
 import ./circuit { Circuit, Input, Tag, amount_known, binary_fact, field_fact, merging_says_less }
-import ./combine { as_extraction }
 import ./cycles { skip_ahead }
 import ./readings { Readings }
 import ./views { Change, Views }
@@ -101,12 +100,16 @@ inline fn sweep(
       :binary(operator, width, left, right) => {
         (a, b) = (views.use(at, left), views.use(at, right))
         circuit.code[at] = :binary(operator, width, a, b)
-        tags[at] = tags[Int(a)] | tags[Int(b)]
-        facts[at] = binary_fact(operator, width, facts[Int(a)], facts[Int(b)])
+        known = binary_fact(operator, width, facts[Int(a)], facts[Int(b)])
+
+        // A fact that has nothing left to lose is settled, as an address usually is.
+        may_change = Tag(known.mask() | known.repeats != 0)
+        (facts[at], tags[at]) = (known, (tags[Int(a)] | tags[Int(b)]) * may_change)
 
         // A field that's shifted back may be replaced by its source.
-        if operator is :shift_left and as_extraction(code, code[Int(left)]) is some(field) {
-          views.use(at, field.source)
+        if operator is :shift_left
+            and code[Int(left)] is :binary(:shift_right, _, source, _) | :extract(_, source) {
+          views.use(at, source)
         }
       }
       :extract(field, source) => {

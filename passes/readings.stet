@@ -26,6 +26,8 @@ pub fn Readings.of(uses: [Use], known: [Known]) -> Readings {
   Readings { list, ends }
 }
 
+pub inline fn Readings.has(self, at: Size) -> Bool { @ends.get(at) is some(end) and end != 0 }
+
 // Puts what's known at an instruction in place of its operands' own facts, until `leave`. Returns
 // how many it replaced.
 pub inline fn Readings.enter(edit self, at: Size, edit known: [Known]) -> Size {

@@ -6,6 +6,7 @@
 
 part plan_terms, proofs/choices
 
+import hint
 import ./backward { Demand, Turn, only_grew, unneeded_count }
 import ./combine { Extraction, as_extraction, combine }
 import ./forward { Findings, find_known }
@@ -22,6 +23,7 @@ import ../rules/needs { field_needs, operand_needs }
 import ../rules/proved as laws { Operands }
 import ../rules/redundancy { keeps_left, keeps_operand, keeps_right, restores_source }
 import ../rules/results { known_load }
+import ./readings { Readings }
 
 pub fn simplify(take function: Function) -> Function {
   findings = find_known(function)
@@ -43,6 +45,8 @@ pub fn simplify_and_combine(function: Function) -> Function {
 simd fn choose_all(function: Function, take findings: Findings) -> Plan {
   code = function.code[..]
   var readings = take findings.readings
+  findings.known.truncate(code.size)
+  if findings.known.size != code.size { panic("each value has a fact") }
   var chooser = Chooser {
     code,
     known: take findings.known,
@@ -52,17 +56,18 @@ simd fn choose_all(function: Function, take findings: Findings) -> Plan {
   }
 
   for at in reverse 0..code.size {
-    count = readings.enter(at, edit chooser.known)
-    chooser.choose(function, at, :first)
-    readings.leave(at, count, edit chooser.known)
+    if readings.has(at) {
+      hint.cold_path()
+      chooser.choose_in_block(function, at, :first, edit readings)
+    } else {
+      chooser.choose(function, at, :first)
+    }
   }
 
   while chooser.demand.pop_grown() is some(at) {
     decreases (unneeded_count(chooser.demand.needed), chooser.demand.waiting())
 
-    count = readings.enter(at, edit chooser.known)
-    chooser.choose(function, at, :again)
-    readings.leave(at, count, edit chooser.known)
+    chooser.choose_in_block(function, at, :again, edit readings)
   }
 
   // The needed bits are finished with, so their list is used again.
@@ -79,6 +84,18 @@ type Chooser {
   widths: List<Width>,
   moves: List<Move> = [],
   demand: Demand,
+}
+
+inline fn Chooser.choose_in_block(
+  edit self,
+  function: Function,
+  at: Size,
+  turn: Turn,
+  edit readings: Readings,
+) {
+  count = readings.enter(at, edit @known)
+  @choose(function, at, turn)
+  readings.leave(at, count, edit @known)
 }
 
 inline fn Chooser.choose(edit self, function: Function, at: Size, turn: Turn) {

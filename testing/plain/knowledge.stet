@@ -43,9 +43,9 @@ pub fn plain_known(listing: Listing) -> Knowledge {
 pub fn swept_known(listing: Listing) -> List<Known> {
   in_passes(listing, (edit knowledge) => {
     loop {
-      before = (knowledge.facts, knowledge.taken)
+      before = (copy knowledge.facts, copy knowledge.taken)
       for block in copy knowledge.order { _ = knowledge.visit(listing, Block(block)) }
-      if (knowledge.facts, knowledge.taken) == before { return }
+      if knowledge.facts == before.0 and knowledge.taken == before.1 { return }
     }
   }).facts
 }
@@ -110,6 +110,7 @@ fn Knowledge.new(listing: Listing, may_take: fn(Side) -> Bool) -> Knowledge {
     bodies,
     homes,
     nodes,
+    // allow(slow-guard): it only looks at the entry.
     order: flow.postorder([Int(entry)]).filter(node => node < block_count).reversed(),
     dominators: flow.dominators(Int(entry)),
   }
