@@ -25,11 +25,12 @@ pub inline fn Route.each_target(self, visit: fn(Block)) {
 
 // `order` has the blocks that a path leads to. Each is followed at once by those that it dominates,
 // and comes after those that lead to it, except around a loop.
-pub data Flow { places: List<Place>, order: List<Block> }
+pub data Flow { places: List<Place>, order: List<Block>, phis: List<(Block, Inputs)> }
 
 pub data Place {
   label: u32 = 0,  // The positions of the block's first and last instructions.
   end: u32 = 0,
+  has_branch: Bool = false,
   route: Route = Route {},
   is_reached: Bool = false,
   rank: u32 = 0,       // Its position in `order`.
@@ -50,42 +51,37 @@ pub inline fn Place.each_phi(self, code: [Instruction], visit: fn(Size, Inputs))
   }
 }
 
-pub simd fn Flow.of(function: Function) -> Flow {
-  var flow = Flow { places: List.filled(function.block_count, Place {}), order: [] }
+pub fn Flow.of(function: Function) -> Flow {
+  var flow = Flow { places: List.filled(function.block_count, Place {}), order: [], phis: [] }
   flow.order.reserve(function.block_count)
-  var end = function.code.size
-  each_label_backward(function.code, (at, block) => {
-    end -= 1
-    while function.code[end].is_preset() { end -= 1 }
-    flow.places[Int(block)] = Place {
-      label: u32(at),
-      end: u32(end),
-      route: Route.of(function.code[end]),
+  flow.phis.reserve(function.block_count)
+  code = function.code[..]
+  var at = 0
+  while at < code.size {
+    if code[at] is :label(block) {
+      label = u32(at)
+      at += 1
+      while code[at] is :phi(_) | :parameter | :constant(_) {
+        if code[at] is :phi(phi) { flow.phis.push((block, phi)) }
+        at += 1
+      }
+
+      at += (code[at..].find_where(next => next is :label(_)) else (code.size - at)) - 1
+      while code[at].is_preset() { at -= 1 }
+      flow.places[Int(block)] = Place {
+        label,
+        end: u32(at),
+        has_branch: code[at] is :branch(_, _, _),
+        route: Route.of(code[at]),
+      }
+
+      flow.order.push(block)
     }
 
-    flow.order.push(block)
-    end = at
-  })
-
-  flow.order.reverse()
-  if flow.rank_as_laid_out() { flow } else { flow.rerouted(block => flow.places[Int(block)].route) }
-}
-
-// Labels are few, and hard to predict.
-inline fn each_label_backward(code: [Instruction], visit: fn(Size, Block)) {
-  for chunk in reverse 0..code.size.ceil_div(64) {
-    var labels = u64(0)
-    for k, instruction in code[64 * chunk..].first_items(64) {
-      labels |= u64(instruction is :label(_)) << k
-    }
-
-    while labels != 0 {
-      k = labels.bit_width() - 1
-      :label(block) = code[64 * chunk + k] else panic("a label was found there")
-      visit(64 * chunk + k, block)
-      labels -= u64(1) << k
-    }
+    at += 1
   }
+
+  if flow.rank_as_laid_out() { flow } else { flow.rerouted(block => flow.places[Int(block)].route) }
 }
 
 // The ranks of the first and last of the blocks above that lead to a block.
@@ -141,11 +137,15 @@ pub inline fn Flow.along(self, route_of: fn(Block) -> Route) -> Flow {
 }
 
 inline fn Flow.rerouted(self, route_of: fn(Block) -> Route) -> Flow {
-  ranked(List.filled_by(@places.size, block => Place {
-    label: @places[block].label,
-    end: @places[block].end,
-    route: route_of(Block(block)),
-  }))
+  ranked(
+    List.filled_by(@places.size, block => Place {
+      label: @places[block].label,
+      end: @places[block].end,
+      has_branch: @places[block].has_branch,
+      route: route_of(Block(block)),
+    }),
+    @phis,
+  )
 }
 
 // Visits each jump and side by which a block can be reached for the first time.
@@ -166,7 +166,7 @@ pub fn Flow.has_lost_a_way_in(self, before: Flow) -> Bool {
   has_lost
 }
 
-fn ranked(take places: List<Place>) -> Flow {
+fn ranked(take places: List<Place>, take phis: List<(Block, Inputs)>) -> Flow {
   // The search takes the lower block first, so that the order stays close to the code's.
   successors = Graph
     .of(places, (edit edges, place) => place.route.each_target(target => edges.add(Int(target))))
@@ -192,7 +192,7 @@ fn ranked(take places: List<Place>) -> Flow {
     places[block].is_reached = true
   }
 
-  flow = Flow { places, order }
+  flow = Flow { places, order, phis }
   var counted = copy flow.places
   flow.each_way_in((from, to) => {
     edit target = counted[Int(to)]

@@ -8,11 +8,9 @@ import ./ssa { Block, Function, Incoming, Inputs, Instruction, Value, entry }
 const removed = Instruction.constant(0)
 
 pub fn needs_pruning(function: Function, flow: Flow) -> Bool {
-  flow.order.size < function.block_count or flow.places.any(place => {
-    var has_lone_phi = false
-    place.each_phi(function.code, (_, phi) => has_lone_phi = phi.count == 1)
-    has_lone_phi or (function.code[place.end] is :branch(_, _, _) and not place.route.is_fork())
-  })
+  flow.order.size < function.block_count
+    or flow.phis.any(((_, phi)) => phi.count == 1)
+    or flow.places.any(place => place.has_branch != place.route.is_fork())
 }
 
 pub fn pruned(function: Function, flow: Flow) -> Function {

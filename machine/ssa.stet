@@ -137,7 +137,8 @@ pub fn Function.inputs(self, phi: Inputs) -> [Incoming] {
   @incoming[phi.first..Int(phi.first) + phi.count]
 }
 
-internal fn Function.input_count(self) -> Size { @incoming.size }
+// How many inputs its phis are numbered among.
+pub fn Function.input_count(self) -> Size { @incoming.size }
 
 pub fn Function.parameter_count(self) -> Size { @parameters }
 

@@ -3,8 +3,11 @@
 // One sweep from the end visits everything. Then whatever a loop added to after its visit is
 // visited again, the latest first. That's at most 64 more times for each value.
 
+import hint
+
 import ./forward { Findings }
 import ./proofs/supplies { is_supplied, supplies_suffice }
+import ./readings { Readings }
 import ./runs { Runs, has_needs, operands_fit }
 import ./worklist { Worklist }
 import ../machine/ssa { Function, Incoming, Value }
@@ -17,22 +20,37 @@ pub simd fn find_needed(function: Function, edit findings: Findings) -> List<u64
   size = function.code.size
   edit known = findings.known[..size]
   edit readings = findings.readings
-  var demand = Demand.new(size)
+  var demand = Demand.new(size), next_reading = readings.last_before(size)
   for at in reverse 0..size {
-    count = readings.enter(at, edit known)
-    visit(function, known, at, edit demand, :first)
-    readings.leave(at, count, edit known)
+    if at == next_reading {
+      hint.cold_path()
+      visit_in_block(function, edit known, at, edit demand, :first, edit readings)
+      next_reading = readings.last_before(at)
+    } else {
+      visit(function, known, at, edit demand, :first)
+    }
   }
 
   while demand.pop_grown() is some(at) {
     decreases (unneeded_count(demand.needed), demand.waiting())
 
-    count = readings.enter(at, edit known)
-    visit(function, known, at, edit demand, :again)
-    readings.leave(at, count, edit known)
+    visit_in_block(function, edit known, at, edit demand, :again, edit readings)
   }
 
   take demand.needed
+}
+
+inline fn visit_in_block(
+  function: Function,
+  edit known: [Known],
+  at: Size,
+  edit demand: Demand,
+  turn: Turn,
+  edit readings: Readings,
+) {
+  entered = readings.enter(at, edit known)
+  visit(function, known, at, edit demand, turn)
+  readings.leave(entered, edit known)
 }
 
 inline fn visit(function: Function, known: [Known], at: Size, edit demand: Demand, turn: Turn) {

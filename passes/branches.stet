@@ -4,11 +4,10 @@ import ./circuit { Circuit, Input, Step, anything }
 import ./views { Span, Views }
 import ../machine/flow { Flow, Place, Route }
 import ../machine/ssa { Block, Function, Inputs, Instruction, Value }
-import ../rules/known { unknown }
+import ../rules/known { exactly, unknown, unreached }
 import ../rules/lessons { left_relation, right_relation }
 
 const no_input = u32.max_value()
-const usual_inputs_per_block = 2
 
 // One way out of a block.
 type Side {
@@ -17,7 +16,7 @@ type Side {
 }
 
 // The ways into a block that have been added so far. `span` has the views of its only one.
-type Entrance { guard: Value? = none, span: Span = Span {} }
+type Entrance { guard: Value? = none, span: Span = Span {}, late_input: u32 = no_input }
 
 // A node whose fact is true of a value, on the side that's being added.
 type Lesson { value: Value, node: Value }
@@ -38,47 +37,49 @@ inline fn side_of(block: Block, is_yes: Bool) -> Size { 2 * Int(block) + Int(is_
 pub fn Branches.new(function: Function, flow: Flow, edit circuit: Circuit) -> Branches {
   sides = List.filled(2 * flow.places.size, Side {})
   entrances = List.filled(flow.places.size, Entrance {})
-  outcomes = [circuit.add(:fixed(0)), circuit.add(:fixed(1))]
+  outcomes = [circuit.add_settled(exactly(0)), circuit.add_settled(exactly(1))]
   var branches = Branches { code: function.code, places: flow.places, sides, entrances, outcomes }
-  branches.next_inputs.reserve(usual_inputs_per_block * flow.order.size)
-  circuit.inputs.reserve(usual_inputs_per_block * flow.order.size)
-  for block in flow.order {
-    flow.places[Int(block)].each_phi(function.code, (at, phi) => {
-      first = circuit.inputs.size
-      for input in function.inputs(phi) {
-        if not flow.places[Int(input.from)].leads_to(block) { continue }
-        circuit.set_if_constant(Int(input.value))
-        circuit.inputs.push(branches.connect(input.from, block, input.value))
+  branches.next_inputs = List.filled(function.input_count(), no_input)
+  unused = Input { value: circuit.add_settled(unreached), late_rank: 0 }
+  circuit.inputs = List.filled(function.input_count(), unused)
+  for (block, phi) in flow.phis {
+    rank = flow.places[Int(block)].rank
+    for i, input in function.inputs(phi) {
+      (at, source) = (phi.first + u32(i), flow.places[Int(input.from)])
+      if not source.leads_to(block) { continue }
+      edit side = branches.sides[side_of(input.from, source.route.yes == block)]
+      branches.next_inputs[at] = replace(edit side.first_input, at)
+      circuit.inputs[at] = Input {
+        value: input.value,
+        late_rank: source.rank * u32(source.rank >= rank),
       }
-
-      circuit.code[at] = :phi(Inputs { first: u32(first), count: u32(circuit.inputs.size - first) })
-    })
+    }
   }
 
   branches
 }
 
-inline fn Branches.connect(edit self, from: Block, to: Block, value: Value) -> Input {
-  source = @places[Int(from)]
-  edit side = @sides[side_of(from, source.route.yes == to)]
-  @next_inputs.push(replace(edit side.first_input, u32(@next_inputs.size)))
-  Input { value, late_rank: if source.rank >= @places[Int(to)].rank { source.rank } else { 0 } }
+// Starts a block, and returns the guard of the ways in that come before it.
+pub inline fn Branches.enter(self, block: Block, edit views: Views) -> Value {
+  entrance = @entrances[Int(block)]
+  views.enter(@places[Int(block)], entrance.span)
+  entrance.guard else anything  // Nothing comes before the entry.
 }
 
-// Starts a block, and returns its guard. If a way in is still to come, that's its label, as a phi.
-pub inline fn Branches.enter(
-  self,
+// The inputs of a phi that's the guard of a block, which has a way in that's still to come.
+pub fn Branches.await_ways_in(
+  edit self,
   block: Block,
+  guard: Value,
   edit circuit: Circuit,
-  edit views: Views,
-) -> Value {
-  (place, entrance) = (@places[Int(block)], @entrances[Int(block)])
-  views.enter(place, entrance.span)
-  guard = entrance.guard else return anything  // Nothing comes before the entry.
-  if place.late_rank == 0 { return guard }
-  circuit.code[place.label] = :phi(Inputs { first: u32(circuit.inputs.size), count: 2 })
-  for late_rank in [place.late_rank, 0] { circuit.inputs.push(Input { value: guard, late_rank }) }
-  Value(place.label)
+) -> Inputs {
+  first = u32(circuit.inputs.size)
+  @entrances[Int(block)].late_input = first
+  for late_rank in [@places[Int(block)].late_rank, 0] {
+    circuit.inputs.push(Input { value: guard, late_rank })
+  }
+
+  Inputs { first, count: 2 }
 }
 
 // Adds the ways out of a block, once its instructions have their facts.
@@ -138,7 +139,7 @@ inline fn Branches.add_side(
   }
 
   entrance.guard = guard
-  if circuit.phi_at(place.label) is some(phi) { circuit.inputs[phi.first].value = guard }
+  if entrance.late_input != no_input { circuit.inputs[entrance.late_input].value = guard }
 }
 
 inline fn Branches.find_lessons(
@@ -206,7 +207,7 @@ inline fn Branches.add_lesson(
   step: Step,
   edit circuit: Circuit,
 ) -> ignorable Value? {
-  if step.fact(circuit.facts) == unknown { return none }
+  if circuit.outcome(step) == unknown { return none }
   node = circuit.add(step)
   @lessons.push(Lesson { value, node })
   node
@@ -216,7 +217,11 @@ inline fn Branches.send_inputs(self, side: Side, edit circuit: Circuit, views: V
   var input = side.first_input
   for _ in @next_inputs {
     if input == no_input { return }
-    var value = views.node(circuit.inputs[input].value)
+
+    // A constant belongs to no block, so the sweep may not have come to it.
+    source = circuit.inputs[input].value
+    if @code[Int(source)] is :constant(word) { circuit.facts[Int(source)] = exactly(word) }
+    var value = views.node(source)
     if side.guard != anything { value = circuit.add(:view(value, anything, side.guard)) }
     circuit.inputs[input].value = value
     input = @next_inputs[input]

@@ -9,7 +9,7 @@ import ./runs { Run, operands_fit, word_of }
 import ../machine/operations { Field, Operator }
 import ../machine/ssa { Inputs, Instruction, Value }
 import ../machine/word { Width }
-import ../rules/known { Known, exactly, unknown, unreached }
+import ../rules/known { Known, unknown, unreached }
 import ../rules/lessons {
   Relation, before_extraction, before_mask, before_shift, condition_lesson, relation_lesson,
 }
@@ -23,7 +23,8 @@ pub type Tag = u8
 pub const anything = Value(0)
 
 pub type Step =
-  | fixed(u8)
+  | computed(Instruction)  // Its operands are nodes.
+  | merged(Inputs)
   | tested(Bool, Value)  // What the "yes" or the "no" side teaches of its condition.
   | compared(Relation, Width, Value, Value)  // What that teaches of the first of the two.
 
@@ -39,29 +40,31 @@ pub type Step =
 // `late_rank` is that of the block that it comes from, or 0 if that's before the phi's.
 pub data Input { value: Value, late_rank: u32 }
 
+// A node that has a tag, and how to work out its fact again.
+pub data Unsettled { node: Value, step: Step }
+
 pub data Circuit {
-  code: List<Instruction>,
-  inputs: List<Input> = [],
-  steps: List<Step> = [],
   facts: List<Known>,
   tags: List<Tag>,
-  unsettled: List<u32> = [],  // The nodes that have a tag, each after its operands.
+  inputs: List<Input> = [],
+  unsettled: List<Unsettled> = [],  // Each comes after its operands, except for a phi.
+  turns: List<u32>,                 // Where each node that has a tag is in that list.
 }
 
-pub simd fn Circuit.new(code: [Instruction], step_count: Size) -> Circuit {
-  var circuit = Circuit { code, facts: [], tags: [] }
-  circuit.steps.reserve(step_count)
-  circuit.facts.reserve(code.size + step_count)
-  circuit.tags.reserve(code.size + step_count)
-  circuit.facts.grow_to(code.size, unknown)
-  circuit.tags.grow_to(code.size, 0)
+pub fn Circuit.new(value_count: Size, capacity: Size) -> Circuit {
+  var circuit = Circuit {
+    facts: List.filled(capacity, unknown),
+    tags: List.filled(capacity, Tag(0)),
+    turns: List.filled(capacity, u32(0)),
+  }
+
+  circuit.facts.truncate(value_count)
+  circuit.tags.truncate(value_count)
+  circuit.unsettled.reserve(usual_unsettled_count)
   circuit
 }
 
-// A constant belongs to no block, so it may be used before the sweep has come to it.
-pub inline fn Circuit.set_if_constant(edit self, at: Int) {
-  if @code[at] is :constant(word) { @facts[at] = exactly(word) }
-}
+const usual_unsettled_count = 64
 
 pub inline fn Circuit.fact(self, node: Value) -> Known { @facts[Int(node)] }
 
@@ -76,44 +79,38 @@ pub inline fn Circuit.inputs_of(self, phi: Inputs) -> [Input] {
   @inputs[phi.first..Int(phi.first) + phi.count]
 }
 
-pub inline fn Circuit.phi_at(self, at: Size) -> Inputs? {
-  if @code.get(at) is some(:phi(phi)) { phi } else { none }
+// The step of a node that has a tag.
+pub inline fn Circuit.step(self, node: Value) -> Step { @unsettled[@turns[Int(node)]].step }
+
+pub inline fn Circuit.add_settled(edit self, known: Known) -> Value {
+  @facts.push(known)
+  @tags.push(0)
+  Value(@facts.size - 1)
 }
 
 pub inline fn Circuit.add(edit self, step: Step) -> Value {
-  at = u32(@facts.size)
+  node = @add_settled(@outcome(step))
   var tag = Tag(0)
-  step.each_operand(operand => tag |= @tag(operand))
-  if tag != 0 { @unsettled.push(at) }
-  @facts.push(step.fact(@facts))
-  @tags.push(tag)
-  @steps.push(step)
-  Value(at)
+  @each_operand(step, operand => tag |= @tag(operand))
+  if tag != 0 { @unsettle(node, step, tag) }
+  node
 }
 
-pub inline fn Circuit.each_operand(self, at: Size, visit: fn(Value)) {
-  if at >= @code.size { return @steps[at - @code.size].each_operand(visit) }
-  match @code[at] {
-    :move(a) | :extract(_, a) => visit(a)
-    :binary(_, _, a, b) => for operand in [a, b] { visit(operand) }
-    :select(condition, a, b) => for operand in [condition, a, b] { visit(operand) }
-    :phi(phi) => for input in @inputs_of(phi) { visit(input.value) }
-    else => {}  // No other instruction depends on its operands' facts.
-  }
+pub inline fn Circuit.unsettle(edit self, node: Value, step: Step, tag: Tag) {
+  if Int(node) >= @turns.size { @turns.grow_to(Int(node) + 1, 0) }
+  (@tags[Int(node)], @turns[Int(node)]) = (tag, u32(@unsettled.size))
+  @unsettled.push(Unsettled { node, step })
 }
 
-// A node's fact, worked out again from its operands'.
-pub inline fn Circuit.latest_fact(self, at: Size) -> Known {
-  if at >= @code.size { return @steps[at - @code.size].fact(@facts) }
-  :phi(phi) = @code[at] else return evaluate(@code[at], @facts)
-  var known = @facts[at]
-  for input in @inputs_of(phi) { known = known.merge(@fact(input.value)) }
-  known
-}
-
-inline fn Step.each_operand(self, visit: fn(Value)) {
-  match self {
-    :fixed(_) => {}
+pub inline fn Circuit.each_operand(self, step: Step, visit: fn(Value)) {
+  match step {
+    :computed(instruction) => match instruction {
+      :move(a) | :extract(_, a) => visit(a)
+      :binary(_, _, a, b) => for operand in [a, b] { visit(operand) }
+      :select(condition, a, b) => for operand in [condition, a, b] { visit(operand) }
+      else => {}
+    }
+    :merged(phi) => for input in @inputs_of(phi) { visit(input.value) }
     :tested(_, a) | :unextracted(_, a) => visit(a)
     :compared(_, _, a, b)
       | :unmasked(_, a, b)
@@ -123,24 +120,31 @@ inline fn Step.each_operand(self, visit: fn(Value)) {
   }
 }
 
-pub inline fn Step.fact(self, facts: [Known]) -> Known {
-  var is_unreached = false
-  @each_operand(operand => is_unreached |= facts[Int(operand)].is_unreached())
-  if is_unreached and self is not :either(_, _) { return unreached }
-  match self {
-    :fixed(number) => exactly(number)
-    :tested(is_yes, a) => condition_lesson(is_yes, facts[Int(a)])
+// What a step makes of its operands' facts.
+pub inline fn Circuit.outcome(self, step: Step) -> Known {
+  match step {
+    :computed(instruction) => evaluate(instruction, @facts)
+    :merged(phi) => {
+      var known = unreached
+      for input in @inputs_of(phi) { known = known.merge(@fact(input.value)) }
+      known
+    }
+    :tested(is_yes, a) => @if_reached(a, a, condition_lesson(is_yes, @fact(a)))
     :compared(relation, width, a, b) =>
-      relation_lesson(relation, width, facts[Int(a)], facts[Int(b)])
-    :unmasked(width, lesson, mask) => before_mask(width, facts[Int(lesson)], facts[Int(mask)])
-    :unshifted(width, lesson, amount) => before_shift(width, facts[Int(lesson)], facts[Int(amount)])
-    :unextracted(field, lesson) => before_extraction(field, facts[Int(lesson)])
-    :view(a, lesson, _) => facts[Int(a)].refine(facts[Int(lesson)])
-    :either(a, b) => facts[Int(a)].merge(facts[Int(b)])
+      @if_reached(a, b, relation_lesson(relation, width, @fact(a), @fact(b)))
+    :unmasked(width, a, b) => @if_reached(a, b, before_mask(width, @fact(a), @fact(b)))
+    :unshifted(width, a, b) => @if_reached(a, b, before_shift(width, @fact(a), @fact(b)))
+    :unextracted(field, a) => @if_reached(a, a, before_extraction(field, @fact(a)))
+    :view(a, lesson, guard) => @if_reached(guard, guard, @fact(a).refine(@fact(lesson)))
+    :either(a, b) => @fact(a).merge(@fact(b))
   }
 }
 
-inline fn evaluate(instruction: Instruction, facts: [Known]) -> Known {
+inline fn Circuit.if_reached(self, a: Value, b: Value, known: Known) -> Known {
+  if @fact(a).is_unreached() or @fact(b).is_unreached() { unreached } else { known }
+}
+
+pub inline fn evaluate(instruction: Instruction, facts: [Known]) -> Known {
   match instruction {
     :binary(operator, width, a, b) => binary_fact(operator, width, facts[Int(a)], facts[Int(b)])
     :extract(field, a) => field_fact(field, facts[Int(a)])
@@ -150,11 +154,11 @@ inline fn evaluate(instruction: Instruction, facts: [Known]) -> Known {
   }
 }
 
-pub inline fn binary_fact(operator: Operator, width: Width, a: Known, b: Known) -> Known {
+inline fn binary_fact(operator: Operator, width: Width, a: Known, b: Known) -> Known {
   if a.is_unreached() or b.is_unreached() { return unreached }
   known_result(operator, width, a, b)
 }
 
-pub inline fn field_fact(field: Field, a: Known) -> Known {
+inline fn field_fact(field: Field, a: Known) -> Known {
   if a.is_unreached() { unreached } else { a.extract(field) }
 }

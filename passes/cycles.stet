@@ -17,33 +17,23 @@ import ../rules/results { known_result }
 
 // Returns what's left of a phi's fact after any number of trips, if its input `next` just adds a
 // constant.
-pub inline fn step_counter(
-  code: [Instruction],
-  phi: Value,
-  first: Known,
-  next: Instruction,
-) -> Known? {
+pub inline fn step_counter(facts: [Known], phi: Value, first: Known, next: Instruction) -> Known? {
   // The fact holds at first, and after each trip, so it holds however many there are.
   claim if result is some(final) {
-    final.covers(first) and survives_step(code, phi, final, next)
+    final.covers(first) and survives_step(facts, phi, final, next)
   }
 
   :binary(operator, width, a, b) = next else return none
   if operator is not :add | :subtract or a != phi or first.is_unreached() { return none }
-  some(:constant(step)) = code.get(Int(b)) else return none
+  step = try facts[Int(b)].constant()
   if width is :w64 and step & 1 == 1 { unknown } else { counted(operator, width, first, step) }
 }
 
 // Whether `next` applies a constant to the phi, and fits the phi's fact whenever the phi does.
-pub spec fn survives_step(
-  code: [Instruction],
-  phi: Value,
-  known: Known,
-  next: Instruction,
-) -> Bool {
+pub spec fn survives_step(facts: [Known], phi: Value, known: Known, next: Instruction) -> Bool {
   next is :binary(operator, width, a, b)
     and a == phi
-    and code.get(Int(b)) is some(:constant(step))
+    and facts.get(Int(b))?.constant() is some(step)
     and every word: u64 {
       if known.admits(word) { known.admits(operator.apply(width, word, step)) }
     }
@@ -76,8 +66,8 @@ const max_cycle_length = 64
 
 // Follows one path back from a phi's last input to the phi, and returns the phi's fact without what
 // trips along that path are sure to lose.
-pub simd fn skip_ahead(circuit: Circuit, phi: Size, tag: Tag) -> Known {
-  (facts, known) = (circuit.facts[..], circuit.facts[phi])
+pub simd fn skip_ahead(circuit: Circuit, phi: Value, tag: Tag) -> Known {
+  known = circuit.fact(phi)
 
   // `kept` has the phi's bits that the path brings back. They're `moved` places higher in `at`.
   var at = phi, kept = all_bits, moved = 0, carries = u64(0)
@@ -86,16 +76,21 @@ pub simd fn skip_ahead(circuit: Circuit, phi: Size, tag: Tag) -> Known {
       circuit.tag(operand) & tag != 0 and not circuit.fact(operand).is_unreached()
     }) else return known
 
-    if facts[Int(link.source)].is_unreached() or facts[at].is_unreached() { return known }
+    if circuit.fact(link.source).is_unreached()
+        or circuit.fact(at).is_unreached()
+        or circuit.tag(link.source) == 0 {
+      return known
+    }
+
     if step == 0
-        and circuit.code.get(Int(link.source)) is some(next)
-        and step_counter(circuit.code, Value(phi), known, next) is some(final) {
+        and circuit.step(link.source) is :computed(next)
+        and step_counter(circuit.facts, phi, known, next) is some(final) {
       return final
     }
 
     kept &= link.kept.rotate_right(moved & 63)
     carries |= link.carries.rotate_right(moved & 63)
-    (at, moved) = (Int(link.source), moved + link.moved)
+    (at, moved) = (link.source, moved + link.moved)
     if at == phi { break }
   }
 
@@ -124,25 +119,20 @@ type Link { source: Value, kept: u64 = all_bits, moved: Int = 0, carries: u64 = 
 
 inline fn link_into(
   circuit: Circuit,
-  at: Size,
+  at: Value,
   may_be_late: Bool,
   is_on_path: fn(Value) -> Bool,
 ) -> Link? {
   facts = circuit.facts[..]
-  if at >= circuit.code.size {
-    // A lesson only ever loses bits, so it will never bring back one that it doesn't have now.
-    :view(source, lesson, _) = circuit.steps[at - circuit.code.size] else return none
-    return Link { source, kept: ~(facts[Int(lesson)].mask() | facts[Int(lesson)].repeats) }
-  }
+  instruction = match circuit.step(at) {
+    :computed(computed) => computed
 
-  match circuit.code[at] {
-    :move(source) => Link { source }
-    :extract(field, source) => Link { source, kept: low_bits(field.length), moved: field.offset }
-    :select(condition, a, _) if is_on_path(a) and facts[Int(condition)].max() != 0 => Link {
-      source: a,
+    // A lesson only ever loses bits, so it will never bring back one that it doesn't have now.
+    :view(source, lesson, _) => return Link {
+      source,
+      kept: ~(facts[Int(lesson)].mask() | facts[Int(lesson)].repeats),
     }
-    :select(condition, _, b) if facts[Int(condition)].min() == 0 => Link { source: b }
-    :phi(phi) => {
+    :merged(phi) => {
       var latest = Value(0)
       for input in circuit.inputs_of(phi).last_items(max_cycle_length) {
         if latest < input.value
@@ -152,8 +142,18 @@ inline fn link_into(
         }
       }
 
-      Link { source: latest }
+      return Link { source: latest }
     }
+    else => return none
+  }
+
+  match instruction {
+    :move(source) => Link { source }
+    :extract(field, source) => Link { source, kept: low_bits(field.length), moved: field.offset }
+    :select(condition, a, _) if is_on_path(a) and facts[Int(condition)].max() != 0 => Link {
+      source: a,
+    }
+    :select(condition, _, b) if facts[Int(condition)].min() == 0 => Link { source: b }
     :binary(operator, width, a, b) => {
       (left, right) = (facts[Int(a)], facts[Int(b)])
       (source, other) = if is_on_path(a) { (a, right) } else { (b, left) }

@@ -5,19 +5,17 @@
 // sure to be lost can be dropped early.
 
 import graph { Graph }
-import masks
 
 import ./branches { Branches }
-import ./circuit { Circuit, Input, Tag, amount_known, binary_fact, field_fact, merging_says_less }
+import ./circuit { Circuit, Input, Tag, Unsettled, amount_known, evaluate, merging_says_less }
 import ./cycles { skip_ahead }
 import ./readings { Readings }
 import ./views { Change, Views }
 import ./worklist { Worklist }
 import ../machine/flow { Flow, Place }
-import ../machine/ssa { Function, Instruction }
-import ../machine/word { low_bits }
+import ../machine/ssa { Function, Inputs, Instruction, Value }
 import ../rules/known { Known, exactly, unknown, unreached }
-import ../rules/results { known_choice, known_load }
+import ../rules/results { known_load }
 
 pub data Findings {
   // Of each instruction's result, and then of the circuit's other nodes. Nothing is known of a
@@ -47,21 +45,28 @@ pub fn find_known(function: Function) -> Findings {
 // One sweep settles all that doesn't depend on an open phi. The rest is gone over again as soon as
 // no phi is open, so that the code after a loop sees its final facts.
 simd fn find_along(function: Function, flow: Flow) -> Findings {
-  var circuit = Circuit.new(function.code, usual_steps_per_block * flow.order.size)
+  var circuit =
+    Circuit.new(function.code.size, function.code.size + usual_steps_per_block * flow.order.size)
   var branches = Branches.new(function, flow, edit circuit), loops = Loops {}
   var views = Views.new(function.code.size, flow.order.size), swept = 0
   for rank, block in flow.order {
     place = flow.places[Int(block)]
-    for at in swept..place.label { circuit.set_if_constant(at) }
+    set_constants(function.code, swept, place.label, edit circuit)
     swept = max(swept, Int(place.end) + 1)
 
-    guard = branches.enter(block, edit circuit, edit views)
+    var guard = branches.enter(block, edit views)
+    if place.late_rank > 0 {
+      inputs = branches.await_ways_in(block, guard, edit circuit)
+      guard = Value(place.label)
+      loops.start_phi(guard, inputs, edit circuit)
+    }
+
     sweep(function.code, place, edit circuit, edit loops, edit views)
     branches.leave(block, guard, edit circuit, edit views)
     if not loops.open.is_empty() and rank >= loops.last_rank { loops.close(edit circuit) }
   }
 
-  for at in swept..function.code.size { circuit.set_if_constant(at) }
+  set_constants(function.code, swept, function.code.size, edit circuit)
   taken = flow.along(block => branches.route(block, circuit))
   var known = take circuit.facts
   for place in taken.places {
@@ -83,7 +88,14 @@ simd fn find_along(function: Function, flow: Flow) -> Findings {
 
 const usual_steps_per_block = 6
 
-// Works out the facts of one block, and replaces each operand in the circuit with its view there.
+// Constants belong to no block, so those that the sweep skips over may still be used.
+inline fn set_constants(code: [Instruction], start: Int, end: Int, edit circuit: Circuit) {
+  for at in start..end {
+    if code[at] is :constant(word) { circuit.facts[at] = exactly(word) }
+  }
+}
+
+// Works out the facts of one block, from its operands' views there.
 inline fn sweep(
   code: [Instruction],
   place: Place,
@@ -91,134 +103,97 @@ inline fn sweep(
   edit loops: Loops,
   edit views: Views,
 ) {
-  end = Int(place.end)
-  edit facts = circuit.facts[..]
-  edit tags = circuit.tags[..]
-  for at in Int(place.label)..end {
-    match circuit.code[at] {
-      :constant(word) => facts[at] = exactly(word)
-      :binary(operator, width, left, right) => {
-        (a, b) = (views.use(at, left), views.use(at, right))
-        circuit.code[at] = :binary(operator, width, a, b)
-        known = binary_fact(operator, width, facts[Int(a)], facts[Int(b)])
-
-        // A fact that has nothing left to lose is settled, as an address usually is.
-        may_change = Tag(known.mask() | known.repeats != 0)
-        (facts[at], tags[at]) = (known, (tags[Int(a)] | tags[Int(b)]) * may_change)
+  for at in Int(place.label) + 1..place.end {
+    match code[at] {
+      :constant(word) => circuit.facts[at] = exactly(word)
+      :binary(operator, width, a, b) => {
+        compute(at, :binary(operator, width, views.use(at, a), views.use(at, b)), edit circuit)
 
         // A field that's shifted back may be replaced by its source.
         if operator is :shift_left
-            and code[Int(left)] is :binary(:shift_right, _, source, _) | :extract(_, source) {
+            and code[Int(a)] is :binary(:shift_right, _, source, _) | :extract(_, source) {
           views.use(at, source)
         }
       }
-      :extract(field, source) => {
-        a = views.use(at, source)
-        circuit.code[at] = :extract(field, a)
-        tags[at] = tags[Int(a)]
-        facts[at] = field_fact(field, facts[Int(a)])
+      :extract(field, a) => compute(at, :extract(field, views.use(at, a)), edit circuit)
+      :load(width, _) => circuit.facts[at] = known_load(width)
+      :move(a) => compute(at, :move(views.use(at, a)), edit circuit)
+      :select(tested, a, b) => {
+        condition = views.use(at, tested)
+        compute(at, :select(condition, views.use(at, a), views.use(at, b)), edit circuit)
       }
-      :load(width, _) => facts[at] = known_load(width)
-      :move(source) => {
-        a = views.use(at, source)
-        (circuit.code[at], tags[at], facts[at]) = (:move(a), tags[Int(a)], facts[Int(a)])
-      }
-      :select(tested, first, second) => {
-        (condition, a, b) = (views.use(at, tested), views.use(at, first), views.use(at, second))
-        circuit.code[at] = :select(condition, a, b)
-        tags[at] = tags[Int(condition)] | tags[Int(a)] | tags[Int(b)]
-        facts[at] = known_choice(facts[Int(condition)], facts[Int(a)], facts[Int(b)])
-      }
-      :phi(phi) => {
-        inputs = circuit.inputs[phi.first..Int(phi.first) + phi.count]
-        loops.start_phi(at, inputs, edit facts, edit tags)
-      }
+      :phi(phi) => loops.start_phi(Value(at), phi, edit circuit)
       else => {}
     }
   }
-
-  if loops.open.is_empty() { return }
-  for start in Int(place.label)..end by 64 {
-    var tagged = tagged_from(tags, start) & low_bits(min(end - start, 64))
-    while tagged != 0 {
-      circuit.unsettled.push(u32(start + tagged.trailing_zeros()))
-      tagged &= tagged - 1
-    }
-  }
 }
 
-// Has a bit for each of the next 64 values that has a tag.
-inline fn tagged_from(tags: [Tag], start: Size) -> u64 {
-  if start + 64 <= tags.size { return masks.bitmask_x64(k => tags[start + k] != 0) }
-  var tagged = u64(0)
-  for k, tag in tags[start..] { tagged |= u64(tag != 0) << k }
-  tagged
+inline fn compute(at: Int, instruction: Instruction, edit circuit: Circuit) {
+  known = evaluate(instruction, circuit.facts)
+  circuit.facts[at] = known
+  var tag = Tag(0)
+  circuit.each_operand(:computed(instruction), operand => tag |= circuit.tag(operand))
+
+  // A fact that has nothing left to lose is settled, as an address usually is.
+  if tag != 0 and known != unknown { circuit.unsettle(Value(at), :computed(instruction), tag) }
 }
 
 // A phi is open from when the sweep passes it until its last input has arrived.
-type OpenPhi { at: Size, tag: Tag }
+type OpenPhi { node: Value, inputs: Inputs, tag: Tag }
 
 type Loops {
   open: List<OpenPhi> = [],
-  last_rank: u32 = 0,     // Of any block that an open phi has an input from.
-  turns: List<u32> = [],  // Where each unsettled node is in that list, once that's needed.
+  last_rank: u32 = 0,  // Of any block that an open phi has an input from.
 }
 
-inline fn Loops.start_phi(
-  edit self,
-  at: Size,
-  inputs: [Input],
-  edit facts: [Known],
-  edit tags: [Tag],
-) {
+inline fn Loops.start_phi(edit self, node: Value, phi: Inputs, edit circuit: Circuit) {
   // No input is overlooked. Unless nothing is known of the phi, it takes in an early one's fact and
   // tags, and waits for a late one.
-  claim if facts[at] != unknown {
-    every input in inputs {
+  claim if circuit.fact(node) != unknown {
+    every input in (old circuit).inputs_of(phi) {
       if input.late_rank > 0 {
-        @open.last() is some(open) and open.at == at and @last_rank >= input.late_rank
+        @open.last() is some(open) and open.node == node and @last_rank >= input.late_rank
       } else {
-        takes_in(facts[at], tags.get(at) else 0, old facts, old tags, input)
+        takes_in(circuit.fact(node), circuit.tags.get(Int(node)) else 0, old circuit, input)
       }
     }
   }
 
+  inputs = circuit.inputs_of(phi)
   var known = unreached, tag = Tag(0), last_rank = u32(0)
   for i, input in inputs {
     invariant every done in inputs[..i] {
-      done.late_rank <= last_rank
-        and (done.late_rank > 0 or takes_in(known, tag, facts, tags, done))
+      done.late_rank <= last_rank and (done.late_rank > 0 or takes_in(known, tag, circuit, done))
     }
 
     last_rank = max(last_rank, input.late_rank)
     if input.late_rank > 0 { continue }
-    known = known.merge(facts[Int(input.value)])
-    tag |= tags[Int(input.value)]
+    known = known.merge(circuit.fact(input.value))
+    tag |= circuit.tag(input.value)
   }
 
-  facts[at] = known
+  circuit.facts[Int(node)] = known
   if known == unknown { return }
   if last_rank > 0 {
     own = Tag(1) << (@open.size % 8)
-    @open.push(OpenPhi { at, tag: own })
+    @open.push(OpenPhi { node, inputs: phi, tag: own })
     @last_rank = max(@last_rank, last_rank)
     tag |= own
   }
 
-  tags[at] = tag
+  if tag != 0 { circuit.unsettle(node, :merged(phi), tag) }
 }
 
-spec fn takes_in(known: Known, tag: Tag, facts: [Known], tags: [Tag], input: Input) -> Bool {
-  source = Int(input.value)
-  source < facts.size
-    and source < tags.size
-    and tags[source] & ~tag == 0
-    and known.covers(facts[source])
+spec fn takes_in(known: Known, tag: Tag, circuit: Circuit, input: Input) -> Bool {
+  circuit.facts.get(Int(input.value)) is some(fact)
+    and known.covers(fact)
+    and circuit.tags.get(Int(input.value)) is some(tags)
+    and tags & ~tag == 0
 }
 
 simd fn Loops.close(edit self, edit circuit: Circuit) {
   @settle(edit circuit)
-  for at in circuit.unsettled { circuit.tags[at] = 0 }
+  for each in circuit.unsettled { circuit.tags[Int(each.node)] = 0 }
   circuit.unsettled.clear()
   @open.clear()
 }
@@ -227,47 +202,52 @@ simd fn Loops.close(edit self, edit circuit: Circuit) {
 const sweeps_for_any_size = 3
 const steps_for_sweeps = 1024
 
-inline fn Loops.settle(edit self, edit circuit: Circuit) {
+inline fn Loops.settle(self, edit circuit: Circuit) {
   require not circuit.unsettled.is_empty()
 
   count = circuit.unsettled.size
   for _ in 0..max(sweeps_for_any_size, steps_for_sweeps / count) {
-    var has_changed = false
+    var changed = Tag(0)
     for phi in @open {
-      merged = circuit.latest_fact(phi.at)
-      if merged != circuit.facts[phi.at] {
-        circuit.facts[phi.at] = merged
-        circuit.facts[phi.at] = skip_ahead(circuit, phi.at, phi.tag)
-        has_changed = true
+      merged = circuit.fact(phi.node).merge(circuit.outcome(:merged(phi.inputs)))
+      if merged != circuit.fact(phi.node) {
+        circuit.facts[Int(phi.node)] = merged
+        circuit.facts[Int(phi.node)] = skip_ahead(circuit, phi.node, phi.tag)
+        changed |= phi.tag
       }
     }
 
-    if not has_changed { return }
+    if changed == 0 { return }
     for turn in 0..count {
-      at = circuit.unsettled[turn]
-      circuit.facts[at] = circuit.latest_fact(at)
+      Unsettled { node, step } = circuit.unsettled[turn]
+      if circuit.tag(node) & changed == 0 { continue }
+      circuit.facts[Int(node)] = circuit.fact(node).merge(circuit.outcome(step))
     }
   }
 
   @follow_changes(edit circuit)
 }
 
+// A loop may not be reached until the sweeps have given up, so it gets its own tries to skip ahead.
+const skips_for_each_phi = 2
+
 // A fact changes a bounded number of times, and here each change costs one step for each use,
 // whatever the function's shape. Taking the earliest first lets an inner loop settle before the
 // code after it is looked at again.
-simd fn Loops.follow_changes(edit self, edit circuit: Circuit) {
-  @turns.grow_to(circuit.facts.size, 0)
-  for turn, at in circuit.unsettled { @turns[at] = u32(turn) }
+simd fn Loops.follow_changes(self, edit circuit: Circuit) {
   users = Graph
-    .of(circuit.unsettled, (edit operands, at) => circuit.each_operand(at, operand => {
-      if circuit.tag(operand) != 0 { operands.add(@turns[Int(operand)]) }
+    .of(circuit.unsettled, (edit operands, user) => circuit.each_operand(user.step, operand => {
+      if circuit.tag(operand) != 0 { operands.add(circuit.turns[Int(operand)]) }
     }))
     .reversed()
 
   var changed = Worklist.new(circuit.unsettled.size)
+  var skips = List.filled(circuit.unsettled.size, u8(0))
   for phi in @open {
-    circuit.facts[phi.at] = circuit.latest_fact(phi.at)
-    changed.add(@turns[phi.at])
+    circuit.facts[Int(phi.node)] =
+      circuit.fact(phi.node).merge(circuit.outcome(:merged(phi.inputs)))
+    changed.add(circuit.turns[Int(phi.node)])
+    skips[circuit.turns[Int(phi.node)]] = skips_for_each_phi
   }
 
   while changed.pop_first() is some(turn) {
@@ -279,18 +259,24 @@ simd fn Loops.follow_changes(edit self, edit circuit: Circuit) {
         or (amount_known(circuit.facts) == known_before and changed.size() == waiting)
 
       // A phi takes in just the input that changed, or a wide one would take quadratic time.
-      at = circuit.unsettled[user]
-      new = if circuit.phi_at(at) is none {
-        circuit.latest_fact(at)
+      Unsettled { node, step } = circuit.unsettled[user]
+      var new = if step is :merged(_) {
+        circuit.fact(circuit.unsettled[turn].node)
       } else {
-        circuit.facts[circuit.unsettled[turn]]
+        circuit.outcome(step)
+      }
+
+      before = circuit.fact(node)
+      if skips[user] > 0 and not before.is_unreached() {
+        skips[user] -= 1
+        new = new.merge(skip_ahead(circuit, node, circuit.tag(node)))
       }
 
       // The rules are monotone, so only a phi needs this merge. But with it, the loop plainly ends.
-      latest = circuit.facts[at].merge(new)
-      proof merging_says_less(circuit.facts[at], new)
-      if latest != circuit.facts[at] {
-        circuit.facts[at] = latest
+      latest = before.merge(new)
+      proof merging_says_less(before, new)
+      if latest != before {
+        circuit.facts[Int(node)] = latest
         changed.add(user)
       }
     }

@@ -43,10 +43,11 @@ pub fn simplify_and_combine(function: Function) -> Function {
 }
 
 simd fn choose_all(function: Function, take findings: Findings) -> Plan {
+  require findings.known.size >= function.code.size
+
   code = function.code[..]
   var readings = take findings.readings
   findings.known.truncate(code.size)
-  if findings.known.size != code.size { panic("each value has a fact") }
   var chooser = Chooser {
     code,
     known: take findings.known,
@@ -55,10 +56,12 @@ simd fn choose_all(function: Function, take findings: Findings) -> Plan {
     demand: Demand.new(code.size),
   }
 
+  var next_reading = readings.last_before(code.size)
   for at in reverse 0..code.size {
-    if readings.has(at) {
+    if at == next_reading {
       hint.cold_path()
       chooser.choose_in_block(function, at, :first, edit readings)
+      next_reading = readings.last_before(at)
     } else {
       chooser.choose(function, at, :first)
     }
@@ -93,9 +96,9 @@ inline fn Chooser.choose_in_block(
   turn: Turn,
   edit readings: Readings,
 ) {
-  count = readings.enter(at, edit @known)
+  entered = readings.enter(at, edit @known)
   @choose(function, at, turn)
-  readings.leave(at, count, edit @known)
+  readings.leave(entered, edit @known)
 }
 
 inline fn Chooser.choose(edit self, function: Function, at: Size, turn: Turn) {
