@@ -102,6 +102,11 @@ pub inline fn Circuit.unsettle(edit self, node: Value, step: Step, tag: Tag) {
   @unsettled.push(Unsettled { node, step })
 }
 
+// Gives a node its final fact, ahead of the others.
+pub inline fn Circuit.settle(edit self, node: Value, known: Known) {
+  (@facts[Int(node)], @tags[Int(node)]) = (known, 0)
+}
+
 pub inline fn Circuit.each_operand(self, step: Step, visit: fn(Value)) {
   match step {
     :computed(instruction) => match instruction {

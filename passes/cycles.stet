@@ -7,55 +7,58 @@
 // back. A bit of a sum only repeats if the operand's bit below does too, so the repeats go
 // likewise.
 
-import ./circuit { Circuit, Tag }
+import ./circuit { Circuit, Input, Tag }
 import ../machine/operations { Operator }
-import ../machine/ssa { Instruction, Value }
+import ../machine/ssa { Value }
 import ../machine/word { Width, all_bits, low_bits, shift_amount }
-import ../rules/known { Known, exactly, unknown }
+import ../rules/known { Known, exactly }
 import ../rules/proved { Operands, known_bits_are_right }
 import ../rules/results { known_result }
 
-// Returns what's left of a phi's fact after any number of trips, if its input `next` just adds a
-// constant.
-pub inline fn step_counter(facts: [Known], phi: Value, first: Known, next: Instruction) -> Known? {
+// Gives a counter its final facts, if `test` is a `ult` of its next value and a settled limit, and
+// `goes_back` says that the test's "yes" side brings that value to the counter's phi. The test has
+// to be reached. Returns the counter's tag, since whatever else has that is now out of date.
+pub inline fn settle_counter(
+  edit circuit: Circuit,
+  test: Value,
+  goes_back: fn(Value, Input) -> Bool,
+) -> Tag? {
+  if circuit.tag(test) == 0 or circuit.fact(test).max() == 0 { return none }
+  :computed(:binary(:less, test_width, next, limit)) = circuit.step(test) else return none
+  if circuit.tag(next) == 0 or circuit.tag(limit) != 0 { return none }
+  :computed(:binary(:add, width, phi, amount)) = circuit.step(next) else return none
+  if circuit.tag(phi) == 0 or circuit.tag(amount) != 0 { return none }
+  :merged(inputs) = circuit.step(phi) else return none
+  [a, b] = circuit.inputs_of(inputs) else return none
+  (early, late) = if a.late_rank == 0 { (a, b) } else { (b, a) }
+  if early.late_rank != 0 or circuit.tag(early.value) != 0 { return none }
+  if late.value != next or not goes_back(phi, late) { return none }
+
+  (tag, step) = (circuit.tag(phi), try circuit.fact(amount).constant())
+  lesson = circuit.outcome(:compared(:below, test_width, next, limit))
+  circuit.settle(phi, step_counter(width, circuit.fact(phi), step, lesson))
+  circuit.settle(next, circuit.outcome(:computed(:binary(:add, width, phi, amount))))
+  circuit.settle(test, circuit.outcome(:computed(:binary(:less, test_width, next, limit))))
+  tag
+}
+
+// Returns the final fact about a counter that adds a constant, and goes on while `lesson` holds.
+inline fn step_counter(width: Width, first: Known, step: u64, lesson: Known) -> Known {
   // The fact holds at first, and after each trip, so it holds however many there are.
-  claim if result is some(final) {
-    final.covers(first) and survives_step(facts, phi, final, next)
-  }
-
-  :binary(operator, width, a, b) = next else return none
-  if operator is not :add | :subtract or a != phi or first.is_unreached() { return none }
-  step = try facts[Int(b)].constant()
-  if width is :w64 and step & 1 == 1 { unknown } else { counted(operator, width, first, step) }
-}
-
-// Whether `next` applies a constant to the phi, and fits the phi's fact whenever the phi does.
-pub spec fn survives_step(facts: [Known], phi: Value, known: Known, next: Instruction) -> Bool {
-  next is :binary(operator, width, a, b)
-    and a == phi
-    and facts.get(Int(b))?.constant() is some(step)
-    and every word: u64 {
-      if known.admits(word) { known.admits(operator.apply(width, word, step)) }
-    }
-}
-
-fn counted(operator: Operator, width: Width, first: Known, step: u64) -> Known {
   claim result.covers(first)
   claim every word: u64 {
-    if result.admits(word) { result.admits(operator.apply(width, word, step)) }
+    if result.admits(word) and lesson.admits(Operator.add.apply(width, word, step)) {
+      result.admits(Operator.add.apply(width, word, step))
+    }
   } by {
-    known_bits_are_right(operator, width, Operands {
-      x: word,
-      y: step,
-      a: result,
-      b: exactly(step),
-    })
+    known_bits_are_right(:add, width, Operands { x: word, y: step, a: result, b: exactly(step) })
   }
 
-  lost = from_lowest(step) & width.mask
+  carried = from_lowest(step) & width.mask
+  lost = carried & ~from_lowest(carried & lesson.mask())
   var known = forget(first, lost, lost)
   loop {
-    next = known.merge(known_result(operator, width, known, exactly(step)))
+    next = known.merge(known_result(:add, width, known, exactly(step)).refine(lesson))
     if next == known { return known }
     known = next
   }
@@ -80,12 +83,6 @@ pub simd fn skip_ahead(circuit: Circuit, phi: Value, tag: Tag) -> Known {
         or circuit.fact(at).is_unreached()
         or circuit.tag(link.source) == 0 {
       return known
-    }
-
-    if step == 0
-        and circuit.step(link.source) is :computed(next)
-        and step_counter(circuit.facts, phi, known, next) is some(final) {
-      return final
     }
 
     kept &= link.kept.rotate_right(moved & 63)

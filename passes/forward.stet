@@ -8,7 +8,7 @@ import graph { Graph }
 
 import ./branches { Branches }
 import ./circuit { Circuit, Input, Tag, Unsettled, amount_known, evaluate, merging_says_less }
-import ./cycles { skip_ahead }
+import ./cycles { settle_counter, skip_ahead }
 import ./readings { Readings }
 import ./views { Change, Views }
 import ./worklist { Worklist }
@@ -62,6 +62,10 @@ simd fn find_along(function: Function, flow: Flow) -> Findings {
     }
 
     sweep(function.code, place, edit circuit, edit loops, edit views)
+    if not circuit.fact(guard).is_unreached() {
+      loops.count(function.code, flow, place, edit circuit)
+    }
+
     branches.leave(block, guard, edit circuit, edit views)
     if not loops.open.is_empty() and rank >= loops.last_rank { loops.close(edit circuit) }
   }
@@ -144,6 +148,7 @@ type OpenPhi { node: Value, inputs: Inputs, tag: Tag }
 type Loops {
   open: List<OpenPhi> = [],
   last_rank: u32 = 0,  // Of any block that an open phi has an input from.
+  stale: Tag = 0,      // Has the open phis that have changed since the last sweep.
 }
 
 inline fn Loops.start_phi(edit self, node: Value, phi: Inputs, edit circuit: Circuit) {
@@ -191,6 +196,22 @@ spec fn takes_in(known: Known, tag: Tag, circuit: Circuit, input: Input) -> Bool
     and tags & ~tag == 0
 }
 
+// Most loops end by testing a counter. Settling it there opens the way out for the first sweep.
+inline fn Loops.count(
+  edit self,
+  code: [Instruction],
+  flow: Flow,
+  place: Place,
+  edit circuit: Circuit,
+) {
+  :branch(test, yes, _) = code[place.end] else return
+  top = flow.places[Int(yes)]
+  if top.rank > place.rank or not place.route.is_fork() or u32(test) < place.label { return }
+  @stale |= settle_counter(edit circuit, test, (phi, input) => {
+    top.label < u32(phi) < top.end and input.late_rank == place.rank
+  }) else 0
+}
+
 simd fn Loops.close(edit self, edit circuit: Circuit) {
   @settle(edit circuit)
   for each in circuit.unsettled { circuit.tags[Int(each.node)] = 0 }
@@ -202,12 +223,12 @@ simd fn Loops.close(edit self, edit circuit: Circuit) {
 const sweeps_for_any_size = 3
 const steps_for_sweeps = 1024
 
-inline fn Loops.settle(self, edit circuit: Circuit) {
+inline fn Loops.settle(edit self, edit circuit: Circuit) {
   require not circuit.unsettled.is_empty()
 
   count = circuit.unsettled.size
   for _ in 0..max(sweeps_for_any_size, steps_for_sweeps / count) {
-    var changed = Tag(0)
+    var changed = replace(edit @stale, 0)
     for phi in @open {
       merged = circuit.fact(phi.node).merge(circuit.outcome(:merged(phi.inputs)))
       if merged != circuit.fact(phi.node) {

@@ -4,9 +4,10 @@ import random
 
 import knownbits { Block, Function, Value }
 
+import ./helpers { function_of }
 import ../testing/checks { random_checks }
 import ../testing/decoder { decoder }
-import ../testing/generate { random_function }
+import ../testing/generate { pick, random_function, random_word }
 import ../testing/layouts { random_layout }
 import ../testing/loops { random_loops }
 import ../testing/plain/analysis { Listing, plain_needed }
@@ -79,4 +80,26 @@ test "decoders get the plain answers" (seed: u32) {
 
 test "each shape gets the plain answers" {
   expect_plain_answers_in_each_form(each(Shape.all).build(each(20, 300)))
+}
+
+test "counted loops get the plain answers" (seed: u32) {
+  var rng = random.new(seed)
+  [first, step, limit] = List.filled_by(3, _ => random_word(edit rng)) else panic("there are three")
+  [add, test] =
+    List.filled_by(2, _ => pick(edit rng, [8, 16, 32, 64, 64])) else panic("there are two")
+  start = pick(edit rng, ["{first}", "0", "some"])
+  bound = pick(edit rng, ["{limit}", "x", "some", "i"])
+  inside = pick(edit rng, ["jump next", "branch x, next, end", "branch twice, next, end"])
+  expect_plain_answers_in_each_form(
+    function_of(
+      "x",
+      """
+        some = and.64 x, {first} | jump top
+        top: | i = phi entry: {start}, next: n | twice = shl.64 i, 1 | {inside}
+        next: | n = add.{add} i, {step} | c = ult.{test} n, {bound}
+        branch c, {pick(edit rng, ["top, end", "top, end", "end, top", "top, top"])}
+        end: | return twice
+        """,
+    )
+  )
 }
