@@ -2,7 +2,7 @@
 
 import random
 
-import ./generate { random_function }
+import ./generate { random_function, random_function_with }
 import ../machine/builder { Builder }
 import ../machine/operations { Operator }
 import ../machine/ssa { Block, Function, Incoming, Value, entry }
@@ -21,6 +21,11 @@ pub type Shape =
   | early_exits      // Every block may leave for the last, so all their scopes end at once.
   | backward_blocks  // Each block jumps to the one above, so every phi's input comes after it.
   | ladder           // Two chains of blocks that cross over, so each loop has two ways in.
+  | nested_tests     // Each block tests a new word, and the last masks and stores them all.
+  | falling_limits   // Each block tests the same word, against a lower limit.
+  | tests_in_a_loop  // The same inside a loop, where each trip makes one more of its bits unknown.
+  | lost_ways        // Each branch is decided by a lesson that holds once the one before has been.
+  | tangle           // Like `random`, but no branch can be decided, so little of it is dead.
 
 // Returns a function of about `size` instructions, not counting its constants.
 pub fn Shape.build(self, size: Size) -> Function {
@@ -60,6 +65,25 @@ pub fn Shape.build(self, size: Size) -> Function {
     :early_exits => writer.early_exits(size / 2)
     :backward_blocks => writer.backward_blocks(size / 3 + 1)
     :ladder => writer.ladder(size / 6 + 2)
+    :nested_tests => writer.nested_tests(size / 6)
+    :falling_limits => writer.falling_limits(writer.x, size / 2)
+    :tests_in_a_loop => {
+      word = writer.open_loop()
+      writer.falling_limits(word.phi, size / 2)
+      one = writer.builder.add(:constant(1))
+      next = writer.apply(:shift_left, word.phi, 1)
+      writer.close_loop(word, one, next, writer.y)
+    }
+    :lost_ways => writer.lost_ways(size / 5)
+    :tangle => {
+      var rng = random.new(1)
+      return random_function_with(
+        edit rng,
+        size / 20 + 1,
+        14,
+        (edit _, edit builder, edit registers) => builder.add(:load(:w8, registers[0])),
+      )
+    }
     :random => {
       var rng = random.new(1)
       return random_function(edit rng, size / 20 + 1, 14)
@@ -205,4 +229,55 @@ fn Writer.ladder(edit self, rung_count: Size) {
   }
 
   @start(blocks[2 * rung_count])
+}
+
+// Adds a block that just returns, and goes on after it.
+fn Writer.add_exit(edit self) -> Block {
+  (exit, after) = (@builder.new_block(), @builder.new_block())
+  @builder.add(:jump(after))
+  @start(exit)
+  @builder.add(:ret(@y))
+  @start(after)
+  exit
+}
+
+fn Writer.go_on_if_below(edit self, word: Value, limit: u64, exit: Block) {
+  (is_below, after) = (@apply(:less, word, limit), @builder.new_block())
+  @builder.add(:branch(is_below, after, exit))
+  @start(after)
+}
+
+fn Writer.nested_tests(edit self, block_count: Size) {
+  exit = @add_exit()
+  var words = List<Value>()
+  for i in 0..block_count {
+    address = @apply(:add, @x, u64(8 * i))
+    words.push(@builder.add(:load(:w64, address)))
+    @go_on_if_below(words[i], 256, exit)
+  }
+
+  for word in words { @store(@apply(:bit_and, word, 255)) }
+}
+
+fn Writer.falling_limits(edit self, word: Value, block_count: Size) {
+  exit = @add_exit()
+  for i in reverse 0..block_count { @go_on_if_below(word, u64(256 + i), exit) }
+  @store(@apply(:bit_and, word, 255))
+}
+
+fn Writer.lost_ways(edit self, count: Size) {
+  var last = @builder.add(:load(:w8, @x))
+  for _ in 0..count {
+    (word, other, after) =
+      (@builder.add(:load(:w64, last)), @builder.new_block(), @builder.new_block())
+    is_below = @apply(:less, word, 256)
+    @builder.add(:branch(is_below, after, other))
+    @start(other)
+    high = @apply(:shift_right, last, 8)
+    @builder.add(:branch(high, after, other))
+    @start(after)
+    last = word
+  }
+
+  @store(last)
 }
