@@ -4,7 +4,7 @@
 import masks
 
 import ./operations { Field, Operator }
-import ./ssa { Function, Incoming, Inputs, Instruction, Value }
+import ./ssa { Function, Incoming, Inputs, Instruction, Value, input_count }
 import ./word { Width }
 
 pub type Fate =
@@ -156,7 +156,7 @@ inline fn Output.remove_moves(edit self, first: Size) {
 fn finish(function: Function, take out: Output, phis: [Value]) -> Function {
   // A phi's inputs may come after it, so they have to wait until everything has been placed.
   var incoming = List<Incoming>()
-  incoming.reserve(function.input_count())
+  incoming.reserve(input_count(function))
   for value in phis {
     at = Int(out.positions[Int(value)])
     :phi(phi) = out.code[at] else panic("a phi was placed there")

@@ -137,8 +137,8 @@ pub fn Function.inputs(self, phi: Inputs) -> [Incoming] {
   @incoming[phi.first..Int(phi.first) + phi.count]
 }
 
-// How many inputs its phis are numbered among.
-pub fn Function.input_count(self) -> Size { @incoming.size }
+// It isn't a method, since the passes need it and callers don't.
+pub fn input_count(function: Function) -> Size { function.incoming.size }
 
 pub fn Function.parameter_count(self) -> Size { @parameters }
 

@@ -3,7 +3,7 @@
 import ./circuit { Circuit, Input, Step, anything }
 import ./views { Span, Views }
 import ../machine/flow { Flow, Place, Route }
-import ../machine/ssa { Block, Function, Inputs, Instruction, Value }
+import ../machine/ssa { Block, Function, Inputs, Instruction, Value, input_count }
 import ../rules/known { exactly, unknown, unreached }
 import ../rules/lessons { left_relation, right_relation }
 
@@ -39,9 +39,9 @@ pub fn Branches.new(function: Function, flow: Flow, edit circuit: Circuit) -> Br
   entrances = List.filled(flow.places.size, Entrance {})
   outcomes = [circuit.add_settled(exactly(0)), circuit.add_settled(exactly(1))]
   var branches = Branches { code: function.code, places: flow.places, sides, entrances, outcomes }
-  branches.next_inputs = List.filled(function.input_count(), no_input)
+  branches.next_inputs = List.filled(input_count(function), no_input)
   unused = Input { value: circuit.add_settled(unreached), late_rank: 0 }
-  circuit.inputs = List.filled(function.input_count(), unused)
+  circuit.inputs = List.filled(input_count(function), unused)
   for (block, phi) in flow.phis {
     rank = flow.places[Int(block)].rank
     for i, input in function.inputs(phi) {
