@@ -57,7 +57,7 @@ simd fn find_along(function: Function, flow: Flow) -> Findings {
     var guard = branches.enter(block, edit views)
     if place.late_rank > 0 {
       inputs = branches.await_ways_in(block, guard, edit circuit)
-      guard = Value(place.label)
+      guard = circuit.add_settled(unknown)
       loops.start_phi(guard, inputs, edit circuit)
     }
 

@@ -3,9 +3,11 @@ import random
 import ../machine/builder { Builder }
 import ../machine/parser { parse }
 import ../machine/ssa { Incoming }
+import ../testing/checks { random_checks }
 import ../testing/generate { random_function }
+import ../testing/loops { random_loops }
 import ../testing/plain/analysis { Listing }
-import ../testing/plain/knowledge { swept_known }
+import ../testing/plain/knowledge { plain_known, swept_known }
 import ../testing/trials { random_trial }
 
 fn known_in(text: Str, name: Str) -> Known {
@@ -78,4 +80,36 @@ test "it finds what repeated sweeps do" (seed: u32) {
   var rng = random.new(seed)
   function = random_function(edit rng, rng.between(1, 12), 8)
   expect find_known(function).known[..function.code.size] == swept_known(Listing.of(function))
+}
+
+// Only a large loop outlasts the sweeps, and is left to the worklist.
+test "large tangles of tests get the plain facts" (seed: u32) {
+  var rng = random.new(seed)
+  function = if rng.chance(0.5) {
+    random_checks(edit rng, 150)
+  } else {
+    random_loops(edit rng, 7, has_limits: true)
+  }
+
+  expect find_known(function).known[..function.code.size] == plain_known(Listing.of(function)).facts
+}
+
+test "nothing is known of a label, even in a loop with two ways in that's reached late" {
+  function = parse("""
+    function(x)
+    entry:
+      jump top
+    top:
+      flag = phi entry: 0, top: 1, b: 1
+      branch flag, fork, top
+    fork:
+      c = slt.64 x, 5
+      branch c, a, b
+    a:
+      jump b
+    b:
+      branch c, a, top
+    """)
+  known = find_known(function).known
+  for at, instruction in function.code { expect instruction.has_result() or known[at] == unknown }
 }
