@@ -8,6 +8,7 @@ import graph { Graph }
 
 import ./branches { Branches }
 import ./circuit { Circuit, Input, Tag, Unsettled, amount_known, evaluate, merging_says_less }
+import ./combine { as_extraction }
 import ./cycles { settle_counter, skip_ahead }
 import ./readings { Readings }
 import ./views { Change, Views }
@@ -114,9 +115,8 @@ inline fn sweep(
         compute(at, :binary(operator, width, views.use(at, a), views.use(at, b)), edit circuit)
 
         // A field that's shifted back may be replaced by its source.
-        if operator is :shift_left
-            and code[Int(a)] is :binary(:shift_right, _, source, _) | :extract(_, source) {
-          views.use(at, source)
+        if operator is :shift_left and as_extraction(code, code[Int(a)]) is some(field) {
+          views.use(at, field.source)
         }
       }
       :extract(field, a) => compute(at, :extract(field, views.use(at, a)), edit circuit)

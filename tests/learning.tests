@@ -74,6 +74,7 @@ test "what's learned counts for every kind of deletion and narrowing" {
     ("ult.64 x, 100", "r = select c, y, x", "return y"),
     ("eq.64 x, 5", "r = add.64 x, 1", "return 6"),
     ("eq.64 low, 0", "s = shr.64 x, 3 | r = shl.64 s, 3", "return x"),
+    ("eq.64 low, 0", "s = sar.64 x, 3 | r = shl.64 s, 3", "return x"),
   )
   expect optimized(
     "low = and.64 x, 7 | c = {check} | branch c, a, b | b: | return 0 | a: | {before} | return r"
