@@ -24,4 +24,4 @@
 - Optimizing renumbers the values and the blocks, but keeps their names. An Analysis only describes the function that it was made from, and doesn't notice a Value or a Block of another, unless that's beyond its end.
 - However often a function is optimized, `origin` and `block_origin` point into the one that was first built or parsed.
 - A block that no path leads to is allowed, and its operands needn't be computed on every path to it.
-- A value's number has 32 bits, so a function has at most 2^32 instructions, counting constants and labels. A Builder panics after that. `parse` refuses a line that could pass that limit, or the same one on blocks or on phis' inputs.
+- A value's number has 32 bits, so a function has at most 2^32 instructions, counting constants and labels. A Builder panics after that. `parse` refuses a line that could pass that limit, or the same one on blocks or on phis' inputs. `analyze` and `optimize` number what branches teach among the values, at a few for each branch and up to one for each phi input, and panic if that passes the limit.
