@@ -3,8 +3,6 @@
 // One sweep from the end visits everything. Then whatever a loop added to after its visit is
 // visited again, the latest first. That's at most 64 more times for each value.
 
-import hint
-
 import ./forward { Findings }
 import ./proofs/supplies { is_supplied, supplies_suffice }
 import ./readings { Readings }
@@ -23,7 +21,6 @@ pub simd fn find_needed(function: Function, edit findings: Findings) -> List<u64
   var demand = Demand.new(size), next_reading = readings.last_before(size)
   for at in reverse 0..size {
     if at == next_reading {
-      hint.cold_path()
       visit_in_block(function, edit known, at, edit demand, :first, edit readings)
       next_reading = readings.last_before(at)
     } else {

@@ -6,7 +6,6 @@
 
 part plan_terms, proofs/choices
 
-import hint
 import ./backward { Demand, Turn, only_grew, unneeded_count }
 import ./combine { Extraction, as_extraction, combine }
 import ./forward { Findings, find_known }
@@ -59,7 +58,6 @@ simd fn choose_all(function: Function, take findings: Findings) -> Plan {
   var next_reading = readings.last_before(code.size)
   for at in reverse 0..code.size {
     if at == next_reading {
-      hint.cold_path()
       chooser.choose_in_block(function, at, :first, edit readings)
       next_reading = readings.last_before(at)
     } else {
