@@ -134,6 +134,8 @@ pub proof fn steps_back_are_monotone(
 
   spec inside = low_bits(field.length)
   keeping_is_monotone(a, c, inside)
+
+  // What is kept of the lesson then moves up to where the field was.
   moving_is_monotone(a.only(inside), c.only(inside), field.offset)
 }
 
