@@ -81,6 +81,7 @@ simd fn find_along(function: Function, flow: Flow) -> Findings {
     }
   }
 
+  views.uses.retain(use => taken.places[Int(flow.order[use.rank])].is_reached)
   readings = Readings.of(views.uses, known)
   Findings {
     known,

@@ -11,9 +11,9 @@ pub type Readings { list: List<Reading> }
 
 pub fn Readings.of(uses: [Use], known: [Known]) -> Readings {
   var list = List<Reading>()
-  for Use { at, value, node } in uses {
+  for Use { at, value, node, .. } in uses {
     here = known[Int(node)]
-    if here == known[Int(value)] or here.is_unreached() { continue }
+    if here == known[Int(value)] { continue }
     list.push(Reading { at, value, known: here })
   }
 

@@ -10,14 +10,15 @@ pub data Span { first: u32 = 0, end: u32 = 0 }
 // From the block of this rank on, the value is known by this node.
 pub data Change { value: Value, rank: u32, node: Value }
 
-// An instruction that knows a value by a view.
-pub data Use { at: u32, value: Value, node: Value }
+// An instruction that knows a value by a view, and the rank of its block.
+pub data Use { at: u32, rank: u32, value: Value, node: Value }
 
 type View { value: Value, node: Value, previous: Value }
 type Scope { span: Span, last_rank: u32 }
 
 pub type Views {
   current: List<Value>,  // The node for each value, where the forward pass has got to.
+  rank: u32 = 0,
   made: List<View> = [],
   scopes: List<Scope> = [],
   pub changes: List<Change> = [],
@@ -39,7 +40,7 @@ pub inline fn Views.node(self, value: Value) -> Value { @current[Int(value)] }
 // The same, for a value whose fact the backward passes will consult at this instruction.
 pub inline fn Views.use(edit self, at: Int, value: Value) -> ignorable Value {
   node = @node(value)
-  if node != value { @uses.push(Use { at: u32(at), value, node }) }
+  if node != value { @uses.push(Use { at: u32(at), rank: @rank, value, node }) }
   node
 }
 
@@ -54,6 +55,7 @@ pub inline fn Views.withdraw(edit self, span: Span) {
 
 // Moves on to the next block. The views in `span` are used in it, and in all that it dominates.
 pub inline fn Views.enter(edit self, place: Place, span: Span) {
+  @rank = place.rank
   while @scopes.last() is some(scope) and scope.last_rank < place.rank {
     for view in reverse @made[scope.span.first..scope.span.end] {
       @current[Int(view.value)] = view.previous

@@ -103,3 +103,18 @@ test "counted loops get the plain answers" (seed: u32) {
     )
   )
 }
+
+test "what's taught doesn't count in a block that's never reached" {
+  expect_plain_answers(
+    function_of(
+      "x, y",
+      """
+        branch x, end, zero
+        zero: | branch 0, dead, last
+        dead: | r = and.64 y, x | return r
+        last: | return 1
+        end: | return 0
+        """,
+    )
+  )
+}
