@@ -1,8 +1,8 @@
 # Notes
 
 ## Open questions
-- Are four passes enough? A block may have two ways in, of which one turns out never to be taken. What the other teaches then holds there, and may decide a further branch, and so on. We know of no way to follow every such chain in linear time, and rule 6 comes first. So the analysis starts again without the sides that it has ruled out, and makes at most four passes. It also keeps a side that could only be ruled out by first supposing that it's never taken. Neither limits how deeply tests nest, or how many branches are decided through values and phis.
-- Should code that's never reached still need bits? We read "needed bits still describe the function as given" as yes: a decided branch needs its condition, and a store that's never reached needs its operands.
+- May moving a load make a function longer? A new `add.64` is one more instruction, unless the field goes. We put rule 5 first: such moves are made in the order of the code, while what the whole optimization has saved pays for them. So `w = load.64 p | f = uextract w, 36, 10 | return f` stays as it is.
+- What if a field's own low bytes aren't needed, so that its offset would fall below 0? We still load only the needed bytes, and a `shl` puts them back in place. If the field's top also has to be cut off or extended, a new extraction comes before the `shl`, and has to be paid for in the same way.
 
 ## Rules that must always hold
 1. My function stores the same values at the same addresses in the same order, and returns the same value, after it's optimized. If it never returned, it still doesn't.
@@ -12,10 +12,15 @@
 5. Optimizing never leaves me with more instructions, or with a function that isn't well formed.
 6. A very large function stays cheap: a few words for each value, and time and memory about in proportion to its size, whatever its shape and however deeply its tests nest. A run takes that, plus time for each instruction that it executes.
 7. No text and no well-formed function makes the package panic or hang while it's read, analyzed, optimized or written.
+8. A load never reads a byte that it didn't read before.
 
 ## Other rules
 - The optimizer learns nothing from what was stored. It keeps every store of a block that may be reached.
 - It makes two rounds and then stops, to keep its time linear. Optimizing again can find a little more.
+- Loads are moved last, so a load's uses, and its address's, are those that the two rounds leave. A mask that stays an `and` isn't a field.
+- An address's `add.64` may have been narrowed by then. A narrow `add` of a constant takes in the skipped bytes too, if it's known to give the right address, and otherwise the load gets a new `add.64`.
+- The analysis makes at most four passes. It starts again when a block has lost a way in, since what the remaining one teaches then holds there. It keeps a side that could only be ruled out by first supposing that it's never taken.
+- Code that's never reached still needs its bits, and a decided branch needs its condition.
 - A loop's facts are always worked out in full, with no limit on the work.
 - bench/decoder.stet may take 1.5 times the time and memory that it took before branches were followed.
 - What a branch teaches of a value doesn't change what's known of others that were computed from it before the branch.
