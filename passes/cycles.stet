@@ -9,9 +9,10 @@
 
 import ./circuit { Circuit, Input, Tag }
 import ../machine/operations { Operator }
-import ../machine/ssa { Value }
+import ../machine/ssa { Instruction, Value }
 import ../machine/word { Width, all_bits, low_bits, shift_amount }
-import ../rules/known { Known, exactly }
+import ../rules/known { Known, exactly, unknown }
+import ../rules/lessons { relation_lesson }
 import ../rules/proved { Operands, known_bits_are_right }
 import ../rules/results { known_result }
 
@@ -19,10 +20,13 @@ import ../rules/results { known_result }
 // `goes_back` says that the test's "yes" side brings that value to the counter's phi. The test has
 // to be reached. Returns the counter's tag, since whatever else has that is now out of date.
 pub inline fn settle_counter(
+  code: [Instruction],
   edit circuit: Circuit,
   test: Value,
   goes_back: fn(Value, Input) -> Bool,
 ) -> Tag? {
+  claim if result is not none { survives_step(code, test, old circuit, circuit.facts) }
+
   if circuit.tag(test) == 0 or circuit.fact(test).max() == 0 { return none }
   :computed(:binary(:less, test_width, next, limit)) = circuit.step(test) else return none
   if circuit.tag(next) == 0 or circuit.tag(limit) != 0 { return none }
@@ -34,12 +38,40 @@ pub inline fn settle_counter(
   if early.late_rank != 0 or circuit.tag(early.value) != 0 { return none }
   if late.value != next or not goes_back(phi, late) { return none }
 
-  (tag, step) = (circuit.tag(phi), try circuit.fact(amount).constant())
-  lesson = circuit.outcome(:compared(:below, test_width, next, limit))
+  // The step is read from the function itself, so that the claim needn't trust the circuit's copy.
+  :constant(step) = try code.get(Int(amount)) else return none
+  if code[Int(next)] != :binary(:add, width, phi, amount) { return none }
+  :binary(:less, compared_width, compared, _) = code[Int(test)] else return none
+  if compared_width != test_width or compared != next { return none }
+
+  tag = circuit.tag(phi)
+  lesson = relation_lesson(:below, test_width, unknown, circuit.fact(limit))
   circuit.settle(phi, step_counter(width, circuit.fact(phi), step, lesson))
   circuit.settle(next, circuit.outcome(:computed(:binary(:add, width, phi, amount))))
   circuit.settle(test, circuit.outcome(:computed(:binary(:less, test_width, next, limit))))
   tag
+}
+
+// Whether `test` compares the result of an instruction that applies a constant to a phi, and is the
+// phi's only late input. The phi's new fact has to hold at first, and after that instruction
+// whenever the test passes, for any limit that fits what's known of it.
+spec fn survives_step(code: [Instruction], test: Value, before: Circuit, facts: [Known]) -> Bool {
+  code[Int(test)] is :binary(comparison, test_width, next, _)
+    and code[Int(next)] is :binary(operator, width, phi, amount)
+    and code[Int(amount)] is :constant(step)
+    and before.step(test) is :computed(:binary(_, _, _, limit))
+    and before.step(phi) is :merged(inputs)
+    and (every input in before.inputs_of(inputs) { input.late_rank == 0 or input.value == next })
+    and facts[Int(phi)].covers(before.fact(phi))
+    and every word: u64 {
+      every bound: u64 {
+        if facts[Int(phi)].admits(word)
+            and before.fact(limit).admits(bound)
+            and comparison.apply(test_width, operator.apply(width, word, step), bound) != 0 {
+          facts[Int(phi)].admits(operator.apply(width, word, step))
+        }
+      }
+    }
 }
 
 // Returns the final fact about a counter that adds a constant, and goes on while `lesson` holds.

@@ -208,7 +208,7 @@ inline fn Loops.count(
   :branch(test, yes, _) = code[place.end] else return
   top = flow.places[Int(yes)]
   if top.rank > place.rank or not place.route.is_fork() or u32(test) < place.label { return }
-  @stale |= settle_counter(edit circuit, test, (phi, input) => {
+  @stale |= settle_counter(code, edit circuit, test, (phi, input) => {
     top.label < u32(phi) < top.end and input.late_rank == place.rank
   }) else 0
 }

@@ -89,14 +89,15 @@ test "counted loops get the plain answers" (seed: u32) {
     List.filled_by(2, _ => pick(edit rng, [8, 16, 32, 64, 64])) else panic("there are two")
   start = pick(edit rng, ["{first}", "0", "some"])
   bound = pick(edit rng, ["{limit}", "x", "some", "i"])
+  amount = pick(edit rng, ["{step}", "{step}", "computed"])
   inside = pick(edit rng, ["jump next", "branch x, next, end", "branch twice, next, end"])
   expect_plain_answers_in_each_form(
     function_of(
       "x",
       """
-        some = and.64 x, {first} | jump top
+        some = and.64 x, {first} | computed = or.64 {step}, 0 | jump top
         top: | i = phi entry: {start}, next: n | twice = shl.64 i, 1 | {inside}
-        next: | n = add.{add} i, {step} | c = ult.{test} n, {bound}
+        next: | n = add.{add} i, {amount} | c = ult.{test} n, {bound}
         branch c, {pick(edit rng, ["top, end", "top, end", "end, top", "top, top"])}
         end: | return twice
         """,
