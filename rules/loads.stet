@@ -1,0 +1,44 @@
+// Picks the bytes to load, when all that's used of a load is one field.
+
+import ./narrowing { narrowest_field, width_holding }
+import ./needs { field_needs }
+import ./redundancy { keeps_operand }
+import ./results { known_load }
+import ../machine/operations { Field }
+import ../machine/word { Width }
+
+type BytePosition = Int where 0 <= it < 8
+
+// Some of a load's bytes.
+pub data Window { skipped: BytePosition, width: Width }
+
+// The smallest window that has a load's needed bits, if that's narrower than any that skips
+// nothing.
+inline fn smaller_window(width: Width, needed: u64) -> Window? {
+  live = needed & width.mask
+  if live == 0 { return none }
+  lowest = live.trailing_zeros() / 8
+  narrower = width_holding(live >> (8 * lowest))
+  if narrower == width_holding(live) { return none }
+  Window { skipped: min(lowest, (width.bits - narrower.bits) / 8), width: narrower }
+}
+
+// `field` is taken from the window, unless it would do nothing.
+pub data MovedLoad { window: Window, field: Field? }
+
+// `needed` has bits of the field's result.
+pub fn moved_load(width: Width, field: Field, needed: u64) -> MovedLoad? {
+  window = try smaller_window(width, field_needs(field, needed))
+  offset = try u8.of(field.offset - 8 * window.skipped)
+  MovedLoad { window, field: remaining_field(Field { ..field, offset }, window.width, needed) }
+}
+
+inline fn remaining_field(field: Field, loaded: Width, needed: u64) -> Field? {
+  if keeps_operand(field, known_load(loaded), needed) { return none }
+  narrowest_field(field, needed)
+}
+
+// Whether a `shr` at the load's width takes just this field of it.
+pub inline fn is_top_of_load(field: Field, loaded: Width) -> Bool {
+  not field.is_signed() and field.offset < loaded.bits <= field.offset + field.length
+}

@@ -1,0 +1,35 @@
+import random
+
+import ../machine/interpreter { Memory }
+import ../testing/generate { random_field, random_word }
+
+// Returns the bytes that are skipped, and the bits that are loaded.
+fn window_of(width: Width, needed: u64) -> (Int, Int)? {
+  window = try smaller_window(width, needed)
+  (window.skipped, window.width.bits)
+}
+
+test window_of {
+  :w64, 0xff00_0000_0000_0000 => (7, 8)
+  :w64, 0x0000_0001_8000_0000 => (3, 16)
+  :w64, 0x0000_00ff_ffff_0000 => (2, 32)
+  :w64, 0xffff_ff00_0000_0000 => (4, 32)
+  :w16, 0xffff_ff00           => (1, 8)
+  :w64, 0x0000_0100_0000_8000 => none
+  :w64, 0xffff_ff00           => none
+  :w64, 0xff                  => none
+  :w8, 0xff00                 => none
+}
+
+test "a moved load gets its field's needed bits right" (seed: u32, width: Width, extent: Width) {
+  var rng = random.new(seed), memory = Memory.new()
+  address = u64.wrap(rng.between(-10, 2))
+  memory.write(address, rng.bytes(16))
+  for _ in 0..100 {
+    (field, needed) = (random_field(edit rng, extent), random_word(edit rng))
+    moved = moved_load(width, field, needed) else continue
+    var word = memory.load(moved.window.width, address +% u64(moved.window.skipped))
+    if moved.field is some(rest) { word = rest.extract(word) }
+    expect word & needed == field.extract(memory.load(width, address)) & needed
+  }
+}
