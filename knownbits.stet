@@ -12,6 +12,7 @@ import ./machine/verify
 import ./machine/word
 import ./passes/backward { find_needed }
 import ./passes/forward { Findings, find_known }
+import ./passes/move_loads { move_loads }
 import ./passes/simplify { simplify, simplify_and_combine }
 import ./passes/views { History }
 import ./rules/known
@@ -117,5 +118,9 @@ pub fn optimize(function: Function) -> Function {
 
   // Masks are deleted before they can be merged into a field. The second round then deletes what
   // the fields replaced, and the masks that a narrowed instruction has made needless.
-  simplify(simplify_and_combine(function))
+  simplest = simplify(simplify_and_combine(function))
+
+  // Only now is it plain which loads have one use.
+  needed = simplest.needed()
+  move_loads(take simplest.function, needed)
 }

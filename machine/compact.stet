@@ -21,12 +21,23 @@ pub data Move { at: Value, source: Value, fate: Fate }
 
 pub data Plan {
   fates: List<Fate>,
-  words: List<u64>,     // The number that each constant stands for.
+  words: List<u64>,     // The number that each constant stands for, and the others' needed bits.
   widths: List<Width>,  // The new width of each binary instruction, load and signed extraction.
   moves: List<Move>,    // One only counts if its instruction still has that fate.
 }
 
-pub simd fn compacted(take function: Function, take plan: Plan) -> Function {
+pub type Compacted { pub function: Function, positions: List<Value>, words: List<u64> }
+
+// The needed bits of each of the new values. It means nothing for a constant or a label.
+pub fn Compacted.needed(self) -> List<u64> {
+  var needed = List.filled(@function.code.size, u64(0))
+
+  // As with the origins, a move's source has the last word.
+  for at, position in reverse @positions { needed[Int(position)] = @words[at] }
+  needed
+}
+
+pub simd fn compacted(take function: Function, take plan: Plan) -> Compacted {
   code = function.take_code()
   compact(function, code, plan, (edit _, _) => false)
 }
@@ -39,7 +50,7 @@ pub inline fn compact(
   take code: List<Instruction>,
   take plan: Plan,
   revise: fn(edit [Instruction], Instruction) -> Bool,
-) -> Function {
+) -> Compacted {
   for move in plan.moves {
     if plan.fates[Int(move.at)] == move.fate { code[Int(move.at)] = :move(move.source) }
   }
@@ -153,7 +164,7 @@ inline fn Output.remove_moves(edit self, first: Size) {
   for edit position in @positions { position = places[Int(position)] }
 }
 
-fn finish(function: Function, take out: Output, phis: [Value]) -> Function {
+fn finish(function: Function, take out: Output, phis: [Value]) -> Compacted {
   // A phi's inputs may come after it, so they have to wait until everything has been placed.
   var incoming = List<Incoming>()
   incoming.reserve(input_count(function))
@@ -172,5 +183,9 @@ fn finish(function: Function, take out: Output, phis: [Value]) -> Function {
   // A move has the same position as its source, which comes earlier and so has the last word.
   var origins = List.filled(out.size, Value(0))
   for at, position in reverse out.positions { origins[Int(position)] = Value(at) }
-  function.with_code(take out.code, incoming, origins)
+  Compacted {
+    function: function.with_code(take out.code, incoming, origins),
+    positions: take out.positions,
+    words: take out.words,
+  }
 }

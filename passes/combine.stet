@@ -30,9 +30,11 @@ pub spec fn are_equivalent(code: [Instruction], first: Instruction, second: Inst
 
 // Carries out a plan on a copy of the code, and combines the instructions as they're placed.
 pub simd fn combine(function: Function, take plan: Plan) -> Function {
-  compact(function, function.code, plan, (edit code, instruction) => {
+  compacted = compact(function, function.code, plan, (edit code, instruction) => {
     may_extend_a_chain(code, instruction) and combine_last(edit code)
   })
+
+  take compacted.function
 }
 
 inline fn may_extend_a_chain(code: [Instruction], instruction: Instruction) -> Bool {

@@ -11,7 +11,9 @@ import ./combine { Extraction, as_extraction, combine }
 import ./forward { Findings, find_known }
 import ./proofs/supplies { is_supplied, supplies_suffice }
 import ./runs { Run, Runs, computed, fits, has_needs, operands_fit, word_of }
-import ../machine/compact { Fate, Move, Plan, compacted, planned_extent, planned_operator }
+import ../machine/compact {
+  Compacted, Fate, Move, Plan, compacted, planned_extent, planned_operator,
+}
 import ../machine/operations { Field, Operator }
 import ../machine/prune { needs_pruning, pruned }
 import ../machine/ssa { Function, Instruction, Value }
@@ -24,7 +26,7 @@ import ../rules/redundancy { keeps_left, keeps_operand, keeps_right, restores_so
 import ../rules/results { known_load }
 import ./readings { Readings }
 
-pub fn simplify(take function: Function) -> Function {
+pub fn simplify(take function: Function) -> Compacted {
   findings = find_known(function)
   if needs_pruning(function, findings.flow) { function = pruned(function, findings.flow) }
   plan = choose_all(function, findings)
@@ -71,10 +73,13 @@ simd fn choose_all(function: Function, take findings: Findings) -> Plan {
     chooser.choose_in_block(function, at, :again, edit readings)
   }
 
-  // The needed bits are finished with, so their list is used again.
+  // A constant's needed bits are finished with, so its number takes their place.
   Chooser { known, fates, widths, moves, demand, .. } = take chooser
   var words = take demand.needed
-  for at, fact in known[..code.size] { words[at] = fact.ones }
+  for at, fact in known[..code.size] {
+    words[at] = if fates[at] is :constant { fact.ones } else { words[at] }
+  }
+
   Plan { fates, words, widths, moves }
 }
 

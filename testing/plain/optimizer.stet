@@ -2,6 +2,7 @@
 
 import ./analysis { Listing, plain_needed }
 import ./knowledge { Knowledge, plain_known }
+import ./loads { plain_move_loads }
 import ./pruning { plain_prune, with_operands }
 import ../../machine/operations { Field, Operator }
 import ../../machine/ssa { Incoming, Inputs, Instruction, Value }
@@ -11,13 +12,19 @@ import ../../rules/known { Known }
 import ../../rules/narrowing { narrowest_field, narrowest_width, width_holding, without_sign }
 import ../../rules/redundancy { keeps_left, keeps_operand, keeps_right, restores_source }
 
-pub fn plain_optimize(listing: Listing) -> Listing { simplify(combine(simplify(listing))) }
+pub fn plain_optimize(listing: Listing) -> Listing {
+  (first, _) = simplify(listing)
+  (second, needed) = simplify(combine(first))
+  moved = plain_move_loads(second, needed)
+  compact(moved, moved.code)
+}
 
-fn simplify(given: Listing) -> Listing {
+// Also returns the needed bits of each new value.
+fn simplify(given: Listing) -> (Listing, List<u64>) {
   knowledge = plain_known(given)
   listing = plain_prune(given, knowledge.taken)
   var chosen = copy listing.code
-  _ = plain_needed(
+  needs = plain_needed(
     listing,
     (value, at) => knowledge.known_at(value, at),
     (at, needed) => {
@@ -26,7 +33,8 @@ fn simplify(given: Listing) -> Listing {
     },
   )
 
-  compact(listing, chosen)
+  numbered = Listing { ..listing, origins: List.filled_by(chosen.size, at => Value(at)) }
+  (compact(listing, chosen), compact(numbered, chosen).origins.map(at => needs[Int(at)]))
 }
 
 fn cheapest(code: [Instruction], knowledge: Knowledge, at: Int, needed: u64) -> Instruction {

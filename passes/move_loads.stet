@@ -1,0 +1,115 @@
+// Lets a load whose one use takes a field shed the low bytes that aren't needed.
+
+import ./combine { as_extraction }
+import ../machine/operations { Field }
+import ../machine/rewriter { Rewriter }
+import ../machine/ssa { Function, Instruction, Value }
+import ../rules/loads { MovedLoad, is_top_of_load, moved_load }
+
+// `user` is the instruction that takes the field.
+type Move { load: Value, user: Value, moved: MovedLoad, address: Address }
+
+type Address = constant(u64) | changed(Sum)
+
+// An `add` of a constant.
+type Sum { at: Value, base: Value, constant: u64 }
+
+// `needed` has the bits of each value that the rest of the function relies on.
+pub fn move_loads(take function: Function, needed: [u64]) -> Function {
+  moves = find_moves(function, needed)
+  if moves.is_empty() { function } else { carry_out(function, moves) }
+}
+
+simd fn find_moves(function: Function, needed: [u64]) -> List<Move> {
+  (code, users) = (function.code[..], only_users(function))
+  var moves = List<Move>()
+  for at, instruction in code {
+    :load(width, old_address) = instruction else continue
+    (load, user) = (Value(at), users[at])
+    field = field_taken(code, code[Int(user)]) else continue
+    moved = moved_load(width, field, needed[Int(user)]) else continue
+    is_shared = users[Int(old_address)] != load
+    address = raised(code, old_address, u64(moved.window.skipped), is_shared) else continue
+    moves.push(Move { load, user, moved, address })
+  }
+
+  moves
+}
+
+// The user of each value that has just one use. Any other value gets the entry's label.
+inline fn only_users(function: Function) -> List<Value> {
+  var users = List.filled(function.code.size, Value(0))
+  var is_used = List.filled(function.code.size, false)
+  for at, instruction in function.code {
+    function.each_operand(instruction, operand => {
+      users[Int(operand)] = Value(if is_used[Int(operand)] { 0 } else { at })
+      is_used[Int(operand)] = true
+    })
+  }
+
+  users
+}
+
+inline fn field_taken(code: [Instruction], user: Instruction) -> Field? {
+  if user is :binary(:bit_and, _, _, _) { none } else { as_extraction(code, user)?.field }
+}
+
+fn raised(code: [Instruction], address: Value, skipped: u64, is_shared: Bool) -> Address? {
+  if code[Int(address)] is :constant(word) { return :constant(word +% skipped) }
+  if is_shared { return none }
+  sum = try as_sum(code, address)
+  :changed(Sum { ..sum, constant: sum.constant +% skipped })
+}
+
+fn as_sum(code: [Instruction], at: Value) -> Sum? {
+  :binary(:add, :w64, a, b) = code[Int(at)] else return none
+  if code[Int(b)] is :constant(constant) { return Sum { at, base: a, constant } }
+  if code[Int(a)] is :constant(constant) { return Sum { at, base: b, constant } }
+  none
+}
+
+simd fn carry_out(function: Function, moves: [Move]) -> Function {
+  // Each instruction that changes, with its move.
+  var changes = List<(Value, Size)>()
+  for turn, move in moves {
+    if move.address is :changed(sum) { changes.push((sum.at, turn)) }
+    changes.extend([(move.load, turn), (move.user, turn)])
+  }
+
+  changes.sort_by_int(((at, _)) => Int(at))
+  var out = Rewriter.new(function.code, changes.size), next = 0
+  for (at, turn) in changes {
+    for kept in next..Int(at) { out.keep(Value(kept)) }
+    moves[turn].rewrite(at, function.code[Int(at)], edit out)
+    next = Int(at) + 1
+  }
+
+  for kept in next..function.code.size { out.keep(Value(kept)) }
+  out.finish(function)
+}
+
+fn Move.rewrite(self, at: Value, instruction: Instruction, edit out: Rewriter) {
+  if at == @user {
+    @rewrite_user(instruction, edit out)
+  } else if instruction is :load(_, _) {
+    address = match @address {
+      :constant(word) => out.constant(at, word)
+      :changed(sum) => out.position(sum.at)
+    }
+
+    out.replace(at, :load(@moved.window.width, address))
+  } else {
+    :changed(sum) = @address else panic("a move changes nothing else")
+    out.replace(at, :binary(:add, :w64, out.position(sum.base), out.constant(at, sum.constant)))
+  }
+}
+
+fn Move.rewrite_user(self, user: Instruction, edit out: Rewriter) {
+  (loaded, width) = (out.position(@load), @moved.window.width)
+  field = @moved.field else return out.redirect(@user, loaded)
+  if user is :binary(:shift_right, _, _, _) and is_top_of_load(field, width) {
+    out.replace(@user, :binary(:shift_right, width, loaded, out.constant(@user, field.offset)))
+  } else {
+    out.replace(@user, :extract(field, loaded))
+  }
+}

@@ -1,0 +1,135 @@
+// Moves loads as the README describes it, by trying each width and start, for the tests to compare
+// with.
+
+import ./analysis { Listing }
+import ./pruning { with_operands }
+import ../../machine/operations { Field }
+import ../../machine/ssa { Incoming, Instruction, Value }
+import ../../machine/word { Width }
+import ../../rules/fields { as_field }
+import ../../rules/known { from_masks }
+import ../../rules/narrowing { narrowest_field }
+import ../../rules/redundancy { keeps_operand }
+
+// What goes is left as a move or an unused constant.
+pub fn plain_move_loads(listing: Listing, needed: [u64]) -> Listing {
+  var users = List.filled(listing.code.size, List<Int>())
+  for at, instruction in listing.code {
+    for operand in listing.operands(instruction) { users[Int(operand)].push(at) }
+  }
+
+  var spread = spread_out(listing)
+  for at in 0..listing.code.size {
+    edits = edits_for(listing.code, users, needed, at) else continue
+    for (place, instruction) in edits { spread.code[Int(place)] = instruction }
+  }
+
+  spread
+}
+
+// Each instruction gets this many free slots before it, which have its origin.
+const room = 1
+
+fn slot(at: Int, back: Int = 0) -> Value { Value((room + 1) * at + room - back) }
+
+fn spread_out(listing: Listing) -> Listing {
+  var code = List<Instruction>(), origins = List<Value>()
+  for at, instruction in listing.code {
+    code.grow_by(room, :constant(0))
+    code.push(with_operands(instruction, operand => slot(Int(operand))))
+    origins.grow_by(room + 1, listing.origins[at])
+  }
+
+  incoming = listing.incoming.map(input => Incoming { ..input, value: slot(Int(input.value)) })
+  Listing { code, incoming, origins, blocks: listing.blocks }
+}
+
+type Edits = List<(Value, Instruction)>
+
+fn edits_for(code: [Instruction], users: [List<Int>], needed: [u64], at: Int) -> Edits? {
+  :load(width, address) = code[at] else return none
+  [user] = users[at] else return none
+  field = try field_of(code, code[user])
+
+  // A byte is needed if it can change a needed bit of the field.
+  size = width.bits / 8
+  bytes = List
+    .filled_by(size, byte => byte)
+    .filter(byte => field.extract(u64(0xff) << (8 * byte)) & needed[user] != 0)
+  (low, high) = (try bytes.first(), try bytes.last())
+  narrower = width_of_bytes(high - low + 1)
+  if narrower == width_of_bytes(high + 1) { return none }
+  var start = low
+  while start + narrower.bits / 8 > size { start -= 1 }
+
+  (try load_edits(code, at, narrower, Int(address), u64(start), users[Int(address)].size))
+    + (try field_edits(code, at, narrower, user, field, 8 * start, needed[user]))
+}
+
+fn width_of_bytes(count: Int) -> Width {
+  Width.all.first_where(width => width.bits >= 8 * count) else panic("a word has 8 bytes")
+}
+
+fn field_of(code: [Instruction], instruction: Instruction) -> Field? {
+  match instruction {
+    :extract(field, _) => field
+    :binary(operator, width, _, b) if operator is :shift_right | :shift_right_signed => if code[Int(
+      b
+    )] is :constant(amount) {
+      as_field(operator, width, amount)
+    } else {
+      none
+    }
+    else => none
+  }
+}
+
+fn load_edits(
+  code: [Instruction],
+  at: Int,
+  width: Width,
+  address: Int,
+  skipped: u64,
+  use_count: Int,
+) -> Edits? {
+  if code[address] is :constant(word) {
+    return [(slot(at, 1), :constant(word +% skipped)), (slot(at), :load(width, slot(at, 1)))]
+  }
+
+  if use_count == 1 and code[address] is :binary(:add, :w64, a, b) {
+    for (base, other) in [(a, b), (b, a)] {
+      :constant(word) = code[Int(other)] else continue
+      return [
+        (slot(address, 1), :constant(word +% skipped)),
+        (slot(address), :binary(:add, :w64, slot(Int(base)), slot(address, 1))),
+        (slot(at), :load(width, slot(address))),
+      ]
+    }
+  }
+
+  none
+}
+
+fn field_edits(
+  code: [Instruction],
+  load: Int,
+  width: Width,
+  at: Int,
+  given: Field,
+  skipped_bits: Int,
+  needed: u64,
+) -> Edits? {
+  field = Field { ..given, offset: try u8.of(given.offset - skipped_bits) }
+  if keeps_operand(field, from_masks(~width.mask, 0), needed) {
+    return [(slot(at), :move(slot(load)))]
+  }
+
+  if code[at] is :binary(:shift_right, _, _, _) and field.offset + field.length >= width.bits {
+    return [
+      (slot(at, 1), :constant(field.offset)),
+      (slot(at), :binary(:shift_right, width, slot(load), slot(at, 1))),
+    ]
+  }
+
+  [(slot(at), :extract(narrowest_field(field, needed), slot(load)))]
+}
