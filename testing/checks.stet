@@ -58,6 +58,6 @@ fn add_number(edit rng: Rng, edit builder: Builder) -> Value {
   builder.add(:constant(if rng.chance(0.6) { u64(rng.below(4)) } else { random_word(edit rng) }))
 }
 
-fn random_width(edit rng: Rng) -> Width {
+pub fn random_width(edit rng: Rng) -> Width {
   if rng.chance(0.5) { :w64 } else { pick(edit rng, Width.all) }
 }

@@ -45,6 +45,22 @@ pub fn Trial.outcome_with(self, function: Function, intercept: fn(Value, u64) ->
   Outcome { stores: memory.stores, returned }
 }
 
+// The addresses that each load reads on each of its turns, by the load's origin.
+pub fn Trial.reads(self, function: Function) -> Map<Value, List<List<u64>>> {
+  var reads = Map<Value, List<List<u64>>>(), words = List.filled(function.code.size, u64(0))
+  _ = @outcome_with(function, (value, word) => {
+    if function.code[Int(value)] is :load(width, address) {
+      addresses = List.filled_by(width.bits / 8, i => words[Int(address)] +% u64(i))
+      reads.get_or_insert(function.origin(value), []).push(addresses)
+    }
+
+    words[Int(value)] = word
+    word
+  })
+
+  reads
+}
+
 // Visits each block as it ends in a run, with the words of the values that it can use.
 pub fn Trial.each_block(self, function: Function, visit: fn(Block, Map<Value, u64>)) {
   var log = Deque<(Value, u64)>(), words = Map<Value, u64>(), homes = Map<Value, Block>()

@@ -6,6 +6,7 @@ import knownbits { Function }
 
 import ../machine/verify { verify }
 import ../testing/checks { random_checks }
+import ../testing/headers { random_headers }
 import ../testing/layouts { random_layout }
 import ../testing/loops { random_loops }
 import ../testing/texts { damaged, renamed }
@@ -35,6 +36,12 @@ fn expect_every_rule(edit rng: Rng, function: Function) {
     scrambled =
       trial.outcome_with(function, (value, word) => word ^ (rng.next() & ~analysis.needed(value)))
     expect scrambled == outcome
+
+    old_reads = trial.reads(function)
+    for load, turns in trial.reads(better) {
+      old_turns = old_reads.get(load) else panic("no load is new")
+      for turn, addresses in turns { expect addresses.all(each => old_turns[turn].has(each)) }
+    }
   }
 }
 
@@ -59,6 +66,15 @@ test "the rules hold of loops with limits, and of nested tests" (seed: u32) {
   for _ in 0..5 {
     checks = random_checks(edit rng, rng.between(2, 12))
     expect_every_rule(edit rng, checks)
+  }
+}
+
+test "the rules hold of loads that are moved, and moved again" (seed: u32) {
+  var rng = random.new(seed)
+  for _ in 0..3 {
+    function = random_headers(edit rng, rng.between(2, 5))
+    expect_every_rule(edit rng, function)
+    expect_every_rule(edit rng, knownbits.optimize(knownbits.parse(function.text())))
   }
 }
 

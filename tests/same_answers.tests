@@ -8,6 +8,7 @@ import ./helpers { function_of }
 import ../testing/checks { random_checks }
 import ../testing/decoder { decoder }
 import ../testing/generate { pick, random_function, random_word }
+import ../testing/headers { random_headers }
 import ../testing/layouts { random_layout }
 import ../testing/loops { random_loops }
 import ../testing/plain/analysis { Listing, plain_needed }
@@ -67,6 +68,13 @@ test "loops with limits get the plain answers" (seed: u32) {
 test "nested tests get the plain answers" (seed: u32) {
   var rng = random.new(seed)
   expect_plain_answers_in_each_form(random_checks(edit rng, rng.between(2, 16)))
+}
+
+test "headers' parsers get the plain answers" (seed: u32) {
+  var rng = random.new(seed)
+  for _ in 0..3 {
+    expect_plain_answers_in_each_form(random_headers(edit rng, rng.between(2, 6)))
+  }
 }
 
 test "oddly laid out functions get the plain answers" (seed: u32) {
