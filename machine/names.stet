@@ -47,3 +47,19 @@ pub fn NameList.spell(self, number: Int) -> Text? {
   @spell_into(number, edit bytes)
   bytes.into_text() else panic("a name is ASCII")
 }
+
+// The numbers from `first` on that make one of these names when they're put after a letter, in
+// order.
+pub fn NameList.numbers_after(self, letter: u8, first: Size) -> List<Int> {
+  var numbers = List<Int>(), bytes = List<u8>()
+  for at, name in @names {
+    if name < long_name and u8.wrap(name) != letter { continue }
+    bytes.clear()
+    @spell_into(at, edit bytes)
+    number = bytes[1..].to_int() else continue
+    if number >= first and bytes == concat([[letter], "{number}"]) { numbers.push(number) }
+  }
+
+  numbers.sort_by_int(number => number)
+  numbers
+}

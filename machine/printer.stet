@@ -185,7 +185,7 @@ inline fn Printer.value(edit self, function: Function, value: Value) {
   proved require @at <= buffer_size - operand_room - 8
   claim @at <= max(old @at, buffer_size - line_room) + operand_room
 
-  @name(function.names.values, 'v', u32(function.origin(value)))
+  @name(function.names.values, 'v', function.number(value))
 }
 
 inline fn Printer.block(edit self, function: Function, block: Block) {

@@ -11,6 +11,7 @@ pub type Rewriter {
   code: List<Instruction> = [],
   origins: List<Value> = [],
   phis: List<(Value, Inputs)> = [],
+  added: List<Value> = [],
 }
 
 // The entry's label is always first, so no operand has this position.
@@ -49,6 +50,13 @@ pub inline fn Rewriter.redirect(edit self, at: Value, position: Value) {
   @positions[Int(at)] = position
 }
 
+// Adds a value that has an instruction's origin, but a name of its own.
+pub fn Rewriter.add(edit self, at: Value, instruction: Instruction) -> Value {
+  position = @push(at, instruction)
+  @added.push(position)
+  position
+}
+
 // Adds a constant for one instruction to use. An old one may have other uses, so none is changed.
 pub fn Rewriter.constant(edit self, at: Value, word: u64) -> Value { @push(at, :constant(word)) }
 
@@ -69,5 +77,7 @@ pub fn Rewriter.finish(take self, function: Function) -> Function {
     }
   }
 
-  function.with_code(take @code, incoming, take @origins)
+  var rewritten = function.with_code(take @code, incoming, take @origins)
+  rewritten.name_new_values(@added)
+  rewritten
 }

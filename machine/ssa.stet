@@ -73,9 +73,14 @@ pub type Function {
   pub readonly block_count: Size,
   parameters: Size,
   incoming: List<Incoming>,
-  origins: List<Value>,             // It's empty until the function has been optimized.
   block_origins: List<Block> = [],  // It's empty until the function has been pruned.
   internal names: Frozen<Names>,
+
+  // A value's number gives it its name. It's the position that the value was first given, or
+  // `given_size` or more for one that a pass has added.
+  numbers: List<Value> = [],  // It's empty until the function has been optimized.
+  given_size: Size,
+  added_origins: List<Value> = [],  // For each number from `given_size` on.
 }
 
 internal fn assemble(
@@ -84,7 +89,8 @@ internal fn assemble(
   block_count: Size,
   parameters: Size,
 ) -> Function {
-  Function { code, block_count, parameters, incoming, origins: [], names: Frozen.of(Names {}) }
+  given_size = code.size
+  Function { code, block_count, parameters, incoming, given_size, names: Frozen.of(Names {}) }
 }
 
 // A new version of this function, with the same parameters, blocks and names. `origins` has
@@ -95,8 +101,9 @@ internal fn Function.with_code(
   take incoming: List<Incoming>,
   take origins: List<Value>,
 ) -> Function {
-  if not @origins.is_empty() {
-    for edit origin in origins { origin = @origins[Int(origin)] }
+  var numbers = origins
+  if not @numbers.is_empty() {
+    for edit number in numbers { number = @numbers[Int(number)] }
   }
 
   Function {
@@ -104,7 +111,9 @@ internal fn Function.with_code(
     block_count: @block_count,
     parameters: @parameters,
     incoming,
-    origins,
+    numbers,
+    given_size: @given_size,
+    added_origins: @added_origins,
     block_origins: @block_origins,
     names: @names,
   }
@@ -124,11 +133,32 @@ internal fn Function.with_blocks(
     block_count: kept.size,
     parameters: @parameters,
     incoming,
-    origins: copy @origins,
+    numbers: copy @numbers,
+    given_size: @given_size,
+    added_origins: @added_origins,
     block_origins,
     names: @names,
   }
 }
+
+// Gives each of these values a name of its own, after `with_code` has given it another's origin.
+internal fn Function.name_new_values(edit self, values: [Value]) {
+  if values.is_empty() { return }
+  taken = @names.values.numbers_after('v', @next_number())
+  var passed = 0
+  for value in values {
+    origin = @origin(value)
+    while passed < taken.size and taken[passed] == @next_number() {
+      @added_origins.push(origin)
+      passed += 1
+    }
+
+    @numbers[Int(value)] = Value(@next_number())
+    @added_origins.push(origin)
+  }
+}
+
+fn Function.next_number(self) -> Size { @given_size + @added_origins.size }
 
 // Lets a pass rewrite the code in place, and then give it to `with_code`.
 internal fn Function.take_code(edit self) -> List<Instruction> { @code.take() }
@@ -162,7 +192,14 @@ pub inline fn Function.each_operand<E>(self, instruction: Instruction, visit: fn
 pub fn Function.origin(self, value: Value) -> Value {
   require Int(value) < @code.size
 
-  if @origins.is_empty() { value } else { @origins[Int(value)] }
+  number = @number(value)
+  if number < @given_size { Value(number) } else { @added_origins[number - @given_size] }
+}
+
+internal fn Function.number(self, value: Value) -> u32 {
+  require Int(value) < @code.size
+
+  u32(if @numbers.is_empty() { value } else { @numbers[Int(value)] })
 }
 
 // The block that this one came from, in the function as it was first built or parsed.
@@ -171,8 +208,8 @@ pub fn Function.block_origin(self, block: Block) -> Block {
 }
 
 pub fn Function.value_name(self, value: Value) -> Text {
-  origin = Int(@origin(value))
-  @names.values.spell(origin) else "v{origin}"
+  number = @number(value)
+  @names.values.spell(number) else "v{number}"
 }
 
 pub fn Function.block_name(self, block: Block) -> Text {
