@@ -122,5 +122,5 @@ pub fn optimize(function: Function) -> Function {
 
   // Only now is it plain which loads have one use.
   needed = simplest.needed()
-  move_loads(take simplest.function, needed)
+  move_loads(take simplest.function, needed, function.instruction_count())
 }

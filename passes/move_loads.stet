@@ -9,14 +9,18 @@ import ../rules/loads { MovedLoad, is_top_of_load, moved_load }
 // `user` is the instruction that takes the field.
 type Move { load: Value, user: Value, moved: MovedLoad, address: Address }
 
-type Address = constant(u64) | changed(Sum)
+type Address =
+  | constant(u64)
+  | changed(Sum)
+  | added  // A new `add.64` goes just before the load.
 
 // An `add` of a constant.
 type Sum { at: Value, base: Value, constant: u64 }
 
 // `needed` has the bits of each value that the rest of the function relies on.
-pub fn move_loads(take function: Function, needed: [u64]) -> Function {
-  moves = find_moves(function, needed)
+pub fn move_loads(take function: Function, needed: [u64], max_instructions: Size) -> Function {
+  var moves = find_moves(function, needed)
+  keep_affordable(edit moves, max_instructions - function.instruction_count())
   if moves.is_empty() { function } else { carry_out(function, moves) }
 }
 
@@ -29,11 +33,25 @@ simd fn find_moves(function: Function, needed: [u64]) -> List<Move> {
     field = field_taken(code, code[Int(user)]) else continue
     moved = moved_load(width, field, needed[Int(user)]) else continue
     is_shared = users[Int(old_address)] != load
-    address = raised(code, old_address, u64(moved.window.skipped), is_shared) else continue
+    address = raised(code, old_address, u64(moved.window.skipped), is_shared)
     moves.push(Move { load, user, moved, address })
   }
 
   moves
+}
+
+// How many more instructions there are after the move.
+fn Move.cost(self) -> Int { Int(@address is :added) - Int(@moved.field is none) }
+
+// The moves that save an instruction help to pay for the others, and the earliest go first.
+fn keep_affordable(edit moves: List<Move>, saved: Size) {
+  var spare = saved + moves.count(move => move.cost() < 0)
+  moves.retain(move => {
+    price = max(move.cost(), 0)
+    if price > spare { return false }
+    spare -= price
+    true
+  })
 }
 
 // The user of each value that has just one use. Any other value gets the entry's label.
@@ -54,10 +72,10 @@ inline fn field_taken(code: [Instruction], user: Instruction) -> Field? {
   if user is :binary(:bit_and, _, _, _) { none } else { as_extraction(code, user)?.field }
 }
 
-fn raised(code: [Instruction], address: Value, skipped: u64, is_shared: Bool) -> Address? {
+fn raised(code: [Instruction], address: Value, skipped: u64, is_shared: Bool) -> Address {
   if code[Int(address)] is :constant(word) { return :constant(word +% skipped) }
-  if is_shared { return none }
-  sum = try as_sum(code, address)
+  if is_shared { return :added }
+  sum = as_sum(code, address) else return :added
   :changed(Sum { ..sum, constant: sum.constant +% skipped })
 }
 
@@ -91,10 +109,14 @@ simd fn carry_out(function: Function, moves: [Move]) -> Function {
 fn Move.rewrite(self, at: Value, instruction: Instruction, edit out: Rewriter) {
   if at == @user {
     @rewrite_user(instruction, edit out)
-  } else if instruction is :load(_, _) {
+  } else if instruction is :load(_, old_address) {
     address = match @address {
       :constant(word) => out.constant(at, word)
       :changed(sum) => out.position(sum.at)
+      :added => {
+        skipped = out.constant(at, u64(@moved.window.skipped))
+        out.add(at, :binary(:add, :w64, out.position(old_address), skipped))
+      }
     }
 
     out.replace(at, :load(@moved.window.width, address))

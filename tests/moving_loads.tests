@@ -1,6 +1,7 @@
 import knownbits { Memory }
 
-import ./helpers { body_of, function_of }
+import ./helpers { body_of, function_of, value }
+import ../testing/trials { Trial }
 
 fn moved(body: Str) -> Text { body_of(knownbits.optimize(function_of("p, out", body))) }
 
@@ -9,6 +10,61 @@ fn returned(body: Str, p: u64, bytes: [u8]) -> u64 {
   var memory = Memory.new()
   memory.write(p, bytes)
   knownbits.run(knownbits.optimize(function_of("p, out", body)), [p, 0], edit memory)
+}
+
+const top_byte = "w = load.64 p | hi = shr.64 w, 56 | return hi"
+
+test "the top byte is loaded by itself" {
+  expect moved(top_byte) == "v7 = add.64 p, 7 | w = load.8 v7 | return w"
+  expect returned(top_byte, each(u64(100), u64.wrap(-4)), [1, 2, 3, 4, 5, 6, 7, 8]) == 8
+
+  before = function_of("p, out", top_byte)
+  reads = Trial { arguments: [u64.wrap(-4), 0], bytes: [] }.reads(knownbits.optimize(before))
+  expect reads.values() == [[[3]]]
+}
+
+test "a moved load and its new address have its origin, and can be written and read back" {
+  before = function_of("p, out", top_byte)
+  once = knownbits.optimize(before)
+  for after in [once, knownbits.optimize(once)] {
+    expect knownbits.parse(after.text()).text() == once.text()
+    for name in ["w", "v7"] {
+      expect after.origin(value(after, name)) == value(before, "w")
+    }
+  }
+}
+
+test "a new address takes no name that was given, even to a value that has gone" {
+  expect moved("v7 = load.64 p | v8 = shr.64 v7, 56 | return v8")
+    == "v9 = add.64 p, 7 | v7 = load.8 v9 | return v7"
+}
+
+test "only the needed bytes count" {
+  expect moved("w = load.64 p | s = shr.64 w, 16 | store.16 out, s | return 0")
+    == "v9 = add.64 p, 2 | w = load.16 v9 | store.16 out, w | return 0"
+}
+
+test "an address that has another use stays as it is" {
+  expect moved("a = add.64 p, 8 | w = load.64 a | f = shr.64 w, 56 | store.8 a, f | return 0")
+    == "a = add.64 p, 8 | v11 = add.64 a, 7 | w = load.8 v11 | store.8 a, w | return 0"
+}
+
+test "a load isn't moved if that would make the function longer" {
+  body = "w = load.64 p | f = uextract w, 36, 10 | return f"
+  expect moved(body) == body
+}
+
+test "an instruction that's saved pays for the first new address" {
+  second = "x = load.64 out | g = uextract x, 36, 10 | store.16 out, g | return f"
+  expect moved("w = load.64 p | s = shr.64 w, 36 | f = and.64 s, 0x3ff | {second}")
+    == "v12 = add.64 p, 4 | w = load.16 v12 | f = uextract w, 4, 10 | {second}"
+}
+
+test "a later field that goes pays for one too" {
+  expect moved(
+    "w = load.64 p | f = uextract w, 36, 10 | x = load.16 0 | g = shr.16 x, 8 | store.8 f, g | return 0"
+  )
+    == "v12 = add.64 p, 4 | w = load.16 v12 | f = uextract w, 4, 10 | x = load.8 1 | store.8 f, x | return 0"
 }
 
 test "a protocol number is loaded by itself" {

@@ -12,23 +12,35 @@ import ../../rules/narrowing { narrowest_field }
 import ../../rules/redundancy { keeps_operand }
 
 // What goes is left as a move or an unused constant.
-pub fn plain_move_loads(listing: Listing, needed: [u64]) -> Listing {
+pub fn plain_move_loads(listing: Listing, needed: [u64], given: Listing) -> Listing {
   var users = List.filled(listing.code.size, List<Int>())
   for at, instruction in listing.code {
     for operand in listing.operands(instruction) { users[Int(operand)].push(at) }
   }
 
   var spread = spread_out(listing)
-  for at in 0..listing.code.size {
-    edits = edits_for(listing.code, users, needed, at) else continue
-    for (place, instruction) in edits { spread.code[Int(place)] = instruction }
+  var spare = given.code.count(each => is_executed(each) or each is :move(_))
+    - listing.code.count(is_executed)
+  for may_grow in [false, true] {
+    for at in 0..listing.code.size {
+      edits = edits_for(listing.code, users, needed, at) else continue
+      growth = edits.count(((_, new)) => is_executed(new))
+        - edits.count(((place, _)) => is_executed(spread.code[Int(place)]))
+      if growth > (if may_grow { spare } else { 0 }) { continue }
+      spare -= growth
+      for (place, instruction) in edits { spread.code[Int(place)] = instruction }
+    }
   }
 
   spread
 }
 
+fn is_executed(instruction: Instruction) -> Bool {
+  instruction is not :parameter | :constant(_) | :label(_) | :move(_)
+}
+
 // Each instruction gets this many free slots before it, which have its origin.
-const room = 1
+const room = 2
 
 fn slot(at: Int, back: Int = 0) -> Value { Value((room + 1) * at + room - back) }
 
@@ -62,7 +74,7 @@ fn edits_for(code: [Instruction], users: [List<Int>], needed: [u64], at: Int) ->
   var start = low
   while start + narrower.bits / 8 > size { start -= 1 }
 
-  (try load_edits(code, at, narrower, Int(address), u64(start), users[Int(address)].size))
+  load_edits(code, at, narrower, Int(address), u64(start), users[Int(address)].size)
     + (try field_edits(code, at, narrower, user, field, 8 * start, needed[user]))
 }
 
@@ -91,7 +103,7 @@ fn load_edits(
   address: Int,
   skipped: u64,
   use_count: Int,
-) -> Edits? {
+) -> Edits {
   if code[address] is :constant(word) {
     return [(slot(at, 1), :constant(word +% skipped)), (slot(at), :load(width, slot(at, 1)))]
   }
@@ -107,7 +119,11 @@ fn load_edits(
     }
   }
 
-  none
+  [
+    (slot(at, 2), :constant(skipped)),
+    (slot(at, 1), :binary(:add, :w64, slot(address), slot(at, 2))),
+    (slot(at), :load(width, slot(at, 1))),
+  ]
 }
 
 fn field_edits(

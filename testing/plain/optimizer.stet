@@ -15,7 +15,7 @@ import ../../rules/redundancy { keeps_left, keeps_operand, keeps_right, restores
 pub fn plain_optimize(listing: Listing) -> Listing {
   (first, _) = simplify(listing)
   (second, needed) = simplify(combine(first))
-  moved = plain_move_loads(second, needed)
+  moved = plain_move_loads(second, needed, listing)
   compact(moved, moved.code)
 }
 
