@@ -41,7 +41,9 @@ simd fn find_moves(function: Function, needed: [u64]) -> List<Move> {
 }
 
 // How many more instructions there are after the move.
-fn Move.cost(self) -> Int { Int(@address is :added) - Int(@moved.field is none) }
+fn Move.cost(self) -> Int {
+  Int(@address is :added) + Int(@moved.lift is not none) - Int(@moved.field is none)
+}
 
 // The moves that save an instruction help to pay for the others, and the earliest go first.
 fn keep_affordable(edit moves: List<Move>, saved: Size) {
@@ -128,6 +130,12 @@ fn Move.rewrite(self, at: Value, instruction: Instruction, edit out: Rewriter) {
 
 fn Move.rewrite_user(self, user: Instruction, edit out: Rewriter) {
   (loaded, width) = (out.position(@load), @moved.window.width)
+  if @moved.lift is some(lift) {
+    low = if @moved.field is some(rest) { out.add(@user, :extract(rest, loaded)) } else { loaded }
+    out.replace(@user, :binary(:shift_left, lift.width, low, out.constant(@user, u64(lift.by))))
+    return
+  }
+
   field = @moved.field else return out.redirect(@user, loaded)
   if user is :binary(:shift_right, _, _, _) and is_top_of_load(field, width) {
     out.replace(@user, :binary(:shift_right, width, loaded, out.constant(@user, field.offset)))

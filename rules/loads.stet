@@ -5,7 +5,7 @@ import ./needs { field_needs }
 import ./redundancy { keeps_operand }
 import ./results { known_load }
 import ../machine/operations { Field }
-import ../machine/word { Width }
+import ../machine/word { Position, Width, low_bits }
 
 type BytePosition = Int where 0 <= it < 8
 
@@ -23,14 +23,26 @@ inline fn smaller_window(width: Width, needed: u64) -> Window? {
   Window { skipped: min(lowest, (width.bits - narrower.bits) / 8), width: narrower }
 }
 
-// `field` is taken from the window, unless it would do nothing.
-pub data MovedLoad { window: Window, field: Field? }
+// A `shl` that makes up for the low bits of a field that are skipped too.
+pub data Lift { width: Width, by: Position }
+
+// `field` is taken from the window, unless it would do nothing, and is then lifted.
+pub data MovedLoad { window: Window, field: Field?, lift: Lift? = none }
 
 // `needed` has bits of the field's result.
 pub fn moved_load(width: Width, field: Field, needed: u64) -> MovedLoad? {
   window = try smaller_window(width, field_needs(field, needed))
-  offset = try u8.of(field.offset - 8 * window.skipped)
-  MovedLoad { window, field: remaining_field(Field { ..field, offset }, window.width, needed) }
+  offset = field.offset - 8 * window.skipped
+  if offset >= 0 {
+    lowered = Field { ..field, offset: u8(offset) }
+    return MovedLoad { window, field: remaining_field(lowered, window.width, needed) }
+  }
+
+  lift = Lift { width: width_holding(needed & low_bits(field.extent)), by: -offset }
+  length = u8(field.length - lift.by)
+  rest = Field { offset: 0, length, extent: if field.is_signed() { field.extent } else { length } }
+  lifted = (needed & lift.width.mask) >> lift.by
+  MovedLoad { window, field: remaining_field(rest, window.width, lifted), lift }
 }
 
 inline fn remaining_field(field: Field, loaded: Width, needed: u64) -> Field? {

@@ -30,6 +30,7 @@ test "a moved load gets its field's needed bits right" (seed: u32, width: Width,
     moved = moved_load(width, field, needed) else continue
     var word = memory.load(moved.window.width, address +% u64(moved.window.skipped))
     if moved.field is some(rest) { word = rest.extract(word) }
+    if moved.lift is some(lift) { word = (word <<% lift.by) & lift.width.mask }
     expect word & needed == field.extract(memory.load(width, address)) & needed
   }
 }

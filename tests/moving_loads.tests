@@ -88,6 +88,13 @@ test "a sar still extends its sign" {
     == "w = load.8 7 | f = sextract.64 w, 0, 8 | return f"
 }
 
+test "a field whose low bytes aren't needed is shifted back up" {
+  expect moved("w = load.64 0 | s = shr.64 w, 8 | f = and.64 s, 0x3c0000 | return f")
+    == "w = load.8 3 | s = shl.32 w, 16 | f = and.32 s, 0x3c0000 | return f"
+  expect moved("w = load.64 0 | s = sar.64 w, 32 | f = or.64 s, 0xffff | g = move f | return g")
+    == "w = load.16 6 | v11 = sextract.64 w, 0, 16 | s = shl.64 v11, 16 | f = or.64 s, 0xffff | return f"
+}
+
 test "an address wraps, and its constant may come first" {
   expect moved("w = load.64 -4 | f = shr.64 w, 56 | return f") == "w = load.8 3 | return w"
   expect moved("a = add.64 -4, p | w = load.64 a | f = shr.64 w, 56 | return f")

@@ -5,7 +5,7 @@ import ./analysis { Listing }
 import ./pruning { with_operands }
 import ../../machine/operations { Field }
 import ../../machine/ssa { Incoming, Instruction, Value }
-import ../../machine/word { Width }
+import ../../machine/word { Width, low_bits }
 import ../../rules/fields { as_field }
 import ../../rules/known { from_masks }
 import ../../rules/narrowing { narrowest_field }
@@ -75,7 +75,7 @@ fn edits_for(code: [Instruction], users: [List<Int>], needed: [u64], at: Int) ->
   while start + narrower.bits / 8 > size { start -= 1 }
 
   load_edits(code, at, narrower, Int(address), u64(start), users[Int(address)].size)
-    + (try field_edits(code, at, narrower, user, field, 8 * start, needed[user]))
+    + field_edits(code, at, narrower, user, field, 8 * start, needed[user])
 }
 
 fn width_of_bytes(count: Int) -> Width {
@@ -134,8 +134,12 @@ fn field_edits(
   given: Field,
   skipped_bits: Int,
   needed: u64,
-) -> Edits? {
-  field = Field { ..given, offset: try u8.of(given.offset - skipped_bits) }
+) -> Edits {
+  if skipped_bits > given.offset {
+    return shift_edits(load, width, at, given, skipped_bits - given.offset, needed)
+  }
+
+  field = Field { ..given, offset: u8(given.offset - skipped_bits) }
   if keeps_operand(field, from_masks(~width.mask, 0), needed) {
     return [(slot(at), :move(slot(load)))]
   }
@@ -148,4 +152,23 @@ fn field_edits(
   }
 
   [(slot(at), :extract(narrowest_field(field, needed), slot(load)))]
+}
+
+// The field has lost its low `gap` bits, so what's left of it is shifted up by as many.
+fn shift_edits(load: Int, width: Width, at: Int, given: Field, gap: Int, needed: u64) -> Edits {
+  var rest = Field.unsigned(0, given.length - gap)
+  if given.is_signed() { rest.extent = given.extent }
+  wide = width_of_bytes((needed & low_bits(given.extent)).bit_width().ceil_div(8))
+  wanted = (needed & wide.mask) >> gap
+  low: Instruction = if keeps_operand(rest, from_masks(~width.mask, 0), wanted) {
+    :move(slot(load))
+  } else {
+    :extract(narrowest_field(rest, wanted), slot(load))
+  }
+
+  [
+    (slot(at, 2), low),
+    (slot(at, 1), :constant(u64(gap))),
+    (slot(at), :binary(:shift_left, wide, slot(at, 2), slot(at, 1))),
+  ]
 }
