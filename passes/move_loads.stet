@@ -1,10 +1,14 @@
 // Lets a load whose one use takes a field shed the low bytes that aren't needed.
 
 import ./combine { as_extraction }
+import ./forward { Findings, find_known }
 import ../machine/operations { Field }
 import ../machine/rewriter { Rewriter }
 import ../machine/ssa { Function, Instruction, Value }
-import ../rules/loads { MovedLoad, is_top_of_load, moved_load }
+import ../machine/word { all_bits, low_bits }
+import ../rules/known { Known, unknown }
+import ../rules/loads { Addend, MovedLoad, is_top_of_load, moved_load }
+import ../rules/narrowing { width_holding }
 
 // `user` is the instruction that takes the field.
 type Move { load: Value, user: Value, moved: MovedLoad, address: Address }
@@ -15,7 +19,7 @@ type Address =
   | added  // A new `add.64` goes just before the load.
 
 // An `add` of a constant.
-type Sum { at: Value, base: Value, constant: u64 }
+type Sum { at: Value, base: Value, addend: Addend }
 
 // `needed` has the bits of each value that the rest of the function relies on.
 pub fn move_loads(take function: Function, needed: [u64], max_instructions: Size) -> Function {
@@ -26,14 +30,14 @@ pub fn move_loads(take function: Function, needed: [u64], max_instructions: Size
 
 simd fn find_moves(function: Function, needed: [u64]) -> List<Move> {
   (code, users) = (function.code[..], only_users(function))
-  var moves = List<Move>()
+  var moves = List<Move>(), bases = Bases { function, needed }
   for at, instruction in code {
     :load(width, old_address) = instruction else continue
     (load, user) = (Value(at), users[at])
     field = field_taken(code, code[Int(user)]) else continue
     moved = moved_load(width, field, needed[Int(user)]) else continue
     is_shared = users[Int(old_address)] != load
-    address = raised(code, old_address, u64(moved.window.skipped), is_shared)
+    address = raised(code, old_address, moved.window.skipped, is_shared, edit bases)
     moves.push(Move { load, user, moved, address })
   }
 
@@ -74,18 +78,53 @@ inline fn field_taken(code: [Instruction], user: Instruction) -> Field? {
   if user is :binary(:bit_and, _, _, _) { none } else { as_extraction(code, user)?.field }
 }
 
-fn raised(code: [Instruction], address: Value, skipped: u64, is_shared: Bool) -> Address {
-  if code[Int(address)] is :constant(word) { return :constant(word +% skipped) }
+fn raised(
+  code: [Instruction],
+  address: Value,
+  skipped: Size,
+  is_shared: Bool,
+  edit bases: Bases,
+) -> Address {
+  if code[Int(address)] is :constant(word) { return :constant(word +% u64(skipped)) }
   if is_shared { return :added }
   sum = as_sum(code, address) else return :added
-  :changed(Sum { ..sum, constant: sum.constant +% skipped })
+  addend = sum.addend.raised(bases.known(sum), skipped) else return :added
+  :changed(Sum { ..sum, addend })
 }
 
 fn as_sum(code: [Instruction], at: Value) -> Sum? {
-  :binary(:add, :w64, a, b) = code[Int(at)] else return none
-  if code[Int(b)] is :constant(constant) { return Sum { at, base: a, constant } }
-  if code[Int(a)] is :constant(constant) { return Sum { at, base: b, constant } }
-  none
+  :binary(:add, width, a, b) = code[Int(at)] else return none
+  (base, other) = if code[Int(b)] is :constant(_) { (a, b) } else { (b, a) }
+  :constant(constant) = code[Int(other)] else return none
+  Sum { at, base, addend: Addend { width, constant } }
+}
+
+// An `add.64` with a small base has been narrowed by now. Few addresses are, so the function is
+// only analyzed again once one is met.
+type Bases { function: read Function, needed: [u64], findings: Findings? = none }
+
+// What's known of a narrow sum's base, and stays true when loads are moved.
+fn Bases.known(edit self, sum: Sum) -> Known {
+  if sum.addend.width is :w64 { return unknown }
+  var findings = @findings.take() else find_known(@function)
+  entered = findings.readings.enter(Int(sum.at), edit findings.known)
+  known = findings.known[Int(sum.base)]
+  findings.readings.leave(entered, edit findings.known)
+  @findings = findings
+
+  lasting = @needed[Int(sum.base)] | fixed_bits(@function.code[Int(sum.base)])
+  Known { ..unknown, zeros: known.zeros & lasting, ones: known.ones & lasting }
+}
+
+// A field that goes may change any value's unneeded bits, except for these. It only gives way to a
+// load that's no wider than its result needs.
+fn fixed_bits(instruction: Instruction) -> u64 {
+  match instruction {
+    :parameter | :load(_, _) => all_bits
+    :binary(_, width, _, _) => ~width.mask
+    :extract(field, _) => ~width_holding(low_bits(field.extent)).mask
+    else => 0
+  }
 }
 
 simd fn carry_out(function: Function, moves: [Move]) -> Function {
@@ -124,7 +163,8 @@ fn Move.rewrite(self, at: Value, instruction: Instruction, edit out: Rewriter) {
     out.replace(at, :load(@moved.window.width, address))
   } else {
     :changed(sum) = @address else panic("a move changes nothing else")
-    out.replace(at, :binary(:add, :w64, out.position(sum.base), out.constant(at, sum.constant)))
+    Addend { width, constant } = sum.addend
+    out.replace(at, :binary(:add, width, out.position(sum.base), out.constant(at, constant)))
   }
 }
 

@@ -1,5 +1,6 @@
 // Picks the bytes to load, when all that's used of a load is one field.
 
+import ./known { Known }
 import ./narrowing { narrowest_field, width_holding }
 import ./needs { field_needs }
 import ./redundancy { keeps_operand }
@@ -53,4 +54,19 @@ inline fn remaining_field(field: Field, loaded: Width, needed: u64) -> Field? {
 // Whether a `shr` at the load's width takes just this field of it.
 pub inline fn is_top_of_load(field: Field, loaded: Width) -> Bool {
   not field.is_signed() and field.offset < loaded.bits <= field.offset + field.length
+}
+
+// A constant that's added to an address's base.
+pub data Addend { width: Width, constant: u64 }
+
+// The one that gives an address that's `skipped` higher, if a narrow sum won't wrap differently.
+pub fn Addend.raised(self, base: Known, skipped: BytePosition) -> Addend? {
+  constant = (@constant & @width.mask) +% u64(skipped)
+  if @width is :w64 { return Addend { width: @width, constant } }
+
+  least = (base.min() & @width.mask) + (@constant & @width.mask)
+  most = (base.max() & @width.mask) + constant
+  if most <= least | @width.mask { return Addend { width: @width, constant } }
+  if base.max() > ~@constant & @width.mask { return none }
+  Addend { width: width_holding(most), constant }
 }

@@ -101,6 +101,35 @@ test "an address wraps, and its constant may come first" {
     == "a = add.64 p, 3 | w = load.8 a | return w"
 }
 
+// Returns what becomes of the instructions that compute a, when the top byte is taken from there.
+fn address_of(lines: Str) -> Text {
+  moved("{lines} | w = load.64 a | f = shr.64 w, 56 | return f").cut_text(" | w = load.8").0
+}
+
+test address_of {
+  "i = load.8 p | a = add.64 i, 8"       => "i = load.8 p | a = add.16 i, 15"
+  "i = and.64 p, 0xf0 | a = add.64 i, 8" => "i = and.8 p, 0xf0 | a = add.8 i, 15"
+  "i = and.64 p, 0xf0 | a = add.64 i, 9" => "i = and.8 p, 0xf0 | a = add.16 i, 16"
+  "i = or.8 p, 16 | a = add.64 i, -16"   => "i = or.8 p, 16 | a = add.8 i, 0xf7"
+  "a = add.32 p, 8"                      => "a = add.32 p, 8 | v9 = add.64 a, 7"
+  "a = sub.64 p, 8"                      => "a = sub.64 p, 8 | v9 = add.64 a, 7"
+}
+
+test "a sum that a test has narrowed takes in the skipped bytes" {
+  check = "ok = ult.64 p, 0x80 | branch ok, small, big | big: | return 0 | small:"
+  expect address_of("{check} | a = add.64 p, 0x7f") == "{check} | a = add.16 p, 0x86"
+}
+
+test "a sum isn't widened to bits that another field no longer clears" {
+  body = """
+    x = load.64 p | g = uextract x, 8, 4 | up = shl.64 g, 20 | i = shr.64 up, 16
+    a = add.64 i, 12 | w = load.64 a | f = shr.64 w, 56 | return f
+    """
+  expect moved(body).count("load.8") == 2
+  bytes = List.filled_by(100, at => u8(0x52 + at))
+  expect returned(body, 0, bytes) == bytes[0x30 + 12 + 7]
+}
+
 test "a load stays above a store, however far away its field is taken" {
   expect moved("w = load.64 0 | store.8 7, p | jump on | on: | f = shr.64 w, 56 | return f")
     == "w = load.8 7 | store.8 7, p | jump on | on: | return w"

@@ -2,12 +2,13 @@
 // with.
 
 import ./analysis { Listing }
+import ./knowledge { Knowledge, plain_known }
 import ./pruning { with_operands }
 import ../../machine/operations { Field }
 import ../../machine/ssa { Incoming, Instruction, Value }
-import ../../machine/word { Width, low_bits }
+import ../../machine/word { Width, all_bits, low_bits }
 import ../../rules/fields { as_field }
-import ../../rules/known { from_masks }
+import ../../rules/known { Known, from_masks }
 import ../../rules/narrowing { narrowest_field }
 import ../../rules/redundancy { keeps_operand }
 
@@ -18,12 +19,13 @@ pub fn plain_move_loads(listing: Listing, needed: [u64], given: Listing) -> List
     for operand in listing.operands(instruction) { users[Int(operand)].push(at) }
   }
 
+  facts = Facts { users, needed, knowledge: plain_known(listing) }
   var spread = spread_out(listing)
   var spare = given.code.count(each => is_executed(each) or each is :move(_))
     - listing.code.count(is_executed)
   for may_grow in [false, true] {
     for at in 0..listing.code.size {
-      edits = edits_for(listing.code, users, needed, at) else continue
+      edits = edits_for(listing.code, facts, at) else continue
       growth = edits.count(((_, new)) => is_executed(new))
         - edits.count(((place, _)) => is_executed(spread.code[Int(place)]))
       if growth > (if may_grow { spare } else { 0 }) { continue }
@@ -56,26 +58,29 @@ fn spread_out(listing: Listing) -> Listing {
   Listing { code, incoming, origins, blocks: listing.blocks }
 }
 
+type Facts { users: List<List<Int>>, needed: [u64], knowledge: Knowledge }
+
 type Edits = List<(Value, Instruction)>
 
-fn edits_for(code: [Instruction], users: [List<Int>], needed: [u64], at: Int) -> Edits? {
+fn edits_for(code: [Instruction], facts: Facts, at: Int) -> Edits? {
   :load(width, address) = code[at] else return none
-  [user] = users[at] else return none
+  [user] = facts.users[at] else return none
+  needed = facts.needed[user]
   field = try field_of(code, code[user])
 
   // A byte is needed if it can change a needed bit of the field.
   size = width.bits / 8
   bytes = List
     .filled_by(size, byte => byte)
-    .filter(byte => field.extract(u64(0xff) << (8 * byte)) & needed[user] != 0)
+    .filter(byte => field.extract(u64(0xff) << (8 * byte)) & needed != 0)
   (low, high) = (try bytes.first(), try bytes.last())
   narrower = width_of_bytes(high - low + 1)
   if narrower == width_of_bytes(high + 1) { return none }
   var start = low
   while start + narrower.bits / 8 > size { start -= 1 }
 
-  load_edits(code, at, narrower, Int(address), u64(start), users[Int(address)].size)
-    + field_edits(code, at, narrower, user, field, 8 * start, needed[user])
+  load_edits(code, at, narrower, Int(address), u64(start), facts)
+    + field_edits(code, at, narrower, user, field, 8 * start, needed)
 }
 
 fn width_of_bytes(count: Int) -> Width {
@@ -102,18 +107,27 @@ fn load_edits(
   width: Width,
   address: Int,
   skipped: u64,
-  use_count: Int,
+  facts: Facts,
 ) -> Edits {
   if code[address] is :constant(word) {
     return [(slot(at, 1), :constant(word +% skipped)), (slot(at), :load(width, slot(at, 1)))]
   }
 
-  if use_count == 1 and code[address] is :binary(:add, :w64, a, b) {
+  if facts.users[address].size == 1 and code[address] is :binary(:add, old_width, a, b) {
     for (base, other) in [(a, b), (b, a)] {
       :constant(word) = code[Int(other)] else continue
+      known = facts.knowledge.known_at(base, address)
+      sure = facts.needed[Int(base)] | ~changeable_bits(code[Int(base)])
+      constant = word & old_width.mask
+      new_width = sum_width(
+        old_width,
+        from_masks(known.zeros & sure, known.ones & sure),
+        constant,
+        skipped,
+      ) else continue
       return [
-        (slot(address, 1), :constant(word +% skipped)),
-        (slot(address), :binary(:add, :w64, slot(Int(base)), slot(address, 1))),
+        (slot(address, 1), :constant(constant +% skipped)),
+        (slot(address), :binary(:add, new_width, slot(Int(base)), slot(address, 1))),
         (slot(at), :load(width, slot(address))),
       ]
     }
@@ -124,6 +138,24 @@ fn load_edits(
     (slot(at, 1), :binary(:add, :w64, slot(address), slot(at, 2))),
     (slot(at), :load(width, slot(at, 1))),
   ]
+}
+
+// The bits of a result that moving some load might change, if they aren't needed.
+fn changeable_bits(instruction: Instruction) -> u64 {
+  match instruction {
+    :parameter | :load(_, _) => 0
+    :binary(_, width, _, _) => width.mask
+    :extract(field, _) => width_of_bytes(Int(field.extent).ceil_div(8)).mask
+    else => all_bits
+  }
+}
+
+// A sum keeps its width if its carry out is always the same, and may widen if it never had one.
+fn sum_width(width: Width, base: Known, constant: u64, skipped: u64) -> Width? {
+  if width is :w64 { return width }
+  (least, most) = ((base.min() & width.mask) + constant, (base.max() & width.mask) + constant)
+  if least >> width.bits == (most + skipped) >> width.bits { return width }
+  if max(base.max(), most) <= width.mask { Width.all[Int(width) + 1] } else { none }
 }
 
 fn field_edits(
