@@ -121,6 +121,5 @@ pub fn optimize(function: Function) -> Function {
   simplest = simplify(simplify_and_combine(function))
 
   // Only now is it plain which loads have one use.
-  needed = simplest.needed()
-  move_loads(take simplest.function, needed, function.instruction_count())
+  move_loads(simplest, function)
 }

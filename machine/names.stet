@@ -52,8 +52,9 @@ pub fn NameList.spell(self, number: Int) -> Text? {
 // order.
 pub fn NameList.numbers_after(self, letter: u8, first: Size) -> List<Int> {
   var numbers = List<Int>(), bytes = List<u8>()
+  least = sort_key(chunk_of(concat([[letter], "{first}"])))
   for at, name in @names {
-    if name < long_name and u8.wrap(name) != letter { continue }
+    if name < long_name and (sort_key(name) < least or u8.wrap(name) != letter) { continue }
     bytes.clear()
     @spell_into(at, edit bytes)
     number = bytes[1..].to_int() else continue
@@ -63,3 +64,6 @@ pub fn NameList.numbers_after(self, letter: u8, first: Size) -> List<Int> {
   numbers.sort_by_int(number => number)
   numbers
 }
+
+// Orders chunks by size and then by spelling, which is how the numbers in them are ordered.
+inline fn sort_key(chunk: Chunk) -> u64 { chunk.swap_bytes() >> (chunk.leading_zeros() & 56) }

@@ -13,4 +13,5 @@ test "only a letter and a number as the printer would write it take that number"
   }
 
   expect list.numbers_after('v', 10) == [10, 12, 4_000_000_000]
+  expect list.numbers_after('v', each(13, 9_999_999, 999_999_999)) == [4_000_000_000]
 }

@@ -2,6 +2,7 @@
 
 import ./combine { as_extraction }
 import ./forward { Findings, find_known }
+import ../machine/compact { Compacted }
 import ../machine/operations { Field }
 import ../machine/rewriter { Rewriter }
 import ../machine/ssa { Function, Instruction, Value }
@@ -21,10 +22,16 @@ type Address =
 // An `add` of a constant.
 type Sum { at: Value, base: Value, addend: Addend }
 
-// `needed` has the bits of each value that the rest of the function relies on.
-pub fn move_loads(take function: Function, needed: [u64], max_instructions: Size) -> Function {
+// The result has no more instructions than `given`, which `simplest` was made from.
+pub fn move_loads(take simplest: Compacted, given: Function) -> Function {
+  if not simplest.function.code.any(each => each is :load(:w16 | :w32 | :w64, _)) {
+    return take simplest.function
+  }
+
+  needed = simplest.needed()
+  function = take simplest.function
   var moves = find_moves(function, needed)
-  keep_affordable(edit moves, max_instructions - function.instruction_count())
+  keep_affordable(edit moves, given.instruction_count() - function.instruction_count())
   if moves.is_empty() { function } else { carry_out(function, moves) }
 }
 

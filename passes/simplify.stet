@@ -77,7 +77,8 @@ simd fn choose_all(function: Function, take findings: Findings) -> Plan {
   Chooser { known, fates, widths, moves, demand, .. } = take chooser
   var words = take demand.needed
   for at, fact in known[..code.size] {
-    words[at] = if fates[at] is :constant { fact.ones } else { words[at] }
+    // A branch here would be hard to predict.
+    words[at] ^= (words[at] ^ fact.ones) * u64(fates[at] is :constant)
   }
 
   Plan { fates, words, widths, moves }

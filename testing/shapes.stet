@@ -26,6 +26,7 @@ pub type Shape =
   | tests_in_a_loop  // The same inside a loop, where each trip makes one more of its bits unknown.
   | lost_ways        // Each branch is decided by a lesson that holds once the one before has been.
   | tangle           // Like `random`, but no branch can be decided, so little of it is dead.
+  | lookups          // Each field is an index for the next load, whose address is a narrow sum.
 
 // Returns a function of about `size` instructions, not counting its constants.
 pub fn Shape.build(self, size: Size) -> Function {
@@ -75,6 +76,7 @@ pub fn Shape.build(self, size: Size) -> Function {
       writer.close_loop(word, one, next, writer.y)
     }
     :lost_ways => writer.lost_ways(size / 5)
+    :lookups => writer.lookups(size / 3)
     :tangle => {
       var rng = random.new(1)
       return random_function_with(
@@ -280,4 +282,14 @@ fn Writer.lost_ways(edit self, count: Size) {
   }
 
   @store(last)
+}
+
+fn Writer.lookups(edit self, count: Size) {
+  var index = @x
+  for i in 0..count {
+    address = @apply(:add, index, u64(i))
+    index = @apply(:shift_right, @builder.add(:load(:w64, address)), 56)
+  }
+
+  @store(index)
 }
