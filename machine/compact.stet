@@ -26,7 +26,18 @@ pub data Plan {
   moves: List<Move>,    // One only counts if its instruction still has that fate.
 }
 
-pub type Compacted { pub function: Function, positions: List<Value>, words: List<u64> }
+pub type Compacted {
+  pub function: Function,
+  pub uses: Uses,
+  positions: List<Value>,
+  words: List<u64>,
+}
+
+// Gathering these as the code is placed is much quicker than going over it again.
+pub data Uses {
+  counts: List<u8> = [],       // Of each value's uses, where 2 stands for any more too.
+  of_loads: List<Value> = [],  // The operators and extractions whose first operand is a load.
+}
 
 // The needed bits of each of the new values. It means nothing for a constant or a label.
 pub fn Compacted.needed(self) -> List<u64> {
@@ -39,17 +50,35 @@ pub fn Compacted.needed(self) -> List<u64> {
 
 pub simd fn compacted(take function: Function, take plan: Plan) -> Compacted {
   code = function.take_code()
-  compact(function, code, plan, (edit _, _) => false)
+  var counts = List.filled(code.size, u8(0)), of_loads = List<Value>()
+  var result = compact(
+    function,
+    code,
+    plan,
+    (edit placed, instruction) => {
+      if instruction is :binary(_, _, a, _) | :extract(_, a) and placed[Int(a)] is :load(_, _) {
+        of_loads.push(Value(placed.size - 1))
+      }
+
+      false
+    },
+    operand => counts[Int(operand)] = min(counts[Int(operand)], 1) + 1,
+  )
+
+  result.uses = Uses { counts, of_loads }
+  result
 }
 
 // `code` is the function's own, or a copy. `revise` is given the new code so far each time that
 // ends with a binary instruction or an extraction. It may replace that, and returns true if it has
-// put a move there.
+// put a move there. `note_use` is given each operand that's placed, before any such move is
+// dropped.
 pub inline fn compact(
   function: Function,
   take code: List<Instruction>,
   take plan: Plan,
   revise: fn(edit [Instruction], Instruction) -> Bool,
+  note_use: fn(Value),
 ) -> Compacted {
   for move in plan.moves {
     if plan.fates[Int(move.at)] == move.fate { code[Int(move.at)] = :move(move.source) }
@@ -64,25 +93,34 @@ pub inline fn compact(
     :binary(operator, _, a, b) => {
       simpler = planned_operator(operator, fates[at])
       placed = Instruction.binary(simpler, widths[at], out.position(a), out.second_position(b))
+      function.each_operand(placed, note_use)
       out.place(at, placed)
       if revise(edit out.code[..out.size], placed) { first_move = min(first_move, out.size - 1) }
     }
     :extract(field, a) => {
       extent = planned_extent(field, fates[at], widths[at])
       placed = Instruction.extract(Field { ..field, extent }, out.position(a))
+      function.each_operand(placed, note_use)
       out.place(at, placed)
       if revise(edit out.code[..out.size], placed) { first_move = min(first_move, out.size - 1) }
     }
-    :load(_, address) => out.place(at, :load(widths[at], out.position(address)))
+    :load(_, address) => {
+      out.place(at, :load(widths[at], out.position(address)))
+      note_use(out.position(address))
+    }
     :phi(phi) => {
       phis.push(Value(at))
       out.place(at, :phi(phi))
     }
-    other => out.place(at, other.with_operands(operand => out.position(operand)))
+    other => out.place(at, other.with_operands(operand => {
+      position = out.position(operand)
+      note_use(position)
+      position
+    }))
   })
 
   if first_move < size { out.remove_moves(first_move) }
-  finish(function, out, phis)
+  finish(function, out, phis, note_use)
 }
 
 // Visits all but the constants, which are about half, and are hard to predict.
@@ -164,7 +202,7 @@ inline fn Output.remove_moves(edit self, first: Size) {
   for edit position in @positions { position = places[Int(position)] }
 }
 
-fn finish(function: Function, take out: Output, phis: [Value]) -> Compacted {
+fn finish(function: Function, take out: Output, phis: [Value], note_use: fn(Value)) -> Compacted {
   // A phi's inputs may come after it, so they have to wait until everything has been placed.
   var incoming = List<Incoming>()
   incoming.reserve(input_count(function))
@@ -177,6 +215,7 @@ fn finish(function: Function, take out: Output, phis: [Value]) -> Compacted {
     }
   }
 
+  for input in incoming { note_use(input.value) }
   out.code.truncate(out.size)
   out.code.shrink_to_fit()
 
@@ -185,6 +224,7 @@ fn finish(function: Function, take out: Output, phis: [Value]) -> Compacted {
   for at, position in reverse out.positions { origins[Int(position)] = Value(at) }
   Compacted {
     function: function.with_code(take out.code, incoming, origins),
+    uses: Uses {},
     positions: take out.positions,
     words: take out.words,
   }

@@ -30,9 +30,15 @@ pub spec fn are_equivalent(code: [Instruction], first: Instruction, second: Inst
 
 // Carries out a plan on a copy of the code, and combines the instructions as they're placed.
 pub simd fn combine(function: Function, take plan: Plan) -> Function {
-  compacted = compact(function, function.code, plan, (edit code, instruction) => {
-    may_extend_a_chain(code, instruction) and combine_last(edit code)
-  })
+  compacted = compact(
+    function,
+    function.code,
+    plan,
+    (edit code, instruction) => {
+      may_extend_a_chain(code, instruction) and combine_last(edit code)
+    },
+    _ => {},
+  )
 
   take compacted.function
 }

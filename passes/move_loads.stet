@@ -1,9 +1,8 @@
 // Lets a load whose one use takes a field shed the low bytes that aren't needed.
 
-import ./combine { as_extraction }
+import ./combine { Extraction, as_extraction }
 import ./forward { Findings, find_known }
-import ../machine/compact { Compacted }
-import ../machine/operations { Field }
+import ../machine/compact { Compacted, Uses }
 import ../machine/rewriter { Rewriter }
 import ../machine/ssa { Function, Instruction, Value }
 import ../machine/word { all_bits, low_bits }
@@ -24,30 +23,30 @@ type Sum { at: Value, base: Value, addend: Addend }
 
 // The result has no more instructions than `given`, which `simplest` was made from.
 pub fn move_loads(take simplest: Compacted, given: Function) -> Function {
-  if not simplest.function.code.any(each => each is :load(:w16 | :w32 | :w64, _)) {
-    return take simplest.function
-  }
+  if simplest.uses.of_loads.is_empty() { return take simplest.function }
 
   needed = simplest.needed()
   function = take simplest.function
-  var moves = find_moves(function, needed)
+  var moves = find_moves(function, simplest.uses, needed)
   keep_affordable(edit moves, given.instruction_count() - function.instruction_count())
   if moves.is_empty() { function } else { carry_out(function, moves) }
 }
 
-simd fn find_moves(function: Function, needed: [u64]) -> List<Move> {
-  (code, users) = (function.code[..], only_users(function))
+simd fn find_moves(function: Function, uses: Uses, needed: [u64]) -> List<Move> {
+  code = function.code[..]
   var moves = List<Move>(), bases = Bases { function, needed }
-  for at, instruction in code {
-    :load(width, old_address) = instruction else continue
-    (load, user) = (Value(at), users[at])
-    field = field_taken(code, code[Int(user)]) else continue
+  for user in uses.of_loads {
+    if code[Int(user)] is :binary(:bit_and, _, _, _) { continue }
+    Extraction { field, source: load } = as_extraction(code, code[Int(user)]) else continue
+    if uses.counts[Int(load)] > 1 { continue }
+    :load(width, old_address) = code[Int(load)] else panic("only a load's users are listed")
     moved = moved_load(width, field, needed[Int(user)]) else continue
-    is_shared = users[Int(old_address)] != load
+    is_shared = uses.counts[Int(old_address)] > 1
     address = raised(code, old_address, moved.window.skipped, is_shared, edit bases)
     moves.push(Move { load, user, moved, address })
   }
 
+  moves.sort_by_int(move => Int(move.load))
   moves
 }
 
@@ -65,24 +64,6 @@ fn keep_affordable(edit moves: List<Move>, saved: Size) {
     spare -= price
     true
   })
-}
-
-// The user of each value that has just one use. Any other value gets the entry's label.
-inline fn only_users(function: Function) -> List<Value> {
-  var users = List.filled(function.code.size, Value(0))
-  var is_used = List.filled(function.code.size, false)
-  for at, instruction in function.code {
-    function.each_operand(instruction, operand => {
-      users[Int(operand)] = Value(if is_used[Int(operand)] { 0 } else { at })
-      is_used[Int(operand)] = true
-    })
-  }
-
-  users
-}
-
-inline fn field_taken(code: [Instruction], user: Instruction) -> Field? {
-  if user is :binary(:bit_and, _, _, _) { none } else { as_extraction(code, user)?.field }
 }
 
 fn raised(
