@@ -113,7 +113,7 @@ internal fn Function.with_code(
     incoming,
     numbers,
     given_size: @given_size,
-    added_origins: @added_origins,
+    added_origins: copy @added_origins,
     block_origins: @block_origins,
     names: @names,
   }
@@ -135,7 +135,7 @@ internal fn Function.with_blocks(
     incoming,
     numbers: copy @numbers,
     given_size: @given_size,
-    added_origins: @added_origins,
+    added_origins: copy @added_origins,
     block_origins,
     names: @names,
   }

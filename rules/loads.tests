@@ -32,5 +32,8 @@ test "a moved load gets its field's needed bits right" (seed: u32, width: Width,
     if moved.field is some(rest) { word = rest.extract(word) }
     if moved.lift is some(lift) { word = (word <<% lift.by) & lift.width.mask }
     expect word & needed == field.extract(memory.load(width, address)) & needed
+
+    // A sum that's widened relies on this of its base.
+    expect word & ~width_holding(low_bits(field.extent)).mask == 0
   }
 }
