@@ -5,9 +5,9 @@ part proofs/load_laws
 import ./known { Known }
 import ./narrowing { narrowest_field, width_holding }
 import ./needs { field_needs }
-import ./proofs/bits { bit_of_field, bit_of_right_shift, first_difference }
+import ./proofs/bits { bit_of_field, first_difference }
 import ./proved {
-  a_field_needs_no_other_bits, bit_of_difference, deleting_an_extension_changes_no_needed_bit,
+  a_field_needs_no_other_bits, deleting_an_extension_changes_no_needed_bit,
   narrowing_a_field_changes_no_needed_bit,
 }
 import ./redundancy { keeps_operand }

@@ -2,7 +2,7 @@
 
 part of proved
 
-pub proof fn bit_of_difference(a: u64, b: u64, needed: u64, at: Position) {
+proof fn bit_of_difference(a: u64, b: u64, needed: u64, at: Position) {
   claim has_bit((a ^ b) & needed, at)
     == (has_bit(a, at) != has_bit(b, at) and has_bit(needed, at)) by bits
 }

@@ -10,11 +10,11 @@ proof fn a_window_is_part_of_the_load(memory: Memory, width: Width, address: u64
   spec (whole, upper) = (memory.load(:w64, address), memory.load(:w64, higher))
   spec at = first_difference(upper & window.width.mask, window.of(whole & width.mask))
   a_load_reads_low_bytes(memory, width, address)
-  a_load_reads_low_bytes(memory, window.width, higher)
+
+  // Both loads get that bit from the same byte of memory.
   if at < window.width.bits {
     a_byte_of_a_load(memory, higher, at / 8)
     a_byte_of_a_load(memory, address, window.skipped + at / 8)
-    prove higher +% u64(at / 8) == address +% u64(window.skipped + at / 8)
   }
 
   same_byte_same_bit(width, window, whole, upper, at)
@@ -53,10 +53,11 @@ proof fn a_lowered_field_agrees(field: Field, lowered: Field, window: Window, x:
   spec kept = x & window.mask()
   spec at = first_difference(lowered.extract(window.of(x)), field.extract(kept))
   a_field_needs_no_other_bits(field, x, kept, needed)
+
+  // Once the bits outside the window are cleared, both fields copy the same bit.
   bit_of_field(field, kept, at)
   bit_of_field(lowered, window.of(x), at)
   bit_of_window(window, x, lowered.offset + min(at, lowered.length - 1))
-  prove lowered.extract(window.of(x)) == field.extract(kept)
 }
 
 proof fn bit_of_window(window: Window, x: u64, at: Int) {
@@ -85,7 +86,6 @@ proof fn a_lifted_field_agrees(
   a_field_needs_no_other_bits(field, x, kept, needed)
   bit_of_lift(lift, low, field.extract(kept), at)
   bit_of_field(field, kept, at)
-  if at >= lift.by { bit_of_field(rest, window.of(x), at - lift.by) }
   bit_of_window(window, x, min(at, field.length - 1) - lift.by)
   prove lift.apply(low) == field.extract(kept) & lift.width.mask
 }
@@ -102,13 +102,8 @@ proof fn a_lift_needs_no_other_bits(lift: Lift, a: u64, b: u64, needed: u64) {
   claim (lift.apply(a) ^ lift.apply(b)) & needed == 0
 
   spec at = first_difference((lift.apply(a) ^ lift.apply(b)) & needed, 0)
-  bit_of_difference(lift.apply(a), lift.apply(b), needed, at)
   bit_of_lift(lift, a, needed, at)
   bit_of_lift(lift, b, needed, at)
-  if at >= lift.by {
-    bit_of_difference(a, b, (needed & lift.width.mask) >> lift.by, at - lift.by)
-    bit_of_right_shift(needed & lift.width.mask, lift.by, at - lift.by)
-  }
 }
 
 proof fn agreement_chains(a: u64, b: u64, c: u64, needed: u64) {
@@ -127,14 +122,8 @@ proof fn the_gap_is_inside_the_field(field: Field, needed: u64, width: Width, wi
 
   spec low = field_needs(Field { ..field, offset: 0 }, needed)
   spec wide = width_holding(needed & low_bits(field.extent))
-  needs_stay_low(Field { ..field, offset: 0 }, needed, wide)
   prove field_needs(field, needed) == low <<% field.offset
   a_window_starts_below_a_bit(window, width, low, field.offset, min(Int(field.length), wide.bits))
-}
-
-proof fn needs_stay_low(field: Field, needed: u64, wide: Width) {
-  require field.offset == 0, needed & low_bits(field.extent) & ~wide.mask == 0
-  claim field_needs(field, needed) & ~low_bits(min(Int(field.length), wide.bits)) == 0 by bits
 }
 
 proof fn a_window_starts_below_a_bit(
@@ -171,6 +160,5 @@ proof fn agreeing_on_words_is_enough(moved: MovedLoad, width: Width, field: Fiel
   } by {
     a_window_is_part_of_the_load(memory, width, address, moved.window)
     a_load_reads_low_bytes(memory, width, address)
-    prove agrees(moved, field, memory.load(:w64, address) & width.mask, needed)
   }
 }
