@@ -18,7 +18,7 @@
 - The optimizer learns nothing from what was stored. It keeps every store of a block that may be reached.
 - It makes two rounds and then stops, to keep its time linear. Optimizing again can find a little more.
 - Loads are moved last, so a load's uses, and its address's, are those that the two rounds leave. A mask that stays an `and` isn't a field.
-- An address's `add.64` may have been narrowed by then. A narrow `add` of a constant takes in the skipped bytes too, if it's known to give the right address, and otherwise the load gets a new `add.64`.
+- An address's `add.64` may have been narrowed by then. A narrow `add` of a constant takes in the skipped bytes too, and is widened again if it has to be. But if it might wrap differently, or its operand's high bits may no longer be zeros, the load gets a new `add.64`.
 - The analysis makes at most four passes. It starts again when a block has lost a way in, since what the remaining one teaches then holds there. It keeps a side that could only be ruled out by first supposing that it's never taken.
 - Code that's never reached still needs its bits, and a decided branch needs its condition.
 - A loop's facts are always worked out in full, with no limit on the work.
@@ -29,4 +29,4 @@
 - Optimizing renumbers the values and the blocks, but keeps their names. An Analysis only describes the function that it was made from, and doesn't notice a Value or a Block of another, unless that's beyond its end.
 - However often a function is optimized, `origin` and `block_origin` point into the one that was first built or parsed.
 - A block that no path leads to is allowed, and its operands needn't be computed on every path to it.
-- A value's number has 32 bits, so a function has at most 2^32 instructions, counting constants and labels. A Builder panics after that. `parse` refuses a line that could pass that limit, or the same one on blocks or on phis' inputs. `analyze` and `optimize` number what branches teach among the values, at a few for each branch and up to one for each phi input, and panic if that passes the limit.
+- A value's number has 32 bits, so a function has at most 2^32 instructions, counting constants and labels. A Builder panics after that. `parse` refuses a line that could pass that limit, or the same one on blocks or on phis' inputs. `analyze` and `optimize` number what branches teach among the values, at a few for each branch and up to one for each phi input, and panic if that passes the limit. The values that moved loads add count toward it too.
