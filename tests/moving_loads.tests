@@ -150,3 +150,27 @@ test "a load that would be as narrow without moving only sheds its high bytes" {
   expect moved("w = load.64 0 | f = uextract w, 8, 24 | return f")
     == "w = load.32 0 | f = uextract w, 8, 24 | return f"
 }
+
+test "every field gets its own bytes, however it's unpacked" {
+  bytes: List<u8> = [0x91, 0x62, 0xb3, 0x54, 0xe5, 0x36, 0xc7, 0xa8]
+  for offset in 0..64 {
+    for length in 1..=min(64 - offset, 34) {
+      (mask, above) = ((u64(1) << length) - 1, 64 - offset - length)
+      (first, last) = (offset / 8, (offset + length - 1) / 8)
+      (size, unmoved) = (1 << (last - first).bit_width(), 1 << last.bit_width())
+      start = if size < unmoved { min(first, 8 - size) } else { 0 }
+      for steps in [
+        "a = shr.64 w, {offset} | f = and.64 a, {mask}",
+        "a = sar.64 w, {offset} | f = and.64 a, {mask}",
+        "a = and.64 w, {mask << offset} | f = shr.64 a, {offset}",
+        "a = shl.64 w, {above} | f = shr.64 a, {64 - length}",
+        "a = shl.64 w, {above} | f = sar.64 a, {64 - length}",
+      ] {
+        before = function_of("p", "w = load.64 p | {steps} | return f")
+        (after, trial) = (knownbits.optimize(before), Trial { arguments: [0], bytes })
+        expect trial.reads(after).values() == [[List.filled_by(size, i => u64(start + i))]]
+        expect trial.outcome(after) == trial.outcome(before)
+      }
+    }
+  }
+}
