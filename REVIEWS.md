@@ -27,3 +27,29 @@ All of it went through a separate program that adds the package, and a model of 
 - The analysis of 90,000 functions, against the version before the ticket. It was the same.
 - Eleven new shapes, each at a quarter of a million and a million instructions or phi inputs, and one at nine million. Time was about linear, and no step took more than 2.5 s.
 - bench/decoder.stet, against the version before branches were followed. It takes about 1.42 times the time and 1.2 times the memory, where 1.5 is allowed.
+
+## 2027-01-08, a second review, at 4e697bd
+I found one small bug, which is again a missed optimization. I found no wrong value, no wrong known or needed bit, no newly read byte, no panic and nothing slow. The bug above is still there.
+
+Examples are written as above.
+
+### Bug: a comparison that's negated twice teaches nothing about its operands
+- **Input,** as for C's `if (!!(p < 256))`: `t = ult.64 p, 256 | n = eq.64 t, 0 | c = eq.64 n, 0 | branch c, small, big | small: | m = and.64 p, 255 | return m | big: | return 0`
+- **Right answer:** `known_in(p, small).zeros` is 0xffffffffffffff00, and `small` becomes `return p`. README.md's table says that `eq n, 0`, where `n` is a comparison, teaches what the opposite outcome of `n` does. And `branch n, big, small` does get this answer. Only README.md promises this, and no ticket asked for it.
+- **What it did:** nothing is known of `p` in `small`, and the mask stays, even after optimizing again. A branch on `shr.64 p, 8` there keeps its dead arm too.
+
+### For the owner to decide
+The values are right in each of these.
+1. **Should testing a signed field's sign teach about all the copies of that sign?** In `s = sextract.64 p, 0, 12 | neg = slt.64 s, 0 | branch neg, minus, plus | minus: | return 0 | plus: | v = and.64 s, 0xfff | return v`, the mask does nothing, but stays as a `uextract`. In `plus`, the `zeros` of `s` has only bit 63, though its `repeats` says that bits 11 to 63 are equal. Nothing is learned of bit 11 of `p` either, which a reader of README.md could take for an extraction's "matching bit".
+2. **Should moving a load clear up after itself?** `a = add.64 p, -4 | w = load.64 a | f = shr.64 w, 32 | return f` is left with `a = add.64 p, 0`. And `a = add.64 p, 8 | w = load.64 a | f = shr.64 w, 48 | g = and.64 f, 0xff00 | return g` keeps a mask that now does nothing. Optimizing again removes both, as NOTES.md allows.
+3. **Should a mask that stays an `and` move its load?** `w = load.64 0x1000 | s = shr.64 w, 56 | b = shl.64 s, 56 | return b` reads one byte. Return `and.64 b, 0xf000000000000000` instead, which needs fewer bits, and it reads all eight, since only the mask is left. NOTES.md allows this.
+4. **Is README.md's 400 MB meant as the most that a million tests and branches take?** Parsing and optimizing that many peaked at 353 MB, but at 491 MB inside one loop. A loop of a million loads, masks, tests and branches took 658 MB.
+
+### What I tried
+I used a separate program that adds the package, and a new model of the machine in Python. Neither is committed.
+- 84,000 random functions, with up to 12 phis in a block, long loop bodies, counters of mixed widths, jumps to the entry and blocks that no path leads to. Runs checked `run` itself, known and needed bits, `known_in` and `may_reach`, and then stores, results and each load's bytes after optimizing once and twice. No result kept an unused value, a branch on a constant, an unreachable block or a lone phi that could go.
+- The same functions through a Builder, with the blocks renumbered and reordered, unused blocks, parameters and constants scattered anywhere, and `set_inputs` called twice. The analysis was the same. Swapping the operands of `add`, `mul`, `and`, `or` and `xor` changed no known bit.
+- 40,000 texts, most with a line dropped, repeated or swapped, or cut short. Adding a byte-order mark, CR LF, odd spacing and comments that look like code changed no answer, and each error kept to its line.
+- 120,000 chains of shifts and masks, each against the one field that it amounts to. 426 kept a wider load. Each of those has a signed step, and the ones that I read are like the first review's bug. None of the 55,717 unsigned chains did.
+- Nine large shapes at two sizes, up to about a million instructions. They include two ladders with shared targets, a grid of loops, 200,000 nested counters, and names that collide with the new addresses'. Time was about linear, and the slowest step took 4.2 s.
+- A Builder that's empty, one whose names pass `v9999999`, and README.md's three programs.
