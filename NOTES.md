@@ -1,9 +1,5 @@
 # Notes
 
-## Open questions
-- May moving a load make a function longer? A new `add.64` is one more instruction, unless the field goes. We put rule 5 first: such moves are made in the order of the code, while what the whole optimization has saved pays for them. So `w = load.64 p | f = uextract w, 36, 10 | return f` stays as it is.
-- What if a field's own low bytes aren't needed, so that its offset would fall below 0? We still load only the needed bytes, and a `shl` puts them back in place. If the field's top also has to be cut off or extended, a new extraction comes before the `shl`, and has to be paid for in the same way.
-
 ## Rules that must always hold
 1. My function stores the same values at the same addresses in the same order, and returns the same value, after it's optimized. If it never returned, it still doesn't.
 2. A bit that's called known has that value for every input, carries included. One that's called known in a block has that value whenever the block runs, and a block that's called unreachable never runs.
@@ -17,7 +13,8 @@
 ## Other rules
 - The optimizer learns nothing from what was stored. It keeps every store of a block that may be reached.
 - It makes two rounds and then stops, to keep its time linear. Optimizing again can find a little more.
-- Loads are moved last, so a load's uses, and its address's, are those that the two rounds leave. A mask that stays an `and` isn't a field.
+- Loads are moved last, so a load's uses, and its address's, are those that the two rounds leave. A mask that stays an `and` isn't a field, and one that a move makes needless may stay until the function is optimized again.
+- The moves that add instructions are made in the order of the code, while what the whole optimization has saved pays for them. One that can't be paid for doesn't give way to a wider one. So `w = load.64 p | f = uextract w, 36, 10 | return f` stays as it is.
 - An address's `add.64` may have been narrowed by then. A narrow `add` of a constant takes in the skipped bytes too, and is widened again if it has to be. But if it might wrap differently, or its operand's high bits may no longer be zeros, the load gets a new `add.64`.
 - The analysis makes at most four passes. It starts again when a block has lost a way in, since what the remaining one teaches then holds there. It keeps a side that could only be ruled out by first supposing that it's never taken.
 - Code that's never reached still needs its bits, and a decided branch needs its condition.
