@@ -1,4 +1,7 @@
-import ./helpers { optimized }
+import knownbits
+
+import ./helpers { function_of, optimized }
+import ../testing/trials { Outcome, Trial }
 
 // Returns what's left of instructions that compute r.
 fn combined(body: Str) -> Text { optimized("{body} | return r").trim_suffix(" | return r") }
@@ -36,4 +39,21 @@ test "what isn't one field is left alone" {
     "a = shr.8 x, y | r = and.8 a, 15",
   )
   expect combined(body) == body
+}
+
+fn outcome(body: Str, x: u64) -> Outcome {
+  Trial { arguments: [x, 0], bytes: [] }.outcome(knownbits.optimize(function_of("x, y", body)))
+}
+
+test "two signed steps become one when only the low half is stored" {
+  (first, field) = each(("sextract.64 x, 8, 24", "16, 16"), ("sar.64 x, 40", "48, 16"))
+  body = "a = {first} | f = sar.64 a, 8 | store.32 y, f | return 0"
+  expect optimized(body) == "f = sextract.32 x, {field} | store.32 y, f | return 0"
+  expect outcome(body, 0x8001_0000_8001_0000).stores[0].value == 0xffff_8001
+}
+
+test "a shr of a signed field stays apart if the zeros that it brings in are needed" {
+  body = "a = sar.64 x, 40 | f = shr.64 a, 8 | return f"
+  expect optimized(body) == body
+  expect outcome(body, u64.wrap(-1)).returned == 0x00ff_ffff_ffff_ffff
 }

@@ -88,6 +88,13 @@ test "a sar still extends its sign" {
     == "w = load.8 7 | f = sextract.64 w, 0, 8 | return f"
 }
 
+test "signed steps that amount to one field move their load" {
+  (steps, address) =
+    each(("a = sar.64 w, 40", "0x1006"), ("t = shl.64 w, 8 | a = sar.64 t, 40", "0x1005"))
+  expect moved("w = load.64 0x1000 | {steps} | f = sar.64 a, 8 | store.32 out, f | return 0")
+    == "w = load.16 {address} | f = sextract.32 w, 0, 16 | store.32 out, f | return 0"
+}
+
 test "a field whose low bytes aren't needed is shifted back up" {
   expect moved("w = load.64 0 | s = shr.64 w, 8 | f = and.64 s, 0x3c0000 | return f")
     == "w = load.8 3 | s = shl.32 w, 16 | f = and.32 s, 0x3c0000 | return f"
