@@ -1,7 +1,11 @@
-import knownbits
+import random { Rng }
+
+import knownbits { Field, Function }
 
 import ./helpers { function_of, optimized }
-import ../testing/trials { Outcome, Trial }
+import ../testing/checks { random_width }
+import ../testing/generate { random_word }
+import ../testing/trials { Outcome, Trial, random_trial }
 
 // Returns what's left of instructions that compute r.
 fn combined(body: Str) -> Text { optimized("{body} | return r").trim_suffix(" | return r") }
@@ -56,4 +60,55 @@ test "a shr of a signed field stays apart if the zeros that it brings in are nee
   body = "a = sar.64 x, 40 | f = shr.64 a, 8 | return f"
   expect optimized(body) == body
   expect outcome(body, u64.wrap(-1)).returned == 0x00ff_ffff_ffff_ffff
+}
+
+// Returns two to four signed steps that lead from x to r.
+fn signed_steps(edit rng: Rng) -> Text {
+  var steps = "s0 = move x"
+  count = rng.between(2, 4)
+  for i in 0..count {
+    bits = random_width(edit rng).bits
+    (down, length) = (rng.below(rng.between(1, bits)), rng.between(1, bits))
+    steps.add(match rng.below(3) {
+      0 => " | s{i + 1} = sar.{bits} s{i}, {down}"
+      1 => " | s{i + 1} = sextract.{bits} s{i}, {min(down, 64 - length)}, {length}"
+      else =>
+        " | t{i} = shl.{bits} s{i}, {rng.between(0, down)} | s{i + 1} = sar.{bits} t{i}, {down}"
+    })
+  }
+
+  "{steps} | r = move s{count}"
+}
+
+// Each bit of such a function's result is 0 or a copy of one of x's, so single bits show it all.
+fn returns_one_field(function: Function) -> Bool {
+  copies = List.filled_by(64, at => {
+    var memory = knownbits.Memory.new()
+    knownbits.run(function, [u64(1) << at, 0], edit memory)
+  })
+
+  low = copies.find_where(word => word != 0) else return false
+  high = copies.find_last_where(word => word != 0) else low
+  (length, extent) = (high - low + 1, copies[high].bit_width())
+  if extent != length and (extent < length or extent is not 8 | 16 | 32 | 64) { return false }
+  field = Field { offset: u8(low), length: u8(length), extent: u8(extent) }
+  copies == List.filled_by(64, at => field.extract(u64(1) << at))
+}
+
+test "signed steps that amount to one field take one instruction, whatever is needed" (seed: u32) {
+  var rng = random.new(seed)
+  for _ in 0..10 {
+    steps = signed_steps(edit rng)
+    if not returns_one_field(function_of("x, y", "{steps} | return r")) { continue }
+    for needed in [0xff, 0xffff, 0xffff_ffff, random_word(edit rng), ~random_word(edit rng)] {
+      before = function_of("x, y", "{steps} | m = or.64 r, {~needed} | return m")
+      (after, trial) = (knownbits.optimize(before), random_trial(edit rng, before))
+      expect after.code.count(is_step) <= 1
+      expect trial.outcome(after) == trial.outcome(before)
+    }
+  }
+}
+
+fn is_step(instruction: knownbits.Instruction) -> Bool {
+  instruction is :extract(_, _) | :binary(:shift_left | :shift_right | :shift_right_signed, _, _, _)
 }
