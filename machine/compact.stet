@@ -55,7 +55,7 @@ pub simd fn compacted(take function: Function, take plan: Plan) -> Compacted {
     function,
     code,
     plan,
-    (edit placed, instruction) => {
+    (edit placed, instruction, _) => {
       if instruction is :binary(_, _, a, _) | :extract(_, a) and placed[Int(a)] is :load(_, _) {
         of_loads.push(Value(placed.size - 1))
       }
@@ -70,14 +70,14 @@ pub simd fn compacted(take function: Function, take plan: Plan) -> Compacted {
 }
 
 // `code` is the function's own, or a copy. `revise` is given the new code so far each time that
-// ends with a binary instruction or an extraction. It may replace that, and returns true if it has
-// put a move there. `note_use` is given each operand that's placed, before any such move is
-// dropped.
+// ends with a binary instruction or an extraction, with that and its needed bits. It may replace
+// it, and returns true if it has put a move there. `note_use` is given each operand that's placed,
+// before any such move is dropped.
 pub inline fn compact(
   function: Function,
   take code: List<Instruction>,
   take plan: Plan,
-  revise: fn(edit [Instruction], Instruction) -> Bool,
+  revise: fn(edit [Instruction], Instruction, u64) -> Bool,
   note_use: fn(Value),
 ) -> Compacted {
   for move in plan.moves {
@@ -95,14 +95,18 @@ pub inline fn compact(
       placed = Instruction.binary(simpler, widths[at], out.position(a), out.second_position(b))
       function.each_operand(placed, note_use)
       out.place(at, placed)
-      if revise(edit out.code[..out.size], placed) { first_move = min(first_move, out.size - 1) }
+      if revise(edit out.code[..out.size], placed, out.words[at]) {
+        first_move = min(first_move, out.size - 1)
+      }
     }
     :extract(field, a) => {
       extent = planned_extent(field, fates[at], widths[at])
       placed = Instruction.extract(Field { ..field, extent }, out.position(a))
       function.each_operand(placed, note_use)
       out.place(at, placed)
-      if revise(edit out.code[..out.size], placed) { first_move = min(first_move, out.size - 1) }
+      if revise(edit out.code[..out.size], placed, out.words[at]) {
+        first_move = min(first_move, out.size - 1)
+      }
     }
     :load(_, address) => {
       out.place(at, :load(widths[at], out.position(address)))

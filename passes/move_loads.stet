@@ -36,7 +36,7 @@ simd fn find_moves(function: Function, uses: Uses, needed: [u64]) -> List<Move> 
   code = function.code[..]
   var moves = List<Move>(), bases = Bases { function, needed }
   for user in uses.of_loads {
-    if code[Int(user)] is :binary(:bit_and, _, _, _) { continue }
+    if code[Int(user)] is :binary(:bit_and | :shift_left, _, _, _) { continue }
     Extraction { field, source: load } = as_extraction(code, code[Int(user)]) else continue
     if uses.counts[Int(load)] > 1 { continue }
     :load(width, old_address) = code[Int(load)] else panic("only a load's users are listed")

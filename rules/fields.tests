@@ -8,11 +8,14 @@ const single_bits: List<u64> = List.filled_by(64, at => u64(1) << at)
 
 test "a merged field extracts what the two instructions did" (seed: u32, width: Width) {
   var rng = random.new(seed)
-  for _ in 0..20 {
+  for turn in 0..40 {
+    needed = if turn < 20 { u64.max_value() } else { random_word(edit rng) }
     outer_width = pick(edit rng, Width.all)
     (outer, inner) = (random_field(edit rng, outer_width), random_field(edit rng, width))
-    if through_field(outer, inner) is some(merged) {
-      expect single_bits.all(x => merged.extract(x) == outer.extract(inner.extract(x)))
+    if through_field(outer, inner, needed) is some(merged) {
+      expect single_bits.all(
+        x => merged.extract(x) & needed == outer.extract(inner.extract(x)) & needed
+      )
     }
 
     constant = random_word(edit rng)
@@ -21,9 +24,10 @@ test "a merged field extracts what the two instructions did" (seed: u32, width: 
         expect single_bits.all(x => field.extract(x) == operator.apply(width, x, constant))
       }
 
-      if through_operator(outer, operator, width, constant) is some(merged) {
+      if through_operator(outer, operator, width, constant, needed) is some(merged) {
         expect single_bits.all(
-          x => merged.extract(x) == outer.extract(operator.apply(width, x, constant))
+          x => merged.extract(x) & needed
+            == outer.extract(operator.apply(width, x, constant)) & needed
         )
       }
     }

@@ -18,6 +18,8 @@ test combined {
   "a = shl.32 x, 20 | r = sar.32 a, 24"   => "r = sextract.32 x, 4, 8"
   "a = shl.32 x, 20 | r = sar.64 a, 24"   => "r = uextract x, 4, 8"
   "a = sar.64 x, 40 | r = sar.64 a, 40"   => "r = sextract.64 x, 63, 1"
+  "a = sar.16 x, 12 | r = shl.8 a, 0"     => "r = sextract.8 x, 12, 4"
+  "a = sar.32 x, 6 | r = sar.64 a, 31"    => "r = uextract x, 31, 1"
 }
 
 test "a signed field that's unpacked in four steps takes one" {
@@ -60,6 +62,11 @@ test "a shr of a signed field stays apart if the zeros that it brings in are nee
   body = "a = sar.64 x, 40 | f = shr.64 a, 8 | return f"
   expect optimized(body) == body
   expect outcome(body, u64.wrap(-1)).returned == 0x00ff_ffff_ffff_ffff
+}
+
+test "a step that has been given a longer sign is still combined with the next" {
+  steps = "a = sextract.16 x, 14, 5 | b = sextract.64 a, 3, 54 | c = sar.64 b, 12"
+  expect combined("{steps} | r = or.64 c, 14") == "c = uextract x, 18, 1 | r = or.8 c, 14"
 }
 
 // Returns two to four signed steps that lead from x to r.

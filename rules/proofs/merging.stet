@@ -1,4 +1,4 @@
-// Why a merged field gives just what the instructions that it replaces did.
+// Why a merged field gives the needed bits that the instructions that it replaces did.
 
 part of fields
 
@@ -9,7 +9,7 @@ pub proof fn a_shift_or_mask_is_its_field(operator: Operator, width: Width, cons
 
   spec by = shift_amount(width, constant)
   match operator {
-    :shift_right => right_shift_is_a_field(width, x, by)
+    :shift_left | :shift_right => right_shift_is_a_field(width, x, by)
     :shift_right_signed => signed_shift_is_a_field(width, x, by)
     :bit_and => {
       mask_merges(Field.unsigned(0, width.bits), constant, x)
@@ -41,10 +41,11 @@ pub proof fn a_field_merges_with_an_operator(
   operator: Operator,
   width: Width,
   constant: u64,
+  needed: u64,
   x: u64,
 ) {
-  claim if through_operator(outer, operator, width, constant) is some(field) {
-    field.extract(x) == outer.extract(operator.apply(width, x, constant))
+  claim if through_operator(outer, operator, width, constant, needed) is some(field) {
+    field.extract(x) & needed == outer.extract(operator.apply(width, x, constant)) & needed
   }
 
   match operator {
@@ -60,7 +61,7 @@ pub proof fn a_field_merges_with_an_operator(
     }
     else => if as_field(operator, width, constant) is some(inner) {
       a_shift_or_mask_is_its_field(operator, width, constant, x)
-      two_fields_merge(outer, inner, x)
+      two_fields_merge(outer, inner, needed, x)
     }
   }
 }
@@ -69,20 +70,68 @@ proof fn left_shift_ignores_high_bits(width: Width, x: u64, by: Position) {
   claim ((x & width.mask) <<% by) & width.mask == (x <<% by) & width.mask by bits
 }
 
-pub proof fn two_fields_merge(outer: Field, inner: Field, x: u64) {
-  claim if through_field(outer, inner) is some(field) {
-    field.extract(x) == outer.extract(inner.extract(x))
+pub proof fn two_fields_merge(outer: Field, inner: Field, needed: u64, x: u64) {
+  claim if through_field(outer, inner, needed) is some(field) {
+    field.extract(x) & needed == outer.extract(inner.extract(x)) & needed
   }
 
-  if through_mask(outer, low_bits(inner.extent)) is some(inside)
-      and through_field(outer, inner) is some(merged) {
+  if through_field(outer, inner, needed) is some(field) {
+    a_merged_field_agrees(outer, inner, field, needed, x)
+  }
+}
+
+proof fn a_merged_field_agrees(outer: Field, inner: Field, merged: Field, needed: u64, x: u64) {
+  require through_field(outer, inner, needed) == merged
+  claim merged.extract(x) & needed == outer.extract(inner.extract(x)) & needed
+
+  if through_mask(outer, low_bits(inner.extent)) is some(inside) {
     mask_merges(outer, low_bits(inner.extent), inner.extract(x))
     field_ends_in_the_mask(outer, inner.extent)
-    spec at = first_difference(merged.extract(x), inside.extract(inner.extract(x)))
+    spec (new, given) = (merged.extract(x), outer.extract(inner.extract(x)))
+    prove given == inside.extract(inner.extract(x))
+    spec at = first_difference(new & needed, given & needed)
+    bit_of_and(new, needed, at)
+    bit_of_and(given, needed, at)
+    both_copy_the_same_bit(outer, inside, inner, merged, needed, at)
     bit_of_field(merged, x, at)
     bit_of_field(inside, inner.extract(x), at)
     bit_of_field(inner, x, inside.offset + min(at, inside.length - 1))
-    prove merged.extract(x) == inside.extract(inner.extract(x))
+    prove has_bit(new & needed, at) == has_bit(given & needed, at)
+    prove new & needed == given & needed
+  }
+}
+
+spec fn copied_bit(field: Field, at: Int) -> Int { field.offset + min(at, field.length - 1) }
+
+proof fn both_copy_the_same_bit(
+  outer: Field,
+  inside: Field,
+  inner: Field,
+  merged: Field,
+  needed: u64,
+  at: Position,
+) {
+  require through_mask(outer, low_bits(inner.extent)) == inside
+  require through_field(outer, inner, needed) == merged
+  claim copied_bit(merged, at) == copied_bit(inner, copied_bit(inside, at))
+  claim if has_bit(needed, at) { (at < merged.extent) == (at < inside.extent) }
+
+  spec start = min(inside.offset, inner.length - 1)
+  if start + inside.length > inner.length {
+    a_needed_bit_stays_filled(inner.offset + start, inner.length - start, inside.extent, needed, at)
+  }
+}
+
+proof fn a_needed_bit_stays_filled(
+  offset: Position,
+  length: BitCount,
+  extent: BitCount,
+  needed: u64,
+  at: Position,
+) {
+  require 0 < length < extent, offset + length <= 64
+  claim if signed_field(offset, length, extent, needed) is some(field) and has_bit(needed, at) {
+    (at < field.extent) == (at < extent)
   }
 }
 

@@ -13,8 +13,8 @@ import ../../rules/narrowing { narrowest_field, narrowest_width, width_holding, 
 import ../../rules/redundancy { keeps_left, keeps_operand, keeps_right, restores_source }
 
 pub fn plain_optimize(listing: Listing) -> Listing {
-  (first, _) = simplify(listing)
-  (second, needed) = simplify(combine(first))
+  (first, first_needed) = simplify(listing)
+  (second, needed) = simplify(combine(first, first_needed))
   moved = plain_move_loads(second, needed, listing)
   compact(moved, moved.code)
 }
@@ -78,18 +78,18 @@ fn cheapest(code: [Instruction], knowledge: Knowledge, at: Int, needed: u64) -> 
 
 type Extraction { field: Field, source: Value }
 
-fn combine(listing: Listing) -> Listing {
+fn combine(listing: Listing, needed: [u64]) -> Listing {
   var code = copy listing.code
-  for at in 0..code.size { code[at] = combined(code, code[at]) }
+  for at in 0..code.size { code[at] = combined(code, code[at], needed[at]) }
   compact(listing, code)
 }
 
-fn combined(code: [Instruction], instruction: Instruction) -> Instruction {
+fn combined(code: [Instruction], instruction: Instruction, needed: u64) -> Instruction {
   var extraction = as_extraction(code, instruction) else return instruction
   var best = instruction
   for _ in 0..4 {
     inner = extraction.source
-    extraction = look_through(code, extraction) else break
+    extraction = look_through(code, extraction, needed) else break
 
     // If the whole chain extracts what its first link does, the rest did nothing.
     if as_extraction(code, code[Int(inner)]) == extraction { return :move(inner) }
@@ -105,15 +105,15 @@ fn as_extraction(code: [Instruction], instruction: Instruction) -> Extraction? {
   Extraction { field: try as_field(link.operator, link.width, link.constant), source: link.source }
 }
 
-fn look_through(code: [Instruction], outer: Extraction) -> Extraction? {
+fn look_through(code: [Instruction], outer: Extraction, needed: u64) -> Extraction? {
   inner = code[Int(outer.source)]
   if inner is :move(source) { return Extraction { ..outer, source } }
   if inner is :extract(field, source) {
-    return Extraction { field: try through_field(outer.field, field), source }
+    return Extraction { field: try through_field(outer.field, field, needed), source }
   }
 
   link = try with_constant(code, inner)
-  merged = try through_operator(outer.field, link.operator, link.width, link.constant)
+  merged = try through_operator(outer.field, link.operator, link.width, link.constant, needed)
   Extraction { field: merged, source: link.source }
 }
 
