@@ -171,3 +171,31 @@ test "a block whose tests contradict each other is still given an end" {
     """)
   expect after.ends_with("b: | jump entry | out: | return 3")
 }
+
+test "a test that's negated twice teaches what it does alone" {
+  before = function_of(
+    "p",
+    """
+      t = ult.64 p, 256 | n = eq.64 t, 0 | c = eq.64 n, 0 | branch c, small, big
+      small: | m = and.64 p, 255 | return m
+      big: | return 0
+      """,
+  )
+  expect known_in(before, "p", "small").zeros == 0xffff_ffff_ffff_ff00
+  expect body_of(knownbits.optimize(before)).contains("small: | return p | big:")
+}
+
+test "three negations of a narrow test swap its sides" {
+  before = function_of(
+    "p",
+    """
+      t = ult.8 p, 16 | n = eq.64 t, 0 | c = eq.64 n, 0 | d = eq.64 c, 0 | branch d, big, small
+      small: | x = and.64 p, 0xf0 | return x
+      big: | y = and.64 p, 0xf0 | return y
+      """,
+  )
+  expect known_in(before, "p", "small").zeros == 0xf0
+  expect known_in(before, "p", "big") == nothing_known
+  expect body_of(knownbits.optimize(before))
+    .ends_with("small: | return 0 | big: | y = and.8 p, 0xf0 | return y")
+}
