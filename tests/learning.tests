@@ -1,6 +1,10 @@
+import random
+
 import knownbits { Function, Known }
 
 import ./helpers { block, body_of, function_of, optimized, value }
+import ../testing/checks { random_width }
+import ../testing/generate { pick, random_word }
 
 const nothing_known = Known { zeros: 0, ones: 0, repeats: 0 }
 
@@ -198,4 +202,25 @@ test "three negations of a narrow test swap its sides" {
   expect known_in(before, "p", "big") == nothing_known
   expect body_of(knownbits.optimize(before))
     .ends_with("small: | return 0 | big: | y = and.8 p, 0xf0 | return y")
+}
+
+test "any comparison teaches the same through up to four negations" (seed: u32) {
+  var rng = random.new(seed)
+  (mask, number) = (random_word(edit rng), random_word(edit rng))
+  source = pick(edit rng, ["and.64 p, {mask}", "shr.64 p, {mask}", "sextract.32 p, 4, 12"])
+  operands = pick(edit rng, ["x, {number}", "{number}, x", "x, 0", "x, y"])
+  comparison = "{pick(edit rng, ["eq", "ult", "slt"])}.{random_width(edit rng).bits}"
+  var lines = "x = {source} | y = and.64 q, {number} | t0 = {comparison} {operands}"
+  ends = "yes: | return 1 | no: | return 0"
+  alone = function_of("p, q", "{lines} | branch t0, yes, no | {ends}")
+  for count in 1..=4 {
+    lines.add(" | t{count} = eq.{random_width(edit rng).bits} t{count - 1}, 0")
+    sides = if count % 2 == 0 { "yes, no" } else { "no, yes" }
+    negated = function_of("p, q", "{lines} | branch t{count}, {sides} | {ends}")
+    for name in ["p", "q", "x", "y", "t0"] {
+      for side in ["yes", "no"] {
+        expect known_in(negated, name, side) == known_in(alone, name, side)
+      }
+    }
+  }
 }
