@@ -9,6 +9,9 @@ import ../rules/lessons { left_relation, right_relation }
 
 const no_input = u32.max_value()
 
+// Without a limit, many branches on one long chain of negations would take quadratic time.
+const max_negations = 4
+
 // One way out of a block.
 type Side {
   guard: Value = anything,
@@ -155,9 +158,12 @@ inline fn Branches.find_lessons(
 
   @lessons.push(Lesson { value: condition, node: @outcomes[Int(is_yes)] })
   @learn_from_comparison(condition, is_yes, edit circuit, views)
-  if @code[Int(condition)] is :binary(:equal, _, negated, zero)
-      and @code[Int(zero)] is :constant(0) {
-    @learn_from_comparison(negated, not is_yes, edit circuit, views)
+  var test = condition, is_true = is_yes
+  for _ in 0..max_negations {
+    :binary(:equal, _, negated, zero) = @code[Int(test)] else return
+    if @code[Int(zero)] is not :constant(0) { return }
+    (test, is_true) = (negated, not is_true)
+    @learn_from_comparison(test, is_true, edit circuit, views)
   }
 }
 

@@ -28,9 +28,11 @@ fn add_check(edit rng: Rng, edit builder: Builder, edit registers: Registers) ->
   (a, b) = if rng.chance(0.7) { (tested, other) } else { (other, tested) }
   operator = pick(edit rng, [Operator.equal, :equal, :less, :less, :less_signed])
   tested = builder.add(:binary(operator, random_width(edit rng), a, b))
-  if rng.chance(0.1) {
+  if rng.chance(0.25) {
     zero = builder.add(:constant(0))
-    tested = builder.add(:binary(:equal, random_width(edit rng), tested, zero))
+    for _ in 0..pick(edit rng, [1, 1, 1, 2, 3, 4, 5]) {
+      tested = builder.add(:binary(:equal, random_width(edit rng), tested, zero))
+    }
   }
 
   if rng.chance(0.2) { replace(edit registers[rng.below(registers.size)], tested) } else { tested }

@@ -224,3 +224,12 @@ test "any comparison teaches the same through up to four negations" (seed: u32) 
     }
   }
 }
+
+test "a fifth negation hides a comparison" {
+  negations = List.filled_by(5, i => "t{i + 1} = eq.64 t{i}, 0").join(" | ")
+  function = function_of(
+    "p",
+    "t0 = ult.64 p, 256 | {negations} | branch t5, big, small | small: | return p | big: | return 0",
+  )
+  expect known_in(function, "p", "small") == nothing_known
+}

@@ -25,16 +25,33 @@ pub fn plain_lessons(
     },
   ]
 
-  lessons.append(from_comparison(code[Int(condition)], is_yes, known))
-  if code[Int(condition)] is :binary(:equal, _, negated, zero) and code[Int(zero)] is :constant(0) {
-    lessons.append(from_comparison(code[Int(negated)], not is_yes, known))
-  }
-
+  lessons.append(from_test(code, condition, is_yes, known))
   earlier = lessons.flat_map(lesson => step_back(code[Int(lesson.value)], lesson.known, known))
   (lessons + earlier).filter(
     lesson => lesson.known != unknown
       and (lesson.value == condition or code[Int(lesson.value)] is not :constant(_))
   )
+}
+
+// The test is itself the first of up to five comparisons, each of which negates the next.
+fn from_test(
+  code: [Instruction],
+  test: Value,
+  is_true: Bool,
+  known: fn(Value) -> Known,
+) -> List<Lesson> {
+  var chain: List<Instruction> = [code[Int(test)]], lessons = List<Lesson>()
+  while chain.size < 5
+      and chain.last() is some(:binary(:equal, _, negated, zero))
+      and code[Int(zero)] is :constant(0) {
+    chain.push(code[Int(negated)])
+  }
+
+  for depth, comparison in chain {
+    lessons.append(from_comparison(comparison, is_true == (depth % 2 == 0), known))
+  }
+
+  lessons
 }
 
 fn from_comparison(test: Instruction, is_true: Bool, known: fn(Value) -> Known) -> List<Lesson> {
