@@ -233,3 +233,34 @@ test "a fifth negation hides a comparison" {
   )
   expect known_in(function, "p", "small") == nothing_known
 }
+
+test "a signed field that isn't negative needs no mask" {
+  before = function_of(
+    "p",
+    """
+      s = sextract.64 p, 0, 12 | neg = slt.64 s, 0 | branch neg, minus, plus
+      minus: | return 0
+      plus: | v = and.64 s, 0xfff | return v
+      """,
+  )
+  expect known_in(before, "s", "plus").zeros == 0xffff_ffff_ffff_f800
+  expect known_in(before, "p", "plus").zeros == 0x800
+  expect body_of(knownbits.optimize(before)).ends_with("plus: | return s")
+}
+
+test "a sign test decides a range check" {
+  before = function_of(
+    "p",
+    """
+      s = sextract.64 p, 4, 12 | neg = slt.64 s, 0 | branch neg, minus, plus
+      minus: | return 0
+      plus: | ok = ult.64 s, 2048 | branch ok, fits, bad
+      fits: | return s
+      bad: | return -1
+      """,
+  )
+  expect known_in(before, "s", "minus").ones == 0xffff_ffff_ffff_f800
+  expect known_in(before, "p", "minus").ones == 0x8000
+  expect not knownbits.analyze(before).may_reach(block(before, "bad"))
+  expect knownbits.optimize(before).find_block("bad") is none
+}
