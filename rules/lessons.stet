@@ -65,6 +65,13 @@ pub inline fn relation_lesson(relation: Relation, width: Width, own: Known, othe
     each_relation_teaches(relation, width, own, other, x, y)
   }
 
+  // A test of the sign teaches each bit that's known to be a copy of it, and no other.
+  claim every at: Position {
+    if relation is :signed_below | :signed_at_least and other.max() & width.mask == 0 {
+      has_bit(result.mask(), at) == is_copy_of_sign(own, width, at)
+    }
+  }
+
   most = other.max() & width.mask
   match relation {
     :same => other.only(width.mask)
@@ -75,6 +82,11 @@ pub inline fn relation_lesson(relation: Relation, width: Width, own: Known, othe
     :signed_at_least if most == 0 => Known { ..unknown, zeros: width.sign_bit() }
     :signed_below | :signed_at_least => unknown
   }
+}
+
+// Whether each bit above this one repeats the one below it, as far as the width goes.
+spec fn is_copy_of_sign(known: Known, width: Width, at: Position) -> Bool {
+  at < width.bits and width.mask & ~low_bits(at + 1) & ~known.repeats == 0
 }
 
 inline fn difference_lesson(width: Width, own: Known, other: Known) -> Known {
