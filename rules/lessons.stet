@@ -70,6 +70,8 @@ pub inline fn relation_lesson(relation: Relation, width: Width, own: Known, othe
     if relation is :signed_below | :signed_at_least and other.max() & width.mask == 0 {
       has_bit(result.mask(), at) == is_copy_of_sign(own, width, at)
     }
+  } by {
+    prove has_bit(sign_bits(width, own), at) == is_copy_of_sign(own, width, at) by bits
   }
 
   most = other.max() & width.mask
@@ -78,8 +80,8 @@ pub inline fn relation_lesson(relation: Relation, width: Width, own: Known, othe
     :different => difference_lesson(width, own, other)
     :below => if most == 0 { unreached } else { limit_lesson(width, most - 1) }
     :at_most => limit_lesson(width, most)
-    :signed_below if most == 0 => Known { ..unknown, ones: width.sign_bit() }
-    :signed_at_least if most == 0 => Known { ..unknown, zeros: width.sign_bit() }
+    :signed_below if most == 0 => Known { ..unknown, ones: sign_bits(width, own) }
+    :signed_at_least if most == 0 => Known { ..unknown, zeros: sign_bits(width, own) }
     :signed_below | :signed_at_least => unknown
   }
 }
@@ -87,6 +89,10 @@ pub inline fn relation_lesson(relation: Relation, width: Width, own: Known, othe
 // Whether each bit above this one repeats the one below it, as far as the width goes.
 spec fn is_copy_of_sign(known: Known, width: Width, at: Position) -> Bool {
   at < width.bits and width.mask & ~low_bits(at + 1) & ~known.repeats == 0
+}
+
+inline fn sign_bits(width: Width, known: Known) -> u64 {
+  width.mask & ~low_bits(known.signed_size(width) - 1)
 }
 
 inline fn difference_lesson(width: Width, own: Known, other: Known) -> Known {

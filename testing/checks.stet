@@ -15,6 +15,10 @@ pub fn random_checks(edit rng: Rng, block_count: Size) -> Function {
 
 // Some of the values are kept, so that a later block may test or use them.
 fn add_check(edit rng: Rng, edit builder: Builder, edit registers: Registers) -> Value {
+  if rng.chance(0.1) {
+    return add_sign_check(edit rng, edit builder, edit registers)
+  }
+
   var tested = add_part(edit rng, edit builder, registers)
   if rng.chance(0.2) { registers[rng.below(registers.size)] = tested }
   if rng.chance(0.3) { return tested }
@@ -36,6 +40,16 @@ fn add_check(edit rng: Rng, edit builder: Builder, edit registers: Registers) ->
   }
 
   if rng.chance(0.2) { replace(edit registers[rng.below(registers.size)], tested) } else { tested }
+}
+
+fn add_sign_check(edit rng: Rng, edit builder: Builder, edit registers: Registers) -> Value {
+  (word, width) = (pick(edit rng, registers), random_width(edit rng))
+  field = builder.add(:extract(random_field(edit rng, width), word))
+  registers[rng.below(registers.size)] = field
+  zero = builder.add(:constant(0))
+  builder.add(
+    :binary(:less_signed, random_width(edit rng), pick(edit rng, [field, field, word]), zero)
+  )
 }
 
 fn add_part(edit rng: Rng, edit builder: Builder, registers: Registers) -> Value {

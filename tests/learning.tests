@@ -3,6 +3,7 @@ import random
 import knownbits { Function, Known }
 
 import ./helpers { block, body_of, function_of, optimized, value }
+import ../machine/word { low_bits }
 import ../testing/checks { random_width }
 import ../testing/generate { pick, random_word }
 
@@ -263,4 +264,25 @@ test "a sign test decides a range check" {
   expect known_in(before, "p", "minus").ones == 0x8000
   expect not knownbits.analyze(before).may_reach(block(before, "bad"))
   expect knownbits.optimize(before).find_block("bad") is none
+}
+
+test "a sign test teaches every copy of the sign within its width, and no other bit" {
+  (extent, tested) = (each(8, 16, 32, 64), each(8, 16, 32, 64))
+  if tested > extent { return }  // Such a field is never negative.
+  for length in 1..=extent {
+    offset = min(3, 64 - length)
+    function = function_of(
+      "p",
+      """
+        s = sextract.{extent} p, {offset}, {length} | neg = slt.{tested} s, 0
+        branch neg, minus, plus | minus: | return 0 | plus: | return 1
+        """,
+    )
+    sign = u64(1) << (min(length, tested) - 1)
+    copies = low_bits(tested) & ~(sign - 1)
+    expect known_in(function, "s", "minus").ones == copies
+    expect known_in(function, "s", "plus").zeros == copies | ~low_bits(extent)
+    expect known_in(function, "p", "minus").ones == sign << offset
+    expect known_in(function, "p", "plus").zeros == sign << offset
+  }
 }

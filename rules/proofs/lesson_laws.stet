@@ -10,7 +10,7 @@ proof fn each_relation_teaches(
   x: u64,
   y: u64,
 ) {
-  spec most = other.max() & width.mask
+  spec (most, signs) = (other.max() & width.mask, sign_bits(width, own))
 
   require own.admits(x), other.admits(y), relation.holds(width, x, y)
 
@@ -18,13 +18,22 @@ proof fn each_relation_teaches(
   claim if relation is :different { difference_lesson(width, own, other).admits(x) }
   claim if relation is :below { most > 0 and limit_lesson(width, most - 1).admits(x) }
   claim if relation is :at_most { limit_lesson(width, most).admits(x) }
-  claim if relation is :signed_below and most == 0 { x & width.sign_bit() == width.sign_bit() }
-  claim if relation is :signed_at_least and most == 0 { x & width.sign_bit() == 0 }
+  claim if relation is :signed_below and most == 0 { x & signs == signs }
+  claim if relation is :signed_at_least and most == 0 { x & signs == 0 }
 
   prove y & width.mask <= most by bits
   if relation is :below { a_limit_teaches(width, most - 1, x) }
   if relation is :at_most { a_limit_teaches(width, most, x) }
   if relation is :different { a_difference_teaches(width, own, other, x, y) }
+  copies_follow_the_sign(width, own, x)
+}
+
+proof fn copies_follow_the_sign(width: Width, known: Known, word: u64) {
+  spec signs = sign_bits(width, known)
+
+  require known.admits(word)
+
+  claim word & signs == if word & width.sign_bit() == 0 { 0 } else { signs } by bits
 }
 
 proof fn a_difference_teaches(width: Width, own: Known, other: Known, x: u64, y: u64) {
@@ -92,7 +101,7 @@ pub proof fn relations_are_monotone(
     :different => prove difference_lesson(width, a, b).covers(difference_lesson(width, c, d)) by bits
     :below => if tight > 0 { limits_are_monotone(width, loose - 1, tight - 1) }
     :at_most => limits_are_monotone(width, loose, tight)
-    else => {}
+    :signed_below | :signed_at_least => prove sign_bits(width, a) & ~sign_bits(width, c) == 0 by bits
   }
 }
 

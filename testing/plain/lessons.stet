@@ -64,12 +64,22 @@ fn from_comparison(test: Instruction, is_true: Bool, known: fn(Value) -> Known) 
     (:less, true) => (at_most(width, (b.max() & width.mask) - 1), unknown)
     (:less, false) => (unknown, at_most(width, a.max() & width.mask))
     (:less_signed, _) if b.max() & width.mask != 0 => (unknown, unknown)
-    (:less_signed, true) => (Known { ..unknown, ones: width.sign_bit() }, unknown)
-    (:less_signed, false) => (Known { ..unknown, zeros: width.sign_bit() }, unknown)
+    (:less_signed, true) => (Known { ..unknown, ones: sign_and_copies(width, a) }, unknown)
+    (:less_signed, false) => (Known { ..unknown, zeros: sign_and_copies(width, a) }, unknown)
     else => return []
   }
 
   [Lesson { value: x, known: of_x }, Lesson { value: y, known: of_y }]
+}
+
+fn sign_and_copies(width: Width, known: Known) -> u64 {
+  var bits = width.sign_bit()
+  for at in reverse 1..width.bits {
+    if known.repeats & (u64(1) << at) == 0 { break }
+    bits |= u64(1) << (at - 1)
+  }
+
+  bits
 }
 
 fn differing(width: Width, own: Known, other: Known) -> Known {
