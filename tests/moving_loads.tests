@@ -181,3 +181,37 @@ test "every field gets its own bytes, however it's unpacked" {
     }
   }
 }
+
+test "a byte that's split is loaded by itself" {
+  expect moved(
+    "w = load.64 0x1000 | b = shr.64 w, 56 | n = and.64 b, 15 | store.8 out, n | return b"
+  ) == "w = load.8 0x1007 | n = uextract w, 0, 4 | store.8 out, n | return w"
+}
+
+// The one value that an optimized function stores and the one that it returns, with some bytes at
+// p.
+fn stored_and_returned(body: Str, p: u64, bytes: [u8]) -> (u64, u64) {
+  var memory = Memory.new()
+  memory.write(p, bytes)
+  word = knownbits.run(knownbits.optimize(function_of("p, out", body)), [p, 0], edit memory)
+  [store] = memory.stores else panic("it should store once")
+  (store.value, word)
+}
+
+test "two nibbles share their byte" {
+  body = "w = load.64 p | b = shr.64 w, 56 | lo = and.64 b, 15 | hi = shr.64 b, 4 | store.8 out, lo | return hi"
+  expect moved(body)
+    == "v12 = add.64 p, 7 | w = load.8 v12 | lo = uextract w, 0, 4 | hi = uextract w, 4, 4 | store.8 out, lo | return hi"
+  expect stored_and_returned(body, 100, [1, 2, 3, 4, 5, 6, 7, 0x45]) == (5, 4)
+}
+
+test "two fields that lie apart get the bytes between them too" {
+  body =
+    "w = load.64 0x1000 | a = uextract w, 32, 8 | b = shr.64 w, 56 | store.64 out, a | return b"
+  expect moved(body)
+    == "w = load.32 0x1004 | a = uextract w, 0, 8 | b = shr.32 w, 24 | store.64 out, a | return b"
+  expect stored_and_returned(body, 0x1000, [1, 2, 3, 4, 5, 6, 7, 8]) == (5, 8)
+
+  five_bytes = body.replace("32", "24")
+  expect moved(five_bytes) == five_bytes
+}
