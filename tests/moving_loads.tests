@@ -1,6 +1,10 @@
+import random
+
 import knownbits { Memory }
 
 import ./helpers { body_of, function_of, value }
+import ../testing/checks { random_width }
+import ../testing/generate { pick }
 import ../testing/trials { Trial }
 
 fn moved(body: Str) -> Text { body_of(knownbits.optimize(function_of("p, out", body))) }
@@ -158,14 +162,19 @@ test "a load that would be as narrow without moving only sheds its high bytes" {
     == "w = load.32 0 | f = uextract w, 8, 24 | return f"
 }
 
+// The addresses that a `load.64 0` should be left reading, if these are its outermost needed bytes.
+fn covering(first: Int, last: Int) -> List<u64> {
+  (size, unmoved) = (1 << (last - first).bit_width(), 1 << last.bit_width())
+  start = if size < unmoved { min(first, 8 - size) } else { 0 }
+  List.filled_by(size, i => u64(start + i))
+}
+
 test "every field gets its own bytes, however it's unpacked" {
   bytes: List<u8> = [0x91, 0x62, 0xb3, 0x54, 0xe5, 0x36, 0xc7, 0xa8]
   for offset in 0..64 {
     for length in 1..=min(64 - offset, 34) {
       (mask, above) = ((u64(1) << length) - 1, 64 - offset - length)
       (first, last) = (offset / 8, (offset + length - 1) / 8)
-      (size, unmoved) = (1 << (last - first).bit_width(), 1 << last.bit_width())
-      start = if size < unmoved { min(first, 8 - size) } else { 0 }
       for steps in [
         "a = shr.64 w, {offset} | f = and.64 a, {mask}",
         "a = sar.64 w, {offset} | f = and.64 a, {mask}",
@@ -175,7 +184,7 @@ test "every field gets its own bytes, however it's unpacked" {
       ] {
         before = function_of("p", "w = load.64 p | {steps} | return f")
         (after, trial) = (knownbits.optimize(before), Trial { arguments: [0], bytes })
-        expect trial.reads(after).values() == [[List.filled_by(size, i => u64(start + i))]]
+        expect trial.reads(after).values() == [[covering(first, last)]]
         expect trial.outcome(after) == trial.outcome(before)
       }
     }
@@ -214,4 +223,33 @@ test "two fields that lie apart get the bytes between them too" {
 
   five_bytes = body.replace("32", "24")
   expect moved(five_bytes) == five_bytes
+}
+
+test "any number of fields get just the bytes that can change what's stored" (seed: u32) {
+  var rng = random.new(seed), body = "w = load.64 0"
+  lowest = rng.below(64)
+  for i in 0..pick(edit rng, [1, 2, 2, 3, 3, 4, 5, 300]) {
+    offset = min(lowest + rng.below(16), 63)
+    length = rng.between(1, min(64 - offset, 12))
+    field = pick(edit rng, [
+      "shr.64 w, {offset}",
+      "sar.64 w, {offset}",
+      "uextract w, {offset}, {length}",
+      "sextract.32 w, {offset}, {length}",
+    ])
+    body.add(" | f{i} = {field} | store.{random_width(edit rng).bits} 100, f{i}")
+  }
+
+  before = function_of("", "{body} | return 0")
+  of_zeros = Trial { arguments: [], bytes: [] }.outcome(before)
+  matters = List.filled_by(8, at => {
+    bytes = List.filled_by(8, i => if i == at { u8(0xff) } else { 0 })
+    Trial { arguments: [], bytes }.outcome(before) != of_zeros
+  })
+
+  first = matters.find(true) else panic("each field has a bit")
+  last = matters.find_last_where(each => each) else first
+  (after, trial) = (knownbits.optimize(before), Trial { arguments: [], bytes: rng.bytes(8) })
+  expect trial.reads(after).values() == [[covering(first, last)]]
+  expect trial.outcome(after) == trial.outcome(before)
 }
