@@ -120,6 +120,6 @@ pub fn optimize(function: Function) -> Function {
   // the fields replaced, and the masks that a narrowed instruction has made needless.
   simplest = simplify(simplify_and_combine(function))
 
-  // Only now is it plain which loads have one use.
+  // Only now is it plain which loads are only used for their fields.
   move_loads(simplest, function)
 }

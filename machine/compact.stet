@@ -35,7 +35,7 @@ pub type Compacted {
 
 // Gathering these as the code is placed is much quicker than going over it again.
 pub data Uses {
-  counts: List<u8> = [],       // Of each value's uses, where 2 stands for any more too.
+  counts: List<u32> = [],      // Of each value's uses. The largest stands for any more too.
   of_loads: List<Value> = [],  // The operators and extractions whose first operand is a load.
 }
 
@@ -50,7 +50,7 @@ pub fn Compacted.needed(self) -> List<u64> {
 
 pub simd fn compacted(take function: Function, take plan: Plan) -> Compacted {
   code = function.take_code()
-  var counts = List.filled(code.size, u8(0)), of_loads = List<Value>()
+  var counts = List.filled(code.size, u32(0)), of_loads = List<Value>()
   var result = compact(
     function,
     code,
@@ -62,7 +62,7 @@ pub simd fn compacted(take function: Function, take plan: Plan) -> Compacted {
 
       false
     },
-    operand => counts[Int(operand)] = min(counts[Int(operand)], 1) + 1,
+    operand => counts[Int(operand)] = counts[Int(operand)].saturating_add(1),
   )
 
   result.uses = Uses { counts, of_loads }

@@ -1,17 +1,27 @@
-// Lets a load whose one use takes a field shed the low bytes that aren't needed.
+// Lets a load whose uses all take fields shed the low bytes that aren't needed.
 
 import ./combine { Extraction, as_extraction }
 import ./forward { Findings, find_known }
 import ../machine/compact { Compacted, Uses }
 import ../machine/rewriter { Rewriter }
 import ../machine/ssa { Function, Instruction, Value }
-import ../machine/word { all_bits, low_bits }
+import ../machine/word { Width, all_bits, low_bits }
 import ../rules/known { Known, unknown }
-import ../rules/loads { Addend, MovedLoad, is_top_of_load, moved_load }
+import ../rules/loads {
+  Addend, MovedField, Window, a_window_serves_fewer_bits, is_top_of_load, moved_field,
+  smaller_window,
+}
 import ../rules/narrowing { width_holding }
+import ../rules/needs { field_needs }
+import ../machine/operations { Field }
 
-// `user` is the instruction that takes the field.
-type Move { load: Value, user: Value, moved: MovedLoad, address: Address }
+// `user` is the instruction that takes the field, and `needed` has bits of its result.
+type FieldUse { load: Value, user: Value, field: Field, needed: u64 }
+
+// The bits of the load that it needs.
+fn FieldUse.loaded_bits(self) -> u64 { field_needs(@field, @needed) }
+
+type Move { load: Value, window: Window, address: Address, fields: List<(Value, MovedField)> }
 
 type Address =
   | constant(u64)
@@ -35,29 +45,67 @@ pub fn move_loads(take simplest: Compacted, given: Function) -> Function {
 simd fn find_moves(function: Function, uses: Uses, needed: [u64]) -> List<Move> {
   code = function.code[..]
   var moves = List<Move>(), bases = Bases { function, needed }
+  for group in field_uses(code, uses, needed).chunks_by(use => use.load) {
+    load = group[0].load
+    if uses.counts[Int(load)] > group.size { continue }
+    :load(width, old_address) = code[Int(load)] else panic("only a load's users are listed")
+    window = shared_window(width, group) else continue
+    is_shared = uses.counts[Int(old_address)] > 1
+    address = raised(code, old_address, window.skipped, is_shared, edit bases)
+    fields = group.map(use => (use.user, moved_field(width, window, use.field, use.needed)))
+    bases.note(fields)
+    moves.push(Move { load, window, address, fields })
+  }
+
+  moves
+}
+
+// They're in the order of their loads.
+inline fn field_uses(code: [Instruction], uses: Uses, needed: [u64]) -> List<FieldUse> {
+  var found = List<FieldUse>()
   for user in uses.of_loads {
     if code[Int(user)] is :binary(:bit_and | :shift_left, _, _, _) { continue }
     Extraction { field, source: load } = as_extraction(code, code[Int(user)]) else continue
-    if uses.counts[Int(load)] > 1 { continue }
-    :load(width, old_address) = code[Int(load)] else panic("only a load's users are listed")
-    moved = moved_load(width, field, needed[Int(user)]) else continue
-    is_shared = uses.counts[Int(old_address)] > 1
-    address = raised(code, old_address, moved.window.skipped, is_shared, edit bases)
-    moves.push(Move { load, user, moved, address })
+    found.push(FieldUse { load, user, field, needed: needed[Int(user)] })
   }
 
-  moves.sort_by_int(move => Int(move.load))
-  moves
+  found.sort_by_int(use => Int(use.load))
+  found
+}
+
+inline fn shared_window(width: Width, group: [FieldUse]) -> Window? {
+  claim if result is some(found) {
+    every use in group { found.serves(width, use.loaded_bits()) }
+  }
+
+  var needed = u64(0)
+  for i, use in group {
+    invariant every done in group[..i] {
+      done.loaded_bits() & width.mask != 0 and done.loaded_bits() & width.mask & ~needed == 0
+    }
+
+    bits = use.loaded_bits() & width.mask
+    if bits == 0 { return none }  // It's really a constant, which another round would find.
+    needed |= bits
+  }
+
+  window = try smaller_window(width, needed)
+  prove every use in group { window.serves(width, use.loaded_bits()) } by {
+    a_window_serves_fewer_bits(window, width, needed, use.loaded_bits())
+  }
+
+  window
 }
 
 // How many more instructions there are after the move.
 fn Move.cost(self) -> Int {
-  Int(@address is :added) + Int(@moved.lift is not none) - Int(@moved.field is none)
+  Int(@address is :added)
+    + @fields.sum(((_, moved)) => Int(moved.lift is not none) - Int(moved.field is none))
 }
 
-// The moves that save an instruction help to pay for the others, and the earliest go first.
+// The moves that save instructions help to pay for the others, and the earliest go first.
 fn keep_affordable(edit moves: List<Move>, saved: Size) {
-  var spare = saved + moves.count(move => move.cost() < 0)
+  var spare = saved + moves.sum(move => max(-move.cost(), 0))
   moves.retain(move => {
     price = max(move.cost(), 0)
     if price > spare { return false }
@@ -89,7 +137,21 @@ fn as_sum(code: [Instruction], at: Value) -> Sum? {
 
 // An `add.64` with a small base has been narrowed by now. Few addresses are, so the function is
 // only analyzed again once one is met.
-type Bases { function: read Function, needed: [u64], findings: Findings? = none }
+type Bases {
+  function: read Function,
+  needed: [u64],
+  findings: Findings? = none,
+  stand_ins: Map<Value, Width> = Map(),  // The shared load that may take each field's place.
+}
+
+// A load that serves several fields may be wider than one that gives way to it. Loads are taken in
+// order, so this is known before any sum of that field is met.
+inline fn Bases.note(edit self, fields: [(Value, MovedField)]) {
+  if fields.size == 1 { return }
+  for (user, moved) in fields {
+    if moved.goes() { @stand_ins[user] = moved.window.width }
+  }
+}
 
 // What's known of a narrow sum's base, and stays true when loads are moved.
 fn Bases.known(edit self, sum: Sum) -> Known {
@@ -100,12 +162,13 @@ fn Bases.known(edit self, sum: Sum) -> Known {
   findings.readings.leave(entered, edit findings.known)
   @findings = findings
 
-  lasting = @needed[Int(sum.base)] | fixed_bits(@function.code[Int(sum.base)])
+  loaded = @stand_ins.get(sum.base)?.mask else 0
+  lasting = @needed[Int(sum.base)] | (fixed_bits(@function.code[Int(sum.base)]) & ~loaded)
   Known { ..unknown, zeros: known.zeros & lasting, ones: known.ones & lasting }
 }
 
-// A field that goes may change any value's unneeded bits, except for these. It only gives way to a
-// load that's no wider than its result needs.
+// A field that goes may change any value's unneeded bits, except for these. A load's only field
+// gives way to one that's no wider than its result needs.
 fn fixed_bits(instruction: Instruction) -> u64 {
   match instruction {
     :parameter | :load(_, _) => all_bits
@@ -115,19 +178,29 @@ fn fixed_bits(instruction: Instruction) -> u64 {
   }
 }
 
+type Role = sum | load | field(u32)
+
 simd fn carry_out(function: Function, moves: [Move]) -> Function {
-  // Each instruction that changes, with its move.
-  var changes = List<(Value, Size)>()
+  // Each instruction that changes, with its move and its role in that.
+  var changes = List<(Value, u32, Role)>()
   for turn, move in moves {
-    if move.address is :changed(sum) { changes.push((sum.at, turn)) }
-    changes.extend([(move.load, turn), (move.user, turn)])
+    if move.address is :changed(sum) { changes.push((sum.at, u32(turn), :sum)) }
+    changes.push((move.load, u32(turn), :load))
+    for i, (user, _) in move.fields { changes.push((user, u32(turn), :field(u32(i)))) }
   }
 
-  changes.sort_by_int(((at, _)) => Int(at))
+  changes.sort_by_int(((at, _, _)) => Int(at))
   var out = Rewriter.new(function.code, changes.size), next = 0
-  for (at, turn) in changes {
+  for (at, turn, role) in changes {
     for kept in next..Int(at) { out.keep(Value(kept)) }
-    moves[turn].rewrite(at, function.code[Int(at)], edit out)
+    move = moves[turn]
+    instruction = function.code[Int(at)]
+    match role {
+      :sum => move.rewrite_sum(edit out)
+      :load => move.rewrite_load(instruction, edit out)
+      :field(i) => rewrite_field(at, instruction, move.load, move.fields[i].1, edit out)
+    }
+
     next = Int(at) + 1
   }
 
@@ -135,39 +208,46 @@ simd fn carry_out(function: Function, moves: [Move]) -> Function {
   out.finish(function)
 }
 
-fn Move.rewrite(self, at: Value, instruction: Instruction, edit out: Rewriter) {
-  if at == @user {
-    @rewrite_user(instruction, edit out)
-  } else if instruction is :load(_, old_address) {
-    address = match @address {
-      :constant(word) => out.constant(at, word)
-      :changed(sum) => out.position(sum.at)
-      :added => {
-        skipped = out.constant(at, u64(@moved.window.skipped))
-        out.add(at, :binary(:add, :w64, out.position(old_address), skipped))
-      }
-    }
-
-    out.replace(at, :load(@moved.window.width, address))
-  } else {
-    :changed(sum) = @address else panic("a move changes nothing else")
-    Addend { width, constant } = sum.addend
-    out.replace(at, :binary(:add, width, out.position(sum.base), out.constant(at, constant)))
-  }
+fn Move.rewrite_sum(self, edit out: Rewriter) {
+  :changed(Sum { at, base, addend }) = @address else panic("no other address is changed")
+  out.replace(
+    at,
+    :binary(:add, addend.width, out.position(base), out.constant(at, addend.constant)),
+  )
 }
 
-fn Move.rewrite_user(self, user: Instruction, edit out: Rewriter) {
-  (loaded, width) = (out.position(@load), @moved.window.width)
-  if @moved.lift is some(lift) {
-    low = if @moved.field is some(rest) { out.add(@user, :extract(rest, loaded)) } else { loaded }
-    out.replace(@user, :binary(:shift_left, lift.width, low, out.constant(@user, u64(lift.by))))
+fn Move.rewrite_load(self, instruction: Instruction, edit out: Rewriter) {
+  :load(_, old_address) = instruction else panic("only a load is moved")
+  address = match @address {
+    :constant(word) => out.constant(@load, word)
+    :changed(sum) => out.position(sum.at)
+    :added => {
+      skipped = out.constant(@load, u64(@window.skipped))
+      out.add(@load, :binary(:add, :w64, out.position(old_address), skipped))
+    }
+  }
+
+  out.replace(@load, :load(@window.width, address))
+}
+
+fn rewrite_field(
+  user: Value,
+  instruction: Instruction,
+  load: Value,
+  moved: MovedField,
+  edit out: Rewriter,
+) {
+  (loaded, width) = (out.position(load), moved.window.width)
+  if moved.lift is some(lift) {
+    low = if moved.field is some(rest) { out.add(user, :extract(rest, loaded)) } else { loaded }
+    out.replace(user, :binary(:shift_left, lift.width, low, out.constant(user, u64(lift.by))))
     return
   }
 
-  field = @moved.field else return out.redirect(@user, loaded)
-  if user is :binary(:shift_right, _, _, _) and is_top_of_load(field, width) {
-    out.replace(@user, :binary(:shift_right, width, loaded, out.constant(@user, field.offset)))
+  field = moved.field else return out.redirect(user, loaded)
+  if instruction is :binary(:shift_right, _, _, _) and is_top_of_load(field, width) {
+    out.replace(user, :binary(:shift_right, width, loaded, out.constant(user, field.offset)))
   } else {
-    out.replace(@user, :extract(field, loaded))
+    out.replace(user, :extract(field, loaded))
   }
 }

@@ -1,4 +1,4 @@
-// Picks the bytes to load, when all that's used of a load is one field.
+// Picks the bytes to load, when all that's used of a load is its fields.
 
 part proofs/load_laws
 
@@ -26,18 +26,24 @@ spec fn Window.end(self) -> Int { 8 * @skipped + @width.bits }
 
 spec fn Window.mask(self) -> u64 { @width.mask <<% (8 * @skipped) }
 
+// Whether it's inside a load, and has all of its needed bits, of which there are some.
+pub spec fn Window.serves(self, width: Width, needed: u64) -> Bool {
+  needed & width.mask != 0 and needed & width.mask & ~@mask() == 0 and @end() <= width.bits
+}
+
 spec fn Window.load(self, memory: Memory, old_address: u64) -> u64 {
   memory.load(@width, old_address +% u64(@skipped))
 }
 
 // The smallest window that has a load's needed bits, if that's narrower than any that skips
 // nothing.
-inline fn smaller_window(width: Width, needed: u64) -> Window? {
+pub inline fn smaller_window(width: Width, needed: u64) -> Window? {
   spec bits = needed & width.mask
 
-  claim if result is some(window) {
-    bits != 0 and bits & ~window.mask() == 0 and window.end() <= width.bits
-  }
+  claim never panics
+
+  // It has the needed bits, and no byte that the old load didn't.
+  claim if result is some(window) { window.serves(width, needed) }
 
   // It starts at a needed byte, unless it can start no higher.
   claim if result is some(window) {
@@ -68,9 +74,12 @@ pub data Lift { width: Width, by: Position }
 spec fn Lift.apply(self, word: u64) -> u64 { Operator.shift_left.apply(@width, word, u64(@by)) }
 
 // `field` is taken from the window, unless it would do nothing, and is then lifted.
-pub data MovedLoad { window: Window, field: Field?, lift: Lift? = none }
+pub data MovedField { window: Window, field: Field?, lift: Lift? = none }
 
-spec fn MovedLoad.result(self, memory: Memory, old_address: u64) -> u64 {
+// Whether the new load can take the field's place.
+pub fn MovedField.goes(self) -> Bool { @field is none and @lift is none }
+
+spec fn MovedField.result(self, memory: Memory, old_address: u64) -> u64 {
   word = taken(@field, @window.load(memory, old_address))
   if @lift is some(lift) { lift.apply(word) } else { word }
 }
@@ -79,26 +88,24 @@ spec fn taken(field: Field?, word: u64) -> u64 {
   if field is some(kept) { kept.extract(word) } else { word }
 }
 
-// `needed` has bits of the field's result.
-pub fn moved_load(width: Width, field: Field, needed: u64) -> MovedLoad? {
-  // It reads no byte that the old load didn't, and gets the field's needed bits right.
-  claim if result is some(moved) { moved.window.end() <= width.bits }
-  claim if result is some(moved) {
-    every memory: Memory {
-      every address: u64 {
-        (moved.result(memory, address) ^ field.extract(memory.load(width, address))) & needed == 0
-      }
+// `width` is the old load's, and `needed` has bits of the field's result.
+pub fn moved_field(width: Width, window: Window, field: Field, needed: u64) -> MovedField {
+  proved require window.serves(width, field_needs(field, needed))
+
+  // It gets the field's needed bits right, whatever else the window has.
+  claim every memory: Memory {
+    every address: u64 {
+      (result.result(memory, address) ^ field.extract(memory.load(width, address))) & needed == 0
     }
   }
 
-  claim result?.window == smaller_window(width, field_needs(field, needed))
+  claim result.window == window
   claim never panics
 
-  window = try smaller_window(width, field_needs(field, needed))
   offset = field.offset - 8 * window.skipped
   if offset >= 0 {
     lowered = Field { ..field, offset: u8(offset) }
-    moved = MovedLoad { window, field: remaining_field(lowered, window.width, needed) }
+    moved = MovedField { window, field: remaining_field(lowered, window.width, needed) }
     prove every x: u64 { agrees(moved, field, x & width.mask, needed) } by {
       spec (word, loaded) = (x & width.mask, window.of(x & width.mask))
       needed_bits_are_in_the_window(x, field_needs(field, needed), width, window)
@@ -120,7 +127,7 @@ pub fn moved_load(width: Width, field: Field, needed: u64) -> MovedLoad? {
   length = u8(field.length - lift.by)
   rest = Field { offset: 0, length, extent: if field.is_signed() { field.extent } else { length } }
   lifted = (needed & lift.width.mask) >> lift.by
-  moved = MovedLoad { window, field: remaining_field(rest, window.width, lifted), lift }
+  moved = MovedField { window, field: remaining_field(rest, window.width, lifted), lift }
   prove every x: u64 { agrees(moved, field, x & width.mask, needed) } by {
     spec loaded = window.of(x & width.mask)
     needed_bits_are_in_the_window(x, field_needs(field, needed), width, window)

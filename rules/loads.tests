@@ -25,15 +25,20 @@ test "a moved load gets its field's needed bits right" (seed: u32, width: Width,
   var rng = random.new(seed), memory = Memory.new()
   address = u64.wrap(rng.between(-10, 2))
   memory.write(address, rng.bytes(16))
-  for _ in 0..100 {
+  for turn in 0..200 {
     (field, needed) = (random_field(edit rng, extent), random_word(edit rng))
-    moved = moved_load(width, field, needed) else continue
+    own = field_needs(field, needed) & width.mask
+    if own == 0 { continue }
+    others = if turn < 100 { 0 } else { u64(1) << rng.below(64) }
+    window = smaller_window(width, own | others) else continue
+    moved = moved_field(width, window, field, needed)
     var word = memory.load(moved.window.width, address +% u64(moved.window.skipped))
     if moved.field is some(rest) { word = rest.extract(word) }
     if moved.lift is some(lift) { word = (word <<% lift.by) & lift.width.mask }
     expect word & needed == field.extract(memory.load(width, address)) & needed
 
     // A sum that's widened relies on this of its base.
-    expect word & ~width_holding(low_bits(field.extent)).mask == 0
+    loaded = if others != 0 and moved.goes() { window.width.mask } else { 0 }
+    expect word & ~width_holding(low_bits(field.extent)).mask & ~loaded == 0
   }
 }

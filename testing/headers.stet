@@ -1,5 +1,5 @@
 // Makes random functions that load words and take fields of them, as a header's parser does. A
-// random function's loads seldom have just one use, and their addresses are all alike.
+// random function's loads are seldom used just for fields, and their addresses are all alike.
 
 import random { Rng }
 
@@ -23,16 +23,18 @@ fn add_fields(edit rng: Rng, edit builder: Builder, edit registers: Registers) -
     }
 
     word = builder.add(:load(random_width(edit rng), address))
-    field = add_field(edit rng, edit builder, word, shared)
-    used = if rng.chance(0.3) {
-      builder.add(:binary(:bit_and, :w64, field, builder.add(:constant(random_word(edit rng)))))
-    } else {
-      field
-    }
+    for _ in 0..pick(edit rng, [1, 1, 2, 3]) {
+      field = add_field(edit rng, edit builder, word, shared)
+      used = if rng.chance(0.3) {
+        builder.add(:binary(:bit_and, :w64, field, builder.add(:constant(random_word(edit rng)))))
+      } else {
+        field
+      }
 
-    builder.add(:store(random_width(edit rng), pick(edit rng, registers), used))
-    if rng.chance(0.4) {
-      registers[rng.below(registers.size)] = pick(edit rng, [field, field, word, address])
+      builder.add(:store(random_width(edit rng), pick(edit rng, registers), used))
+      if rng.chance(0.4) {
+        registers[rng.below(registers.size)] = pick(edit rng, [field, field, word, address])
+      }
     }
   }
 

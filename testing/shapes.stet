@@ -27,6 +27,7 @@ pub type Shape =
   | lost_ways        // Each branch is decided by a lesson that holds once the one before has been.
   | tangle           // Like `random`, but no branch can be decided, so little of it is dead.
   | lookups          // Each field is an index for the next load, whose address is a narrow sum.
+  | many_fields      // Two loads take turns to give all the fields.
 
 // Returns a function of about `size` instructions, not counting its constants.
 pub fn Shape.build(self, size: Size) -> Function {
@@ -77,6 +78,7 @@ pub fn Shape.build(self, size: Size) -> Function {
     }
     :lost_ways => writer.lost_ways(size / 5)
     :lookups => writer.lookups(size / 3)
+    :many_fields => writer.many_fields(size / 2)
     :tangle => {
       var rng = random.new(1)
       return random_function_with(
@@ -292,4 +294,9 @@ fn Writer.lookups(edit self, count: Size) {
   }
 
   @store(index)
+}
+
+fn Writer.many_fields(edit self, count: Size) {
+  words = [@builder.add(:load(:w64, @x)), @builder.add(:load(:w64, @y))]
+  for i in 0..count { @store(@apply(:shift_right, words[i % 2], u64(48 + i % 3))) }
 }

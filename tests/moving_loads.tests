@@ -152,6 +152,7 @@ test "a load with nothing to gain stays as it is" {
     "w = load.32 {address} | f = uextract w, 12, 16 | return f",
     "w = load.64 {address} | hi = shr.64 w, 56 | store.64 out, w | return hi",
     "w = load.64 {address} | f = shr.64 w, out | return f",
+    "w = load.16 {address} | f = shr.16 w, 8 | g = and.16 w, 0xff00 | store.16 out, g | return f",
     "w = load.16 {address} | f = and.16 w, 0xff00 | return f",
   )
   expect moved(body) == body
@@ -252,4 +253,24 @@ test "any number of fields get just the bytes that can change what's stored" (se
   (after, trial) = (knownbits.optimize(before), Trial { arguments: [], bytes: rng.bytes(8) })
   expect trial.reads(after).values() == [[covering(first, last)]]
   expect trial.outcome(after) == trial.outcome(before)
+}
+
+test "a sum isn't widened to the bytes that its base's load has for another field" {
+  body = """
+    x = load.64 0 | top = shr.64 x, 56 | store.8 out, top
+    big = uextract x, 39, 1 | branch big, off, on | off: | return 0 | on:
+    j = uextract x, 32, 8 | a = add.64 j, 0x7f | w = load.64 a | f = shr.64 w, 56 | return f
+    """
+  expect moved(body).starts_with("x = load.32 4") and moved(body).contains("w = load.8")
+  bytes = List.filled_by(200, at => u8(at + 1))
+  expect returned(body, 0, bytes) == bytes[5 + 0x7f + 7]
+}
+
+test "each field that goes pays for another load's address" {
+  body = """
+    w = load.64 0 | a = shr.64 w, 48 | b = uextract w, 48, 8 | store.16 out, a | store.8 p, b
+    x = load.64 p | f = uextract x, 36, 10 | y = load.64 out | g = uextract y, 36, 10
+    store.16 f, g | return 0
+    """
+  expect moved(body).count("load.16") == 3
 }

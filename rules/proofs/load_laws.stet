@@ -42,6 +42,11 @@ proof fn the_lowest_byte_is_the_best_start(live: u64, other: Window) {
   } by bits
 }
 
+pub proof fn a_window_serves_fewer_bits(window: Window, width: Width, all: u64, bits: u64) {
+  require window.serves(width, all), bits & width.mask != 0, bits & width.mask & ~all == 0
+  claim window.serves(width, bits) by bits
+}
+
 spec fn Window.of(self, word: u64) -> u64 { (word >> (8 * @skipped)) & @width.mask }
 
 proof fn a_lowered_field_agrees(field: Field, lowered: Field, window: Window, x: u64, needed: u64) {
@@ -144,13 +149,13 @@ proof fn needed_bits_are_in_the_window(x: u64, bits: u64, width: Width, window: 
   claim window.of(x & width.mask) & ~window.width.mask == 0
 }
 
-spec fn agrees(moved: MovedLoad, field: Field, x: u64, needed: u64) -> Bool {
+spec fn agrees(moved: MovedField, field: Field, x: u64, needed: u64) -> Bool {
   word = taken(moved.field, moved.window.of(x))
   ((if moved.lift is some(lift) { lift.apply(word) } else { word }) ^ field.extract(x)) & needed
     == 0
 }
 
-proof fn agreeing_on_words_is_enough(moved: MovedLoad, width: Width, field: Field, needed: u64) {
+proof fn agreeing_on_words_is_enough(moved: MovedField, width: Width, field: Field, needed: u64) {
   require moved.window.end() <= width.bits
   require every x: u64 { agrees(moved, field, x & width.mask, needed) }
   claim every memory: Memory {

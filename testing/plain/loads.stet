@@ -63,24 +63,37 @@ type Facts { users: List<List<Int>>, needed: [u64], knowledge: Knowledge }
 type Edits = List<(Value, Instruction)>
 
 fn edits_for(code: [Instruction], facts: Facts, at: Int) -> Edits? {
-  :load(width, address) = code[at] else return none
-  [user] = facts.users[at] else return none
-  needed = facts.needed[user]
-  field = try field_of(code, code[user])
+  :load(_, address) = code[at] else return none
+  (start, width, edits) = try new_fields(code, facts, at)
+  load_edits(code, at, width, Int(address), u64(start), facts) + edits
+}
 
-  // A byte is needed if it can change a needed bit of the field.
+// The byte at which a load would start, its new width, and what would become of its fields.
+fn new_fields(code: [Instruction], facts: Facts, at: Int) -> (Int, Width, Edits)? {
+  :load(width, _) = code[at] else return none
+  var fields = List<(Int, Field)>()
+  for user in facts.users[at] { fields.push((user, try field_of(code, code[user]))) }
+  if fields.any(((user, field)) => field.extract(width.mask) & facts.needed[user] == 0) {
+    return none
+  }
+
+  // A byte is needed if it can change a needed bit of a field.
   size = width.bits / 8
-  bytes = List
-    .filled_by(size, byte => byte)
-    .filter(byte => field.extract(u64(0xff) << (8 * byte)) & needed != 0)
+  bytes = List.filled_by(size, byte => byte).filter(byte => {
+    fields.any(((user, field)) => field.extract(u64(0xff) << (8 * byte)) & facts.needed[user] != 0)
+  })
+
   (low, high) = (try bytes.first(), try bytes.last())
   narrower = width_of_bytes(high - low + 1)
   if narrower == width_of_bytes(high + 1) { return none }
   var start = low
   while start + narrower.bits / 8 > size { start -= 1 }
 
-  load_edits(code, at, narrower, Int(address), u64(start), facts)
-    + field_edits(code, at, narrower, user, field, 8 * start, needed)
+  edits = fields.flat_map(((user, field)) => {
+    field_edits(code, at, narrower, user, field, 8 * start, facts.needed[user])
+  })
+
+  (start, narrower, edits)
 }
 
 fn width_of_bytes(count: Int) -> Width {
@@ -117,7 +130,8 @@ fn load_edits(
     for (base, other) in [(a, b), (b, a)] {
       :constant(word) = code[Int(other)] else continue
       known = facts.knowledge.known_at(base, address)
-      sure = facts.needed[Int(base)] | ~changeable_bits(code[Int(base)])
+      sure = facts.needed[Int(base)]
+        | ~(changeable_bits(code[Int(base)]) | bits_of_stand_in(code, facts, Int(base)))
       constant = word & old_width.mask
       new_width = sum_width(
         old_width,
@@ -148,6 +162,13 @@ fn changeable_bits(instruction: Instruction) -> u64 {
     :extract(field, _) => width_of_bytes(Int(field.extent).ceil_div(8)).mask
     else => all_bits
   }
+}
+
+// If a field would give way to its load, the bits that the load may have.
+fn bits_of_stand_in(code: [Instruction], facts: Facts, at: Int) -> u64 {
+  :extract(_, load) | :binary(_, _, load, _) = code[at] else return 0
+  (_, width, edits) = new_fields(code, facts, Int(load)) else return 0
+  if edits.has((slot(at), :move(slot(Int(load))))) { width.mask } else { 0 }
 }
 
 // A sum keeps its width if its carry out is always the same, and may widen if it never had one.
