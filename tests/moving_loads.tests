@@ -274,3 +274,15 @@ test "each field that goes pays for another load's address" {
     """
   expect moved(body).count("load.16") == 3
 }
+
+test "a load that's moved back to its pointer needs no sum" {
+  (offset, shift, width) = each((-4, 32, 32), (-7, 56, 8))
+  expect moved("a = add.64 p, {offset} | w = load.64 a | f = shr.64 w, {shift} | return f")
+    == "w = load.{width} p | return w"
+}
+
+test "a narrow sum that wraps doesn't come back to its pointer" {
+  before = function_of("p, out", "a = add.8 p, -7 | w = load.64 a | f = shr.64 w, 56 | return f")
+  reads = Trial { arguments: [2, 0], bytes: [] }.reads(knownbits.optimize(before))
+  expect reads.values() == [[[0x102]]]
+}
