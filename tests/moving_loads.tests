@@ -286,3 +286,24 @@ test "a narrow sum that wraps doesn't come back to its pointer" {
   reads = Trial { arguments: [2, 0], bytes: [] }.reads(knownbits.optimize(before))
   expect reads.values() == [[[0x102]]]
 }
+
+test "a move leaves nothing in any address for another round to delete" {
+  base = each("move p", "or.8 p, 16", "or.16 p, 8", "load.8 p", "uextract p, 3, 20")
+  for offset in -9..=1 {
+    for byte in 1..8 {
+      for operands in ["i, {offset}", "{offset}, i"] {
+        before = function_of(
+          "p",
+          """
+            i = {base} | a = add.64 {operands} | w = load.64 a
+            f = uextract w, {8 * byte}, 8 | return f
+            """,
+        )
+        (after, trial) = (knownbits.optimize(before), Trial { arguments: [0x123], bytes: [] })
+        expect knownbits.optimize(after).instruction_count() == after.instruction_count()
+        old_reads = trial.reads(before).get(value(before, "w")) else panic("the load runs")
+        expect trial.reads(after).get(value(before, "w")) == [[old_reads[0][byte]]]
+      }
+    }
+  }
+}
