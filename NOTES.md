@@ -16,7 +16,7 @@
 - Steps combine into one field even if that changes bits that aren't needed. Each step looks back through at most four that haven't been combined themselves.
 - Loads are moved last, so a load's uses, and its address's, are those that the two rounds leave. A mask that stays an `and` isn't a field, and one that a move makes needless may stay until the function is optimized again.
 - The moves that add instructions are made in the order of the code, while what the whole optimization has saved pays for them. One that can't be paid for doesn't give way to a wider one. So `w = load.64 p | f = uextract w, 36, 10 | return f` stays as it is.
-- An address's `add.64` may have been narrowed by then. A narrow `add` of a constant takes in the skipped bytes too, and is widened again if it has to be. But if it might wrap differently, or its operand's high bits may no longer be zeros, the load gets a new `add.64`.
+- An address's `add.64` may have been narrowed by then. A narrow `add` of a constant takes in the skipped bytes too, and is widened again if it has to be. But if it might wrap differently, or its operand's high bits may no longer be zeros, the load gets a new `add.64`. A narrow one that's left adding 0 only goes if those high bits are sure to stay zeros, which isn't known of a select or a phi.
 - The analysis makes at most four passes. It starts again when a block has lost a way in, since what the remaining one teaches then holds there. It keeps a side that could only be ruled out by first supposing that it's never taken.
 - Code that's never reached still needs its bits, and a decided branch needs its condition.
 - A loop's facts are always worked out in full, with no limit on the work.

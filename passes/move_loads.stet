@@ -3,6 +3,7 @@
 import ./combine { Extraction, as_extraction }
 import ./forward { Findings, find_known }
 import ../machine/compact { Compacted, Uses }
+import ../machine/operations { Field }
 import ../machine/rewriter { Rewriter }
 import ../machine/ssa { Function, Instruction, Value }
 import ../machine/word { Width, all_bits, low_bits }
@@ -13,7 +14,6 @@ import ../rules/loads {
 }
 import ../rules/narrowing { width_holding }
 import ../rules/needs { field_needs }
-import ../machine/operations { Field }
 
 // `user` is the instruction that takes the field, and `needed` has bits of its result.
 type FieldUse { load: Value, user: Value, field: Field, needed: u64 }
@@ -26,7 +26,8 @@ type Move { load: Value, window: Window, address: Address, fields: List<(Value, 
 type Address =
   | constant(u64)
   | changed(Sum)
-  | added  // A new `add.64` goes just before the load.
+  | canceled(Sum)  // The sum would do nothing, so its base takes its place.
+  | added          // A new `add.64` goes just before the load.
 
 // An `add` of a constant.
 type Sum { at: Value, base: Value, addend: Addend }
@@ -100,6 +101,7 @@ inline fn shared_window(width: Width, group: [FieldUse]) -> Window? {
 // How many more instructions there are after the move.
 fn Move.cost(self) -> Int {
   Int(@address is :added)
+    - Int(@address is :canceled(_))
     + @fields.sum(((_, moved)) => Int(moved.lift is not none) - Int(moved.field is none))
 }
 
@@ -124,8 +126,9 @@ fn raised(
   if code[Int(address)] is :constant(word) { return :constant(word +% u64(skipped)) }
   if is_shared { return :added }
   sum = as_sum(code, address) else return :added
-  addend = sum.addend.raised(bases.known(sum), skipped) else return :added
-  :changed(Sum { ..sum, addend })
+  base = bases.known(sum)
+  addend = sum.addend.raised(base, skipped) else return :added
+  if addend.does_nothing(base) { :canceled(sum) } else { :changed(Sum { ..sum, addend }) }
 }
 
 fn as_sum(code: [Instruction], at: Value) -> Sum? {
@@ -184,7 +187,7 @@ simd fn carry_out(function: Function, moves: [Move]) -> Function {
   // Each instruction that changes, with its move and its role in that.
   var changes = List<(Value, u32, Role)>()
   for turn, move in moves {
-    if move.address is :changed(sum) { changes.push((sum.at, u32(turn), :sum)) }
+    if move.address is :changed(sum) | :canceled(sum) { changes.push((sum.at, u32(turn), :sum)) }
     changes.push((move.load, u32(turn), :load))
     for i, (user, _) in move.fields { changes.push((user, u32(turn), :field(u32(i)))) }
   }
@@ -209,6 +212,7 @@ simd fn carry_out(function: Function, moves: [Move]) -> Function {
 }
 
 fn Move.rewrite_sum(self, edit out: Rewriter) {
+  if @address is :canceled(sum) { return out.redirect(sum.at, out.position(sum.base)) }
   :changed(Sum { at, base, addend }) = @address else panic("no other address is changed")
   out.replace(
     at,
@@ -220,7 +224,7 @@ fn Move.rewrite_load(self, instruction: Instruction, edit out: Rewriter) {
   :load(_, old_address) = instruction else panic("only a load is moved")
   address = match @address {
     :constant(word) => out.constant(@load, word)
-    :changed(sum) => out.position(sum.at)
+    :changed(sum) | :canceled(sum) => out.position(sum.at)
     :added => {
       skipped = out.constant(@load, u64(@window.skipped))
       out.add(@load, :binary(:add, :w64, out.position(old_address), skipped))

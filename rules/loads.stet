@@ -194,3 +194,13 @@ pub fn Addend.raised(self, base: Known, skipped: BytePosition) -> Addend? {
   if base.max() > ~@constant & @width.mask { return none }
   Addend { width: width_holding(most), constant }
 }
+
+// Whether the sum is just its base. A narrow one also clears the base's high bits.
+pub fn Addend.does_nothing(self, base: Known) -> Bool {
+  claim never panics
+  claim every word: u64 {
+    if result and base.admits(word) { Operator.add.apply(@width, word, @constant) == word }
+  }
+
+  @constant & @width.mask == 0 and base.max() <= @width.mask
+}

@@ -307,3 +307,17 @@ test "a move leaves nothing in any address for another round to delete" {
     }
   }
 }
+
+test "a narrow sum that comes to zero stays if it cuts off its base" {
+  expect address_of(
+    "bit = and.8 p, 16 | branch bit, on, off | off: | return 0 | on: | a = add.8 p, -7"
+  ).ends_with("a = add.8 p, 0x100")
+}
+
+test "a sum that goes pays for another load's address" {
+  body = """
+    x = load.64 out | g = uextract x, 36, 10
+    a = add.64 p, -4 | w = load.64 a | f = uextract w, 36, 10 | store.16 f, g | return 0
+    """
+  expect moved(body).count("load.16") == 2
+}

@@ -139,6 +139,10 @@ fn load_edits(
         constant,
         skipped,
       ) else continue
+      if (constant +% skipped) & new_width.mask == 0 and ~(known.zeros & sure) <= new_width.mask {
+        return [(slot(address), :move(slot(Int(base)))), (slot(at), :load(width, slot(address)))]
+      }
+
       return [
         (slot(address, 1), :constant(constant +% skipped)),
         (slot(address), :binary(:add, new_width, slot(Int(base)), slot(address, 1))),
