@@ -21,7 +21,10 @@ type FieldUse { load: Value, user: Value, field: Field, needed: u64 }
 // The bits of the load that it needs.
 fn FieldUse.loaded_bits(self) -> u64 { field_needs(@field, @needed) }
 
-type Move { load: Value, window: Window, address: Address, fields: List<(Value, MovedField)> }
+type NewField { user: Value, moved: MovedField }
+
+// Its fields are `first..end` of a list that all the moves share, which saves allocating for each.
+type Move { load: Value, window: Window, address: Address, first: u32, end: u32 }
 
 type Address =
   | constant(u64)
@@ -38,24 +41,41 @@ pub fn move_loads(take simplest: Compacted, given: Function) -> Function {
 
   needed = simplest.needed()
   function = take simplest.function
-  var moves = find_moves(function, simplest.uses, needed)
-  keep_affordable(edit moves, given.instruction_count() - function.instruction_count())
-  if moves.is_empty() { function } else { carry_out(function, moves) }
+  var fields = List<NewField>()
+  var moves = find_moves(function, simplest.uses, needed, edit fields)
+  keep_affordable(edit moves, fields, given.instruction_count() - function.instruction_count())
+  if moves.is_empty() { function } else { carry_out(function, moves, fields) }
 }
 
-simd fn find_moves(function: Function, uses: Uses, needed: [u64]) -> List<Move> {
+simd fn find_moves(
+  function: Function,
+  uses: Uses,
+  needed: [u64],
+  edit fields: List<NewField>,
+) -> List<Move> {
   code = function.code[..]
   var moves = List<Move>(), bases = Bases { function, needed }
-  for group in field_uses(code, uses, needed).chunks_by(use => use.load) {
+  candidates = field_uses(code, uses, needed)
+  groups = candidates.chunks_by(use => use.load)
+  moves.reserve(groups.size)
+  fields.reserve(candidates.size)
+  for group in groups {
     load = group[0].load
     if uses.counts[Int(load)] > group.size { continue }
     :load(width, old_address) = code[Int(load)] else panic("only a load's users are listed")
     window = shared_window(width, group) else continue
     is_shared = uses.counts[Int(old_address)] > 1
     address = raised(code, old_address, window.skipped, is_shared, edit bases)
-    fields = group.map(use => (use.user, moved_field(width, window, use.field, use.needed)))
-    bases.note(fields)
-    moves.push(Move { load, window, address, fields })
+    first = u32(fields.size)
+    for use in group {
+      fields.push(NewField {
+        user: use.user,
+        moved: moved_field(width, window, use.field, use.needed),
+      })
+    }
+
+    bases.note(fields[first..])
+    moves.push(Move { load, window, address, first, end: u32(fields.size) })
   }
 
   moves
@@ -99,17 +119,19 @@ inline fn shared_window(width: Width, group: [FieldUse]) -> Window? {
 }
 
 // How many more instructions there are after the move.
-fn Move.cost(self) -> Int {
+fn Move.cost(self, fields: [NewField]) -> Int {
   Int(@address is :added)
     - Int(@address is :canceled(_))
-    + @fields.sum(((_, moved)) => Int(moved.lift is not none) - Int(moved.field is none))
+    + fields[@first..@end].sum(
+      new => Int(new.moved.lift is not none) - Int(new.moved.field is none)
+    )
 }
 
 // The moves that save instructions help to pay for the others, and the earliest go first.
-fn keep_affordable(edit moves: List<Move>, saved: Size) {
-  var spare = saved + moves.sum(move => max(-move.cost(), 0))
+fn keep_affordable(edit moves: List<Move>, fields: [NewField], saved: Size) {
+  var spare = saved + moves.sum(move => max(-move.cost(fields), 0))
   moves.retain(move => {
-    price = max(move.cost(), 0)
+    price = max(move.cost(fields), 0)
     if price > spare { return false }
     spare -= price
     true
@@ -149,9 +171,9 @@ type Bases {
 
 // A load that serves several fields may be wider than one that gives way to it. Loads are taken in
 // order, so this is known before any sum of that field is met.
-inline fn Bases.note(edit self, fields: [(Value, MovedField)]) {
+inline fn Bases.note(edit self, fields: [NewField]) {
   if fields.size == 1 { return }
-  for (user, moved) in fields {
+  for NewField { user, moved } in fields {
     if moved.goes() { @stand_ins[user] = moved.window.width }
   }
 }
@@ -183,13 +205,13 @@ fn fixed_bits(instruction: Instruction) -> u64 {
 
 type Role = sum | load | field(u32)
 
-simd fn carry_out(function: Function, moves: [Move]) -> Function {
+simd fn carry_out(function: Function, moves: [Move], fields: [NewField]) -> Function {
   // Each instruction that changes, with its move and its role in that.
   var changes = List<(Value, u32, Role)>()
   for turn, move in moves {
     if move.address is :changed(sum) | :canceled(sum) { changes.push((sum.at, u32(turn), :sum)) }
     changes.push((move.load, u32(turn), :load))
-    for i, (user, _) in move.fields { changes.push((user, u32(turn), :field(u32(i)))) }
+    for i in move.first..move.end { changes.push((fields[i].user, u32(turn), :field(u32(i)))) }
   }
 
   changes.sort_by_int(((at, _, _)) => Int(at))
@@ -201,7 +223,7 @@ simd fn carry_out(function: Function, moves: [Move]) -> Function {
     match role {
       :sum => move.rewrite_sum(edit out)
       :load => move.rewrite_load(instruction, edit out)
-      :field(i) => rewrite_field(at, instruction, move.load, move.fields[i].1, edit out)
+      :field(i) => rewrite_field(at, instruction, move.load, fields[i].moved, edit out)
     }
 
     next = Int(at) + 1
