@@ -21,6 +21,7 @@
 - Code that's never reached still needs its bits, and a decided branch needs its condition.
 - A loop's facts are always worked out in full, with no limit on the work.
 - bench/decoder.stet may take 1.5 times the time and memory that it took before branches were followed.
+- Only `eq t, 0` counts as negating a comparison. `eq 0, t` and `xor t, 1` don't.
 - What a branch teaches of a value doesn't change what's known of others that were computed from it before the branch.
 - A side that would teach the opposite of what's known is never taken. If that rules out both sides, the block can't really run, and its branch becomes a jump to the first block.
 - A phi that had only one input to begin with is replaced like one that's left with one.
