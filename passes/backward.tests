@@ -47,7 +47,7 @@ test "scrambling every unneeded bit changes nothing that's stored or returned" (
 }
 
 // Sweeps the whole function until nothing changes.
-fn plain_needed(function: Function) -> List<u64> {
+fn swept_needed(function: Function) -> List<u64> {
   listing = Listing.of(function)
   knowledge = plain_known(listing)
   var needed = List.filled(function.code.size, u64(0))
@@ -71,5 +71,5 @@ fn plain_needed(function: Function) -> List<u64> {
 test "the worklist finds what repeated sweeps do" (seed: u32) {
   var rng = random.new(seed)
   function = random_function(edit rng, rng.between(1, 12), 8)
-  expect needed_as_written(function) == plain_needed(function)
+  expect needed_as_written(function) == swept_needed(function)
 }

@@ -3,7 +3,7 @@ import random
 import ../machine/builder { Builder }
 import ../machine/parser { parse }
 import ../machine/ssa { Incoming }
-import ../testing/checks { random_checks }
+import ../testing/conditions { random_conditions }
 import ../testing/generate { random_function }
 import ../testing/loops { random_loops }
 import ../testing/plain/analysis { Listing }
@@ -86,7 +86,7 @@ test "it finds what repeated sweeps do" (seed: u32) {
 test "large tangles of tests get the plain facts" (seed: u32) {
   var rng = random.new(seed)
   function = if rng.chance(0.5) {
-    random_checks(edit rng, 150)
+    random_conditions(edit rng, 150)
   } else {
     random_loops(edit rng, 7, has_limits: true)
   }

@@ -132,6 +132,10 @@ fn random_instruction(
   }
 }
 
+pub fn random_width(edit rng: Rng) -> Width {
+  if rng.chance(0.5) { :w64 } else { pick(edit rng, Width.all) }
+}
+
 pub fn random_field(edit rng: Rng, width: Width) -> Field {
   length = random_count(edit rng, width.bits)
   offset = if rng.chance(0.5) { 0 } else { rng.between(0, 64 - length) }

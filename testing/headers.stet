@@ -3,8 +3,7 @@
 
 import random { Rng }
 
-import ./checks { random_width }
-import ./generate { Registers, pick, random_field, random_function_with, random_word }
+import ./generate { Registers, pick, random_field, random_function_with, random_width, random_word }
 import ../machine/builder { Builder }
 import ../machine/operations { Field }
 import ../machine/ssa { Function, Value }

@@ -5,7 +5,7 @@ import random { Rng }
 import knownbits { Function }
 
 import ../machine/verify { verify }
-import ../testing/checks { random_checks }
+import ../testing/conditions { random_conditions }
 import ../testing/headers { random_headers }
 import ../testing/layouts { random_layout }
 import ../testing/loops { random_loops }
@@ -64,8 +64,8 @@ test "the rules hold of loops with limits, and of nested tests" (seed: u32) {
   loops = random_loops(edit rng, rng.below(3), has_limits: true)
   expect_every_rule(edit rng, loops)
   for _ in 0..5 {
-    checks = random_checks(edit rng, rng.between(2, 12))
-    expect_every_rule(edit rng, checks)
+    function = random_conditions(edit rng, rng.between(2, 12))
+    expect_every_rule(edit rng, function)
   }
 }
 

@@ -3,8 +3,7 @@ import random { Rng }
 import knownbits { Field, Function }
 
 import ./helpers { function_of, optimized }
-import ../testing/checks { random_width }
-import ../testing/generate { random_word }
+import ../testing/generate { random_width, random_word }
 import ../testing/trials { Outcome, Trial, random_trial }
 
 // Returns what's left of instructions that compute r.

@@ -4,8 +4,7 @@ import knownbits { Function, Known }
 
 import ./helpers { block, body_of, function_of, optimized, value }
 import ../machine/word { low_bits }
-import ../testing/checks { random_width }
-import ../testing/generate { pick, random_word }
+import ../testing/generate { pick, random_width, random_word }
 
 const nothing_known = Known { zeros: 0, ones: 0, repeats: 0 }
 

@@ -3,8 +3,7 @@ import random
 import knownbits { Memory }
 
 import ./helpers { body_of, function_of, value }
-import ../testing/checks { random_width }
-import ../testing/generate { pick }
+import ../testing/generate { pick, random_width }
 import ../testing/trials { Trial }
 
 fn moved(body: Str) -> Text { body_of(knownbits.optimize(function_of("p, out", body))) }

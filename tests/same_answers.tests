@@ -5,7 +5,7 @@ import random
 import knownbits { Block, Function, Value }
 
 import ./helpers { function_of }
-import ../testing/checks { random_checks }
+import ../testing/conditions { random_conditions }
 import ../testing/decoder { decoder }
 import ../testing/generate { pick, random_function, random_word }
 import ../testing/headers { random_headers }
@@ -67,7 +67,7 @@ test "loops with limits get the plain answers" (seed: u32) {
 
 test "nested tests get the plain answers" (seed: u32) {
   var rng = random.new(seed)
-  expect_plain_answers_in_each_form(random_checks(edit rng, rng.between(2, 16)))
+  expect_plain_answers_in_each_form(random_conditions(edit rng, rng.between(2, 16)))
 }
 
 test "headers' parsers get the plain answers" (seed: u32) {

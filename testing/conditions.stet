@@ -3,21 +3,18 @@
 
 import random { Rng }
 
-import ./generate { Registers, pick, random_field, random_function_with, random_word }
+import ./generate { Registers, pick, random_field, random_function_with, random_width, random_word }
 import ../machine/builder { Builder }
 import ../machine/operations { Field, Operator }
 import ../machine/ssa { Function, Value }
-import ../machine/word { Width }
 
-pub fn random_checks(edit rng: Rng, block_count: Size) -> Function {
-  random_function_with(edit rng, block_count, rng.below(4), add_check)
+pub fn random_conditions(edit rng: Rng, block_count: Size) -> Function {
+  random_function_with(edit rng, block_count, rng.below(4), add_condition)
 }
 
 // Some of the values are kept, so that a later block may test or use them.
-fn add_check(edit rng: Rng, edit builder: Builder, edit registers: Registers) -> Value {
-  if rng.chance(0.1) {
-    return add_sign_check(edit rng, edit builder, edit registers)
-  }
+fn add_condition(edit rng: Rng, edit builder: Builder, edit registers: Registers) -> Value {
+  if rng.chance(0.1) { return add_sign_test(edit rng, edit builder, edit registers) }
 
   var tested = add_part(edit rng, edit builder, registers)
   if rng.chance(0.2) { registers[rng.below(registers.size)] = tested }
@@ -42,7 +39,7 @@ fn add_check(edit rng: Rng, edit builder: Builder, edit registers: Registers) ->
   if rng.chance(0.2) { replace(edit registers[rng.below(registers.size)], tested) } else { tested }
 }
 
-fn add_sign_check(edit rng: Rng, edit builder: Builder, edit registers: Registers) -> Value {
+fn add_sign_test(edit rng: Rng, edit builder: Builder, edit registers: Registers) -> Value {
   (word, width) = (pick(edit rng, registers), random_width(edit rng))
   field = builder.add(:extract(random_field(edit rng, width), word))
   registers[rng.below(registers.size)] = field
@@ -72,8 +69,4 @@ fn add_part(edit rng: Rng, edit builder: Builder, registers: Registers) -> Value
 
 fn add_number(edit rng: Rng, edit builder: Builder) -> Value {
   builder.add(:constant(if rng.chance(0.6) { u64(rng.below(4)) } else { random_word(edit rng) }))
-}
-
-pub fn random_width(edit rng: Rng) -> Width {
-  if rng.chance(0.5) { :w64 } else { pick(edit rng, Width.all) }
 }
