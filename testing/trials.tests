@@ -1,4 +1,4 @@
-// Runs functions on random inputs, and records all that can be seen from outside.
+// Runs functions on given or random inputs, and records all that can be seen from outside.
 
 import random { Rng }
 
@@ -11,9 +11,12 @@ import ../machine/ssa { Block, Function, Value, entry }
 // stopped after the same number of jumps have to have stored the same.
 const max_jumps = 40
 
-pub data Trial { arguments: List<u64>, bytes: List<u8> }
+// Memory has `bytes` from `address` on, and zeros elsewhere.
+pub data Trial { arguments: List<u64>, bytes: List<u8> = [], address: u64 = 0 }
 
 pub data Outcome { stores: List<Store>, returned: u64? }
+
+pub fn Outcome.stored(self) -> List<u64> { @stores.map(store => store.value) }
 
 pub fn random_trial(edit rng: Rng, function: Function) -> Trial {
   arguments = List.filled_by(function.parameter_count(), _ => if rng.chance(0.5) {
@@ -31,7 +34,7 @@ pub fn Trial.outcome(self, function: Function) -> Outcome {
 
 pub fn Trial.outcome_with(self, function: Function, intercept: fn(Value, u64) -> u64) -> Outcome {
   var memory = Memory.new()
-  memory.write(0, @bytes)
+  memory.write(@address, @bytes)
   returned: u64? = run_with(
     function,
     @arguments,

@@ -2,9 +2,9 @@ import random { Rng }
 
 import knownbits { Field, Function }
 
-import ./helpers { function_of, optimized }
+import ./helpers { function_of, optimized, optimized_function }
 import ../testing/generate { random_width, random_word }
-import ../testing/trials { Outcome, Trial, random_trial }
+import ../testing/trials { Trial, random_trial }
 
 // Returns what's left of instructions that compute r.
 fn combined(body: Str) -> Text { optimized("{body} | return r").trim_suffix(" | return r") }
@@ -46,21 +46,19 @@ test "what isn't one field is left alone" {
   expect combined(body) == body
 }
 
-fn outcome(body: Str, x: u64) -> Outcome {
-  Trial { arguments: [x, 0], bytes: [] }.outcome(knownbits.optimize(function_of("x, y", body)))
-}
-
 test "two signed steps become one when only the low half is stored" {
   (first, field) = each(("sextract.64 x, 8, 24", "16, 16"), ("sar.64 x, 40", "48, 16"))
   body = "a = {first} | f = sar.64 a, 8 | store.32 y, f | return 0"
   expect optimized(body) == "f = sextract.32 x, {field} | store.32 y, f | return 0"
-  expect outcome(body, 0x8001_0000_8001_0000).stores[0].value == 0xffff_8001
+  trial = Trial { arguments: [0x8001_0000_8001_0000, 0] }
+  expect trial.outcome(optimized_function(body)).stored() == [0xffff_8001]
 }
 
 test "a shr of a signed field stays apart if the zeros that it brings in are needed" {
   body = "a = sar.64 x, 40 | f = shr.64 a, 8 | return f"
   expect optimized(body) == body
-  expect outcome(body, u64.wrap(-1)).returned == 0x00ff_ffff_ffff_ffff
+  trial = Trial { arguments: [u64.wrap(-1), 0] }
+  expect trial.outcome(optimized_function(body)).returned == 0x00ff_ffff_ffff_ffff
 }
 
 test "a step that has been given a longer sign is still combined with the next" {
@@ -89,8 +87,8 @@ fn signed_steps(edit rng: Rng) -> Text {
 // Each bit of such a function's result is 0 or a copy of one of x's, so single bits show it all.
 fn returns_one_field(function: Function) -> Bool {
   copies = List.filled_by(64, at => {
-    var memory = knownbits.Memory.new()
-    knownbits.run(function, [u64(1) << at, 0], edit memory)
+    trial = Trial { arguments: [u64(1) << at, 0] }
+    trial.outcome(function).returned else panic("it has no loop")
   })
 
   low = copies.find_where(word => word != 0) else return false

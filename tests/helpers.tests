@@ -9,8 +9,13 @@ pub fn body_of(function: Function) -> Text {
   function.text().lines()[2..].map(line => line.trim()).join(" | ")
 }
 
-// Optimizes a function of x and y.
-pub fn optimized(body: Str) -> Text { body_of(knownbits.optimize(function_of("x, y", body))) }
+pub fn optimized_function(body: Str, parameters: Str = "x, y") -> Function {
+  knownbits.optimize(function_of(parameters, body))
+}
+
+pub fn optimized(body: Str, parameters: Str = "x, y") -> Text {
+  body_of(optimized_function(body, parameters))
+}
 
 pub fn value(function: Function, name: Str) -> Value {
   function.find(name) else panic("there's no such value")

@@ -5,6 +5,7 @@ import knownbits { Function, Known }
 import ./helpers { block, body_of, function_of, optimized, value }
 import ../machine/word { low_bits }
 import ../testing/generate { pick, random_width, random_word }
+import ../testing/trials { Trial }
 
 const nothing_known = Known { zeros: 0, ones: 0, repeats: 0 }
 
@@ -47,22 +48,18 @@ fn with_a_bounds_check(check: Str, otherwise: Str) -> Function {
   )
 }
 
-fn stored_and_returned(function: Function, i: u64) -> (List<u64>, u64) {
-  var memory = knownbits.Memory.new()
-  returned = knownbits.run(function, [i, 0], edit memory)
-  (memory.stores.map(store => store.value), returned)
-}
-
 test "a mask goes inside a bounds check, and stays after it" {
   after = with_a_bounds_check("ult.64", "done")
   expect body_of(after).contains("yes: | store.64 out, i | jump done | done: | r = ")
-  expect stored_and_returned(after, 0x1234) == ([], 0x34)
+  outcome = Trial { arguments: [0x1234, 0] }.outcome(after)
+  expect outcome.stored() == [] and outcome.returned == 0x34
 }
 
 test "a narrow test teaches nothing of the higher bits" {
   after = with_a_bounds_check("ult.32", "done")
   expect after.find("m") is not none
-  expect stored_and_returned(after, 0x1_0000_0005) == ([5], 5)
+  outcome = Trial { arguments: [0x1_0000_0005, 0] }.outcome(after)
+  expect outcome.stored() == [5] and outcome.returned == 5
 }
 
 test "a branch that names one block twice teaches nothing" {

@@ -1,29 +1,21 @@
 import random
 
-import knownbits { Memory }
+import knownbits
 
-import ./helpers { body_of, function_of, value }
+import ./helpers { body_of, function_of, optimized, optimized_function, value }
 import ../testing/generate { pick, random_width }
 import ../testing/trials { Trial }
-
-fn moved(body: Str) -> Text { body_of(knownbits.optimize(function_of("p, out", body))) }
-
-// What an optimized function returns, with some bytes at p.
-fn returned(body: Str, p: u64, bytes: [u8]) -> u64 {
-  var memory = Memory.new()
-  memory.write(p, bytes)
-  knownbits.run(knownbits.optimize(function_of("p, out", body)), [p, 0], edit memory)
-}
 
 const top_byte = "w = load.64 p | hi = shr.64 w, 56 | return hi"
 
 test "the top byte is loaded by itself" {
-  expect moved(top_byte) == "v7 = add.64 p, 7 | w = load.8 v7 | return w"
-  expect returned(top_byte, each(u64(100), u64.wrap(-4)), [1, 2, 3, 4, 5, 6, 7, 8]) == 8
+  after = optimized_function(top_byte, "p, out")
+  expect body_of(after) == "v7 = add.64 p, 7 | w = load.8 v7 | return w"
+  expect Trial { arguments: [u64.wrap(-4), 0] }.reads(after).values() == [[[3]]]
 
-  before = function_of("p, out", top_byte)
-  reads = Trial { arguments: [u64.wrap(-4), 0], bytes: [] }.reads(knownbits.optimize(before))
-  expect reads.values() == [[[3]]]
+  address = each(u64(100), u64.wrap(-4))
+  trial = Trial { arguments: [address, 0], bytes: [1, 2, 3, 4, 5, 6, 7, 8], address }
+  expect trial.outcome(after).returned == 8
 }
 
 test "a moved load and its new address have its origin, and can be written and read back" {
@@ -38,82 +30,88 @@ test "a moved load and its new address have its origin, and can be written and r
 }
 
 test "a new address takes no name that was given, even to a value that has gone" {
-  expect moved("v7 = load.64 p | v8 = shr.64 v7, 56 | return v8")
+  expect optimized("v7 = load.64 p | v8 = shr.64 v7, 56 | return v8", "p, out")
     == "v9 = add.64 p, 7 | v7 = load.8 v9 | return v7"
 }
 
 test "only the needed bytes count" {
-  expect moved("w = load.64 p | s = shr.64 w, 16 | store.16 out, s | return 0")
+  expect optimized("w = load.64 p | s = shr.64 w, 16 | store.16 out, s | return 0", "p, out")
     == "v9 = add.64 p, 2 | w = load.16 v9 | store.16 out, w | return 0"
 }
 
 test "an address that has another use stays as it is" {
-  expect moved("a = add.64 p, 8 | w = load.64 a | f = shr.64 w, 56 | store.8 a, f | return 0")
+  body = "a = add.64 p, 8 | w = load.64 a | f = shr.64 w, 56 | store.8 a, f | return 0"
+  expect optimized(body, "p, out")
     == "a = add.64 p, 8 | v11 = add.64 a, 7 | w = load.8 v11 | store.8 a, w | return 0"
 }
 
 test "a load isn't moved if that would make the function longer" {
   body = "w = load.64 p | f = uextract w, 36, 10 | return f"
-  expect moved(body) == body
+  expect optimized(body, "p, out") == body
 }
 
 test "an instruction that's saved pays for the first new address" {
   second = "x = load.64 out | g = uextract x, 36, 10 | store.16 out, g | return f"
-  expect moved("w = load.64 p | s = shr.64 w, 36 | f = and.64 s, 0x3ff | {second}")
+  expect optimized("w = load.64 p | s = shr.64 w, 36 | f = and.64 s, 0x3ff | {second}", "p, out")
     == "v12 = add.64 p, 4 | w = load.16 v12 | f = uextract w, 4, 10 | {second}"
 }
 
 test "a later field that goes pays for one too" {
-  expect moved(
-    "w = load.64 p | f = uextract w, 36, 10 | x = load.16 0 | g = shr.16 x, 8 | store.8 f, g | return 0"
-  )
+  body = "w = load.64 p | f = uextract w, 36, 10 | x = load.16 0 | g = shr.16 x, 8 | store.8 f, g | return 0"
+  expect optimized(body, "p, out")
     == "v12 = add.64 p, 4 | w = load.16 v12 | f = uextract w, 4, 10 | x = load.8 1 | store.8 f, x | return 0"
 }
 
 test "a protocol number is loaded by itself" {
-  expect moved("a = add.64 p, 8 | w = load.32 a | s = shr.32 w, 8 | f = and.32 s, 255 | return f")
-    == "a = add.64 p, 9 | w = load.8 a | return w"
+  body = "a = add.64 p, 8 | w = load.32 a | s = shr.32 w, 8 | f = and.32 s, 255 | return f"
+  expect optimized(body, "p, out") == "a = add.64 p, 9 | w = load.8 a | return w"
 }
 
 test "a signed field across two bytes loads just those" {
   body = "a = add.64 p, 4 | w = load.64 a | f = sextract.64 w, 36, 10 | return f"
-  expect moved(body) == "a = add.64 p, 8 | w = load.16 a | f = sextract.64 w, 4, 10 | return f"
-  expect Int.wrap(returned(body, 100, [1, 2, 3, 4, 5, 6, 7, 8, 0x0f, 0x20])) == -512
+  expect optimized(body, "p, out")
+    == "a = add.64 p, 8 | w = load.16 a | f = sextract.64 w, 4, 10 | return f"
+  trial = Trial { arguments: [100, 0], bytes: [1, 2, 3, 4, 5, 6, 7, 8, 0x0f, 0x20], address: 100 }
+  expect trial.outcome(optimized_function(body, "p, out")).returned == u64.wrap(-512)
 }
 
 test "three bytes at the end are loaded from inside the old load" {
-  expect moved("w = load.64 0x1000 | f = shr.64 w, 40 | return f")
+  expect optimized("w = load.64 0x1000 | f = shr.64 w, 40 | return f", "p, out")
     == "w = load.32 0x1004 | f = shr.32 w, 8 | return f"
 }
 
 test "a sar still extends its sign" {
-  expect moved("w = load.64 0 | f = sar.64 w, 56 | return f")
+  expect optimized("w = load.64 0 | f = sar.64 w, 56 | return f", "p, out")
     == "w = load.8 7 | f = sextract.64 w, 0, 8 | return f"
 }
 
 test "signed steps that amount to one field move their load" {
   (steps, address) =
     each(("a = sar.64 w, 40", "0x1006"), ("t = shl.64 w, 8 | a = sar.64 t, 40", "0x1005"))
-  expect moved("w = load.64 0x1000 | {steps} | f = sar.64 a, 8 | store.32 out, f | return 0")
+  body = "w = load.64 0x1000 | {steps} | f = sar.64 a, 8 | store.32 out, f | return 0"
+  expect optimized(body, "p, out")
     == "w = load.16 {address} | f = sextract.32 w, 0, 16 | store.32 out, f | return 0"
 }
 
 test "a field whose low bytes aren't needed is shifted back up" {
-  expect moved("w = load.64 0 | s = shr.64 w, 8 | f = and.64 s, 0x3c0000 | return f")
+  expect optimized("w = load.64 0 | s = shr.64 w, 8 | f = and.64 s, 0x3c0000 | return f", "p, out")
     == "w = load.8 3 | s = shl.32 w, 16 | f = and.32 s, 0x3c0000 | return f"
-  expect moved("w = load.64 0 | s = sar.64 w, 32 | f = or.64 s, 0xffff | g = move f | return g")
+  body = "w = load.64 0 | s = sar.64 w, 32 | f = or.64 s, 0xffff | g = move f | return g"
+  expect optimized(body, "p, out")
     == "w = load.16 6 | v11 = sextract.64 w, 0, 16 | s = shl.64 v11, 16 | f = or.64 s, 0xffff | return f"
 }
 
 test "an address wraps, and its constant may come first" {
-  expect moved("w = load.64 -4 | f = shr.64 w, 56 | return f") == "w = load.8 3 | return w"
-  expect moved("a = add.64 -4, p | w = load.64 a | f = shr.64 w, 56 | return f")
+  expect optimized("w = load.64 -4 | f = shr.64 w, 56 | return f", "p, out")
+    == "w = load.8 3 | return w"
+  expect optimized("a = add.64 -4, p | w = load.64 a | f = shr.64 w, 56 | return f", "p, out")
     == "a = add.64 p, 3 | w = load.8 a | return w"
 }
 
 // Returns what becomes of the instructions that compute a, when the top byte is taken from there.
 fn address_of(lines: Str) -> Text {
-  moved("{lines} | w = load.64 a | f = shr.64 w, 56 | return f").cut_text(" | w = load.8").0
+  optimized("{lines} | w = load.64 a | f = shr.64 w, 56 | return f", "p, out")
+    .cut_text(" | w = load.8").0
 }
 
 test address_of {
@@ -135,14 +133,15 @@ test "a sum isn't widened to bits that another field no longer clears" {
     x = load.64 p | g = uextract x, 8, 4 | up = shl.64 g, 20 | i = shr.64 up, 16
     a = add.64 i, 12 | w = load.64 a | f = shr.64 w, 56 | return f
     """
-  expect moved(body).count("load.8") == 2
+  expect optimized(body, "p, out").count("load.8") == 2
   bytes = List.filled_by(100, at => u8(0x52 + at))
-  expect returned(body, 0, bytes) == bytes[0x30 + 12 + 7]
+  trial = Trial { arguments: [0, 0], bytes }
+  expect trial.outcome(optimized_function(body, "p, out")).returned == bytes[0x30 + 12 + 7]
 }
 
 test "a load stays above a store, however far away its field is taken" {
-  expect moved("w = load.64 0 | store.8 7, p | jump on | on: | f = shr.64 w, 56 | return f")
-    == "w = load.8 7 | store.8 7, p | jump on | on: | return w"
+  body = "w = load.64 0 | store.8 7, p | jump on | on: | f = shr.64 w, 56 | return f"
+  expect optimized(body, "p, out") == "w = load.8 7 | store.8 7, p | jump on | on: | return w"
 }
 
 test "a load with nothing to gain stays as it is" {
@@ -154,11 +153,11 @@ test "a load with nothing to gain stays as it is" {
     "w = load.16 {address} | f = shr.16 w, 8 | g = and.16 w, 0xff00 | store.16 out, g | return f",
     "w = load.16 {address} | f = and.16 w, 0xff00 | return f",
   )
-  expect moved(body) == body
+  expect optimized(body, "p, out") == body
 }
 
 test "a load that would be as narrow without moving only sheds its high bytes" {
-  expect moved("w = load.64 0 | f = uextract w, 8, 24 | return f")
+  expect optimized("w = load.64 0 | f = uextract w, 8, 24 | return f", "p, out")
     == "w = load.32 0 | f = uextract w, 8, 24 | return f"
 }
 
@@ -192,37 +191,31 @@ test "every field gets its own bytes, however it's unpacked" {
 }
 
 test "a byte that's split is loaded by itself" {
-  expect moved(
-    "w = load.64 0x1000 | b = shr.64 w, 56 | n = and.64 b, 15 | store.8 out, n | return b"
-  ) == "w = load.8 0x1007 | n = uextract w, 0, 4 | store.8 out, n | return w"
-}
-
-// The one value that an optimized function stores and the one that it returns, with some bytes at
-// p.
-fn stored_and_returned(body: Str, p: u64, bytes: [u8]) -> (u64, u64) {
-  var memory = Memory.new()
-  memory.write(p, bytes)
-  word = knownbits.run(knownbits.optimize(function_of("p, out", body)), [p, 0], edit memory)
-  [store] = memory.stores else panic("it should store once")
-  (store.value, word)
+  body = "w = load.64 0x1000 | b = shr.64 w, 56 | n = and.64 b, 15 | store.8 out, n | return b"
+  expect optimized(body, "p, out")
+    == "w = load.8 0x1007 | n = uextract w, 0, 4 | store.8 out, n | return w"
 }
 
 test "two nibbles share their byte" {
   body = "w = load.64 p | b = shr.64 w, 56 | lo = and.64 b, 15 | hi = shr.64 b, 4 | store.8 out, lo | return hi"
-  expect moved(body)
+  expect optimized(body, "p, out")
     == "v12 = add.64 p, 7 | w = load.8 v12 | lo = uextract w, 0, 4 | hi = uextract w, 4, 4 | store.8 out, lo | return hi"
-  expect stored_and_returned(body, 100, [1, 2, 3, 4, 5, 6, 7, 0x45]) == (5, 4)
+  trial = Trial { arguments: [100, 0], bytes: [1, 2, 3, 4, 5, 6, 7, 0x45], address: 100 }
+  outcome = trial.outcome(optimized_function(body, "p, out"))
+  expect outcome.stored() == [5] and outcome.returned == 4
 }
 
 test "two fields that lie apart get the bytes between them too" {
   body =
     "w = load.64 0x1000 | a = uextract w, 32, 8 | b = shr.64 w, 56 | store.64 out, a | return b"
-  expect moved(body)
+  expect optimized(body, "p, out")
     == "w = load.32 0x1004 | a = uextract w, 0, 8 | b = shr.32 w, 24 | store.64 out, a | return b"
-  expect stored_and_returned(body, 0x1000, [1, 2, 3, 4, 5, 6, 7, 8]) == (5, 8)
+  trial = Trial { arguments: [0x1000, 0], bytes: [1, 2, 3, 4, 5, 6, 7, 8], address: 0x1000 }
+  outcome = trial.outcome(optimized_function(body, "p, out"))
+  expect outcome.stored() == [5] and outcome.returned == 8
 
   five_bytes = body.replace("32", "24")
-  expect moved(five_bytes) == five_bytes
+  expect optimized(five_bytes, "p, out") == five_bytes
 }
 
 test "any number of fields get just the bytes that can change what's stored" (seed: u32) {
@@ -241,7 +234,7 @@ test "any number of fields get just the bytes that can change what's stored" (se
   }
 
   before = function_of("", "{body} | return 0")
-  of_zeros = Trial { arguments: [], bytes: [] }.outcome(before)
+  of_zeros = Trial { arguments: [] }.outcome(before)
   matters = List.filled_by(8, at => {
     bytes = List.filled_by(8, i => if i == at { u8(0xff) } else { 0 })
     Trial { arguments: [], bytes }.outcome(before) != of_zeros
@@ -260,9 +253,11 @@ test "a sum isn't widened to the bytes that its base's load has for another fiel
     big = uextract x, 39, 1 | branch big, off, on | off: | return 0 | on:
     j = uextract x, 32, 8 | a = add.64 j, 0x7f | w = load.64 a | f = shr.64 w, 56 | return f
     """
-  expect moved(body).starts_with("x = load.32 4") and moved(body).contains("w = load.8")
+  expect optimized(body, "p, out").starts_with("x = load.32 4")
+    and optimized(body, "p, out").contains("w = load.8")
   bytes = List.filled_by(200, at => u8(at + 1))
-  expect returned(body, 0, bytes) == bytes[5 + 0x7f + 7]
+  trial = Trial { arguments: [0, 0], bytes }
+  expect trial.outcome(optimized_function(body, "p, out")).returned == bytes[5 + 0x7f + 7]
 }
 
 test "each field that goes pays for another load's address" {
@@ -271,18 +266,18 @@ test "each field that goes pays for another load's address" {
     x = load.64 p | f = uextract x, 36, 10 | y = load.64 out | g = uextract y, 36, 10
     store.16 f, g | return 0
     """
-  expect moved(body).count("load.16") == 3
+  expect optimized(body, "p, out").count("load.16") == 3
 }
 
 test "a load that's moved back to its pointer needs no sum" {
   (offset, shift, width) = each((-4, 32, 32), (-7, 56, 8))
-  expect moved("a = add.64 p, {offset} | w = load.64 a | f = shr.64 w, {shift} | return f")
-    == "w = load.{width} p | return w"
+  body = "a = add.64 p, {offset} | w = load.64 a | f = shr.64 w, {shift} | return f"
+  expect optimized(body, "p, out") == "w = load.{width} p | return w"
 }
 
 test "a narrow sum that wraps doesn't come back to its pointer" {
   before = function_of("p, out", "a = add.8 p, -7 | w = load.64 a | f = shr.64 w, 56 | return f")
-  reads = Trial { arguments: [2, 0], bytes: [] }.reads(knownbits.optimize(before))
+  reads = Trial { arguments: [2, 0] }.reads(knownbits.optimize(before))
   expect reads.values() == [[[0x102]]]
 }
 
@@ -298,7 +293,7 @@ test "a move leaves nothing in any address for another round to delete" {
             f = uextract w, {8 * byte}, 8 | return f
             """,
         )
-        (after, trial) = (knownbits.optimize(before), Trial { arguments: [0x123], bytes: [] })
+        (after, trial) = (knownbits.optimize(before), Trial { arguments: [0x123] })
         expect knownbits.optimize(after).instruction_count() == after.instruction_count()
         old_reads = trial.reads(before).get(value(before, "w")) else panic("the load runs")
         expect trial.reads(after).get(value(before, "w")) == [[old_reads[0][byte]]]
@@ -318,5 +313,5 @@ test "a sum that goes pays for another load's address" {
     x = load.64 out | g = uextract x, 36, 10
     a = add.64 p, -4 | w = load.64 a | f = uextract w, 36, 10 | store.16 f, g | return 0
     """
-  expect moved(body).count("load.16") == 2
+  expect optimized(body, "p, out").count("load.16") == 2
 }
