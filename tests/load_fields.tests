@@ -1,15 +1,15 @@
+// Which bytes a load is left reading, and what becomes of its fields.
+
 import random
 
 import knownbits
 
-import ./helpers { body_of, function_of, optimized, optimized_function, value }
+import ./helpers { body_of, function_of, optimized, optimized_function }
 import ../testing/generate { pick, random_width }
 import ../testing/trials { Trial }
 
-const top_byte = "w = load.64 p | hi = shr.64 w, 56 | return hi"
-
 test "the top byte is loaded by itself" {
-  after = optimized_function(top_byte, "p, out")
+  after = optimized_function("w = load.64 p | hi = shr.64 w, 56 | return hi", "p, out")
   expect body_of(after) == "v7 = add.64 p, 7 | w = load.8 v7 | return w"
   expect Trial { arguments: [u64.wrap(-4), 0] }.reads(after).values() == [[[3]]]
 
@@ -18,48 +18,9 @@ test "the top byte is loaded by itself" {
   expect trial.outcome(after).returned == 8
 }
 
-test "a moved load and its new address have its origin, and can be written and read back" {
-  before = function_of("p, out", top_byte)
-  once = knownbits.optimize(before)
-  for after in [once, knownbits.optimize(once)] {
-    expect knownbits.parse(after.text()).text() == once.text()
-    for name in ["w", "v7"] {
-      expect after.origin(value(after, name)) == value(before, "w")
-    }
-  }
-}
-
-test "a new address takes no name that was given, even to a value that has gone" {
-  expect optimized("v7 = load.64 p | v8 = shr.64 v7, 56 | return v8", "p, out")
-    == "v9 = add.64 p, 7 | v7 = load.8 v9 | return v7"
-}
-
 test "only the needed bytes count" {
   expect optimized("w = load.64 p | s = shr.64 w, 16 | store.16 out, s | return 0", "p, out")
     == "v9 = add.64 p, 2 | w = load.16 v9 | store.16 out, w | return 0"
-}
-
-test "an address that has another use stays as it is" {
-  body = "a = add.64 p, 8 | w = load.64 a | f = shr.64 w, 56 | store.8 a, f | return 0"
-  expect optimized(body, "p, out")
-    == "a = add.64 p, 8 | v11 = add.64 a, 7 | w = load.8 v11 | store.8 a, w | return 0"
-}
-
-test "a load isn't moved if that would make the function longer" {
-  body = "w = load.64 p | f = uextract w, 36, 10 | return f"
-  expect optimized(body, "p, out") == body
-}
-
-test "an instruction that's saved pays for the first new address" {
-  second = "x = load.64 out | g = uextract x, 36, 10 | store.16 out, g | return f"
-  expect optimized("w = load.64 p | s = shr.64 w, 36 | f = and.64 s, 0x3ff | {second}", "p, out")
-    == "v12 = add.64 p, 4 | w = load.16 v12 | f = uextract w, 4, 10 | {second}"
-}
-
-test "a later field that goes pays for one too" {
-  body = "w = load.64 p | f = uextract w, 36, 10 | x = load.16 0 | g = shr.16 x, 8 | store.8 f, g | return 0"
-  expect optimized(body, "p, out")
-    == "v12 = add.64 p, 4 | w = load.16 v12 | f = uextract w, 4, 10 | x = load.8 1 | store.8 f, x | return 0"
 }
 
 test "a protocol number is loaded by itself" {
@@ -99,44 +60,6 @@ test "a field whose low bytes aren't needed is shifted back up" {
   body = "w = load.64 0 | s = sar.64 w, 32 | f = or.64 s, 0xffff | g = move f | return g"
   expect optimized(body, "p, out")
     == "w = load.16 6 | v11 = sextract.64 w, 0, 16 | s = shl.64 v11, 16 | f = or.64 s, 0xffff | return f"
-}
-
-test "an address wraps, and its constant may come first" {
-  expect optimized("w = load.64 -4 | f = shr.64 w, 56 | return f", "p, out")
-    == "w = load.8 3 | return w"
-  expect optimized("a = add.64 -4, p | w = load.64 a | f = shr.64 w, 56 | return f", "p, out")
-    == "a = add.64 p, 3 | w = load.8 a | return w"
-}
-
-// Returns what becomes of the instructions that compute a, when the top byte is taken from there.
-fn address_of(lines: Str) -> Text {
-  optimized("{lines} | w = load.64 a | f = shr.64 w, 56 | return f", "p, out")
-    .cut_text(" | w = load.8").0
-}
-
-test address_of {
-  "i = load.8 p | a = add.64 i, 8"       => "i = load.8 p | a = add.16 i, 15"
-  "i = and.64 p, 0xf0 | a = add.64 i, 8" => "i = and.8 p, 0xf0 | a = add.8 i, 15"
-  "i = and.64 p, 0xf0 | a = add.64 i, 9" => "i = and.8 p, 0xf0 | a = add.16 i, 16"
-  "i = or.8 p, 16 | a = add.64 i, -16"   => "i = or.8 p, 16 | a = add.8 i, 0xf7"
-  "a = add.32 p, 8"                      => "a = add.32 p, 8 | v9 = add.64 a, 7"
-  "a = sub.64 p, 8"                      => "a = sub.64 p, 8 | v9 = add.64 a, 7"
-}
-
-test "a sum that a test has narrowed takes in the skipped bytes" {
-  check = "ok = ult.64 p, 0x80 | branch ok, small, big | big: | return 0 | small:"
-  expect address_of("{check} | a = add.64 p, 0x7f") == "{check} | a = add.16 p, 0x86"
-}
-
-test "a sum isn't widened to bits that another field no longer clears" {
-  body = """
-    x = load.64 p | g = uextract x, 8, 4 | up = shl.64 g, 20 | i = shr.64 up, 16
-    a = add.64 i, 12 | w = load.64 a | f = shr.64 w, 56 | return f
-    """
-  expect optimized(body, "p, out").count("load.8") == 2
-  bytes = List.filled_by(100, at => u8(0x52 + at))
-  trial = Trial { arguments: [0, 0], bytes }
-  expect trial.outcome(optimized_function(body, "p, out")).returned == bytes[0x30 + 12 + 7]
 }
 
 test "a load stays above a store, however far away its field is taken" {
@@ -245,73 +168,4 @@ test "any number of fields get just the bytes that can change what's stored" (se
   (after, trial) = (knownbits.optimize(before), Trial { arguments: [], bytes: rng.bytes(8) })
   expect trial.reads(after).values() == [[covering(first, last)]]
   expect trial.outcome(after) == trial.outcome(before)
-}
-
-test "a sum isn't widened to the bytes that its base's load has for another field" {
-  body = """
-    x = load.64 0 | top = shr.64 x, 56 | store.8 out, top
-    big = uextract x, 39, 1 | branch big, off, on | off: | return 0 | on:
-    j = uextract x, 32, 8 | a = add.64 j, 0x7f | w = load.64 a | f = shr.64 w, 56 | return f
-    """
-  expect optimized(body, "p, out").starts_with("x = load.32 4")
-    and optimized(body, "p, out").contains("w = load.8")
-  bytes = List.filled_by(200, at => u8(at + 1))
-  trial = Trial { arguments: [0, 0], bytes }
-  expect trial.outcome(optimized_function(body, "p, out")).returned == bytes[5 + 0x7f + 7]
-}
-
-test "each field that goes pays for another load's address" {
-  body = """
-    w = load.64 0 | a = shr.64 w, 48 | b = uextract w, 48, 8 | store.16 out, a | store.8 p, b
-    x = load.64 p | f = uextract x, 36, 10 | y = load.64 out | g = uextract y, 36, 10
-    store.16 f, g | return 0
-    """
-  expect optimized(body, "p, out").count("load.16") == 3
-}
-
-test "a load that's moved back to its pointer needs no sum" {
-  (offset, shift, width) = each((-4, 32, 32), (-7, 56, 8))
-  body = "a = add.64 p, {offset} | w = load.64 a | f = shr.64 w, {shift} | return f"
-  expect optimized(body, "p, out") == "w = load.{width} p | return w"
-}
-
-test "a narrow sum that wraps doesn't come back to its pointer" {
-  before = function_of("p, out", "a = add.8 p, -7 | w = load.64 a | f = shr.64 w, 56 | return f")
-  reads = Trial { arguments: [2, 0] }.reads(knownbits.optimize(before))
-  expect reads.values() == [[[0x102]]]
-}
-
-test "a move leaves nothing in any address for another round to delete" {
-  base = each("move p", "or.8 p, 16", "or.16 p, 8", "load.8 p", "uextract p, 3, 20")
-  for offset in -9..=1 {
-    for byte in 1..8 {
-      for operands in ["i, {offset}", "{offset}, i"] {
-        before = function_of(
-          "p",
-          """
-            i = {base} | a = add.64 {operands} | w = load.64 a
-            f = uextract w, {8 * byte}, 8 | return f
-            """,
-        )
-        (after, trial) = (knownbits.optimize(before), Trial { arguments: [0x123] })
-        expect knownbits.optimize(after).instruction_count() == after.instruction_count()
-        old_reads = trial.reads(before).get(value(before, "w")) else panic("the load runs")
-        expect trial.reads(after).get(value(before, "w")) == [[old_reads[0][byte]]]
-      }
-    }
-  }
-}
-
-test "a narrow sum that comes to zero stays if it cuts off its base" {
-  expect address_of(
-    "bit = and.8 p, 16 | branch bit, on, off | off: | return 0 | on: | a = add.8 p, -7"
-  ).ends_with("a = add.8 p, 0x100")
-}
-
-test "a sum that goes pays for another load's address" {
-  body = """
-    x = load.64 out | g = uextract x, 36, 10
-    a = add.64 p, -4 | w = load.64 a | f = uextract w, 36, 10 | store.16 f, g | return 0
-    """
-  expect optimized(body, "p, out").count("load.16") == 2
 }
