@@ -68,3 +68,14 @@ test "a counter whose loop ends on its first trip never counts" {
     "jump a | a: | i = phi entry: 0, a: n | n = add.64 i, 1 | branch i, a, b | b: | return n"
   ) == "jump a | a: | jump b | b: | return 1"
 }
+
+test "code that's never reached still needs its bits" {
+  before = function_of(
+    "p, out",
+    "branch 0, dead, done | dead: | store.16 out, p | jump done | done: | return 0",
+  )
+  analysis = knownbits.analyze(before)
+  expect not analysis.may_reach(block(before, "dead"))
+  expect analysis.needed(value(before, "p")) == 0xffff
+  expect body_of(knownbits.optimize(before)) == "jump done | done: | return 0"
+}

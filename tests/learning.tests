@@ -231,6 +231,20 @@ test "a fifth negation hides a comparison" {
   expect known_in(function, "p", "small") == nothing_known
 }
 
+test "only eq t, 0 counts as a negation" {
+  negation = each("eq.64 0, t", "xor.64 t, 1")
+  before = function_of(
+    "p, out",
+    """
+      t = ult.64 p, 256 | c = {negation} | branch c, big, small
+      small: | m = and.64 p, 255 | return m
+      big: | return 0
+      """,
+  )
+  expect known_in(before, "p", "small") == nothing_known
+  expect body_of(knownbits.optimize(before)).contains("small: | m = and.8 p, 0xff | return m")
+}
+
 test "a signed field that isn't negative needs no mask" {
   before = function_of(
     "p",
@@ -281,4 +295,19 @@ test "a sign test teaches every copy of the sign within its width, and no other 
     expect known_in(function, "p", "minus").ones == sign << offset
     expect known_in(function, "p", "plus").zeros == sign << offset
   }
+}
+
+test "a test teaches nothing of what was computed before it" {
+  before = function_of(
+    "p, out",
+    """
+      n = add.64 p, 1 | t = ult.64 p, 100 | branch t, small, big
+      small: | a = and.64 n, 255 | k = add.64 p, 1 | b = and.64 k, 255 | store.64 out, a | return b
+      big: | return n
+      """,
+  )
+  expect known_in(before, "n", "small") == nothing_known
+  expect known_in(before, "k", "small").zeros == 0xffff_ffff_ffff_ff00
+  expect body_of(knownbits.optimize(before))
+    .contains("small: | a = and.8 n, 0xff | k = add.8 p, 1 | store.64 out, a | return k | big:")
 }

@@ -2,7 +2,7 @@
 
 import knownbits
 
-import ./helpers { function_of, optimized, optimized_function, value }
+import ./helpers { body_of, function_of, optimized, optimized_function, value }
 import ../testing/trials { Trial }
 
 test "an address wraps, and its constant may come first" {
@@ -115,4 +115,30 @@ test "a move leaves nothing in any address for another round to delete" {
       }
     }
   }
+}
+
+test "a narrow sum of a select that comes to zero stays until it's optimized again" {
+  body = "i = select p, 0x10, 0x30 | a = add.64 i, -7 | w = load.64 a | f = shr.64 w, 56 | return f"
+  once = optimized_function(body, "p, out")
+  expect body_of(once) == "i = select p, 16, 48 | a = add.8 i, 0x100 | w = load.8 a | return w"
+  expect Trial { arguments: [1, 0] }.reads(once).values() == [[[16]]]
+  expect body_of(knownbits.optimize(once)) == "i = select p, 16, 48 | w = load.8 i | return w"
+}
+
+test "a sum in a loop takes in the skipped bytes on each trip" {
+  body = """
+    jump top
+    top: | q = phi entry: p, top: r | a = add.64 q, 4 | w = load.32 a | f = shr.32 w, 24
+    store.8 out, f | r = add.64 q, 8 | branch f, top, done
+    done: | return r
+    """
+  after = optimized_function(body, "p, out")
+  expect body_of(after)
+    == "jump top | top: | q = phi entry: p, top: r | a = add.64 q, 7 | w = load.8 a | "
+      + "store.8 out, w | r = add.64 q, 8 | branch w, top, done | done: | return r"
+
+  trial = Trial { arguments: [100, 0], bytes: [5], address: 107 }
+  outcome = trial.outcome(after)
+  expect trial.reads(after).values() == [[[107], [115]]]
+  expect outcome.stored() == [5, 0] and outcome.returned == 116
 }

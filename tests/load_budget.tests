@@ -35,3 +35,10 @@ test "a sum that goes pays for another load's address" {
     """
   expect optimized(body, "p, out").count("load.16") == 2
 }
+
+test "a move that can't be paid for doesn't give way to a wider one" {
+  start = "w = load.64 0x1000 | s = sar.64 w, 48"
+  expect optimized("{start} | f = and.64 s, -256 | return f", "p, out").starts_with("{start} | f =")
+  expect optimized("{start} | f = and.64 s, -128 | return f", "p, out")
+    .starts_with("w = load.16 0x1006 | s = sextract.64 w, 0, 16 | f =")
+}

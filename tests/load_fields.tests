@@ -169,3 +169,28 @@ test "any number of fields get just the bytes that can change what's stored" (se
   expect trial.reads(after).values() == [[covering(first, last)]]
   expect trial.outcome(after) == trial.outcome(before)
 }
+
+test "a load is moved for a field on each arm" {
+  body = """
+    w = load.64 0x1000 | branch p, yes, no
+    yes: | a = uextract w, 48, 8 | jump join
+    no: | b = sar.64 w, 56 | jump join
+    join: | r = phi yes: a, no: b | return r
+    """
+  after = optimized_function(body, "p, out")
+  expect body_of(after)
+    == "w = load.16 0x1006 | branch p, yes, no | yes: | a = uextract w, 0, 8 | jump join | "
+      + "no: | b = sextract.64 w, 8, 8 | jump join | join: | r = phi yes: a, no: b | return r"
+
+  (p, returned) = each((u64(1), u64(7)), (0, 0xffff_ffff_ffff_ff80))
+  trial = Trial { arguments: [p, 0], bytes: [1, 2, 3, 4, 5, 6, 7, 0x80], address: 0x1000 }
+  expect trial.outcome(after).returned == returned
+}
+
+test "a mask that a move makes needless stays until the function is optimized again" {
+  body = "a = add.64 p, 8 | w = load.64 a | f = shr.64 w, 48 | g = and.64 f, 0xff00 | return g"
+  start = "a = add.64 p, 15 | w = load.8 a | f = shl.16 w, 8"
+  once = optimized_function(body, "p, out")
+  expect body_of(once) == "{start} | g = and.16 f, 0xff00 | return g"
+  expect body_of(knownbits.optimize(once)) == "{start} | return f"
+}
