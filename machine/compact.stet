@@ -224,10 +224,10 @@ fn finish(function: Function, take out: Output, phis: [Value], note_use: fn(Valu
   out.code.shrink_to_fit()
 
   // A move has the same position as its source, which comes earlier and so has the last word.
-  var origins = List.filled(out.size, Value(0))
-  for at, position in reverse out.positions { origins[Int(position)] = Value(at) }
+  var kept = List.filled(out.size, u32(0))
+  for at, position in reverse out.positions { kept[Int(position)] = u32(at) }
   Compacted {
-    function: function.with_code(take out.code, incoming, origins),
+    function: function.with_code(take out.code, incoming, function.numbering.keeping(kept)),
     uses: Uses {},
     positions: take out.positions,
     words: take out.words,

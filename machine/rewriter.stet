@@ -2,36 +2,37 @@
 // compact.stet, it puts each constant just before its first use, so one that nothing uses is
 // deleted.
 
+import ./numbering { Numberer }
 import ./ssa { Function, Incoming, Inputs, Instruction, Value, input_count }
 
 // Each `at` is a position in the old code, and each operand that's given is one in the new.
 pub type Rewriter {
-  given: [Instruction],
+  given: read Function,
   positions: List<Value>,  // Where each of the old values went.
   code: List<Instruction> = [],
-  origins: List<Value> = [],
+  numberer: Numberer,
   phis: List<(Value, Inputs)> = [],
-  added: List<Value> = [],
 }
 
 // The entry's label is always first, so no operand has this position.
 const not_placed = Value(0)
 
 // `extra` is about how much the code will grow.
-pub fn Rewriter.new(given: [Instruction], extra: Size) -> Rewriter {
-  var rewriter = Rewriter { given, positions: List.filled(given.size, not_placed) }
-  rewriter.code.reserve(given.size + extra)
-  rewriter.origins.reserve(given.size + extra)
+pub fn Rewriter.new(given: Function, extra: Size) -> Rewriter {
+  size = given.code.size
+  numberer = Numberer.new(given.numbering, given.names.values, size + extra)
+  var rewriter = Rewriter { given, positions: List.filled(size, not_placed), numberer }
+  rewriter.code.reserve(size + extra)
   rewriter
 }
 
 pub inline fn Rewriter.position(edit self, at: Value) -> Value {
-  if @positions[Int(at)] == not_placed { @replace(at, @given[Int(at)]) }
+  if @positions[Int(at)] == not_placed { @replace(at, @given.code[Int(at)]) }
   @positions[Int(at)]
 }
 
 pub inline fn Rewriter.keep(edit self, at: Value) {
-  match @given[Int(at)] {
+  match @given.code[Int(at)] {
     :constant(_) => {}
     :phi(phi) => @phis.push((@replace(at, :phi(phi)), phi))
     other => @replace(at, other.with_operands(operand => @position(operand)))
@@ -40,7 +41,8 @@ pub inline fn Rewriter.keep(edit self, at: Value) {
 
 // The new instruction takes over the old one's name, origin and uses.
 pub inline fn Rewriter.replace(edit self, at: Value, instruction: Instruction) -> ignorable Value {
-  position = @push(at, instruction)
+  @numberer.keep(at)
+  position = @push(instruction)
   @redirect(at, position)
   position
 }
@@ -52,32 +54,31 @@ pub inline fn Rewriter.redirect(edit self, at: Value, position: Value) {
 
 // Adds a value that has an instruction's origin, but a name of its own.
 pub fn Rewriter.add(edit self, at: Value, instruction: Instruction) -> Value {
-  position = @push(at, instruction)
-  @added.push(position)
-  position
+  @numberer.add(at)
+  @push(instruction)
 }
 
 // Adds a constant for one instruction to use. An old one may have other uses, so none is changed.
-pub fn Rewriter.constant(edit self, at: Value, word: u64) -> Value { @push(at, :constant(word)) }
+pub fn Rewriter.constant(edit self, at: Value, word: u64) -> Value {
+  @numberer.keep(at)
+  @push(:constant(word))
+}
 
-inline fn Rewriter.push(edit self, origin: Value, instruction: Instruction) -> Value {
+inline fn Rewriter.push(edit self, instruction: Instruction) -> Value {
   @code.push(instruction)
-  @origins.push(origin)
   Value(@code.size - 1)
 }
 
-pub fn Rewriter.finish(take self, function: Function) -> Function {
+pub fn Rewriter.finish(take self) -> Function {
   // A phi's inputs may come after it, so they have to wait until everything has been placed.
   var incoming = List<Incoming>()
-  incoming.reserve(input_count(function))
+  incoming.reserve(input_count(@given))
   for (position, phi) in @phis.take() {
     @code[Int(position)] = :phi(Inputs { ..phi, first: u32(incoming.size) })
-    for input in function.inputs(phi) {
+    for input in @given.inputs(phi) {
       incoming.push(Incoming { ..input, value: @position(input.value) })
     }
   }
 
-  var rewritten = function.with_code(take @code, incoming, take @origins)
-  rewritten.name_new_values(@added)
-  rewritten
+  @given.with_code(take @code, incoming, (take @numberer).finish())
 }

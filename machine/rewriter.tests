@@ -3,7 +3,7 @@ import ./parser { parse }
 
 // Has the function return a new copy of its result, which takes its origin from that.
 fn with_a_move(function: Function) -> Function {
-  var out = Rewriter.new(function.code, 1)
+  var out = Rewriter.new(function, 1)
   for at, instruction in function.code {
     if instruction is :ret(a) {
       out.replace(Value(at), :ret(out.add(a, :move(out.position(a)))))
@@ -12,7 +12,7 @@ fn with_a_move(function: Function) -> Function {
     }
   }
 
-  out.finish(function)
+  out.finish()
 }
 
 test "a new value's name is one that the text didn't use, however often one is added" {

@@ -1,6 +1,7 @@
 // A function in static single assignment (SSA) form, as one flat list of instructions.
 
 import ./names { Names }
+import ./numbering { Numbering }
 import ./operations { Field, Operator }
 import ./printer
 import ./word { Width }
@@ -75,12 +76,7 @@ pub type Function {
   incoming: List<Incoming>,
   block_origins: List<Block> = [],  // It's empty until the function has been pruned.
   internal names: Frozen<Names>,
-
-  // A value's number gives it its name. It's the position that the value was first given, or
-  // `given_size` or more for one that a pass has added.
-  numbers: List<Value> = [],  // It's empty until the function has been optimized.
-  given_size: Size,
-  added_origins: List<Value> = [],  // For each number from `given_size` on.
+  internal numbering: Numbering,
 }
 
 internal fn assemble(
@@ -89,34 +85,18 @@ internal fn assemble(
   block_count: Size,
   parameters: Size,
 ) -> Function {
-  given_size = code.size
-  Function { code, block_count, parameters, incoming, given_size, names: Frozen.of(Names {}) }
+  numbering = Numbering.new(code.size)
+  Function { code, block_count, parameters, incoming, numbering, names: Frozen.of(Names {}) }
 }
 
-// A new version of this function, with the same parameters, blocks and names. `origins` has
-// positions in this one.
+// A new version of this function, with the same parameters, blocks and names.
 internal fn Function.with_code(
   self,
   take code: List<Instruction>,
   take incoming: List<Incoming>,
-  take origins: List<Value>,
+  take numbering: Numbering,
 ) -> Function {
-  var numbers = origins
-  if not @numbers.is_empty() {
-    for edit number in numbers { number = @numbers[Int(number)] }
-  }
-
-  Function {
-    code,
-    block_count: @block_count,
-    parameters: @parameters,
-    incoming,
-    numbers,
-    given_size: @given_size,
-    added_origins: copy @added_origins,
-    block_origins: @block_origins,
-    names: @names,
-  }
+  Function { ..self, code, incoming, numbering }
 }
 
 // A new version of this function, whose values have the same positions. Its blocks are the `kept`
@@ -128,37 +108,8 @@ internal fn Function.with_blocks(
   kept: [Block],
 ) -> Function {
   block_origins = kept.map(block => @block_origin(block))
-  Function {
-    code,
-    block_count: kept.size,
-    parameters: @parameters,
-    incoming,
-    numbers: copy @numbers,
-    given_size: @given_size,
-    added_origins: copy @added_origins,
-    block_origins,
-    names: @names,
-  }
+  Function { ..self, code, incoming, block_count: kept.size, block_origins }
 }
-
-// Gives each of these values a name of its own, after `with_code` has given it another's origin.
-internal fn Function.name_new_values(edit self, values: [Value]) {
-  if values.is_empty() { return }
-  taken = @names.values.numbers_after('v', @next_number())
-  var passed = 0
-  for value in values {
-    origin = @origin(value)
-    while passed < taken.size and taken[passed] == @next_number() {
-      @added_origins.push(origin)
-      passed += 1
-    }
-
-    @numbers[Int(value)] = Value(@next_number())
-    @added_origins.push(origin)
-  }
-}
-
-fn Function.next_number(self) -> Size { @given_size + @added_origins.size }
 
 // Lets a pass rewrite the code in place, and then give it to `with_code`.
 internal fn Function.take_code(edit self) -> List<Instruction> { @code.take() }
@@ -192,14 +143,13 @@ pub inline fn Function.each_operand<E>(self, instruction: Instruction, visit: fn
 pub fn Function.origin(self, value: Value) -> Value {
   require Int(value) < @code.size
 
-  number = @number(value)
-  if number < @given_size { Value(number) } else { @added_origins[number - @given_size] }
+  @numbering.origin(value)
 }
 
 internal fn Function.number(self, value: Value) -> u32 {
   require Int(value) < @code.size
 
-  u32(if @numbers.is_empty() { value } else { @numbers[Int(value)] })
+  @numbering.number(value)
 }
 
 // The block that this one came from, in the function as it was first built or parsed.

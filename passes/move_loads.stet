@@ -215,7 +215,7 @@ simd fn carry_out(function: Function, moves: [Move], fields: [NewField]) -> Func
   }
 
   changes.sort_by_int(((at, _, _)) => Int(at))
-  var out = Rewriter.new(function.code, changes.size), next = 0
+  var out = Rewriter.new(function, changes.size), next = 0
   for (at, turn, role) in changes {
     for kept in next..Int(at) { out.keep(Value(kept)) }
     move = moves[turn]
@@ -230,7 +230,7 @@ simd fn carry_out(function: Function, moves: [Move], fields: [NewField]) -> Func
   }
 
   for kept in next..function.code.size { out.keep(Value(kept)) }
-  out.finish(function)
+  out.finish()
 }
 
 fn Move.rewrite_sum(self, edit out: Rewriter) {
