@@ -1,10 +1,11 @@
-// Carries out a plan for each instruction of a function, in place. It leaves out the moves, and
-// puts each constant just before its first use, so one that nothing uses is deleted.
+// Carries out a plan for each instruction of a function, in place. It leaves out the moves, and the
+// constants that nothing uses.
 
 import masks
 
 import ./operations { Field, Operator }
-import ./ssa { Function, Incoming, Inputs, Instruction, Value, input_count }
+import ./placement { Placement }
+import ./ssa { Function, Instruction, Value }
 import ./word { Width }
 
 pub type Fate =
@@ -29,7 +30,7 @@ pub data Plan {
 pub type Compacted {
   pub function: Function,
   pub uses: Uses,
-  positions: List<Value>,
+  placement: Placement,
   words: List<u64>,
 }
 
@@ -44,7 +45,7 @@ pub fn Compacted.needed(self) -> List<u64> {
   var needed = List.filled(@function.code.size, u64(0))
 
   // As with the origins, a move's source has the last word.
-  for at, position in reverse @positions { needed[Int(position)] = @words[at] }
+  for at, position in reverse @placement.positions { needed[Int(position)] = @words[at] }
   needed
 }
 
@@ -85,11 +86,11 @@ pub inline fn compact(
   }
 
   size = code.size
-  var positions = List.filled(size, not_placed), phis = List<Value>(), first_move = size
-  var out = Output { code, positions, words: take plan.words }
+  var out = Output { code, placement: Placement.new(size), words: take plan.words }
+  var first_move = size
   (fates, widths) = (plan.fates[..size], plan.widths[..size])
   each_remaining(fates, at => match out.code[at] {
-    :move(a) => out.positions[at] = out.position(a)
+    :move(a) => out.placement.set(at, out.position(a))
     :binary(operator, _, a, b) => {
       simpler = planned_operator(operator, fates[at])
       placed = Instruction.binary(simpler, widths[at], out.position(a), out.second_position(b))
@@ -113,7 +114,7 @@ pub inline fn compact(
       note_use(out.position(address))
     }
     :phi(phi) => {
-      phis.push(Value(at))
+      out.placement.defer_inputs(Value(at))
       out.place(at, :phi(phi))
     }
     other => out.place(at, other.with_operands(operand => {
@@ -124,7 +125,7 @@ pub inline fn compact(
   })
 
   if first_move < size { out.remove_moves(first_move) }
-  finish(function, out, phis, note_use)
+  finish(function, out, note_use)
 }
 
 // Visits all but the constants, which are about half, and are hard to predict.
@@ -153,41 +154,30 @@ pub inline fn planned_extent(field: Field, fate: Fate, width: Width) -> u8 {
   if fate is :unsigned { field.length } else { u8(width.bits) }
 }
 
-// The entry's label is always first, so no operand has this position.
-const not_placed = Value(0)
-
 // The first `size` instructions are the new ones. They never catch up with the old ones that are
 // still to be read, since each came from a different one that has been.
-type Output {
-  code: List<Instruction>,
-  size: Size = 0,
-  positions: List<Value>,  // Where each of the old values went.
-  words: List<u64>,
-}
+type Output { code: List<Instruction>, size: Size = 0, placement: Placement, words: List<u64> }
 
 // A constant is placed when it's first asked for.
 inline fn Output.position(edit self, value: Value) -> Value {
-  at = Int(value)
-  if @positions[at] == not_placed { @place(at, :constant(@words[at])) }
-  @positions[at]
+  @placement.find(value) else @place(Int(value), :constant(@words[Int(value)]))
 }
 
 // The same without a branch, for an operand that's a new constant about half the time. If it
 // isn't, the instruction that uses it overwrites what this put there.
 inline fn Output.second_position(edit self, value: Value) -> Value {
-  at = Int(value)
-  is_new = u32(@positions[at] == not_placed)
-  position = Value(u32(@positions[at]) | (is_new * u32(@size)))
-  @code[@size] = :constant(@words[at])
-  @positions[at] = position
-  @size += is_new
+  (position, is_new) = @placement.find_or_set(value, Value(@size))
+  @code[@size] = :constant(@words[Int(value)])
+  @size += Int(is_new)
   position
 }
 
-inline fn Output.place(edit self, at: Int, instruction: Instruction) {
-  @positions[at] = Value(@size)
+inline fn Output.place(edit self, at: Int, instruction: Instruction) -> ignorable Value {
+  position = Value(@size)
+  @placement.set(at, position)
   @code[@size] = instruction
   @size += 1
+  position
 }
 
 inline fn Output.remove_moves(edit self, first: Size) {
@@ -203,33 +193,23 @@ inline fn Output.remove_moves(edit self, first: Size) {
   }
 
   @size = size
-  for edit position in @positions { position = places[Int(position)] }
+  @placement.follow(places)
 }
 
-fn finish(function: Function, take out: Output, phis: [Value], note_use: fn(Value)) -> Compacted {
-  // A phi's inputs may come after it, so they have to wait until everything has been placed.
-  var incoming = List<Incoming>()
-  incoming.reserve(input_count(function))
-  for value in phis {
-    at = Int(out.positions[Int(value)])
-    :phi(phi) = out.code[at] else panic("a phi was placed there")
-    out.code[at] = :phi(Inputs { first: u32(incoming.size), count: phi.count })
-    for input in function.inputs(phi) {
-      incoming.push(Incoming { ..input, value: out.position(input.value) })
-    }
-  }
-
+fn finish(function: Function, take out: Output, note_use: fn(Value)) -> Compacted {
+  var incoming = out.placement.relink_phis(function, edit out.code)
+  for edit input in incoming { input.value = out.position(input.value) }
   for input in incoming { note_use(input.value) }
   out.code.truncate(out.size)
   out.code.shrink_to_fit()
 
   // A move has the same position as its source, which comes earlier and so has the last word.
   var kept = List.filled(out.size, u32(0))
-  for at, position in reverse out.positions { kept[Int(position)] = u32(at) }
+  for at, position in reverse out.placement.positions { kept[Int(position)] = u32(at) }
   Compacted {
     function: function.with_code(take out.code, incoming, function.numbering.keeping(kept)),
     uses: Uses {},
-    positions: take out.positions,
+    placement: take out.placement,
     words: take out.words,
   }
 }

@@ -1,40 +1,37 @@
-// Copies a function an instruction at a time, for a pass that may need more room than it had. Like
-// compact.stet, it puts each constant just before its first use, so one that nothing uses is
-// deleted.
+// Copies a function an instruction at a time, for a pass that may need more room than it had.
 
 import ./numbering { Numberer }
-import ./ssa { Function, Incoming, Inputs, Instruction, Value, input_count }
+import ./placement { Placement }
+import ./ssa { Function, Instruction, Value }
 
 // Each `at` is a position in the old code, and each operand that's given is one in the new.
 pub type Rewriter {
   given: read Function,
-  positions: List<Value>,  // Where each of the old values went.
+  placement: Placement,
   code: List<Instruction> = [],
   numberer: Numberer,
-  phis: List<(Value, Inputs)> = [],
 }
-
-// The entry's label is always first, so no operand has this position.
-const not_placed = Value(0)
 
 // `extra` is about how much the code will grow.
 pub fn Rewriter.new(given: Function, extra: Size) -> Rewriter {
   size = given.code.size
   numberer = Numberer.new(given.numbering, given.names.values, size + extra)
-  var rewriter = Rewriter { given, positions: List.filled(size, not_placed), numberer }
+  var rewriter = Rewriter { given, placement: Placement.new(size), numberer }
   rewriter.code.reserve(size + extra)
   rewriter
 }
 
 pub inline fn Rewriter.position(edit self, at: Value) -> Value {
-  if @positions[Int(at)] == not_placed { @replace(at, @given.code[Int(at)]) }
-  @positions[Int(at)]
+  @placement.find(at) else @replace(at, @given.code[Int(at)])
 }
 
 pub inline fn Rewriter.keep(edit self, at: Value) {
   match @given.code[Int(at)] {
     :constant(_) => {}
-    :phi(phi) => @phis.push((@replace(at, :phi(phi)), phi))
+    :phi(phi) => {
+      @placement.defer_inputs(at)
+      @replace(at, :phi(phi))
+    }
     other => @replace(at, other.with_operands(operand => @position(operand)))
   }
 }
@@ -49,7 +46,7 @@ pub inline fn Rewriter.replace(edit self, at: Value, instruction: Instruction) -
 
 // Gives an instruction's uses to another.
 pub inline fn Rewriter.redirect(edit self, at: Value, position: Value) {
-  @positions[Int(at)] = position
+  @placement.set(Int(at), position)
 }
 
 // Adds a value that has an instruction's origin, but a name of its own.
@@ -70,15 +67,7 @@ inline fn Rewriter.push(edit self, instruction: Instruction) -> Value {
 }
 
 pub fn Rewriter.finish(take self) -> Function {
-  // A phi's inputs may come after it, so they have to wait until everything has been placed.
-  var incoming = List<Incoming>()
-  incoming.reserve(input_count(@given))
-  for (position, phi) in @phis.take() {
-    @code[Int(position)] = :phi(Inputs { ..phi, first: u32(incoming.size) })
-    for input in @given.inputs(phi) {
-      incoming.push(Incoming { ..input, value: @position(input.value) })
-    }
-  }
-
+  var incoming = @placement.relink_phis(@given, edit @code)
+  for edit input in incoming { input.value = @position(input.value) }
   @given.with_code(take @code, incoming, (take @numberer).finish())
 }
