@@ -13,7 +13,7 @@ import ./machine/word
 import ./passes/backward { find_needed }
 import ./passes/forward { Findings, find_known }
 import ./passes/move_loads { move_loads }
-import ./passes/simplify { simplify, simplify_and_combine }
+import ./passes/simplify { simplify_and_combine, simplify_and_find_uses }
 import ./passes/views { History }
 import ./rules/known
 
@@ -118,8 +118,8 @@ pub fn optimize(function: Function) -> Function {
 
   // Masks are deleted before they can be merged into a field. The second round then deletes what
   // the fields replaced, and the masks that a narrowed instruction has made needless.
-  simplest = simplify(simplify_and_combine(function))
+  (simplest, uses) = simplify_and_find_uses(simplify_and_combine(function))
 
   // Only now is it plain which loads are only used for their fields.
-  move_loads(simplest, function)
+  move_loads(simplest, uses, function)
 }

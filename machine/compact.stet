@@ -6,6 +6,7 @@ import masks
 import ./operations { Field, Operator }
 import ./placement { Placement }
 import ./ssa { Function, Instruction, Value }
+import ./uses { Uses }
 import ./word { Width }
 
 pub type Fate =
@@ -27,60 +28,41 @@ pub data Plan {
   moves: List<Move>,    // One only counts if its instruction still has that fate.
 }
 
-pub type Compacted {
-  pub function: Function,
-  pub uses: Uses,
-  placement: Placement,
-  words: List<u64>,
-}
-
-// Gathering these as the code is placed is much quicker than going over it again.
-pub data Uses {
-  counts: List<u32> = [],      // Of each value's uses. The largest stands for any more too.
-  of_loads: List<Value> = [],  // The operators and extractions whose first operand is a load.
-}
+pub type Compacted { pub function: Function, placement: Placement, words: List<u64> }
 
 // The needed bits of each of the new values. It means nothing for a constant or a label.
 pub fn Compacted.needed(self) -> List<u64> {
   var needed = List.filled(@function.code.size, u64(0))
 
-  // As with the origins, a move's source has the last word.
+  // As with the numbers, a move's source has the last word.
   for at, position in reverse @placement.positions { needed[Int(position)] = @words[at] }
   needed
 }
 
-pub simd fn compacted(take function: Function, take plan: Plan) -> Compacted {
-  code = function.take_code()
-  var counts = List.filled(code.size, u32(0)), of_loads = List<Value>()
-  var result = compact(
+pub simd fn compact_and_find_uses(take function: Function, take plan: Plan) -> (Compacted, Uses) {
+  var uses = Uses.new(function.code.size)
+  compacted = compact(
     function,
-    code,
     plan,
-    (edit placed, instruction, _) => {
-      if instruction is :binary(_, _, a, _) | :extract(_, a) and placed[Int(a)] is :load(_, _) {
-        of_loads.push(Value(placed.size - 1))
-      }
-
-      false
-    },
-    operand => counts[Int(operand)] = counts[Int(operand)].saturating_add(1),
+    watch: (code, last) => uses.add_operands(code, last),
+    revise: (edit _, _, _) => false,
   )
 
-  result.uses = Uses { counts, of_loads }
-  result
+  uses.add_inputs(compacted.function)
+  (compacted, uses)
 }
 
-// `code` is the function's own, or a copy. `revise` is given the new code so far each time that
-// ends with a binary instruction or an extraction, with that and its needed bits. It may replace
-// it, and returns true if it has put a move there. `note_use` is given each operand that's placed,
-// before any such move is dropped.
+// Each hook is given the new code so far, and the instruction that it ends with.
+// - `watch` sees each instruction that has operands, apart from a phi.
+// - `revise` then sees each binary instruction and extraction, with its needed bits. It may replace
+//   it, and returns true if it has put a move there.
 pub inline fn compact(
-  function: Function,
-  take code: List<Instruction>,
+  take function: Function,
   take plan: Plan,
+  watch: fn([Instruction], Instruction),
   revise: fn(edit [Instruction], Instruction, u64) -> Bool,
-  note_use: fn(Value),
 ) -> Compacted {
+  var code = function.take_code()
   for move in plan.moves {
     if plan.fates[Int(move.at)] == move.fate { code[Int(move.at)] = :move(move.source) }
   }
@@ -94,8 +76,8 @@ pub inline fn compact(
     :binary(operator, _, a, b) => {
       simpler = planned_operator(operator, fates[at])
       placed = Instruction.binary(simpler, widths[at], out.position(a), out.second_position(b))
-      function.each_operand(placed, note_use)
       out.place(at, placed)
+      watch(out.code[..out.size], placed)
       if revise(edit out.code[..out.size], placed, out.words[at]) {
         first_move = min(first_move, out.size - 1)
       }
@@ -103,29 +85,30 @@ pub inline fn compact(
     :extract(field, a) => {
       extent = planned_extent(field, fates[at], widths[at])
       placed = Instruction.extract(Field { ..field, extent }, out.position(a))
-      function.each_operand(placed, note_use)
       out.place(at, placed)
+      watch(out.code[..out.size], placed)
       if revise(edit out.code[..out.size], placed, out.words[at]) {
         first_move = min(first_move, out.size - 1)
       }
     }
     :load(_, address) => {
-      out.place(at, :load(widths[at], out.position(address)))
-      note_use(out.position(address))
+      placed = Instruction.load(widths[at], out.position(address))
+      out.place(at, placed)
+      watch(out.code[..out.size], placed)
     }
     :phi(phi) => {
       out.placement.defer_inputs(Value(at))
       out.place(at, :phi(phi))
     }
-    other => out.place(at, other.with_operands(operand => {
-      position = out.position(operand)
-      note_use(position)
-      position
-    }))
+    other => {
+      placed = other.with_operands(operand => out.position(operand))
+      out.place(at, placed)
+      watch(out.code[..out.size], placed)
+    }
   })
 
   if first_move < size { out.remove_moves(first_move) }
-  finish(function, out, note_use)
+  finish(function, out)
 }
 
 // Visits all but the constants, which are about half, and are hard to predict.
@@ -196,10 +179,9 @@ inline fn Output.remove_moves(edit self, first: Size) {
   @placement.follow(places)
 }
 
-fn finish(function: Function, take out: Output, note_use: fn(Value)) -> Compacted {
+fn finish(function: Function, take out: Output) -> Compacted {
   var incoming = out.placement.relink_phis(function, edit out.code)
   for edit input in incoming { input.value = out.position(input.value) }
-  for input in incoming { note_use(input.value) }
   out.code.truncate(out.size)
   out.code.shrink_to_fit()
 
@@ -208,7 +190,6 @@ fn finish(function: Function, take out: Output, note_use: fn(Value)) -> Compacte
   for at, position in reverse out.placement.positions { kept[Int(position)] = u32(at) }
   Compacted {
     function: function.with_code(take out.code, incoming, function.numbering.keeping(kept)),
-    uses: Uses {},
     placement: take out.placement,
     words: take out.words,
   }

@@ -73,7 +73,7 @@ pub type Function {
   pub readonly code: List<Instruction>,
   pub readonly block_count: Size,
   parameters: Size,
-  incoming: List<Incoming>,
+  internal incoming: List<Incoming>,
   block_origins: List<Block> = [],  // It's empty until the function has been pruned.
   internal names: Frozen<Names>,
   internal numbering: Numbering,

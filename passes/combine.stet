@@ -33,16 +33,15 @@ pub spec fn are_equivalent(
   }
 }
 
-// Carries out a plan on a copy of the code, and combines the instructions as they're placed.
-pub simd fn combine(function: Function, take plan: Plan) -> Function {
+// Carries out a plan, and combines the instructions as they're placed.
+pub simd fn combine(take function: Function, take plan: Plan) -> Function {
   compacted = compact(
     function,
-    function.code,
     plan,
-    (edit code, instruction, needed) => {
+    watch: (_, _) => {},
+    revise: (edit code, instruction, needed) => {
       may_extend_a_chain(code, instruction) and combine_last(edit code, needed)
     },
-    _ => {},
   )
 
   take compacted.function

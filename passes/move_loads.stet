@@ -2,10 +2,11 @@
 
 import ./combine { Extraction, as_extraction }
 import ./forward { Findings, find_known }
-import ../machine/compact { Compacted, Uses }
+import ../machine/compact { Compacted }
 import ../machine/operations { Field }
 import ../machine/rewriter { Rewriter }
 import ../machine/ssa { Function, Instruction, Value }
+import ../machine/uses { Uses }
 import ../machine/word { Width, all_bits, low_bits }
 import ../rules/known { Known, unknown }
 import ../rules/loads {
@@ -36,13 +37,13 @@ type Address =
 type Sum { at: Value, base: Value, addend: Addend }
 
 // The result has no more instructions than `given`, which `simplest` was made from.
-pub fn move_loads(take simplest: Compacted, given: Function) -> Function {
-  if simplest.uses.of_loads.is_empty() { return take simplest.function }
+pub fn move_loads(take simplest: Compacted, uses: Uses, given: Function) -> Function {
+  if uses.of_loads.is_empty() { return take simplest.function }
 
   needed = simplest.needed()
   function = take simplest.function
   var fields = List<NewField>()
-  var moves = find_moves(function, simplest.uses, needed, edit fields)
+  var moves = find_moves(function, uses, needed, edit fields)
   keep_affordable(edit moves, fields, given.instruction_count() - function.instruction_count())
   if moves.is_empty() { function } else { carry_out(function, moves, fields) }
 }
@@ -61,10 +62,10 @@ simd fn find_moves(
   fields.reserve(candidates.size)
   for group in groups {
     load = group[0].load
-    if uses.counts[Int(load)] > group.size { continue }
+    if uses.count(load) > group.size { continue }
     :load(width, old_address) = code[Int(load)] else panic("only a load's users are listed")
     window = shared_window(width, group) else continue
-    is_shared = uses.counts[Int(old_address)] > 1
+    is_shared = uses.count(old_address) > 1
     address = raised(code, old_address, window.skipped, is_shared, edit bases)
     first = u32(fields.size)
     for use in group {

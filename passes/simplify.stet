@@ -12,11 +12,12 @@ import ./forward { Findings, find_known }
 import ./proofs/supplies { is_supplied, supplies_suffice }
 import ./runs { Run, Runs, computed, fits, has_needs, operands_fit, word_of }
 import ../machine/compact {
-  Compacted, Fate, Move, Plan, compacted, planned_extent, planned_operator,
+  Compacted, Fate, Move, Plan, compact_and_find_uses, planned_extent, planned_operator,
 }
 import ../machine/operations { Field, Operator }
 import ../machine/prune { needs_pruning, pruned }
 import ../machine/ssa { Function, Instruction, Value }
+import ../machine/uses { Uses }
 import ../machine/word { Width, all_bits, low_bits }
 import ../rules/known { Known }
 import ../rules/narrowing { narrowest_field, narrowest_width, width_holding, without_sign }
@@ -26,21 +27,28 @@ import ../rules/redundancy { keeps_left, keeps_operand, keeps_right, restores_so
 import ../rules/results { known_load }
 import ./readings { Readings }
 
-pub fn simplify(take function: Function) -> Compacted {
-  findings = find_known(function)
-  if needs_pruning(function, findings.flow) { function = pruned(function, findings.flow) }
-  plan = choose_all(function, findings)
-  compacted(function, plan)
+// The two rounds differ only in what else they do as they carry out the plan.
+pub fn simplify_and_combine(function: Function) -> Function {
+  (smaller, plan) = prune_and_plan(function)
+  combine(smaller else function, plan)
 }
 
-pub fn simplify_and_combine(function: Function) -> Function {
+pub fn simplify_and_find_uses(take function: Function) -> (Compacted, Uses) {
+  (smaller, plan) = prune_and_plan(function)
+  compact_and_find_uses(smaller else function, plan)
+}
+
+// If there's anything to prune, this returns the pruned function, and the plan is for that.
+fn prune_and_plan(function: Function) -> (Function?, Plan) {
   findings = find_known(function)
-  if not needs_pruning(function, findings.flow) {
-    return combine(function, choose_all(function, findings))
+  smaller = if needs_pruning(function, findings.flow) {
+    pruned(function, findings.flow)
+  } else {
+    none
   }
 
-  smaller = pruned(function, findings.flow)
-  combine(smaller, choose_all(smaller, findings))
+  plan = choose_all(smaller else function, findings)
+  (smaller, plan)
 }
 
 simd fn choose_all(function: Function, take findings: Findings) -> Plan {
