@@ -15,39 +15,59 @@ import ../rules/needs { field_needs, operand_needs }
 
 // Returns the needed bits of each instruction's result. It leaves the findings as they were.
 pub simd fn find_needed(function: Function, edit findings: Findings) -> List<u64> {
+  var pass = AsWritten { known: findings.known.take(), demand: Demand.new(function.code.size) }
+  sweep_backward(function, edit findings.readings, edit pass)
+  findings.known = take pass.known
+  take pass.demand.needed
+}
+
+// A pass keeps a fact about each value, and a Demand.
+pub trait BackwardPass {
+  // Adds to the demand what one instruction needs of its operands.
+  visit(edit self, function: Function, at: Size, turn: Turn)
+
+  swap_fact(edit self, value: Value, edit fact: Known)
+  pop_grown(edit self) -> Size?
+  spec demand_so_far(self) -> Demand
+}
+
+pub inline fn sweep_backward<Pass: BackwardPass>(
+  function: Function,
+  edit readings: Readings,
+  edit pass: Pass,
+) {
   size = function.code.size
-  edit known = findings.known[..size]
-  edit readings = findings.readings
-  var demand = Demand.new(size), next_reading = readings.last_before(size)
+  var next_reading = readings.last_before(size)
   for at in reverse 0..size {
     if at == next_reading {
-      visit_in_block(function, edit known, at, edit demand, :first, edit readings)
+      readings.visit_in_block(function, at, :first, edit pass)
       next_reading = readings.last_before(at)
     } else {
-      visit(function, known, at, edit demand, :first)
+      pass.visit(function, at, :first)
     }
   }
 
-  while demand.pop_grown() is some(at) {
-    decreases (unneeded_count(demand.needed), demand.waiting())
+  while pass.pop_grown() is some(at) {
+    decreases (unneeded_count(pass.demand_so_far().needed), pass.demand_so_far().waiting())
 
-    visit_in_block(function, edit known, at, edit demand, :again, edit readings)
+    readings.visit_in_block(function, at, :again, edit pass)
   }
-
-  take demand.needed
 }
 
-inline fn visit_in_block(
-  function: Function,
-  edit known: [Known],
-  at: Size,
-  edit demand: Demand,
-  turn: Turn,
-  edit readings: Readings,
-) {
-  entered = readings.enter(at, edit known)
-  visit(function, known, at, edit demand, turn)
-  readings.leave(entered, edit known)
+// The pass that takes each instruction as it's written. simplify.stet has the other.
+type AsWritten { known: List<Known>, demand: Demand }
+
+AsWritten is BackwardPass {
+  inline fn visit(edit self, function: Function, at: Size, turn: Turn) {
+    visit(function, @known, at, edit @demand, turn)
+  }
+
+  inline fn swap_fact(edit self, value: Value, edit fact: Known) {
+    swap(edit @known[Int(value)], edit fact)
+  }
+
+  inline fn pop_grown(edit self) -> Size? { @demand.pop_grown() }
+  spec fn demand_so_far(self) -> Demand { @demand }
 }
 
 inline fn visit(function: Function, known: [Known], at: Size, edit demand: Demand, turn: Turn) {

@@ -182,10 +182,8 @@ inline fn Bases.note(edit self, fields: [NewField]) {
 // What's known of a narrow sum's base, and stays true when loads are moved.
 fn Bases.known(edit self, sum: Sum) -> Known {
   if sum.addend.width is :w64 { return unknown }
-  var findings = @findings.take() else find_known(@function)
-  entered = findings.readings.enter(Int(sum.at), edit findings.known)
-  known = findings.known[Int(sum.base)]
-  findings.readings.leave(entered, edit findings.known)
+  findings = @findings.take() else find_known(@function)
+  known = findings.readings.find(Int(sum.at), sum.base) else findings.known[Int(sum.base)]
   @findings = findings
 
   loaded = @stand_ins.get(sum.base)?.mask else 0

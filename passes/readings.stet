@@ -1,7 +1,8 @@
 // Lets a backward pass look at one instruction with what's known of its operands in its block.
 
+import ./backward { BackwardPass, Turn }
 import ./views { Use }
-import ../machine/ssa { Value }
+import ../machine/ssa { Function, Value }
 import ../rules/known { Known }
 
 type Reading { at: u32, value: Value, known: Known }
@@ -23,29 +24,42 @@ pub fn Readings.of(uses: [Use], known: [Known]) -> Readings {
 
 // The last instruction before a position that has any readings, or else -1.
 pub fn Readings.last_before(self, end: Size) -> Int {
-  count = @list.partition_point(reading => reading.at < end)
+  count = @count_before(end)
   if count == 0 { -1 } else { @list[count - 1].at }
 }
 
-// Puts what's known at an instruction in place of its operands' own facts. Give the result to
-// `leave`, which puts those back.
-pub inline fn Readings.enter(edit self, at: Size, edit known: [Known]) -> (Int, Int) {
-  first = @list.partition_point(reading => reading.at < at)
+// What's known of an instruction's operand there, if that isn't just the operand's own fact.
+pub fn Readings.find(self, at: Size, operand: Value) -> Known? {
+  for reading in @list[@count_before(at)..] {
+    if reading.at != at { break }
+    if reading.value == operand { return reading.known }
+  }
+
+  none
+}
+
+// Has a pass visit an instruction, with what's known there in place of its operands' own facts, and
+// then puts those back.
+pub inline fn Readings.visit_in_block<Pass: BackwardPass>(
+  edit self,
+  function: Function,
+  at: Size,
+  turn: Turn,
+  edit pass: Pass,
+) {
+  first = @count_before(at)
   var end = first
   while end < @list.size and @list[end].at == at {
-    @exchange(end, edit known)
+    pass.swap_fact(@list[end].value, edit @list[end].known)
     end += 1
   }
 
-  (first, end)
+  pass.visit(function, at, turn)
+
+  // They go back in the opposite order, since a value may be two of the operands.
+  for i in reverse first..end { pass.swap_fact(@list[i].value, edit @list[i].known) }
 }
 
-pub inline fn Readings.leave(edit self, entered: (Int, Int), edit known: [Known]) {
-  // The order is the opposite of `enter`'s, since a value may be two of the operands.
-  for i in reverse entered.0..entered.1 { @exchange(i, edit known) }
-}
-
-inline fn Readings.exchange(edit self, i: Int, edit known: [Known]) {
-  edit reading = @list[i]
-  swap(edit reading.known, edit known[Int(reading.value)])
+inline fn Readings.count_before(self, at: Size) -> Size {
+  @list.partition_point(reading => reading.at < at)
 }

@@ -6,7 +6,7 @@
 
 part plan_terms, proofs/choices
 
-import ./backward { Demand, Turn, only_grew, unneeded_count }
+import ./backward { BackwardPass, Demand, Turn, only_grew, sweep_backward }
 import ./combine { Extraction, as_extraction, combine }
 import ./forward { Findings, find_known }
 import ./proofs/supplies { is_supplied, supplies_suffice }
@@ -25,7 +25,6 @@ import ../rules/needs { field_needs, operand_needs }
 import ../rules/proved as laws { Operands }
 import ../rules/redundancy { keeps_left, keeps_operand, keeps_right, restores_source }
 import ../rules/results { known_load }
-import ./readings { Readings }
 
 // The two rounds differ only in what else they do as they carry out the plan.
 pub fn simplify_and_combine(function: Function) -> Function {
@@ -55,7 +54,6 @@ simd fn choose_all(function: Function, take findings: Findings) -> Plan {
   require findings.known.size >= function.code.size
 
   code = function.code[..]
-  var readings = take findings.readings
   findings.known.truncate(code.size)
   var chooser = Chooser {
     code,
@@ -65,21 +63,7 @@ simd fn choose_all(function: Function, take findings: Findings) -> Plan {
     demand: Demand.new(code.size),
   }
 
-  var next_reading = readings.last_before(code.size)
-  for at in reverse 0..code.size {
-    if at == next_reading {
-      chooser.choose_in_block(function, at, :first, edit readings)
-      next_reading = readings.last_before(at)
-    } else {
-      chooser.choose(function, at, :first)
-    }
-  }
-
-  while chooser.demand.pop_grown() is some(at) {
-    decreases (unneeded_count(chooser.demand.needed), chooser.demand.waiting())
-
-    chooser.choose_in_block(function, at, :again, edit readings)
-  }
+  sweep_backward(function, edit findings.readings, edit chooser)
 
   // A constant's needed bits are finished with, so its number takes their place.
   Chooser { known, fates, widths, moves, demand, .. } = take chooser
@@ -101,16 +85,17 @@ type Chooser {
   demand: Demand,
 }
 
-inline fn Chooser.choose_in_block(
-  edit self,
-  function: Function,
-  at: Size,
-  turn: Turn,
-  edit readings: Readings,
-) {
-  entered = readings.enter(at, edit @known)
-  @choose(function, at, turn)
-  readings.leave(entered, edit @known)
+Chooser is BackwardPass {
+  inline fn visit(edit self, function: Function, at: Size, turn: Turn) {
+    @choose(function, at, turn)
+  }
+
+  inline fn swap_fact(edit self, value: Value, edit fact: Known) {
+    swap(edit @known[Int(value)], edit fact)
+  }
+
+  inline fn pop_grown(edit self) -> Size? { @demand.pop_grown() }
+  spec fn demand_so_far(self) -> Demand { @demand }
 }
 
 inline fn Chooser.choose(edit self, function: Function, at: Size, turn: Turn) {
