@@ -25,7 +25,7 @@ fn FieldUse.loaded_bits(self) -> u64 { field_needs(@field, @needed) }
 type NewField { user: Value, moved: MovedField }
 
 // Its fields are `first..end` of a list that all the moves share, which saves allocating for each.
-type Move { load: Value, window: Window, address: Address, first: u32, end: u32 }
+type MovedLoad { load: Value, window: Window, address: Address, first: u32, end: u32 }
 
 type Address =
   | constant(u64)
@@ -53,9 +53,9 @@ simd fn find_moves(
   uses: Uses,
   needed: [u64],
   edit fields: List<NewField>,
-) -> List<Move> {
+) -> List<MovedLoad> {
   code = function.code[..]
-  var moves = List<Move>(), bases = Bases { function, needed }
+  var moves = List<MovedLoad>(), bases = Bases { function, needed }
   candidates = field_uses(code, uses, needed)
   groups = candidates.chunks_by(use => use.load)
   moves.reserve(groups.size)
@@ -75,8 +75,8 @@ simd fn find_moves(
       })
     }
 
-    bases.note(fields[first..])
-    moves.push(Move { load, window, address, first, end: u32(fields.size) })
+    bases.note(window, fields[first..])
+    moves.push(MovedLoad { load, window, address, first, end: u32(fields.size) })
   }
 
   moves
@@ -120,7 +120,7 @@ inline fn shared_window(width: Width, group: [FieldUse]) -> Window? {
 }
 
 // How many more instructions there are after the move.
-fn Move.cost(self, fields: [NewField]) -> Int {
+fn MovedLoad.cost(self, fields: [NewField]) -> Int {
   Int(@address is :added)
     - Int(@address is :canceled(_))
     + fields[@first..@end].sum(
@@ -129,7 +129,7 @@ fn Move.cost(self, fields: [NewField]) -> Int {
 }
 
 // The moves that save instructions help to pay for the others, and the earliest go first.
-fn keep_affordable(edit moves: List<Move>, fields: [NewField], saved: Size) {
+fn keep_affordable(edit moves: List<MovedLoad>, fields: [NewField], saved: Size) {
   var spare = saved + moves.sum(move => max(-move.cost(fields), 0))
   moves.retain(move => {
     price = max(move.cost(fields), 0)
@@ -172,10 +172,10 @@ type Bases {
 
 // A load that serves several fields may be wider than one that gives way to it. Loads are taken in
 // order, so this is known before any sum of that field is met.
-inline fn Bases.note(edit self, fields: [NewField]) {
+inline fn Bases.note(edit self, window: Window, fields: [NewField]) {
   if fields.size == 1 { return }
   for NewField { user, moved } in fields {
-    if moved.goes() { @stand_ins[user] = moved.window.width }
+    if moved.goes() { @stand_ins[user] = window.width }
   }
 }
 
@@ -204,7 +204,7 @@ fn fixed_bits(instruction: Instruction) -> u64 {
 
 type Role = sum | load | field(u32)
 
-simd fn carry_out(function: Function, moves: [Move], fields: [NewField]) -> Function {
+simd fn carry_out(function: Function, moves: [MovedLoad], fields: [NewField]) -> Function {
   // Each instruction that changes, with its move and its role in that.
   var changes = List<(Value, u32, Role)>()
   for turn, move in moves {
@@ -222,7 +222,7 @@ simd fn carry_out(function: Function, moves: [Move], fields: [NewField]) -> Func
     match role {
       :sum => move.rewrite_sum(edit out)
       :load => move.rewrite_load(instruction, edit out)
-      :field(i) => rewrite_field(at, instruction, move.load, fields[i].moved, edit out)
+      :field(i) => move.rewrite_field(fields[i], instruction, edit out)
     }
 
     next = Int(at) + 1
@@ -232,7 +232,7 @@ simd fn carry_out(function: Function, moves: [Move], fields: [NewField]) -> Func
   out.finish()
 }
 
-fn Move.rewrite_sum(self, edit out: Rewriter) {
+fn MovedLoad.rewrite_sum(self, edit out: Rewriter) {
   if @address is :canceled(sum) { return out.redirect(sum.at, out.position(sum.base)) }
   :changed(Sum { at, base, addend }) = @address else panic("no other address is changed")
   out.replace(
@@ -241,7 +241,7 @@ fn Move.rewrite_sum(self, edit out: Rewriter) {
   )
 }
 
-fn Move.rewrite_load(self, instruction: Instruction, edit out: Rewriter) {
+fn MovedLoad.rewrite_load(self, instruction: Instruction, edit out: Rewriter) {
   :load(_, old_address) = instruction else panic("only a load is moved")
   address = match @address {
     :constant(word) => out.constant(@load, word)
@@ -255,14 +255,9 @@ fn Move.rewrite_load(self, instruction: Instruction, edit out: Rewriter) {
   out.replace(@load, :load(@window.width, address))
 }
 
-fn rewrite_field(
-  user: Value,
-  instruction: Instruction,
-  load: Value,
-  moved: MovedField,
-  edit out: Rewriter,
-) {
-  (loaded, width) = (out.position(load), moved.window.width)
+fn MovedLoad.rewrite_field(self, new: NewField, instruction: Instruction, edit out: Rewriter) {
+  NewField { user, moved } = new
+  (loaded, width) = (out.position(@load), @window.width)
   if moved.lift is some(lift) {
     low = if moved.field is some(rest) { out.add(user, :extract(rest, loaded)) } else { loaded }
     out.replace(user, :binary(:shift_left, lift.width, low, out.constant(user, u64(lift.by))))

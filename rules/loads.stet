@@ -74,13 +74,13 @@ pub data Lift { width: Width, by: Position }
 spec fn Lift.apply(self, word: u64) -> u64 { Operator.shift_left.apply(@width, word, u64(@by)) }
 
 // `field` is taken from the window, unless it would do nothing, and is then lifted.
-pub data MovedField { window: Window, field: Field?, lift: Lift? = none }
+pub data MovedField { field: Field?, lift: Lift? = none }
 
 // Whether the new load can take the field's place.
 pub fn MovedField.goes(self) -> Bool { @field is none and @lift is none }
 
-spec fn MovedField.result(self, memory: Memory, old_address: u64) -> u64 {
-  word = taken(@field, @window.load(memory, old_address))
+spec fn MovedField.result(self, window: Window, memory: Memory, old_address: u64) -> u64 {
+  word = taken(@field, window.load(memory, old_address))
   if @lift is some(lift) { lift.apply(word) } else { word }
 }
 
@@ -95,18 +95,18 @@ pub fn moved_field(width: Width, window: Window, field: Field, needed: u64) -> M
   // It gets the field's needed bits right, whatever else the window has.
   claim every memory: Memory {
     every address: u64 {
-      (result.result(memory, address) ^ field.extract(memory.load(width, address))) & needed == 0
+      (result.result(window, memory, address) ^ field.extract(memory.load(width, address))) & needed
+        == 0
     }
   }
 
-  claim result.window == window
   claim never panics
 
   offset = field.offset - 8 * window.skipped
   if offset >= 0 {
     lowered = Field { ..field, offset: u8(offset) }
-    moved = MovedField { window, field: remaining_field(lowered, window.width, needed) }
-    prove every x: u64 { agrees(moved, field, x & width.mask, needed) } by {
+    moved = MovedField { field: remaining_field(lowered, window.width, needed) }
+    prove every x: u64 { agrees(moved, window, field, x & width.mask, needed) } by {
       spec (word, loaded) = (x & width.mask, window.of(x & width.mask))
       needed_bits_are_in_the_window(x, field_needs(field, needed), width, window)
       a_lowered_field_agrees(field, lowered, window, word, needed)
@@ -118,7 +118,7 @@ pub fn moved_field(width: Width, window: Window, field: Field, needed: u64) -> M
       )
     }
 
-    proof agreeing_on_words_is_enough(moved, width, field, needed)
+    proof agreeing_on_words_is_enough(moved, window, width, field, needed)
     return moved
   }
 
@@ -127,8 +127,8 @@ pub fn moved_field(width: Width, window: Window, field: Field, needed: u64) -> M
   length = u8(field.length - lift.by)
   rest = Field { offset: 0, length, extent: if field.is_signed() { field.extent } else { length } }
   lifted = (needed & lift.width.mask) >> lift.by
-  moved = MovedField { window, field: remaining_field(rest, window.width, lifted), lift }
-  prove every x: u64 { agrees(moved, field, x & width.mask, needed) } by {
+  moved = MovedField { field: remaining_field(rest, window.width, lifted), lift }
+  prove every x: u64 { agrees(moved, window, field, x & width.mask, needed) } by {
     spec loaded = window.of(x & width.mask)
     needed_bits_are_in_the_window(x, field_needs(field, needed), width, window)
     a_lifted_field_agrees(field, rest, lift, window, x & width.mask, needed)
@@ -141,7 +141,7 @@ pub fn moved_field(width: Width, window: Window, field: Field, needed: u64) -> M
     )
   }
 
-  proof agreeing_on_words_is_enough(moved, width, field, needed)
+  proof agreeing_on_words_is_enough(moved, window, width, field, needed)
   moved
 }
 

@@ -32,7 +32,7 @@ test "a moved load gets its field's needed bits right" (seed: u32, width: Width,
     others = if turn < 100 { 0 } else { u64(1) << rng.below(64) }
     window = smaller_window(width, own | others) else continue
     moved = moved_field(width, window, field, needed)
-    var word = memory.load(moved.window.width, address +% u64(moved.window.skipped))
+    var word = memory.load(window.width, address +% u64(window.skipped))
     if moved.field is some(rest) { word = rest.extract(word) }
     if moved.lift is some(lift) { word = (word <<% lift.by) & lift.width.mask }
     expect word & needed == field.extract(memory.load(width, address)) & needed

@@ -149,21 +149,28 @@ proof fn needed_bits_are_in_the_window(x: u64, bits: u64, width: Width, window: 
   claim window.of(x & width.mask) & ~window.width.mask == 0
 }
 
-spec fn agrees(moved: MovedField, field: Field, x: u64, needed: u64) -> Bool {
-  word = taken(moved.field, moved.window.of(x))
+spec fn agrees(moved: MovedField, window: Window, field: Field, x: u64, needed: u64) -> Bool {
+  word = taken(moved.field, window.of(x))
   ((if moved.lift is some(lift) { lift.apply(word) } else { word }) ^ field.extract(x)) & needed
     == 0
 }
 
-proof fn agreeing_on_words_is_enough(moved: MovedField, width: Width, field: Field, needed: u64) {
-  require moved.window.end() <= width.bits
-  require every x: u64 { agrees(moved, field, x & width.mask, needed) }
+proof fn agreeing_on_words_is_enough(
+  moved: MovedField,
+  window: Window,
+  width: Width,
+  field: Field,
+  needed: u64,
+) {
+  require window.end() <= width.bits
+  require every x: u64 { agrees(moved, window, field, x & width.mask, needed) }
   claim every memory: Memory {
     every address: u64 {
-      (moved.result(memory, address) ^ field.extract(memory.load(width, address))) & needed == 0
+      (moved.result(window, memory, address) ^ field.extract(memory.load(width, address))) & needed
+        == 0
     }
   } by {
-    a_window_is_part_of_the_load(memory, width, address, moved.window)
+    a_window_is_part_of_the_load(memory, width, address, window)
     a_load_reads_low_bytes(memory, width, address)
   }
 }
