@@ -3,7 +3,7 @@
 import ./loads/addresses { raised }
 import ./loads/bases { Bases }
 import ./loads/fields { field_uses, shared_window }
-import ./loads/moves { MovedLoad, Moves, NewField }
+import ./loads/moves { Moves }
 import ./loads/rewrite { carry_out }
 import ../machine/compact { Compacted }
 import ../machine/ssa { Function }
@@ -23,26 +23,21 @@ pub fn move_loads(take simplest: Compacted, uses: Uses, given: Function) -> Func
 
 simd fn find_moves(function: Function, uses: Uses, needed: [u64]) -> Moves {
   code = function.code[..]
-  var moves = Moves {}, bases = Bases.new(function, needed)
   candidates = field_uses(code, uses, needed)
   groups = candidates.chunks_by(use => use.load)
-  moves.loads.reserve(groups.size)
-  moves.fields.reserve(candidates.size)
+  var moves = Moves.new(code.size, groups.size, candidates.size)
+  var bases = Bases.new(function, needed)
   for group in groups {
     load = group[0].load
     if uses.count(load) > group.size { continue }  // Some use isn't a field.
     :load(width, old_address) = code[Int(load)] else panic("only a load's users are listed")
     window = shared_window(width, group) else continue
     is_shared = uses.count(old_address) > 1
-    address = raised(code, old_address, window.skipped, is_shared, sum => bases.known(sum))
-    first = u32(moves.fields.size)
+    address = raised(code, old_address, window.skipped, is_shared, sum => bases.known(sum, moves))
+    moves.add_load(load, window, address)
     for use in group {
-      moved = moved_field(width, window, use.field, use.needed)
-      moves.fields.push(NewField { user: use.user, moved })
+      moves.add_field(use.user, moved_field(width, window, use.field, use.needed))
     }
-
-    bases.note(window, moves.fields[first..])
-    moves.loads.push(MovedLoad { load, window, address, first, end: u32(moves.fields.size) })
   }
 
   moves
