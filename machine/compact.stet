@@ -69,15 +69,14 @@ pub inline fn compact(
 
   size = code.size
   var out = Output { code, placement: Placement.new(size), words: take plan.words }
-  var first_move = size
+  var phis = List<Value>(), first_move = size
   (fates, widths) = (plan.fates[..size], plan.widths[..size])
   each_remaining(fates, at => match out.code[at] {
     :move(a) => out.placement.set(at, out.position(a))
     :binary(operator, _, a, b) => {
       simpler = planned_operator(operator, fates[at])
       placed = Instruction.binary(simpler, widths[at], out.position(a), out.second_position(b))
-      out.place(at, placed)
-      watch(out.code[..out.size], placed)
+      out.place_watched(at, placed, watch)
       if revise(edit out.code[..out.size], placed, out.words[at]) {
         first_move = min(first_move, out.size - 1)
       }
@@ -85,30 +84,24 @@ pub inline fn compact(
     :extract(field, a) => {
       extent = planned_extent(field, fates[at], widths[at])
       placed = Instruction.extract(Field { ..field, extent }, out.position(a))
-      out.place(at, placed)
-      watch(out.code[..out.size], placed)
+      out.place_watched(at, placed, watch)
       if revise(edit out.code[..out.size], placed, out.words[at]) {
         first_move = min(first_move, out.size - 1)
       }
     }
-    :load(_, address) => {
-      placed = Instruction.load(widths[at], out.position(address))
-      out.place(at, placed)
-      watch(out.code[..out.size], placed)
-    }
+    :load(_, address) => out.place_watched(at, :load(widths[at], out.position(address)), watch)
+    :store(width, address, a) =>
+      out.place_watched(at, :store(width, out.position(address), out.position(a)), watch)
+    :parameter | :label(_) | :jump(_) => out.place(at, out.code[at])
     :phi(phi) => {
-      out.placement.defer_inputs(Value(at))
+      phis.push(Value(at))
       out.place(at, :phi(phi))
     }
-    other => {
-      placed = other.with_operands(operand => out.position(operand))
-      out.place(at, placed)
-      watch(out.code[..out.size], placed)
-    }
+    other => out.place_watched(at, other.with_operands(operand => out.position(operand)), watch)
   })
 
   if first_move < size { out.remove_moves(first_move) }
-  finish(function, out)
+  finish(function, out, phis)
 }
 
 // Visits all but the constants, which are about half, and are hard to predict.
@@ -163,6 +156,16 @@ inline fn Output.place(edit self, at: Int, instruction: Instruction) -> ignorabl
   position
 }
 
+inline fn Output.place_watched(
+  edit self,
+  at: Int,
+  instruction: Instruction,
+  watch: fn([Instruction], Instruction),
+) {
+  @place(at, instruction)
+  watch(@code[..@size], instruction)
+}
+
 inline fn Output.remove_moves(edit self, first: Size) {
   var places = List.filled_by(@size, at => Value(at)), size = first
   for at in first..@size {
@@ -179,8 +182,8 @@ inline fn Output.remove_moves(edit self, first: Size) {
   @placement.follow(places)
 }
 
-fn finish(function: Function, take out: Output) -> Compacted {
-  var incoming = out.placement.relink_phis(function, edit out.code)
+fn finish(function: Function, take out: Output, phis: [Value]) -> Compacted {
+  var incoming = out.placement.relink_phis(function, phis, edit out.code)
   for edit input in incoming { input.value = out.position(input.value) }
   out.code.truncate(out.size)
   out.code.shrink_to_fit()

@@ -4,10 +4,8 @@
 
 import ./ssa { Function, Incoming, Inputs, Instruction, Value, input_count }
 
-pub type Placement {
-  pub readonly positions: List<Value>,  // The new position of each old value.
-  phis: List<Value> = [],               // The old phis that have been placed.
-}
+// It has the new position of each old value.
+pub type Placement { pub readonly positions: List<Value> }
 
 // The entry's label is always first, so no operand has this position.
 const not_placed = Value(0)
@@ -38,15 +36,18 @@ pub inline fn Placement.follow(edit self, places: [Value]) {
   for edit position in @positions { position = places[Int(position)] }
 }
 
-// A phi's inputs may come after it, so they have to wait until everything has been placed.
-pub inline fn Placement.defer_inputs(edit self, phi: Value) { @phis.push(phi) }
-
-// Links the phis in the new code to a list of just their inputs, and returns it. Its values are
-// still the old ones, since the caller may have constants to place for them.
-pub fn Placement.relink_phis(self, function: Function, edit code: [Instruction]) -> List<Incoming> {
+// A phi's inputs may come after it, so they have to wait until everything has been placed. This
+// then links each of the old `phis` in the new code to a list of just their inputs, and returns it.
+// Its values are still the old ones, since the caller may have constants to place for them.
+pub inline fn Placement.relink_phis(
+  self,
+  function: Function,
+  phis: [Value],
+  edit code: [Instruction],
+) -> List<Incoming> {
   var incoming = List<Incoming>()
   incoming.reserve(input_count(function))
-  for value in @phis {
+  for value in phis {
     at = Int(@positions[Int(value)])
     :phi(phi) = code[at] else panic("a phi was placed there")
     code[at] = :phi(Inputs { ..phi, first: u32(incoming.size) })

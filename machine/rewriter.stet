@@ -10,6 +10,7 @@ pub type Rewriter {
   placement: Placement,
   code: List<Instruction> = [],
   numberer: Numberer,
+  phis: List<Value> = [],
 }
 
 // `extra` is about how much the code will grow.
@@ -29,7 +30,7 @@ pub inline fn Rewriter.keep(edit self, at: Value) {
   match @given.code[Int(at)] {
     :constant(_) => {}
     :phi(phi) => {
-      @placement.defer_inputs(at)
+      @phis.push(at)
       @replace(at, :phi(phi))
     }
     other => @replace(at, other.with_operands(operand => @position(operand)))
@@ -67,7 +68,7 @@ inline fn Rewriter.push(edit self, instruction: Instruction) -> Value {
 }
 
 pub fn Rewriter.finish(take self) -> Function {
-  var incoming = @placement.relink_phis(@given, edit @code)
+  var incoming = @placement.relink_phis(@given, @phis, edit @code)
   for edit input in incoming { input.value = @position(input.value) }
   @given.with_code(take @code, incoming, (take @numberer).finish())
 }
