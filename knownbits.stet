@@ -91,8 +91,9 @@ pub fn Analysis.known(self, value: Value) -> Known {
   @fact(value)
 }
 
-// What holds of a value's bits whenever a block runs. That's nothing if the block is never reached,
-// and otherwise just `known(value)` if the block can't use the value.
+// What holds of a value's bits whenever a block runs. That's nothing if the block is never reached.
+// If the block can't use the value, it's what held whenever that was last computed, which may be a
+// little more than `known(value)`.
 pub fn Analysis.known_in(self, value: Value, block: Block) -> Known {
   require Int(value) < @needs.size
   claim result.zeros & result.ones == 0

@@ -1,6 +1,9 @@
-// A sum that feeds itself loses one known bit on each trip around its loop, so it would take 64
-// trips to settle, and so would a value that's shifted on each trip. This finds the bits that
-// they're sure to lose, and drops them at once.
+// Two shortcuts for loops. A sum that feeds itself loses one known bit on each trip around its
+// loop, so it would take 64 trips to settle, and so would a value that's shifted on each trip.
+//
+// `settle_counter` is tried first. It gives its final facts to a counter that adds a constant, and
+// loops while it's below a limit. For any other phi, `skip_ahead` finds the bits that it's sure to
+// lose, and drops them at once.
 //
 // Say that the carry into a bit of the sum is unknown. Then so is that bit, and once it has come
 // around the loop, so is the carry out of it. That goes on for as long as the loop brings the bits

@@ -64,7 +64,7 @@ simd fn find_along(function: Function, flow: Flow) -> Findings {
 
     sweep(function.code, place, edit circuit, edit loops, edit views)
     if not circuit.fact(guard).is_unreached() {
-      loops.count(function.code, flow, place, edit circuit)
+      loops.settle_tested_counter(function.code, flow, place, edit circuit)
     }
 
     branches.leave(block, guard, edit circuit, edit views)
@@ -198,7 +198,7 @@ spec fn takes_in(known: Known, tag: Tag, circuit: Circuit, input: Input) -> Bool
 }
 
 // Most loops end by testing a counter. Settling it there opens the way out for the first sweep.
-inline fn Loops.count(
+inline fn Loops.settle_tested_counter(
   edit self,
   code: [Instruction],
   flow: Flow,

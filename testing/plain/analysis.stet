@@ -1,5 +1,5 @@
-// The facts of single instructions, and the backward analysis, as they were before they were tuned,
-// for the tests to compare with.
+// Plain versions of a function, of one instruction's fact and of the backward analysis, for the
+// tests to compare with.
 
 import ./rules { plain_extract, plain_result }
 import ../../machine/ssa { Block, Function, Incoming, Inputs, Instruction, Value }

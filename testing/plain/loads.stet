@@ -1,4 +1,4 @@
-// Moves loads as the README describes it, by trying each width and start, for the tests to compare
+// Moves loads as NOTES.md describes it, by trying each width and start, for the tests to compare
 // with.
 
 import ./analysis { Listing }

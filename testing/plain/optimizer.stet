@@ -1,4 +1,5 @@
-// The optimizer as it was before it was tuned, for the tests to compare with.
+// The whole optimizer with no shortcuts, for the tests to compare with. It prunes, simplifies,
+// combines and moves loads, and each of those steps makes a new listing.
 
 import ./analysis { Listing, plain_needed }
 import ./knowledge { Knowledge, plain_known }

@@ -1,4 +1,4 @@
-// The parser as it was before it was tuned, for the tests to compare with.
+// A parser with no shortcuts, for the tests to compare with.
 
 import ../../machine/builder { Builder }
 import ../../machine/operations { Field, Operator }

@@ -1,4 +1,4 @@
-// The printer as it was before it was tuned, for the tests to compare with.
+// A printer that joins ordinary strings, for the tests to compare with.
 
 import ../../machine/ssa { Function, Value }
 

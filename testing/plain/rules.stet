@@ -1,4 +1,4 @@
-// The forward rules as they were before they were tuned, for the tests to compare with.
+// The forward rules with no shortcuts, for the tests to compare with.
 
 import ../../rules/known { Known, exactly, from_masks, unknown }
 import ../../machine/operations { Field, Operator }
