@@ -22,6 +22,7 @@ import ../machine/word { Width, all_bits, low_bits }
 import ../rules/known { Known }
 import ../rules/narrowing { narrowest_field, narrowest_width, width_holding, without_sign }
 import ../rules/needs { field_needs, operand_needs }
+import ../rules/proofs/bits { agreement_chains }
 import ../rules/proved as laws { Operands }
 import ../rules/redundancy { keeps_left, keeps_operand, keeps_right, restores_source }
 import ../rules/results { known_load }

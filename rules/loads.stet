@@ -5,7 +5,7 @@ part proofs/load_laws
 import ./known { Known }
 import ./narrowing { narrowest_field, width_holding }
 import ./needs { field_needs }
-import ./proofs/bits { bit_of_field, first_difference }
+import ./proofs/bits { agreement_chains, bit_of_field, first_difference }
 import ./proved {
   a_field_needs_no_other_bits, deleting_an_extension_changes_no_needed_bit,
   narrowing_a_field_changes_no_needed_bit,

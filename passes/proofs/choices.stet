@@ -92,7 +92,7 @@ proof fn following_the_rules_is_safe(chooser: Chooser, at: Size, needed: u64) {
     } by {
       old_operands_give_the_same(code, known, at, planned, needed, runs)
       supplies_suffice(planned, known, chooser.demand.needed, needed, runs)
-      laws.agreement_chains(
+      agreement_chains(
         computed(code[at], runs.before, runs.memory),
         computed(planned, runs.before, runs.memory),
         computed(planned, runs.after, runs.memory),
@@ -225,7 +225,7 @@ proof fn dropping_a_sign_and_narrowing(
   laws.dropping_a_sign_changes_no_needed_bit(operator, width, o, needed)
   needed_zeros_stay(answer, unsigned, needed, zeros)
   laws.narrowing_changes_no_needed_bit(simpler, width, o, needed, zeros & needed)
-  laws.agreement_chains(narrow, unsigned, answer, needed)
+  agreement_chains(narrow, unsigned, answer, needed)
 }
 
 proof fn needed_zeros_stay(answer: u64, other: u64, needed: u64, zeros: u64) {

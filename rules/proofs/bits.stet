@@ -1,4 +1,5 @@
-// Words a bit at a time, for the proofs that have too many shifts to do all at once.
+// Lemmas about words that several proofs share. Most take a word a bit at a time, for the proofs
+// that have too many shifts to do all at once.
 
 import ../../machine/operations { Field }
 import ../../machine/word { BitCount, Position, low_bits, sign_extend }
@@ -10,6 +11,11 @@ pub spec fn first_difference(a: u64, b: u64) -> Position {
   claim a == b or has_bit(a, result) != has_bit(b, result) by bits
 
   min((a ^ b).trailing_zeros(), 63)
+}
+
+pub proof fn agreement_chains(first: u64, second: u64, third: u64, needed: u64) {
+  require (first ^ second) & needed == 0, (second ^ third) & needed == 0
+  claim (first ^ third) & needed == 0
 }
 
 pub proof fn bit_of_and(a: u64, b: u64, at: Position) {

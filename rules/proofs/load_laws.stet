@@ -111,11 +111,6 @@ proof fn a_lift_needs_no_other_bits(lift: Lift, a: u64, b: u64, needed: u64) {
   bit_of_lift(lift, b, needed, at)
 }
 
-proof fn agreement_chains(a: u64, b: u64, c: u64, needed: u64) {
-  require (a ^ b) & needed == 0, (b ^ c) & needed == 0
-  claim (a ^ c) & needed == 0
-}
-
 // The window starts at or below a bit of the field that's needed.
 proof fn the_gap_is_inside_the_field(field: Field, needed: u64, width: Width, window: Window) {
   spec live = field_needs(field, needed) & width.mask

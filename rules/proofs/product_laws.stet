@@ -58,11 +58,6 @@ proof fn low_bits_are_one(known: Known, word: u64, width: Width, count: BitCount
   claim word & width.mask & low_bits(count) == 1 & low_bits(count) by bits
 }
 
-pub proof fn agreement_chains(first: u64, second: u64, third: u64, needed: u64) {
-  require (first ^ second) & needed == 0, (second ^ third) & needed == 0
-  claim (first ^ third) & needed == 0
-}
-
 proof fn product_narrows(width: Width, o: Operands, needed: u64, zeros: u64) {
   claim can_narrow(:multiply, width, o, needed, zeros)
 
