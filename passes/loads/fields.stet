@@ -30,18 +30,28 @@ pub inline fn field_uses(code: [Instruction], uses: Uses, needed: [u64]) -> List
 }
 
 pub inline fn shared_window(width: Width, group: [FieldUse]) -> Window? {
+  // It's the window for just the bits that the fields need between them, unless one needs none.
+  claim result
+    == if group.any(use => use.loaded_bits() & width.mask == 0) {
+      none
+    } else {
+      smaller_window(width, needed_by_any(group))
+    }
+
   claim if result is some(found) {
     every use in group { found.serves(width, use.loaded_bits()) }
   }
 
   var needed = u64(0)
   for i, use in group {
+    invariant needed == needed_by_any(group[..i])
     invariant every done in group[..i] {
       done.loaded_bits() & width.mask != 0 and done.loaded_bits() & width.mask & ~needed == 0
     }
 
-    bits = use.loaded_bits() & width.mask
-    if bits == 0 { return none }  // It's really a constant, which another round would find.
+    // A field that needs none is really a constant, which another round would find.
+    bits = use.loaded_bits()
+    if bits & width.mask == 0 { return none }
     needed |= bits
   }
 
@@ -51,4 +61,10 @@ pub inline fn shared_window(width: Width, group: [FieldUse]) -> Window? {
   }
 
   window
+}
+
+// The bits of a load that any of these fields needs.
+spec fn needed_by_any(group: [FieldUse]) -> u64 {
+  last = group.last() else return 0
+  needed_by_any(group[..group.size - 1]) | field_needs(last.field, last.needed)
 }
