@@ -172,7 +172,6 @@ pub proof fn a_field_needs_no_other_bits(field: Field, x: u64, new_x: u64, neede
 
   spec at = first_difference((field.extract(x) ^ field.extract(new_x)) & needed, 0)
   spec inside = min(at, field.length - 1)
-  bit_of_difference(field.extract(x), field.extract(new_x), needed, at)
 
   // A bit of the result is a copy of one bit of the operand.
   bit_of_field(field, x, at)

@@ -142,7 +142,6 @@ pub proof fn steps_back_are_monotone(
   keeping_is_monotone(moved_up(a, amount), moved_up(c, amount), width.mask)
 
   spec inside = low_bits(field.length)
-  keeping_is_monotone(a, c, inside)
 
   // What is kept of the lesson then moves up to where the field was.
   moving_is_monotone(a.only(inside), c.only(inside), field.offset)

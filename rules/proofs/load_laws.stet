@@ -62,7 +62,6 @@ proof fn a_lowered_field_agrees(field: Field, lowered: Field, window: Window, x:
   // Once the bits outside the window are cleared, both fields copy the same bit.
   bit_of_field(field, kept, at)
   bit_of_field(lowered, window.of(x), at)
-  bit_of_window(window, x, lowered.offset + min(at, lowered.length - 1))
 }
 
 proof fn bit_of_window(window: Window, x: u64, at: Int) {

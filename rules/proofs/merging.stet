@@ -90,13 +90,11 @@ proof fn a_merged_field_agrees(outer: Field, inner: Field, merged: Field, needed
     spec (new, given) = (merged.extract(x), outer.extract(inner.extract(x)))
     prove given == inside.extract(inner.extract(x))
     spec at = first_difference(new & needed, given & needed)
-    bit_of_and(new, needed, at)
     both_copy_the_same_bit(outer, inside, inner, merged, needed, at)
 
     // Each field's bit there is a copy of one bit of its operand.
     bit_of_field(merged, x, at)
     bit_of_field(inside, inner.extract(x), at)
-    bit_of_field(inner, x, inside.offset + min(at, inside.length - 1))
   }
 }
 

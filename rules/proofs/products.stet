@@ -143,7 +143,6 @@ proof fn signed_size_is_right(width: Width, known: Known, word: u64) {
   require known.admits(word)
   claim fits_signed(width, word, known.signed_size(width))
 
-  prove 0 < known.signed_size(width) <= width.bits by bits
   prove (word ^ (word <<% 1)) & (width.mask & ~low_bits(known.signed_size(width))) == 0 by bits
 }
 
