@@ -21,18 +21,19 @@ pub simd fn find_needed(function: Function, edit findings: Findings) -> List<u64
   take pass.demand.needed
 }
 
-// A pass keeps a fact about each value, and a Demand. These claims are why a sweep ends.
+// A pass keeps a fact about each value, and a Demand. These claims are why a sweep ends. A member
+// that has one is only inlined if it says so here, and the sweep is much slower if it isn't.
 pub trait BackwardPass {
   spec demand_so_far(self) -> Demand
 
   // Adds to the demand what one instruction needs of its operands.
-  visit(edit self, function: Function, at: Size, turn: Turn)
+  inline visit(edit self, function: Function, at: Size, turn: Turn)
     claim @demand_so_far().has_progressed((old self).demand_so_far())
 
-  swap_fact(edit self, value: Value, edit fact: Known)
+  inline swap_fact(edit self, value: Value, edit fact: Known)
     claim @demand_so_far() == (old self).demand_so_far()
 
-  pop_grown(edit self) -> Size?
+  inline pop_grown(edit self) -> Size?
     claim @demand_so_far().needed == (old self).demand_so_far().needed
     claim result is none or @demand_so_far().waiting() < (old self).demand_so_far().waiting()
 }
